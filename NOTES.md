@@ -1,0 +1,45 @@
+# Notes
+
+## Open questions
+The brief leaves these open. Each says what the app does today.
+
+- **Whose work is a fixing?** It's the work of whoever marked the part as fixed. Someone who only
+  carried the part in may confirm it, or a crew of two could get stuck.
+- **May a lead who worked inside sign?** Yes. Someone else still has to confirm the lead's fixings.
+- **Who is "everyone"?** Anyone who can reach the server sees the door sign, with no account. The
+  rest takes an account, since parts and notes can give away a customer's model.
+- **What if something is lost for good, or too many were recorded?** Nothing can be written off, and
+  the number in is never lowered. Someone has to put their name to carrying it out, and can explain
+  in a note.
+
+## Who may do what
+| | Visitor | Observer | Technician | Test lead | Admin |
+|-|-|-|-|-|-|
+| See whether the tunnel is clear, who signed, and how many pieces remain | yes | yes | yes | yes | yes |
+| See the items, the log and past clearances | | yes | yes | yes | yes |
+| Record, confirm someone else's fixing, and withdraw a clearance | | | yes | yes | yes |
+| Sign a clearance, and record that the model has left | | | | yes | |
+| See email addresses, invite people, give roles and disable accounts | | | | | yes |
+
+Technicians, test leads and admins are "the crew".
+
+## Rules that must always hold
+1. The tunnel is clear only when, for every item, the number in equals the number out plus the
+   number confirmed as fixed.
+2. Nobody confirms their own work.
+3. Any later entry cancels the clearance, and no count changes without an entry.
+4. Only a test lead signs a clearance, and only for the count that they were shown.
+5. No more of an item is carried out or fixed than was carried in.
+6. What was carried in, how many and by whom is never changed or removed.
+7. The log is never rewritten, and each entry is in the name of the crew member who made it.
+8. A signed clearance is never changed.
+9. A screen that has lost touch with the server stops saying that the tunnel is clear.
+10. A visitor learns nothing of what the items are, or of what anyone wrote.
+
+## Other rules
+- Nobody joins without an invitation.
+- Each carry-in is an item of its own, with a number, even if another has the same name. It holds
+  from 1 to 9,999 pieces.
+- Anyone in the crew may carry out or fix what someone else brought in.
+- A count is refused if someone else has made an entry for that item since it was shown, so that two
+  people can't count the same screws twice.
