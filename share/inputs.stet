@@ -1,0 +1,14 @@
+// What people type. A form shows the message that follows each `where`.
+import unicode
+
+pub type ItemName = Text where is_filled(it, 80), "Say what it is, in up to 80 characters."
+pub type Quantity = Int where 1 <= it <= 9_999, "Enter a whole number from 1 to 9,999."
+
+pub table Kind | label: Str {
+  tool         | "Tool"
+  part         | "Part"
+}
+
+pub fn is_filled(text: Str, max_characters: Int) -> Bool {
+  not unicode.trim(text).is_empty() and text.char_count() <= max_characters
+}
