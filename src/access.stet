@@ -2,4 +2,28 @@
 // signed-in caller has, so an export that's open to visitors can't show a row by mistake.
 part of state
 
+// ## Doing
+
+pub type Duty = record | lead | manage_people
+
+// An admin doesn't lead: looking after the accounts doesn't qualify anyone to start the fan.
+pub table may(role: Role, duty: Duty) -> Bool {
+  :technician or :lead or :admin | :record        => true
+  :lead                          | :lead          => true
+  :admin                         | :manage_people => true
+  _                              | _              => false
+}
+
+table refusal(duty: Duty) -> Str {
+  :record        => "Observers can't make entries. Ask an admin to make you a technician."
+  :lead          => "Only a test lead can do that."
+  :manage_people => "Only an admin can do that."
+}
+
+pub fn permit(rank: Int, duty: Duty) {
+  if not may(roles.with_rank(rank), duty) { fail calls.forbidden(refusal(duty)) }
+}
+
+// ## Seeing
+
 pub fn State.all_items(self, _reader: User) -> List<(Int, Item)> { @items.all().to_list() }

@@ -5,17 +5,22 @@
 // one item.
 fn is_allowed(user_id: Str, role: Int = 0, make_edit: fn(edit State)) -> Bool {
   var before = State {}
-  _ = before.carry_in(saved_state.fake_tx("ann", Moment.epoch()), "M4 screw", :part, 6)
+  _ = before.carry_in(
+    saved_state.fake_tx("ann", Moment.epoch(), Role.technician.rank),
+    "M4 screw",
+    :part,
+    6,
+  )
   var after = copy before, tx = saved_state.fake_tx(user_id, Moment.epoch(), role)
   make_edit(edit after)
   saved_state.run_rules(before, after, edit tx)
   tx.broken_rule is none  // It's an Error, whose text() is the rule's message, or else its name.
 }
 
-test "only staff can set someone else's name" {
+test "only an admin can set someone else's name" {
   expect is_allowed("ann", current => current.names.put("ann", "Ann"))
   expect not is_allowed("bo", current => current.names.put("ann", "Ann"))
-  expect is_allowed("bo", Role.staff.rank(), current => current.names.put("ann", "Ann"))
+  expect is_allowed("bo", Role.admin.rank, current => current.names.put("ann", "Ann"))
 }
 
 test "what was carried in is never changed" {
