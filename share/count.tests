@@ -1,0 +1,27 @@
+const screws = Count { carried_in: 10, carried_out: 1, awaiting: 2, confirmed: 3 }
+
+// The pieces that are loose, awaiting, on the model and outside after moving one of the screws.
+fn places_after(move: Move) -> List<Int> {
+  next = screws.after(move, 1) else panic("every place has a screw")
+  Place.all.map(place => Int(next.at(place)))
+}
+
+test "each move takes pieces from one place to another" {
+  expect places_after(:carried_out) == [3, 2, 3, 2]
+  expect places_after(:still_inside) == [5, 2, 3, 0]
+  expect places_after(:fixed) == [3, 3, 3, 1]
+  expect places_after(:confirmed) == [4, 1, 4, 1]
+  expect places_after(:sent_back) == [5, 1, 3, 1]
+  expect places_after(:taken_off) == [5, 2, 2, 1]
+  expect places_after(:left_with_model) == [4, 2, 2, 2]
+}
+
+test "only loose pieces can be carried out" {
+  expect screws.after(:carried_out, 4) is not none
+  expect screws.after(:carried_out, 5) is none
+}
+
+test "a fixing doesn't count until it's confirmed" {
+  expect not Count { carried_in: 4, carried_out: 1, awaiting: 3 }.is_balanced()
+  expect Count { carried_in: 4, carried_out: 1, confirmed: 3 }.is_balanced()
+}
