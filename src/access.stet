@@ -27,3 +27,7 @@ pub fn permit(rank: Int, duty: Duty) {
 // ## Seeing
 
 pub fn State.all_items(self, _reader: User) -> List<(Int, Item)> { @items.all().to_list() }
+
+pub fn State.item(self, _reader: User, id: Int) -> Item {
+  @items.get(id) else fail calls.not_found("There's no item with that number.")
+}

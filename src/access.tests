@@ -30,7 +30,7 @@ test "only an admin can tell what a member's email address is" with scenarios {
 // Each list names what the role may use, so that a route that's added later is refused too.
 const for_everyone = """
   /_calls/account/* /_calls/reset/* /_calls/session /_calls/sign_out
-  /_calls/items/list
+  /_calls/items/list /_calls/items/one
   """
 
 const for_the_crew = "/_calls/items/*"

@@ -10,6 +10,13 @@ pub type UserName = state.UserName
 
 pub fn name_of(db: State, user_id: Str) -> Text { db.names.get(user_id) else "" }
 
+// Who did something, and when, as the page shows it.
+pub data Signature { user_id: Text, name: Text, at: Moment }
+
+pub fn signature(db: State, stamp: state.Stamp) -> Signature {
+  Signature { user_id: stamp.user_id, name: name_of(db, stamp.user_id), at: stamp.at }
+}
+
 // The page offers only what these allow, and the server checks again on each call.
 pub data Me {
   id: Text,

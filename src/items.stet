@@ -1,19 +1,36 @@
 // Carrying things in and out.
+import calls { Seen }
 import server/backend { Tx, User }
-import ../share/inputs { ItemName, Kind, Quantity }
-import ./account
-import ./state { State }
+import ../share/count { Count }
+import ../share/inputs { ItemName, Kind, Note, Quantity }
+import ./account { Signature }
+import ./state { Item, State }
 
-pub data ListedItem { key id: Int, name: Text, quantity: Int, brought_by: Text }
+pub data ShownItem {
+  key id: Int,
+  name: Text,
+  kind: Kind,
+  brought: Signature,
+  count: Count,
+  version: Version,
+}
 
-export query list(user: User, db: State) -> List<ListedItem> {
-  db.all_items(user).map(((id, item)) => ListedItem {
+pub fn shown(db: State, id: Int, item: Item) -> ShownItem {
+  ShownItem {
     id,
     name: item.name,
-    quantity: item.quantity,
-    brought_by: account.name_of(db, item.brought.user_id),
-  })
+    kind: item.kind,
+    brought: account.signature(db, item.brought),
+    count: item.count,
+    version: Version { item_id: id, last_entry: item.last_entry },
+  }
 }
+
+export query list(user: User, db: State) -> List<ShownItem> {
+  db.all_items(user).map(((id, item)) => shown(db, id, item))
+}
+
+export query one(user: User, db: State, id: Int) -> ShownItem { shown(db, id, db.item(user, id)) }
 
 // Returns the new item's number.
 export mutation carry_in(
@@ -24,4 +41,42 @@ export mutation carry_in(
   quantity: Quantity,
 ) -> Int {
   db.carry_in(tx, name, kind, quantity)
+}
+
+// An item as a screen showed it. Every entry about the item gives it a new version.
+pub data Version { item_id: Int, last_entry: Int }
+
+// Returns the item's number, unless there's been an entry about it since it was shown. Otherwise
+// two people could each record the same two screws of four, and the item would balance with two
+// inside.
+pub fn unchanged_item(db: State, user: User, seen: Seen<Version>) -> Int {
+  state.permit(user.role, :record)
+  item_id = seen.value.item_id
+  seen.check_unchanged(
+    Version { item_id, last_entry: db.item(user, item_id).last_entry },
+    message: "Someone has just made an entry for this item. Check its count, and try again.",
+  )
+  item_id
+}
+
+export mutation carry_out(
+  user: User,
+  edit db: State,
+  edit tx: Tx,
+  seen: Seen<Version>,
+  quantity: Quantity,
+  note: Note,
+) {
+  db.carry_out(tx, unchanged_item(db, user, seen), quantity, note)
+}
+
+export mutation report_still_inside(
+  user: User,
+  edit db: State,
+  edit tx: Tx,
+  seen: Seen<Version>,
+  quantity: Quantity,
+  note: Note,
+) {
+  db.report_still_inside(tx, unchanged_item(db, user, seen), quantity, note)
 }

@@ -1,14 +1,16 @@
-// What the server saves, and the rules that it follows. Rows are held in memory, and each change is
-// synced to a log on disk before the reply is sent.
+// What the server saves. rules.stet has the rules that every change follows, ledger.stet makes the
+// changes, and access.stet says who may see and do what.
 part access
 part ledger
+part rules
 
 import calls
 import server/backend { Tx, User }
 import server/members
 import server/saved_state
 import server/store
-import ../share/inputs { ItemName, Kind, Quantity }
+import ../share/count { Count, Move }
+import ../share/inputs { ItemName, Kind, Note, Quantity }
 import ../share/roles { Role }
 
 // A form shows the message that follows each `where`.
@@ -19,14 +21,42 @@ pub type UserName = Text
 pub data Stamp { user_id: Text, at: Moment }
 
 // One or more pieces of the same thing, which someone carried in together.
-pub data Item { name: ItemName, kind: Kind, brought: Stamp, quantity: Quantity }
+pub data Item {
+  name: ItemName,
+  kind: Kind,
+  brought: Stamp,
+  count: Count,
+  last_entry: Int,  // the number of the newest entry about it
+}
+
+pub type Event =
+  | carried_in(item_id: Int, quantity: Quantity)
+  | moved(item_id: Int, move: Move, quantity: Quantity)
+
+// One line of the log.
+pub data Entry { stamp: Stamp, event: Event, note: Text }
+
+pub fn Entry.item_id(self) -> Int? {
+  match @event {
+    :carried_in(item_id, _) | :moved(item_id, _, _) => item_id
+  }
+}
+
+pub data EntryIndexes { item: store.Index<Int> }
+
+pub EntryIndexes is store.Indexes<Int, Entry> {
+  fn add_keys(edit self, _number: Int, entry: Entry) {
+    if entry.item_id() is some(item_id) { @item.add(item_id) }
+  }
+}
 
 // The tunnel's tables are private to this module. Other code reads them through access.stet, and
 // changes them through ledger.stet.
 pub type State {
   // By user id. Show these to others, and not email addresses.
   pub names: store.Table<Text, UserName> = store.Table(),
-  items: store.Table<Int, Item> = store.Table(),  // numbered from 1
+  items: store.Table<Int, Item> = store.Table(),                               // numbered from 1
+  log: store.Table<Int, Entry, store.InMemory, EntryIndexes> = store.Table(),  // numbered from 1
 }
 
 pub State is store.Tables
@@ -42,28 +72,4 @@ pub const store_options: saved_state.Options = saved_state.Options {
     // the rest, so say that in your README.
     top_role: Role.admin.rank,
   },
-}
-
-pub State is saved_state.Stored {
-  keeps_members = true
-  keeps_jobs = true
-  staff_role = Role.admin.rank  // The lowest rank for an export that takes `Staff`.
-
-  // This runs after every change, whichever mutation, job or sign-up made it. If a rule is broken,
-  // nothing is saved. To add a rule, copy one of these, and test it in state.tests.
-  fn rules(before: State, after: State, edit tx: saved_state.Tx) {
-    // A new table won't compile until it's listed here. Give it a rule, or write `name: _`.
-    State { names, items } = after
-
-    only_own_name = names.all_changes(before.names, (member_id, _, _) => member_id == tx.user_id)
-    tx.guard_rule(
-      "only an admin can set someone else's name",
-      only_own_name or tx.role >= Role.admin.rank,
-    )
-
-    tx.guard_rule(
-      "what was carried in is never changed",
-      items.all_old_rows(before.items, _ => false),
-    )
-  }
 }

@@ -1,28 +1,81 @@
-// These tests break each rule in `State.rules` on purpose. The mutations never do, so nothing else
-// would notice if a rule were weakened or removed. The same works for a rule that you add.
+// These tests break each rule in rules.stet on purpose. The mutations never do, so nothing else
+// would notice if a rule were weakened or removed.
 
-// Returns whether the rules let `user_id` make this edit, starting from a State in which Ann has
-// one item.
-fn is_allowed(user_id: Str, role: Int = 0, make_edit: fn(edit State)) -> Bool {
-  var before = State {}
-  _ = before.carry_in(
-    saved_state.fake_tx("ann", Moment.epoch(), Role.technician.rank),
-    "M4 screw",
-    :part,
-    6,
-  )
-  var after = copy before, tx = saved_state.fake_tx(user_id, Moment.epoch(), role)
-  make_edit(edit after)
+fn tx_of(user_id: Str) -> Tx {
+  role: Role = match user_id {
+    "admin" => :admin
+    "lena" => :lead
+    "guest" => :observer
+    else => :technician
+  }
+
+  saved_state.fake_tx(user_id, Moment.epoch(), role.rank)
+}
+
+const screws = 1
+
+// Ann has carried in six screws.
+fn with_screws() -> State {
+  var db = State {}
+  _ = db.carry_in(tx_of("ann"), "M4 screw", :part, 6)
+  db
+}
+
+// Returns the name of the rule that stops this edit, or "" if none does.
+fn broken_rule(before: State, user_id: Str, make_edit: fn(edit State, Tx)) -> Text {
+  var after = copy before, tx = tx_of(user_id)
+  make_edit(edit after, tx)
   saved_state.run_rules(before, after, edit tx)
-  tx.broken_rule is none  // It's an Error, whose text() is the rule's message, or else its name.
+  if tx.broken_rule is some(rule) { "{rule.text()}" } else { "" }
 }
 
 test "only an admin can set someone else's name" {
-  expect is_allowed("ann", current => current.names.put("ann", "Ann"))
-  expect not is_allowed("bo", current => current.names.put("ann", "Ann"))
-  expect is_allowed("bo", Role.admin.rank, current => current.names.put("ann", "Ann"))
+  expect broken_rule(State {}, each("ann", "admin"), (db, _) => db.names.put("ann", "Ann")) == ""
+  expect broken_rule(State {}, "lena", (db, _) => db.names.put("ann", "Ann"))
+    == "only an admin can set someone else's name"
 }
 
-test "what was carried in is never changed" {
-  expect not is_allowed("ann", current => current.items.remove(1))
+test "the log only grows, at its end" {
+  rule = "the log only grows, at its end"
+  entry = Entry { stamp: Stamp(tx_of("ann")), event: :carried_in(screws, 6), note: "Forged" }
+  expect broken_rule(with_screws(), "ann", (db, _) => db.log.put(each(0, 1, 3), entry)) == rule
+  expect broken_rule(with_screws(), "admin", (db, _) => db.log.remove(1)) == rule
+}
+
+test "an entry names the crew member who made it" {
+  rule = "an entry names the crew member who made it"
+  expect broken_rule(with_screws(), "bo", (db, tx) => db.carry_out(tx, screws, 1, "")) == ""
+  expect broken_rule(with_screws(), "bo", (db, _) => db.carry_out(tx_of("ann"), screws, 1, ""))
+    == rule
+  expect broken_rule(with_screws(), "guest", (db, tx) => _ = db.write(tx, :carried_in(2, 1), ""))
+    == rule
+}
+
+test "what was carried in, and by whom, never changes" {
+  rule = "what was carried in, and by whom, never changes"
+  expect broken_rule(with_screws(), "admin", (db, _) => db.items.remove(screws)) == rule
+  expect rule_against(item => { item.count.carried_in = 5 }) == rule
+  expect rule_against(item => { item.brought.user_id = "bo" }) == rule
+  expect rule_against(item => { item.name = "Washer" }) == rule
+}
+
+fn rule_against(change: fn(edit Item)) -> Text {
+  broken_rule(
+    with_screws(),
+    "ann",
+    (db, _) => _ = db.items.update(screws, item => change(edit item)),
+  )
+}
+
+test "no count changes without an entry" {
+  expect rule_against(item => { item.count.carried_out = 6 }) == "no count changes without an entry"
+}
+
+test "the numbers in and out are what the log adds up to" {
+  expect broken_rule(with_screws(), "ann", (db, tx) => _ = db.write(tx, :carried_in(screws, 1), ""))
+    == "the number in is what the log adds up to"
+  expect broken_rule(with_screws(), "ann", (db, tx) => {
+    db.carry_out(tx, screws, 1, "")
+    _ = db.items.update(screws, item => { item.count.carried_out = 6 })
+  }) == "the number out is what the log adds up to"
 }

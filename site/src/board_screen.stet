@@ -22,6 +22,8 @@ view BoardScreen() at "/" in Shell {
     <button class="primary">"Carry in"</button>
   </form>
   <ul class="list">
-    for item in @inside { <li>"{item.quantity} × {item.name} ({item.brought_by})"</li> }
+    for item in @inside {
+      <li>"{item.count.carried_in} × {item.name} ({item.brought.name})"</li>
+    }
   </ul>
 }

@@ -1,0 +1,101 @@
+// The rules that every change has to follow. One that breaks a rule saves nothing, and `stet prove`
+// shows that no mutation can, including any that's added later. state.tests breaks each on purpose.
+part of state
+
+pub State is saved_state.Stored {
+  keeps_members = true
+  keeps_jobs = true
+  staff_role = Role.admin.rank  // The lowest rank for an export that takes `Staff`.
+
+  fn rules(before: State, after: State, edit tx: saved_state.Tx) {
+    // A new table won't compile until it's listed here.
+    State { names, items, log } = after
+
+    only_own_name = names.all_changes(before.names, (member_id, _, _) => member_id == tx.user_id)
+    tx.guard_rule(
+      "only an admin can set someone else's name",
+      only_own_name or tx.role >= Role.admin.rank,
+    )
+
+    only_grows = log.all_changes(before.log, (number, old_entry, _) => {
+      old_entry is none and before.log.size() < number <= log.size()
+    })
+
+    kept_log = tx.keeps_rule("the log only grows, at its end", only_grows)
+    proved require kept_log
+
+    is_by_crew = log.all_new_values(
+      before.log,
+      entry => entry.stamp,
+      stamp => stamp == Stamp(tx) and tx.role >= Role.technician.rank,
+    )
+    kept_authors = tx.keeps_rule("an entry names the crew member who made it", is_by_crew)
+    proved require kept_authors
+
+    keeps_origin = items.all_changes(
+      before.items,
+      (_, old_item, new_item) => match (old_item, new_item) {
+        (some(was), some(item)) => item.has_origin_of(was)
+        (none, some(item)) => item.brought == Stamp(tx)
+        (_, none) => false
+      },
+    )
+    kept_origins = tx.keeps_rule("what was carried in, and by whom, never changes", keeps_origin)
+    proved require kept_origins
+
+    is_logged = items.all_changes(before.items, (id, _, new_item) => {
+      new_item is some(item)
+        and item.last_entry > before.log.size()
+        and log.get(item.last_entry)?.item_id() == id
+    })
+
+    kept_logged = tx.keeps_rule("no count changes without an entry", is_logged)
+    proved require kept_logged
+  }
+
+  // A release also tests these on the rows that it starts with.
+  fn invariants(before: State, after: State, edit checks: saved_state.Checks) {
+    kept_in = checks.keeps_rule(
+      "the number in is what the log adds up to",
+      after.log_adds_up(before, entry => entry.pieces_in(), count => count.carried_in),
+    )
+    proved require kept_in
+
+    kept_out = checks.keeps_rule(
+      "the number out is what the log adds up to",
+      after.log_adds_up(before, entry => entry.pieces_out(), count => count.carried_out),
+    )
+    proved require kept_out
+  }
+}
+
+fn Item.has_origin_of(self, other: Item) -> Bool {
+  @name == other.name
+    and @kind == other.kind
+    and @brought == other.brought
+    and @count.carried_in == other.count.carried_in
+}
+
+inline fn State.log_adds_up(
+  self,
+  before: State,
+  amount: fn(Entry) -> Int,
+  total: fn(Count) -> Int,
+) -> Bool {
+  @log.totals_match(
+    before.log,
+    key: entry => entry.item_id() else 0,
+    amount: entry => amount(entry),
+    totals: @items,
+    totals_before: before.items,
+    total: item => total(item.count),
+  )
+}
+
+fn Entry.pieces_in(self) -> Int {
+  if @event is :carried_in(_, quantity) { quantity } else { 0 }
+}
+
+fn Entry.pieces_out(self) -> Int {
+  if @event is :moved(_, move, quantity) { move.effect_on(:outside, quantity) } else { 0 }
+}
