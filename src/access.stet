@@ -31,3 +31,7 @@ pub fn State.all_items(self, _reader: User) -> List<(Int, Item)> { @items.all().
 pub fn State.item(self, _reader: User, id: Int) -> Item {
   @items.get(id) else fail calls.not_found("There's no item with that number.")
 }
+
+pub fn State.all_fixings(self, _reader: User) -> List<(Int, Fixing)> { @fixings.all().to_list() }
+
+pub fn State.fixing(self, _reader: User, id: Int) -> Fixing { @find_fixing(id) }

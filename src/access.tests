@@ -1,7 +1,10 @@
+import calls { Seen }
 import server/access_test { Customer }
-import server/scenarios { anonymous }
+import server/scenarios { TestClient, anonymous }
 import server/two_worlds
 import ./account { joined, signed_in }
+import ./fixings { fit }
+import ./items { take_out }
 import ./main { play }
 import ./people { invited }
 
@@ -30,10 +33,13 @@ test "only an admin can tell what a member's email address is" with scenarios {
 // Each list names what the role may use, so that a route that's added later is refused too.
 const for_everyone = """
   /_calls/account/* /_calls/reset/* /_calls/session /_calls/sign_out
-  /_calls/items/list /_calls/items/one
+  /_calls/items/list /_calls/items/one /_calls/fixings/list
   """
 
-const for_the_crew = "/_calls/items/*"
+const for_the_crew = """
+  /_calls/items/*
+  /_calls/fixings/fix /_calls/fixings/confirm /_calls/fixings/send_back /_calls/fixings/take_off
+  """
 
 // This is called for each of two crews, on one server.
 fn set_up_users(name: Str) -> Customer {
@@ -42,6 +48,7 @@ fn set_up_users(name: Str) -> Customer {
   (leaver, leaver_id) = invited("left-{name}", :lead)
   admin.send(Server.people.set_disabled(leaver_id, true))
   expect signed_out.post("/_calls/sign_out", "").status() == 204
+  work_a_shift(technician, lead, name)
   Customer {
     people: [lead, copy technician],
     staff: [admin],
@@ -53,4 +60,15 @@ fn set_up_users(name: Str) -> Customer {
       (technician, "/_calls/* except {for_everyone} {for_the_crew}"),
     ],
   }
+}
+
+// Makes the calls that only work in the right order, so that the test can copy them. The second
+// crew finds whatever the test has left in the tunnel, so some of theirs are refused.
+fn work_a_shift(technician: TestClient, lead: TestClient, name: Str) {
+  (item_id, fixing_id) = fit(technician, "{name} screw", 4)
+  lead.send(Server.fixings.confirm(fixing_id))
+  newest = copy (lead.send(Server.fixings.list()).last() else panic("it has just been fixed"))
+  technician.send(Server.fixings.take_off(Seen.of(newest), 1))
+  take_out(technician, item_id, 1)
+  _ = lead.post_call(Server.fixings.remove_model(Seen.of(lead.send(Server.fixings.list()))))
 }

@@ -10,6 +10,8 @@ fn State.write(edit self, tx: Tx, event: Event, note: Str) -> Int {
   number
 }
 
+// ## In and out
+
 // Returns the new item's number.
 pub fn State.carry_in(edit self, tx: Tx, name: ItemName, kind: Kind, quantity: Quantity) -> Int {
   permit(tx.role, :record)
@@ -24,10 +26,7 @@ pub fn State.carry_in(edit self, tx: Tx, name: ItemName, kind: Kind, quantity: Q
 fn State.move(edit self, tx: Tx, item_id: Int, move: Move, quantity: Quantity, note: Str) -> Int {
   permit(tx.role, :record)
   item = @items.get(item_id) else fail calls.not_found("There's no item with that number.")
-  count = item.count.after(move, quantity) else fail calls.invalid(
-    "That's too many. The most it can be is {item.count.at(move.source)}.",
-    field: "quantity",
-  )
+  count = item.count.after(move, quantity) else fail too_many(item.count.at(move.source))
   last_entry = @write(tx, :moved(item_id, move, quantity), note)
   @items.put(item_id, Item { ..item, count, last_entry })
   last_entry
@@ -40,4 +39,83 @@ pub fn State.carry_out(edit self, tx: Tx, item_id: Int, quantity: Quantity, note
 // Corrects a carry-out that was recorded by mistake.
 pub fn State.report_still_inside(edit self, tx: Tx, item_id: Int, quantity: Quantity, note: Note) {
   _ = @move(tx, item_id, :still_inside, quantity, note)
+}
+
+// ## On and off the model
+
+// Returns the new fixing's id.
+pub fn State.fix(edit self, tx: Tx, item_id: Int, quantity: Quantity, location: Location) -> Int {
+  id = @move(tx, item_id, :fixed, quantity, location)
+  @fixings.insert(id, Fixing { item_id, quantity, location, fixed: Stamp(tx) })
+  id
+}
+
+pub fn State.confirm(edit self, tx: Tx, id: Int) {
+  fixing = @unconfirmed_fixing(id)
+  if fixing.fixed.user_id == tx.user_id {
+    fail calls.forbidden("You fixed this, so someone else has to confirm it.")
+  }
+
+  _ = @move(tx, fixing.item_id, :confirmed, fixing.quantity, fixing.location)
+  @fixings.put(id, Fixing { ..fixing, confirmed: Stamp(tx) })
+}
+
+// The pieces count as loose again. That's never unsafe, so whoever fixed them may do it too.
+pub fn State.send_back(edit self, tx: Tx, id: Int, reason: Reason) {
+  fixing = @unconfirmed_fixing(id)
+  _ = @move(tx, fixing.item_id, :sent_back, fixing.quantity, reason)
+  @fixings.remove(id)
+}
+
+pub fn State.take_off(edit self, tx: Tx, id: Int, quantity: Quantity) {
+  fixing = @find_fixing(id)
+  if fixing.confirmed is none {
+    fail calls.invalid("That hasn't been confirmed. Send it back instead.")
+  }
+
+  if quantity > fixing.quantity { fail too_many(fixing.quantity) }
+
+  _ = @move(tx, fixing.item_id, :taken_off, quantity, fixing.location)
+  if quantity == fixing.quantity {
+    @fixings.remove(id)
+  } else {
+    @fixings.put(id, Fixing { ..fixing, quantity: fixing.quantity - quantity })
+  }
+}
+
+// Counts every confirmed piece as carried out, when the model leaves with them on it.
+pub fn State.remove_model(edit self, tx: Tx) {
+  permit(tx.role, :lead)
+  if @fixings.size() == 0 { fail calls.invalid("Nothing is fixed to the model.") }
+
+  for id in @fixings.all().keys() {
+    invariant @log.size() >= old @log.size()
+
+    fixing = @find_fixing(id)
+    if fixing.confirmed is none {
+      fail calls.invalid("Some fixings are still waiting. Have them confirmed or sent back first.")
+    }
+
+    _ = @move(tx, fixing.item_id, :left_with_model, fixing.quantity, fixing.location)
+    @fixings.remove(id)
+  }
+}
+
+fn State.find_fixing(self, id: Int) -> Fixing {
+  @fixings.get(id) else fail calls.not_found("That's no longer marked as fixed to the model.")
+}
+
+fn State.unconfirmed_fixing(self, id: Int) -> Fixing {
+  fixing = @find_fixing(id)
+  if fixing.confirmed is not none {
+    fail calls.invalid(
+      "Someone has already confirmed that. If it isn't secure, take it off the model."
+    )
+  }
+
+  fixing
+}
+
+fn too_many(most: Int) -> calls.CallError {
+  calls.invalid("That's too many. The most it can be is {most}.", field: "quantity")
 }

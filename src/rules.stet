@@ -9,7 +9,7 @@ pub State is saved_state.Stored {
 
   fn rules(before: State, after: State, edit tx: saved_state.Tx) {
     // A new table won't compile until it's listed here.
-    State { names, items, log } = after
+    State { names, items, fixings, log } = after
 
     only_own_name = names.all_changes(before.names, (member_id, _, _) => member_id == tx.user_id)
     tx.guard_rule(
@@ -47,10 +47,22 @@ pub State is saved_state.Stored {
       new_item is some(item)
         and item.last_entry > before.log.size()
         and log.get(item.last_entry)?.item_id() == id
-    })
+    }) and fixings.all_changes(before.fixings, (_, _, _) => log.size() > before.log.size())
 
     kept_logged = tx.keeps_rule("no count changes without an entry", is_logged)
     proved require kept_logged
+
+    takes_two = fixings.all_changes(
+      before.fixings,
+      (_, old_fixing, new_fixing) => match (old_fixing, new_fixing) {
+        (none, some(fixing)) => fixing.fixed == Stamp(tx) and fixing.confirmed is none
+        (some(was), some(fixing)) =>
+          fixing.is_part_of(was) or fixing.is_confirmation_of(was, Stamp(tx))
+        (_, none) => true
+      },
+    )
+    kept_two_people = tx.keeps_rule("nobody confirms their own work", takes_two)
+    proved require kept_two_people
   }
 
   // A release also tests these on the rows that it starts with.
@@ -66,6 +78,22 @@ pub State is saved_state.Stored {
       after.log_adds_up(before, entry => entry.pieces_out(), count => count.carried_out),
     )
     proved require kept_out
+
+    kept_awaiting = checks.keeps_rule(
+      "the number awaiting is what the unconfirmed fixings add up to",
+      after.fixings_add_up(before, fixing => fixing.confirmed is none, count => count.awaiting),
+    )
+    proved require kept_awaiting
+
+    kept_confirmed = checks.keeps_rule(
+      "the number confirmed is what the confirmed fixings add up to",
+      after.fixings_add_up(
+        before,
+        fixing => fixing.confirmed is not none,
+        count => count.confirmed,
+      ),
+    )
+    proved require kept_confirmed
   }
 }
 
@@ -74,6 +102,32 @@ fn Item.has_origin_of(self, other: Item) -> Bool {
     and @kind == other.kind
     and @brought == other.brought
     and @count.carried_in == other.count.carried_in
+}
+
+fn Fixing.is_part_of(self, was: Fixing) -> Bool {
+  @quantity <= was.quantity and self == Fixing { ..was, quantity: @quantity }
+}
+
+fn Fixing.is_confirmation_of(self, was: Fixing, stamp: Stamp) -> Bool {
+  was.confirmed is none
+    and stamp.user_id != was.fixed.user_id
+    and self == Fixing { ..was, confirmed: stamp }
+}
+
+inline fn State.fixings_add_up(
+  self,
+  before: State,
+  counts: fn(Fixing) -> Bool,
+  total: fn(Count) -> Int,
+) -> Bool {
+  @fixings.totals_match(
+    before.fixings,
+    key: fixing => fixing.item_id,
+    amount: fixing => if counts(fixing) { Int(fixing.quantity) } else { 0 },
+    totals: @items,
+    totals_before: before.items,
+    total: item => total(item.count),
+  )
 }
 
 inline fn State.log_adds_up(

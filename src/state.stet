@@ -10,7 +10,7 @@ import server/members
 import server/saved_state
 import server/store
 import ../share/count { Count, Move }
-import ../share/inputs { ItemName, Kind, Note, Quantity }
+import ../share/inputs { ItemName, Kind, Location, Note, Quantity, Reason }
 import ../share/roles { Role }
 
 // A form shows the message that follows each `where`.
@@ -28,6 +28,16 @@ pub data Item {
   count: Count,
   last_entry: Int,  // the number of the newest entry about it
 }
+
+// Some of an item's pieces that are on the model, or are said to be. It's removed when they come
+// off, and the log keeps its history.
+pub data Fixing {
+  item_id: Int,
+  quantity: Quantity,
+  location: Location,
+  fixed: Stamp,
+  confirmed: Stamp? = none,
+} where confirmed?.user_id != fixed.user_id
 
 pub type Event =
   | carried_in(item_id: Int, quantity: Quantity)
@@ -55,7 +65,8 @@ pub EntryIndexes is store.Indexes<Int, Entry> {
 pub type State {
   // By user id. Show these to others, and not email addresses.
   pub names: store.Table<Text, UserName> = store.Table(),
-  items: store.Table<Int, Item> = store.Table(),                               // numbered from 1
+  items: store.Table<Int, Item> = store.Table(),  // numbered from 1
+  fixings: store.Table<Int, Fixing> = store.Table(),  // by the number of the entry that made each
   log: store.Table<Int, Entry, store.InMemory, EntryIndexes> = store.Table(),  // numbered from 1
 }
 

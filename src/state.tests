@@ -21,6 +21,15 @@ fn with_screws() -> State {
   db
 }
 
+const flap = 2
+
+// Ann has then marked four of them as fixed to the flap.
+fn with_fixing() -> State {
+  var db = with_screws()
+  _ = db.fix(tx_of("ann"), screws, 4, "Port flap")
+  db
+}
+
 // Returns the name of the rule that stops this edit, or "" if none does.
 fn broken_rule(before: State, user_id: Str, make_edit: fn(edit State, Tx)) -> Text {
   var after = copy before, tx = tx_of(user_id)
@@ -78,4 +87,39 @@ test "the numbers in and out are what the log adds up to" {
     db.carry_out(tx, screws, 1, "")
     _ = db.items.update(screws, item => { item.count.carried_out = 6 })
   }) == "the number out is what the log adds up to"
+}
+
+fn rule_against_fixing(user_id: Str, change: fn(edit Fixing)) -> Text {
+  broken_rule(with_fixing(), user_id, (db, tx) => {
+    _ = db.move(tx, screws, :confirmed, 4, "")
+    _ = db.fixings.update(flap, row => change(edit row))
+  })
+}
+
+test "nobody confirms their own work" {
+  (rule, by_ann, by_bo) =
+    ("nobody confirms their own work", Stamp(tx_of("ann")), Stamp(tx_of("bo")))
+  expect rule_against_fixing("bo", row => { row.confirmed = by_bo }) == ""
+
+  // Ann can't confirm it in Bo's name, or pass the work off as Bo's so as to confirm it herself.
+  expect rule_against_fixing("ann", row => { row.confirmed = by_bo }) == rule
+  expect rule_against_fixing("ann", row => {
+    row = Fixing { ..row, fixed: by_bo, confirmed: by_ann }
+  }) == rule
+
+  // Nor can she add one that's in Bo's name, or that's confirmed already.
+  honest = Fixing { item_id: screws, quantity: 4, location: "Fin", fixed: by_ann }
+  forged = each(Fixing { ..honest, fixed: by_bo }, Fixing { ..honest, confirmed: by_bo })
+  expect broken_rule(with_screws(), "ann", (db, tx) => {
+    id = db.move(tx, screws, :fixed, 4, "")
+    db.fixings.insert(id, forged)
+  }) == rule
+}
+
+test "no piece counts as fixed without a fixing" {
+  expect broken_rule(with_screws(), "ann", (db, tx) => _ = db.move(tx, screws, :fixed, 1, ""))
+    == "the number awaiting is what the unconfirmed fixings add up to"
+  expect broken_rule(with_screws(), "ann", (db, tx) => {
+    for move in [Move.fixed, :confirmed] { _ = db.move(tx, screws, move, 1, "") }
+  }) == "the number confirmed is what the confirmed fixings add up to"
 }

@@ -1,0 +1,77 @@
+// Fixing things to the model, confirming them, and taking them off again.
+import calls { Seen }
+import server/backend { Tx, User }
+import ../share/inputs { Location, Quantity, Reason }
+import ./account { Signature }
+import ./items { Version }
+import ./state { Fixing, State }
+
+pub data ShownFixing {
+  key id: Int,
+  item_id: Int,
+  name: Text,
+  quantity: Int,
+  location: Text,
+  fixed: Signature,
+  confirmed: Signature?,
+}
+
+fn shown(db: State, user: User, id: Int, fixing: Fixing) -> ShownFixing {
+  ShownFixing {
+    id,
+    item_id: fixing.item_id,
+    name: db.item(user, fixing.item_id).name,
+    quantity: fixing.quantity,
+    location: fixing.location,
+    fixed: account.signature(db, fixing.fixed),
+    confirmed: fixing.confirmed.map(stamp => account.signature(db, stamp)),
+  }
+}
+
+// Oldest first, whether they've been confirmed or not.
+export query list(user: User, db: State) -> List<ShownFixing> {
+  db.all_fixings(user).map(((id, fixing)) => shown(db, user, id, fixing))
+}
+
+// Returns the new fixing's id.
+export mutation fix(
+  user: User,
+  edit db: State,
+  edit tx: Tx,
+  seen: Seen<Version>,
+  quantity: Quantity,
+  location: Location,
+) -> Int {
+  db.fix(tx, items.unchanged_item(db, user, seen), quantity, location)
+}
+
+// A fixing can't be edited while it waits, and no id is used twice, so the id says what was seen.
+export mutation confirm(edit db: State, edit tx: Tx, id: Int) { db.confirm(tx, id) }
+
+export mutation send_back(edit db: State, edit tx: Tx, id: Int, reason: Reason) {
+  db.send_back(tx, id, reason)
+}
+
+export mutation take_off(
+  user: User,
+  edit db: State,
+  edit tx: Tx,
+  seen: Seen<ShownFixing>,
+  quantity: Quantity,
+) {
+  state.permit(user.role, :record)
+  id = seen.value.id
+  seen.check_unchanged(shown(db, user, id, db.fixing(user, id)))
+  db.take_off(tx, id, quantity)
+}
+
+export mutation remove_model(
+  user: User,
+  edit db: State,
+  edit tx: Tx,
+  seen: Seen<List<ShownFixing>>,
+) {
+  state.permit(user.role, :lead)
+  seen.check_unchanged(list(user, db))
+  db.remove_model(tx)
+}

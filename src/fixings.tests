@@ -1,0 +1,105 @@
+import tasks
+import server/scenarios { TestClient }
+import ../share/count { Count }
+import ./account { joined, signed_in }
+import ./items { count_of, seen_by, take_out }
+import ./main { play }
+import ./people { invited }
+
+// Carries a part in, and marks all of it as fixed. Returns the ids of the item and the fixing.
+pub fn fit(
+  person: TestClient,
+  name: Str,
+  quantity: Quantity,
+  location: Str = "Port flap",
+) -> (Int, Int) {
+  item_id = person.send(Server.items.carry_in(name, :part, quantity))
+  (item_id, person.send(Server.fixings.fix(seen_by(person, item_id), quantity, location)))
+}
+
+test "nobody confirms their own fixing, whatever their role" with scenarios {
+  play(() => {
+    bo = joined("bo")
+    for person in [joined("ann"), invited("lena", :lead).0, signed_in("admin")] {
+      (screws, flap) = fit(person, "M4 screw", 4)
+      expect person.send(Server.fixings.confirm(flap)) fails e
+        and e.message == "You fixed this, so someone else has to confirm it."
+      bo.send(Server.fixings.confirm(flap))
+      expect count_of(bo, screws) == Count { carried_in: 4, confirmed: 4 }
+    }
+  })
+}
+
+test "whoever only carried a part in may confirm it, and an observer may not" with scenarios {
+  play(() => {
+    (ann, bo, (guest, _)) = (joined("ann"), joined("bo"), invited("guest", :observer))
+    screws = ann.send(Server.items.carry_in("M4 screw", :part, 4))
+    flap = bo.send(Server.fixings.fix(seen_by(bo, screws), 4, "Port flap"))
+    expect guest.send(Server.fixings.confirm(flap)) fails e and e.kind is :forbidden
+    ann.send(Server.fixings.confirm(flap))
+  })
+}
+
+test "a fixing that's sent back is loose again, and a late confirmation is refused" with scenarios {
+  play(() => {
+    (ann, bo) = (joined("ann"), joined("bo"))
+    (screws, flap) = fit(ann, "M4 screw", 4)
+    expect take_out(ann, screws, 1) fails e and e.kind is :invalid
+    ann.send(Server.fixings.send_back(flap, "One is cross-threaded"))
+    _ = ann.send(Server.fixings.fix(seen_by(ann, screws), 3, "Port flap"))
+    expect bo.send(Server.fixings.confirm(flap)) fails e and e.kind is :not_found
+    expect count_of(bo, screws) == Count { carried_in: 4, awaiting: 3 }
+  })
+}
+
+test "of three people who judge a fixing at once, just one succeeds" with scenarios {
+  play(() => {
+    (ann, judges) = (joined("ann"), ["bo", "cy", "di"].map(name => joined(name)))
+    (screws, flap) = fit(ann, "M4 screw", 4)
+    verdicts = [
+      Server.fixings.send_back(flap, "Loose"),
+      Server.fixings.confirm(flap),
+      Server.fixings.confirm(flap),
+    ]
+    simulate(only: [], () => {
+      replies = tasks.map_index(3, i => judges[i].post_call(verdicts[i]))
+      expect replies.count(reply => reply.status() == 200) == 1
+      confirmed: Size = if replies[0].status() == 200 { 0 } else { 4 }
+      expect count_of(ann, screws) == Count { carried_in: 4, confirmed }
+    })
+  })
+}
+
+test "what's taken off the model is loose, and isn't taken off twice" with scenarios {
+  play(() => {
+    (ann, bo) = (joined("ann"), joined("bo"))
+    (screws, flap) = fit(ann, "M4 screw", 4)
+    bo.send(Server.fixings.confirm(flap))
+    seen = Seen.of(bo.send(Server.fixings.list())[0])
+    expect ann.send(Server.fixings.take_off(seen, 5)) fails e and e.kind is :invalid
+    ann.send(Server.fixings.take_off(seen, 1))
+    expect bo.send(Server.fixings.take_off(seen, 1)) fails e and e.code == "changed_elsewhere"
+    expect count_of(ann, screws) == Count { carried_in: 4, confirmed: 3 }
+  })
+}
+
+fn remove_model_as(person: TestClient) {
+  person.send(Server.fixings.remove_model(Seen.of(person.send(Server.fixings.list()))))
+}
+
+test "a lead takes the model out with its parts, once they're all confirmed" with scenarios {
+  play(() => {
+    (ann, (lena, _)) = (joined("ann"), invited("lena", :lead))
+    ((screws, flap), (_, fin)) = (fit(ann, "M4 screw", 4), fit(ann, "Dowel", 2, "Fin"))
+    torch = ann.send(Server.items.carry_in("Torch", :tool, 1))
+    lena.send(Server.fixings.confirm(flap))
+    expect remove_model_as(lena) fails e and e.message.contains("still waiting")
+    expect count_of(ann, screws) == Count { carried_in: 4, confirmed: 4 }
+
+    lena.send(Server.fixings.confirm(fin))
+    expect remove_model_as(ann) fails e and e.message == "Only a test lead can do that."
+    remove_model_as(lena)
+    expect count_of(ann, screws) == Count { carried_in: 4, carried_out: 4 }
+    expect count_of(ann, torch) == Count { carried_in: 1 }
+  })
+}
