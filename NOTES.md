@@ -43,3 +43,11 @@ Technicians, test leads and admins are "the crew".
 - Anyone in the crew may carry out or fix what someone else brought in.
 - A count is refused if someone else has made an entry for that item since it was shown, so that two
   people can't count the same screws twice.
+- A tool can be fixed to the model, just as a part can.
+- A fixing that's sent back, or taken off the model, is loose again. Whoever fixed it may do either.
+- When the model leaves, its confirmed parts count as carried out. That's refused while any fixing
+  is waiting.
+- Anyone in the crew may withdraw a clearance, with a reason. That withdraws whichever one stands.
+- A clearance never expires. A lead may sign again for the next run, which replaces it.
+- The count sheet has every item with a piece inside, and every item that has moved since the
+  previous clearance was signed.

@@ -33,6 +33,8 @@ pub fn Count.is_balanced(self) -> Bool {
   @carried_in == @carried_out + @confirmed
 }
 
+pub fn Count.has_any_inside(self) -> Bool { @carried_out < @carried_in }
+
 pub fn Count.at(self, place: Place) -> Size {
   match place {
     :loose => @carried_in - @carried_out - @awaiting - @confirmed

@@ -3,6 +3,7 @@ import unicode
 
 pub type ItemName = Text where is_filled(it, 80), "Say what it is, in up to 80 characters."
 pub type Location = Text where is_filled(it, 120), "Say where it is, in up to 120 characters."
+pub type Purpose = Text where is_filled(it, 120), "Say which run it's for, in up to 120 characters."
 pub type Reason = Text where is_filled(it, 200), "Say why, in up to 200 characters."
 pub type Note = Text where it.char_count() <= 200, "Keep the note to 200 characters."
 pub type Quantity = Int where 1 <= it <= 9_999, "Enter a whole number from 1 to 9,999."

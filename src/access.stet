@@ -35,3 +35,7 @@ pub fn State.item(self, _reader: User, id: Int) -> Item {
 pub fn State.all_fixings(self, _reader: User) -> List<(Int, Fixing)> { @fixings.all().to_list() }
 
 pub fn State.fixing(self, _reader: User, id: Int) -> Fixing { @find_fixing(id) }
+
+pub fn State.sheet(self, _reader: User) -> List<SheetLine> { @current_sheet() }
+
+pub fn State.entry_count(self, _reader: User) -> Int { @log.size() }

@@ -3,6 +3,7 @@ import server/access_test { Customer }
 import server/scenarios { TestClient, anonymous }
 import server/two_worlds
 import ./account { joined, signed_in }
+import ./clearances { sign_as }
 import ./fixings { fit }
 import ./items { take_out }
 import ./main { play }
@@ -21,6 +22,7 @@ test "only an admin can tell what a member's email address is" with scenarios {
   set_time_limit(5m)
   two_worlds.run(play, worlds => {
     (admin, (bo, _)) = (signed_in("admin"), invited("bo"))
+    _ = sign_as(invited("lena", :lead).0)
     _ = worlds.secretly_either(
       owner: admin,
       outsiders: [bo, anonymous()],
@@ -34,10 +36,11 @@ test "only an admin can tell what a member's email address is" with scenarios {
 const for_everyone = """
   /_calls/account/* /_calls/reset/* /_calls/session /_calls/sign_out
   /_calls/items/list /_calls/items/one /_calls/fixings/list
+  /_calls/clearances/sheet
   """
 
 const for_the_crew = """
-  /_calls/items/*
+  /_calls/items/* /_calls/clearances/withdraw
   /_calls/fixings/fix /_calls/fixings/confirm /_calls/fixings/send_back /_calls/fixings/take_off
   """
 

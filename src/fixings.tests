@@ -83,7 +83,7 @@ test "what's taken off the model is loose, and isn't taken off twice" with scena
   })
 }
 
-fn remove_model_as(person: TestClient) {
+pub fn remove_model_as(person: TestClient) {
   person.send(Server.fixings.remove_model(Seen.of(person.send(Server.fixings.list()))))
 }
 

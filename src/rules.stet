@@ -2,6 +2,11 @@
 // shows that no mutation can, including any that's added later. state.tests breaks each on purpose.
 part of state
 
+// The brief's rule. A new server starts out safe, and `rules` ends by showing that it stays so.
+spec fn State.is_safe(self) -> Bool { not @is_clear() or @every_item_balances() }
+
+pub proof fn a_new_server_is_safe() { claim State {}.is_safe() }
+
 pub State is saved_state.Stored {
   keeps_members = true
   keeps_jobs = true
@@ -9,7 +14,7 @@ pub State is saved_state.Stored {
 
   fn rules(before: State, after: State, edit tx: saved_state.Tx) {
     // A new table won't compile until it's listed here.
-    State { names, items, fixings, log } = after
+    State { names, items, fixings, log, clearances } = after
 
     only_own_name = names.all_changes(before.names, (member_id, _, _) => member_id == tx.user_id)
     tx.guard_rule(
@@ -63,6 +68,39 @@ pub State is saved_state.Stored {
     )
     kept_two_people = tx.keeps_rule("nobody confirms their own work", takes_two)
     proved require kept_two_people
+
+    // Together, the next two keep a clearance from standing beside an item that doesn't balance.
+    is_new_clearance = after.is_clear() and log.size() > before.log.size()
+    kept_balance = tx.keeps_rule(
+      "only a lead clears the tunnel, and only when every item balances",
+      not is_new_clearance or (tx.role == Role.lead.rank and after.all_balance()),
+    )
+    proved require kept_balance
+
+    is_untouched = items.all_changes(before.items, (_, _, _) => false)
+    kept_canceling = tx.keeps_rule(
+      "any change to a count cancels the clearance",
+      is_untouched or not after.is_clear(),
+    )
+    proved require kept_canceling
+
+    stays_as_signed = clearances.all_changes(
+      before.clearances,
+      (number, old_clearance, new_clearance) => {
+        old_clearance is none
+          and new_clearance?.signed == Stamp(tx)
+          and is_new_clearance
+          and after.standing_clearance() == number
+      },
+    )
+    kept_clearances =
+      tx.keeps_rule("a clearance is saved as it's signed, and never changed", stays_as_signed)
+    proved require kept_clearances
+
+    // The tests that break a rule on purpose skip the proof. package.stet lets nothing else do so.
+    if not tx.skips_proof {
+      proved require if before.is_safe() { after.is_safe() }
+    }
   }
 
   // A release also tests these on the rows that it starts with.

@@ -1,8 +1,9 @@
-// What the server saves. rules.stet has the rules that every change follows, ledger.stet makes the
-// changes, and access.stet says who may see and do what.
+// What the server saves. rules.stet has the rules that every change follows, ledger.stet and
+// signing.stet make the changes, and access.stet says who may see and do what.
 part access
 part ledger
 part rules
+part signing
 
 import calls
 import server/backend { Tx, User }
@@ -10,7 +11,7 @@ import server/members
 import server/saved_state
 import server/store
 import ../share/count { Count, Move }
-import ../share/inputs { ItemName, Kind, Location, Note, Quantity, Reason }
+import ../share/inputs { ItemName, Kind, Location, Note, Purpose, Quantity, Reason }
 import ../share/roles { Role }
 
 // A form shows the message that follows each `where`.
@@ -29,6 +30,23 @@ pub data Item {
   last_entry: Int,  // the number of the newest entry about it
 }
 
+pub data ItemIndexes {
+  unbalanced: store.Index<Int>,
+  inside: store.Index<Int>,
+  last_entry: store.Index<Int>,
+}
+
+// The one key of an index that's just a set of rows.
+const yes = 1
+
+pub ItemIndexes is store.Indexes<Int, Item> {
+  fn add_keys(edit self, _id: Int, item: Item) {
+    if not item.count.is_balanced() { @unbalanced.add(yes) }
+    if item.count.has_any_inside() { @inside.add(yes) }
+    @last_entry.add(item.last_entry)
+  }
+}
+
 // Some of an item's pieces that are on the model, or are said to be. It's removed when they come
 // off, and the log keeps its history.
 pub data Fixing {
@@ -42,6 +60,8 @@ pub data Fixing {
 pub type Event =
   | carried_in(item_id: Int, quantity: Quantity)
   | moved(item_id: Int, move: Move, quantity: Quantity)
+  | signed(clearance: Int)
+  | withdrew(clearance: Int)
 
 // One line of the log.
 pub data Entry { stamp: Stamp, event: Event, note: Text }
@@ -49,6 +69,7 @@ pub data Entry { stamp: Stamp, event: Event, note: Text }
 pub fn Entry.item_id(self) -> Int? {
   match @event {
     :carried_in(item_id, _) | :moved(item_id, _, _) => item_id
+    :signed(_) | :withdrew(_) => none
   }
 }
 
@@ -60,14 +81,25 @@ pub EntryIndexes is store.Indexes<Int, Entry> {
   }
 }
 
+pub data SheetLine { item_id: Int, count: Count }
+
+// Nothing here says whether it still stands. It does for as long as its entry is the log's last.
+pub data Clearance {
+  entry: Int,
+  signed: Stamp,
+  purpose: Purpose,
+  sheet: List<SheetLine>,  // the counts as they were signed
+}
+
 // The tunnel's tables are private to this module. Other code reads them through access.stet, and
-// changes them through ledger.stet.
+// changes them through ledger.stet and signing.stet.
 pub type State {
   // By user id. Show these to others, and not email addresses.
   pub names: store.Table<Text, UserName> = store.Table(),
-  items: store.Table<Int, Item> = store.Table(),  // numbered from 1
+  items: store.Table<Int, Item, store.InMemory, ItemIndexes> = store.Table(),  // numbered from 1
   fixings: store.Table<Int, Fixing> = store.Table(),  // by the number of the entry that made each
   log: store.Table<Int, Entry, store.InMemory, EntryIndexes> = store.Table(),  // numbered from 1
+  clearances: store.Table<Int, Clearance> = store.Table(),  // numbered from 1
 }
 
 pub State is store.Tables

@@ -123,3 +123,41 @@ test "no piece counts as fixed without a fixing" {
     for move in [Move.fixed, :confirmed] { _ = db.move(tx, screws, move, 1, "") }
   }) == "the number confirmed is what the confirmed fixings add up to"
 }
+
+// Bo has then confirmed the fixing, and carried out the other two screws.
+fn balanced() -> State {
+  var db = with_fixing()
+  db.confirm(tx_of("bo"), flap)
+  db.carry_out(tx_of("bo"), screws, 2, "")
+  db
+}
+
+fn forge_signing(edit db: State, tx: Tx) { _ = db.write(tx, :signed(1), "") }
+
+test "only a lead clears the tunnel, and only when every item balances" {
+  rule = "only a lead clears the tunnel, and only when every item balances"
+  expect broken_rule(balanced(), "lena", forge_signing) == ""
+  expect broken_rule(balanced(), each("ann", "admin"), forge_signing) == rule
+  expect broken_rule(with_screws(), "lena", forge_signing) == rule
+
+  var unconfirmed = with_fixing()
+  unconfirmed.carry_out(tx_of("bo"), screws, 2, "")
+  expect broken_rule(unconfirmed, "lena", forge_signing) == rule
+}
+
+test "any change to a count cancels the clearance" {
+  expect broken_rule(with_screws(), "lena", (db, tx) => {
+    db.carry_out(tx, screws, 6, "")
+    _ = db.sign(tx, "Run 1")
+  }) == "any change to a count cancels the clearance"
+}
+
+test "a clearance is saved as it's signed, and never changed" {
+  rule = "a clearance is saved as it's signed, and never changed"
+  var signed = balanced()
+  number = signed.sign(tx_of("lena"), "Run 1")
+  forged = Clearance { entry: 5, signed: Stamp(tx_of("lena")), purpose: "Run 2", sheet: [] }
+  expect broken_rule(signed, "lena", (db, _) => db.clearances.put(number + each(0, 1), forged))
+    == rule
+  expect broken_rule(signed, "lena", (db, _) => db.clearances.remove(number)) == rule
+}

@@ -1,0 +1,64 @@
+// When the tunnel is clear, and how it becomes so.
+part of state
+
+// A clearance stands while its entry is the log's last. So any later entry cancels it, and no
+// mutation has to remember to.
+pub fn State.standing_clearance(self) -> Int? {
+  if @log.get(@log.size())?.event is some(:signed(number)) { number } else { none }
+}
+
+fn State.is_clear(self) -> Bool { @standing_clearance() is not none }
+
+// The brief's own words.
+spec fn State.every_item_balances(self) -> Bool {
+  every id: Int {
+    if @items.row(id) is some(item) {
+      item.count.carried_in == item.count.carried_out + item.count.confirmed
+    }
+  }
+}
+
+fn State.all_balance(self) -> Bool {
+  claim result == @every_item_balances()
+
+  @items.count_by(it => it.unbalanced, yes) == 0
+}
+
+// Returns the new clearance's number.
+pub fn State.sign(edit self, tx: Tx, purpose: Purpose) -> Int {
+  // The rules would all hold if nobody could ever sign, so this says exactly when someone can.
+  claim succeeds == (tx.role == Role.lead.rank and (old self).every_item_balances())
+  claim if succeeds { @standing_clearance() == result }
+
+  permit(tx.role, :lead)
+  if not @all_balance() {
+    fail calls.invalid("Something is still unaccounted for, so the tunnel can't be cleared.")
+  }
+
+  (number, sheet) = (@clearances.size() + 1, @current_sheet())
+  entry = @write(tx, :signed(number), purpose)
+  @clearances.insert(number, Clearance { entry, signed: Stamp(tx), purpose, sheet })
+  number
+}
+
+// A doubt is about the tunnel and not the paperwork, so this withdraws whichever clearance stands,
+// even one that the person's screen hasn't shown yet.
+pub fn State.withdraw(edit self, tx: Tx, reason: Reason) {
+  claim if succeeds { not @is_clear() }
+
+  permit(tx.role, :record)
+  number = @standing_clearance()
+    else fail calls.invalid("There's no clearance standing, so the tunnel is already not clear.")
+  _ = @write(tx, :withdrew(number), reason)
+}
+
+// The items that a lead signs for: all that have a piece inside, and all that have moved since the
+// last clearance that has ended. Any other went out in full, and is on an earlier sheet.
+fn State.current_sheet(self) -> List<SheetLine> {
+  last_ended = @clearances.size() - (if @is_clear() { 1 } else { 0 })
+  since = @clearances.read(last_ended, clearance => clearance.entry) else 0
+  inside = @items.all_with_key(it => it.inside, yes).keys()
+  moved = @items.all_by(it => it.last_entry).after(since).keys()
+  ids = (inside + moved.filter(id => not inside.has(id))).sorted()
+  @items.get_all(ids).map(((item_id, item)) => SheetLine { item_id, count: item.count })
+}
