@@ -51,3 +51,4 @@ Technicians, test leads and admins are "the crew".
 - A clearance never expires. A lead may sign again for the next run, which replaces it.
 - The count sheet has every item with a piece inside, and every item that has moved since the
   previous clearance was signed.
+- A screen that hears nothing from the server for ten seconds says "Status unknown".

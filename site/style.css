@@ -1,7 +1,33 @@
 @import "stet/look";
 
-/* The build works out the page's colors from this one. `stet doc PAGE-PARTS.look` has the other settings, and the classes. */
-@palette { color: #0f766e }
+@palette { color: #1f5fa8; gray: cool }
+
+/* Red, amber and green are kept for the state of the count, and mean the same on every screen. */
+:root { --lamp-red: #ff9285; --lamp-amber: #fcc74d }
+
+/* A panel that shows the verdict. It's dark in both themes, like a lamp on a console. */
+.signal { --panel: #14243a; --lamp: #fff; background: var(--panel); color: #eef3f9 }
+.signal[data-verdict=clear] { --panel: #11633a }
+.signal[data-verdict=unsigned] { --lamp: var(--lamp-amber) }
+.signal[data-verdict=unbalanced] { --lamp: var(--lamp-red) }
+.signal[data-verdict=unknown] {
+  --panel: repeating-linear-gradient(135deg, #33383f 0 24px, #3c424a 24px 48px);
+}
+
+.statement h1 {
+  display: flex;
+  gap: 0.25em;
+  align-items: center;
+  color: var(--lamp);
+  font-size: var(--headline-size);
+  font-weight: 800;
+  line-height: 1.1;
+  text-transform: uppercase;
+}
+.statement h1 svg { flex: none; width: 0.95em; height: 0.95em }
+.statement p { margin-top: 0.5em; font-size: 1.1em }
+
+.short-form { max-width: 28rem }
 
 .sign-in { width: 100%; max-width: 24rem; margin-inline: auto }
 .signed-out { visibility: hidden }
@@ -10,4 +36,3 @@
 .sign-in-again > .row { order: -1 }
 .sign-in-again::backdrop { background: var(--background) }
 fieldset[name=code] { display: contents }
-.short-form { max-width: 28rem }

@@ -1,5 +1,5 @@
-// Who may see and do what. Each way to read the tunnel's rows takes a `User`, which only a
-// signed-in caller has, so an export that's open to visitors can't show a row by mistake.
+// Who may see and do what. Each way to read a row takes a `User`, which only a signed-in caller
+// has, so an export that's open to visitors can't show one by mistake.
 part of state
 
 // ## Doing
@@ -24,7 +24,23 @@ pub fn permit(rank: Int, duty: Duty) {
   if not may(roles.with_rank(rank), duty) { fail calls.forbidden(refusal(duty)) }
 }
 
-// ## Seeing
+// ## What a visitor may see
+
+pub fn State.loose_pieces(self) -> Int { @unbalanced_counts().sum(count => count.at(:loose)) }
+
+pub fn State.awaiting_pieces(self) -> Int { @unbalanced_counts().sum(count => count.at(:awaiting)) }
+
+fn State.unbalanced_counts(self) -> List<Count> {
+  @items.all_with_key(it => it.unbalanced, yes).map(row => row.value().count)
+}
+
+// The number of the clearance that stands, and who signed it.
+pub fn State.standing_signature(self) -> (Int, Stamp)? {
+  number = try @standing_clearance()
+  (number, try @clearances.read(number, clearance => copy clearance.signed))
+}
+
+// ## What takes an account
 
 pub fn State.all_items(self, _reader: User) -> List<(Int, Item)> { @items.all().to_list() }
 

@@ -1,6 +1,6 @@
 import calls { Seen }
 import server/access_test { Customer }
-import server/scenarios { TestClient, anonymous }
+import server/scenarios { Reply, TestClient, anonymous }
 import server/two_worlds
 import ./account { joined, signed_in }
 import ./clearances { sign_as }
@@ -32,11 +32,30 @@ test "only an admin can tell what a member's email address is" with scenarios {
   })
 }
 
+test "a visitor can't tell what the parts are, or what anyone wrote" with scenarios {
+  set_time_limit(5m)
+  two_worlds.run(play, worlds => {
+    (ann, (lena, _)) = (joined("ann"), invited("lena", :lead))
+    _ = worlds.secretly_either(
+      owner: lena,
+      outsiders: [anonymous()],
+      () => clear_with(ann, lena, "canard"),
+      () => clear_with(ann, lena, "strake"),
+    )
+  })
+}
+
+// Fits a part and clears the tunnel, with the secret in everything that's typed.
+fn clear_with(technician: TestClient, lead: TestClient, secret: Str) -> Reply {
+  lead.send(Server.fixings.confirm(fit(technician, secret, 2, secret).1))
+  lead.post_call(Server.clearances.sign(Seen.of(3), secret))
+}
+
 // Each list names what the role may use, so that a route that's added later is refused too.
 const for_everyone = """
   /_calls/account/* /_calls/reset/* /_calls/session /_calls/sign_out
   /_calls/items/list /_calls/items/one /_calls/fixings/list
-  /_calls/clearances/sheet
+  /_calls/clearances/sheet /_calls/status/current
   """
 
 const for_the_crew = """

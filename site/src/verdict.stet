@@ -1,0 +1,88 @@
+// What the page says of the tunnel, and when it stops believing what it last heard.
+import icons { Icon }
+import locale
+import ../../src/status { Status }
+
+pub table Verdict | headline: Str {
+  clear           | "Clear"
+  unsigned        | "Not signed"
+  unbalanced      | "Not clear"
+  unknown         | "Status unknown"
+}
+
+// The server speaks every two seconds, so this allows for a few slow replies.
+const longest_silence = 10s
+
+// These outlast a screen, so that going Back to an old one doesn't pass for news.
+var last_heard: Moment? = none
+var is_cut_off = false
+
+action await_next_word() {
+  restart if running
+
+  @is_cut_off = false
+  await sleep(longest_silence)
+  @is_cut_off = true
+}
+
+pub helper judge(latest: Status) {
+  task listen {
+    restart on latest.as_of
+
+    if @last_heard != latest.as_of {
+      @last_heard = latest.as_of
+      await_next_word()
+    }
+  }
+
+  pub live verdict = verdict_for(
+    @is_cut_off,
+    is_balanced: latest.loose == 0 and latest.awaiting == 0,
+    is_signed: latest.clearance is not none,
+  )
+}
+
+table verdict_for(is_stale: Bool, is_balanced: Bool, is_signed: Bool) -> Verdict {
+  true | _     | _     => :unknown
+  _    | false | _     => :unbalanced
+  _    | true  | false => :unsigned
+  _    | true  | true  => :clear
+}
+
+// The headline, and a sentence that says why.
+pub view Statement(verdict: Verdict, latest: Status) {
+  <div class="statement" role="status">
+    <h1><VerdictIcon verdict={verdict}/>{verdict.headline}</h1>
+    <p>{explanation(verdict, latest)}</p>
+  </div>
+}
+
+// Each has its own shape, for those who can't go by the color.
+pub view VerdictIcon(verdict: Verdict) {
+  match verdict {
+    :clear => <Icon name={icons.circle_check}/>
+    :unsigned => <Icon name={icons.triangle_alert}/>
+    :unbalanced => <Icon name={icons.octagon_x}/>
+    :unknown => <Icon name={icons.wifi_off}/>
+  }
+}
+
+fn explanation(verdict: Verdict, latest: Status) -> Text {
+  if verdict is :unknown {
+    return "This screen has lost touch with the server. Treat the tunnel as not clear."
+  }
+
+  if latest.clearance is some(standing) {
+    return "Clearance {standing.number}, signed by {standing.signed_by} on {locale.date_time(standing.signed_at)}."
+  }
+
+  match (latest.loose, latest.awaiting) {
+    (0, 0) => "The count balances, but the tunnel isn't clear until a test lead signs."
+    (loose, 0) => "{pieces_are(loose)} loose inside."
+    (0, awaiting) => "{pieces_are(awaiting)} waiting to be confirmed."
+    (loose, awaiting) =>
+      "{pieces_are(loose)} loose inside, and {pieces_are(awaiting)} waiting to be confirmed."
+  }
+}
+
+fn pieces_are(count: Int) -> Text { count.with_noun("piece is", "pieces are") }

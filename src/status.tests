@@ -1,0 +1,56 @@
+// The door sign, as a visitor sees it.
+import test_tabs { BrowserTab, css, open_tab }
+import server/scenarios { becomes_true, kill, start, wait }
+import ./account { joined }
+import ./clearances { sign_as }
+import ./fixings { fit }
+import ./items { take_out }
+import ./main { play }
+import ./people { invited }
+
+pub fn headline(tab: BrowserTab) -> Text { tab.texts(css(".statement h1")).join("") }
+pub fn explanation(tab: BrowserTab) -> Text { tab.texts(css(".statement p")).join("") }
+
+test "the door sign follows the count from loose to clear, and back" with scenarios, test_tabs {
+  play(() => {
+    (ann, (lena, _)) = (joined("ann"), invited("lena", :lead))
+    washers = ann.send(Server.items.carry_in("Washer", :part, 5))
+    take_out(ann, washers, 2)
+    (_, fin) = fit(ann, "Dowel", 1)
+    door = open_tab("/door")
+    expect headline(door) == "Not clear"
+    expect explanation(door) == "3 pieces are loose inside, and 1 piece is waiting to be confirmed."
+    expect (door.count(css(".nut")), door.count(css(".ring"))) == (3, 1)
+    expect door.texts(css("svg text")) == ["3 loose", "1 to confirm"]
+
+    take_out(ann, washers, 3)
+    expect becomes_true(3s, () => explanation(door) == "1 piece is waiting to be confirmed.")
+    expect headline(door) == "Not clear"
+    lena.send(Server.fixings.confirm(fin))
+    expect becomes_true(3s, () => headline(door) == "Not signed")
+    _ = sign_as(lena)
+    expect becomes_true(3s, () => headline(door) == "Clear")
+    expect explanation(door).starts_with("Clearance 1, signed by lena on Mar 1, 2027, 9:00")
+
+    _ = ann.send(Server.items.carry_in("Trip dot", :part, 1_200))
+    expect becomes_true(3s, () => explanation(door) == "1,200 pieces are loose inside.")
+    expect door.count(css(".nut")) == 30
+  })
+}
+
+test "a sign that loses the server stops saying clear, and then recovers"
+    with scenarios, test_tabs {
+  is_server_down = each(true, false)
+  play(() => {
+    _ = sign_as(invited("lena", :lead).0)
+    door = open_tab("/door")
+    expect not becomes_true(30s, () => headline(door) != "Clear")
+
+    if is_server_down { kill() } else { door.set_network(:offline) }
+    wait(10s)
+    expect headline(door) == "Status unknown" and door.count(css(".stream")) == 0
+
+    if is_server_down { start([]) } else { door.set_network(:ok) }
+    expect becomes_true(1m, () => headline(door) == "Clear")
+  })
+}
