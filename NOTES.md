@@ -52,3 +52,4 @@ Technicians, test leads and admins are "the crew".
 - The count sheet has every item with a piece inside, and every item that has moved since the
   previous clearance was signed.
 - A screen that hears nothing from the server for ten seconds says "Status unknown".
+- The number carried out or fixed isn't filled in for you, unless only one piece is left.

@@ -27,6 +27,7 @@
 .statement h1 svg { flex: none; width: 0.95em; height: 0.95em }
 .statement p { margin-top: 0.5em; font-size: 1.1em }
 
+.item-name { color: inherit; font-weight: 600; overflow-wrap: anywhere }
 .short-form { max-width: 28rem }
 
 .sign-in { width: 100%; max-width: 24rem; margin-inline: auto }

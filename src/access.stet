@@ -42,7 +42,13 @@ pub fn State.standing_signature(self) -> (Int, Stamp)? {
 
 // ## What takes an account
 
-pub fn State.all_items(self, _reader: User) -> List<(Int, Item)> { @items.all().to_list() }
+pub fn State.unbalanced_items(self, _reader: User) -> List<(Int, Item)> {
+  @items.all_with_key(it => it.unbalanced, yes).to_list()
+}
+
+pub fn State.newest_items(self, _reader: User, limit: Int) -> List<Item> {
+  @items.all().reversed().limit(limit).values()
+}
 
 pub fn State.item(self, _reader: User, id: Int) -> Item {
   @items.get(id) else fail calls.not_found("There's no item with that number.")

@@ -54,7 +54,7 @@ fn clear_with(technician: TestClient, lead: TestClient, secret: Str) -> Reply {
 // Each list names what the role may use, so that a route that's added later is refused too.
 const for_everyone = """
   /_calls/account/* /_calls/reset/* /_calls/session /_calls/sign_out
-  /_calls/items/list /_calls/items/one /_calls/fixings/list
+  /_calls/items/loose /_calls/items/suggestions /_calls/items/one /_calls/fixings/list
   /_calls/clearances/sheet /_calls/status/current
   """
 

@@ -1,5 +1,6 @@
 // Carrying things in and out.
 import calls { Seen }
+import text_search
 import server/backend { Tx, User }
 import ../share/count { Count }
 import ../share/inputs { ItemName, Kind, Note, Quantity }
@@ -26,8 +27,28 @@ pub fn shown(db: State, id: Int, item: Item) -> ShownItem {
   }
 }
 
-export query list(user: User, db: State) -> List<ShownItem> {
-  db.all_items(user).map(((id, item)) => shown(db, id, item))
+// The items that have a piece loose, oldest first.
+export query loose(user: User, db: State) -> List<ShownItem> {
+  db.unbalanced_items(user)
+    .filter(((_, item)) => item.count.at(:loose) > 0)
+    .map(((id, item)) => shown(db, id, item))
+}
+
+pub data Suggestion { name: Text, kind: Kind }
+
+const items_to_suggest_from = 1_000
+
+// The names that have been used lately, newest first.
+export query suggestions(user: User, db: State) -> List<Suggestion> {
+  var found = Map<Text, Suggestion>()
+  for item in db.newest_items(user, items_to_suggest_from) {
+    _ = found.get_or_insert(text_search.fold(item.name), Suggestion {
+      name: item.name,
+      kind: item.kind,
+    })
+  }
+
+  found.values()
 }
 
 export query one(user: User, db: State, id: Int) -> ShownItem { shown(db, id, db.item(user, id)) }

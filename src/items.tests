@@ -1,8 +1,10 @@
 import tasks
 import test_tabs { css }
-import server/scenarios { TestClient, kill, start }
+import server/scenarios { TestClient, becomes_true, kill, start, wait }
 import ./account { joined }
+import ./fixings { fit }
 import ./main { play }
+import ./people { invited }
 
 // The item as this person's screen would show it now.
 pub fn seen_by(person: TestClient, id: Int) -> Seen<Version> {
@@ -56,15 +58,110 @@ test "a carry-in counts once, even if it's sent again after the server is killed
     kill()
     start([])
     expect same_call.send(Server.items.carry_in("M4 screw", :part, 6)) == 1
-    expect ann.send(Server.items.list()).size == 1
+    expect ann.send(Server.items.loose()).size == 1
   })
 }
 
-test "what's carried in is listed with who brought it" with scenarios, test_tabs {
+// ## Through the page
+
+const counted_out = "How many did you count outside?"
+
+test "what's loose is listed under who brought it, with one's own first" with scenarios, test_tabs {
+  play(() => {
+    (ann, bo, cy) = (joined("ann"), joined("bo"), joined("cy"))
+    take_out(ann, cy.send(Server.items.carry_in("Washer", :part, 9)), 2)
+    take_out(ann, ann.send(Server.items.carry_in("Pen", :tool, 1)), 1)
+    _ = fit(ann, "Dowel", 2)
+    _ = ann.send(Server.items.carry_in("Clamp", :tool, 3))
+    _ = cy.send(Server.items.carry_in("Hex key", :tool, 1))
+    tab = bo.open_tab("/")
+    tab.type("What are you taking in?", "Torch")
+    tab.click("Carry in")
+
+    expect tab.texts(css("#loose h3")) == ["bo (you)", "ann", "cy"]
+    expect tab.texts(css("#loose .badge")) == ["1 piece", "3 pieces", "8 pieces"]
+    expect tab.texts(css("#loose .item-name")) == ["Torch", "Clamp", "Washer", "Hex key"]
+    expect tab.texts(css("#loose .left")) == ["1", "3", "7", "1"]
+    expect tab.value("What are you taking in?") == ""
+
+    watching = invited("guest", :observer).0.open_tab("/")
+    expect watching.count(css("#loose li")) == 4 and watching.count(css("main button")) == 0
+  })
+}
+
+test "a technician counts screws out and onto the model, and is told of mistakes"
+    with scenarios, test_tabs {
   play(() => {
     tab = joined("ann").open_tab("/")
-    tab.type("What is it?", "Torch")
+    expect tab.is_visible("Nothing is loose in the tunnel.")
+    tab.type("What are you taking in?", " ")
     tab.click("Carry in")
-    expect tab.texts(css("li")) == ["1 × Torch (ann)"]
+    expect tab.is_visible("Say what it is, in up to 80 characters.")
+    tab.type("What are you taking in?", "M4 screw")
+    tab.type("How many", "12")
+    tab.click("Carry in")
+
+    tab.click("Carry out M4 screw")
+    expect tab.value(counted_out) == ""
+    tab.type(counted_out, "13")
+    tab.click("Record as out")
+    expect tab.is_visible("That's too many. The most it can be is 12.")
+    tab.type(counted_out, "3")
+    tab.click("Record as out")
+
+    tab.click("Fix to model: M4 screw")
+    tab.type("How many did you fix?", "8")
+    tab.type("Where on the model?", "Port flap")
+    tab.click("Record as fixed")
+    expect tab.texts(css("#loose .tally")) == ["12 in · 3 out · 8 to confirm"]
+    expect tab.texts(css("#loose .left")) == ["1"]
+  })
+}
+
+test "a name that's been used is offered once, and brings its kind" with scenarios, test_tabs {
+  play(() => {
+    ann = joined("ann")
+    for name in ["m4 screw", "Washer", "M4 screw"] {
+      _ = ann.send(Server.items.carry_in(name, :part, 2))
+    }
+
+    tab = ann.open_tab("/")
+    tab.type("What are you taking in?", "scr")
+    expect tab.texts(css("[role=option]")) == ["M4 screw"]
+    tab.click(css("[role=option]"))
+    tab.click("Carry in")
+    added = ann.send(Server.items.one(4))
+    expect added.name == "M4 screw" and added.kind is :part
+  })
+}
+
+test "a carry-out counts once, whatever the network does" with scenarios, test_tabs {
+  play(() => {
+    ann = joined("ann")
+    screws = ann.send(Server.items.carry_in("M4 screw", :part, 4))
+    tab = ann.open_tab("/")
+    tab.click("Carry out M4 screw")
+    tab.type(counted_out, "2")
+    tab.set_network(each(:lost_request(1), :lost_reply(1), :repeat(5s)))
+    tab.click("Record as out")
+    wait(45s)
+    expect count_of(ann, screws).carried_out == 2 and tab.texts(css("#loose .left")) == ["2"]
+  })
+}
+
+test "someone is stopped if a colleague counts the same item while they type"
+    with scenarios, test_tabs {
+  play(() => {
+    (ann, bo) = (joined("ann"), joined("bo"))
+    screws = ann.send(Server.items.carry_in("M4 screw", :part, 4))
+    tab = ann.open_tab("/")
+    tab.click("Carry out M4 screw")
+    tab.type(counted_out, "2")
+    take_out(bo, screws, 2)
+    expect becomes_true(3s, () => tab.is_visible("M4 screw: 4 in · 2 out · 2 loose"))
+    wait(1s)
+    tab.click("Record as out")
+    expect tab.has_text(css("dialog"), "has changed since")
+    expect count_of(ann, screws).carried_out == 2
   })
 }

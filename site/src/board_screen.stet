@@ -1,29 +1,18 @@
-// The first screen: what's in the tunnel now.
+// The first screen: whether the tunnel is clear, and what's left to do if it isn't.
+import ../../src/account
 import ../../src/items
-import ./layout { Field }
+import ./carry_in_form { CarryInForm }
+import ./loose_list { LooseList }
 import ./shell { Shell }
 
 view BoardScreen() at "/" in Shell {
-  live inside = await Server.items.list()
+  live me = await Server.account.me()
+  live loose = await Server.items.loose()
 
-  <h1>"In the tunnel"</h1>
-  <form
-    on.submit={
-      _ = await Server.items.carry_in(form)
-      form.reset()
-    }
-  >
-    <Field label="What is it?" name="name" required/>
-    <Field label="How many" name="quantity" type="number" value="1" required/>
-    <select name="kind" aria-label="Kind">
-      <option value="tool">"Tool"</option>
-      <option value="part">"Part"</option>
-    </select>
-    <button class="primary">"Carry in"</button>
-  </form>
-  <ul class="list">
-    for item in @inside {
-      <li>"{item.count.carried_in} × {item.name} ({item.brought.name})"</li>
-    }
-  </ul>
+  <div class="board">
+    <div class="stack">
+      if @me.may_record { <CarryInForm/> }
+      <LooseList loose={@loose} me={@me}/>
+    </div>
+  </div>
 }

@@ -1,0 +1,44 @@
+// Small views that several screens use to show an item, or to ask about one.
+import icons { Icon }
+import widgets/dialog
+import ../../share/inputs { Kind }
+
+pub view KindIcon(kind: Kind) {
+  match kind {
+    :tool => <Icon name={icons.wrench}/>
+    :part => <Icon name={icons.bolt}/>
+  }
+}
+
+// A dialog that makes one entry. Its children are the fields.
+pub view EntryDialog(heading: Str, detail: Str, accept: Str, on.close, children: view(), ...form) {
+  <dialog.Dialog aria-label={heading} on.close={on.close()}>
+    <form ...>
+      <hgroup><h2>{heading}</h2><p>{detail}</p></hgroup>
+      children()
+      <footer>
+        <button type="button" on.click={on.close()}>"Cancel"</button>
+        <button class="primary">{accept}</button>
+      </footer>
+    </form>
+  </dialog.Dialog>
+}
+
+// This starts out blank unless there's only one piece, and keeps nothing from an earlier try. So a
+// person counts what's in their hand, and doesn't just accept the number that would balance.
+pub view CountField(label: Str, most: Int) {
+  <div>
+    <label>
+      {label}
+      <input
+        name="quantity"
+        type="number"
+        min="1"
+        value={if most == 1 { "1" } else { "" }}
+        data-never-store=""
+        required
+        autofocus
+      />
+    </label>
+  </div>
+}
