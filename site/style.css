@@ -2,6 +2,9 @@
 
 @palette { color: #1f5fa8; gray: cool }
 
+/* It's often used on a tablet, standing up. */
+:root { --font-size: 15px }
+
 /* Red, amber and green are kept for the state of the count, and mean the same on every screen. */
 :root { --lamp-red: #ff9285; --lamp-amber: #fcc74d }
 
@@ -14,10 +17,24 @@
   --panel: repeating-linear-gradient(135deg, #33383f 0 24px, #3c424a 24px 48px);
 }
 
+.lamp {
+  display: inline-flex;
+  gap: 0.4em;
+  align-items: center;
+  padding: 0.3rem 0.75rem;
+  border-radius: 1rem;
+  color: var(--lamp);
+  font-size: 0.8125rem;
+  font-weight: 700;
+  text-decoration: none;
+  white-space: nowrap;
+}
+
 .statement h1 {
   display: flex;
   gap: 0.25em;
   align-items: center;
+  margin: 0;
   color: var(--lamp);
   font-size: var(--headline-size);
   font-weight: 800;
@@ -27,6 +44,7 @@
 .statement h1 svg { flex: none; width: 0.95em; height: 0.95em }
 .statement p { margin-top: 0.5em; font-size: 1.1em }
 
+.pieces { min-width: 2rem; font-size: 1.375rem; font-variant-numeric: tabular-nums; text-align: center }
 .item-name { color: inherit; font-weight: 600; overflow-wrap: anywhere }
 .short-form { max-width: 28rem }
 

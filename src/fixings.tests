@@ -1,5 +1,6 @@
 import tasks
-import server/scenarios { TestClient }
+import test_tabs { css }
+import server/scenarios { TestClient, becomes_true, wait }
 import ../share/count { Count }
 import ./account { joined, signed_in }
 import ./items { count_of, seen_by, take_out }
@@ -101,5 +102,30 @@ test "a lead takes the model out with its parts, once they're all confirmed" wit
     remove_model_as(lena)
     expect count_of(ann, screws) == Count { carried_in: 4, carried_out: 4 }
     expect count_of(ann, torch) == Count { carried_in: 1 }
+  })
+}
+
+// ## Through the page
+
+test "a second person confirms one fixing and sends another back" with scenarios, test_tabs {
+  play(() => {
+    (ann, bo) = (joined("ann"), joined("bo"))
+    _ = (fit(ann, "M4 screw", 4), fit(ann, "Dowel", 2, "Fin"))
+    take_out(ann, ann.send(Server.items.carry_in("Clamp", :tool, 10)), 7)
+    (hers, his) = (ann.open_tab("/"), bo.open_tab("/"))
+    expect hers.texts(css("#waiting .item-name")) == ["M4 screw", "Dowel"]
+    expect hers.texts(css("#waiting .pieces")) == ["4", "2"]
+    expect hers.texts(css("#waiting button")) == ["Send back", "Send back"]
+    expect hers.texts(css(".balance dd")) == ["16", "7", "0", "9"]
+
+    his.click("Confirm M4 screw (4 pieces)")
+    his.click("Yes, confirm")
+    wait(1s)
+    his.click("Send back Dowel (2 pieces)")
+    his.type("What's wrong?", "It pulls out by hand")
+    his.click("Mark as loose")
+    expect becomes_true(3s, () => hers.is_visible("No fixing needs confirming."))
+    expect hers.texts(css("#loose .item-name")) == ["Dowel", "Clamp"]
+    expect hers.texts(css(".balance dd")) == ["16", "7", "4", "5"]
   })
 }

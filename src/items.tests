@@ -81,7 +81,7 @@ test "what's loose is listed under who brought it, with one's own first" with sc
     expect tab.texts(css("#loose h3")) == ["bo (you)", "ann", "cy"]
     expect tab.texts(css("#loose .badge")) == ["1 piece", "3 pieces", "8 pieces"]
     expect tab.texts(css("#loose .item-name")) == ["Torch", "Clamp", "Washer", "Hex key"]
-    expect tab.texts(css("#loose .left")) == ["1", "3", "7", "1"]
+    expect tab.texts(css("#loose .pieces")) == ["1", "3", "7", "1"]
     expect tab.value("What are you taking in?") == ""
 
     watching = invited("guest", :observer).0.open_tab("/")
@@ -114,7 +114,7 @@ test "a technician counts screws out and onto the model, and is told of mistakes
     tab.type("Where on the model?", "Port flap")
     tab.click("Record as fixed")
     expect tab.texts(css("#loose .tally")) == ["12 in · 3 out · 8 to confirm"]
-    expect tab.texts(css("#loose .left")) == ["1"]
+    expect tab.texts(css("#loose .pieces")) == ["1"]
   })
 }
 
@@ -145,7 +145,7 @@ test "a carry-out counts once, whatever the network does" with scenarios, test_t
     tab.set_network(each(:lost_request(1), :lost_reply(1), :repeat(5s)))
     tab.click("Record as out")
     wait(45s)
-    expect count_of(ann, screws).carried_out == 2 and tab.texts(css("#loose .left")) == ["2"]
+    expect count_of(ann, screws).carried_out == 2 and tab.texts(css("#loose .pieces")) == ["2"]
   })
 }
 

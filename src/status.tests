@@ -1,4 +1,4 @@
-// The door sign, as a visitor sees it.
+// What the door sign and the first screen say of the tunnel.
 import test_tabs { BrowserTab, css, open_tab }
 import server/scenarios { becomes_true, kill, start, wait }
 import ./account { joined }
@@ -52,5 +52,33 @@ test "a sign that loses the server stops saying clear, and then recovers"
 
     if is_server_down { start([]) } else { door.set_network(:ok) }
     expect becomes_true(1m, () => headline(door) == "Clear")
+  })
+}
+
+test "going back to an old screen doesn't revive a stale clearance" with scenarios, test_tabs {
+  play(() => {
+    (lena, _) = invited("lena", :lead)
+    _ = sign_as(lena)
+    tab = lena.open_tab("/")
+    tab.click("Your account")
+    wait(5s)
+    expect tab.texts(css(".lamp")) == ["Clear"]
+    tab.set_network(:offline)
+    wait(10s)
+    tab.back()
+    expect not becomes_true(5s, () => tab.is_visible("Clear"))
+    expect tab.texts(css(".lamp")) == ["Status unknown"]
+  })
+}
+
+test "a technician withdraws the clearance, and the door sign changes" with scenarios, test_tabs {
+  play(() => {
+    _ = sign_as(invited("lena", :lead).0)
+    (tab, door) = (joined("ann").open_tab("/"), open_tab("/door"))
+    tab.click("Withdraw clearance")
+    tab.type("Why?", "I can't find my pen")
+    tab.click("Withdraw it")
+    expect headline(tab) == "Not signed"
+    expect becomes_true(3s, () => headline(door) == "Not signed")
   })
 }

@@ -1,18 +1,30 @@
 // The first screen: whether the tunnel is clear, and what's left to do if it isn't.
 import ../../src/account
+import ../../src/clearances
+import ../../src/fixings
 import ../../src/items
+import ../../src/status
+import ./banner { Banner }
 import ./carry_in_form { CarryInForm }
 import ./loose_list { LooseList }
 import ./shell { Shell }
+import ./waiting_list { WaitingList }
 
 view BoardScreen() at "/" in Shell {
   live me = await Server.account.me()
   live loose = await Server.items.loose()
+  live fixed = await Server.fixings.list()
+  live latest = await Server.status.current()
+  live sheet = await Server.clearances.sheet()
 
+  <Banner latest={@latest} sheet={@sheet} me={@me}/>
   <div class="board">
     <div class="stack">
       if @me.may_record { <CarryInForm/> }
       <LooseList loose={@loose} me={@me}/>
+    </div>
+    <div class="stack">
+      <WaitingList waiting={@fixed.filter(fixing => fixing.confirmed is none)} me={@me}/>
     </div>
   </div>
 }

@@ -1,5 +1,5 @@
-.carrier { padding: 0; overflow: hidden }
-header { padding: 0.625rem 1rem; background: var(--muted) }
+.carrier { display: block; padding: 0; overflow: hidden }
+header { margin: 0; padding: 0.625rem 1rem; background: var(--muted) }
 h3 { font-size: 1em }
 ul { margin: 0; padding: 0; list-style: none }
 li {
@@ -11,7 +11,6 @@ li {
   padding: 0.75rem 1rem;
   border-top: 1px solid var(--border);
 }
-.left { min-width: 2rem; font-size: 1.375rem; text-align: center }
 .what { display: grid; flex: 1 1 13rem; justify-items: start; min-width: 0 }
 small :global(svg) { margin-inline-end: 0.35em }
 

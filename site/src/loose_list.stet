@@ -54,7 +54,7 @@ view LooseRow(item: ShownItem, may_record: Bool) {
   var step: Step? = none
 
   <li>
-    <b class="left number">"{@left}"</b>
+    <b class="pieces">"{@left}"</b>
     <div class="what">
       <span class="item-name">{item.name}</span>
       <small class="muted">

@@ -2,18 +2,25 @@
 import avatar { Avatar }
 import icons { Icon }
 import router
+import widgets/dialog
 import widgets/toasts
 import ../../src/account
+import ../../src/status
 import ./layout { Layout }
+import ./verdict { VerdictIcon }
 
 pub view Shell(children: view()) in Layout {
   live me = await Server.account.me()
+  live latest = await Server.status.current()
+  live judged = verdict.judge(@latest)
 
   task live { await Server.follow_changes() }
 
   <div class="shell">
     <header>
-      <a class="brand" href="/"><Icon name={icons.fan}/>"Nothing Left"</a>
+      <a class="brand" href="/" aria-label="Nothing Left">
+        <Icon name={icons.fan}/><span class="wide-only">"Nothing Left"</span>
+      </a>
       <nav>
         <NavLink section=""><Icon name={icons.wind}/>"Tunnel"</NavLink>
         if @me.may_manage_people {
@@ -21,6 +28,15 @@ pub view Shell(children: view()) in Layout {
         }
       </nav>
       <div class="row">
+        <a
+          class="lamp signal"
+          data-verdict={@judged.verdict.name}
+          href="/door"
+          title="Open the door sign"
+        >
+          <VerdictIcon verdict={@judged.verdict}/>
+          {@judged.verdict.headline}
+        </a>
         <a class="button ghost" href="/account" aria-label="Your account">
           <Avatar name={@me.name}/>
           <span class="wide-only">{@me.name}</span>
@@ -37,6 +53,7 @@ pub view Shell(children: view()) in Layout {
     </header>
     <main class="flow">children()</main>
   </div>
+  <dialog.ConfirmDialog/>
   <toasts.ToastList/>
 }
 
