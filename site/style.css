@@ -46,6 +46,9 @@
 
 .pieces { min-width: 2rem; font-size: 1.375rem; font-variant-numeric: tabular-nums; text-align: center }
 .item-name { color: inherit; font-weight: 600; overflow-wrap: anywhere }
+a.item-name:not(:hover) { text-decoration: none }
+.with-icon { display: inline-flex; gap: 0.5rem; align-items: center }
+.with-icon > svg { flex: none; color: var(--muted-foreground) }
 .short-form { max-width: 28rem }
 
 .sign-in { width: 100%; max-width: 24rem; margin-inline: auto }

@@ -61,3 +61,5 @@ pub fn State.fixing(self, _reader: User, id: Int) -> Fixing { @find_fixing(id) }
 pub fn State.sheet(self, _reader: User) -> List<SheetLine> { @current_sheet() }
 
 pub fn State.entry_count(self, _reader: User) -> Int { @log.size() }
+
+pub fn State.entry(self, _reader: User, number: Int) -> Entry? { @log.get(number) }

@@ -5,6 +5,7 @@ import ./account
 import ./account_mail
 import ./clearances
 import ./fixings
+import ./history
 import ./items
 import ./people
 import ./reset
@@ -23,6 +24,7 @@ pub fn add(edit router: backend.Router) {
   account.add_routes(edit router)
   clearances.add_routes(edit router)
   fixings.add_routes(edit router)
+  history.add_routes(edit router)
   items.add_routes(edit router)
   people.add_routes(edit router)
   reset.add_routes(edit router)

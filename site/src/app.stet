@@ -6,6 +6,7 @@ import ./layout { Plain }
 import ./account_screen
 import ./board_screen
 import ./door_screen
+import ./log_screen
 import ./people_screen
 import ./reset_screens
 import ./sign_in { SignInForm }

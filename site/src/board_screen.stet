@@ -2,10 +2,12 @@
 import ../../src/account
 import ../../src/clearances
 import ../../src/fixings
+import ../../src/history
 import ../../src/items
 import ../../src/status
 import ./banner { Banner }
 import ./carry_in_form { CarryInForm }
+import ./entry_parts { EntryList }
 import ./loose_list { LooseList }
 import ./shell { Shell }
 import ./waiting_list { WaitingList }
@@ -16,6 +18,7 @@ view BoardScreen() at "/" in Shell {
   live fixed = await Server.fixings.list()
   live latest = await Server.status.current()
   live sheet = await Server.clearances.sheet()
+  live entries = await Server.history.latest()
 
   <Banner latest={@latest} sheet={@sheet} me={@me}/>
   <div class="board">
@@ -25,6 +28,12 @@ view BoardScreen() at "/" in Shell {
     </div>
     <div class="stack">
       <WaitingList waiting={@fixed.filter(fixing => fixing.confirmed is none)} me={@me}/>
+      if not @entries.is_empty() {
+        <section class="stack">
+          <div class="row"><h2>"Latest entries"</h2><a class="end" href="/log">"Whole log"</a></div>
+          <EntryList entries={@entries}/>
+        </section>
+      }
     </div>
   </div>
 }

@@ -1,0 +1,48 @@
+// The views of an entry in the log.
+import icons { Icon }
+import locale
+import ../../share/actions { Action }
+import ../../src/history { ShownEntry, Subject }
+
+pub view EntryList(entries: List<ShownEntry>) {
+  <ol class="entries">
+    for entry in entries {
+      <li><ActionIcon action={entry.action}/><EntryStory entry={entry}/></li>
+    }
+  </ol>
+}
+
+view EntryStory(entry: ShownEntry) {
+  <div>
+    <p class="deed">
+      "{entry.made.name} {entry.action.verb} "
+      <SubjectLink subject={entry.subject}/>
+      if entry.subject is :item(_, _, quantity) { " ({quantity})" }
+    </p>
+    if not entry.note.is_blank() { <p class="note muted">{entry.note}</p> }
+    <small class="muted">{locale.date_time(entry.made.at)}</small>
+  </div>
+}
+
+pub view SubjectLink(subject: Subject) {
+  match subject {
+    :item(id, name, _) => <a class="item-name" href="/items/{id}">{name}</a>
+    :clearance(number) => <a class="item-name" href="/clearances/{number}">"Clearance {number}"</a>
+  }
+}
+
+pub view ActionIcon(action: Action) {
+  <span class="action {action.name}">
+    match action {
+      :carried_in => <Icon name={icons.log_in}/>
+      :carried_out => <Icon name={icons.arrow_left_from_line}/>
+      :still_inside | :sent_back => <Icon name={icons.undo_2}/>
+      :fixed => <Icon name={icons.bolt}/>
+      :confirmed => <Icon name={icons.check}/>
+      :taken_off => <Icon name={icons.wrench}/>
+      :left_with_model => <Icon name={icons.plane}/>
+      :signed => <Icon name={icons.signature}/>
+      :withdrew => <Icon name={icons.hand}/>
+    }
+  </span>
+}

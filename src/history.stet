@@ -1,0 +1,93 @@
+// Reading the log.
+import fields
+import text_search
+import extra/data_table { Query, ServerPage }
+import server/backend { User }
+import ../share/actions { Action }
+import ../share/count { Move }
+import ./account { Signature }
+import ./state { Entry, State }
+
+pub type Subject = item(id: Int, name: Text, quantity: Int) | clearance(number: Int)
+
+pub data ShownEntry {
+  key number: Int,
+  made: Signature,
+  action: Action,
+  subject: Subject,
+  note: Text,
+  ended_clearance: Int?,  // the one that stood until this entry
+}
+
+pub ShownEntry is fields.Fields
+
+pub fn shown(db: State, user: User, number: Int, entry: Entry) -> ShownEntry {
+  (action, subject): (Action, Subject) = match entry.event {
+    :carried_in(id, quantity) => (:carried_in, :item(id, db.item(user, id).name, quantity))
+    :moved(id, move, quantity) => (action_for(move), :item(id, db.item(user, id).name, quantity))
+    :signed(clearance) => (:signed, :clearance(clearance))
+    :withdrew(clearance) => (:withdrew, :clearance(clearance))
+  }
+
+  previous = db.entry(user, number - 1)?.event
+  ShownEntry {
+    number,
+    made: account.signature(db, entry.stamp),
+    action,
+    subject,
+    note: entry.note,
+    ended_clearance: if previous is some(:signed(ended)) { ended } else { none },
+  }
+}
+
+table action_for(move: Move) -> Action {
+  :carried_out     => :carried_out
+  :still_inside    => :still_inside
+  :fixed           => :fixed
+  :confirmed       => :confirmed
+  :sent_back       => :sent_back
+  :taken_off       => :taken_off
+  :left_with_model => :left_with_model
+}
+
+pub fn find(db: State, user: User, number: Int) -> ShownEntry? {
+  shown(db, user, number, try db.entry(user, number))
+}
+
+// Up to `count` entries, going back from the one numbered `newest`.
+fn back_from(db: State, user: User, newest: Int, count: Int) -> List<ShownEntry> {
+  List.filled_by(count, age => newest - age).filter_map(number => find(db, user, number))
+}
+
+const latest_count = 6
+
+export query latest(user: User, db: State) -> List<ShownEntry> {
+  back_from(db, user, db.entry_count(user), latest_count)
+}
+
+// One page of the entries that match, newest first.
+export query search(user: User, db: State, query: Query) -> ServerPage<ShownEntry> {
+  (words, actions) = (query.search_words(), query.filter_values("action"))
+  total = db.entry_count(user)
+  var numbers = List.filled_by(total, age => total - age)
+  if query.is_filtered() {
+    numbers = numbers.filter(
+      number => find(db, user, number) is some(entry) and entry.matches(words, actions)
+    )
+  }
+
+  rows = query.page_of(numbers).rows.filter_map(number => find(db, user, number))
+  ServerPage { rows, total: numbers.size, query }
+}
+
+fn ShownEntry.matches(self, words: [Text], actions: [Text]) -> Bool {
+  if not actions.is_empty() and not actions.has(@action.name) { return false }
+
+  subject = match @subject {
+    :item(_, name, _) => copy name
+    :clearance(number) => "clearance {number}"
+  }
+
+  text = text_search.fold("{@made.name} {@action.label} {subject} {@note}")
+  words.all(word => text.contains(word))
+}
