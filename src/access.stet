@@ -63,3 +63,7 @@ pub fn State.sheet(self, _reader: User) -> List<SheetLine> { @current_sheet() }
 pub fn State.entry_count(self, _reader: User) -> Int { @log.size() }
 
 pub fn State.entry(self, _reader: User, number: Int) -> Entry? { @log.get(number) }
+
+pub fn State.clearance_count(self, _reader: User) -> Int { @clearances.size() }
+
+pub fn State.clearance(self, _reader: User, number: Int) -> Clearance? { @clearances.get(number) }

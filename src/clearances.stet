@@ -1,8 +1,10 @@
 // The count sheet, and the clearances that leads sign on it.
 import calls { Seen }
+import fields
 import server/backend { Tx, User }
 import ../share/inputs { Kind, Purpose, Reason }
 import ./account
+import ./history { ShownEntry }
 import ./state { SheetLine, State }
 
 pub data SheetRow {
@@ -16,8 +18,14 @@ pub data SheetRow {
   unaccounted: Int,
 }
 
-// `last_entry` stands for all that's on the sheet, so it's what a lead signs against.
-pub data Sheet { rows: List<SheetRow>, last_entry: Int, standing_clearance: Int? }
+pub SheetRow is fields.Fields
+
+pub data Sheet {
+  rows: List<SheetRow>,
+  last_entry: Int,  // This stands for the whole sheet, so it's what a lead signs against.
+  standing_clearance: Int?,
+  ending: ShownEntry?,  // the entry that ended the newest clearance
+}
 
 fn sheet_row(db: State, user: User, line: SheetLine) -> SheetRow {
   SheetLine { item_id, count } = line
@@ -35,10 +43,16 @@ fn sheet_row(db: State, user: User, line: SheetLine) -> SheetRow {
 }
 
 export query sheet(user: User, db: State) -> Sheet {
+  newest = db.clearance(user, db.clearance_count(user))
   Sheet {
     rows: db.sheet(user).map(line => sheet_row(db, user, line)),
     last_entry: db.entry_count(user),
     standing_clearance: db.standing_clearance(),
+    ending: if newest is some(clearance) {
+      history.find(db, user, clearance.entry + 1)
+    } else {
+      none
+    },
   }
 }
 

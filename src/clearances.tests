@@ -1,10 +1,13 @@
 import tasks
-import server/scenarios { TestClient, kill, start }
+import test_tabs { css }
+import server/scenarios { TestClient, becomes_true, kill, start, wait }
 import ./account { joined, signed_in }
 import ./fixings { fit, remove_model_as }
+import ./history { column }
 import ./items { seen_by, take_out }
 import ./main { play }
 import ./people { invited }
+import ./status { headline }
 
 fn sheet_of(person: TestClient) -> Sheet { person.send(Server.clearances.sheet()) }
 
@@ -86,5 +89,55 @@ test "a crash or a bad disk never leaves a tool inside a clear tunnel" with scen
     _ = simulate(() => lena.post_call(Server.items.carry_in("Torch", :tool, 1)))
     after = sheet_of(lena)
     expect after.rows.is_empty() == (after.standing_clearance == 1)
+  })
+}
+
+// ## Through the page
+
+test "the sheet shows each item's sum, and offers only a lead the pen" with scenarios, test_tabs {
+  play(() => {
+    (ann, (lena, _)) = (joined("ann"), invited("lena", :lead))
+    lena.send(Server.fixings.confirm(fit(ann, "Sting bolt", 8).1))
+    take_out(ann, ann.send(Server.items.carry_in("Old spanner", :tool, 1)), 1)
+    _ = sign_as(lena)
+    take_out(ann, lena.send(Server.items.carry_in("Torch", :tool, 1)), 1)
+    screws = ann.send(Server.items.carry_in("M4 screw", :part, 10))
+    take_out(ann, screws, 1)
+    lena.send(Server.fixings.confirm(ann.send(Server.fixings.fix(seen_by(ann, screws), 2, "Fin"))))
+    flap = ann.send(Server.fixings.fix(seen_by(ann, screws), 3, "Flap"))
+
+    tab = lena.open_tab("/sheet")
+    expect column(tab, 1) == ["M4 screw", "Sting bolt", "Torch"]
+    expect column(tab, 2) == ["ann", "ann", "lena"]
+    expect column(tab, 3) == ["10", "8", "1"] and column(tab, 4) == ["1", "0", "1"]
+    expect column(tab, 5) == ["2", "8", "0"] and column(tab, 6) == ["7", "0", "0"]
+    expect tab.is_visible("1 item doesn't balance, so the tunnel can't be cleared yet.")
+    expect not tab.is_visible("Sign the clearance")
+
+    take_out(ann, screws, 4)
+    lena.send(Server.fixings.confirm(flap))
+    expect not ann.open_tab("/sheet").is_visible("Sign the clearance")
+    tab.visit("/")
+    expect tab.is_visible("Clearance 1 was canceled when lena carried in “Torch”.")
+    tab.click("Review and sign")
+    tab.type("Which run is it for?", "Run 2")
+    tab.click("Sign the clearance")
+    expect headline(tab) == "Clear" and tab.texts(css(".balance dd")) == ["19", "6", "13", "0"]
+  })
+}
+
+test "a lead is stopped, and shown why, if someone withdraws while they type"
+    with scenarios, test_tabs {
+  play(() => {
+    (ann, (lena, _)) = (joined("ann"), invited("lena", :lead))
+    _ = sign_as(lena)
+    tab = lena.open_tab("/sheet")
+    tab.type("Which run is it for?", "Run 2")
+    ann.send(Server.clearances.withdraw("My pen is missing"))
+    expect becomes_true(3s, () => tab.is_visible("ann withdrew clearance 1: “My pen is missing”"))
+    wait(1s)
+    tab.click("Sign the clearance")
+    expect tab.has_text(css("form"), "has changed since")
+    expect sheet_of(lena).standing_clearance is none
   })
 }

@@ -9,6 +9,7 @@ import ./door_screen
 import ./log_screen
 import ./people_screen
 import ./reset_screens
+import ./sheet_screen
 import ./sign_in { SignInForm }
 
 // The page's settings, which an ordinary app leaves as they are.

@@ -10,6 +10,8 @@
 .words > .row:not(:has(*)) { display: none }
 .drawing { flex: 1 1 22rem; padding: 1rem clamp(1rem, 3vw, 1.75rem) }
 .sum { flex: 1 0 100%; padding: 0.75rem clamp(0.5rem, 3vw, 1.75rem); background: rgb(0 0 0 / 0.22) }
+.aside { font-size: 0.875rem; opacity: 0.8 }
+.sign { background: var(--lamp-amber); color: #14243a }
 .on-panel { border-color: rgb(255 255 255 / 0.5); background: none; color: #fff }
 .on-panel:hover { background: rgb(255 255 255 / 0.14) }
 

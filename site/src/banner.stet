@@ -5,7 +5,7 @@ import ../../src/clearances { Sheet }
 import ../../src/status { Status }
 import ./item_parts { EntryDialog }
 import ./layout { Field }
-import ./sheet_parts { Balance }
+import ./sheet_parts { Balance, Ending }
 import ./tunnel_drawing { TunnelDrawing }
 import ./verdict { Statement }
 
@@ -16,7 +16,11 @@ pub view Banner(latest: Status, sheet: Sheet, me: Me) {
   <div class="banner signal" data-verdict={@judged.verdict.name}>
     <div class="stack words">
       <Statement verdict={@judged.verdict} latest={latest}/>
+      if sheet.ending is some(entry) { <div class="aside"><Ending entry={entry}/></div> }
       <div class="row">
+        if @judged.verdict is :unsigned and me.may_lead {
+          <a class="button sign" href="/sheet"><Icon name={icons.signature}/>"Review and sign"</a>
+        }
         if latest.clearance is not none and me.may_record { <WithdrawButton/> }
       </div>
     </div>

@@ -14,3 +14,5 @@ dd { margin: 0; font-size: 1.75rem; font-weight: 700; font-variant-numeric: tabu
   translate: -50%;
 }
 .balance div:last-child::before { content: "=" }
+
+.ending { overflow-wrap: anywhere }

@@ -1,5 +1,8 @@
 // The views of a count sheet, which is either the live one or a signed one.
+import extra/data_table
 import ../../src/clearances { SheetRow }
+import ../../src/history { ShownEntry }
+import ./item_parts { KindIcon }
 
 // No item can have more out than in, so these totals only balance when every item does.
 pub view Balance(rows: List<SheetRow>) {
@@ -13,4 +16,56 @@ pub view Balance(rows: List<SheetRow>) {
 
 view Term(label: Str, pieces: Int) {
   <div><dt>{label}</dt><dd>{pieces.with_commas()}</dd></div>
+}
+
+// The items that don't balance come first.
+pub view SheetTable(rows: List<SheetRow>) {
+  live columns = [
+    data_table.column("name", "Item", cell_class: "wrap"),
+    data_table.column("brought_by", "Brought by", cell_class: "wrap"),
+    data_table.column("carried_in", "In"),
+    data_table.column("carried_out", "Out"),
+    data_table.column("confirmed", "Fixed"),
+    data_table.column("unaccounted", "Unaccounted"),
+  ]
+  live table = data_table.table(
+    rows,
+    row => "{row.item_id}",
+    @columns,
+    default_sort: "-unaccounted",
+    is_paged: false,
+  )
+
+  <data_table.Table table={@table} label="Count sheet" empty="Nothing inside, and nothing moved.">
+    view cell(row, field) {
+      if field == "name" {
+        <span class="with-icon">
+          <KindIcon kind={row.kind}/><a class="item-name" href="/items/{row.item_id}">{row.name}</a>
+        </span>
+      } else if field == "unaccounted" and row.unaccounted > 0 {
+        <b class="danger">{@table.cell_text(row, field)}</b>
+      } else {
+        "{@table.cell_text(row, field)}"
+      }
+    }
+  </data_table.Table>
+}
+
+// Says how an entry ended the clearance before it.
+pub view Ending(entry: ShownEntry) {
+  number = entry.ended_clearance else return
+
+  <p class="ending">
+    match (entry.action, entry.subject) {
+      (:withdrew, _) => "{entry.made.name} withdrew clearance {number}: “{entry.note}”"
+      (
+        _,
+        :clearance(next),
+      ) => "{entry.made.name} replaced clearance {number} with clearance {next}."
+      (
+        _,
+        :item(_, name, _),
+      ) => "Clearance {number} was canceled when {entry.made.name} {entry.action.verb} “{name}”."
+    }
+  </p>
 }

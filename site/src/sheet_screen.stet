@@ -1,0 +1,62 @@
+// The count, item by item. This is where a lead signs.
+import calls
+import icons { Icon }
+import router
+import ../../src/account
+import ../../src/clearances { Sheet }
+import ./layout { Field }
+import ./sheet_parts { Balance, Ending, SheetTable }
+import ./shell { Shell }
+
+view SheetScreen() at "/sheet" in Shell {
+  live me = await Server.account.me()
+  live sheet = await Server.clearances.sheet()
+  live unbalanced = @sheet.rows.count(row => row.unaccounted > 0)
+
+  <title>"Count sheet"</title>
+  <hgroup>
+    <h1>"Count sheet"</h1>
+    <p>"Everything that's inside, and everything that has moved since the previous clearance."</p>
+  </hgroup>
+  <div class="card"><Balance rows={@sheet.rows}/></div>
+  if @unbalanced > 0 {
+    <p class="alert danger">
+      "{@unbalanced.with_noun("item doesn't", "items don't")} balance, so the tunnel can't be cleared yet."
+    </p>
+  }
+  <SheetTable rows={@sheet.rows}/>
+  if @unbalanced == 0 and @me.may_lead { <SignForm sheet={@sheet} name={@me.name}/> }
+}
+
+view SignForm(sheet: Sheet, name: Str) {
+  live decision = calls.deciding_on(sheet.last_entry)
+
+  <form
+    class="card"
+    on.submit={
+      _ = await Server.clearances.sign(@decision.seen, form)
+      router.push("/")
+    }
+  >
+    <h2>"Declare the tunnel clear"</h2>
+    if sheet.standing_clearance is some(number) {
+      <p class="alert success">"Clearance {number} still stands. Signing again replaces it."</p>
+    }
+    if sheet.ending is some(entry) and entry.action is :withdrew {
+      <div class="alert warning"><Ending entry={entry}/></div>
+    }
+    <p>
+      "I, {name}, declare that every item above has been carried out, or confirmed as fixed to the model."
+    </p>
+    <div class="short-form">
+      <Field
+        label="Which run is it for?"
+        name="purpose"
+        placeholder="Run 42, flaps 20°"
+        required
+        autocomplete="off"
+      />
+    </div>
+    <div><button class="primary"><Icon name={icons.signature}/>"Sign the clearance"</button></div>
+  </form>
+}
