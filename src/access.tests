@@ -55,7 +55,8 @@ fn clear_with(technician: TestClient, lead: TestClient, secret: Str) -> Reply {
 const for_everyone = """
   /_calls/account/* /_calls/reset/* /_calls/session /_calls/sign_out
   /_calls/items/loose /_calls/items/suggestions /_calls/items/one /_calls/fixings/list
-  /_calls/clearances/sheet /_calls/status/current /_calls/history/*
+  /_calls/clearances/sheet /_calls/clearances/list /_calls/clearances/certificate
+  /_calls/status/current /_calls/history/*
   """
 
 const for_the_crew = """

@@ -1,11 +1,12 @@
 // The count sheet, and the clearances that leads sign on it.
 import calls { Seen }
 import fields
+import extra/data_table { Query, ServerPage }
 import server/backend { Tx, User }
 import ../share/inputs { Kind, Purpose, Reason }
-import ./account
+import ./account { Signature }
 import ./history { ShownEntry }
-import ./state { SheetLine, State }
+import ./state { Clearance, SheetLine, State }
 
 pub data SheetRow {
   item_id: Int,
@@ -43,16 +44,47 @@ fn sheet_row(db: State, user: User, line: SheetLine) -> SheetRow {
 }
 
 export query sheet(user: User, db: State) -> Sheet {
-  newest = db.clearance(user, db.clearance_count(user))
   Sheet {
     rows: db.sheet(user).map(line => sheet_row(db, user, line)),
     last_entry: db.entry_count(user),
     standing_clearance: db.standing_clearance(),
-    ending: if newest is some(clearance) {
-      history.find(db, user, clearance.entry + 1)
-    } else {
-      none
-    },
+    ending: find(db, user, db.clearance_count(user))?.ending,
+  }
+}
+
+// It still stands if it has no `ending`.
+pub data ShownClearance { number: Int, purpose: Text, signed: Signature, ending: ShownEntry? }
+
+pub ShownClearance is fields.Fields
+
+fn shown(db: State, user: User, number: Int, saved: Clearance) -> ShownClearance {
+  ShownClearance {
+    number,
+    purpose: saved.purpose,
+    signed: account.signature(db, saved.signed),
+    ending: history.find(db, user, saved.entry + 1),
+  }
+}
+
+fn find(db: State, user: User, number: Int) -> ShownClearance? {
+  shown(db, user, number, try db.clearance(user, number))
+}
+
+// Newest first.
+export query list(user: User, db: State, query: Query) -> ServerPage<ShownClearance> {
+  total = db.clearance_count(user)
+  numbers = query.page_of(List.filled_by(total, age => total - age)).rows
+  ServerPage { rows: numbers.filter_map(number => find(db, user, number)), total, query }
+}
+
+pub data Certificate { clearance: ShownClearance, rows: List<SheetRow> }
+
+export query certificate(user: User, db: State, number: Int) -> Certificate {
+  saved =
+    db.clearance(user, number) else fail calls.not_found("There's no clearance with that number.")
+  Certificate {
+    clearance: shown(db, user, number, saved),
+    rows: saved.sheet.map(line => sheet_row(db, user, line)),
   }
 }
 

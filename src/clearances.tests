@@ -141,3 +141,35 @@ test "a lead is stopped, and shown why, if someone withdraws while they type"
     expect sheet_of(lena).standing_clearance is none
   })
 }
+
+test "an observer sees how each clearance ended, and its count as signed"
+    with scenarios, test_tabs {
+  play(() => {
+    (ann, (lena, _)) = (joined("ann"), invited("lena", :lead))
+    tab = invited("guest", :observer).0.open_tab("/clearances")
+    expect tab.is_visible("No clearance has been signed yet.")
+    lena.send(Server.fixings.confirm(fit(ann, "Sting bolt", 8).1))
+    _ = sign_as(lena, "Run 1")
+    remove_model_as(lena)
+    _ = sign_as(lena, "Run 2")
+    ann.send(Server.clearances.withdraw("I heard a rattle"))
+    _ = (sign_as(lena, "Run 3"), sign_as(lena, "Run 4"))
+
+    tab.reload()
+    expect column(tab, 2) == ["Run 4", "Run 3", "Run 2", "Run 1"]
+    expect column(tab, 5) == ["Stands", "Replaced", "Withdrawn", "Canceled"]
+    tab.click("Clearance 1")
+    expect tab.texts(css(".balance dd")) == ["8", "0", "8", "0"]
+    expect tab.texts(css(".signature")) == ["lena"]
+    tab.visit("/clearances/5")
+    expect tab.is_visible("There's no clearance with that number.")
+
+    tab.visit("/")
+    expect not tab.is_visible("Withdraw clearance")
+    tab.click("See the clearance")
+    expect tab.is_visible("Run 4") and tab.is_visible("Stands")
+    tab.set_network(:offline)
+    wait(10s)
+    expect tab.texts(css("main .badge")) == ["Status unknown"]
+  })
+}

@@ -5,6 +5,7 @@ import site
 import ./layout { Plain }
 import ./account_screen
 import ./board_screen
+import ./clearance_screens
 import ./door_screen
 import ./log_screen
 import ./people_screen

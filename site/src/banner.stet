@@ -21,7 +21,10 @@ pub view Banner(latest: Status, sheet: Sheet, me: Me) {
         if @judged.verdict is :unsigned and me.may_lead {
           <a class="button sign" href="/sheet"><Icon name={icons.signature}/>"Review and sign"</a>
         }
-        if latest.clearance is not none and me.may_record { <WithdrawButton/> }
+        if latest.clearance is some(standing) {
+          <a class="button on-panel" href="/clearances/{standing.number}">"See the clearance"</a>
+          if me.may_record { <WithdrawButton/> }
+        }
       </div>
     </div>
     <div class="drawing"><TunnelDrawing shown={@judged.verdict} latest={latest}/></div>

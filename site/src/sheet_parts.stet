@@ -28,12 +28,14 @@ pub view SheetTable(rows: List<SheetRow>) {
     data_table.column("confirmed", "Fixed"),
     data_table.column("unaccounted", "Unaccounted"),
   ]
+  var query = data_table.Query { page_size: 1_000 }  // A sheet is signed and printed as a whole.
   live table = data_table.table(
     rows,
     row => "{row.item_id}",
     @columns,
+    @query,
     default_sort: "-unaccounted",
-    is_paged: false,
+    on.query: @query = value,
   )
 
   <data_table.Table table={@table} label="Count sheet" empty="Nothing inside, and nothing moved.">
@@ -49,6 +51,7 @@ pub view SheetTable(rows: List<SheetRow>) {
       }
     }
   </data_table.Table>
+  if @table.page_count > 1 { <data_table.Footer table={@table}/> }
 }
 
 // Says how an entry ended the clearance before it.

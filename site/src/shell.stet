@@ -24,6 +24,7 @@ pub view Shell(children: view()) in Layout {
       <nav>
         <NavLink section=""><Icon name={icons.wind}/>"Tunnel"</NavLink>
         <NavLink section="sheet"><Icon name={icons.clipboard_list}/>"Sheet"</NavLink>
+        <NavLink section="clearances"><Icon name={icons.signature}/>"Clearances"</NavLink>
         <NavLink section="log"><Icon name={icons.scroll_text}/>"Log"</NavLink>
         if @me.may_manage_people {
           <NavLink section="people"><Icon name={icons.users}/>"People"</NavLink>

@@ -15,7 +15,7 @@ const longest_silence = 10s
 
 // These outlast a screen, so that going Back to an old one doesn't pass for news.
 var last_heard: Moment? = none
-var is_cut_off = false
+pub var is_cut_off = false
 
 action await_next_word() {
   restart if running
