@@ -51,6 +51,9 @@ a.item-name:not(:hover) { text-decoration: none }
 .with-icon > svg { flex: none; color: var(--muted-foreground) }
 .short-form { max-width: 28rem }
 
+/* A dialog would otherwise take these from the table cell that opens it. */
+dialog { text-align: start; white-space: normal; overflow-wrap: anywhere }
+
 .sign-in { width: 100%; max-width: 24rem; margin-inline: auto }
 .signed-out { visibility: hidden }
 .sign-in-again { width: 26rem; border: 0; background: none; box-shadow: none }

@@ -1,5 +1,6 @@
 // Fixing things to the model, confirming them, and taking them off again.
 import calls { Seen }
+import fields
 import server/backend { Tx, User }
 import ../share/inputs { Location, Quantity, Reason }
 import ./account { Signature }
@@ -15,6 +16,8 @@ pub data ShownFixing {
   fixed: Signature,
   confirmed: Signature?,
 }
+
+pub ShownFixing is fields.Fields
 
 fn shown(db: State, user: User, id: Int, fixing: Fixing) -> ShownFixing {
   ShownFixing {

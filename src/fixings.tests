@@ -3,6 +3,7 @@ import test_tabs { css }
 import server/scenarios { TestClient, becomes_true, wait }
 import ../share/count { Count }
 import ./account { joined, signed_in }
+import ./history { column }
 import ./items { count_of, seen_by, take_out }
 import ./main { play }
 import ./people { invited }
@@ -127,5 +128,32 @@ test "a second person confirms one fixing and sends another back" with scenarios
     expect becomes_true(3s, () => hers.is_visible("No fixing needs confirming."))
     expect hers.texts(css("#loose .item-name")) == ["Dowel", "Clamp"]
     expect hers.texts(css(".balance dd")) == ["16", "7", "4", "5"]
+  })
+}
+
+test "the model's screen lists what's confirmed, until it's taken off or leaves"
+    with scenarios, test_tabs {
+  play(() => {
+    (ann, (lena, _)) = (joined("ann"), invited("lena", :lead))
+    lena.send(Server.fixings.confirm(fit(ann, "M4 screw", 4).1))
+    (_, fin) = fit(lena, "Dowel", 2, "Fin")
+    tab = ann.open_tab("/model")
+    expect tab.is_visible("4 pieces confirmed as fixed") and column(tab, 1) == ["M4 screw"]
+    expect column(tab, 4)[0].starts_with("ann") and column(tab, 5)[0].starts_with("lena")
+    expect tab.is_visible("1 more fixing is waiting to be confirmed.")
+    expect not tab.is_visible("The model has left")
+
+    tab.click("Take off M4 screw, Port flap")
+    tab.type("How many did you take off?", "1")
+    tab.click("Record as loose")
+    ann.send(Server.fixings.confirm(fin))
+    leading = lena.open_tab("/model")
+    expect column(leading, 2) == ["2", "3"] and column(leading, 3) == ["Fin", "Port flap"]
+
+    leading.click("The model has left")
+    leading.click("Yes, with everything on it")
+    expect leading.is_visible("Nothing has been confirmed as fixed.")
+    leading.click("Tunnel")
+    expect leading.texts(css(".balance dd")) == ["6", "5", "0", "1"]
   })
 }

@@ -8,6 +8,7 @@ import ./board_screen
 import ./clearance_screens
 import ./door_screen
 import ./log_screen
+import ./model_screen
 import ./people_screen
 import ./reset_screens
 import ./sheet_screen

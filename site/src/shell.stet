@@ -22,12 +22,13 @@ pub view Shell(children: view()) in Layout {
         <Icon name={icons.fan}/><span class="wide-only">"Nothing Left"</span>
       </a>
       <nav>
-        <NavLink section=""><Icon name={icons.wind}/>"Tunnel"</NavLink>
-        <NavLink section="sheet"><Icon name={icons.clipboard_list}/>"Sheet"</NavLink>
-        <NavLink section="clearances"><Icon name={icons.signature}/>"Clearances"</NavLink>
-        <NavLink section="log"><Icon name={icons.scroll_text}/>"Log"</NavLink>
+        <NavLink to="/"><Icon name={icons.wind}/>"Tunnel"</NavLink>
+        <NavLink to="/model"><Icon name={icons.plane}/>"Model"</NavLink>
+        <NavLink to="/sheet"><Icon name={icons.clipboard_list}/>"Sheet"</NavLink>
+        <NavLink to="/clearances"><Icon name={icons.signature}/>"Clearances"</NavLink>
+        <NavLink to="/log"><Icon name={icons.scroll_text}/>"Log"</NavLink>
         if @me.may_manage_people {
-          <NavLink section="people"><Icon name={icons.users}/>"People"</NavLink>
+          <NavLink to="/people"><Icon name={icons.users}/>"People"</NavLink>
         }
       </nav>
       <div class="row">
@@ -60,10 +61,11 @@ pub view Shell(children: view()) in Layout {
   <toasts.ToastList/>
 }
 
-view NavLink(section: Str, children: view()) {
-  live is_current = (router.segments().first() else "") == section
+view NavLink(to: Href, children: view()) {
+  live section = router.segments().first() else ""
+  live is_current = "/{@section}" == "{to}"
 
-  <a href="/{section}" aria-current={if @is_current { "page" }}>
+  <a href={to} aria-current={if @is_current { "page" }}>
     children()
   </a>
 }

@@ -1,0 +1,115 @@
+// What's been confirmed as fixed to the model, and the two ways that it can come off.
+import calls
+import icons { Icon }
+import locale
+import extra/data_table
+import widgets/dialog
+import ../../src/account { Signature }
+import ../../src/fixings { ShownFixing }
+import ./item_parts { CountField, EntryDialog }
+import ./shell { Shell }
+
+view ModelScreen() at "/model" in Shell {
+  live me = await Server.account.me()
+  live everything = await Server.fixings.list()
+  live confirmed = @everything.filter(fixing => fixing.confirmed is not none)
+  live waiting = @everything.size - @confirmed.size
+  live columns = [
+    data_table.column("name", "Item", cell_class: "wrap"),
+    data_table.column("quantity", "Pieces"),
+    data_table.column("location", "Where", cell_class: "wrap"),
+    data_table.column("fixed.name", "Fixed by"),
+    data_table.column("confirmer", "Confirmed by", has_data: false),
+    data_table.actions_column("Take off", width: 110),
+  ]
+  live table =
+    data_table.table(@confirmed, fixing => "{fixing.id}", @columns, default_sort: "location")
+
+  <title>"On the model"</title>
+  <header>
+    <hgroup>
+      <h1>"On the model"</h1>
+      <p>"{pieces_in(@confirmed)} confirmed as fixed"</p>
+    </hgroup>
+    if @me.may_lead and not @confirmed.is_empty() { <RemoveModelButton on_model={@everything}/> }
+  </header>
+  if @waiting > 0 {
+    <p class="alert warning">
+      <a href="/">
+        "{@waiting.with_noun("more fixing is", "more fixings are")} waiting to be confirmed."
+      </a>
+    </p>
+  }
+  <data_table.Search table={@table}/>
+  <data_table.Table
+    table={@table}
+    label="On the model"
+    empty="Nothing has been confirmed as fixed."
+  >
+    view cell(fixing, field) {
+      match field {
+        "name" => <a class="item-name" href="/items/{fixing.item_id}">{fixing.name}</a>
+        "fixed.name" => <Signed by={fixing.fixed}/>
+        "confirmer" => if fixing.confirmed is some(signature) { <Signed by={signature}/> }
+        "actions" => if @me.may_record { <TakeOffButton fixing={fixing}/> }
+        else => "{@table.cell_text(fixing, field)}"
+      }
+    }
+  </data_table.Table>
+  if @table.page_count > 1 { <data_table.Footer table={@table}/> }
+}
+
+fn pieces_in(list: [ShownFixing]) -> Text {
+  list.sum(fixing => fixing.quantity).with_noun("piece", "pieces")
+}
+
+view Signed(by: Signature) {
+  <div>{by.name}<br/><small class="muted">{locale.date_time(by.at)}</small></div>
+}
+
+view TakeOffButton(fixing: ShownFixing) {
+  live decision = calls.deciding_on(fixing)
+  var is_asking = false
+
+  <button
+    class="small"
+    aria-label="Take off {fixing.name}, {fixing.location}"
+    on.click={@is_asking = true}
+  >
+    "Take off"
+  </button>
+  if @is_asking {
+    <EntryDialog
+      heading="Take off the model"
+      detail="{fixing.name}: {fixing.quantity} at “{fixing.location}”"
+      accept="Record as loose"
+      on.close={@is_asking = false}
+      on.submit={
+        await Server.fixings.take_off(@decision.seen, form)
+        @is_asking = false
+      }
+    >
+      <CountField label="How many did you take off?" most={fixing.quantity}/>
+      <p class="muted">
+        "They count as loose until they're carried out, or fixed and confirmed again."
+      </p>
+    </EntryDialog>
+  }
+}
+
+view RemoveModelButton(on_model: List<ShownFixing>) {
+  live decision = calls.deciding_on(on_model)
+
+  fn ask() {
+    if await dialog.confirm(
+      "Has the model left the tunnel?",
+      detail: "{pieces_in(on_model)} on it will count as carried out. Check that none has come off.",
+      accept: "Yes, with everything on it",
+      is_destructive: true,
+    ) {
+      await Server.fixings.remove_model(@decision.seen)
+    }
+  }
+
+  <button on.click={await ask()}><Icon name={icons.plane_takeoff}/>"The model has left"</button>
+}
