@@ -53,3 +53,4 @@ Technicians, test leads and admins are "the crew".
   previous clearance was signed.
 - A screen that hears nothing from the server for ten seconds says "Status unknown".
 - The number carried out or fixed isn't filled in for you, unless only one piece is left.
+- A carry-out that was a mistake can be corrected at any time, which makes the pieces loose again.

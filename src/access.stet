@@ -64,6 +64,10 @@ pub fn State.entry_count(self, _reader: User) -> Int { @log.size() }
 
 pub fn State.entry(self, _reader: User, number: Int) -> Entry? { @log.get(number) }
 
+pub fn State.entries_about(self, _reader: User, item_id: Int) -> List<(Int, Entry)> {
+  @log.all_with_key(it => it.item, item_id).to_list()
+}
+
 pub fn State.clearance_count(self, _reader: User) -> Int { @clearances.size() }
 
 pub fn State.clearance(self, _reader: User, number: Int) -> Clearance? { @clearances.get(number) }

@@ -21,7 +21,7 @@ pub data ShownEntry {
 
 pub ShownEntry is fields.Fields
 
-pub fn shown(db: State, user: User, number: Int, entry: Entry) -> ShownEntry {
+fn shown(db: State, user: User, number: Int, entry: Entry) -> ShownEntry {
   (action, subject): (Action, Subject) = match entry.event {
     :carried_in(id, quantity) => (:carried_in, :item(id, db.item(user, id).name, quantity))
     :moved(id, move, quantity) => (action_for(move), :item(id, db.item(user, id).name, quantity))
@@ -63,6 +63,11 @@ const latest_count = 6
 
 export query latest(user: User, db: State) -> List<ShownEntry> {
   back_from(db, user, db.entry_count(user), latest_count)
+}
+
+// Oldest first.
+export query of_item(user: User, db: State, id: Int) -> List<ShownEntry> {
+  db.entries_about(user, id).map(((number, entry)) => shown(db, user, number, entry))
 }
 
 // One page of the entries that match, newest first.

@@ -16,7 +16,7 @@ pub data ShownItem {
   version: Version,
 }
 
-pub fn shown(db: State, id: Int, item: Item) -> ShownItem {
+fn shown(db: State, id: Int, item: Item) -> ShownItem {
   ShownItem {
     id,
     name: item.name,

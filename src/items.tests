@@ -165,3 +165,28 @@ test "someone is stopped if a colleague counts the same item while they type"
     expect count_of(ann, screws).carried_out == 2
   })
 }
+
+test "an item's screen tells its story, and corrects a carry-out" with scenarios, test_tabs {
+  play(() => {
+    (ann, bo) = (joined("ann"), joined("bo"))
+    screws = ann.send(Server.items.carry_in("M4 screw", :part, 10))
+    _ = fit(bo, "Dowel", 2)
+    bo.send(Server.fixings.confirm(ann.send(Server.fixings.fix(seen_by(ann, screws), 3, "Fin"))))
+    take_out(bo, screws, 6)
+    tab = ann.open_tab("/")
+    tab.click(css("#loose .item-name"))
+    expect tab.texts(css(".places dd")) == ["1", "0", "3", "6"]
+
+    tab.click("Correct a carry-out")
+    tab.type("How many didn't come out?", "1")
+    tab.click("Record as loose")
+    expect tab.texts(css(".places dd")) == ["2", "0", "3", "5"] and tab.count(css(".bar span")) == 3
+    expect tab.texts(css(".deed")) == [
+      "ann carried in M4 screw (10)",
+      "ann fixed M4 screw (3)",
+      "bo confirmed M4 screw (3)",
+      "bo carried out M4 screw (6)",
+      "ann reported as still inside M4 screw (1)",
+    ]
+  })
+}

@@ -7,6 +7,7 @@ import ./account_screen
 import ./board_screen
 import ./clearance_screens
 import ./door_screen
+import ./item_screen
 import ./log_screen
 import ./model_screen
 import ./people_screen

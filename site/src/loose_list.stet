@@ -56,7 +56,7 @@ view LooseRow(item: ShownItem, may_record: Bool) {
   <li>
     <b class="pieces">"{@left}"</b>
     <div class="what">
-      <span class="item-name">{item.name}</span>
+      <a class="item-name" href="/items/{item.id}">{item.name}</a>
       <small class="muted">
         <KindIcon kind={item.kind}/>
         <span class="tally">{tally(item.count)}</span>

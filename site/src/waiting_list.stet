@@ -33,7 +33,7 @@ view WaitingCard(fixing: ShownFixing, me: Me) {
     <div class="summary">
       <b class="pieces">"{fixing.quantity}"</b>
       <div class="what">
-        <span class="item-name">{fixing.name}</span>
+        <a class="item-name" href="/items/{fixing.item_id}">{fixing.name}</a>
         <span>{fixing.location}</span>
         <small class="muted">
           "Fixed by {fixing.fixed.name} · " <RelativeTime at={fixing.fixed.at} is_past={true}/>

@@ -1,0 +1,77 @@
+// One item: where each of its pieces is, and how it got there.
+import calls
+import icons { Icon }
+import ../../share/count { Count, Place }
+import ../../src/account
+import ../../src/history
+import ../../src/items { ShownItem }
+import ./entry_parts { EntryList }
+import ./item_parts { CountField, EntryDialog }
+import ./layout { Field }
+import ./shell { Shell }
+
+view ItemScreen(id: Int) at "/items/{id}" in Shell {
+  live me = await Server.account.me()
+  live item = await Server.items.one(id)
+  live entries = await Server.history.of_item(id)
+
+  <title>{@item.name}</title>
+  <header>
+    <hgroup>
+      <h1>{@item.name}</h1>
+      <p>
+        "Item {id} · {@item.kind.label} · {@item.count.carried_in} carried in by {@item.brought.name}"
+      </p>
+    </hgroup>
+    if @me.may_record and @item.count.carried_out > 0 { <StillInsideButton item={@item}/> }
+  </header>
+  <Whereabouts pieces={@item.count}/>
+  <section>
+    <h2>"History"</h2>
+    <EntryList entries={@entries}/>
+  </section>
+}
+
+view Whereabouts(pieces: Count) {
+  <div class="card stack">
+    <div class="bar" aria-hidden="true">
+      for place in Place.all if pieces.at(place) > 0 {
+        <span class={place.name} style.flex-grow="{pieces.at(place)}"></span>
+      }
+    </div>
+    <dl class="places">
+      for place in Place.all {
+        <div class={place.name}><dt>{label_for(place)}</dt><dd>"{pieces.at(place)}"</dd></div>
+      }
+    </dl>
+  </div>
+}
+
+table label_for(place: Place) -> Str {
+  :loose    => "Loose inside"
+  :awaiting => "To confirm"
+  :on_model => "Confirmed fixed"
+  :outside  => "Carried out"
+}
+
+view StillInsideButton(item: ShownItem) {
+  live decision = calls.deciding_on(item.version)
+  var is_asking = false
+
+  <button on.click={@is_asking = true}><Icon name={icons.undo_2}/>"Correct a carry-out"</button>
+  if @is_asking {
+    <EntryDialog
+      heading="Still inside"
+      detail="{item.name}: {item.count.carried_out} recorded as out"
+      accept="Record as loose"
+      on.close={@is_asking = false}
+      on.submit={
+        await Server.items.report_still_inside(@decision.seen, form)
+        @is_asking = false
+      }
+    >
+      <CountField label="How many didn't come out?" most={item.count.carried_out}/>
+      <Field label="Note (optional)" name="note" autocomplete="off"/>
+    </EntryDialog>
+  }
+}
