@@ -17,11 +17,11 @@ The brief leaves these open. Each says what the app does today.
 |-|-|-|-|-|-|
 | See whether the tunnel is clear, who signed, and how many pieces remain | yes | yes | yes | yes | yes |
 | See the items, the log and past clearances | | yes | yes | yes | yes |
-| Record, confirm someone else's fixing, and withdraw a clearance | | | yes | yes | yes |
+| Record, confirm someone else's fixing, and withdraw a clearance | | | yes | yes | |
 | Sign a clearance, and record that the model has left | | | | yes | |
 | See email addresses, invite people, give roles and disable accounts | | | | | yes |
 
-Technicians, test leads and admins are "the crew".
+Technicians and test leads are "the crew". An admin who also works in the tunnel uses a second account.
 
 ## Rules that must always hold
 1. The tunnel is clear only when, for every item, the number in equals the number out plus the

@@ -6,16 +6,17 @@ part of state
 
 pub type Duty = record | lead | manage_people
 
-// An admin doesn't lead: looking after the accounts doesn't qualify anyone to start the fan.
+// An admin makes no entries. They often have a second account to work with, and could otherwise use
+// one to confirm the other's fixings.
 pub table may(role: Role, duty: Duty) -> Bool {
-  :technician or :lead or :admin | :record        => true
-  :lead                          | :lead          => true
-  :admin                         | :manage_people => true
-  _                              | _              => false
+  :technician or :lead | :record        => true
+  :lead                | :lead          => true
+  :admin               | :manage_people => true
+  _                    | _              => false
 }
 
 table refusal(duty: Duty) -> Str {
-  :record        => "Observers can't make entries. Ask an admin to make you a technician."
+  :record        => "Only technicians and test leads can make entries."
   :lead          => "Only a test lead can do that."
   :manage_people => "Only an admin can do that."
 }

@@ -5,7 +5,7 @@ import server/two_worlds
 import ./account { joined, signed_in }
 import ./clearances { sign_as }
 import ./fixings { fit }
-import ./items { take_out }
+import ./items { seen_by, take_out }
 import ./main { play }
 import ./people { invited }
 
@@ -74,11 +74,12 @@ fn set_up_users(name: Str) -> Customer {
   work_a_shift(technician, lead, name)
   Customer {
     people: [lead, copy technician],
-    staff: [admin],
+    staff: [copy admin],
     staff_only: ["/_calls/people/*"],
     refused: [
       (signed_out, "/_calls/account/me"),
       (leaver, "/_calls/account/me {for_the_crew}"),
+      (admin, "/_calls/* except {for_everyone} /_calls/people/*"),
       (observer, "/_calls/* except {for_everyone}"),
       (technician, "/_calls/* except {for_everyone} {for_the_crew}"),
     ],
@@ -92,6 +93,8 @@ fn work_a_shift(technician: TestClient, lead: TestClient, name: Str) {
   lead.send(Server.fixings.confirm(fixing_id))
   newest = copy (lead.send(Server.fixings.list()).last() else panic("it has just been fixed"))
   technician.send(Server.fixings.take_off(Seen.of(newest), 1))
+  take_out(technician, item_id, 1)
+  technician.send(Server.items.report_still_inside(seen_by(technician, item_id), 1, ""))
   take_out(technician, item_id, 1)
   _ = lead.post_call(Server.fixings.remove_model(Seen.of(lead.send(Server.fixings.list()))))
 }

@@ -22,7 +22,7 @@ pub fn fit(
 test "nobody confirms their own fixing, whatever their role" with scenarios {
   play(() => {
     bo = joined("bo")
-    for person in [joined("ann"), invited("lena", :lead).0, signed_in("admin")] {
+    for person in [joined("ann"), invited("lena", :lead).0] {
       (screws, flap) = fit(person, "M4 screw", 4)
       expect person.send(Server.fixings.confirm(flap)) fails e
         and e.message == "You fixed this, so someone else has to confirm it."
@@ -32,12 +32,16 @@ test "nobody confirms their own fixing, whatever their role" with scenarios {
   })
 }
 
-test "whoever only carried a part in may confirm it, and an observer may not" with scenarios {
+test "whoever only carried a part in may confirm it, but no observer or admin" with scenarios {
   play(() => {
     (ann, bo, (guest, _)) = (joined("ann"), joined("bo"), invited("guest", :observer))
     screws = ann.send(Server.items.carry_in("M4 screw", :part, 4))
     flap = bo.send(Server.fixings.fix(seen_by(bo, screws), 4, "Port flap"))
-    expect guest.send(Server.fixings.confirm(flap)) fails e and e.kind is :forbidden
+    for outsider in [guest, signed_in("admin")] {
+      expect outsider.send(Server.fixings.confirm(flap)) fails e
+        and e.message == "Only technicians and test leads can make entries."
+    }
+
     ann.send(Server.fixings.confirm(flap))
   })
 }

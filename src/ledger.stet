@@ -5,6 +5,9 @@ fn Stamp.new(tx: Tx) -> Stamp { Stamp { user_id: tx.user_id, at: tx.now } }
 
 // Adds an entry to the log, and returns its number.
 fn State.write(edit self, tx: Tx, event: Event, note: Str) -> Int {
+  // Whichever clearance stood before, it doesn't stand after another entry.
+  claim if event is :signed(new_one) { @standing_clearance() == new_one } else { not @is_clear() }
+
   number = @log.size() + 1
   @log.insert(number, Entry { stamp: Stamp(tx), event, note })
   number
@@ -14,6 +17,10 @@ fn State.write(edit self, tx: Tx, event: Event, note: Str) -> Int {
 
 // Returns the new item's number.
 pub fn State.carry_in(edit self, tx: Tx, name: ItemName, kind: Kind, quantity: Quantity) -> Int {
+  // A tool that can't be recorded would go in unrecorded, so nothing but the role may stop this.
+  claim succeeds == is_crew(tx.role)
+  claim if succeeds { @items.row(result)?.count == Count { carried_in: quantity } }
+
   permit(tx.role, :record)
   id = @items.size() + 1
   last_entry = @write(tx, :carried_in(id, quantity), "")

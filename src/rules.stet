@@ -32,7 +32,7 @@ pub State is saved_state.Stored {
     is_by_crew = log.all_new_values(
       before.log,
       entry => entry.stamp,
-      stamp => stamp == Stamp(tx) and tx.role >= Role.technician.rank,
+      stamp => stamp == Stamp(tx) and is_crew(tx.role),
     )
     kept_authors = tx.keeps_rule("an entry names the crew member who made it", is_by_crew)
     proved require kept_authors
@@ -134,6 +134,8 @@ pub State is saved_state.Stored {
     proved require kept_confirmed
   }
 }
+
+fn is_crew(rank: Int) -> Bool { rank == Role.technician.rank or rank == Role.lead.rank }
 
 fn Item.has_origin_of(self, other: Item) -> Bool {
   @name == other.name

@@ -56,8 +56,11 @@ test "an entry names the crew member who made it" {
   expect broken_rule(with_screws(), "bo", (db, tx) => db.carry_out(tx, screws, 1, "")) == ""
   expect broken_rule(with_screws(), "bo", (db, _) => db.carry_out(tx_of("ann"), screws, 1, ""))
     == rule
-  expect broken_rule(with_screws(), "guest", (db, tx) => _ = db.write(tx, :carried_in(2, 1), ""))
-    == rule
+  expect broken_rule(
+    with_screws(),
+    each("guest", "admin"),
+    (db, tx) => _ = db.write(tx, :carried_in(2, 1), ""),
+  ) == rule
 }
 
 test "what was carried in, and by whom, never changes" {
@@ -137,7 +140,9 @@ fn forge_signing(edit db: State, tx: Tx) { _ = db.write(tx, :signed(1), "") }
 test "only a lead clears the tunnel, and only when every item balances" {
   rule = "only a lead clears the tunnel, and only when every item balances"
   expect broken_rule(balanced(), "lena", forge_signing) == ""
-  expect broken_rule(balanced(), each("ann", "admin"), forge_signing) == rule
+  expect broken_rule(balanced(), "ann", forge_signing) == rule
+  expect broken_rule(balanced(), "admin", forge_signing)
+    == "an entry names the crew member who made it"
   expect broken_rule(with_screws(), "lena", forge_signing) == rule
 
   var unconfirmed = with_fixing()

@@ -24,6 +24,15 @@ view BoardScreen() at "/" in Shell {
   <div class="board">
     <div class="stack">
       if @me.may_record { <CarryInForm/> }
+      if @me.may_manage_people {
+        <div class="alert">
+          <p>
+            "Admins make no entries. "
+            <a href="/people">"Invite the technicians and a test lead"</a>
+            ", who keep the count."
+          </p>
+        </div>
+      }
       <LooseList loose={@loose} me={@me}/>
     </div>
     <div class="stack">

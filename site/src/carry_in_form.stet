@@ -16,6 +16,7 @@ pub view CarryInForm() {
   live known = Server.items.suggestions()
   live matches = (@known else []).filter(it => text_search.contains(it.name, @typed))
 
+  // allow(unchecked-edit): A suggestion only fills in a new item, and replaces nothing.
   <form
     class="card carry-in"
     on.submit={

@@ -83,7 +83,7 @@ view LooseRow(item: ShownItem, may_record: Bool) {
         on.close={@step = none}
         on.submit={
           await Server.items.carry_out(@decision.seen, form)
-          @step = none
+          if @step == :carry_out { @step = none }
         }
       >
         <CountField label="How many did you count outside?" most={@left}/>
@@ -98,7 +98,7 @@ view LooseRow(item: ShownItem, may_record: Bool) {
         on.close={@step = none}
         on.submit={
           _ = await Server.fixings.fix(@decision.seen, form)
-          @step = none
+          if @step == :fix { @step = none }
         }
       >
         <CountField label="How many did you fix?" most={@left}/>

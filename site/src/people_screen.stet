@@ -25,7 +25,7 @@ view PeopleScreen() at "/people" in Shell {
   <header>
     <hgroup>
       <h1>"People"</h1>
-      <p>"Give each person one account. Someone with two could confirm their own work."</p>
+      <p>"Give nobody two crew accounts, or they could confirm their own work."</p>
     </hgroup>
     <button class="primary" on.click={@is_inviting = true}>
       <Icon name={icons.user_plus}/>

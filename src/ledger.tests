@@ -1,0 +1,143 @@
+// Plays random shifts against a plain model, which follows each piece by itself and keeps no
+// totals.
+
+type Person = ann | bo | lena
+type Few = Int where 1 <= it <= 3
+
+// `pick` chooses among the items or the fixings that there are by then.
+type Step =
+  | bring(quantity: Few)
+  | take_away(pick: u8, quantity: Few)
+  | take_all_away
+  | correct(pick: u8, quantity: Few)
+  | fit(pick: u8, quantity: Few)
+  | approve(pick: u8)
+  | reject(pick: u8)
+  | unscrew(pick: u8, quantity: Few)
+  | wheel_out
+  | declare
+  | doubt
+
+type Spot = floor | marked(fixing: Int) | checked(fixing: Int) | gone
+data Piece { item: Int, spot: Spot }
+
+type Model {
+  pieces: List<Piece> = [],
+  item_count: Int = 0,
+  fixers: Map<Int, Person> = Map(),  // by fixing
+  is_signed: Bool = false,
+}
+
+fn Model.count_at(self, spot: Spot) -> Int { @pieces.count(piece => piece.spot == spot) }
+
+// Returns false if too few pieces match.
+fn Model.shift(edit self, quantity: Int, to: Spot, matches: fn(Piece) -> Bool) -> Bool {
+  if quantity == 0 or @pieces.count(piece => matches(piece)) < quantity { return false }
+
+  for _ in 0..quantity {
+    at = @pieces.find_where(piece => matches(piece)) else panic("they've been counted")
+    @pieces[at].spot = to
+  }
+
+  @is_signed = false
+  true
+}
+
+// Takes the step in both, and expects the ledger to refuse it exactly when the model does.
+fn take_step(edit db: State, edit model: Model, person: Person, step: Step) {
+  tx = tx_of(person.name)
+  match step {
+    :bring(quantity) => {
+      item = db.carry_in(tx, "Screw", :part, quantity)
+      for _ in 0..quantity { model.pieces.push(Piece { item, spot: :floor }) }
+      model.item_count += 1
+      model.is_signed = false
+    }
+    :take_away(pick, quantity) => {
+      item = model.pick_item(pick)
+      is_possible = model.shift(quantity, :gone, it => it == Piece { item, spot: :floor })
+      expect is_possible != (db.carry_out(tx, item, quantity, "") fails _)
+    }
+    :take_all_away => {
+      for piece in model.pieces.filter(it => it.spot is :floor) {
+        db.carry_out(tx, piece.item, 1, "")
+      }
+
+      _ = model.shift_all(:floor, :gone)
+    }
+    :correct(pick, quantity) => {
+      item = model.pick_item(pick)
+      is_possible = model.shift(quantity, :floor, it => it == Piece { item, spot: :gone })
+      expect is_possible != (db.report_still_inside(tx, item, quantity, "") fails _)
+    }
+    :fit(pick, quantity) => {
+      (item, id) = (model.pick_item(pick), db.log.size() + 1)
+      is_possible = model.shift(quantity, :marked(id), it => it == Piece { item, spot: :floor })
+      expect is_possible != (db.fix(tx, item, quantity, "Fin") fails _)
+      if is_possible { model.fixers[id] = person }
+    }
+    :approve(pick) => {
+      id = model.pick_fixing(pick)
+      is_possible = model.fixers.get(id) != person and model.shift_all(:marked(id), :checked(id))
+      expect is_possible != (db.confirm(tx, id) fails _)
+    }
+    :reject(pick) => {
+      id = model.pick_fixing(pick)
+      is_possible = model.shift_all(:marked(id), :floor)
+      expect is_possible != (db.send_back(tx, id, "Loose") fails _)
+    }
+    :unscrew(pick, quantity) => {
+      id = model.pick_fixing(pick)
+      is_possible = model.shift(quantity, :floor, it => it.spot == :checked(id))
+      expect is_possible != (db.take_off(tx, id, quantity) fails _)
+    }
+    :wheel_out => {
+      on_model = model.pieces.count(it => it.spot is :checked(_))
+      is_possible = person is :lena
+        and model.marked() == 0
+        and model.shift(on_model, :gone, it => it.spot is :checked(_))
+      before = copy db
+      expect is_possible != (db.remove_model(tx) fails _)
+      if not is_possible { db = before }  // The store undoes a change that fails partway.
+    }
+    :declare => {
+      is_possible = person is :lena and model.marked() == 0 and model.count_at(:floor) == 0
+      expect is_possible != (db.sign(tx, "Run") fails _)
+      if is_possible { model.is_signed = true }
+    }
+    :doubt => {
+      expect model.is_signed != (db.withdraw(tx, "Rattle") fails _)
+      model.is_signed = false
+    }
+  }
+}
+
+fn Model.shift_all(edit self, source: Spot, target: Spot) -> Bool {
+  @shift(@count_at(source), target, piece => piece.spot == source)
+}
+
+fn Model.marked(self) -> Int { @pieces.count(piece => piece.spot is :marked(_)) }
+fn Model.pick_item(self, pick: u8) -> Int { Int(pick) % max(@item_count, 1) + 1 }
+
+fn Model.pick_fixing(self, pick: u8) -> Int {
+  @fixers.keys().get(Int(pick) % max(@fixers.size, 1)) else 0
+}
+
+// Every shift begins with a piece in each place, so that each kind of step has something to act on.
+const opening: List<(Person, Step)> = [
+  (:ann, :bring(3)), (:ann, :fit(0, 2)), (:bo, :approve(0)), (:bo, :fit(0, 1)), (:bo, :bring(2)),
+  (:bo, :take_away(1, 1)),
+]
+
+test "the ledger agrees with a model that follows each piece" (steps: List<(Person, Step)>) {
+  var db = State {}, model = Model {}
+  for (person, step) in opening + steps {
+    take_step(edit db, edit model, person, step)
+    expect db.loose_pieces() == model.count_at(:floor) and db.awaiting_pieces() == model.marked()
+    expect (db.standing_signature() is not none) == model.is_signed
+
+    // Nothing that's inside can be missing from the sheet that a lead signs.
+    listed = db.current_sheet().map(line => line.item_id)
+    expect model.pieces.all(piece => piece.spot is :gone or listed.has(piece.item))
+  }
+}
