@@ -17,19 +17,6 @@
   --panel: repeating-linear-gradient(135deg, #33383f 0 24px, #3c424a 24px 48px);
 }
 
-.lamp {
-  display: inline-flex;
-  gap: 0.4em;
-  align-items: center;
-  padding: 0.3rem 0.75rem;
-  border-radius: 1rem;
-  color: var(--lamp);
-  font-size: 0.8125rem;
-  font-weight: 700;
-  text-decoration: none;
-  white-space: nowrap;
-}
-
 .statement h1 {
   display: flex;
   gap: 0.25em;
@@ -49,6 +36,9 @@
 a.item-name:not(:hover) { text-decoration: none }
 .with-icon { display: inline-flex; gap: 0.5rem; align-items: center }
 .with-icon > svg { flex: none; color: var(--muted-foreground) }
+p.alert { max-width: none }
+p.empty { max-width: none; padding-block: 1.5rem; border: 1px dashed var(--border); border-radius: 0.75rem }
+.plain-page { padding-top: 4rem }
 .short-form { max-width: 28rem }
 
 /* A dialog would otherwise take these from the table cell that opens it. */

@@ -145,7 +145,7 @@ test "the model's screen lists what's confirmed, until it's taken off or leaves"
     expect tab.is_visible("4 pieces confirmed as fixed") and column(tab, 1) == ["M4 screw"]
     expect column(tab, 4)[0].starts_with("ann") and column(tab, 5)[0].starts_with("lena")
     expect tab.is_visible("1 more fixing is waiting to be confirmed.")
-    expect not tab.is_visible("The model has left")
+    expect not tab.is_visible("Take the model out")
 
     tab.click("Take off M4 screw, Port flap")
     tab.type("How many did you take off?", "1")
@@ -154,7 +154,7 @@ test "the model's screen lists what's confirmed, until it's taken off or leaves"
     leading = lena.open_tab("/model")
     expect column(leading, 2) == ["2", "3"] and column(leading, 3) == ["Fin", "Port flap"]
 
-    leading.click("The model has left")
+    leading.click("Take the model out")
     leading.click("Yes, with everything on it")
     expect leading.is_visible("Nothing has been confirmed as fixed.")
     leading.click("Tunnel")

@@ -23,6 +23,8 @@ test "the door sign follows the count from loose to clear, and back" with scenar
     expect (door.count(css(".nut")), door.count(css(".ring"))) == (3, 1)
     expect door.texts(css("svg text")) == ["3 loose", "1 to confirm"]
 
+    expect explanation(open_tab("/")) == explanation(door)
+
     take_out(ann, washers, 3)
     expect becomes_true(3s, () => explanation(door) == "1 piece is waiting to be confirmed.")
     expect headline(door) == "Not clear"

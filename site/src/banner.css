@@ -12,8 +12,8 @@
 .sum { flex: 1 0 100%; padding: 0.75rem clamp(0.5rem, 3vw, 1.75rem); background: rgb(0 0 0 / 0.22) }
 .aside { font-size: 0.875rem; opacity: 0.8 }
 .sign { background: var(--lamp-amber); color: #14243a }
-.on-panel { border-color: rgb(255 255 255 / 0.5); background: none; color: #fff }
-.on-panel:hover { background: rgb(255 255 255 / 0.14) }
+.on-panel { background: rgb(255 255 255 / 0.16); color: #fff }
+.on-panel:hover { background: rgb(255 255 255 / 0.24) }
 
 @media (max-width: 40rem) {
   .drawing { padding-top: 0 }

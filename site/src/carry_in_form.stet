@@ -20,10 +20,11 @@ pub view CarryInForm() {
   <form
     class="card carry-in"
     on.submit={
-      number = await Server.items.carry_in(form)
-      toasts.show("Recorded as item {number}.")
+      _ = await Server.items.carry_in(form)
+      toasts.show("Recorded as carried in.")
       form.reset()
       @typed = ""
+      Window.focus("carry-in-name")
     }
   >
     <div class="name">

@@ -26,7 +26,7 @@ view ItemScreen(id: Int) at "/items/{id}" in Shell {
     if @me.may_record and @item.count.carried_out > 0 { <StillInsideButton item={@item}/> }
   </header>
   <Whereabouts pieces={@item.count}/>
-  <section>
+  <section class="card">
     <h2>"History"</h2>
     <EntryList entries={@entries}/>
   </section>

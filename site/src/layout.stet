@@ -14,7 +14,9 @@ pub view Layout(children: view()) {
 }
 
 // Goes around the screens that are just a form or a message.
-pub view Plain(children: view()) in Layout { <main class="flow narrow">children()</main> }
+pub view Plain(children: view()) in Layout {
+  <main class="flow narrow plain-page">children()</main>
+}
 
 // An input and its label. If what's typed is refused, Stet puts the reason after the label, inside
 // the div.

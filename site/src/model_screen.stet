@@ -111,5 +111,5 @@ view RemoveModelButton(on_model: List<ShownFixing>) {
     }
   }
 
-  <button on.click={await ask()}><Icon name={icons.plane_takeoff}/>"The model has left"</button>
+  <button on.click={await ask()}><Icon name={icons.plane_takeoff}/>"Take the model out"</button>
 }

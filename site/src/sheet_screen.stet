@@ -40,7 +40,7 @@ view SignForm(sheet: Sheet, name: Str) {
   >
     <h2>"Declare the tunnel clear"</h2>
     if sheet.standing_clearance is some(number) {
-      <p class="alert success">"Clearance {number} still stands. Signing again replaces it."</p>
+      <p class="alert">"Signing again replaces clearance {number}."</p>
     }
     if sheet.ending is some(entry) and entry.action is :withdrew {
       <div class="alert warning"><Ending entry={entry}/></div>

@@ -19,7 +19,7 @@ pub view Shell(children: view()) in Layout {
   <div class="shell">
     <header>
       <a class="brand" href="/" aria-label="Nothing Left">
-        <Icon name={icons.fan}/><span class="wide-only">"Nothing Left"</span>
+        <Icon name={icons.fan}/><span class="name">"Nothing Left"</span>
       </a>
       <nav>
         <NavLink to="/"><Icon name={icons.wind}/>"Tunnel"</NavLink>
@@ -43,7 +43,7 @@ pub view Shell(children: view()) in Layout {
         </a>
         <a class="button ghost" href="/account" aria-label="Your account">
           <Avatar name={@me.name}/>
-          <span class="wide-only">{@me.name}</span>
+          <span class="name">{@me.name}</span>
         </a>
         <button
           class="ghost icon"

@@ -11,7 +11,7 @@ pub table Verdict | headline: Str {
 }
 
 // The server speaks every two seconds, so this allows for a few slow replies.
-const longest_silence = 10s
+const longest_silence_seconds = 10
 
 // These outlast a screen, so that going Back to an old one doesn't pass for news.
 var last_heard: Moment? = none
@@ -21,7 +21,14 @@ action await_next_word() {
   restart if running
 
   @is_cut_off = false
-  await sleep(longest_silence)
+
+  // Timers stand still while a tablet sleeps, and its clock may be set back, so this goes by both.
+  deadline = Clock.now() + 1s * longest_silence_seconds
+  for _ in 0..longest_silence_seconds {
+    await sleep(1s)
+    if Clock.now() >= deadline { break }
+  }
+
   @is_cut_off = true
 }
 
