@@ -84,3 +84,22 @@ test "a technician withdraws the clearance, and the door sign changes" with scen
     expect becomes_true(3s, () => headline(door) == "Not signed")
   })
 }
+
+test "nor does going back on a stalled network, after seeing it canceled"
+    with scenarios, test_tabs {
+  (address, away) = (each("/", "/clearances/1"), each(css(".lamp"), "Log"))
+  play(() => {
+    (lena, _) = invited("lena", :lead)
+    _ = sign_as(lena)
+    tab = lena.open_tab(address)
+    tab.click(away)
+    wait(3s)
+    _ = lena.send(Server.items.carry_in("Torch", :tool, 1))
+    expect becomes_true(3s, () => tab.is_visible("Not clear"))
+    tab.set_network(:late_request(20s), only: "/_calls/")
+    tab.back()
+    expect not becomes_true(15s, () => tab.is_visible("Clear") or tab.is_visible("Stands"))
+    wait(10s)
+    expect tab.is_visible("Not clear")
+  })
+}
