@@ -1,7 +1,12 @@
 // Every change to the count.
 part of state
 
-fn Stamp.new(tx: Tx) -> Stamp { Stamp { user_id: tx.user_id, at: tx.now } }
+fn Stamp.new(tx: Tx) -> Stamp {
+  // The rules call this too, so only this claim would notice a mistake in it.
+  claim result.user_id == tx.user_id
+
+  Stamp { user_id: tx.user_id, at: tx.now }
+}
 
 // Adds an entry to the log, and returns its number.
 fn State.write(edit self, tx: Tx, event: Event, note: Str) -> Int {

@@ -22,11 +22,7 @@ pub State is saved_state.Stored {
       only_own_name or tx.role >= Role.admin.rank,
     )
 
-    only_grows = log.all_changes(before.log, (number, old_entry, _) => {
-      old_entry is none and before.log.size() < number <= log.size()
-    })
-
-    kept_log = tx.keeps_rule("the log only grows, at its end", only_grows)
+    kept_log = tx.keeps_rule("the log only grows, at its end", log_only_grows(before, after))
     proved require kept_log
 
     is_by_crew = log.all_new_values(
@@ -37,64 +33,42 @@ pub State is saved_state.Stored {
     kept_authors = tx.keeps_rule("an entry names the crew member who made it", is_by_crew)
     proved require kept_authors
 
-    keeps_origin = items.all_changes(
-      before.items,
-      (_, old_item, new_item) => match (old_item, new_item) {
-        (some(was), some(item)) => item.has_origin_of(was)
-        (none, some(item)) => item.brought == Stamp(tx)
-        (_, none) => false
-      },
-    )
-    kept_origins = tx.keeps_rule("what was carried in, and by whom, never changes", keeps_origin)
+    has_origin =
+      items.all_changes(before.items, (_, was, item) => keeps_origin(was, item, Stamp(tx)))
+    kept_origins = tx.keeps_rule("what was carried in, and by whom, never changes", has_origin)
     proved require kept_origins
 
-    is_logged = items.all_changes(before.items, (id, _, new_item) => {
-      new_item is some(item)
-        and item.last_entry > before.log.size()
-        and log.get(item.last_entry)?.item_id() == id
-    }) and fixings.all_changes(before.fixings, (_, _, _) => log.size() > before.log.size())
-
-    kept_logged = tx.keeps_rule("no count changes without an entry", is_logged)
+    kept_logged = tx.keeps_rule("no count changes without an entry", is_logged(before, after))
     proved require kept_logged
 
-    takes_two = fixings.all_changes(
-      before.fixings,
-      (_, old_fixing, new_fixing) => match (old_fixing, new_fixing) {
-        (none, some(fixing)) => fixing.fixed == Stamp(tx) and fixing.confirmed is none
-        (some(was), some(fixing)) =>
-          fixing.is_part_of(was) or fixing.is_confirmation_of(was, Stamp(tx))
-        (_, none) => true
-      },
-    )
-    kept_two_people = tx.keeps_rule("nobody confirms their own work", takes_two)
+    is_checked =
+      fixings.all_changes(before.fixings, (_, was, fixing) => takes_two(was, fixing, Stamp(tx)))
+    kept_two_people = tx.keeps_rule("nobody confirms their own work", is_checked)
     proved require kept_two_people
 
     // Together, the next two keep a clearance from standing beside an item that doesn't balance.
-    is_new_clearance = after.is_clear() and log.size() > before.log.size()
+    is_signing = after.is_clear() and log.size() > before.log.size()
     kept_balance = tx.keeps_rule(
       "only a lead clears the tunnel, and only when every item balances",
-      not is_new_clearance or (tx.role == Role.lead.rank and after.all_balance()),
+      not is_signing or (tx.role == Role.lead.rank and after.all_balance()),
     )
     proved require kept_balance
 
-    is_untouched = items.all_changes(before.items, (_, _, _) => false)
     kept_canceling = tx.keeps_rule(
       "any change to a count cancels the clearance",
-      is_untouched or not after.is_clear(),
+      items.all_changes(before.items, (_, _, _) => false) or not after.is_clear(),
     )
     proved require kept_canceling
 
-    stays_as_signed = clearances.all_changes(
-      before.clearances,
-      (number, old_clearance, new_clearance) => {
-        old_clearance is none
-          and new_clearance?.signed == Stamp(tx)
-          and is_new_clearance
-          and after.standing_clearance() == number
-      },
-    )
+    is_as_signed = clearances.all_changes(before.clearances, (number, was, clearance) => {
+      was is none
+        and is_signing
+        and after.standing_clearance() == number
+        and clearance?.signed == Stamp(tx)
+    })
+
     kept_clearances =
-      tx.keeps_rule("a clearance is saved as it's signed, and never changed", stays_as_signed)
+      tx.keeps_rule("a clearance is saved as it's signed, and never changed", is_as_signed)
     proved require kept_clearances
 
     // The tests that break a rule on purpose skip the proof. package.stet lets nothing else do so.
@@ -137,11 +111,36 @@ pub State is saved_state.Stored {
 
 fn is_crew(rank: Int) -> Bool { rank == Role.technician.rank or rank == Role.lead.rank }
 
-fn Item.has_origin_of(self, other: Item) -> Bool {
-  @name == other.name
-    and @kind == other.kind
-    and @brought == other.brought
-    and @count.carried_in == other.count.carried_in
+fn log_only_grows(before: State, after: State) -> Bool {
+  after.log.all_changes(before.log, (number, old_entry, _) => {
+    old_entry is none and before.log.size() < number <= after.log.size()
+  })
+}
+
+fn is_logged(before: State, after: State) -> Bool {
+  old_size = before.log.size()
+  items_are = after.items.all_changes(before.items, (id, _, new_item) => {
+    new_item is some(item)
+      and item.last_entry > old_size
+      and after.log.get(item.last_entry)?.item_id() == id
+  })
+
+  items_are and after.fixings.all_changes(before.fixings, (_, _, _) => after.log.size() > old_size)
+}
+
+fn keeps_origin(old_item: Item?, new_item: Item?, stamp: Stamp) -> Bool {
+  item = new_item else return false
+  was = old_item else return item.brought == stamp
+  item.name == was.name
+    and item.kind == was.kind
+    and item.brought == was.brought
+    and item.count.carried_in == was.count.carried_in
+}
+
+fn takes_two(old_fixing: Fixing?, new_fixing: Fixing?, stamp: Stamp) -> Bool {
+  fixing = new_fixing else return true
+  was = old_fixing else return fixing.fixed == stamp and fixing.confirmed is none
+  fixing.is_part_of(was) or fixing.is_confirmation_of(was, stamp)
 }
 
 fn Fixing.is_part_of(self, was: Fixing) -> Bool {
