@@ -32,6 +32,7 @@ test "a lead signs once everything is out or confirmed, and nobody else can" wit
     expect sheet_of(ann).standing_clearance is none
     expect sign_as(lena) == 1
     kill()
+    wait(48h)  // A clearance doesn't expire.
     start([])
     expect sheet_of(ann).standing_clearance == 1
   })
@@ -117,6 +118,7 @@ test "the sheet shows each item's sum, and offers only a lead the pen" with scen
     take_out(ann, screws, 4)
     lena.send(Server.fixings.confirm(flap))
     expect not ann.open_tab("/sheet").is_visible("Sign the clearance")
+    expect not ann.open_tab("/").is_visible("Review and sign")
     tab.visit("/")
     expect tab.is_visible("Clearance 1 was canceled when lena carried in “Torch”.")
     tab.click("Review and sign")
@@ -161,6 +163,8 @@ test "an observer sees how each clearance ended, and its count as signed"
     tab.click("Clearance 1")
     expect tab.texts(css(".balance dd")) == ["8", "0", "8", "0"]
     expect tab.texts(css(".signature")) == ["lena"]
+    tab.visit("/clearances/3")
+    expect tab.is_visible("lena replaced clearance 3 with clearance 4.")
     tab.visit("/clearances/5")
     expect tab.is_visible("There's no clearance with that number.")
 

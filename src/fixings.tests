@@ -102,7 +102,9 @@ test "a lead takes the model out with its parts, once they're all confirmed" wit
     expect remove_model_as(lena) fails e and e.message.contains("still waiting")
     expect count_of(ann, screws) == Count { carried_in: 4, confirmed: 4 }
 
+    stale = Server.fixings.remove_model(Seen.of(lena.send(Server.fixings.list())))
     lena.send(Server.fixings.confirm(fin))
+    expect lena.send(stale) fails e and e.code == "changed_elsewhere"
     expect remove_model_as(ann) fails e and e.message == "Only a test lead can do that."
     remove_model_as(lena)
     expect count_of(ann, screws) == Count { carried_in: 4, carried_out: 4 }

@@ -174,8 +174,10 @@ test "an item's screen tells its story, and corrects a carry-out" with scenarios
     bo.send(Server.fixings.confirm(ann.send(Server.fixings.fix(seen_by(ann, screws), 3, "Fin"))))
     take_out(bo, screws, 6)
     tab = ann.open_tab("/")
+    expect tab.texts(css(".tally")) == ["10 in · 6 out · 3 fixed"]
     tab.click(css("#loose .item-name"))
     expect tab.texts(css(".places dd")) == ["1", "0", "3", "6"]
+    expect (tab.attribute(css(".bar .on_model"), "style") else "").contains("flex-grow: 3")
 
     tab.click("Correct a carry-out")
     tab.type("How many didn't come out?", "1")
