@@ -2,11 +2,6 @@
 // shows that no mutation can, including any that's added later. state.tests breaks each on purpose.
 part of state
 
-// The brief's rule. A new server starts out safe, and `rules` ends by showing that it stays so.
-spec fn State.is_safe(self) -> Bool { not @is_clear() or @every_item_balances() }
-
-pub proof fn a_new_server_is_safe() { claim State {}.is_safe() }
-
 pub State is saved_state.Stored {
   keeps_members = true
   keeps_jobs = true
@@ -63,6 +58,7 @@ pub State is saved_state.Stored {
     is_as_signed = clearances.all_changes(before.clearances, (number, was, clearance) => {
       was is none
         and is_signing
+        and number == clearances.size()
         and after.standing_clearance() == number
         and clearance?.signed == Stamp(tx)
     })
@@ -70,11 +66,6 @@ pub State is saved_state.Stored {
     kept_clearances =
       tx.keeps_rule("a clearance is saved as it's signed, and never changed", is_as_signed)
     proved require kept_clearances
-
-    // The tests that break a rule on purpose skip the proof. package.stet lets nothing else do so.
-    if not tx.skips_proof {
-      proved require if before.is_safe() { after.is_safe() }
-    }
   }
 
   // A release also tests these on the rows that it starts with.
@@ -106,6 +97,30 @@ pub State is saved_state.Stored {
       ),
     )
     proved require kept_confirmed
+
+    has_no_gap = after.log.all_changes(before.log, (number, _, _) => after.is_in_sequence(number))
+    kept_sequence = checks.keeps_rule("no entry is missing from the log", has_no_gap)
+    proved require kept_sequence
+
+    is_backed = after.log.all_changes(before.log, (number, _, _) => after.is_backed(number))
+    kept_backing = checks.keeps_rule("a signing or a withdrawal names its own clearance", is_backed)
+    proved require kept_backing
+
+    is_entered =
+      after.clearances.all_changes(before.clearances, (number, _, _) => after.is_entered(number))
+    kept_entered = checks.keeps_rule("a clearance says what its entry says", is_entered)
+    proved require kept_entered
+
+    is_balanced = after.items.all_new_values(
+      before.items,
+      item => item.count,
+      count => count.is_balanced() or not after.is_clear(),
+    )
+    kept_safe = checks.keeps_rule("nothing is unaccounted for in a clear tunnel", is_balanced)
+    proved require kept_safe
+
+    // The tests that break a rule on purpose skip the proof. package.stet lets nothing else do so.
+    proved require if before.is_valid() and checks.have_passed() { after.is_valid() }
   }
 }
 
@@ -151,44 +166,4 @@ fn Fixing.is_confirmation_of(self, was: Fixing, stamp: Stamp) -> Bool {
   was.confirmed is none
     and stamp.user_id != was.fixed.user_id
     and self == Fixing { ..was, confirmed: stamp }
-}
-
-inline fn State.fixings_add_up(
-  self,
-  before: State,
-  counts: fn(Fixing) -> Bool,
-  total: fn(Count) -> Int,
-) -> Bool {
-  @fixings.totals_match(
-    before.fixings,
-    key: fixing => fixing.item_id,
-    amount: fixing => if counts(fixing) { Int(fixing.quantity) } else { 0 },
-    totals: @items,
-    totals_before: before.items,
-    total: item => total(item.count),
-  )
-}
-
-inline fn State.log_adds_up(
-  self,
-  before: State,
-  amount: fn(Entry) -> Int,
-  total: fn(Count) -> Int,
-) -> Bool {
-  @log.totals_match(
-    before.log,
-    key: entry => entry.item_id() else 0,
-    amount: entry => amount(entry),
-    totals: @items,
-    totals_before: before.items,
-    total: item => total(item.count),
-  )
-}
-
-fn Entry.pieces_in(self) -> Int {
-  if @event is :carried_in(_, quantity) { quantity } else { 0 }
-}
-
-fn Entry.pieces_out(self) -> Int {
-  if @event is :moved(_, move, quantity) { move.effect_on(:outside, quantity) } else { 0 }
 }

@@ -1,9 +1,10 @@
-// What the server saves. rules.stet has the rules that every change follows, ledger.stet and
-// signing.stet make the changes, and access.stet says who may see and do what.
+// What the server saves. rules.stet and validity.stet have the rules that every change follows,
+// ledger.stet and signing.stet make the changes, and access.stet says who may see and do what.
 part access
 part ledger
 part rules
 part signing
+part validity
 
 import calls
 import server/backend { Tx, User }

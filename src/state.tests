@@ -1,5 +1,7 @@
 // These tests break each rule in rules.stet on purpose. The mutations never do, so nothing else
-// would notice if a rule were weakened or removed.
+// would notice if a rule were weakened or removed. Two invariants, on gaps in the log and on a
+// clear tunnel's balance, can't be broken here, since a rule stops the change first. The proof of
+// `is_valid` needs both.
 
 fn tx_of(user_id: Str) -> Tx {
   role: Role = match user_id {
@@ -135,7 +137,14 @@ fn balanced() -> State {
   db
 }
 
-fn forge_signing(edit db: State, tx: Tx) { _ = db.write(tx, :signed(1), "") }
+// Saves what `sign` would, with none of its checks.
+fn forge_signing(edit db: State, tx: Tx) { forge_clearance(edit db, tx, 1) }
+
+fn forge_clearance(edit db: State, tx: Tx, number: Int) {
+  sheet = db.current_sheet()
+  entry = db.write(tx, :signed(number), "Run 1")
+  db.clearances.insert(number, Clearance { entry, signed: Stamp(tx), purpose: "Run 1", sheet })
+}
 
 test "only a lead clears the tunnel, and only when every item balances" {
   rule = "only a lead clears the tunnel, and only when every item balances"
@@ -165,4 +174,43 @@ test "a clearance is saved as it's signed, and never changed" {
   expect broken_rule(signed, "lena", (db, _) => db.clearances.put(number + each(0, 1), forged))
     == rule
   expect broken_rule(signed, "lena", (db, _) => db.clearances.remove(number)) == rule
+  expect broken_rule(signed, "lena", (db, tx) => forge_clearance(edit db, tx, each(0, 3))) == rule
+}
+
+// Lena has then signed clearance 1, in entry 5.
+fn cleared() -> State {
+  var db = balanced()
+  _ = db.sign(tx_of("lena"), "Run 1")
+  db
+}
+
+test "a signing or a withdrawal names its own clearance" {
+  rule = "a signing or a withdrawal names its own clearance"
+  var withdrawn = cleared()
+  withdrawn.withdraw(tx_of("ann"), "I heard a rattle")
+
+  // In the first there's no such clearance, and in the others it already has its entry.
+  for before in [balanced(), cleared(), copy withdrawn] {
+    expect broken_rule(before, "lena", (db, tx) => _ = db.write(tx, :signed(1), "Run 1")) == rule
+  }
+
+  expect broken_rule(cleared(), "ann", (db, tx) => _ = db.write(tx, :withdrew(1), "")) == ""
+  expect broken_rule(cleared(), "ann", (db, tx) => _ = db.write(tx, :withdrew(2), "")) == rule
+  expect broken_rule(withdrawn, "ann", (db, tx) => _ = db.write(tx, :withdrew(1), "")) == rule
+}
+
+// Returns the rule that stops Lena from signing a clearance that has been altered in this way.
+fn rule_against_clearance(before: State, change: fn(edit Clearance)) -> Text {
+  broken_rule(before, "lena", (db, tx) => {
+    number = db.sign(tx, "Run 2")
+    _ = db.clearances.update(number, row => change(edit row))
+  })
+}
+
+test "a clearance says what its entry says" {
+  rule = "a clearance says what its entry says"
+  expect rule_against_clearance(cleared(), _ => {}) == ""
+  expect rule_against_clearance(cleared(), row => { row.purpose = "Run 3" }) == rule
+  expect rule_against_clearance(cleared(), row => { row.entry += each(-1, 1) })
+    == "a signing or a withdrawal names its own clearance"
 }
