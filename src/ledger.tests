@@ -26,6 +26,31 @@ type Model {
   item_count: Int = 0,
   fixers: Map<Int, Person> = Map(),  // by fixing
   is_signed: Bool = false,
+  moved: List<Int> = [],  // the items that have moved since the last clearance that has ended
+}
+
+fn Model.make_entry(edit self) {
+  if @is_signed { @moved.clear() }
+  @is_signed = false
+}
+
+fn Model.sheet(self) -> List<SheetLine> {
+  var lines = List<SheetLine>()
+  for item_id in 1..=@item_count {
+    spots = @pieces.filter(piece => piece.item == item_id).map(piece => piece.spot)
+    if spots.all(spot => spot is :gone) and not @moved.has(item_id) { continue }
+
+    count = Count {
+      carried_in: spots.size,
+      carried_out: spots.count(spot => spot is :gone),
+      awaiting: spots.count(spot => spot is :marked(_)),
+      confirmed: spots.count(spot => spot is :checked(_)),
+    }
+
+    lines.push(SheetLine { item_id, count })
+  }
+
+  lines
 }
 
 fn Model.count_at(self, spot: Spot) -> Int { @pieces.count(piece => piece.spot == spot) }
@@ -34,12 +59,13 @@ fn Model.count_at(self, spot: Spot) -> Int { @pieces.count(piece => piece.spot =
 fn Model.shift(edit self, quantity: Int, to: Spot, matches: fn(Piece) -> Bool) -> Bool {
   if quantity == 0 or @pieces.count(piece => matches(piece)) < quantity { return false }
 
+  @make_entry()
   for _ in 0..quantity {
     at = @pieces.find_where(piece => matches(piece)) else panic("they've been counted")
     @pieces[at].spot = to
+    @moved.push(@pieces[at].item)
   }
 
-  @is_signed = false
   true
 }
 
@@ -51,7 +77,8 @@ fn take_step(edit db: State, edit model: Model, person: Person, step: Step) {
       item = db.carry_in(tx, "Screw", :part, quantity)
       for _ in 0..quantity { model.pieces.push(Piece { item, spot: :floor }) }
       model.item_count += 1
-      model.is_signed = false
+      model.make_entry()
+      model.moved.push(item)
     }
     :take_away(pick, quantity) => {
       item = model.pick_item(pick)
@@ -103,11 +130,15 @@ fn take_step(edit db: State, edit model: Model, person: Person, step: Step) {
     :declare => {
       is_possible = person is :lena and model.marked() == 0 and model.count_at(:floor) == 0
       expect is_possible != (db.sign(tx, "Run") fails _)
-      if is_possible { model.is_signed = true }
+      if is_possible {
+        expect db.clearances.get(db.clearances.size())?.sheet == model.sheet()
+        model.make_entry()
+        model.is_signed = true
+      }
     }
     :doubt => {
       expect model.is_signed != (db.withdraw(tx, "Rattle") fails _)
-      model.is_signed = false
+      model.make_entry()
     }
   }
 }
@@ -135,6 +166,7 @@ test "the ledger agrees with a model that follows each piece" (steps: List<(Pers
     take_step(edit db, edit model, person, step)
     expect db.loose_pieces() == model.count_at(:floor) and db.awaiting_pieces() == model.marked()
     expect (db.standing_signature() is not none) == model.is_signed
+    expect db.current_sheet() == model.sheet()
 
     // Nothing that's inside can be missing from the sheet that a lead signs.
     listed = db.current_sheet().map(line => line.item_id)

@@ -66,6 +66,15 @@ pub State is saved_state.Stored {
     kept_clearances =
       tx.keeps_rule("a clearance is saved as it's signed, and never changed", is_as_signed)
     proved require kept_clearances
+
+    // The claims on `current_sheet` say what's on it.
+    has_true_sheet = clearances.all_new_values(
+      before.clearances,
+      clearance => clearance.sheet,
+      sheet => sheet == before.current_sheet(),
+    )
+    kept_sheet = tx.keeps_rule("a clearance has the counts that were signed for", has_true_sheet)
+    proved require kept_sheet
   }
 
   // A release also tests these on the rows that it starts with.

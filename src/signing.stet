@@ -55,10 +55,43 @@ pub fn State.withdraw(edit self, tx: Tx, reason: Reason) {
 // The items that a lead signs for: all that have a piece inside, and all that have moved since the
 // last clearance that has ended. Any other went out in full, and is on an earlier sheet.
 fn State.current_sheet(self) -> List<SheetLine> {
-  last_ended = @clearances.size() - (if @is_clear() { 1 } else { 0 })
-  since = @clearances.read(last_ended, clearance => clearance.entry) else 0
+  claim every line in result { @items.row(line.item_id)?.count == line.count }
+  claim result.all_distinct(line => line.item_id)
+  claim every id: Int {
+    if @items.row(id) is some(item) {
+      result.any(line => line.item_id == id)
+        == (item.count.carried_out < item.count.carried_in or item.last_entry > @sheet_start())
+    }
+  }
+
+  @inside_or_moved(@sheet_start()).map(item_id => SheetLine {
+    item_id,
+    count: @items.read(item_id, item => item.count) else panic("an index has listed it"),
+  })
+}
+
+fn State.inside_or_moved(self, since: Int) -> List<Int> {
+  claim result.all_distinct(id => id)
+  claim every id: Int {
+    result.has(id)
+      == (@items.row(id) is some(item) and (item.count.has_any_inside() or item.last_entry > since))
+  }
+
   inside = @items.all_with_key(it => it.inside, yes).keys()
-  moved = @items.all_by(it => it.last_entry).after(since).keys()
-  ids = (inside + moved.filter(id => not inside.has(id))).sorted()
-  @items.get_all(ids).map(((item_id, item)) => SheetLine { item_id, count: item.count })
+  Set.of(inside + @moved_after(since)).into_list().sorted()
+}
+
+fn State.moved_after(self, since: Int) -> List<Int> {
+  claim every id in result { @items.row(id) is some(item) and item.last_entry > since }
+  claim every id: Int {
+    if @items.row(id) is some(item) and item.last_entry > since { result.has(id) }
+  }
+
+  @items.all_by(it => it.last_entry).after(since).keys()
+}
+
+// The entry that signed the last clearance that has ended, or 0 if none has.
+fn State.sheet_start(self) -> Int {
+  last_ended = @clearances.size() - (if @is_clear() { 1 } else { 0 })
+  @clearances.read(last_ended, clearance => clearance.entry) else 0
 }

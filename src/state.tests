@@ -214,3 +214,20 @@ test "a clearance says what its entry says" {
   expect rule_against_clearance(cleared(), row => { row.entry += each(-1, 1) })
     == "a signing or a withdrawal names its own clearance"
 }
+
+test "a clearance has the counts that were signed for" {
+  rule = "a clearance has the counts that were signed for"
+  line = SheetLine { item_id: screws, count: Count { carried_in: 6, carried_out: 2, confirmed: 4 } }
+  all_out = SheetLine { ..line, count: Count { carried_in: 6, carried_out: 6 } }
+  expect rule_against_clearance(balanced(), row => { row.sheet = [line] }) == ""
+
+  forgeries: List<List<SheetLine>> = [
+    [],
+    [all_out],
+    [line, line],
+    [line, SheetLine { ..line, item_id: 2 }],
+  ]
+  for forged in forgeries {
+    expect rule_against_clearance(balanced(), row => { row.sheet = forged }) == rule
+  }
+}
