@@ -14,6 +14,9 @@ pub fn name_of(db: State, user_id: Str) -> Text { db.names.get(user_id) else "" 
 pub data Signature { user_id: Text, name: Text, at: Moment }
 
 pub fn signature(db: State, stamp: state.Stamp) -> Signature {
+  claim result.user_id == stamp.user_id and result.at == stamp.at
+  claim if db.names.row(stamp.user_id) is some(name) { result.name == name }
+
   Signature { user_id: stamp.user_id, name: name_of(db, stamp.user_id), at: stamp.at }
 }
 
@@ -55,7 +58,7 @@ export mutation join(
   if not anyone_may_join { fail calls.forbidden("You need an invitation to join.") }
   account_mail.check_can_send()
   backend.sign_up_with_code(edit session, email, password, code, database, (draft, user) => {
-    draft.state.names.insert(user.id, name)
+    draft.state.set_name(user.id, name)
   })
 }
 

@@ -1,6 +1,7 @@
-import test_tabs { open_tab }
+import test_tabs { css, open_tab }
 import server/scenarios { TestClient, anonymous, checkpoint, wait }
 import ./account { mailed_code, signed_in }
+import ./clearances { sign_as }
 import ./main { play }
 import ./people
 import ./reset
@@ -62,5 +63,34 @@ test "an admin can disable another, even the first, but not themselves" with sce
     ann.send(Server.people.set_disabled(id_of(ann, "admin"), true))
     expect first.send(Server.people.list()) fails e and e.kind is :signed_out
     expect ann.send(Server.people.set_disabled(ann_id, true)) fails e and e.kind is :forbidden
+  })
+}
+
+test "an invitation can be corrected or withdrawn until it's accepted" with scenarios {
+  play(() => {
+    admin = signed_in("admin")
+    for name in ["Anne", "Ann"] {
+      admin.send(Server.people.invite(name, "ann@example.com", :technician))
+    }
+
+    expect admin.send(Server.people.list()).map(it => it.name).sorted() == ["Admin", "Ann"]
+    admin.send(Server.people.withdraw(id_of(admin, "ann")))
+    expect admin.send(Server.people.list()).map(it => it.name) == ["Admin"]
+  })
+}
+
+test "a signer's name stays on the record, whatever an admin does" with scenarios, test_tabs {
+  play(() => {
+    (admin, (lena, lena_id)) = (signed_in("admin"), invited("lena", :lead))
+    _ = sign_as(lena)
+    for is_disabled in [false, true] {
+      admin.send(Server.people.set_disabled(lena_id, is_disabled))
+      expect admin.send(Server.people.invite("Someone else", "lena@example.com", :lead)) fails _
+      expect admin.send(Server.people.withdraw(lena_id)) fails _
+    }
+
+    expect admin.open_tab("/clearances/1").texts(css(".signature")) == ["lena"]
+    expect admin.open_tab("/").texts(css(".deed")) == ["lena signed Clearance 1"]
+    expect open_tab("/door").has_text(css(".statement"), "signed by lena on")
   })
 }

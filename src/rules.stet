@@ -12,10 +12,17 @@ pub State is saved_state.Stored {
     State { names, items, fixings, log, clearances } = after
 
     only_own_name = names.all_changes(before.names, (member_id, _, _) => member_id == tx.user_id)
-    tx.guard_rule(
+    kept_own_name = tx.keeps_rule(
       "only an admin can set someone else's name",
       only_own_name or tx.role >= Role.admin.rank,
     )
+    proved require kept_own_name
+
+    // Whoever stamps an item, a fixing or a clearance makes an entry too, so this covers those.
+    is_unused =
+      names.all_changes(before.names, (member_id, _, _) => not after.has_entry_by(member_id))
+    kept_names = tx.keeps_rule("a name that's in the log never changes", is_unused)
+    proved require kept_names
 
     kept_log = tx.keeps_rule("the log only grows, at its end", log_only_grows(before, after))
     proved require kept_log

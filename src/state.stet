@@ -19,7 +19,7 @@ import ../share/roles { Role }
 pub type UserName = Text
   where not it.is_blank() and it.char_count() <= 100, "Enter a name of up to 100 characters."
 
-// Who did something, and when.
+// Who did something, and when. The id is enough, since their name can't change after an entry.
 pub data Stamp { user_id: Text, at: Moment }
 
 // One or more pieces of the same thing, which someone carried in together.
@@ -74,11 +74,12 @@ pub fn Entry.item_id(self) -> Int? {
   }
 }
 
-pub data EntryIndexes { item: store.Index<Int> }
+pub data EntryIndexes { item: store.Index<Int>, author: store.Index<Text> }
 
 pub EntryIndexes is store.Indexes<Int, Entry> {
   fn add_keys(edit self, _number: Int, entry: Entry) {
     if entry.item_id() is some(item_id) { @item.add(item_id) }
+    @author.add(entry.stamp.user_id)
   }
 }
 
@@ -104,6 +105,22 @@ pub type State {
 }
 
 pub State is store.Tables
+
+// Sets or removes the name of an account that's new or only invited, and so has made no entry.
+pub fn State.set_name(edit self, user_id: Str, name: UserName?) {
+  require not @has_entry_by(user_id)
+
+  if name is some(given) { @names.put(user_id, given) } else { @names.remove(user_id) }
+}
+
+fn State.has_entry_by(self, user_id: Str) -> Bool {
+  // The rules call this too, so only this claim would notice a mistake in it or in the index.
+  claim result == any number: Int {
+    @log.row(number) is some(entry) and entry.stamp.user_id == user_id
+  }
+
+  @log.count_by(it => it.author, user_id) > 0
+}
 
 pub const database = saved_state.Database<State>.new()
 

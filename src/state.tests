@@ -46,6 +46,19 @@ test "only an admin can set someone else's name" {
     == "only an admin can set someone else's name"
 }
 
+test "a name that's in the log never changes" {
+  rule = "a name that's in the log never changes"
+  var named = cleared()
+  for id in ["ann", "bo", "lena", "guest"] { named.names.put(id, "Old name") }
+  expect broken_rule(named, "admin", (db, _) => db.names.put("guest", "New name")) == ""
+
+  // Ann carried in and fixed, Bo confirmed, and Lena only signed.
+  author = each("ann", "bo", "lena")
+  editor = each("admin", author)
+  expect broken_rule(named, editor, (db, _) => db.names.put(author, "New name")) == rule
+  expect broken_rule(named, editor, (db, _) => db.names.remove(author)) == rule
+}
+
 test "the log only grows, at its end" {
   rule = "the log only grows, at its end"
   entry = Entry { stamp: Stamp(tx_of("ann")), event: :carried_in(screws, 6), note: "Forged" }
