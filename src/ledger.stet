@@ -18,6 +18,27 @@ fn State.write(edit self, tx: Tx, event: Event, note: Str) -> Int {
   number
 }
 
+// How many of an item's pieces are in a place, or 0 if there's no such item.
+pub spec fn State.pieces(self, item_id: Int, place: Place) -> Int {
+  if @items.row(item_id) is some(item) { item.count.at(place) } else { 0 }
+}
+
+// Whether that many of the item's pieces have gone from `source` to `target`, and no other piece of
+// any item has moved.
+pub spec fn State.has_moved(
+  self,
+  before: State,
+  item_id: Int,
+  quantity: Int,
+  source: Place,
+  target: Place,
+) -> Bool {
+  @items.differs_only_at(before.items, item_id) and every place: Place {
+    @pieces(item_id, place) - before.pieces(item_id, place)
+      == if place == target { quantity } else if place == source { -quantity } else { 0 }
+  }
+}
+
 // ## In and out
 
 // Returns the new item's number.
@@ -45,11 +66,17 @@ fn State.move(edit self, tx: Tx, item_id: Int, move: Move, quantity: Quantity, n
 }
 
 pub fn State.carry_out(edit self, tx: Tx, item_id: Int, quantity: Quantity, note: Note) {
+  claim succeeds == (is_crew(tx.role) and quantity <= (old self).pieces(item_id, :loose))
+  claim if succeeds { @has_moved(old self, item_id, quantity, :loose, :outside) }
+
   _ = @move(tx, item_id, :carried_out, quantity, note)
 }
 
 // Corrects a carry-out that was recorded by mistake.
 pub fn State.report_still_inside(edit self, tx: Tx, item_id: Int, quantity: Quantity, note: Note) {
+  claim succeeds == (is_crew(tx.role) and quantity <= (old self).pieces(item_id, :outside))
+  claim if succeeds { @has_moved(old self, item_id, quantity, :outside, :loose) }
+
   _ = @move(tx, item_id, :still_inside, quantity, note)
 }
 
@@ -57,12 +84,31 @@ pub fn State.report_still_inside(edit self, tx: Tx, item_id: Int, quantity: Quan
 
 // Returns the new fixing's id.
 pub fn State.fix(edit self, tx: Tx, item_id: Int, quantity: Quantity, location: Location) -> Int {
+  claim succeeds == (is_crew(tx.role) and quantity <= (old self).pieces(item_id, :loose))
+  claim if succeeds { @has_moved(old self, item_id, quantity, :loose, :awaiting) }
+  claim if succeeds {
+    @fixings.row(result) == Fixing { item_id, quantity, location, fixed: Stamp(tx) }
+  }
+
   id = @move(tx, item_id, :fixed, quantity, location)
   @fixings.insert(id, Fixing { item_id, quantity, location, fixed: Stamp(tx) })
   id
 }
 
 pub fn State.confirm(edit self, tx: Tx, id: Int) {
+  spec asked = (old self).fixings.row(id)
+  claim if (old self).counts_its_fixings() {
+    succeeds
+      == (is_crew(tx.role)
+        and asked is some(it)
+        and it.confirmed is none
+        and it.fixed.user_id != tx.user_id)
+  }
+
+  claim if succeeds and asked is some(it) {
+    @has_moved(old self, it.item_id, it.quantity, :awaiting, :on_model)
+  }
+
   fixing = @unconfirmed_fixing(id)
   if fixing.fixed.user_id == tx.user_id {
     fail calls.forbidden("You fixed this, so someone else has to confirm it.")
@@ -74,12 +120,34 @@ pub fn State.confirm(edit self, tx: Tx, id: Int) {
 
 // The pieces count as loose again. That's never unsafe, so whoever fixed them may do it too.
 pub fn State.send_back(edit self, tx: Tx, id: Int, reason: Reason) {
+  spec asked = (old self).fixings.row(id)
+  claim if (old self).counts_its_fixings() {
+    succeeds == (is_crew(tx.role) and asked is some(it) and it.confirmed is none)
+  }
+
+  claim if succeeds and asked is some(it) {
+    @has_moved(old self, it.item_id, it.quantity, :awaiting, :loose)
+  }
+
   fixing = @unconfirmed_fixing(id)
   _ = @move(tx, fixing.item_id, :sent_back, fixing.quantity, reason)
   @fixings.remove(id)
 }
 
 pub fn State.take_off(edit self, tx: Tx, id: Int, quantity: Quantity) {
+  spec asked = (old self).fixings.row(id)
+  claim if (old self).counts_its_fixings() {
+    succeeds
+      == (is_crew(tx.role)
+        and asked is some(it)
+        and it.confirmed is not none
+        and quantity <= it.quantity)
+  }
+
+  claim if succeeds and asked is some(it) {
+    @has_moved(old self, it.item_id, quantity, :on_model, :loose)
+  }
+
   fixing = @find_fixing(id)
   if fixing.confirmed is none {
     fail calls.invalid("That hasn't been confirmed. Send it back instead.")
@@ -102,6 +170,7 @@ pub fn State.remove_model(edit self, tx: Tx) {
 
   for id in @fixings.all().keys() {
     invariant @log.size() >= old @log.size()
+    invariant if (old self).counts_its_fixings() { @counts_its_fixings() }
 
     fixing = @find_fixing(id)
     if fixing.confirmed is none {
@@ -114,6 +183,7 @@ pub fn State.remove_model(edit self, tx: Tx) {
 }
 
 fn State.find_fixing(self, id: Int) -> Fixing {
+  proof @has_pieces_of(id)
   @fixings.get(id) else fail calls.not_found("That's no longer marked as fixed to the model.")
 }
 

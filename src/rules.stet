@@ -82,6 +82,11 @@ pub State is saved_state.Stored {
     )
     kept_sheet = tx.keeps_rule("a clearance has the counts that were signed for", has_true_sheet)
     proved require kept_sheet
+
+    // The tests that break a rule on purpose skip the proof. package.stet lets nothing else do so.
+    if not tx.skips_proof {
+      proved require if before.counts_its_fixings() { after.counts_its_fixings() }
+    }
   }
 
   // A release also tests these on the rows that it starts with.
@@ -135,7 +140,6 @@ pub State is saved_state.Stored {
     kept_safe = checks.keeps_rule("nothing is unaccounted for in a clear tunnel", is_balanced)
     proved require kept_safe
 
-    // The tests that break a rule on purpose skip the proof. package.stet lets nothing else do so.
     proved require if before.is_valid() and checks.have_passed() { after.is_valid() }
   }
 }

@@ -44,6 +44,7 @@ pub fn State.sign(edit self, tx: Tx, purpose: Purpose) -> Int {
 // A doubt is about the tunnel and not the paperwork, so this withdraws whichever clearance stands,
 // even one that the person's screen hasn't shown yet.
 pub fn State.withdraw(edit self, tx: Tx, reason: Reason) {
+  claim succeeds == (is_crew(tx.role) and (old self).is_clear())
   claim if succeeds { not @is_clear() }
 
   permit(tx.role, :record)

@@ -11,7 +11,7 @@ import server/backend { Tx, User }
 import server/members
 import server/saved_state
 import server/store
-import ../share/count { Count, Move }
+import ../share/count { Count, Move, Place }
 import ../share/inputs { ItemName, Kind, Location, Note, Purpose, Quantity, Reason }
 import ../share/roles { Role }
 

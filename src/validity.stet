@@ -16,7 +16,7 @@ pub spec fn State.is_valid(self) -> Bool {
     }
 }
 
-pub proof fn a_new_server_is_valid() { claim State {}.is_valid() }
+pub proof fn a_new_server_is_valid() { claim State {}.is_valid() and State {}.counts_its_fixings() }
 
 // The brief's rule.
 spec fn State.is_safe(self) -> Bool { not @is_clear() or @every_item_balances() }
@@ -46,6 +46,31 @@ fn State.is_entered(self, clearance_number: Int) -> Bool {
 }
 
 // ## Totals
+
+// `State.rules` proves that every change keeps this. The invariants test the same totals at a
+// start, but the prover can't get from that test to these sums, so they aren't a part of
+// `is_valid`.
+pub spec fn State.counts_its_fixings(self) -> Bool {
+  every id: Int {
+    @pieces(id, :awaiting) == @fixings.sum(fixing => fixing.pieces(id, :awaiting))
+      and @pieces(id, :on_model) == @fixings.sum(fixing => fixing.pieces(id, :on_model))
+  }
+}
+
+// So an item has at least the pieces of any one of its fixings.
+proof fn State.has_pieces_of(self, fixing_id: Int) {
+  claim if @counts_its_fixings() and @fixings.row(fixing_id) is some(fixing) {
+    fixing.quantity <= @pieces(fixing.item_id, fixing.place())
+  }
+}
+
+fn Fixing.place(self) -> Place {
+  if @confirmed is none { :awaiting } else { :on_model }
+}
+
+fn Fixing.pieces(self, item_id: Int, place: Place) -> Int {
+  if @item_id == item_id and @place() == place { @quantity } else { 0 }
+}
 
 inline fn State.fixings_add_up(
   self,
