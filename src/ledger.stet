@@ -165,12 +165,38 @@ pub fn State.take_off(edit self, tx: Tx, id: Int, quantity: Quantity) {
 
 // Counts every confirmed piece as carried out, when the model leaves with them on it.
 pub fn State.remove_model(edit self, tx: Tx) {
+  spec are_all_confirmed = every id: Int {
+    if (old self).fixings.row(id) is some(it) { it.confirmed is not none }
+  }
+
+  claim if (old self).counts_its_fixings() {
+    succeeds == (tx.role == Role.lead.rank and old @fixings.size() > 0 and are_all_confirmed)
+  }
+
+  claim if succeeds {
+    every id: Int { @fixings.row(id) is none }
+  }
+
+  // Whatever is loose stays behind, so it mustn't be counted out too.
+  claim every item_id: Int {
+    @pieces(item_id, :loose) == (old self).pieces(item_id, :loose)
+  }
+
   permit(tx.role, :lead)
   if @fixings.size() == 0 { fail calls.invalid("Nothing is fixed to the model.") }
 
-  for id in @fixings.all().keys() {
+  ids = @fixings.all().keys()
+  for done, id in ids {
     invariant @log.size() >= old @log.size()
     invariant if (old self).counts_its_fixings() { @counts_its_fixings() }
+    invariant every item_id: Int {
+      @pieces(item_id, :loose) == (old self).pieces(item_id, :loose)
+    }
+
+    invariant every other: Int {
+      @fixings.row(other)
+        == if ids[..done].has(other) { none } else { (old self).fixings.row(other) }
+    }
 
     fixing = @find_fixing(id)
     if fixing.confirmed is none {

@@ -35,6 +35,14 @@ pub State is saved_state.Stored {
     kept_authors = tx.keeps_rule("an entry names the crew member who made it", is_by_crew)
     proved require kept_authors
 
+    is_by_lead = log.all_new_values(
+      before.log,
+      entry => entry.event,
+      event => event is not :moved(_, :left_with_model, _) or tx.role == Role.lead.rank,
+    )
+    kept_model = tx.keeps_rule("only a lead records that the model has left", is_by_lead)
+    proved require kept_model
+
     has_origin =
       items.all_changes(before.items, (_, was, item) => keeps_origin(was, item, Stamp(tx)))
     kept_origins = tx.keeps_rule("what was carried in, and by whom, never changes", has_origin)

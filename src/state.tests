@@ -150,6 +150,18 @@ fn balanced() -> State {
   db
 }
 
+test "only a lead records that the model has left" {
+  expect rule_against_leaving("lena") == ""
+  expect rule_against_leaving("bo") == "only a lead records that the model has left"
+}
+
+fn rule_against_leaving(user_id: Str) -> Text {
+  broken_rule(balanced(), user_id, (db, tx) => {
+    _ = db.move(tx, screws, :left_with_model, 4, "")
+    db.fixings.remove(flap)
+  })
+}
+
 // Saves what `sign` would, with none of its checks.
 fn forge_signing(edit db: State, tx: Tx) { forge_clearance(edit db, tx, 1) }
 
