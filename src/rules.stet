@@ -107,9 +107,20 @@ pub State is saved_state.Stored {
 
     kept_out = checks.keeps_rule(
       "the number out is what the log adds up to",
-      after.log_adds_up(before, entry => entry.pieces_out(), count => count.carried_out),
+      after.log_adds_up(before, entry => entry.pieces_to(:outside), count => count.carried_out),
     )
     proved require kept_out
+
+    kept_fixed = checks.keeps_rule(
+      "the numbers awaiting and confirmed are what the log adds up to",
+      after.log_adds_up(before, entry => entry.pieces_to(:awaiting), count => count.awaiting)
+        and after.log_adds_up(
+          before,
+          entry => entry.pieces_to(:on_model),
+          count => count.confirmed,
+        ),
+    )
+    proved require kept_fixed
 
     kept_awaiting = checks.keeps_rule(
       "the number awaiting is what the unconfirmed fixings add up to",

@@ -107,6 +107,20 @@ test "the numbers in and out are what the log adds up to" {
   }) == "the number out is what the log adds up to"
 }
 
+test "the numbers awaiting and confirmed are what the log adds up to" {
+  // The entry that Bo's confirmation makes is altered to say something else.
+  said = each(Event.moved(screws, :sent_back, 4), :moved(screws, :confirmed, 3))
+  expect broken_rule(with_fixing(), "bo", (db, tx) => {
+    db.confirm(tx, flap)
+    _ = db.log.update(3, entry => { entry.event = said })
+  }) == "the numbers awaiting and confirmed are what the log adds up to"
+
+  expect broken_rule(with_screws(), "ann", (db, tx) => {
+    id = db.fix(tx, screws, 4, "Port flap")
+    _ = db.log.update(id, entry => { entry.event = :moved(screws, :fixed, 1) })
+  }) == "the numbers awaiting and confirmed are what the log adds up to"
+}
+
 fn rule_against_fixing(user_id: Str, change: fn(edit Fixing)) -> Text {
   broken_rule(with_fixing(), user_id, (db, tx) => {
     _ = db.move(tx, screws, :confirmed, 4, "")

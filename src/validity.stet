@@ -108,6 +108,6 @@ fn Entry.pieces_in(self) -> Int {
   if @event is :carried_in(_, quantity) { quantity } else { 0 }
 }
 
-fn Entry.pieces_out(self) -> Int {
-  if @event is :moved(_, move, quantity) { move.effect_on(:outside, quantity) } else { 0 }
+fn Entry.pieces_to(self, place: Place) -> Int {
+  if @event is :moved(_, move, quantity) { move.effect_on(place, quantity) } else { 0 }
 }
