@@ -4,6 +4,7 @@ import fields
 import extra/data_table { Query, ServerPage }
 import server/backend { Tx, User }
 import ../share/inputs { Kind, Purpose, Reason }
+import ../share/roles { Role }
 import ./account { Signature }
 import ./history { ShownEntry }
 import ./state { Clearance, SheetLine, State }
@@ -96,6 +97,10 @@ export mutation sign(
   last_entry: Seen<Int>,
   purpose: Purpose,
 ) -> Int {
+  spec is_lead = user.role == Role.lead.rank and (old tx).role == Role.lead.rank
+  claim succeeds
+    == (is_lead and last_entry.value == (old db).last_entry() and (old db).every_item_balances())
+
   state.permit(user.role, :lead)
   last_entry.check_unchanged(
     db.entry_count(user),

@@ -45,6 +45,11 @@ export mutation fix(
   quantity: Quantity,
   location: Location,
 ) -> Int {
+  claim succeeds == items.may_count(old db, user, tx, seen.value, quantity, :loose)
+  claim if succeeds {
+    db.has_moved(old db, seen.value.item_id, quantity, :loose, :awaiting)
+  }
+
   db.fix(tx, items.unchanged_item(db, user, seen), quantity, location)
 }
 
@@ -62,6 +67,14 @@ export mutation take_off(
   seen: Seen<ShownFixing>,
   quantity: Quantity,
 ) {
+  claim if succeeds {
+    (old db).pieces_in_fixing(seen.value.id) == seen.value.quantity
+  }
+
+  claim if succeeds {
+    db.pieces_in_fixing(seen.value.id) == seen.value.quantity - quantity
+  }
+
   state.permit(user.role, :record)
   id = seen.value.id
   seen.check_unchanged(shown(db, user, id, db.fixing(user, id)))

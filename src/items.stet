@@ -2,7 +2,7 @@
 import calls { Seen }
 import text_search
 import server/backend { Tx, User }
-import ../share/count { Count }
+import ../share/count { Count, Place }
 import ../share/inputs { ItemName, Kind, Note, Quantity }
 import ./account { Signature }
 import ./state { Item, State }
@@ -61,11 +61,29 @@ export mutation carry_in(
   kind: Kind,
   quantity: Quantity,
 ) -> Int {
+  claim succeeds == state.is_crew(tx.role)
+  claim if succeeds { db.pieces(result, :loose) == quantity }
+
   db.carry_in(tx, name, kind, quantity)
 }
 
 // An item as a screen showed it. Every entry about the item gives it a new version.
 pub data Version { item_id: Int, last_entry: Int }
+
+// Whether this person may move that many pieces out of `source`, going by what they were shown.
+pub spec fn may_count(
+  db: State,
+  user: User,
+  tx: Tx,
+  seen: Version,
+  quantity: Int,
+  source: Place,
+) -> Bool {
+  state.is_crew(user.role)
+    and state.is_crew(tx.role)
+    and db.last_entry_about(seen.item_id) == seen.last_entry
+    and quantity <= db.pieces(seen.item_id, source)
+}
 
 // Returns the item's number, unless there's been an entry about it since it was shown. Otherwise
 // two people could each record the same two screws of four, and the item would balance with two
@@ -88,6 +106,11 @@ export mutation carry_out(
   quantity: Quantity,
   note: Note,
 ) {
+  claim succeeds == may_count(old db, user, tx, seen.value, quantity, :loose)
+  claim if succeeds {
+    db.has_moved(old db, seen.value.item_id, quantity, :loose, :outside)
+  }
+
   db.carry_out(tx, unchanged_item(db, user, seen), quantity, note)
 }
 
@@ -99,5 +122,10 @@ export mutation report_still_inside(
   quantity: Quantity,
   note: Note,
 ) {
+  claim succeeds == may_count(old db, user, tx, seen.value, quantity, :outside)
+  claim if succeeds {
+    db.has_moved(old db, seen.value.item_id, quantity, :outside, :loose)
+  }
+
   db.report_still_inside(tx, unchanged_item(db, user, seen), quantity, note)
 }

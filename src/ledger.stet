@@ -23,6 +23,13 @@ pub spec fn State.pieces(self, item_id: Int, place: Place) -> Int {
   if @items.row(item_id) is some(item) { item.count.at(place) } else { 0 }
 }
 
+pub spec fn State.pieces_in_fixing(self, id: Int) -> Int {
+  if @fixings.row(id) is some(fixing) { fixing.quantity } else { 0 }
+}
+
+pub spec fn State.last_entry(self) -> Int { @log.size() }
+pub spec fn State.last_entry_about(self, item_id: Int) -> Int? { @items.row(item_id)?.last_entry }
+
 // Whether that many of the item's pieces have gone from `source` to `target`, and no other piece of
 // any item has moved.
 pub spec fn State.has_moved(

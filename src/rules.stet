@@ -163,7 +163,7 @@ pub State is saved_state.Stored {
   }
 }
 
-fn is_crew(rank: Int) -> Bool { rank == Role.technician.rank or rank == Role.lead.rank }
+pub fn is_crew(rank: Int) -> Bool { rank == Role.technician.rank or rank == Role.lead.rank }
 
 fn log_only_grows(before: State, after: State) -> Bool {
   after.log.all_changes(before.log, (number, old_entry, _) => {

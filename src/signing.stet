@@ -10,7 +10,7 @@ pub fn State.standing_clearance(self) -> Int? {
 fn State.is_clear(self) -> Bool { @standing_clearance() is not none }
 
 // The brief's own words.
-spec fn State.every_item_balances(self) -> Bool {
+pub spec fn State.every_item_balances(self) -> Bool {
   every id: Int {
     if @items.row(id) is some(item) {
       item.count.carried_in == item.count.carried_out + item.count.confirmed
