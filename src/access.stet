@@ -27,12 +27,45 @@ pub fn permit(rank: Int, duty: Duty) {
 
 // ## What a visitor may see
 
-pub fn State.loose_pieces(self) -> Int { @unbalanced_counts().sum(count => count.at(:loose)) }
+pub fn State.loose_pieces(self) -> Int { @unaccounted_pieces(:loose) }
 
-pub fn State.awaiting_pieces(self) -> Int { @unbalanced_counts().sum(count => count.at(:awaiting)) }
+pub fn State.awaiting_pieces(self) -> Int { @unaccounted_pieces(:awaiting) }
 
-fn State.unbalanced_counts(self) -> List<Count> {
-  @items.all_with_key(it => it.unbalanced, yes).map(row => row.value().count)
+// This reads only the items that don't balance, since no other has a piece in these places.
+fn State.unaccounted_pieces(self, place: Place) -> Int {
+  require place is :loose | :awaiting
+  claim result == @all_pieces(place)
+  claim (result == 0) == every id: Int { @pieces(id, place) == 0 }
+
+  ids = @items.all_with_key(it => it.unbalanced, yes).keys()
+  spec all_ids = @items.contents().keys()
+  proof sum_without_zeros(all_ids, ids, id => @pieces(id, place))
+  var total = 0
+  for done, id in ids {
+    invariant total == ids[..done].sum(it => @pieces(it, place))
+    invariant total >= 0 and (total == 0) == every i in 0..done { @pieces(ids[i], place) == 0 }
+
+    total += @count_of(id).at(place)
+  }
+
+  total
+}
+
+// A sum is the same over any part of a list that has all of its terms but zeros.
+proof fn sum_without_zeros(whole: [Int], some_of: [Int], term: fn(Int) -> Int) {
+  require whole.all_distinct(id => id) and some_of.all_distinct(id => id)
+  require every id in some_of { whole.has(id) }
+  require every id in whole { some_of.has(id) or term(id) == 0 }
+  claim some_of.sum(term) == whole.sum(term)
+
+  if whole.size > 0 {
+    if some_of.find(whole[0]) is some(at) {
+      sum_without(some_of, at, term)
+      sum_without_zeros(whole[1..], some_of.without(at), term)
+    } else {
+      sum_without_zeros(whole[1..], some_of, term)
+    }
+  }
 }
 
 // The number of the clearance that stands, and who signed it.

@@ -23,6 +23,10 @@ pub spec fn State.pieces(self, item_id: Int, place: Place) -> Int {
   if @items.row(item_id) is some(item) { item.count.at(place) } else { 0 }
 }
 
+pub spec fn State.all_pieces(self, place: Place) -> Int {
+  @items.contents().keys().sum(id => @pieces(id, place))
+}
+
 pub spec fn State.pieces_in_fixing(self, id: Int) -> Int {
   if @fixings.row(id) is some(fixing) { fixing.quantity } else { 0 }
 }

@@ -9,6 +9,15 @@ pub fn State.standing_clearance(self) -> Int? {
 
 fn State.is_clear(self) -> Bool { @standing_clearance() is not none }
 
+// Whether this clearance was signed, and nobody has made an entry since. This doesn't go through
+// `standing_clearance`, so a claim that uses it would notice a mistake there.
+pub spec fn State.stands(self, number: Int) -> Bool {
+  @clearances.row(number) is some(clearance)
+    and every later: Int { later <= clearance.entry or @log.row(later) is none }
+}
+
+pub spec fn State.signer(self, number: Int) -> Stamp? { @clearances.row(number)?.signed }
+
 // The brief's own words.
 pub spec fn State.every_item_balances(self) -> Bool {
   every id: Int {
@@ -65,10 +74,11 @@ fn State.current_sheet(self) -> List<SheetLine> {
     }
   }
 
-  @inside_or_moved(@sheet_start()).map(item_id => SheetLine {
-    item_id,
-    count: @items.read(item_id, item => item.count) else panic("an index has listed it"),
-  })
+  @inside_or_moved(@sheet_start()).map(item_id => SheetLine { item_id, count: @count_of(item_id) })
+}
+
+fn State.count_of(self, item_id: Int) -> Count {
+  @items.read(item_id, item => item.count) else panic("an index has listed it")
 }
 
 fn State.inside_or_moved(self, since: Int) -> List<Int> {

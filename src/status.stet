@@ -1,18 +1,36 @@
 // Whether the tunnel is clear. This is all that a visitor can see.
 import server/backend { Now }
+import ../share/verdicts { StandingClearance, Status }
 import ./account
 import ./state { State }
 
-pub data StandingClearance { number: Int, signed_by: Text, signed_at: Moment }
+export query current(db: State, now: Now) -> Status by anyone {
+  claim succeeds and result == report(db, now)
 
-pub data Status {
-  loose: Int,
-  awaiting: Int,
-  clearance: StandingClearance?,
-  as_of: Moment,  // A page is sent a new one every few seconds, and so can tell if it's cut off.
+  report(db, now)
 }
 
-export query current(db: State, now: Now) -> Status by anyone {
+pub fn report(db: State, now: Moment) -> Status {
+  claim result.loose == db.all_pieces(:loose) and result.awaiting == db.all_pieces(:awaiting)
+  claim result.as_of == now
+  claim if db.is_valid() {
+    every number: Int { (result.clearance?.number == number) == db.stands(number) }
+  }
+
+  claim if result.clearance is some(shown) {
+    db.signer(shown.number) is some(stamp)
+      and shown.signed_at == stamp.at
+      and shown.signed_by == (db.names.row(stamp.user_id) else "")
+  }
+
+  // A screen that's in touch says "Clear" just when a clearance stands.
+  claim if db.is_valid() {
+    (result.verdict(:in_touch) is :clear) == any number: Int { db.stands(number) }
+  }
+
+  // Even if the saved rows weren't valid, nobody would be told to run the fan on a loose screw.
+  claim if result.verdict(:in_touch) is :clear { db.every_item_balances() }
+
   Status {
     loose: db.loose_pieces(),
     awaiting: db.awaiting_pieces(),

@@ -1,8 +1,8 @@
 // The top of the first screen: the verdict, the tunnel, and the sum that has to balance.
 import icons { Icon }
+import ../../share/verdicts { Status }
 import ../../src/account { Me }
 import ../../src/clearances { Sheet }
-import ../../src/status { Status }
 import ./item_parts { EntryDialog }
 import ./layout { Field }
 import ./sheet_parts { Balance, Ending }

@@ -55,7 +55,7 @@ view ClearanceCell(clearance: ShownClearance, field: Text) {
 
 view StandingBadge(clearance: ShownClearance) {
   match clearance.ending?.action {
-    none if verdict.is_cut_off => <span class="badge">"Status unknown"</span>
+    none if verdict.contact is :cut_off => <span class="badge">"Status unknown"</span>
     none => <span class="badge success">"Stands"</span>
     some(:signed) => <span class="badge">"Replaced"</span>
     some(:withdrew) => <span class="badge danger">"Withdrawn"</span>

@@ -1,6 +1,5 @@
 // The tunnel from the side, with a nut on its floor for each loose piece.
-import ../../src/status { Status }
-import ./verdict { Verdict }
+import ../../share/verdicts { Status, Verdict }
 
 const nuts_in_a_row = 15
 const most_nuts = 2 * nuts_in_a_row

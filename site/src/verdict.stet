@@ -1,26 +1,19 @@
 // What the page says of the tunnel, and when it stops believing what it last heard.
 import icons { Icon }
 import locale
-import ../../src/status { Status }
-
-pub table Verdict | headline: Str {
-  clear           | "Clear"
-  unsigned        | "Not signed"
-  unbalanced      | "Not clear"
-  unknown         | "Status unknown"
-}
+import ../../share/verdicts { Contact, Status, Verdict }
 
 // The server speaks every two seconds, so this allows for a few slow replies.
 const longest_silence_seconds = 10
 
 // These outlast a screen, so that going Back to an old one doesn't pass for news.
 var last_heard: Moment? = none
-pub var is_cut_off = false
+pub var contact = Contact.in_touch
 
 action await_next_word() {
   restart if running
 
-  @is_cut_off = false
+  @contact = :in_touch
 
   // Timers stand still while a tablet sleeps, and its clock may be set back, so this goes by both.
   deadline = Clock.now() + 1s * longest_silence_seconds
@@ -29,7 +22,7 @@ action await_next_word() {
     if Clock.now() >= deadline { break }
   }
 
-  @is_cut_off = true
+  @contact = :cut_off
 }
 
 pub helper judge(latest: Status) {
@@ -42,18 +35,7 @@ pub helper judge(latest: Status) {
     }
   }
 
-  pub live verdict = verdict_for(
-    @is_cut_off,
-    is_balanced: latest.loose == 0 and latest.awaiting == 0,
-    is_signed: latest.clearance is not none,
-  )
-}
-
-table verdict_for(is_stale: Bool, is_balanced: Bool, is_signed: Bool) -> Verdict {
-  true | _     | _     => :unknown
-  _    | false | _     => :unbalanced
-  _    | true  | false => :unsigned
-  _    | true  | true  => :clear
+  pub live verdict = latest.verdict(@contact)
 }
 
 // The headline, and a sentence that says why.

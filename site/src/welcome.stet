@@ -1,6 +1,7 @@
 // What a visitor sees in place of any screen that needs an account.
 import icons { Icon }
-import ../../src/status { Status }
+import ../../share/verdicts { Status }
+import ../../src/status
 import ./sign_in { SignInForm }
 import ./tunnel_drawing { TunnelDrawing }
 import ./verdict { Statement }

@@ -1,0 +1,41 @@
+// What the server reports of the tunnel, and the verdict that a screen draws from that. It's shared
+// so that the claims in src/status.stet can follow a report all the way to its headline.
+
+pub data StandingClearance { number: Int, signed_by: Text, signed_at: Moment }
+
+pub data Status {
+  loose: Int,
+  awaiting: Int,
+  clearance: StandingClearance?,
+  as_of: Moment,  // A page is sent a new one every few seconds, and so can tell if it's cut off.
+}
+
+pub table Verdict | headline: Str {
+  clear           | "Clear"
+  unsigned        | "Not signed"
+  unbalanced      | "Not clear"
+  unknown         | "Status unknown"
+}
+
+claim every verdict: Verdict { (verdict.headline == "Clear") == (verdict is :clear) }
+
+// Whether a screen is hearing from the server.
+pub type Contact = in_touch | cut_off
+
+pub fn Status.verdict(self, contact: Contact) -> Verdict {
+  claim (result is :clear)
+    == (contact is :in_touch and @clearance is not none and @loose == 0 and @awaiting == 0)
+
+  verdict_for(
+    contact,
+    is_balanced: @loose == 0 and @awaiting == 0,
+    is_signed: @clearance is not none,
+  )
+}
+
+table verdict_for(contact: Contact, is_balanced: Bool, is_signed: Bool) -> Verdict {
+  :cut_off  | _     | _     => :unknown
+  _         | false | _     => :unbalanced
+  _         | true  | false => :unsigned
+  :in_touch | true  | true  => :clear
+}
