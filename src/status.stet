@@ -42,3 +42,19 @@ pub fn report(db: State, now: Moment) -> Status {
     as_of: now,
   }
 }
+
+// Two tunnels that agree on what a visitor may know get the same report, whatever their items are,
+// and whatever anyone has written in them. So a new field that gave more away would be refused.
+pub proof fn tells_nothing_else(one: State, other: State, now: Moment) {
+  spec has_same_totals = one.all_pieces(:loose) == other.all_pieces(:loose)
+    and one.all_pieces(:awaiting) == other.all_pieces(:awaiting)
+  spec has_same_signature = one.standing_clearance() == other.standing_clearance()
+    and if one.standing_clearance() is some(number) {
+      one.signer(number) == other.signer(number)
+        and if one.signer(number) is some(stamp) {
+          one.names.row(stamp.user_id) == other.names.row(stamp.user_id)
+        }
+    }
+
+  claim if has_same_totals and has_same_signature { report(one, now) == report(other, now) }
+}
