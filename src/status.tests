@@ -1,6 +1,6 @@
 // What the door sign and the first screen say of the tunnel.
 import test_tabs { BrowserTab, css, open_tab }
-import server/scenarios { becomes_true, kill, start, wait }
+import server/scenarios { becomes_true, kill, move_clock, start, wait }
 import ./account { joined }
 import ./clearances { sign_as }
 import ./fixings { fit }
@@ -101,5 +101,62 @@ test "nor does going back on a stalled network, after seeing it canceled"
     expect not becomes_true(15s, () => tab.is_visible("Clear") or tab.is_visible("Stands"))
     wait(10s)
     expect tab.is_visible("Not clear")
+  })
+}
+
+// ## Sleep, and clocks that are set
+// `move_clock` changes the date, for the page and the server alike, while no timer runs. That's
+// just what a page sees when its tablet has been asleep.
+
+// A door sign that says "Clear", and has been following the server for a while.
+fn clear_door() -> BrowserTab {
+  _ = sign_as(invited("lena", :lead).0)
+  door = open_tab("/door")
+  wait(5s)
+  expect headline(door) == "Clear"
+  door
+}
+
+test "a sign that wakes to a dead connection stops saying clear within a second"
+    with scenarios, test_tabs {
+  (slept, is_server_down) = (each(10s, 8h), each(true, false))
+  play(() => {
+    door = clear_door()
+    if is_server_down { kill() } else { door.set_network(:offline) }
+    move_clock(slept)
+    wait(1s)
+    expect headline(door) == "Status unknown" and door.title() == "Status unknown · Door sign"
+
+    if is_server_down { start([]) } else { door.set_network(:ok) }
+    _ = joined("ann").send(Server.items.carry_in("Torch", :tool, 1))
+    expect becomes_true(1m, () => headline(door) == "Not clear")
+  })
+}
+
+test "a sign that's cut off gains no time when its clock is set back" with scenarios, test_tabs {
+  (silent_for, step_back) = (each(0s, 6s), each(5s, 24h))
+  play(() => {
+    door = clear_door()
+    door.set_network(:offline)
+    wait(silent_for)
+    move_clock(-step_back)
+    wait(10s - silent_for)
+    expect headline(door) == "Status unknown"
+
+    move_clock(-step_back)
+    expect not becomes_true(15s, () => headline(door) != "Status unknown")
+  })
+}
+
+test "a sign that's in touch goes on following the count when the clocks are set"
+    with scenarios, test_tabs {
+  step = each(-24h, 24h)
+  play(() => {
+    door = clear_door()
+    move_clock(step)
+    wait(3s)
+    expect not becomes_true(15s, () => headline(door) != "Clear")
+    _ = joined("ann").send(Server.items.carry_in("Torch", :tool, 1))
+    expect becomes_true(3s, () => headline(door) == "Not clear")
   })
 }
