@@ -33,6 +33,13 @@ pub fn Status.verdict(self, contact: Contact) -> Verdict {
   )
 }
 
+// Whether a screen may say that this clearance stands.
+pub fn Status.upholds(self, number: Int, contact: Contact) -> Bool {
+  claim if result { contact is :in_touch }
+
+  @verdict(contact) is :clear and @clearance?.number == number
+}
+
 table verdict_for(contact: Contact, is_balanced: Bool, is_signed: Bool) -> Verdict {
   :cut_off  | _     | _     => :unknown
   _         | false | _     => :unbalanced

@@ -68,6 +68,10 @@ fn shown(db: State, user: User, number: Int, saved: Clearance) -> ShownClearance
 }
 
 fn find(db: State, user: User, number: Int) -> ShownClearance? {
+  claim if succeeds and db.is_valid() and result is some(it) {
+    (it.ending is none) == db.stands(number)
+  }
+
   shown(db, user, number, try db.clearance(user, number))
 }
 

@@ -28,6 +28,10 @@ pub fn report(db: State, now: Moment) -> Status {
     (result.verdict(:in_touch) is :clear) == any number: Int { db.stands(number) }
   }
 
+  claim if db.is_valid() {
+    every number: Int { result.upholds(number, :in_touch) == db.stands(number) }
+  }
+
   // Even if the saved rows weren't valid, nobody would be told to run the fan on a loose screw.
   claim if result.verdict(:in_touch) is :clear { db.every_item_balances() }
 

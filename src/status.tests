@@ -104,6 +104,52 @@ test "nor does going back on a stalled network, after seeing it canceled"
   })
 }
 
+test "nor does going back, offline, to a screen that said it stands" with scenarios, test_tabs {
+  (address, ending) = (each("/clearances", "/clearances/1"), each("Replaced", "Withdrawn"))
+  play(() => {
+    (lena, _) = invited("lena", :lead)
+    _ = sign_as(lena)
+    tab = lena.open_tab(address)
+    wait(3s)
+    expect tab.texts(css("main .badge")) == ["Stands"]
+    tab.click("Log")
+
+    // After a new signing the tunnel is clear, but not by the clearance that's shown.
+    if ending == "Replaced" {
+      _ = sign_as(lena)
+    } else {
+      lena.send(Server.clearances.withdraw("Rattle"))
+    }
+
+    wait(3s)
+    tab.set_network(:offline)
+    tab.back()
+    expect not becomes_true(15s, () => tab.is_visible("Stands"))
+
+    tab.set_network(:ok)
+    expect becomes_true(1m, () => tab.is_visible(ending))
+  })
+}
+
+test "a visitor who's cut off can't bring back clear by going between the signs"
+    with scenarios, test_tabs {
+  (address, away) = each(("/door", "Open the count"), ("/", "Open the door sign"))
+  play(() => {
+    _ = sign_as(invited("lena", :lead).0)
+    tab = open_tab(address)
+    wait(3s)
+    tab.click(away)
+    wait(5s)
+    expect headline(tab) == "Clear"
+    tab.set_network(:offline)
+    wait(10s)
+    tab.back()
+    expect not becomes_true(45s, () => headline(tab) == "Clear")
+    tab.forward()
+    expect not becomes_true(45s, () => headline(tab) == "Clear")
+  })
+}
+
 // ## Sleep, and clocks that are set
 // `move_clock` changes the date, for the page and the server alike, while no timer runs. That's
 // just what a page sees when its tablet has been asleep.

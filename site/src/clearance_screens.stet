@@ -2,7 +2,9 @@
 import icons { Icon }
 import locale
 import extra/data_table { Query }
+import ../../share/verdicts { Status }
 import ../../src/clearances { ShownClearance }
+import ../../src/status
 import ./sheet_parts { Balance, Ending, SheetTable }
 import ./shell { Shell }
 import ./verdict
@@ -10,6 +12,7 @@ import ./verdict
 view ClearancesScreen(edit page: Int = 1, edit page_size: Int = 25) at "/clearances" in Shell {
   live query = Query { page: @page, page_size: @page_size }
   live found = await Server.clearances.list(Query { page: @page, page_size: @page_size })
+  live latest = await Server.status.current()
   live columns = [
     data_table.column("title", "Clearance", sortable: false),
     data_table.column("purpose", "For", sortable: false, cell_class: "wrap"),
@@ -32,16 +35,15 @@ view ClearancesScreen(edit page: Int = 1, edit page_size: Int = 25) at "/clearan
     <h1>"Clearances"</h1>
     <p>"Each keeps the count as it was signed, and stands until the next entry."</p>
   </hgroup>
-  <data_table.Table
-    table={@table}
-    label="Clearances"
-    empty="No clearance has been signed yet."
-    cell={ClearanceCell}
-  />
+  <data_table.Table table={@table} label="Clearances" empty="No clearance has been signed yet.">
+    view cell(clearance, field) {
+      <ClearanceCell clearance={clearance} field={field} latest={@latest}/>
+    }
+  </data_table.Table>
   <data_table.Footer table={@table}/>
 }
 
-view ClearanceCell(clearance: ShownClearance, field: Text) {
+view ClearanceCell(clearance: ShownClearance, field: Text, latest: Status) {
   match field {
     "title" => <a class="row-link item-name" href="/clearances/{clearance.number}">
       "Clearance {clearance.number}"
@@ -49,14 +51,15 @@ view ClearanceCell(clearance: ShownClearance, field: Text) {
     "purpose" => "{clearance.purpose}"
     "who" => "{clearance.signed.name}"
     "when" => "{locale.date_time(clearance.signed.at)}"
-    else => <StandingBadge clearance={clearance}/>
+    else => <StandingBadge clearance={clearance} latest={latest}/>
   }
 }
 
-view StandingBadge(clearance: ShownClearance) {
+// After Back, `clearance` may be minutes old. So only the latest status can say that it stands.
+view StandingBadge(clearance: ShownClearance, latest: Status) {
   match clearance.ending?.action {
-    none if verdict.contact is :cut_off => <span class="badge">"Status unknown"</span>
-    none => <span class="badge success">"Stands"</span>
+    none if verdict.upholds(latest, clearance.number) => <span class="badge success">"Stands"</span>
+    none => <span class="badge">"Status unknown"</span>
     some(:signed) => <span class="badge">"Replaced"</span>
     some(:withdrew) => <span class="badge danger">"Withdrawn"</span>
     else => <span class="badge">"Canceled"</span>
@@ -65,12 +68,15 @@ view StandingBadge(clearance: ShownClearance) {
 
 view CertificateScreen(number: Int) at "/clearances/{number}" in Shell {
   live certificate = await Server.clearances.certificate(number)
+  live latest = await Server.status.current()
   live clearance = @certificate.clearance
 
   <title>"Clearance {number}"</title>
   <header>
     <hgroup>
-      <div class="row"><h1>"Clearance {number}"</h1><StandingBadge clearance={@clearance}/></div>
+      <div class="row">
+        <h1>"Clearance {number}"</h1><StandingBadge clearance={@clearance} latest={@latest}/>
+      </div>
       <p>{@clearance.purpose}</p>
     </hgroup>
     <button class="screen-only" on.click={Window.print()}>

@@ -8,7 +8,7 @@ const longest_silence_seconds = 10
 
 // These outlast a screen, so that going Back to an old one doesn't pass for news.
 var last_heard: Moment? = none
-pub var contact = Contact.in_touch
+var contact = Contact.in_touch
 
 action await_next_word() {
   restart if running
@@ -37,6 +37,8 @@ pub helper judge(latest: Status) {
 
   pub live verdict = latest.verdict(@contact)
 }
+
+pub fn upholds(latest: Status, clearance: Int) -> Bool { latest.upholds(clearance, @contact) }
 
 // The headline, and a sentence that says why.
 pub view Statement(verdict: Verdict, latest: Status) {
