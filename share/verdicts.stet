@@ -14,13 +14,15 @@ pub table Verdict | headline: Str {
   clear           | "Clear"
   unsigned        | "Not signed"
   unbalanced      | "Not clear"
+  checking        | "Checking"
   unknown         | "Status unknown"
 }
 
 claim every verdict: Verdict { (verdict.headline == "Clear") == (verdict is :clear) }
 
-// Whether a screen is hearing from the server.
-pub type Contact = in_touch | cut_off
+// Whether a screen is hearing from the server. The server draws a visit's first screen, which is
+// `starting` until its script runs. That may be never, and it couldn't then take a "Clear" down.
+pub type Contact = starting | in_touch | cut_off
 
 pub fn Status.verdict(self, contact: Contact) -> Verdict {
   claim (result is :clear)
@@ -44,5 +46,6 @@ table verdict_for(contact: Contact, is_balanced: Bool, is_signed: Bool) -> Verdi
   :cut_off  | _     | _     => :unknown
   _         | false | _     => :unbalanced
   _         | true  | false => :unsigned
+  :starting | true  | true  => :checking
   :in_touch | true  | true  => :clear
 }

@@ -8,7 +8,7 @@ const longest_silence_seconds = 10
 
 // These outlast a screen, so that going Back to an old one doesn't pass for news.
 var last_heard: Moment? = none
-var contact = Contact.in_touch
+var contact = Contact.starting
 
 action await_next_word() {
   restart if running
@@ -54,6 +54,7 @@ pub view VerdictIcon(verdict: Verdict) {
     :clear => <Icon name={icons.circle_check}/>
     :unsigned => <Icon name={icons.triangle_alert}/>
     :unbalanced => <Icon name={icons.octagon_x}/>
+    :checking => <Icon name={icons.hourglass}/>
     :unknown => <Icon name={icons.wifi_off}/>
   }
 }
@@ -61,6 +62,10 @@ pub view VerdictIcon(verdict: Verdict) {
 fn explanation(verdict: Verdict, latest: Status) -> Text {
   if verdict is :unknown {
     return "This screen has lost touch with the server. Treat the tunnel as not clear."
+  }
+
+  if verdict is :checking {
+    return "This screen is starting. Treat the tunnel as not clear."
   }
 
   if latest.clearance is some(standing) {
