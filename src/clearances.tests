@@ -77,7 +77,9 @@ test "if a lead signs just as a tool goes in, the tunnel isn't clear" with scena
     people = [invited("lena", :lead).0, joined("ann")]
     racing = [Server.clearances.sign(Seen.of(0), "Run 1"), Server.items.carry_in("Torch", :tool, 1)]
     simulate(only: [], () => {
-      _ = tasks.map_index(2, i => people[i].post_call(racing[i]))
+      replies = tasks.map_index(2, i => people[i].post_call(racing[i]))
+      expect replies[0].status() == 200 or replies[0].contains("changed_elsewhere")
+      expect replies[1].status() == 200
       expect sheet_of(people[0]).standing_clearance is none
     })
   })
@@ -87,8 +89,9 @@ test "a crash or a bad disk never leaves a tool inside a clear tunnel" with scen
   play(() => {
     (lena, _) = invited("lena", :lead)
     _ = sign_as(lena)
-    _ = simulate(() => lena.post_call(Server.items.carry_in("Torch", :tool, 1)))
+    reply = simulate(() => lena.post_call(Server.items.carry_in("Torch", :tool, 1)))
     after = sheet_of(lena)
+    if reply.end is :status(200) { expect after.standing_clearance is none }
     expect after.rows.is_empty() == (after.standing_clearance == 1)
   })
 }

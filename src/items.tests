@@ -45,7 +45,12 @@ test "three people record the same two screws at once, and they count once" with
     crew = ["ann", "bo", "cy"].map(name => joined(name))
     screws = crew[0].send(Server.items.carry_in("M4 screw", :part, 6))
     call = Server.items.carry_out(seen_by(crew[0], screws), 2, "")
-    _ = simulate(only: [], () => tasks.map_index(crew.size, i => crew[i].post_call(call)))
+    simulate(only: [], () => {
+      replies = tasks.map_index(crew.size, i => crew[i].post_call(call))
+      expect replies.count(reply => reply.status() == 200) == 1
+      expect replies.count(reply => reply.contains("changed_elsewhere")) == 2
+    })
+
     expect count_of(crew[0], screws) == Count { carried_in: 6, carried_out: 2 }
   })
 }

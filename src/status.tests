@@ -40,6 +40,40 @@ test "the door sign follows the count from loose to clear, and back" with scenar
   })
 }
 
+// No claim covers what a view draws, so this reads back each place that shows the verdict.
+test "every headline, title, lamp and color gives the same verdict" with scenarios, test_tabs {
+  play(() => {
+    (lena, _) = invited("lena", :lead)
+    (door, welcome, board) = (open_tab("/door"), open_tab("/"), lena.open_tab("/"))
+    wait(3s)
+    expect_verdict([door, welcome], board, "Not signed", "unsigned")
+    torch = lena.send(Server.items.carry_in("Torch", :tool, 1))
+    wait(3s)
+    expect_verdict([door, welcome], board, "Not clear", "unbalanced")
+    take_out(lena, torch, 1)
+    _ = sign_as(lena)
+    wait(3s)
+    expect_verdict([door, welcome], board, "Clear", "clear")
+
+    kill()
+    wait(10s)
+    expect_verdict([door], board, "Status unknown", "unknown")
+    expect welcome.texts(css("h1")) == ["The server can't be reached. Please try again."]
+  })
+}
+
+// The first of `signs` is the door's.
+fn expect_verdict(signs: [BrowserTab], board: BrowserTab, words: Str, color: Str) {
+  for tab in signs + [board] {
+    expect headline(tab) == words
+    expect tab.count(css(".signal[data-verdict={color}]")) == if tab == board { 2 } else { 1 }
+    expect (tab.count(css(".stream")) > 0) == (words == "Clear")
+  }
+
+  expect board.texts(css(".lamp")) == [words]
+  expect signs[0].title().starts_with("{words} ·") and board.title().starts_with("{words} ·")
+}
+
 test "a sign that loses the server stops saying clear, and then recovers"
     with scenarios, test_tabs {
   is_server_down = each(true, false)
