@@ -3,7 +3,7 @@ part of state
 
 fn Stamp.new(tx: Tx) -> Stamp {
   // The rules call this too, so only this claim would notice a mistake in it.
-  claim result.user_id == tx.user_id
+  claim result.user_id == tx.user_id and result.at == tx.now
 
   Stamp { user_id: tx.user_id, at: tx.now }
 }
@@ -17,6 +17,8 @@ fn State.write(edit self, tx: Tx, event: Event, note: Str) -> Int {
   @log.insert(number, Entry { stamp: Stamp(tx), event, note })
   number
 }
+
+// ## Terms for claims, including those on the routes
 
 // How many of an item's pieces are in a place, or 0 if there's no such item.
 pub spec fn State.pieces(self, item_id: Int, place: Place) -> Int {

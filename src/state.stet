@@ -108,7 +108,7 @@ pub State is store.Tables
 
 // Sets or removes the name of an account that's new or only invited, and so has made no entry.
 pub fn State.set_name(edit self, user_id: Str, name: UserName?) {
-  require not @has_entry_by(user_id)
+  if @has_entry_by(user_id) { panic("that name is in the log") }
 
   if name is some(given) { @names.put(user_id, given) } else { @names.remove(user_id) }
 }
