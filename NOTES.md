@@ -11,6 +11,8 @@ The brief leaves these open. Each says what the app does today.
 - **What if something is lost for good, or too many were recorded?** Nothing can be written off, and
   the number in is never lowered. Someone has to put their name to carrying it out, and can explain
   in a note.
+- **May a misspelled name be corrected?** Only by inviting them again before they accept. After their
+  first entry the rules forbid it, since it would change the name on old entries and clearances.
 
 ## Who may do what
 | | Visitor | Observer | Technician | Test lead | Admin |
@@ -32,7 +34,9 @@ Technicians and test leads are "the crew". An admin who also works in the tunnel
 5. No more of an item is carried out or fixed than was carried in.
 6. What was carried in, how many and by whom is never changed or removed.
 7. The log is never rewritten, and each entry is in the name of the crew member who made it.
-8. A signed clearance is never changed.
+   That name is never changed or removed afterward.
+8. A clearance has its own entry in the log, and the counts as they were signed. It's never changed,
+   and once it has ended it never stands again.
 9. A screen that has lost touch with the server stops saying that the tunnel is clear.
 10. A visitor learns nothing of what the items are, or of what anyone wrote.
 
@@ -52,5 +56,6 @@ Technicians and test leads are "the crew". An admin who also works in the tunnel
 - The count sheet has every item with a piece inside, and every item that has moved since the
   previous clearance was signed.
 - A screen that hears nothing from the server for ten seconds says "Status unknown".
+- Until its script is running, a screen says "Checking" in place of "Clear".
 - The number carried out or fixed isn't filled in for you, unless only one piece is left.
 - A carry-out that was a mistake can be corrected at any time, which makes the pieces loose again.

@@ -23,30 +23,49 @@ Open http://127.0.0.1:8081, sign in as the admin, and invite a test lead and a t
 To check it, run `stet prove --thorough` and `stet test --thorough --scripts`. After changing a saved type, run `stet accept`.
 
 ## What's proved
-These hold for every change that the server can save (src/rules.stet). The proofs take Stet's store on trust.
+The proofs take Stet's store on trust, and its word for who is calling. They say nothing of a call that panics, which saves nothing.
+
+**Every change that the server can save** keeps these (src/rules.stet):
 - While a clearance stands, every item's number in equals its number out plus its number confirmed as fixed.
 - A piece counts as fixed only once a second account has confirmed it. Nothing can tell if one person has two crew accounts, so that's up to the admin.
-- Any change to a count cancels the clearance, and adds an entry to the log.
-- Only a test lead can sign, and a signed clearance is never changed.
+- Any change to a count cancels the clearance, and adds an entry to the log. Each of an item's numbers is what its entries add up to.
+- Only a test lead can sign, or record that the model has left.
+- Each signing in the log has a clearance of its own, with the same signer, time and purpose. So no later entry can bring an old one back. A withdrawal names the one that stood.
+- A clearance is never changed. Its sheet has the counts as they were at its signing, lists no item twice, and leaves out none that had a piece inside. It also has the items that have moved since a certain entry. That this is the previous clearance's entry is only tested.
 - What was carried in, how many and by whom is never changed or removed.
 - The log only grows, and each entry names the technician or lead who made it.
+- Once someone has made an entry, their name is never changed or removed. Until then, only they or an admin can set it.
 
-These hold for the functions that do the work:
-- A move neither makes nor loses a piece, and the count refuses it just when there are too few to move.
-- The ledger never refuses a carry-in from the crew, or a lead's signature when everything balances.
-- Writing any entry, such as a withdrawal, ends the clearance that stood.
+**Valid work is accepted** (src/ledger.stet and src/signing.stet):
+- The crew can always carry something in, and withdraw a clearance that stands. A lead can sign just when everything balances.
+- The crew can carry out, correct, fix, confirm, send back and take off just when the pieces are there to move and, for confirming, someone else fixed them. Each moves just those pieces, and makes or loses none.
+- A lead can take the model out just when it has fixings and all are confirmed. Whatever is loose stays so.
+- The routes for carrying in, carrying out, correcting, fixing and signing refuse nothing more, apart from a screen that's out of date. That the other routes refuse nothing more is only tested.
+- A carry-out, a correction, a fixing or a signature is refused if its count has changed since it was shown, and so is taking parts off if their fixing's quantity has. The number that's saved is the one that was sent.
+
+That confirming, sending back, taking off and taking the model out are accepted rests on each count agreeing with its fixings. That's proved from an empty server through every change, and is only checked for rows that another release saved.
+
+**What people are told** (src/status.stet and share/verdicts.stet):
+- The status reports a clearance just when it was signed and there's been no entry since. It gives that clearance's signer and time, and the true numbers of pieces that are loose and waiting.
+- The verdict on that status is "Clear" just when a clearance stands and the screen is in touch, and never while an item is out of balance. The same goes for saying that a particular clearance stands.
+- The status is never refused, and depends on nothing but what's listed here and the time. So it can't give away what an item is, or what anyone wrote.
+
+These stop at the verdict, and are true as of when the server made the status. Drawing it is only tested, and so is deciding whether a screen is in touch.
+
+## What's checked as it runs
+- Every rule about changes is also checked at each save. The type of a count holds that no more is out or fixed than came in.
+- A release that finds rows which another has saved tests `State.invariants` on them, and won't start if one fails. Those cover the totals, the log's numbering, the tie between signings and clearances, and a clear tunnel's balance. They don't cover old sheets or names.
 
 ## What's only tested
-- All that the screens show, including the totals, which items are on a sheet, and that a screen which is cut off stops saying "Clear" within ten seconds.
-- That a count or a signature from an out-of-date screen is refused.
-- That the number saved is the one that was typed, and that only a lead takes the model out.
-- That a visitor can't learn what the items are, and only an admin can learn an email address.
+- All that the screens draw, including each headline, lamp and color, the sheets and the certificates, and that a form sends what was typed.
+- That a screen which is cut off stops saying "Clear" within ten seconds, even if its clock is set back, and within a second of waking from a longer sleep. The tests stand in for sleep by moving the date while no timer runs. The ten seconds count from when a status arrives, so they leave out any time that it spent on the way.
+- That Back doesn't revive an ended clearance, and that no screen says "Clear" before its script is running (test/first_draw.sh, which needs curl).
+- That taking the model out from an out-of-date screen is refused.
+- That each role is refused the routes that aren't theirs, that no other route tells a visitor what the items are, and that only an admin can learn an email address.
 - People acting at once, lost replies, crashes and restarts.
 
-That a sleeping tablet notices its stale screen within a second of waking is neither proved nor tested.
-
 ## Reading the code
-Start at share/count.stet, the arithmetic of one item, and then src/state.stet and its four parts: rules, ledger, signing and access. The tunnel's tables are private to that module. The other files in src/ export what the screens in site/src/ call.
+Start at share/count.stet, the arithmetic of one item, and then src/state.stet and its five parts: rules, validity, ledger, signing and access. The tunnel's tables are private to that module. The other files in src/ export what the screens in site/src/ call. share/verdicts.stet turns a status into a verdict, and site/src/verdict.stet decides whether the screen is in touch.
 
 The page uses Stet's look, data table, combobox, dialogs, menus, toasts and icons. It leaves out tabs, since each screen has its own address. The loose items are a list and not a grouped data table, since each row is a job with two buttons, and has no columns to compare.
 
