@@ -1,5 +1,6 @@
 // What the door sign and the first screen say of the tunnel.
-import test_tabs { BrowserTab, css, open_tab }
+import test_server
+import test_tabs { BrowserTab, css, open_blank_tab, open_tab }
 import server/scenarios { becomes_true, kill, move_clock, start, wait }
 import ./account { joined }
 import ./clearances { sign_as }
@@ -238,5 +239,25 @@ test "a sign that's in touch goes on following the count when the clocks are set
     expect not becomes_true(15s, () => headline(door) != "Clear")
     _ = joined("ann").send(Server.items.carry_in("Torch", :tool, 1))
     expect becomes_true(3s, () => headline(door) == "Not clear")
+  })
+}
+
+// ## News that's old when it arrives
+
+fn lose_every_call(tab: BrowserTab) {
+  tab.set_network(:lost_request(test_server.every_time), only: "/_calls/", optional: true)
+}
+
+test "a status that was 25 seconds on its way doesn't say clear" with scenarios, test_tabs {
+  play(() => {
+    (lena, _) = invited("lena", :lead)
+    _ = sign_as(lena)
+    door = open_blank_tab()
+    door.set_network(:late_reply(25s), only: "/_calls/status/")
+    door.visit("/door")
+    lose_every_call(door)
+    _ = lena.send(Server.items.carry_in("Torch", :tool, 1))
+    expect not becomes_true(45s, () => headline(door) == "Clear")
+    expect headline(door) == "Status unknown"
   })
 }
