@@ -261,3 +261,47 @@ test "a status that was 25 seconds on its way doesn't say clear" with scenarios,
     expect headline(door) == "Status unknown"
   })
 }
+
+// What makes the door sign ask the server again.
+type Prompt = nothing | reload | link | back | shown_again
+
+fn prompt_a_call(door: BrowserTab, prompt: Prompt) {
+  match prompt {
+    :nothing => wait(2s)
+    :reload => door.reload()
+    :link => door.click("Open the count")
+    :back => door.back()
+    :shown_again => {
+      door.hide()
+      door.show()
+    }
+  }
+}
+
+test "however late its last news comes, no screen says clear ten seconds after that has ended"
+    with scenarios, test_tabs {
+  set_time_limit(5m)
+  (prompt, is_signed_in) = (each(Prompt.all), each(true, false))
+  held = each("/_calls/", "/_calls/status/")
+  (delay, slept) = each((5s, 0s), (25s, 0s), (3s, 8h))
+  play(() => {
+    (lena, _) = invited("lena", :lead)
+    _ = sign_as(lena)
+    tab = if is_signed_in { lena.open_tab("/") } else { open_tab("/") }
+    tab.click(css("a[href='/door']"))
+    expect headline(tab) == "Clear"
+
+    tab.set_network(:late_reply(delay), only: held, optional: true)
+    prompt_a_call(tab, prompt)
+    lose_every_call(tab)
+    lena.send(Server.clearances.withdraw("Rattle"))
+    move_clock(slept)
+    wait(if slept > 0s { 1s } else { 10s })
+    expect not becomes_true(30s, () => tab.is_visible("Clear"))
+
+    // A screen that never said it again would pass that too.
+    _ = sign_as(lena)
+    tab.set_network(:ok)
+    expect becomes_true(1m, () => headline(tab) == "Clear")
+  })
+}
