@@ -55,7 +55,8 @@ Technicians and test leads are "the crew". An admin who also works in the tunnel
 - A clearance never expires. A lead may sign again for the next run, which replaces it.
 - The count sheet has every item with a piece inside, and every item that has moved since the
   previous clearance was signed.
-- A screen that hears nothing from the server for ten seconds says "Status unknown".
-- Until its script is running, a screen says "Checking" in place of "Clear".
+- A screen asks for the status every two seconds while it's in view. It says "Status unknown" if
+  nothing that it asked in the last ten seconds has been answered.
+- A screen says "Checking" in place of "Clear" until such an answer has named that clearance.
 - The number carried out or fixed isn't filled in for you, unless only one piece is left.
 - A carry-out that was a mistake can be corrected at any time, which makes the pieces loose again.

@@ -47,7 +47,7 @@ That confirming, sending back, taking off and taking the model out are accepted 
 
 **What people are told** (src/status.stet and share/verdicts.stet):
 - The status reports a clearance just when it was signed and there's been no entry since. It gives that clearance's signer and time, and the true numbers of pieces that are loose and waiting.
-- The verdict on that status is "Clear" just when a clearance stands and the screen is in touch, and never while an item is out of balance. The same goes for saying that a particular clearance stands.
+- The verdict on that status is "Clear" just when a clearance stands and the screen is in touch, with an answer to its own question that names the same clearance. It's never "Clear" while an item is out of balance. The same goes for saying that a particular clearance stands.
 - The status is never refused, and depends on nothing but what's listed here and the time. So it can't give away what an item is, or what anyone wrote.
 
 These stop at the verdict, and are true as of when the server made the status. Drawing it is only tested, and so is deciding whether a screen is in touch.
@@ -58,7 +58,7 @@ These stop at the verdict, and are true as of when the server made the status. D
 
 ## What's only tested
 - All that the screens draw, including each headline, lamp and color, the sheets and the certificates, and that a form sends what was typed.
-- That a screen which is cut off stops saying "Clear" within ten seconds, even if its clock is set back, and within a second of waking from a longer sleep. The tests stand in for sleep by moving the date while no timer runs. The ten seconds count from when a status arrives, so they leave out any time that it spent on the way.
+- That no screen says "Clear" ten seconds after the clearance has ended, even if its news comes late or its clock is set back, nor a second after waking from a longer sleep. The tests stand in for sleep by moving the date while no timer runs.
 - That Back doesn't revive an ended clearance, and that no screen says "Clear" before its script is running (test/first_draw.sh, which needs curl).
 - That taking the model out from an out-of-date screen is refused.
 - That each role is refused the routes that aren't theirs, that no other route tells a visitor what the items are, and that only an admin can learn an email address.

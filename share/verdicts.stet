@@ -7,7 +7,7 @@ pub data Status {
   loose: Int,
   awaiting: Int,
   clearance: StandingClearance?,
-  as_of: Moment,  // A page is sent a new one every few seconds, and so can tell if it's cut off.
+  as_of: Moment,  // A page is sent a new one every few seconds.
 }
 
 pub table Verdict | headline: Str {
@@ -20,32 +20,44 @@ pub table Verdict | headline: Str {
 
 claim every verdict: Verdict { (verdict.headline == "Clear") == (verdict is :clear) }
 
-// Whether a screen is hearing from the server. The server draws a visit's first screen, which is
-// `starting` until its script runs. That may be never, and it couldn't then take a "Clear" down.
-pub type Contact = starting | in_touch | cut_off
+// What a screen has learned by asking the server. A status can't say how long it was on its way, so
+// a screen only believes a clearance that was also the answer to a question of its own.
+pub type Contact =
+  | starting                  // as on a visit's first screen, whose script may never come
+  | in_touch(standing: Int?)  // the clearance that stood when it asked, a few seconds ago
+  | cut_off
+
+// The contact that a screen has, if this is the answer to a question that it has just asked.
+pub fn Status.as_answer(self) -> Contact { :in_touch(@clearance?.number) }
 
 pub fn Status.verdict(self, contact: Contact) -> Verdict {
-  claim (result is :clear)
-    == (contact is :in_touch and @clearance is not none and @loose == 0 and @awaiting == 0)
+  spec is_agreed = @clearance is some(it) and contact == :in_touch(it.number)
+  claim (result is :clear) == (is_agreed and @loose == 0 and @awaiting == 0)
 
   verdict_for(
-    contact,
+    is_cut_off: contact is :cut_off,
     is_balanced: @loose == 0 and @awaiting == 0,
     is_signed: @clearance is not none,
+    is_checked: contact == :in_touch(@clearance?.number),
   )
 }
 
 // Whether a screen may say that this clearance stands.
 pub fn Status.upholds(self, number: Int, contact: Contact) -> Bool {
-  claim if result { contact is :in_touch }
+  claim if result { contact == :in_touch(number) }
 
   @verdict(contact) is :clear and @clearance?.number == number
 }
 
-table verdict_for(contact: Contact, is_balanced: Bool, is_signed: Bool) -> Verdict {
-  :cut_off  | _     | _     => :unknown
-  _         | false | _     => :unbalanced
-  _         | true  | false => :unsigned
-  :starting | true  | true  => :checking
-  :in_touch | true  | true  => :clear
+table verdict_for(
+  is_cut_off: Bool,
+  is_balanced: Bool,
+  is_signed: Bool,
+  is_checked: Bool,
+) -> Verdict {
+  true | _     | _     | _     => :unknown
+  _    | false | _     | _     => :unbalanced
+  _    | true  | false | _     => :unsigned
+  _    | true  | true  | false => :checking
+  _    | true  | true  | true  => :clear
 }

@@ -1,6 +1,6 @@
 // Whether the tunnel is clear. This is all that a visitor can see.
 import server/backend { Now }
-import ../share/verdicts { StandingClearance, Status }
+import ../share/verdicts { Contact, StandingClearance, Status }
 import ./account
 import ./state { State }
 
@@ -25,15 +25,19 @@ pub fn report(db: State, now: Moment) -> Status {
 
   // A screen that's in touch says "Clear" just when a clearance stands.
   claim if db.is_valid() {
-    (result.verdict(:in_touch) is :clear) == any number: Int { db.stands(number) }
+    (result.verdict(result.as_answer()) is :clear) == any number: Int { db.stands(number) }
   }
 
   claim if db.is_valid() {
-    every number: Int { result.upholds(number, :in_touch) == db.stands(number) }
+    every number: Int {
+      result.upholds(number, result.as_answer()) == db.stands(number)
+    }
   }
 
   // Even if the saved rows weren't valid, nobody would be told to run the fan on a loose screw.
-  claim if result.verdict(:in_touch) is :clear { db.every_item_balances() }
+  claim every contact: Contact {
+    if result.verdict(contact) is :clear { db.every_item_balances() }
+  }
 
   Status {
     loose: db.loose_pieces(),

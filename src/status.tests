@@ -305,3 +305,41 @@ test "however late its last news comes, no screen says clear ten seconds after t
     expect becomes_true(1m, () => headline(tab) == "Clear")
   })
 }
+
+test "a sign says clear only once it has asked, and drops that as soon as it's told"
+    with scenarios, test_tabs {
+  play(() => {
+    (door, (kim, _)) = (clear_door(), invited("kim", :lead))
+
+    // It's still sent each status, but its own questions are lost.
+    door.set_network(:lost_request(test_server.every_time), only: "POST /_calls/status/")
+    kim.send(Server.clearances.withdraw("Rattle"))
+    expect becomes_true(3s, () => headline(door) == "Not signed")
+    _ = sign_as(kim)
+    expect becomes_true(3s, () => headline(door) == "Checking")
+    expect not becomes_true(15s, () => headline(door) == "Clear")
+    expect headline(door) == "Status unknown"
+  })
+}
+
+test "a slow answer doesn't bring back a clearance that a sign has seen end"
+    with scenarios, test_tabs {
+  head_start = each(0..4)
+  play(() => {
+    (door, ann) = (clear_door(), joined("ann"))
+    wait(500ms * head_start)
+    door.set_network(:late_reply(1900ms), only: "POST /_calls/status/")
+    wait(500ms)
+    ann.send(Server.clearances.withdraw("Rattle"))
+    expect becomes_true(3s, () => headline(door) == "Not signed")
+    expect not becomes_true(5s, () => headline(door) == "Clear")
+  })
+}
+
+test "a sign that's left alone doesn't flood the server" with scenarios, test_tabs {
+  play(() => {
+    door = clear_door()
+    wait(55s)
+    expect 30 <= door.received_text().split_text("as_of").list().size <= 120
+  })
+}

@@ -1,37 +1,50 @@
 // What the page says of the tunnel, and when it stops believing what it last heard.
 import icons { Icon }
 import locale
+import tab
 import ../../share/verdicts { Contact, Status, Verdict }
+import ../../src/status
 
-// The server speaks every two seconds, so this allows for a few slow replies.
-const longest_silence_seconds = 10
+const time_between_questions = 2s
+const oldest_news = 10s  // This allows for a few slow replies.
 
-// These outlast a screen, so that going Back to an old one doesn't pass for news.
-var last_heard: Moment? = none
+// A tablet's ticks may stand still while it sleeps, and its date may be set back, so this has both.
+type Stopwatch { date: Moment, ticks: MonotonicTime }
+
+fn Stopwatch.new() -> Stopwatch { Stopwatch { date: Clock.now(), ticks: Clock.monotonic() } }
+fn Stopwatch.elapsed(self) -> Duration { max(Clock.now() - @date, Clock.monotonic() - @ticks) }
+
+// This outlasts a screen, so that going Back to an old one doesn't pass for news.
 var contact = Contact.starting
 
-action await_next_word() {
+task start_listening { believe(:starting, Stopwatch()) }
+
+// An answer may be as old as its question, so its time runs from the asking.
+action ask_what_stands() {
+  skip if running
+
+  asked = Stopwatch()
+  answer = await Server.status.current() catch _ { return }  // The last answer will run out.
+  believe(answer.as_answer(), asked)
+}
+
+action believe(news: Contact, age: Stopwatch) {
   restart if running
 
-  @contact = :in_touch
-
-  // Timers stand still while a tablet sleeps, and its clock may be set back, so this goes by both.
-  deadline = Clock.now() + 1s * longest_silence_seconds
-  for _ in 0..longest_silence_seconds {
-    await sleep(1s)
-    if Clock.now() >= deadline { break }
-  }
-
+  @contact = news
+  while age.elapsed() < oldest_news { await sleep(min(1s, oldest_news - age.elapsed())) }
   @contact = :cut_off
 }
 
 pub helper judge(latest: Status) {
-  task listen {
-    restart on latest.as_of
+  // Each answer also becomes `latest`, so restarting on all of that would ask without a pause.
+  task keep_asking {
+    run while tab.visible
+    restart on latest.clearance
 
-    if @last_heard != latest.as_of {
-      @last_heard = latest.as_of
-      await_next_word()
+    loop {
+      ask_what_stands()
+      await sleep(time_between_questions)
     }
   }
 
@@ -65,7 +78,7 @@ fn explanation(verdict: Verdict, latest: Status) -> Text {
   }
 
   if verdict is :checking {
-    return "This screen is starting. Treat the tunnel as not clear."
+    return "This screen is checking with the server. Treat the tunnel as not clear."
   }
 
   if latest.clearance is some(standing) {
