@@ -180,3 +180,20 @@ test "an observer sees how each clearance ended, and its count as signed"
     expect tab.texts(css("main .badge")) == ["Status unknown"]
   })
 }
+
+test "a lead is stopped if a part is fitted after they've read the sheet"
+    with scenarios, test_tabs {
+  play(() => {
+    (ann, bo, (lena, _)) = (joined("ann"), joined("bo"), invited("lena", :lead))
+    tab = lena.open_tab("/sheet")
+    expect tab.is_visible("Nothing inside, and nothing moved.")
+    (_, flap) = fit(ann, "Clamp", 1)
+    wait(3s)
+    bo.send(Server.fixings.confirm(flap))
+    wait(3s)
+    tab.type("Which run is it for?", "Run 1")
+    tab.click("Sign the clearance")
+    expect sheet_of(lena).standing_clearance is none
+    expect tab.has_text(css("form"), "has changed since")
+  })
+}
