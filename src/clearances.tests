@@ -1,5 +1,5 @@
 import tasks
-import test_tabs { css }
+import test_tabs { BrowserTab, css }
 import server/scenarios { TestClient, becomes_true, kill, start, wait }
 import ./account { joined, signed_in }
 import ./fixings { fit, remove_model_as }
@@ -195,5 +195,82 @@ test "a lead is stopped if a part is fitted after they've read the sheet"
     tab.click("Sign the clearance")
     expect sheet_of(lena).standing_clearance is none
     expect tab.has_text(css("form"), "has changed since")
+  })
+}
+
+// Work that starts and ends with every item in balance.
+type Errand = fetch_a_tool | fit_a_part | refit_the_model | take_the_model_out | sign_and_withdraw
+
+// This pauses halfway, so that an open screen shows that too.
+fn run_errand(errand: Errand, ann: TestClient, kim: TestClient) {
+  match errand {
+    :fetch_a_tool => {
+      torch = ann.send(Server.items.carry_in("Torch", :tool, 1))
+      wait(3s)
+      take_out(ann, torch, 1)
+    }
+    :fit_a_part => {
+      (_, flap) = fit(ann, "Clamp", 1)
+      wait(3s)
+      kim.send(Server.fixings.confirm(flap))
+    }
+    :refit_the_model => {
+      bolts = copy ann.send(Server.fixings.list())[0]
+      ann.send(Server.fixings.take_off(Seen.of(bolts), 8))
+      wait(3s)
+      fin = ann.send(Server.fixings.fix(seen_by(ann, bolts.item_id), 8, "Fin"))
+      kim.send(Server.fixings.confirm(fin))
+    }
+    :take_the_model_out => remove_model_as(kim)
+    :sign_and_withdraw => {
+      _ = sign_as(kim)
+      wait(3s)
+      ann.send(Server.clearances.withdraw("Rattle"))
+    }
+  }
+}
+
+// Signs, or takes the model out, and returns whether that made an entry.
+fn vouches(lead: TestClient, tab: BrowserTab) -> Bool {
+  wait(3s)
+  before = sheet_of(lead).last_entry
+  if tab.address() == "/sheet" {
+    tab.type("Which run is it for?", "Run 1")
+    tab.click("Sign the clearance")
+  } else {
+    tab.click("Take the model out")
+    tab.click("Yes, with everything on it")
+  }
+
+  sheet_of(lead).last_entry > before
+}
+
+test "whatever changes on a lead's screen, they're stopped once before they vouch for it"
+    with scenarios, test_tabs {
+  set_time_limit(2m)
+  address = each("/sheet", "/model")
+  errand = if address == "/sheet" {
+    each(Errand.all)
+  } else {
+    each(Errand.fit_a_part, :refit_the_model)
+  }
+
+  play(() => {
+    (ann, (kim, _), (lena, _)) = (joined("ann"), invited("kim", :lead), invited("lena", :lead))
+    kim.send(Server.fixings.confirm(fit(ann, "Sting bolt", 8).1))
+    tab = lena.open_tab(address)
+    run_errand(errand, ann, kim)
+    expect not vouches(lena, tab) and tab.screen().contains("has changed since")
+    expect vouches(lena, tab)
+  })
+}
+
+test "a lead who waits at the sheet for the last tool isn't stopped" with scenarios, test_tabs {
+  play(() => {
+    (ann, (lena, _)) = (joined("ann"), invited("lena", :lead))
+    torch = ann.send(Server.items.carry_in("Torch", :tool, 1))
+    tab = lena.open_tab("/sheet")
+    take_out(ann, torch, 1)
+    expect vouches(lena, tab)
   })
 }
