@@ -51,6 +51,8 @@ Technicians and test leads are "the crew". An admin who also works in the tunnel
 - A fixing that's sent back, or taken off the model, is loose again. Whoever fixed it may do either.
 - When the model leaves, its confirmed parts count as carried out. That's refused while any fixing
   is waiting.
+- A lead is stopped once if the count changes on their screen after it has offered them the button
+  to sign, or to take the model out.
 - Anyone in the crew may withdraw a clearance, with a reason. That withdraws whichever one stands.
 - A clearance never expires. A lead may sign again for the next run, which replaces it.
 - The count sheet has every item with a piece inside, and every item that has moved since the

@@ -14,6 +14,7 @@ view ModelScreen() at "/model" in Shell {
   live everything = await Server.fixings.list()
   live confirmed = @everything.filter(fixing => fixing.confirmed is not none)
   live waiting = @everything.size - @confirmed.size
+  live decision = calls.deciding_on(@everything)  // This has to outlast the button that uses it.
   live columns = [
     data_table.column("name", "Item", cell_class: "wrap"),
     data_table.column("quantity", "Pieces"),
@@ -31,7 +32,9 @@ view ModelScreen() at "/model" in Shell {
       <h1>"On the model"</h1>
       <p>"{pieces_in(@confirmed)} confirmed as fixed"</p>
     </hgroup>
-    if @me.may_lead and not @confirmed.is_empty() { <RemoveModelButton on_model={@everything}/> }
+    if @me.may_lead and not @confirmed.is_empty() {
+      <RemoveModelButton on_model={@everything} decision={@decision}/>
+    }
   </header>
   if @waiting > 0 {
     <p class="alert warning">
@@ -97,9 +100,10 @@ view TakeOffButton(fixing: ShownFixing) {
   }
 }
 
-view RemoveModelButton(on_model: List<ShownFixing>) {
-  live decision = calls.deciding_on(on_model)
-
+view RemoveModelButton(
+  on_model: List<ShownFixing>,
+  decision: calls.deciding_on<List<ShownFixing>>,
+) {
   fn ask() {
     if await dialog.confirm(
       "Has the model left the tunnel?",
@@ -107,7 +111,7 @@ view RemoveModelButton(on_model: List<ShownFixing>) {
       accept: "Yes, with everything on it",
       is_destructive: true,
     ) {
-      await Server.fixings.remove_model(@decision.seen)
+      await Server.fixings.remove_model(decision.seen)
     }
   }
 

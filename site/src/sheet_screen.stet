@@ -13,6 +13,9 @@ view SheetScreen() at "/sheet" in Shell {
   live sheet = await Server.clearances.sheet()
   live unbalanced = @sheet.rows.count(row => row.unaccounted > 0)
 
+  // The form comes and goes with the balance, and would forget what the lead had seen.
+  live decision = calls.deciding_on(@sheet.last_entry)
+
   <title>"Count sheet"</title>
   <hgroup>
     <h1>"Count sheet"</h1>
@@ -25,16 +28,16 @@ view SheetScreen() at "/sheet" in Shell {
     </p>
   }
   <SheetTable rows={@sheet.rows}/>
-  if @unbalanced == 0 and @me.may_lead { <SignForm sheet={@sheet} name={@me.name}/> }
+  if @unbalanced == 0 and @me.may_lead {
+    <SignForm sheet={@sheet} name={@me.name} decision={@decision}/>
+  }
 }
 
-view SignForm(sheet: Sheet, name: Str) {
-  live decision = calls.deciding_on(sheet.last_entry)
-
+view SignForm(sheet: Sheet, name: Str, decision: calls.deciding_on<Int>) {
   <form
     class="card"
     on.submit={
-      _ = await Server.clearances.sign(@decision.seen, form)
+      _ = await Server.clearances.sign(decision.seen, form)
       router.push("/")
     }
   >
