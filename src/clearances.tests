@@ -274,3 +274,18 @@ test "a lead who waits at the sheet for the last tool isn't stopped" with scenar
     expect vouches(lena, tab)
   })
 }
+
+test "a clearance that replaces another doesn't list the earlier run's tools"
+    with scenarios, test_tabs {
+  play(() => {
+    (ann, (lena, _)) = (joined("ann"), invited("lena", :lead))
+    lena.send(Server.fixings.confirm(fit(ann, "Sting bolt", 8).1))
+    take_out(ann, ann.send(Server.items.carry_in("Torch", :tool, 1)), 1)
+    _ = (sign_as(lena, "Run 1"), sign_as(lena, "Run 2"))
+    tab = lena.open_tab("/")
+    expect tab.texts(css(".balance dd")) == ["8", "0", "8", "0"]
+    tab.click("See the clearance")
+    expect tab.texts(css(".balance dd")) == ["8", "0", "8", "0"]
+    expect column(tab, 1) == ["Sting bolt"]
+  })
+}
