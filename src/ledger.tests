@@ -26,12 +26,7 @@ type Model {
   item_count: Int = 0,
   fixers: Map<Int, Person> = Map(),  // by fixing
   is_signed: Bool = false,
-  moved: List<Int> = [],  // the items that have moved since the last clearance that has ended
-}
-
-fn Model.make_entry(edit self) {
-  if @is_signed { @moved.clear() }
-  @is_signed = false
+  moved: List<Int> = [],  // the items that have moved since the last signing
 }
 
 fn Model.sheet(self) -> List<SheetLine> {
@@ -59,7 +54,7 @@ fn Model.count_at(self, spot: Spot) -> Int { @pieces.count(piece => piece.spot =
 fn Model.shift(edit self, quantity: Int, to: Spot, matches: fn(Piece) -> Bool) -> Bool {
   if quantity == 0 or @pieces.count(piece => matches(piece)) < quantity { return false }
 
-  @make_entry()
+  @is_signed = false
   for _ in 0..quantity {
     at = @pieces.find_where(piece => matches(piece)) else panic("they've been counted")
     @pieces[at].spot = to
@@ -77,7 +72,7 @@ fn take_step(edit db: State, edit model: Model, person: Person, step: Step) {
       item = db.carry_in(tx, "Screw", :part, quantity)
       for _ in 0..quantity { model.pieces.push(Piece { item, spot: :floor }) }
       model.item_count += 1
-      model.make_entry()
+      model.is_signed = false
       model.moved.push(item)
     }
     :take_away(pick, quantity) => {
@@ -132,13 +127,13 @@ fn take_step(edit db: State, edit model: Model, person: Person, step: Step) {
       expect is_possible != (db.sign(tx, "Run") fails _)
       if is_possible {
         expect db.clearances.get(db.clearances.size())?.sheet == model.sheet()
-        model.make_entry()
+        model.moved.clear()
         model.is_signed = true
       }
     }
     :doubt => {
       expect model.is_signed != (db.withdraw(tx, "Rattle") fails _)
-      model.make_entry()
+      model.is_signed = false
     }
   }
 }

@@ -70,11 +70,18 @@ fn State.current_sheet(self) -> List<SheetLine> {
   claim every id: Int {
     if @items.row(id) is some(item) {
       result.any(line => line.item_id == id)
-        == (item.count.carried_out < item.count.carried_in or item.last_entry > @sheet_start())
+        == (item.count.carried_out < item.count.carried_in
+          or @is_after_every_signing(item.last_entry))
     }
   }
 
   @inside_or_moved(@sheet_start()).map(item_id => SheetLine { item_id, count: @count_of(item_id) })
+}
+
+spec fn State.is_signing(self, entry: Int) -> Bool { @log.row(entry)?.event is some(:signed(_)) }
+
+spec fn State.is_after_every_signing(self, entry: Int) -> Bool {
+  entry >= 1 and every later in entry..=@log.size() { not @is_signing(later) }
 }
 
 fn State.count_of(self, item_id: Int) -> Count {
