@@ -56,7 +56,8 @@ Technicians and test leads are "the crew". An admin who also works in the tunnel
 - Anyone in the crew may withdraw a clearance, with a reason. That withdraws whichever one stands.
 - A clearance never expires. A lead may sign again for the next run, which replaces it.
 - The count sheet has every item with a piece inside, and every item that has moved since the
-  previous clearance was signed.
+  last signing, whether or not that clearance still stands. While it does, the first screen shows its
+  totals as they were signed.
 - A screen asks for the status every two seconds while it's in view. It says "Status unknown" if
   nothing that it asked in the last ten seconds has been answered.
 - A screen says "Checking" in place of "Clear" until such an answer has named that clearance.

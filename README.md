@@ -31,7 +31,7 @@ The proofs take Stet's store on trust, and its word for who is calling. They say
 - Any change to a count cancels the clearance, and adds an entry to the log. Each of an item's numbers is what its entries add up to.
 - Only a test lead can sign, or record that the model has left.
 - Each signing in the log has a clearance of its own, with the same signer, time and purpose. So no later entry can bring an old one back. A withdrawal names the one that stood.
-- A clearance is never changed. Its sheet has the counts as they were at its signing, lists no item twice, and leaves out none that had a piece inside. It also has the items that have moved since a certain entry. That this is the previous clearance's entry is only tested.
+- A clearance is never changed. Its sheet has the counts as they were at its signing, lists no item twice, and leaves out none that had a piece inside. Its other items are just those that have moved since the signing before it.
 - What was carried in, how many and by whom is never changed or removed.
 - The log only grows, and each entry names the technician or lead who made it.
 - Once someone has made an entry, their name is never changed or removed. Until then, only they or an admin can set it.

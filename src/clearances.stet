@@ -26,7 +26,8 @@ pub data Sheet {
   rows: List<SheetRow>,
   last_entry: Int,  // This stands for the whole sheet, so it's what a lead signs against.
   standing_clearance: Int?,
-  ending: ShownEntry?,  // the entry that ended the newest clearance
+  signed_rows: List<SheetRow>?,  // those of the clearance that stands
+  ending: ShownEntry?,           // the entry that ended the newest clearance
 }
 
 fn sheet_row(db: State, user: User, line: SheetLine) -> SheetRow {
@@ -45,10 +46,12 @@ fn sheet_row(db: State, user: User, line: SheetLine) -> SheetRow {
 }
 
 export query sheet(user: User, db: State) -> Sheet {
+  standing_clearance = db.standing_clearance()
   Sheet {
     rows: db.sheet(user).map(line => sheet_row(db, user, line)),
     last_entry: db.entry_count(user),
-    standing_clearance: db.standing_clearance(),
+    standing_clearance,
+    signed_rows: standing_clearance.map(number => certificate(user, db, number).rows),
     ending: find(db, user, db.clearance_count(user))?.ending,
   }
 }

@@ -63,7 +63,7 @@ pub fn State.withdraw(edit self, tx: Tx, reason: Reason) {
 }
 
 // The items that a lead signs for: all that have a piece inside, and all that have moved since the
-// last clearance that has ended. Any other went out in full, and is on an earlier sheet.
+// last signing. Any other went out in full, and is on an earlier sheet.
 fn State.current_sheet(self) -> List<SheetLine> {
   claim every line in result { @items.row(line.item_id)?.count == line.count }
   claim result.all_distinct(line => line.item_id)
@@ -75,7 +75,7 @@ fn State.current_sheet(self) -> List<SheetLine> {
     }
   }
 
-  @inside_or_moved(@sheet_start()).map(item_id => SheetLine { item_id, count: @count_of(item_id) })
+  @inside_or_moved(@last_signing()).map(item_id => SheetLine { item_id, count: @count_of(item_id) })
 }
 
 spec fn State.is_signing(self, entry: Int) -> Bool { @log.row(entry)?.event is some(:signed(_)) }
@@ -108,8 +108,15 @@ fn State.moved_after(self, since: Int) -> List<Int> {
   @items.all_by(it => it.last_entry).after(since).keys()
 }
 
-// The entry that signed the last clearance that has ended, or 0 if none has.
-fn State.sheet_start(self) -> Int {
-  last_ended = @clearances.size() - (if @is_clear() { 1 } else { 0 })
-  @clearances.read(last_ended, clearance => clearance.entry) else 0
+// The number of the newest entry that's a signing, or 0 if there's none.
+fn State.last_signing(self) -> Int {
+  claim every entry: Int { (entry > result) == @is_after_every_signing(entry) }
+
+  for number in reverse 1..=@log.size() {
+    invariant @is_after_every_signing(number + 1)
+
+    if @log.read(number, entry => entry.event) is some(:signed(_)) { return number }
+  }
+
+  0
 }

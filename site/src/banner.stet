@@ -28,7 +28,9 @@ pub view Banner(latest: Status, sheet: Sheet, me: Me) {
       </div>
     </div>
     <div class="drawing"><TunnelDrawing shown={@judged.verdict} latest={latest}/></div>
-    if @judged.verdict is not :unknown { <div class="sum"><Balance rows={sheet.rows}/></div> }
+    if @judged.verdict is not :unknown {
+      <div class="sum"><Balance rows={sheet.signed_rows else sheet.rows}/></div>
+    }
   </div>
 }
 

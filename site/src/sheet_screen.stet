@@ -19,7 +19,7 @@ view SheetScreen() at "/sheet" in Shell {
   <title>"Count sheet"</title>
   <hgroup>
     <h1>"Count sheet"</h1>
-    <p>"Everything that's inside, and everything that has moved since the previous clearance."</p>
+    <p>"Everything that's inside, and everything that has moved since the last signing."</p>
   </hgroup>
   <div class="card"><Balance rows={@sheet.rows}/></div>
   if @unbalanced > 0 {
