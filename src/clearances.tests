@@ -289,3 +289,15 @@ test "a clearance that replaces another doesn't list the earlier run's tools"
     expect column(tab, 1) == ["Sting bolt"]
   })
 }
+
+test "a sheet of over a thousand items is drawn whole" with scenarios, test_tabs {
+  set_time_limit(5m)
+  play(() => {
+    ann = joined("ann")
+    for number in 1..=1_001 {
+      _ = ann.send(Server.items.carry_in("Shim {number}", :part, 1))
+    }
+
+    expect ann.open_tab("/sheet").count(css("tbody tr")) == 1_001
+  })
+}
