@@ -38,6 +38,8 @@ pub view SheetTable(rows: List<SheetRow>) {
     on.query: @query = value,
   )
 
+  tested claim @table.page.size == rows.size
+
   <data_table.Table table={@table} label="Count sheet" empty="Nothing inside, and nothing moved.">
     view cell(row, field) {
       if field == "name" {
