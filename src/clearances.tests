@@ -117,6 +117,8 @@ test "the sheet shows each item's sum, and offers only a lead the pen" with scen
     expect column(tab, 5) == ["2", "8", "0"] and column(tab, 6) == ["7", "0", "0"]
     expect tab.is_visible("1 item doesn't balance, so the tunnel can't be cleared yet.")
     expect not tab.is_visible("Sign the clearance")
+    tab.click(css("th button", text: "Fixed"))
+    expect column(tab, 5) == ["0", "2", "8"]
 
     take_out(ann, screws, 4)
     lena.send(Server.fixings.confirm(flap))

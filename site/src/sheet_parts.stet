@@ -28,16 +28,17 @@ pub view SheetTable(rows: List<SheetRow>) {
     data_table.column("confirmed", "Fixed"),
     data_table.column("unaccounted", "Unaccounted"),
   ]
-  var query = data_table.Query { page_size: 1_000 }  // A sheet is signed and printed as a whole.
+  var sort = ""
   live table = data_table.table(
     rows,
     row => "{row.item_id}",
     @columns,
-    @query,
+    data_table.Query { sort: @sort, page_size: max(rows.size, 1) },
     default_sort: "-unaccounted",
-    on.query: @query = value,
+    on.query: @sort = value.sort,
   )
 
+  // A sheet is signed and printed as a whole.
   tested claim @table.page.size == rows.size
 
   <data_table.Table table={@table} label="Count sheet" empty="Nothing inside, and nothing moved.">
@@ -53,7 +54,6 @@ pub view SheetTable(rows: List<SheetRow>) {
       }
     }
   </data_table.Table>
-  if @table.page_count > 1 { <data_table.Footer table={@table}/> }
 }
 
 // Says how an entry ended the clearance before it.
