@@ -197,3 +197,16 @@ test "an item's screen tells its story, and corrects a carry-out" with scenarios
     ]
   })
 }
+
+test "a name that can't be seen, or that turns the count round, is refused"
+    with scenarios, test_tabs {
+  name = each("\u{200b}", "Screw\u{202e}")
+  play(() => {
+    ann = joined("ann")
+    tab = ann.open_tab("/")
+    tab.type("What are you taking in?", name)
+    tab.click("Carry in")
+    expect ann.send(Server.items.loose()).is_empty()
+    expect tab.is_visible("Say what it is, in up to 80 characters.")
+  })
+}
