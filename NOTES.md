@@ -44,6 +44,8 @@ Technicians and test leads are "the crew". An admin who also works in the tunnel
 - Nobody joins without an invitation.
 - Each carry-in is an item of its own, with a number, even if another has the same name. It holds
   from 1 to 9,999 pieces.
+- A name, a location, a purpose or a reason needs a character that can be seen, and may not have a
+  right-to-left override, which would reverse the number beside it.
 - Anyone in the crew may carry out or fix what someone else brought in.
 - A count is refused if someone else has made an entry for that item since it was shown, so that two
   people can't count the same screws twice.

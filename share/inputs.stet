@@ -14,5 +14,14 @@ pub table Kind | label: Str {
 }
 
 pub fn is_filled(text: Str, max_characters: Int) -> Bool {
-  not unicode.trim(text).is_empty() and text.char_count() <= max_characters
+  not unicode.trim_where(text, is_invisible).is_empty()
+    and not text.contains(right_to_left_override)
+    and text.char_count() <= max_characters
+}
+
+// After this, 12 is drawn as 21.
+const right_to_left_override = "\u{202e}"
+
+fn is_invisible(character: Char) -> Bool {
+  character == ' ' or not unicode.is_printable(character) or unicode.is_default_ignorable(character)
 }

@@ -1,5 +1,8 @@
 // What the server saves. rules.stet and validity.stet have the rules that every change follows,
 // ledger.stet and signing.stet make the changes, and access.stet says who may see and do what.
+//
+// What people type is saved as plain Text. It can't be rewritten, so it has to outlast a stricter
+// check on new input.
 part access
 part ledger
 part rules
@@ -16,15 +19,14 @@ import ../share/inputs { ItemName, Kind, Location, Note, Purpose, Quantity, Reas
 import ../share/roles { Role }
 
 // A form shows the message that follows each `where`.
-pub type UserName = Text
-  where not it.is_blank() and it.char_count() <= 100, "Enter a name of up to 100 characters."
+pub type UserName = Text where inputs.is_filled(it, 100), "Enter a name of up to 100 characters."
 
 // Who did something, and when. The id is enough, since their name can't change after an entry.
 pub data Stamp { user_id: Text, at: Moment }
 
 // One or more pieces of the same thing, which someone carried in together.
 pub data Item {
-  name: ItemName,
+  name: Text,
   kind: Kind,
   brought: Stamp,
   count: Count,
@@ -53,7 +55,7 @@ pub ItemIndexes is store.Indexes<Int, Item> {
 pub data Fixing {
   item_id: Int,
   quantity: Quantity,
-  location: Location,
+  location: Text,
   fixed: Stamp,
   confirmed: Stamp? = none,
 } where confirmed?.user_id != fixed.user_id
@@ -89,7 +91,7 @@ pub data SheetLine { item_id: Int, count: Count }
 pub data Clearance {
   entry: Int,
   signed: Stamp,
-  purpose: Purpose,
+  purpose: Text,
   sheet: List<SheetLine>,  // the counts as they were signed
 }
 
@@ -97,7 +99,7 @@ pub data Clearance {
 // changes them through ledger.stet and signing.stet.
 pub type State {
   // By user id. Show these to others, and not email addresses.
-  pub names: store.Table<Text, UserName> = store.Table(),
+  pub names: store.Table<Text, Text> = store.Table(),
   items: store.Table<Int, Item, store.InMemory, ItemIndexes> = store.Table(),  // numbered from 1
   fixings: store.Table<Int, Fixing> = store.Table(),  // by the number of the entry that made each
   log: store.Table<Int, Entry, store.InMemory, EntryIndexes> = store.Table(),  // numbered from 1
