@@ -107,6 +107,7 @@ export mutation sign(
   spec is_lead = user.role == Role.lead.rank and (old tx).role == Role.lead.rank
   claim succeeds
     == (is_lead and last_entry.value == (old db).last_entry() and (old db).every_item_balances())
+  claim if succeeds { db.standing_clearance() == result }
 
   state.permit(user.role, :lead)
   last_entry.check_unchanged(
@@ -116,4 +117,9 @@ export mutation sign(
   db.sign(tx, purpose)
 }
 
-export mutation withdraw(edit db: State, edit tx: Tx, reason: Reason) { db.withdraw(tx, reason) }
+export mutation withdraw(edit db: State, edit tx: Tx, reason: Reason) {
+  claim succeeds == (state.is_crew(tx.role) and (old db).standing_clearance() is not none)
+  claim if succeeds { db.standing_clearance() is none }
+
+  db.withdraw(tx, reason)
+}

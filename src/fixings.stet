@@ -54,9 +54,21 @@ export mutation fix(
 }
 
 // A fixing can't be edited while it waits, and no id is used twice, so the id says what was seen.
-export mutation confirm(edit db: State, edit tx: Tx, id: Int) { db.confirm(tx, id) }
+export mutation confirm(edit db: State, edit tx: Tx, id: Int) {
+  claim if succeeds {
+    (old db).saved_fixing(id) is some(it)
+      and db.has_moved(old db, it.item_id, it.quantity, :awaiting, :on_model)
+  }
+
+  db.confirm(tx, id)
+}
 
 export mutation send_back(edit db: State, edit tx: Tx, id: Int, reason: Reason) {
+  claim if succeeds {
+    (old db).saved_fixing(id) is some(it)
+      and db.has_moved(old db, it.item_id, it.quantity, :awaiting, :loose)
+  }
+
   db.send_back(tx, id, reason)
 }
 

@@ -33,6 +33,8 @@ pub spec fn State.pieces_in_fixing(self, id: Int) -> Int {
   if @fixings.row(id) is some(fixing) { fixing.quantity } else { 0 }
 }
 
+pub spec fn State.saved_item(self, id: Int) -> Item? { @items.row(id) }
+pub spec fn State.saved_fixing(self, id: Int) -> Fixing? { @fixings.row(id) }
 pub spec fn State.last_entry(self) -> Int { @log.size() }
 pub spec fn State.last_entry_about(self, item_id: Int) -> Int? { @items.row(item_id)?.last_entry }
 
