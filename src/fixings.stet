@@ -31,8 +31,18 @@ fn shown(db: State, user: User, id: Int, fixing: Fixing) -> ShownFixing {
   }
 }
 
+spec fn lists_every_fixing(listed: [ShownFixing], db: State) -> Bool {
+  every id: Int {
+    if db.saved_fixing(id) is some(fixing) {
+      listed.any(it => it.id == id and it.quantity == fixing.quantity)
+    }
+  }
+}
+
 // Oldest first, whether they've been confirmed or not.
 export query list(user: User, db: State) -> List<ShownFixing> {
+  claim if succeeds { lists_every_fixing(result, db) }
+
   db.all_fixings(user).map(((id, fixing)) => shown(db, user, id, fixing))
 }
 
@@ -99,6 +109,8 @@ export mutation remove_model(
   edit tx: Tx,
   seen: Seen<List<ShownFixing>>,
 ) {
+  claim if succeeds { lists_every_fixing(seen.value, old db) }
+
   state.permit(user.role, :lead)
   seen.check_unchanged(list(user, db))
   db.remove_model(tx)

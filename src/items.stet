@@ -29,6 +29,14 @@ fn shown(db: State, id: Int, item: Item) -> ShownItem {
 
 // The items that have a piece loose, oldest first.
 export query loose(user: User, db: State) -> List<ShownItem> {
+  claim succeeds and every id: Int { result.any(it => it.id == id) == (db.pieces(id, :loose) > 0) }
+  claim succeeds and every it in result {
+    db.saved_item(it.id) is some(item)
+      and it.name == item.name
+      and it.count == item.count
+      and it.brought.user_id == item.brought.user_id
+  }
+
   db.unbalanced_items(user)
     .filter(((_, item)) => item.count.at(:loose) > 0)
     .map(((id, item)) => shown(db, id, item))
