@@ -3,6 +3,16 @@
 ## Open questions
 The brief leaves these open. Each says what the app does today.
 
+- **Should a restored backup end the clearance? Settle this before the app is relied on.** It doesn't.
+  If one stood when the backup was taken, the door says "Clear" again, whatever has gone in since,
+  which rules 3 and 8 can't prevent. README.md says what to do by hand. The alternative is that the
+  server ends it, by an entry in nobody's name.
+- **Should an outage end it, or its signer's losing their role or account?** Neither does, though
+  nothing can be recorded while the server is down. The alternative is that a lead signs again.
+- **How is a doubt recorded when no clearance stands?** It isn't, since there's nothing to withdraw,
+  so a lead can sign without hearing of it. Recording the missing thing as carried in does stop them.
+- **May two people have the same name?** Yes, and the log doesn't then show which made an entry. The
+  alternative is to refuse the second invitation.
 - **Whose work is a fixing?** It's the work of whoever marked the part as fixed. Someone who only
   carried the part in may confirm it, or a crew of two could get stuck.
 - **May a lead who worked inside sign?** Yes. Someone else still has to confirm the lead's fixings.
@@ -52,7 +62,7 @@ Technicians and test leads are "the crew". An admin who also works in the tunnel
 - A tool can be fixed to the model, just as a part can.
 - A fixing that's sent back, or taken off the model, is loose again. Whoever fixed it may do either.
 - When the model leaves, its confirmed parts count as carried out. That's refused while any fixing
-  is waiting.
+  is waiting, or if the list of fixings is over 2 MB, which usually takes more than 5,000.
 - A lead is stopped once if the count changes on their screen after it has offered them the button
   to sign, or to take the model out.
 - Anyone in the crew may withdraw a clearance, with a reason. That withdraws whichever one stands.

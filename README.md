@@ -23,7 +23,7 @@ Open http://127.0.0.1:8081, sign in as the admin, and invite a test lead and a t
 To check it, run `stet prove --thorough` and `stet test --thorough --scripts`. After changing a saved type, run `stet accept`.
 
 ## What's proved
-The proofs take Stet's store on trust, and its word for who is calling. They say nothing of a call that panics, which saves nothing.
+The proofs take Stet's store on trust, and its word for who is calling. They say nothing of a call that panics, which saves nothing, or of the entries that are lost when a backup is restored.
 
 **Every change that the server can save** keeps these (src/rules.stet):
 - While a clearance stands, every item's number in equals its number out plus its number confirmed as fixed.
@@ -41,16 +41,18 @@ The proofs take Stet's store on trust, and its word for who is calling. They say
 - The crew can carry out, correct, fix, confirm, send back and take off just when the pieces are there to move and, for confirming, someone else fixed them. Each moves just those pieces, and makes or loses none.
 - A lead can take the model out just when it has fixings and all are confirmed. Whatever is loose stays so.
 - The routes for carrying in, carrying out, correcting, fixing and signing refuse nothing more, apart from a screen that's out of date. That the other routes refuse nothing more is only tested.
-- A carry-out, a correction, a fixing or a signature is refused if its count has changed since it was shown, and so is taking parts off if their fixing's quantity has. The number that's saved is the one that was sent.
+- A carry-out, a correction, a fixing or a signature is refused if its count has changed since it was shown, and so is taking parts off if their fixing's quantity has. Taking the model out is refused unless every fixing on it was shown, with its quantity. The number that's saved is the one that was sent. All of this goes by what the page says that it showed, which is only tested.
+- If the route for confirming, sending back, withdrawing or signing succeeds, it has done that.
 
 That confirming, sending back, taking off and taking the model out are accepted rests on each count agreeing with its fixings. That's proved from an empty server through every change, and is only checked for rows that another release saved.
 
-**What people are told** (src/status.stet and share/verdicts.stet):
+**What people are told** (src/status.stet, src/items.stet, src/fixings.stet and share/verdicts.stet):
+- The list of what's loose has just the items with a loose piece, each with its name, its count and the account that brought it. The list of fixings leaves none out, though that it's never refused is only tested.
 - The status reports a clearance just when it was signed and there's been no entry since. It gives that clearance's signer and time, and the true numbers of pieces that are loose and waiting.
 - The verdict on that status is "Clear" just when a clearance stands and the screen is in touch, with an answer to its own question that names the same clearance. It's never "Clear" while an item is out of balance. The same goes for saying that a particular clearance stands.
 - The status is never refused, and depends on nothing but what's listed here and the time. So it can't give away what an item is, or what anyone wrote.
 
-These stop at the verdict, and are true as of when the server made the status. Drawing it is only tested, and so is deciding whether a screen is in touch.
+These stop at the lists and the verdict, and are true as of when the server answered. Drawing them is only tested, and so is deciding whether a screen is in touch.
 
 ## What's checked as it runs
 - Every rule about changes is also checked at each save. The type of a count holds that no more is out or fixed than came in.
@@ -60,7 +62,7 @@ These stop at the verdict, and are true as of when the server made the status. D
 - All that the screens draw, including each headline, lamp and color, the sheets and the certificates, and that a form sends what was typed.
 - That no screen says "Clear" ten seconds after the clearance has ended, even if its news comes late or its clock is set back, nor a second after waking from a longer sleep. The tests stand in for sleep by moving the date while no timer runs.
 - That Back doesn't revive an ended clearance, and that no screen says "Clear" before its script is running (test/first_draw.sh, which needs curl).
-- That taking the model out from an out-of-date screen is refused.
+- That a lead is stopped once if the count changes on their open screen, before they sign or take the model out.
 - That each role is refused the routes that aren't theirs, that no other route tells a visitor what the items are, and that only an admin can learn an email address.
 - People acting at once, lost replies, crashes and restarts.
 
@@ -76,5 +78,6 @@ For a hosting service, run `stet release --verify --target x86_64-linux-gnu` and
 - HOST=0.0.0.0 serves other machines, and PORT is 8080 by default. HOSTS lists the names that people call it by, separated by commas, such as notes.example.com or a router's nas.lan or nas.fritz.box. The server refuses any other, apart from an address or a local name such as localhost.
 - STET_BEHIND_PROXY=https says that a proxy in front of it handles TLS. With no proxy, as on a local network, set it to `none`. Passwords and cookies then travel unencrypted.
 - DATA is the folder that it saves in, which has to be on a disk that lasts. After the first start, set DATA_THERE=1, so that it won't start empty if that disk is missing. Back it up with `out/backup --from FOLDER --to NEW_FOLDER`, and never with cp.
+- **A restored backup can say "Clear" of a tunnel that isn't.** Turn the door signs off before you restore one. Then withdraw any clearance, search the tunnel and record what's inside, before you turn them on again.
 - ADMIN_EMAIL and ADMIN_PASSWORD add an admin. Use an address that's yours, since its mail can reset the password. If no admin can sign in, a new address adds another.
 - SMTP is the mail relay's HOST:PORT, and SMTP_LOGIN is user:password@HOST if it needs a login. MAIL_FROM is the sender's address, and SITE_URL is where a mail's links lead.
