@@ -1,7 +1,11 @@
 # Notes
 
 ## Open questions
-None.
+- **Should every restore warn, and stop a lead once?** A start only writes an entry if a clearance
+  stands, so restoring any other backup loses entries with no warning. And a restore reuses entry
+  numbers, so a lead whose Sheet stayed open isn't stopped if the log is as long as it was before.
+  README.md says to reload and search after any restore. The alternative is an entry at every start,
+  and signing against the last entry's time as well as its number.
 
 ## Who may do what
 | | Visitor | Observer | Technician | Test lead | Admin |

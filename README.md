@@ -1,6 +1,6 @@
 # Nothing Left in the Tunnel
 
-A wind tunnel's count of every tool and screw that's carried inside. Technicians record what they take in, and later count it out or fix it to the model, where a second person confirms it. When every item balances, a test lead signs a clearance, and the next entry cancels it. The app only knows what people record, and isn't wired to the fan.
+A wind tunnel's count of every tool and screw that's carried inside. Technicians record what they take in, and later count it out or fix it to the model, where a second person confirms it. When every item balances, a test lead signs a clearance, and the next entry cancels it. So does every start of the server. The app only knows what people record, and isn't wired to the fan.
 
 | Screen | What it's for |
 |-|-|
@@ -30,11 +30,16 @@ The proofs take Stet's store on trust, and its word for who is calling. They say
 - A piece counts as fixed only once a second account has confirmed it. Nothing can tell if one person has two crew accounts, so that's up to the admin.
 - Any change to a count cancels the clearance, and adds an entry to the log. Each of an item's numbers is what its entries add up to.
 - Only a test lead can sign, or record that the model has left.
-- Each signing in the log has a clearance of its own, with the same signer, time and purpose. So no later entry can bring an old one back. A withdrawal names the one that stood.
+- Each signing in the log has a clearance of its own, with the same signer, time and purpose. So no later entry can bring an old one back. A withdrawal or a restart names the one that stood.
 - A clearance is never changed. Its sheet has the counts as they were at its signing, lists no item twice, and leaves out none that had a piece inside. Its other items are just those that have moved since the signing before it.
 - What was carried in, how many and by whom is never changed or removed.
-- The log only grows, and each entry names the technician or lead who made it.
+- The log only grows, and each entry names the technician or lead who made it. The one exception is a restart, which is in nobody's name and has the time at which it was saved.
 - Once someone has made an entry, their name is never changed or removed. Until then, only they or an admin can set it.
+
+**Every start** (src/main.stet and src/signing.stet):
+- The server serves nothing until its change to end the clearance has succeeded.
+- That change leaves no clearance standing, and changes nothing but the log. It adds one entry if a clearance stood, and otherwise none.
+- No signed-in caller can make that entry. A limit in package.stet keeps every other module, and so every visitor's route, from calling the function that does.
 
 **Valid work is accepted** (src/ledger.stet and src/signing.stet):
 - The crew can always carry something in, and withdraw a clearance that stands. A lead can sign just when everything balances.
@@ -64,7 +69,7 @@ These stop at the lists and the verdict, and are true as of when the server answ
 - That Back doesn't revive an ended clearance, and that no screen says "Clear" before its script is running (test/first_draw.sh, which needs curl).
 - That a lead is stopped once if the count changes on their open screen, before they sign or take the model out.
 - That each role is refused the routes that aren't theirs, that no other route tells a visitor what the items are, and that only an admin can learn an email address.
-- People acting at once, lost replies, crashes and restarts.
+- People acting at once, lost replies, crashes, and starts on a restored copy or a failing disk.
 
 ## Reading the code
 Start at share/count.stet, the arithmetic of one item, and then src/state.stet and its five parts: rules, validity, ledger, signing and access. The tunnel's tables are private to that module. The other files in src/ export what the screens in site/src/ call. share/verdicts.stet turns a status into a verdict, and site/src/verdict.stet decides whether the screen is in touch.
@@ -78,6 +83,8 @@ For a hosting service, run `stet release --verify --target x86_64-linux-gnu` and
 - HOST=0.0.0.0 serves other machines, and PORT is 8080 by default. HOSTS lists the names that people call it by, separated by commas, such as notes.example.com or a router's nas.lan or nas.fritz.box. The server refuses any other, apart from an address or a local name such as localhost.
 - STET_BEHIND_PROXY=https says that a proxy in front of it handles TLS. With no proxy, as on a local network, set it to `none`. Passwords and cookies then travel unencrypted.
 - DATA is the folder that it saves in, which has to be on a disk that lasts. After the first start, set DATA_THERE=1, so that it won't start empty if that disk is missing. Back it up with `out/backup --from FOLDER --to NEW_FOLDER`, and never with cp.
-- **A restored backup can say "Clear" of a tunnel that isn't.** Turn the door signs off before you restore one. Then withdraw any clearance, search the tunnel and record what's inside, before you turn them on again.
+- **Every start ends a clearance that stands,** so don't deploy or restart just before a run. If the disk can't take that entry, the server doesn't start. A network outage alone ends nothing.
+- **A restore loses the entries that were made after the backup, and may reuse clearance numbers,** so a printed certificate may share its number with a later one. Entry and item numbers are reused too. After any restore, have everyone reload their screens, search the tunnel and record what's inside. The screens only warn of this if a clearance stood in the backup.
+- Once the log has a restart in it, a release from before such entries won't open the data.
 - ADMIN_EMAIL and ADMIN_PASSWORD add an admin. Use an address that's yours, since its mail can reset the password. If no admin can sign in, a new address adds another.
 - SMTP is the mail relay's HOST:PORT, and SMTP_LOGIN is user:password@HOST if it needs a login. MAIL_FROM is the sender's address, and SITE_URL is where a mail's links lead.

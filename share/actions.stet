@@ -1,13 +1,14 @@
-// What an entry in the log can say that someone did.
-pub table Action  | label: Str        | verb: Str {
-  carried_in      | "Carried in"      | "carried in"
-  carried_out     | "Carried out"     | "carried out"
-  still_inside    | "Still inside"    | "reported as still inside"
-  fixed           | "Fixed"           | "fixed"
-  confirmed       | "Confirmed"       | "confirmed"
-  sent_back       | "Sent back"       | "sent back"
-  taken_off       | "Taken off"       | "took off"
-  left_with_model | "Left with model" | "sent out with the model"
-  signed          | "Signed"          | "signed"
-  withdrew        | "Withdrew"        | "withdrew"
+// What an entry in the log can say that someone did, or that the server did.
+pub table Action  | label: Str         | verb: Str {
+  carried_in      | "Carried in"       | "carried in"
+  carried_out     | "Carried out"      | "carried out"
+  still_inside    | "Still inside"     | "reported as still inside"
+  fixed           | "Fixed"            | "fixed"
+  confirmed       | "Confirmed"        | "confirmed"
+  sent_back       | "Sent back"        | "sent back"
+  taken_off       | "Taken off"        | "took off"
+  left_with_model | "Left with model"  | "sent out with the model"
+  signed          | "Signed"           | "signed"
+  withdrew        | "Withdrew"         | "withdrew"
+  restarted       | "Server restarted" | "restarted, which ended"
 }

@@ -1,6 +1,6 @@
 import tasks
 import test_tabs { BrowserTab, css }
-import server/scenarios { TestClient, becomes_true, kill, start, wait }
+import server/scenarios { TestClient, becomes_true, wait }
 import ./account { joined, signed_in }
 import ./fixings { fit, remove_model_as }
 import ./history { column }
@@ -31,9 +31,7 @@ test "a lead signs once everything is out or confirmed, and nobody else can" wit
 
     expect sheet_of(ann).standing_clearance is none
     expect sign_as(lena) == 1
-    kill()
     wait(48h)  // A clearance doesn't expire.
-    start([])
     expect sheet_of(ann).standing_clearance == 1
   })
 }
@@ -92,7 +90,8 @@ test "a crash or a bad disk never leaves a tool inside a clear tunnel" with scen
     reply = simulate(() => lena.post_call(Server.items.carry_in("Torch", :tool, 1)))
     after = sheet_of(lena)
     if reply.end is :status(200) { expect after.standing_clearance is none }
-    expect after.rows.is_empty() == (after.standing_clearance == 1)
+    has_restarted = after.ending?.action == :restarted
+    expect after.rows.is_empty() == (after.standing_clearance == 1 or has_restarted)
   })
 }
 
@@ -233,7 +232,7 @@ fn run_errand(errand: Errand, ann: TestClient, kim: TestClient) {
 }
 
 // Signs, or takes the model out, and returns whether that made an entry.
-fn vouches(lead: TestClient, tab: BrowserTab) -> Bool {
+pub fn vouches(lead: TestClient, tab: BrowserTab) -> Bool {
   wait(3s)
   before = sheet_of(lead).last_entry
   if tab.address() == "/sheet" {

@@ -12,7 +12,7 @@ pub type Subject = item(id: Int, name: Text, quantity: Int) | clearance(number: 
 
 pub data ShownEntry {
   key number: Int,
-  made: Signature,
+  made: Signature,  // A restart's has only the time.
   action: Action,
   subject: Subject,
   note: Text,
@@ -27,6 +27,7 @@ fn shown(db: State, user: User, number: Int, entry: Entry) -> ShownEntry {
     :moved(id, move, quantity) => (action_for(move), :item(id, db.item(user, id).name, quantity))
     :signed(clearance) => (:signed, :clearance(clearance))
     :withdrew(clearance) => (:withdrew, :clearance(clearance))
+    :restarted(clearance) => (:restarted, :clearance(clearance))
   }
 
   previous = db.entry(user, number - 1)?.event

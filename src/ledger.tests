@@ -17,6 +17,7 @@ type Step =
   | wheel_out
   | declare
   | doubt
+  | restart
 
 type Spot = floor | marked(fixing: Int) | checked(fixing: Int) | gone
 data Piece { item: Int, spot: Spot }
@@ -133,6 +134,12 @@ fn take_step(edit db: State, edit model: Model, person: Person, step: Step) {
     }
     :doubt => {
       expect model.is_signed != (db.withdraw(tx, "Rattle") fails _)
+      model.is_signed = false
+    }
+    :restart => {
+      entries = db.log.size() + if model.is_signed { 1 } else { 0 }
+      db.record_restart(tx_of(nobody))
+      expect db.log.size() == entries
       model.is_signed = false
     }
   }

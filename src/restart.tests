@@ -1,18 +1,19 @@
 // What a start of the server does to a clearance.
 import io
 import tasks
-import test_tabs { open_tab }
+import test_tabs { css, open_tab }
 import server/scenarios {
-  TestClient, anonymous, becomes_true, kill, power_loss, send_sigterm, start, start_build, wait,
+  TestClient, anonymous, becomes_true, checkpoint, kill, power_loss, send_sigterm, set_disk_fault,
+  start, start_build, wait,
 }
 import ./account { joined }
-import ./clearances { sign_as }
+import ./clearances { sign_as, vouches }
 import ./fixings { fit }
-import ./history
+import ./history { column }
 import ./items
 import ./main { play }
 import ./people { invited }
-import ./status { headline }
+import ./status { explanation, headline }
 
 fn copy_folder(from: Path, to: Path) {
   io.make_folders(to)
@@ -116,5 +117,117 @@ test "whatever fails as the server starts, nobody is told of the old clearance" 
     kill()
     simulate(() => _ = tasks.all(() => start([]), () => pester()))
     expect standing() is none and lena.send(Server.clearances.sheet()).last_entry == 2
+  })
+}
+
+test "a full disk stops a start only if there's a clearance to end" with scenarios {
+  play(() => {
+    (lena, _) = invited("lena", :lead)
+    kill()
+    set_disk_fault(:full)
+    start([])
+    expect standing() is none
+
+    set_disk_fault(:ok)
+    start([])
+    _ = sign_as(lena)
+    kill()
+    set_disk_fault(:full)
+    since = checkpoint()
+    start([])
+    expect since.exit_codes() == [1]
+    set_disk_fault(:ok)
+    start([])
+    expect standing() is none
+  })
+}
+
+// ## Through the page
+
+const warning = "Clearance 1 ended when the server restarted. Entries may be missing, so search the tunnel before signing again."
+
+test "each screen says that a restart ended the clearance, until a lead signs again"
+    with scenarios, test_tabs {
+  play(() => {
+    (ann, bo, (lena, _)) = (joined("ann"), joined("bo"), invited("lena", :lead))
+    bo.send(Server.fixings.confirm(fit(ann, "M4 screw", 4).1))
+    _ = sign_as(lena)
+    kill()
+    for _ in 0..3 {
+      wait(1h)
+      start([])
+      expect lena.send(Server.history.latest()).map(it => it.number) == [5, 4, 3, 2, 1]
+    }
+
+    tab = lena.open_tab("/clearances")
+    expect column(tab, 5) == ["Ended by a restart"]
+    tab.click("Clearance 1")
+    expect tab.is_visible(warning) and tab.is_visible("This ended on Mar 1, 2027, 10:00 AM.")
+    expect tab.texts(css(".balance dd")) == ["4", "0", "4", "0"]
+    expect tab.texts(css(".signature")) == ["lena"]
+    tab.click("Tunnel")
+    expect headline(tab) == "Not signed" and tab.is_visible(warning)
+    tab.click("Review and sign")
+    expect tab.has_text(css("form"), warning)
+
+    tab.type("Which run is it for?", "Run 2")
+    tab.click("Sign the clearance")
+    expect headline(open_tab("/door")) == "Clear" and not tab.is_visible(warning)
+    expect lena.send(Server.clearances.sheet()).last_entry == 6
+    rows = [1, 2].map(number => lena.send(Server.clearances.certificate(number)).rows)
+    expect rows[0].size == 1 and rows[1] == rows[0]
+    tab.click("Sheet")
+    expect tab.is_visible("Signing again replaces clearance 2.") and not tab.is_visible(warning)
+  })
+}
+
+test "the log shows a restart in nobody's name, and its search and filter find it"
+    with scenarios, test_tabs {
+  play(() => {
+    (ann, (lena, _)) = (joined("ann"), invited("lena", :lead))
+    _ = sign_as(lena)
+    wait(1h)
+    start([])
+    _ = ann.send(Server.items.carry_in("Torch", :tool, 1))
+    tab = ann.open_tab("/")
+    expect tab.is_visible(warning)
+    expect tab.texts(css(".deed")) == [
+      "ann carried in Torch (1)",
+      "The server restarted, which ended Clearance 1",
+      "lena signed Clearance 1",
+    ]
+
+    for query in ["search=restart", "filter=action:restarted"] {
+      tab.visit("/log?{query}")
+      expect tab.texts(css("tbody tr > *"))
+        == ["Clearance 1", "Server restarted", "", "Ended clearance 1", "", "Mar 1, 2027, 10:00 AM"]
+    }
+  })
+}
+
+test "a clearance that was canceled before a restart stays so" with scenarios, test_tabs {
+  play(() => {
+    (ann, (lena, _)) = (joined("ann"), invited("lena", :lead))
+    _ = sign_as(lena)
+    _ = ann.send(Server.items.carry_in("Hex key", :tool, 1))
+    start([])
+    tab = ann.open_tab("/log")
+    expect column(tab, 2) == ["Carried in", "Signed"]
+    tab.click("Clearances")
+    expect column(tab, 5) == ["Canceled"]
+    tab.click("Tunnel")
+    expect explanation(tab) == "1 piece is loose inside." and not tab.is_visible(warning)
+  })
+}
+
+test "a lead whose sheet was open across a restart is stopped once" with scenarios, test_tabs {
+  play(() => {
+    (lena, _) = invited("lena", :lead)
+    _ = sign_as(lena)
+    tab = lena.open_tab("/sheet")
+    start([])
+    expect becomes_true(1m, () => tab.is_visible(warning))
+    expect not vouches(lena, tab) and tab.has_text(css("form"), "has changed since")
+    expect vouches(lena, tab) and standing() == 2
   })
 }

@@ -29,11 +29,20 @@ pub State is saved_state.Stored {
 
     is_by_crew = log.all_new_values(
       before.log,
-      entry => entry.stamp,
-      stamp => stamp == Stamp(tx) and is_crew(tx.role),
+      entry => (entry.stamp, entry.event),
+      ((stamp, event)) => stamp == Stamp(tx) and (is_crew(tx.role) or event is :restarted(_)),
     )
     kept_authors = tx.keeps_rule("an entry names the crew member who made it", is_by_crew)
     proved require kept_authors
+
+    // A visitor's change is in nobody's name too. A limit in package.stet keeps it from making one.
+    is_by_nobody = log.all_new_values(
+      before.log,
+      entry => entry.event,
+      event => event is not :restarted(_) or tx.user_id == "",
+    )
+    kept_restarts = tx.keeps_rule("a restart is in nobody's name", is_by_nobody)
+    proved require kept_restarts
 
     is_by_lead = log.all_new_values(
       before.log,
@@ -143,7 +152,7 @@ pub State is saved_state.Stored {
     proved require kept_sequence
 
     is_backed = after.log.all_changes(before.log, (number, _, _) => after.is_backed(number))
-    kept_backing = checks.keeps_rule("a signing or a withdrawal names its own clearance", is_backed)
+    kept_backing = checks.keeps_rule("a signing or an ending names its own clearance", is_backed)
     proved require kept_backing
 
     is_entered =

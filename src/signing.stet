@@ -62,6 +62,18 @@ pub fn State.withdraw(edit self, tx: Tx, reason: Reason) {
   _ = @write(tx, :withdrew(number), reason)
 }
 
+// The rows may be a backup's, or may lack what went in while the server was down, and a start can't
+// tell. So it ends whichever clearance stands.
+pub fn State.record_restart(edit self, tx: Tx) {
+  require tx.user_id == ""
+  claim not @is_clear()
+  claim identical(self, State { ..old self, log: @log })
+  claim @log.size() == old @log.size() + if (old self).is_clear() { 1 } else { 0 }
+
+  number = @standing_clearance() else return
+  _ = @write(tx, :restarted(number), "")
+}
+
 // The items that a lead signs for: all that have a piece inside, and all that have moved since the
 // last signing. Any other went out in full, and is on an earlier sheet.
 fn State.current_sheet(self) -> List<SheetLine> {

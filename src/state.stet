@@ -65,6 +65,7 @@ pub type Event =
   | moved(item_id: Int, move: Move, quantity: Quantity)
   | signed(clearance: Int)
   | withdrew(clearance: Int)
+  | restarted(clearance: Int)  // The server started while it stood. The stamp has no user's id.
 
 // One line of the log.
 pub data Entry { stamp: Stamp, event: Event, note: Text }
@@ -72,7 +73,7 @@ pub data Entry { stamp: Stamp, event: Event, note: Text }
 pub fn Entry.item_id(self) -> Int? {
   match @event {
     :carried_in(item_id, _) | :moved(item_id, _, _) => item_id
-    :signed(_) | :withdrew(_) => none
+    :signed(_) | :withdrew(_) | :restarted(_) => none
   }
 }
 

@@ -3,11 +3,13 @@
 // clear tunnel's balance, can't be broken here, since a rule stops the change first. The proof of
 // `is_valid` needs both.
 
+const nobody = ""
+
 fn tx_of(user_id: Str) -> Tx {
   role: Role = match user_id {
     "admin" => :admin
     "lena" => :lead
-    "guest" => :observer
+    "guest" | "" => :observer
     else => :technician
   }
 
@@ -73,7 +75,7 @@ test "an entry names the crew member who made it" {
     == rule
   expect broken_rule(
     with_screws(),
-    each("guest", "admin"),
+    each("guest", "admin", nobody),
     (db, tx) => _ = db.write(tx, :carried_in(2, 1), ""),
   ) == rule
 }
@@ -223,8 +225,8 @@ fn cleared() -> State {
   db
 }
 
-test "a signing or a withdrawal names its own clearance" {
-  rule = "a signing or a withdrawal names its own clearance"
+test "a signing or an ending names its own clearance" {
+  rule = "a signing or an ending names its own clearance"
   var withdrawn = cleared()
   withdrawn.withdraw(tx_of("ann"), "I heard a rattle")
 
@@ -236,6 +238,29 @@ test "a signing or a withdrawal names its own clearance" {
   expect broken_rule(cleared(), "ann", (db, tx) => _ = db.write(tx, :withdrew(1), "")) == ""
   expect broken_rule(cleared(), "ann", (db, tx) => _ = db.write(tx, :withdrew(2), "")) == rule
   expect broken_rule(withdrawn, "ann", (db, tx) => _ = db.write(tx, :withdrew(1), "")) == rule
+
+  expect broken_rule(cleared(), nobody, (db, tx) => _ = db.write(tx, :restarted(2), "")) == rule
+  expect broken_rule(withdrawn, nobody, (db, tx) => _ = db.write(tx, :restarted(1), "")) == rule
+}
+
+test "a restart is in nobody's name" {
+  expect broken_rule(cleared(), nobody, (db, tx) => db.record_restart(tx)) == ""
+  caller = each("ann", "lena", "guest", "admin")
+  expect broken_rule(cleared(), caller, (db, tx) => _ = db.write(tx, :restarted(1), ""))
+    == "a restart is in nobody's name"
+
+  // Nor can a caller leave their name off it, or a start put someone's on it.
+  rule = "an entry names the crew member who made it"
+  expect broken_rule(cleared(), caller, (db, _) => db.record_restart(tx_of(nobody))) == rule
+  expect broken_rule(cleared(), nobody, (db, _) => _ = db.write(tx_of(caller), :restarted(1), ""))
+    == rule
+}
+
+test "a restart changes no count" {
+  expect broken_rule(cleared(), nobody, (db, tx) => {
+    db.record_restart(tx)
+    _ = db.items.update(screws, item => { (item.count.carried_out, item.last_entry) = (0, 6) })
+  }) == "no count changes without an entry"
 }
 
 // Returns the rule that stops Lena from signing a clearance that has been altered in this way.
@@ -251,7 +276,7 @@ test "a clearance says what its entry says" {
   expect rule_against_clearance(cleared(), _ => {}) == ""
   expect rule_against_clearance(cleared(), row => { row.purpose = "Run 3" }) == rule
   expect rule_against_clearance(cleared(), row => { row.entry += each(-1, 1) })
-    == "a signing or a withdrawal names its own clearance"
+    == "a signing or an ending names its own clearance"
 }
 
 test "a clearance has the counts that were signed for" {

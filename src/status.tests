@@ -79,7 +79,8 @@ test "a sign that loses the server stops saying clear, and then recovers"
     with scenarios, test_tabs {
   is_server_down = each(true, false)
   play(() => {
-    _ = sign_as(invited("lena", :lead).0)
+    (lena, _) = invited("lena", :lead)
+    _ = sign_as(lena)
     door = open_tab("/door")
     expect not becomes_true(30s, () => headline(door) != "Clear")
 
@@ -87,7 +88,15 @@ test "a sign that loses the server stops saying clear, and then recovers"
     wait(10s)
     expect headline(door) == "Status unknown" and door.count(css(".stream")) == 0
 
-    if is_server_down { start([]) } else { door.set_network(:ok) }
+    if is_server_down {
+      start([])
+      expect not becomes_true(1m, () => headline(door) == "Clear")
+      expect headline(door) == "Not signed"
+      _ = sign_as(lena)
+    } else {
+      door.set_network(:ok)
+    }
+
     expect becomes_true(1m, () => headline(door) == "Clear")
   })
 }

@@ -62,6 +62,7 @@ view StandingBadge(clearance: ShownClearance, latest: Status) {
     none => <span class="badge">"Status unknown"</span>
     some(:signed) => <span class="badge">"Replaced"</span>
     some(:withdrew) => <span class="badge danger">"Withdrawn"</span>
+    some(:restarted) => <span class="badge warning">"Ended by a restart"</span>
     else => <span class="badge">"Canceled"</span>
   }
 }

@@ -15,7 +15,8 @@ pub view EntryList(entries: List<ShownEntry>) {
 view EntryStory(entry: ShownEntry) {
   <div>
     <p class="deed">
-      "{entry.made.name} {entry.action.verb} "
+      if entry.action is :restarted { "The server" } else { {entry.made.name} }
+      " {entry.action.verb} "
       <SubjectLink subject={entry.subject}/>
       if entry.subject is :item(_, _, quantity) { " ({quantity})" }
     </p>
@@ -43,6 +44,7 @@ pub view ActionIcon(action: Action) {
       :left_with_model => <Icon name={icons.plane}/>
       :signed => <Icon name={icons.signature}/>
       :withdrew => <Icon name={icons.hand}/>
+      :restarted => <Icon name={icons.power}/>
     }
   </span>
 }

@@ -63,6 +63,10 @@ pub view Ending(entry: ShownEntry) {
   <p class="ending">
     match (entry.action, entry.subject) {
       (:withdrew, _) => "{entry.made.name} withdrew clearance {number}: “{entry.note}”"
+      (:restarted, _) => {
+        "Clearance {number} ended when the server restarted. "
+        "Entries may be missing, so search the tunnel before signing again."
+      }
       (
         _,
         :clearance(next),

@@ -45,7 +45,7 @@ view SignForm(sheet: Sheet, name: Str, decision: calls.deciding_on<Int>) {
     if sheet.standing_clearance is some(number) {
       <p class="alert">"Signing again replaces clearance {number}."</p>
     }
-    if sheet.ending is some(entry) and entry.action is :withdrew {
+    if sheet.ending is some(entry) and entry.action is :withdrew | :restarted {
       <div class="alert warning"><Ending entry={entry}/></div>
     }
     <p>
