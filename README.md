@@ -20,6 +20,8 @@ It's written in Stet. The tests and `stet run --watch` need Node 22.15 or later.
 
 Open http://127.0.0.1:8081, sign in as the admin, and invite a test lead and a technician under People. With no mail relay set, their links are printed in the terminal. Admins make no entries themselves, and can demote or disable each other.
 
+An invitation needs a name that nobody else has, ignoring case, invisible characters and extra spaces. Look-alike letters aren't caught, such as a Cyrillic А in "Аnn".
+
 To check it, run `stet prove --thorough` and `stet test --thorough --scripts`. After changing a saved type, run `stet accept`.
 
 ## What's proved
@@ -35,6 +37,7 @@ The proofs take Stet's store on trust, and its word for who is calling. They say
 - What was carried in, how many and by whom is never changed or removed.
 - The log only grows, and each entry names the technician or lead who made it. The one exception is a restart, which is in nobody's name and has the time at which it was saved.
 - Once someone has made an entry, their name is never changed or removed. Until then, only they or an admin can set it.
+- No invitation gives anyone a name that someone else has, though whoever is invited again may keep their own. Which spellings count as the same name is only tested.
 
 **Every start** (src/main.stet and src/signing.stet):
 - The server serves nothing until its change to end the clearance has succeeded.
@@ -45,6 +48,7 @@ The proofs take Stet's store on trust, and its word for who is calling. They say
 - The crew can always carry something in, and withdraw a clearance that stands. A lead can sign just when everything balances.
 - The crew can carry out, correct, fix, confirm, send back and take off just when the pieces are there to move and, for confirming, someone else fixed them. Each moves just those pieces, and makes or loses none.
 - A lead can take the model out just when it has fixings and all are confirmed. Whatever is loose stays so.
+- An invitation's name is refused just when another account has it, and it isn't already the invitee's own (src/state.stet). That a refusal mails nothing is only tested.
 - The routes for carrying in, carrying out, correcting, fixing and signing refuse nothing more, apart from a screen that's out of date. That the other routes refuse nothing more is only tested.
 - A carry-out, a correction, a fixing or a signature is refused if its count has changed since it was shown, and so is taking parts off if their fixing's quantity has. Taking the model out is refused unless every fixing on it was shown, with its quantity. The number that's saved is the one that was sent. All of this goes by what the page says that it showed, which is only tested.
 - If the route for confirming, sending back, withdrawing or signing succeeds, it has done that.

@@ -19,6 +19,12 @@ pub fn is_filled(text: Str, max_characters: Int) -> Bool {
     and text.char_count() <= max_characters
 }
 
+// Two people's names count as the same if they have the same key.
+pub fn name_key(name: Str) -> Text {
+  seen = unicode.split_where(name, it => is_invisible(it) and not it.is_space()).join("")
+  unicode.name_key(unicode.words(seen).join(" "))
+}
+
 // After this, 12 is drawn as 21.
 const right_to_left_override = "\u{202e}"
 

@@ -24,3 +24,24 @@ test "text in any script fills in a field, even with the marks that pasting brin
   expect is_filled(text, 80) and is_filled("\u{202a} {text}\u{202c}\u{200b}", 80)
   expect is_filled(text, text.char_count()) and not is_filled(text, text.char_count() - 1)
 }
+
+test "nothing that can't be seen makes a name a different one" {
+  for unseen in characters_with("Default_Ignorable_Code_Point") + ['\u{0}', '\u{7f}'] {
+    expect name_key("{unseen} A{unseen}nn {unseen} B{unseen}") == name_key("Ann B")
+    expect name_key("Zoe{unseen}\u{308}") == name_key("Zoë")
+  }
+
+  for space in characters_with("White_Space") {
+    expect name_key("{space}Ann{space}{space}B{space}") == name_key("Ann B")
+  }
+}
+
+test "case doesn't make a name a different one, in any script" {
+  (one, other) = each(("Ann", "aNN"), ("Émile", "éMILE"), ("Νίκος", "ΝΊΚΟΣ"), ("Strauß", "STRAUSS"))
+  expect name_key(one) == name_key(other)
+}
+
+test "a letter, an accent, a mark or a space between letters does" {
+  names = ["Ann", "Anne", "An n", "Ánn", "Ann B", "AnnB", "Ann B.", "Ann 2", "安", "杏"]
+  expect Set.of(names.map(name => name_key(name))).size == names.size
+}

@@ -18,6 +18,14 @@ pub State is saved_state.Stored {
     )
     proved require kept_own_name
 
+    // An admin that ADMIN_EMAIL adds counts as naming themselves.
+    is_own_or_free = names.all_changes(before.names, (member_id, was, name) => {
+      member_id == tx.user_id or after.is_kept_or_unique(was, name)
+    })
+
+    kept_distinct = tx.keeps_rule("nobody is given a name that someone else has", is_own_or_free)
+    proved require kept_distinct
+
     // Whoever stamps an item, a fixing or a clearance makes an entry too, so this covers those.
     is_unused =
       names.all_changes(before.names, (member_id, _, _) => not after.has_entry_by(member_id))
@@ -173,6 +181,11 @@ pub State is saved_state.Stored {
 }
 
 pub fn is_crew(rank: Int) -> Bool { rank == Role.technician.rank or rank == Role.lead.rank }
+
+fn State.is_kept_or_unique(self, old_name: Text?, new_name: Text?) -> Bool {
+  key = inputs.name_key(new_name else return true)
+  old_name.map(name => inputs.name_key(name)) == key or @names.count_by(it => it.name_key, key) == 1
+}
 
 fn log_only_grows(before: State, after: State) -> Bool {
   after.log.all_changes(before.log, (number, old_entry, _) => {

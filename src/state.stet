@@ -21,6 +21,13 @@ import ../share/roles { Role }
 // A form shows the message that follows each `where`.
 pub type UserName = Text where inputs.is_filled(it, 100), "Enter a name of up to 100 characters."
 
+// This isn't unique, since ADMIN_EMAIL and older data can give two accounts one name.
+pub data NameIndexes { name_key: store.Index<Text> }
+
+pub NameIndexes is store.Indexes<Text, Text> {
+  fn add_keys(edit self, _user_id: Text, name: Text) { @name_key.add(inputs.name_key(name)) }
+}
+
 // Who did something, and when. The id is enough, since their name can't change after an entry.
 pub data Stamp { user_id: Text, at: Moment }
 
@@ -100,7 +107,7 @@ pub data Clearance {
 // changes them through ledger.stet and signing.stet.
 pub type State {
   // By user id. Show these to others, and not email addresses.
-  pub names: store.Table<Text, Text> = store.Table(),
+  pub names: store.Table<Text, Text, store.InMemory, NameIndexes> = store.Table(),
   items: store.Table<Int, Item, store.InMemory, ItemIndexes> = store.Table(),  // numbered from 1
   fixings: store.Table<Int, Fixing> = store.Table(),  // by the number of the entry that made each
   log: store.Table<Int, Entry, store.InMemory, EntryIndexes> = store.Table(),  // numbered from 1
@@ -114,6 +121,28 @@ pub fn State.set_name(edit self, user_id: Str, name: UserName?) {
   if @has_entry_by(user_id) { panic("that name is in the log") }
 
   if name is some(given) { @names.put(user_id, given) } else { @names.remove(user_id) }
+}
+
+// Refuses a name that's someone else's. Whoever is invited again may keep their own, even if they
+// share it.
+pub fn State.name_invitee(edit self, user_id: Str, name: UserName) {
+  spec is_free = every other: Text { not (old self).has_name(other, name) }
+  claim succeeds == (is_free or (old self).has_name(user_id, name))
+  claim if succeeds {
+    @names.row(user_id) == name and @names.differs_only_at(old @names, user_id)
+  }
+
+  holders = @names.all_with_key(it => it.name_key, inputs.name_key(name)).keys()
+  if not holders.is_empty() and not holders.has(user_id) {
+    prove @has_name(holders[0], name)
+    fail calls.invalid("Someone already has that name. Add an initial or a surname.", field: "name")
+  }
+
+  @set_name(user_id, name)
+}
+
+spec fn State.has_name(self, user_id: Str, name: Str) -> Bool {
+  @names.row(user_id) is some(own) and inputs.name_key(own) == inputs.name_key(name)
 }
 
 fn State.has_entry_by(self, user_id: Str) -> Bool {

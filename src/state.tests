@@ -48,6 +48,31 @@ test "only an admin can set someone else's name" {
     == "only an admin can set someone else's name"
 }
 
+test "nobody is given a name that someone else has" {
+  rule = "nobody is given a name that someone else has"
+  var named = State {}
+  for (id, name) in [("ann", "Ann"), ("bo", "Bo")] { named.names.put(id, name) }
+  id = each("bo", "cy")
+  expect broken_rule(named, "admin", (db, _) => db.names.put(id, "Ann B")) == ""
+  expect broken_rule(named, "admin", (db, _) => db.names.put(id, " ANN\u{200b}")) == rule
+  expect broken_rule(named, "admin", (db, _) => {
+    for twin in [id, "di"] { db.names.put(twin, "Cy") }
+  }) == rule
+}
+
+test "people who already share a name keep it, and go on working" {
+  var twins = State {}
+  for id in ["ann", "invited"] { twins.names.put(id, "Ann") }
+  expect broken_rule(
+    twins,
+    "admin",
+    (db, _) => db.name_invitee("invited", each("Ann", "ANN", "Ann B")),
+  ) == ""
+  expect broken_rule(twins, "admin", (db, _) => db.set_name("invited", none)) == ""
+  expect broken_rule(twins, "ann", (db, tx) => _ = db.carry_in(tx, "Torch", :tool, 1)) == ""
+  expect twins.name_invitee("third", "Ann") fails _
+}
+
 test "a name that's in the log never changes" {
   rule = "a name that's in the log never changes"
   var named = cleared()
