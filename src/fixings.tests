@@ -4,7 +4,7 @@ import server/scenarios { TestClient, becomes_true, wait }
 import ../share/count { Count }
 import ./account { joined, signed_in }
 import ./history { column }
-import ./items { count_of, seen_by, take_out }
+import ./items { count_of, expect_stopped, seen_by, take_out }
 import ./main { play }
 import ./people { invited }
 
@@ -161,5 +161,35 @@ test "the model's screen lists what's confirmed, until it's taken off or leaves"
     expect leading.is_visible("Nothing has been confirmed as fixed.")
     leading.click("Tunnel")
     expect leading.texts(css(".balance dd")) == ["6", "5", "0", "1"]
+  })
+}
+
+test "someone is stopped if a colleague fixes the same screws while they type"
+    with scenarios, test_tabs {
+  play(() => {
+    (ann, bo) = (joined("ann"), joined("bo"))
+    screws = ann.send(Server.items.carry_in("M4 screw", :part, 4))
+    tab = ann.open_tab("/")
+    tab.click("Fix to model: M4 screw")
+    tab.type("How many did you fix?", "2")
+    tab.type("Where on the model?", "Port flap")
+    _ = bo.send(Server.fixings.fix(seen_by(bo, screws), 2, "Port flap"))
+    expect_stopped(ann, tab, "M4 screw: 4 in · 2 to confirm · 2 loose", "Record as fixed")
+    expect count_of(ann, screws) == Count { carried_in: 4, awaiting: 2 }
+  })
+}
+
+test "someone is stopped if a colleague takes off the same screw while they type"
+    with scenarios, test_tabs {
+  play(() => {
+    (ann, bo) = (joined("ann"), joined("bo"))
+    (screws, flap) = fit(ann, "M4 screw", 4)
+    bo.send(Server.fixings.confirm(flap))
+    tab = ann.open_tab("/model")
+    tab.click("Take off M4 screw, Port flap")
+    tab.type("How many did you take off?", "1")
+    bo.send(Server.fixings.take_off(Seen.of(bo.send(Server.fixings.list())[0]), 1))
+    expect_stopped(ann, tab, "M4 screw: 3 at “Port flap”", "Record as loose")
+    expect count_of(ann, screws) == Count { carried_in: 4, confirmed: 3 }
   })
 }

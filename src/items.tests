@@ -1,8 +1,9 @@
 import tasks
-import test_tabs { css }
+import test_tabs { BrowserTab, css }
 import server/scenarios { TestClient, becomes_true, kill, start, wait }
 import ./account { joined }
 import ./fixings { fit }
+import ./history
 import ./main { play }
 import ./people { invited }
 
@@ -154,6 +155,16 @@ test "a carry-out counts once, whatever the network does" with scenarios, test_t
   })
 }
 
+// Waits for an open dialog to show the new count, and expects its button to save nothing.
+pub fn expect_stopped(person: TestClient, tab: BrowserTab, new_count: Str, button: Str) {
+  entries = person.send(Server.history.latest())
+  expect becomes_true(3s, () => tab.is_visible(new_count))
+  wait(1s)
+  tab.click(button)
+  expect person.send(Server.history.latest()) == entries
+  expect tab.has_text(css("dialog"), "has changed since")
+}
+
 test "someone is stopped if a colleague counts the same item while they type"
     with scenarios, test_tabs {
   play(() => {
@@ -163,11 +174,23 @@ test "someone is stopped if a colleague counts the same item while they type"
     tab.click("Carry out M4 screw")
     tab.type(counted_out, "2")
     take_out(bo, screws, 2)
-    expect becomes_true(3s, () => tab.is_visible("M4 screw: 4 in · 2 out · 2 loose"))
-    wait(1s)
-    tab.click("Record as out")
-    expect tab.has_text(css("dialog"), "has changed since")
+    expect_stopped(ann, tab, "M4 screw: 4 in · 2 out · 2 loose", "Record as out")
     expect count_of(ann, screws).carried_out == 2
+  })
+}
+
+test "someone is stopped if a colleague corrects the same carry-out while they type"
+    with scenarios, test_tabs {
+  play(() => {
+    (ann, bo) = (joined("ann"), joined("bo"))
+    screws = ann.send(Server.items.carry_in("M4 screw", :part, 4))
+    take_out(ann, screws, 4)
+    tab = ann.open_tab("/items/{screws}")
+    tab.click("Correct a carry-out")
+    tab.type("How many didn't come out?", "1")
+    bo.send(Server.items.report_still_inside(seen_by(bo, screws), 1, ""))
+    expect_stopped(ann, tab, "M4 screw: 3 recorded as out", "Record as loose")
+    expect count_of(ann, screws) == Count { carried_in: 4, carried_out: 3 }
   })
 }
 
