@@ -71,6 +71,7 @@ These stop at the lists and the verdict, and are true as of when the server answ
 - All that the screens draw, including each headline, lamp and color, the sheets and the certificates, and that a form sends what was typed.
 - That no screen says "Clear" ten seconds after the clearance has ended, even if its news comes late or its clock is set back, nor a second after waking from a longer sleep. The tests stand in for sleep by moving the date while no timer runs.
 - That Back doesn't revive an ended clearance, and that no screen says "Clear" before its script is running (test/first_draw.sh, which needs curl).
+- That someone is stopped if a colleague counts the same pieces while their dialog is open. A limit in package.stet also keeps the page from passing off a live value as what they saw.
 - That a lead is stopped once if the count changes on their open screen, before they sign or take the model out.
 - That each role is refused the routes that aren't theirs, that no other route tells a visitor what the items are, and that only an admin can learn an email address.
 - People acting at once, lost replies, crashes, and starts on a restored copy or a failing disk.
