@@ -55,10 +55,11 @@ The proofs take Stet's store on trust, and its word for who is calling. They say
 
 That confirming, sending back, taking off and taking the model out are accepted rests on each count agreeing with its fixings. That's proved from an empty server through every change, and is only checked for rows that another release saved.
 
-**What people are told** (src/status.stet, src/items.stet, src/fixings.stet and share/verdicts.stet):
+**What people are told** (src/status.stet, src/clearances.stet, src/items.stet, src/fixings.stet and share/verdicts.stet):
 - The list of what's loose has just the items with a loose piece, each with its name, its count and the account that brought it. The list of fixings leaves none out, though that it's never refused is only tested.
 - The status reports a clearance just when it was signed and there's been no entry since. It gives that clearance's signer and time, and the true numbers of pieces that are loose and waiting.
 - The verdict on that status is "Clear" just when a clearance stands and the screen is in touch, with an answer to its own question that names the same clearance. It's never "Clear" while an item is out of balance. The same goes for saying that a particular clearance stands.
+- A certificate is sent with its own signer's name and time of signing, however it ended.
 - The status is never refused, and depends on nothing but what's listed here and the time. So it can't give away what an item is, or what anyone wrote.
 
 These stop at the lists and the verdict, and are true as of when the server answered. Drawing them is only tested, and so is deciding whether a screen is in touch.
@@ -68,7 +69,7 @@ These stop at the lists and the verdict, and are true as of when the server answ
 - A release that finds rows which another has saved tests `State.invariants` on them, and won't start if one fails. Those cover the totals, the log's numbering, the tie between signings and clearances, and a clear tunnel's balance. They don't cover old sheets or names.
 
 ## What's only tested
-- All that the screens draw, including each headline, lamp and color, the sheets and the certificates, and that a form sends what was typed.
+- All that the screens draw, including each headline, lamp and color, the sheets, the signer and time on each certificate and in their list, and that a form sends what was typed.
 - That no screen says "Clear" ten seconds after the clearance has ended, even if its news comes late or its clock is set back, nor a second after waking from a longer sleep. The tests stand in for sleep by moving the date while no timer runs.
 - That Back doesn't revive an ended clearance, and that no screen says "Clear" before its script is running (test/first_draw.sh, which needs curl).
 - That someone is stopped if a colleague counts the same pieces while their dialog is open. A limit in package.stet also keeps the page from passing off a live value as what they saw.

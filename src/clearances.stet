@@ -61,6 +61,12 @@ pub data ShownClearance { number: Int, purpose: Text, signed: Signature, ending:
 
 pub ShownClearance is fields.Fields
 
+spec fn ShownClearance.names_its_signer(self, db: State, number: Int) -> Bool {
+  db.signer(number) is some(stamp)
+    and @signed.at == stamp.at
+    and @signed.name == (db.names.row(stamp.user_id) else "")
+}
+
 fn shown(db: State, user: User, number: Int, saved: Clearance) -> ShownClearance {
   ShownClearance {
     number,
@@ -75,6 +81,8 @@ fn find(db: State, user: User, number: Int) -> ShownClearance? {
     (it.ending is none) == db.stands(number)
   }
 
+  claim if succeeds and result is some(it) { it.names_its_signer(db, number) }
+
   shown(db, user, number, try db.clearance(user, number))
 }
 
@@ -88,6 +96,8 @@ export query list(user: User, db: State, query: Query) -> ServerPage<ShownCleara
 pub data Certificate { clearance: ShownClearance, rows: List<SheetRow> }
 
 export query certificate(user: User, db: State, number: Int) -> Certificate {
+  claim if succeeds { result.clearance.names_its_signer(db, number) }
+
   saved =
     db.clearance(user, number) else fail calls.not_found("There's no clearance with that number.")
   Certificate {

@@ -1,6 +1,6 @@
 import tasks
 import test_tabs { BrowserTab, css }
-import server/scenarios { TestClient, becomes_true, wait }
+import server/scenarios { TestClient, becomes_true, start, wait }
 import ./account { joined, signed_in }
 import ./fixings { fit, remove_model_as }
 import ./history { column }
@@ -179,6 +179,38 @@ test "an observer sees how each clearance ended, and its count as signed"
     tab.set_network(:offline)
     wait(10s)
     expect tab.texts(css("main .badge")) == ["Status unknown"]
+  })
+}
+
+type Ender = carry_in | withdrawal | another_lead | restart
+
+test "a clearance shows who signed it and when, however it ended" with scenarios, test_tabs {
+  (ender, notice) = each(
+    (Ender.carry_in, "Clearance 1 was canceled when ann carried in “Hex key”."),
+    (:withdrawal, "ann withdrew clearance 1: “Rattle”"),
+    (:another_lead, "kim replaced clearance 1 with clearance 2."),
+    (:restart, "Clearance 1 ended when the server restarted."),
+  )
+
+  play(() => {
+    (ann, (kim, _), (lena, _)) = (joined("ann"), invited("kim", :lead), invited("lena", :lead))
+    _ = sign_as(lena)
+    wait(1h)
+    match ender {
+      :carry_in => _ = ann.send(Server.items.carry_in("Hex key", :tool, 1))
+      :withdrawal => ann.send(Server.clearances.withdraw("Rattle"))
+      :another_lead => _ = sign_as(kim)
+      :restart => start([])
+    }
+
+    wait(5m)  // So that the time of reading can't pass for either.
+    tab = ann.open_tab("/clearances")
+    expect column(tab, 3).last() == "lena" and column(tab, 4).last() == "Mar 1, 2027, 9:00 AM"
+    tab.click("Clearance 1")
+    expect tab.texts(css(".declaration p"))[1..]
+      == ["lena", "Test lead · March 1, 2027 at 9:00:00 AM UTC"]
+    expect tab.texts(css(".alert b")) == ["This ended on Mar 1, 2027, 10:00 AM."]
+    expect tab.has_text(css(".alert .ending"), notice)
   })
 }
 
