@@ -84,6 +84,7 @@ test "a signer's name stays on the record, whatever an admin does" with scenario
   play(() => {
     (admin, (lena, lena_id)) = (signed_in("admin"), invited("lena", :lead))
     _ = sign_as(lena)
+    admin.send(Server.people.set_role(lena_id, :observer))
     for is_disabled in [false, true] {
       admin.send(Server.people.set_disabled(lena_id, is_disabled))
       expect admin.send(Server.people.invite("Someone else", "lena@example.com", :lead)) fails _
@@ -93,6 +94,7 @@ test "a signer's name stays on the record, whatever an admin does" with scenario
     expect admin.open_tab("/clearances/1").texts(css(".signature")) == ["lena"]
     expect admin.open_tab("/").texts(css(".deed")) == ["lena signed Clearance 1"]
     expect open_tab("/door").has_text(css(".statement"), "signed by lena on")
+    expect admin.open_tab("/clearances").is_visible("Stands")
   })
 }
 
