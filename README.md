@@ -40,8 +40,8 @@ The proofs take Stet's store on trust, and its word for who is calling. They say
 - No invitation gives anyone a name that someone else has, though whoever is invited again may keep their own. Which spellings count as the same name is only tested.
 
 **Every start** (src/main.stet and src/signing.stet):
-- The server serves nothing until its change to end the clearance has succeeded.
-- That change leaves no clearance standing, and changes nothing but the log. It adds one entry if a clearance stood, and otherwise none.
+- The server serves nothing until it has recorded the restart, in a change that didn't fail. That this reaches the disk is only tested.
+- Recording it leaves no clearance standing, and changes nothing but the log. It adds one entry if a clearance stood, and otherwise none.
 - No signed-in caller can make that entry. A limit in package.stet keeps every other module, and so every visitor's route, from calling the function that does.
 
 **Valid work is accepted** (src/ledger.stet and src/signing.stet):
@@ -72,7 +72,7 @@ These stop at the lists and the verdict, and are true as of when the server answ
 - All that the screens draw, including each headline, lamp and color, the sheets, the signer and time on each certificate and in their list, and that a form sends what was typed.
 - That no screen says "Clear" ten seconds after the clearance has ended, even if its news comes late or its clock is set back, nor a second after waking from a longer sleep. The tests stand in for sleep by moving the date while no timer runs.
 - That Back doesn't revive an ended clearance, and that no screen says "Clear" before its script is running (test/first_draw.sh, which needs curl).
-- That someone is stopped if a colleague counts the same pieces while their dialog is open. A limit in package.stet also keeps the page from passing off a live value as what they saw.
+- That someone is stopped if a colleague counts the same pieces while their dialog is open. A limit in package.stet also keeps the page from calling `calls.Seen.of`, which would pass off a live value as what they saw.
 - That a lead is stopped once if the count changes on their open screen, before they sign or take the model out.
 - That each role is refused the routes that aren't theirs, that no other route tells a visitor what the items are, and that only an admin can learn an email address.
 - People acting at once, lost replies, crashes, and starts on a restored copy or a failing disk.
