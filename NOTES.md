@@ -1,30 +1,30 @@
 # Notes
 
 ## Open questions
-- **Should every restore warn, and stop a lead once?** A start only writes an entry if a clearance
-  stands, so restoring any other backup loses entries with no warning. And a restore reuses entry
-  numbers, so a lead whose Sheet stayed open isn't stopped if the log is as long as it was before.
-  README.md says to reload and search after any restore. The alternative is an entry at every start,
-  and signing against the last entry's time as well as its number.
+- **Should a piece that was never found be on every later certificate?** It counts as out, so its
+  item leaves the sheet after the next signing, unless it has pieces on the model or moves again. A
+  lead who signs a second time, as after a restart, then sees no sign of it. The alternative is to
+  keep the item on every sheet until the piece turns up.
 
 ## Who may do what
 | | Visitor | Observer | Technician | Test lead | Admin |
 |-|-|-|-|-|-|
-| See whether the tunnel is clear, who signed, and how many pieces remain | yes | yes | yes | yes | yes |
-| See the items, the log and past clearances | | yes | yes | yes | yes |
+| See whether the tunnel is clear, who signed, and how many pieces and searches remain | yes | yes | yes | yes | yes |
+| See the items, the searches, the log and past clearances | | yes | yes | yes | yes |
 | Record, confirm someone else's fixing, and withdraw a clearance | | | yes | yes | |
-| Sign a clearance, and record that the model has left | | | | yes | |
+| Open a search, check an area, and record what was found or turned up | | | yes | yes | |
+| Sign a clearance, close a search, and record that the model has left | | | | yes | |
 | See email addresses, invite people, give roles and disable accounts | | | | | yes |
 
 Technicians and test leads are "the crew". An admin who also works in the tunnel uses a second account.
 
 ## Rules that must always hold
 1. The tunnel is clear only when, for every item, the number in equals the number out plus the
-   number confirmed as fixed.
+   number confirmed as fixed. The number out includes the pieces that weren't found.
 2. Nobody confirms their own work.
 3. Any later entry cancels the clearance, and no count changes without an entry.
 4. Only a test lead signs a clearance, and only for the count that they were shown.
-5. No more of an item is carried out or fixed than was carried in.
+5. No more of an item is out, fixed or missing than was carried in.
 6. What was carried in, how many and by whom is never changed or removed.
 7. The log is never rewritten. Apart from the entry for a restart, every entry is in the name of the
    crew member who made it. That name is never changed or removed afterward, even to correct it.
@@ -34,6 +34,11 @@ Technicians and test leads are "the crew". An admin who also works in the tunnel
 10. A visitor learns nothing of what the items are, or of what anyone wrote.
 11. No clearance that was signed before the server started ever stands after it.
 12. No invitation gives anyone a name that someone else has.
+13. No clearance stands while a search is open.
+14. A piece counts as not found only once two different people have checked every area since it was
+    reported missing, and a lead has closed its search.
+15. No certificate passes off a piece that wasn't found as one that was carried out.
+16. A closed search never changes.
 
 ## Other rules
 - Nobody joins without an invitation.
@@ -50,8 +55,8 @@ Technicians and test leads are "the crew". An admin who also works in the tunnel
 - A name, a location, a purpose or a reason needs a character that can be seen, and may not have a
   right-to-left override, which would reverse the number beside it.
 - Anyone in the crew may carry out or fix what someone else brought in.
-- Nothing can be written off, and the number in is never lowered. If a piece is lost, or too many
-  were recorded, someone has to put their name to carrying it out, and can explain in a note.
+- The number in is never lowered. If a piece is lost, or too many were recorded, someone reports it
+  missing. One that's gone from the model is taken off first.
 - A count is refused if someone else has made an entry for that item since it was shown, so that two
   people can't count the same screws twice.
 - A tool can be fixed to the model, just as a part can.
@@ -64,8 +69,6 @@ Technicians and test leads are "the crew". An admin who also works in the tunnel
 - A lead is stopped once if the count changes on their screen after it has offered them the button
   to sign, or to take the model out.
 - Anyone in the crew may withdraw a clearance, with a reason. That withdraws whichever one stands.
-- When no clearance stands, a doubt can't be recorded. Recording the missing thing as carried in
-  does stop a lead from signing.
 - A clearance never expires, and outlasts its signer's role or account. A lead may sign again for
   the next run, which replaces it.
 - Every start of the server ends a clearance that stands, before anyone is answered. That's one
@@ -80,5 +83,28 @@ Technicians and test leads are "the crew". An admin who also works in the tunnel
 - A screen asks for the status every two seconds while it's in view. It says "Status unknown" if
   nothing that it asked in the last ten seconds has been answered.
 - A screen says "Checking" in place of "Clear" until such an answer has named that clearance.
-- The number carried out or fixed isn't filled in for you, unless only one piece is left.
+- A number of pieces isn't filled in for you, unless it can only be one.
 - A carry-out that was a mistake can be corrected at any time, which makes the pieces loose again.
+  That doesn't cover pieces that weren't found.
+
+## Searches
+- A search has a reason, and is for some of one item's loose pieces or for no item. Searches are
+  numbered from 1, and several may be open, even for one item.
+- Missing pieces are unaccounted for, and can't be carried out or fixed. Found ones are loose again,
+  and finding the last closes the search, with no checks and no lead.
+- The areas are Intake, Test section, Diffuser and Fan. A check counts for each open search that the
+  person's screen showed when they pressed the area's button, and for no other. It's refused if
+  they've already checked that area for all of those.
+- A check can't be taken back, and outlasts a restart and its maker's role or account.
+- The lead who closes a search gives a reason. They may have opened it, and may be one of the two
+  who checked an area. Its missing pieces then count as out, marked "not found".
+- Pieces that turn up are recorded on the item, and are loose again. Their search and any earlier
+  certificate still say that they weren't found.
+- Opening, finding, checking, closing and turning up are one entry each.
+- Someone who reports, finds, closes or records a turning up is stopped once if that item's count has
+  changed since it was shown. A check changes no count, so it stops none of those.
+- While a search is open the verdict is "Not clear", with the numbers of open searches and missing
+  pieces. That's all that a visitor learns of searches.
+- The form for signing and the certificate list each search closed since the signing before.
+- The declaration says how many of the sheet's pieces weren't found, if any. That includes one from
+  an earlier run whose item is still on the sheet, and leaves out one that has since turned up.
