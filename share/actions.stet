@@ -8,6 +8,7 @@ pub table Action  | label: Str         | verb: Str {
   sent_back       | "Sent back"        | "sent back"
   taken_off       | "Taken off"        | "took off"
   left_with_model | "Left with model"  | "sent out with the model"
+  opened          | "Opened a search"  | "opened"
   signed          | "Signed"           | "signed"
   withdrew        | "Withdrew"         | "withdrew"
   restarted       | "Server restarted" | "restarted, which ended"

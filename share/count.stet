@@ -4,6 +4,7 @@ import ./inputs { Quantity }
 
 pub type Place =
   | loose     // inside the tunnel, and not fixed to anything
+  | missing   // reported as lost, in a search that's still open
   | awaiting  // marked as fixed to the model, and waiting for a second person
   | on_model  // confirmed as fixed
   | outside
@@ -16,6 +17,7 @@ pub table Move    | source: Place | target: Place {
   sent_back       | :awaiting     | :loose
   taken_off       | :on_model     | :loose
   left_with_model | :on_model     | :outside
+  went_missing    | :loose        | :missing
 }
 
 pub data Count {
@@ -23,12 +25,13 @@ pub data Count {
   carried_out: Size = 0,
   awaiting: Size = 0,
   confirmed: Size = 0,
-} where carried_out + awaiting + confirmed <= carried_in
+  missing: Size = 0,
+} where carried_out + awaiting + confirmed + missing <= carried_in
 
 // The brief's test for one item.
 pub fn Count.is_balanced(self) -> Bool {
   // Whatever the sum says, a balanced item leaves nothing that could reach the fan.
-  claim result == (@at(:loose) == 0 and @at(:awaiting) == 0)
+  claim result == (@at(:loose) == 0 and @at(:awaiting) == 0 and @at(:missing) == 0)
 
   @carried_in == @carried_out + @confirmed
 }
@@ -37,7 +40,8 @@ pub fn Count.has_any_inside(self) -> Bool { @carried_out < @carried_in }
 
 pub fn Count.at(self, place: Place) -> Size {
   match place {
-    :loose => @carried_in - @carried_out - @awaiting - @confirmed
+    :loose => @carried_in - @carried_out - @awaiting - @confirmed - @missing
+    :missing => @missing
     :awaiting => @awaiting
     :on_model => @confirmed
     :outside => @carried_out
@@ -64,6 +68,7 @@ pub fn Count.after(self, move: Move, quantity: Quantity) -> Count? {
     carried_out: @carried_out + move.effect_on(:outside, quantity),
     awaiting: @awaiting + move.effect_on(:awaiting, quantity),
     confirmed: @confirmed + move.effect_on(:on_model, quantity),
+    missing: @missing + move.effect_on(:missing, quantity),
   }
 }
 

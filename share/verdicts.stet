@@ -6,6 +6,8 @@ pub data StandingClearance { number: Int, signed_by: Text, signed_at: Moment }
 pub data Status {
   loose: Int,
   awaiting: Int,
+  missing: Int,
+  open_searches: Int,
   clearance: StandingClearance?,
   as_of: Moment,  // A page is sent a new one every few seconds.
 }
@@ -13,7 +15,7 @@ pub data Status {
 pub table Verdict | headline: Str {
   clear           | "Clear"
   unsigned        | "Not signed"
-  unbalanced      | "Not clear"
+  unbalanced      | "Not clear"  // or a search is open
   checking        | "Checking"
   unknown         | "Status unknown"
 }
@@ -32,11 +34,13 @@ pub fn Status.as_answer(self) -> Contact { :in_touch(@clearance?.number) }
 
 pub fn Status.verdict(self, contact: Contact) -> Verdict {
   spec is_agreed = @clearance is some(it) and contact == :in_touch(it.number)
-  claim (result is :clear) == (is_agreed and @loose == 0 and @awaiting == 0)
+  spec has_nothing_left = @loose == 0 and @awaiting == 0 and @missing == 0 and @open_searches == 0
+  claim (result is :clear) == (is_agreed and has_nothing_left)
+  claim if @open_searches > 0 and contact is not :cut_off { result.headline == "Not clear" }
 
   verdict_for(
     is_cut_off: contact is :cut_off,
-    is_balanced: @loose == 0 and @awaiting == 0,
+    is_settled: @loose == 0 and @awaiting == 0 and @missing == 0 and @open_searches == 0,
     is_signed: @clearance is not none,
     is_checked: contact == :in_touch(@clearance?.number),
   )
@@ -51,7 +55,7 @@ pub fn Status.upholds(self, number: Int, contact: Contact) -> Bool {
 
 table verdict_for(
   is_cut_off: Bool,
-  is_balanced: Bool,
+  is_settled: Bool,
   is_signed: Bool,
   is_checked: Bool,
 ) -> Verdict {

@@ -31,9 +31,11 @@ pub fn State.loose_pieces(self) -> Int { @unaccounted_pieces(:loose) }
 
 pub fn State.awaiting_pieces(self) -> Int { @unaccounted_pieces(:awaiting) }
 
+pub fn State.missing_pieces(self) -> Int { @unaccounted_pieces(:missing) }
+
 // This reads only the items that don't balance, since no other has a piece in these places.
 fn State.unaccounted_pieces(self, place: Place) -> Int {
-  require place is :loose | :awaiting
+  require place is :loose | :awaiting | :missing
   claim result == @all_pieces(place)
   claim (result == 0) == every id: Int { @pieces(id, place) == 0 }
 

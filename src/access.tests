@@ -8,6 +8,7 @@ import ./fixings { fit }
 import ./items { seen_by, take_out }
 import ./main { play }
 import ./people { invited }
+import ./searches
 
 // Everyone works on the same count, so every route is shared. This fails if a role can use a route
 // that `set_up_users` doesn't list for it, including one that's added later.
@@ -45,6 +46,26 @@ test "a visitor can't tell what the parts are, or what anyone wrote" with scenar
   })
 }
 
+test "a visitor can't tell what a search is for" with scenarios {
+  set_time_limit(5m)
+  two_worlds.run(play, worlds => {
+    ann = joined("ann")
+    _ = worlds.secretly_either(
+      owner: ann,
+      outsiders: [anonymous()],
+      () => search_with(ann, "rattle"),
+      () => search_with(ann, "squeak"),
+    )
+  })
+}
+
+// Opens a search of each kind, with the secret in everything that's typed.
+fn search_with(technician: TestClient, secret: Str) -> Reply {
+  item_id = technician.send(Server.items.carry_in(secret, :part, 3))
+  _ = technician.send(Server.searches.report_missing(seen_by(technician, item_id), 2, secret))
+  technician.post_call(Server.searches.open(secret))
+}
+
 // Fits a part and clears the tunnel, with the secret in everything that's typed.
 fn clear_with(technician: TestClient, lead: TestClient, secret: Str) -> Reply {
   lead.send(Server.fixings.confirm(fit(technician, secret, 2, secret).1))
@@ -60,7 +81,7 @@ const for_everyone = """
   """
 
 const for_the_crew = """
-  /_calls/items/* /_calls/clearances/withdraw
+  /_calls/items/* /_calls/clearances/withdraw /_calls/searches/open /_calls/searches/report_missing
   /_calls/fixings/fix /_calls/fixings/confirm /_calls/fixings/send_back /_calls/fixings/take_off
   """
 

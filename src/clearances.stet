@@ -25,6 +25,7 @@ pub SheetRow is fields.Fields
 pub data Sheet {
   rows: List<SheetRow>,
   last_entry: Int,  // This stands for the whole sheet, so it's what a lead signs against.
+  open_searches: Int,
   standing_clearance: Int?,
   signed_rows: List<SheetRow>?,  // those of the clearance that stands
   ending: ShownEntry?,           // the entry that ended the newest clearance
@@ -41,7 +42,7 @@ fn sheet_row(db: State, user: User, line: SheetLine) -> SheetRow {
     carried_in: count.carried_in,
     carried_out: count.carried_out,
     confirmed: count.confirmed,
-    unaccounted: count.at(:loose) + count.at(:awaiting),
+    unaccounted: count.at(:loose) + count.at(:awaiting) + count.at(:missing),
   }
 }
 
@@ -50,6 +51,7 @@ export query sheet(user: User, db: State) -> Sheet {
   Sheet {
     rows: db.sheet(user).map(line => sheet_row(db, user, line)),
     last_entry: db.entry_count(user),
+    open_searches: db.open_search_count(),
     standing_clearance,
     signed_rows: standing_clearance.map(number => certificate(user, db, number).rows),
     ending: find(db, user, db.clearance_count(user))?.ending,
@@ -116,7 +118,7 @@ export mutation sign(
 ) -> Int {
   spec is_lead = user.role == Role.lead.rank and (old tx).role == Role.lead.rank
   claim succeeds
-    == (is_lead and last_entry.value == (old db).last_entry() and (old db).every_item_balances())
+    == (is_lead and last_entry.value == (old db).last_entry() and (old db).is_ready_to_sign())
   claim if succeeds { db.standing_clearance() == result }
 
   state.permit(user.role, :lead)

@@ -8,13 +8,14 @@ import ../share/count { Move }
 import ./account { Signature }
 import ./state { Entry, State }
 
-pub type Subject = item(id: Int, name: Text, quantity: Int) | clearance(number: Int)
+pub type Subject = item(id: Int, name: Text, quantity: Int) | clearance(number: Int) | no_item
 
 pub data ShownEntry {
   key number: Int,
   made: Signature,  // A restart's has only the time.
   action: Action,
   subject: Subject,
+  searches: List<Int>,  // those that it's a step of
   note: Text,
   ended_clearance: Int?,  // the one that stood until this entry
 }
@@ -28,6 +29,7 @@ fn shown(db: State, user: User, number: Int, entry: Entry) -> ShownEntry {
     :signed(clearance) => (:signed, :clearance(clearance))
     :withdrew(clearance) => (:withdrew, :clearance(clearance))
     :restarted(clearance) => (:restarted, :clearance(clearance))
+    :opened => (:opened, :no_item)
   }
 
   previous = db.entry(user, number - 1)?.event
@@ -36,6 +38,7 @@ fn shown(db: State, user: User, number: Int, entry: Entry) -> ShownEntry {
     made: account.signature(db, entry.stamp),
     action,
     subject,
+    searches: entry.searches,
     note: entry.note,
     ended_clearance: if previous is some(:signed(ended)) { ended } else { none },
   }
@@ -49,6 +52,7 @@ table action_for(move: Move) -> Action {
   :sent_back       => :sent_back
   :taken_off       => :taken_off
   :left_with_model => :left_with_model
+  :went_missing    => :opened
 }
 
 pub fn find(db: State, user: User, number: Int) -> ShownEntry? {
@@ -92,8 +96,10 @@ fn ShownEntry.matches(self, words: [Text], actions: [Text]) -> Bool {
   subject = match @subject {
     :item(_, name, _) => copy name
     :clearance(number) => "clearance {number}"
+    :no_item => ""
   }
 
-  text = text_search.fold("{@made.name} {@action.label} {subject} {@note}")
+  searches = @searches.map(number => "search {number}").join(" ")
+  text = text_search.fold("{@made.name} {@action.label} {subject} {searches} {@note}")
   words.all(word => text.contains(word))
 }

@@ -9,12 +9,12 @@ fn Stamp.new(tx: Tx) -> Stamp {
 }
 
 // Adds an entry to the log, and returns its number.
-fn State.write(edit self, tx: Tx, event: Event, note: Str) -> Int {
+fn State.write(edit self, tx: Tx, event: Event, note: Str, searches: [Int] = []) -> Int {
   // Whichever clearance stood before, it doesn't stand after another entry.
   claim if event is :signed(new_one) { @standing_clearance() == new_one } else { not @is_clear() }
 
   number = @log.size() + 1
-  @log.insert(number, Entry { stamp: Stamp(tx), event, note })
+  @log.insert(number, Entry { stamp: Stamp(tx), event, note, searches })
   number
 }
 
@@ -71,11 +71,19 @@ pub fn State.carry_in(edit self, tx: Tx, name: ItemName, kind: Kind, quantity: Q
 }
 
 // Moves some of an item's pieces, and returns the number of the entry that says so.
-fn State.move(edit self, tx: Tx, item_id: Int, move: Move, quantity: Quantity, note: Str) -> Int {
+fn State.move(
+  edit self,
+  tx: Tx,
+  item_id: Int,
+  move: Move,
+  quantity: Quantity,
+  note: Str,
+  searches: [Int] = [],
+) -> Int {
   permit(tx.role, :record)
   item = @items.get(item_id) else fail calls.not_found("There's no item with that number.")
   count = item.count.after(move, quantity) else fail too_many(item.count.at(move.source))
-  last_entry = @write(tx, :moved(item_id, move, quantity), note)
+  last_entry = @write(tx, :moved(item_id, move, quantity), note, searches)
   @items.put(item_id, Item { ..item, count, last_entry })
   last_entry
 }

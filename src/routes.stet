@@ -9,6 +9,7 @@ import ./history
 import ./items
 import ./people
 import ./reset
+import ./searches
 import ./state { database }
 import ./status
 
@@ -28,6 +29,7 @@ pub fn add(edit router: backend.Router) {
   items.add_routes(edit router)
   people.add_routes(edit router)
   reset.add_routes(edit router)
+  searches.add_routes(edit router)
   status.add_routes(edit router)
   backend.add_sign_out(edit router, database)
   router.background(() => account_mail.send_codes(database))

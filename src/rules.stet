@@ -9,7 +9,7 @@ pub State is saved_state.Stored {
 
   fn rules(before: State, after: State, edit tx: saved_state.Tx) {
     // A new table won't compile until it's listed here.
-    State { names, items, fixings, log, clearances } = after
+    State { names, items, fixings, log, clearances, searches } = after
 
     only_own_name = names.all_changes(before.names, (member_id, _, _) => member_id == tx.user_id)
     kept_own_name = tx.keeps_rule(
@@ -87,6 +87,28 @@ pub State is saved_state.Stored {
     )
     proved require kept_canceling
 
+    kept_unsearched = tx.keeps_rule(
+      "nobody signs while a search is open",
+      not is_signing or after.open_search_count() == 0,
+    )
+    proved require kept_unsearched
+
+    // So a step of a search cancels the clearance too.
+    is_a_step = searches.all_changes(before.searches, (number, _, _) => {
+      log.size() > before.log.size()
+        and log.get(log.size()) is some(entry)
+        and entry.searches.has(number)
+        and not after.is_clear()
+    })
+
+    kept_steps = tx.keeps_rule("no search changes without an entry", is_a_step)
+    proved require kept_steps
+
+    has_aim =
+      searches.all_changes(before.searches, (_, was, search) => keeps_aim(was, search, Stamp(tx)))
+    kept_aims = tx.keeps_rule("what a search is for, and who opened it, never changes", has_aim)
+    proved require kept_aims
+
     is_as_signed = clearances.all_changes(before.clearances, (number, was, clearance) => {
       was is none
         and is_signing
@@ -155,6 +177,13 @@ pub State is saved_state.Stored {
     )
     proved require kept_confirmed
 
+    kept_missing = checks.keeps_rule(
+      "the number missing is what the log and the open searches add up to",
+      after.log_adds_up(before, entry => entry.pieces_to(:missing), count => count.missing)
+        and after.searches_add_up(before),
+    )
+    proved require kept_missing
+
     has_no_gap = after.log.all_changes(before.log, (number, _, _) => after.is_in_sequence(number))
     kept_sequence = checks.keeps_rule("no entry is missing from the log", has_no_gap)
     proved require kept_sequence
@@ -175,6 +204,12 @@ pub State is saved_state.Stored {
     )
     kept_safe = checks.keeps_rule("nothing is unaccounted for in a clear tunnel", is_balanced)
     proved require kept_safe
+
+    kept_closed = checks.keeps_rule(
+      "no search is open in a clear tunnel",
+      not after.is_clear() or after.open_search_count() == 0,
+    )
+    proved require kept_closed
 
     proved require if before.is_valid() and checks.have_passed() { after.is_valid() }
   }
@@ -227,4 +262,11 @@ fn Fixing.is_confirmation_of(self, was: Fixing, stamp: Stamp) -> Bool {
   was.confirmed is none
     and stamp.user_id != was.fixed.user_id
     and self == Fixing { ..was, confirmed: stamp }
+}
+
+fn keeps_aim(old_search: Search?, new_search: Search?, stamp: Stamp) -> Bool {
+  search = new_search else return false
+  was = old_search
+    else return search == Search { sought: search.sought, reason: search.reason, opened: stamp }
+  search.sought == was.sought and search.reason == was.reason and search.opened == was.opened
 }

@@ -27,6 +27,10 @@ pub spec fn State.every_item_balances(self) -> Bool {
   }
 }
 
+pub spec fn State.is_ready_to_sign(self) -> Bool {
+  @every_item_balances() and @has_no_open_search()
+}
+
 fn State.all_balance(self) -> Bool {
   claim result == @every_item_balances()
 
@@ -36,10 +40,14 @@ fn State.all_balance(self) -> Bool {
 // Returns the new clearance's number.
 pub fn State.sign(edit self, tx: Tx, purpose: Purpose) -> Int {
   // The rules would all hold if nobody could ever sign, so this says exactly when someone can.
-  claim succeeds == (tx.role == Role.lead.rank and (old self).every_item_balances())
+  claim succeeds == (tx.role == Role.lead.rank and (old self).is_ready_to_sign())
   claim if succeeds { @standing_clearance() == result }
 
   permit(tx.role, :lead)
+  if @open_search_count() > 0 {
+    fail calls.invalid("A search is still open, so the tunnel can't be cleared.")
+  }
+
   if not @all_balance() {
     fail calls.invalid("Something is still unaccounted for, so the tunnel can't be cleared.")
   }

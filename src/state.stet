@@ -1,11 +1,13 @@
 // What the server saves. rules.stet and validity.stet have the rules that every change follows,
-// ledger.stet and signing.stet make the changes, and access.stet says who may see and do what.
+// ledger.stet, searching.stet and signing.stet make the changes, and access.stet says who may see
+// and do what.
 //
 // What people type is saved as plain Text. It can't be rewritten, so it has to outlast a stricter
 // check on new input.
 part access
 part ledger
 part rules
+part searching
 part signing
 part validity
 
@@ -67,20 +69,37 @@ pub data Fixing {
   confirmed: Stamp? = none,
 } where confirmed?.user_id != fixed.user_id
 
+pub data Pieces { item_id: Int, quantity: Quantity }
+
+// A search of the tunnel, for some of an item's pieces or for no item.
+pub data Search { sought: Pieces?, reason: Text, opened: Stamp }
+
+pub data SearchIndexes { open: store.Index<Int> }
+
+pub SearchIndexes is store.Indexes<Int, Search> {
+  fn add_keys(edit self, _number: Int, _search: Search) { @open.add(yes) }
+}
+
 pub type Event =
   | carried_in(item_id: Int, quantity: Quantity)
   | moved(item_id: Int, move: Move, quantity: Quantity)
   | signed(clearance: Int)
   | withdrew(clearance: Int)
   | restarted(clearance: Int)  // The server started while it stood. The stamp has no user's id.
+  | opened                     // a search for no item. One for an item is a move of its pieces.
 
 // One line of the log.
-pub data Entry { stamp: Stamp, event: Event, note: Text }
+pub data Entry {
+  stamp: Stamp,
+  event: Event,
+  note: Text,
+  searches: List<Int> = [],  // those that it's a step of
+}
 
 pub fn Entry.item_id(self) -> Int? {
   match @event {
     :carried_in(item_id, _) | :moved(item_id, _, _) => item_id
-    :signed(_) | :withdrew(_) | :restarted(_) => none
+    :signed(_) | :withdrew(_) | :restarted(_) | :opened => none
   }
 }
 
@@ -104,7 +123,7 @@ pub data Clearance {
 }
 
 // The tunnel's tables are private to this module. Other code reads them through access.stet, and
-// changes them through ledger.stet and signing.stet.
+// changes them through ledger.stet, searching.stet and signing.stet.
 pub type State {
   // By user id. Show these to others, and not email addresses.
   pub names: store.Table<Text, Text, store.InMemory, NameIndexes> = store.Table(),
@@ -112,6 +131,7 @@ pub type State {
   fixings: store.Table<Int, Fixing> = store.Table(),  // by the number of the entry that made each
   log: store.Table<Int, Entry, store.InMemory, EntryIndexes> = store.Table(),  // numbered from 1
   clearances: store.Table<Int, Clearance> = store.Table(),  // numbered from 1
+  searches: store.Table<Int, Search, store.InMemory, SearchIndexes> = store.Table(),  // likewise
 }
 
 pub State is store.Tables

@@ -1,7 +1,7 @@
 // These tests break each rule in rules.stet on purpose. The mutations never do, so nothing else
-// would notice if a rule were weakened or removed. Two invariants, on gaps in the log and on a
-// clear tunnel's balance, can't be broken here, since a rule stops the change first. The proof of
-// `is_valid` needs both.
+// would notice if a rule were weakened or removed. Three invariants, on gaps in the log and on a
+// clear tunnel's balance and searches, can't be broken here, since a rule stops the change first.
+// The proof of `is_valid` needs them all.
 
 const nobody = ""
 
@@ -319,4 +319,67 @@ test "a clearance has the counts that were signed for" {
   for forged in forgeries {
     expect rule_against_clearance(balanced(), row => { row.sheet = forged }) == rule
   }
+}
+
+// ## Searches
+
+// Ann has carried in six screws, and reported two of them missing in search 1.
+fn with_search() -> State {
+  var db = with_screws()
+  _ = db.open_search(tx_of("ann"), Pieces { item_id: screws, quantity: 2 }, "Dropped")
+  db
+}
+
+// Returns the rule that stops someone from altering search 1, with an entry for it.
+fn rule_against_search(before: State, user_id: Str, change: fn(edit Search)) -> Text {
+  broken_rule(before, user_id, (db, tx) => {
+    _ = db.write(tx, :opened, "", [1])
+    _ = db.searches.update(1, row => change(edit row))
+  })
+}
+
+test "nobody signs while a search is open" {
+  var rattling = balanced()
+  _ = rattling.open_search(tx_of("bo"), none, "Rattle")
+  expect broken_rule(rattling, "lena", forge_signing) == "nobody signs while a search is open"
+}
+
+test "no search changes without an entry" {
+  rule = "no search changes without an entry"
+  rattle = Search { sought: none, reason: "Rattle", opened: Stamp(tx_of("bo")) }
+  expect broken_rule(cleared(), "bo", (db, tx) => _ = db.open_search(tx, none, "Rattle")) == ""
+  expect broken_rule(cleared(), "bo", (db, _) => db.searches.insert(1, rattle)) == rule
+  expect broken_rule(cleared(), "bo", (db, tx) => {
+    _ = db.write(tx, :opened, "Rattle", [2])
+    db.searches.insert(1, rattle)
+  }) == rule
+}
+
+test "what a search is for, and who opened it, never changes" {
+  rule = "what a search is for, and who opened it, never changes"
+  expect rule_against_search(with_search(), "bo", row => { row.sought = none }) == rule
+  expect rule_against_search(with_search(), "bo", row => { row.reason = "Other" }) == rule
+  expect rule_against_search(with_search(), "bo", row => { row.opened.user_id = "bo" }) == rule
+  expect broken_rule(with_search(), "bo", (db, tx) => {
+    _ = db.write(tx, :opened, "", [1])
+    db.searches.remove(1)
+  }) == rule
+
+  expect broken_rule(State {}, "bo", (db, tx) => {
+    _ = db.write(tx, :opened, "Rattle", [1])
+    db.searches.insert(1, Search { sought: none, reason: "Rattle", opened: Stamp(tx_of("ann")) })
+  }) == rule
+}
+
+test "no piece is missing without a search, or without an entry that says so" {
+  rule = "the number missing is what the log and the open searches add up to"
+  expect broken_rule(
+    with_screws(),
+    "ann",
+    (db, tx) => _ = db.move(tx, screws, :went_missing, 1, ""),
+  ) == rule
+  expect broken_rule(with_screws(), "ann", (db, tx) => {
+    _ = db.open_search(tx, Pieces { item_id: screws, quantity: 2 }, "Dropped")
+    _ = db.log.update(2, entry => { entry.event = :moved(screws, :went_missing, 1) })
+  }) == rule
 }

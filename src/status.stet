@@ -12,6 +12,7 @@ export query current(db: State, now: Now) -> Status by anyone {
 
 pub fn report(db: State, now: Moment) -> Status {
   claim result.loose == db.all_pieces(:loose) and result.awaiting == db.all_pieces(:awaiting)
+  claim result.missing == db.all_pieces(:missing) and result.open_searches == db.open_search_count()
   claim result.as_of == now
   claim if db.is_valid() {
     every number: Int { (result.clearance?.number == number) == db.stands(number) }
@@ -36,12 +37,14 @@ pub fn report(db: State, now: Moment) -> Status {
 
   // Even if the saved rows weren't valid, nobody would be told to run the fan on a loose screw.
   claim every contact: Contact {
-    if result.verdict(contact) is :clear { db.every_item_balances() }
+    if result.verdict(contact) is :clear { db.every_item_balances() and db.has_no_open_search() }
   }
 
   Status {
     loose: db.loose_pieces(),
     awaiting: db.awaiting_pieces(),
+    missing: db.missing_pieces(),
+    open_searches: db.open_search_count(),
     clearance: db.standing_signature().map(((number, stamp)) => StandingClearance {
       number,
       signed_by: account.name_of(db, stamp.user_id),
@@ -56,6 +59,8 @@ pub fn report(db: State, now: Moment) -> Status {
 pub proof fn tells_nothing_else(one: State, other: State, now: Moment) {
   spec has_same_totals = one.all_pieces(:loose) == other.all_pieces(:loose)
     and one.all_pieces(:awaiting) == other.all_pieces(:awaiting)
+    and one.all_pieces(:missing) == other.all_pieces(:missing)
+    and one.open_search_count() == other.open_search_count()
   spec has_same_signature = one.standing_clearance() == other.standing_clearance()
     and if one.standing_clearance() is some(number) {
       one.signer(number) == other.signer(number)

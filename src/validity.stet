@@ -18,8 +18,10 @@ pub spec fn State.is_valid(self) -> Bool {
 
 pub proof fn a_new_server_is_valid() { claim State {}.is_valid() and State {}.counts_its_fixings() }
 
-// The brief's rule.
-spec fn State.is_safe(self) -> Bool { not @is_clear() or @every_item_balances() }
+// The brief's rule, and that no clearance stands while a search is open.
+spec fn State.is_safe(self) -> Bool {
+  not @is_clear() or (@every_item_balances() and @has_no_open_search())
+}
 
 // ## The log and the clearances
 
@@ -35,7 +37,7 @@ fn State.is_backed(self, entry_number: Int) -> Bool {
     :signed(number) => @clearances.read(number, clearance => clearance.entry) == entry_number
     :withdrew(number) | :restarted(number) =>
       entry_number > 1 and @log.get(entry_number - 1)?.event == Event.signed(number)
-    :carried_in(_, _) | :moved(_, _, _) => true
+    :carried_in(_, _) | :moved(_, _, _) | :opened => true
   }
 }
 
@@ -85,6 +87,17 @@ inline fn State.fixings_add_up(
     totals: @items,
     totals_before: before.items,
     total: item => total(item.count),
+  )
+}
+
+inline fn State.searches_add_up(self, before: State) -> Bool {
+  @searches.totals_match(
+    before.searches,
+    key: search => search.sought?.item_id else 0,
+    amount: search => search.missing(),
+    totals: @items,
+    totals_before: before.items,
+    total: item => item.count.missing,
   )
 }
 

@@ -17,18 +17,35 @@ view EntryStory(entry: ShownEntry) {
     <p class="deed">
       if entry.action is :restarted { "The server" } else { {entry.made.name} }
       " {entry.action.verb} "
-      <SubjectLink subject={entry.subject}/>
-      if entry.subject is :item(_, _, quantity) { " ({quantity})" }
+      if entry.action is :opened {
+        <SearchLinks numbers={entry.searches}/>
+        if entry.subject is not :no_item { " for " <CountedSubject subject={entry.subject}/> }
+      } else {
+        <CountedSubject subject={entry.subject}/>
+      }
     </p>
     if not entry.note.is_blank() { <p class="note muted">{entry.note}</p> }
     <small class="muted">{locale.date_time(entry.made.at)}</small>
   </div>
 }
 
+view CountedSubject(subject: Subject) {
+  <SubjectLink subject={subject}/>
+  if subject is :item(_, _, quantity) { " ({quantity})" }
+}
+
+pub view SearchLinks(numbers: List<Int>) {
+  for i, number in numbers key number {
+    if i > 0 { ", " }
+    <span class="item-name">"Search {number}"</span>
+  }
+}
+
 pub view SubjectLink(subject: Subject) {
   match subject {
     :item(id, name, _) => <a class="item-name" href="/items/{id}">{name}</a>
     :clearance(number) => <a class="item-name" href="/clearances/{number}">"Clearance {number}"</a>
+    :no_item => {}
   }
 }
 
@@ -42,6 +59,7 @@ pub view ActionIcon(action: Action) {
       :confirmed => <Icon name={icons.check}/>
       :taken_off => <Icon name={icons.wrench}/>
       :left_with_model => <Icon name={icons.plane}/>
+      :opened => <Icon name={icons.search}/>
       :signed => <Icon name={icons.signature}/>
       :withdrew => <Icon name={icons.hand}/>
       :restarted => <Icon name={icons.power}/>

@@ -1,4 +1,5 @@
 .loose { --tone: #e5484d }
+.missing { --tone: #a855f7 }
 .awaiting { --tone: var(--lamp-amber) }
 .on_model { --tone: #2b9a66 }
 .outside { --tone: #8b9bb0 }

@@ -40,7 +40,7 @@ view Whereabouts(pieces: Count) {
       }
     </div>
     <dl class="places">
-      for place in Place.all {
+      for place in Place.all if place is not :missing or pieces.missing > 0 {
         <div class={place.name}><dt>{label_for(place)}</dt><dd>"{pieces.at(place)}"</dd></div>
       }
     </dl>
@@ -49,6 +49,7 @@ view Whereabouts(pieces: Count) {
 
 table label_for(place: Place) -> Str {
   :loose    => "Loose inside"
+  :missing  => "Missing"
   :awaiting => "To confirm"
   :on_model => "Confirmed fixed"
   :outside  => "Carried out"

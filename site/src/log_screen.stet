@@ -3,7 +3,7 @@ import locale
 import extra/data_table { FilterOption, Query }
 import ../../share/actions { Action }
 import ../../src/history { ShownEntry }
-import ./entry_parts { ActionIcon, SubjectLink }
+import ./entry_parts { ActionIcon, SearchLinks, SubjectLink }
 import ./shell { Shell }
 
 view LogScreen(
@@ -57,7 +57,11 @@ fn columns() -> List<data_table.Column> {
 
 view EntryCell(entry: ShownEntry, field: Text) {
   match field {
-    "subject" => <SubjectLink subject={entry.subject}/>
+    "subject" => <span>
+      <SubjectLink subject={entry.subject}/>
+      if entry.subject is not :no_item and not entry.searches.is_empty() { " · " }
+      <SearchLinks numbers={entry.searches}/>
+    </span>
     "action" => <span class="with-icon">
       <ActionIcon action={entry.action}/>{entry.action.label}
     </span>

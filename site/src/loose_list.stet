@@ -121,6 +121,7 @@ fn tally(of: Count) -> Text {
     (of.carried_out, "out"),
     (of.confirmed, "fixed"),
     (of.awaiting, "to confirm"),
+    (of.missing, "missing"),
   ]
   parts.filter(((pieces, _)) => pieces > 0).map(((pieces, word)) => "{pieces} {word}").join(" · ")
 }

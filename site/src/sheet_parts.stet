@@ -75,6 +75,9 @@ pub view Ending(entry: ShownEntry) {
         _,
         :item(_, name, _),
       ) => "Clearance {number} was canceled when {entry.made.name} {entry.action.verb} “{name}”."
+      (_, :no_item) => {
+        "Clearance {number} was canceled when {entry.made.name} opened a search: “{entry.note}”"
+      }
     }
   </p>
 }

@@ -27,8 +27,13 @@ view SheetScreen() at "/sheet" in Shell {
       "{@unbalanced.with_noun("item doesn't", "items don't")} balance, so the tunnel can't be cleared yet."
     </p>
   }
+  if @sheet.open_searches > 0 {
+    <p class="alert danger">
+      "{@sheet.open_searches.with_noun("search is", "searches are")} open, so nobody can sign yet."
+    </p>
+  }
   <SheetTable rows={@sheet.rows}/>
-  if @unbalanced == 0 and @me.may_lead {
+  if @unbalanced == 0 and @sheet.open_searches == 0 and @me.may_lead {
     <SignForm sheet={@sheet} name={@me.name} decision={@decision}/>
   }
 }

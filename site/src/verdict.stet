@@ -85,8 +85,19 @@ fn explanation(verdict: Verdict, latest: Status) -> Text {
     return "Clearance {standing.number}, signed by {standing.signed_by} on {locale.date_time(standing.signed_at)}."
   }
 
+  if latest.open_searches == 0 {
+    return what_is_left(latest)
+      else "The count balances, but the tunnel isn't clear until a test lead signs."
+  }
+
+  searches = latest.open_searches.with_noun("search is", "searches are")
+  searching = "{searches} open, and {pieces_are(latest.missing)} missing."
+  if what_is_left(latest) is some(rest) { "{searching} {rest}" } else { searching }
+}
+
+fn what_is_left(latest: Status) -> Text? {
   match (latest.loose, latest.awaiting) {
-    (0, 0) => "The count balances, but the tunnel isn't clear until a test lead signs."
+    (0, 0) => none
     (loose, 0) => "{pieces_are(loose)} loose inside."
     (0, awaiting) => "{pieces_are(awaiting)} waiting to be confirmed."
     (loose, awaiting) =>
