@@ -9,6 +9,7 @@ pub table Action  | label: Str         | verb: Str {
   taken_off       | "Taken off"        | "took off"
   left_with_model | "Left with model"  | "sent out with the model"
   opened          | "Opened a search"  | "opened"
+  found | "Found" | "found"
   signed          | "Signed"           | "signed"
   withdrew        | "Withdrew"         | "withdrew"
   restarted       | "Server restarted" | "restarted, which ended"

@@ -18,6 +18,7 @@ pub table Move    | source: Place | target: Place {
   taken_off       | :on_model     | :loose
   left_with_model | :on_model     | :outside
   went_missing    | :loose        | :missing
+  found           | :missing      | :loose
 }
 
 pub data Count {

@@ -32,5 +32,6 @@ test "a missing piece is unaccounted for, and isn't loose" {
   lost = Count { carried_in: 4, carried_out: 3, missing: 1 }
   expect Count { carried_in: 4, carried_out: 3 }.after(:went_missing, 1) == lost
   expect not lost.is_balanced() and lost.has_any_inside()
+  expect lost.after(:found, 1) == Count { carried_in: 4, carried_out: 3 }
   expect lost.after(each(Move.carried_out, :fixed, :went_missing), 1) is none
 }

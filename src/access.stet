@@ -94,6 +94,12 @@ pub fn State.all_fixings(self, _reader: User) -> List<(Int, Fixing)> { @fixings.
 
 pub fn State.fixing(self, _reader: User, id: Int) -> Fixing { @find_fixing(id) }
 
+pub fn State.open_searches(self, _reader: User) -> List<(Int, Search)> {
+  @searches.all_with_key(it => it.open, yes).to_list()
+}
+
+pub fn State.search(self, _reader: User, number: Int) -> Search { @find_search(number) }
+
 pub fn State.sheet(self, _reader: User) -> List<SheetLine> { @current_sheet() }
 
 pub fn State.entry_count(self, _reader: User) -> Int { @log.size() }

@@ -8,7 +8,7 @@ import ./fixings { fit }
 import ./items { seen_by, take_out }
 import ./main { play }
 import ./people { invited }
-import ./searches
+import ./searches { find_as, report }
 
 // Everyone works on the same count, so every route is shared. This fails if a role can use a route
 // that `set_up_users` doesn't list for it, including one that's added later.
@@ -77,11 +77,12 @@ const for_everyone = """
   /_calls/account/* /_calls/reset/* /_calls/session /_calls/sign_out
   /_calls/items/loose /_calls/items/suggestions /_calls/items/one /_calls/fixings/list
   /_calls/clearances/sheet /_calls/clearances/list /_calls/clearances/certificate
-  /_calls/status/current /_calls/history/*
+  /_calls/status/current /_calls/history/* /_calls/searches/list_open
   """
 
 const for_the_crew = """
-  /_calls/items/* /_calls/clearances/withdraw /_calls/searches/open /_calls/searches/report_missing
+  /_calls/items/* /_calls/clearances/withdraw
+  /_calls/searches/open /_calls/searches/report_missing /_calls/searches/find
   /_calls/fixings/fix /_calls/fixings/confirm /_calls/fixings/send_back /_calls/fixings/take_off
   """
 
@@ -118,4 +119,7 @@ fn work_a_shift(technician: TestClient, lead: TestClient, name: Str) {
   technician.send(Server.items.report_still_inside(seen_by(technician, item_id), 1, ""))
   take_out(technician, item_id, 1)
   _ = lead.post_call(Server.fixings.remove_model(Seen.of(lead.send(Server.fixings.list()))))
+
+  washers = technician.send(Server.items.carry_in("{name} washer", :part, 9))
+  find_as(technician, report(technician, washers, 5), 1)
 }

@@ -53,6 +53,7 @@ table action_for(move: Move) -> Action {
   :taken_off       => :taken_off
   :left_with_model => :left_with_model
   :went_missing    => :opened
+  :found => :found
 }
 
 pub fn find(db: State, user: User, number: Int) -> ShownEntry? {

@@ -93,6 +93,9 @@ pub spec fn may_count(
     and quantity <= db.pieces(seen.item_id, source)
 }
 
+pub const count_has_changed =
+  "Someone has just made an entry for this item. Check its count, and try again."
+
 // Returns the item's number, unless there's been an entry about it since it was shown. Otherwise
 // two people could each record the same two screws of four, and the item would balance with two
 // inside.
@@ -101,7 +104,7 @@ pub fn unchanged_item(db: State, user: User, seen: Seen<Version>) -> Int {
   item_id = seen.value.item_id
   seen.check_unchanged(
     Version { item_id, last_entry: db.item(user, item_id).last_entry },
-    message: "Someone has just made an entry for this item. Check its count, and try again.",
+    message: count_has_changed,
   )
   item_id
 }

@@ -109,6 +109,10 @@ pub State is saved_state.Stored {
     kept_aims = tx.keeps_rule("what a search is for, and who opened it, never changes", has_aim)
     proved require kept_aims
 
+    was_open = searches.all_old_rows(before.searches, search => search.closing is none)
+    kept_closed = tx.keeps_rule("a closed search never changes", was_open)
+    proved require kept_closed
+
     is_as_signed = clearances.all_changes(before.clearances, (number, was, clearance) => {
       was is none
         and is_signing
@@ -133,6 +137,7 @@ pub State is saved_state.Stored {
     // The tests that break a rule on purpose skip the proof. package.stet lets nothing else do so.
     if not tx.skips_proof {
       proved require if before.counts_its_fixings() { after.counts_its_fixings() }
+      proved require if before.counts_its_searches() { after.counts_its_searches() }
     }
   }
 
@@ -205,11 +210,11 @@ pub State is saved_state.Stored {
     kept_safe = checks.keeps_rule("nothing is unaccounted for in a clear tunnel", is_balanced)
     proved require kept_safe
 
-    kept_closed = checks.keeps_rule(
+    kept_none_open = checks.keeps_rule(
       "no search is open in a clear tunnel",
       not after.is_clear() or after.open_search_count() == 0,
     )
-    proved require kept_closed
+    proved require kept_none_open
 
     proved require if before.is_valid() and checks.have_passed() { after.is_valid() }
   }

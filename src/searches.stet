@@ -1,9 +1,76 @@
 // Opening a search, and taking it to its close.
 import calls { Seen }
 import server/backend { Tx, User }
-import ../share/inputs { Quantity, Reason }
+import ../share/count { Count }
+import ../share/inputs { Location, Quantity, Reason }
+import ./account { Signature }
 import ./items { Version }
-import ./state { Pieces, State }
+import ./state { Pieces, Search, State }
+
+pub data Sought { item_id: Int, name: Text, brought_by: Text, quantity: Int }
+
+// The reason is the lead's, or none if finding the last piece closed the search.
+pub data ShownClosing { made: Signature, reason: Text? }
+
+pub data ShownSearch {
+  key number: Int,
+  sought: Sought?,
+  reason: Text,
+  opened: Signature,
+  found: Int,
+  unfound: Int,  // missing while the search is open, and not found once it's closed
+  closing: ShownClosing?,
+}
+
+fn shown(db: State, user: User, number: Int, search: Search) -> ShownSearch {
+  ShownSearch {
+    number,
+    sought: search.sought.map(pieces => sought(db, user, pieces)),
+    reason: search.reason,
+    opened: account.signature(db, search.opened),
+    found: search.found,
+    unfound: search.unfound(),
+    closing: search.closing.map(it => ShownClosing {
+      made: account.signature(db, it.stamp),
+      reason: it.reason,
+    }),
+  }
+}
+
+fn sought(db: State, user: User, pieces: Pieces) -> Sought {
+  Pieces { item_id, quantity } = pieces
+  item = db.item(user, item_id)
+  Sought {
+    item_id,
+    name: item.name,
+    brought_by: account.name_of(db, item.brought.user_id),
+    quantity,
+  }
+}
+
+// A search as a screen showed it. A check changes no count, so it doesn't give it a new version.
+pub data SearchVersion { number: Int, item: Version? }
+
+// An open search, with its item's count as it is now.
+pub data OpenSearch { search: ShownSearch, count: Count?, version: SearchVersion }
+
+// Oldest first.
+export query list_open(user: User, db: State) -> List<OpenSearch> {
+  claim if succeeds {
+    every number: Int {
+      result.any(it => it.search.number == number) == db.is_open(number)
+    }
+  }
+
+  db.open_searches(user).map(((number, search)) => {
+    item = search.sought.map(it => items.one(user, db, it.item_id))
+    OpenSearch {
+      search: shown(db, user, number, search),
+      count: item?.count,
+      version: SearchVersion { number, item: item?.version },
+    }
+  })
+}
 
 // Opens a search for no item, and returns its number.
 export mutation open(edit db: State, edit tx: Tx, reason: Reason) -> Int {
@@ -28,4 +95,36 @@ export mutation report_missing(
   }
 
   db.open_search(tx, Pieces { item_id: items.unchanged_item(db, user, seen), quantity }, reason)
+}
+
+// Whether there's been no entry about the search's item since it was shown like this.
+spec fn is_current(db: State, seen: SearchVersion) -> Bool {
+  db.saved_search(seen.number) is some(search)
+    and if search.sought is some(it) { db.last_entry_about(it.item_id) == seen.item?.last_entry }
+}
+
+// Returns the search's number, unless its item's count has changed since it was shown.
+fn unchanged_search(db: State, user: User, seen: Seen<SearchVersion>) -> Int {
+  number = seen.value.number
+  item = db.search(user, number).sought.map(it => items.one(user, db, it.item_id).version)
+  seen.check_unchanged(SearchVersion { number, item }, message: items.count_has_changed)
+  number
+}
+
+export mutation find(
+  user: User,
+  edit db: State,
+  edit tx: Tx,
+  seen: Seen<SearchVersion>,
+  quantity: Quantity,
+  location: Location,
+) {
+  spec number = seen.value.number
+  claim if succeeds {
+    is_current(old db, seen.value)
+      and db.missing_in(number) == (old db).missing_in(number) - quantity
+  }
+
+  state.permit(user.role, :record)
+  db.find(tx, unchanged_search(db, user, seen), quantity, location)
 }

@@ -1,3 +1,4 @@
+import tasks
 import test_tabs { css, open_tab }
 import server/scenarios { TestClient, becomes_true }
 import ../share/count { Count }
@@ -22,6 +23,17 @@ pub fn lose_screws(person: TestClient, brought: Quantity, out: Quantity, missing
   take_out(person, screws, out)
   _ = report(person, screws, missing)
   screws
+}
+
+// The open search as this person's screen would show it now.
+pub fn search_seen_by(person: TestClient, number: Int) -> Seen<SearchVersion> {
+  listed = person.send(Server.searches.list_open()).first_where(it => it.search.number == number)
+  Seen.of(listed?.version else SearchVersion { number, item: none })
+}
+
+pub fn find_as(person: TestClient, number: Int, quantity: Quantity) {
+  seen = search_seen_by(person, number)
+  person.send(Server.searches.find(seen, quantity, "Under the floor plate"))
 }
 
 pub fn last_entry(person: TestClient) -> Int { person.send(Server.clearances.sheet()).last_entry }
@@ -69,15 +81,80 @@ test "a search for no item cancels the clearance, and nobody can sign" with scen
   })
 }
 
+test "found pieces are loose again, and the last one closes the search" with scenarios {
+  play(() => {
+    (ann, bo, (lena, _)) = (joined("ann"), joined("bo"), invited("lena", :lead))
+    screws = lose_screws(ann, brought: 12, out: 9, missing: 2)
+    find_as(bo, 1, 1)
+    expect count_of(bo, screws) == Count { carried_in: 12, carried_out: 9, missing: 1 }
+    expect find_as(bo, 1, 2) fails e and e.message == "That's too many. The most it can be is 1."
+    find_as(bo, 1, 1)
+    expect last_entry(bo) == 5 and bo.send(Server.searches.list_open()).is_empty()
+
+    now = Seen.of(SearchVersion { number: 1, item: seen_by(bo, screws).value })
+    expect bo.send(Server.searches.find(now, 1, "Fan")) fails e
+      and e.message == "That search has been closed."
+    take_out(ann, screws, 3)
+    expect sign_as(lena) == 1 and last_entry(lena) == 7
+  })
+}
+
+test "a search can't find another's pieces, or go by another item's count" with scenarios {
+  play(() => {
+    ann = joined("ann")
+    screws = lose_screws(ann, brought: 6, out: 1, missing: 1)
+    expect report(ann, screws, 3) == 2
+    _ = lose_screws(ann, brought: 2, out: 1, missing: 1)
+    expect find_as(ann, 1, 2) fails e and e.message.contains("The most it can be is 1.")
+    other = Seen.of(SearchVersion { ..search_seen_by(ann, 3).value, number: 1 })
+    expect ann.send(Server.searches.find(other, 1, "Fan")) fails e
+      and e.message == items.count_has_changed
+    expect find_as(ann, ann.send(Server.searches.open("Rattle")), 1) fails e
+      and e.message == "That search isn't for an item."
+    expect find_as(ann, 5, 1) fails e and e.kind is :not_found
+  })
+}
+
+test "three people report or find the same screw at once, and it counts once" with scenarios {
+  is_finding = each(false, true)
+  play(() => {
+    crew = ["ann", "bo", "cy"].map(name => joined(name))
+    screws = lose_screws(crew[0], brought: 9, out: 1, missing: 4)
+    finding = Server.searches.find(search_seen_by(crew[0], 1), 1, "Fan")
+    reporting = Server.searches.report_missing(seen_by(crew[0], screws), 1, "Dropped")
+    simulate(only: [], () => {
+      replies = tasks.map_index(crew.size, i => {
+        if is_finding { crew[i].post_call(finding) } else { crew[i].post_call(reporting) }
+      })
+
+      expect replies.count(reply => reply.status() == 200) == 1
+      expect replies.count(reply => reply.contains("changed_elsewhere")) == 2
+    })
+
+    expect count_of(crew[0], screws).missing == if is_finding { 3 } else { 5 }
+  })
+}
+
 test "the log has each step of a search, and its search and filter find them"
     with scenarios, test_tabs {
   play(() => {
     (ann, bo) = (joined("ann"), joined("bo"))
     _ = lose_screws(ann, brought: 4, out: 1, missing: 3)
     _ = bo.send(Server.searches.open("Rattle"))
+    find_as(bo, 1, 1)
     tab = ann.open_tab("/")
-    expect tab.texts(css(".deed"))[..2]
-      == ["bo opened Search 2", "ann opened Search 1 for M4 screw (3)"]
+    expect tab.texts(css(".deed"))[..3] == [
+      "bo found M4 screw (1) for Search 1",
+      "bo opened Search 2",
+      "ann opened Search 1 for M4 screw (3)",
+    ]
+
+    for query in ["search=floor+PLATE", "filter=action:found"] {
+      tab.visit("/log?{query}")
+      expect tab.texts(css("tbody tr > *"))[..5]
+        == ["M4 screw · Search 1", "Found", "1", "Under the floor plate", "bo"]
+    }
+
     tab.visit("/log?filter=action:opened")
     expect column(tab, 1) == ["Search 2", "M4 screw · Search 1"] and column(tab, 3) == ["", "3"]
     expect column(tab, 4) == ["Rattle", "Dropped"] and column(tab, 5) == ["bo", "ann"]

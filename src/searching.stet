@@ -1,8 +1,12 @@
 // Searching the tunnel for something that's missing.
 part of state
 
-// How many pieces it's still looking for.
-pub fn Search.missing(self) -> Int { @sought?.quantity else 0 }
+// How many of its pieces it hasn't found, whether or not it's still looking.
+pub fn Search.unfound(self) -> Int { (@sought?.quantity else 0) - @found }
+
+pub fn Search.missing(self) -> Int {
+  if @closing is none { @unfound() } else { 0 }
+}
 
 pub fn State.open_search_count(self) -> Int {
   claim result >= 0 and (result == 0) == @has_no_open_search()
@@ -13,11 +17,16 @@ pub fn State.open_search_count(self) -> Int {
 // ## Terms for claims, including those on the routes
 
 pub spec fn State.saved_search(self, number: Int) -> Search? { @searches.row(number) }
-pub spec fn State.is_open(self, number: Int) -> Bool { @searches.row(number) is not none }
+
+pub spec fn State.is_open(self, number: Int) -> Bool {
+  @searches.row(number) is some(search) and search.closing is none
+}
 
 pub spec fn State.has_no_open_search(self) -> Bool {
   every number: Int { not @is_open(number) }
 }
+
+pub spec fn State.missing_in(self, number: Int) -> Int { @searches.row(number)?.missing() else 0 }
 
 // ## The steps
 
@@ -43,4 +52,45 @@ pub fn State.open_search(edit self, tx: Tx, sought: Pieces?, reason: Reason) -> 
 
   @searches.insert(number, Search { sought, reason, opened: Stamp(tx) })
   number
+}
+
+// Finding the last piece closes the search.
+pub fn State.find(edit self, tx: Tx, number: Int, quantity: Quantity, location: Location) {
+  spec missing = (old self).missing_in(number)
+  claim if (old self).counts_its_searches() {
+    succeeds == (is_crew(tx.role) and quantity <= missing)
+  }
+
+  claim if succeeds {
+    @missing_in(number) == missing - quantity and @is_open(number) == (quantity < missing)
+  }
+
+  claim if succeeds {
+    (old self).searches.row(number)?.sought is some(it)
+      and @has_moved(old self, it.item_id, quantity, :missing, :loose)
+  }
+
+  permit(tx.role, :record)
+  search = @unclosed_search(number)
+  sought = search.sought else fail calls.invalid("That search isn't for an item.")
+  if quantity > search.unfound() { fail too_many(search.unfound()) }
+
+  entry = @move(tx, sought.item_id, :found, quantity, location, [number])
+  var after = Search { ..search, found: search.found + quantity }
+  if after.unfound() == 0 {
+    after.closing = Closing { entry, stamp: Stamp(tx), reason: none }
+  }
+
+  @searches.put(number, after)
+}
+
+fn State.find_search(self, number: Int) -> Search {
+  @searches.get(number) else fail calls.not_found("There's no search with that number.")
+}
+
+fn State.unclosed_search(self, number: Int) -> Search {
+  proof @has_missing_of(number)
+  search = @find_search(number)
+  if search.closing is not none { fail calls.invalid("That search has been closed.") }
+  search
 }

@@ -71,13 +71,27 @@ pub data Fixing {
 
 pub data Pieces { item_id: Int, quantity: Quantity }
 
+pub data Closing {
+  entry: Int,
+  stamp: Stamp,
+  reason: Text?,  // the lead's, or none if finding the last piece closed the search
+}
+
 // A search of the tunnel, for some of an item's pieces or for no item.
-pub data Search { sought: Pieces?, reason: Text, opened: Stamp }
+pub data Search {
+  sought: Pieces?,
+  reason: Text,
+  opened: Stamp,
+  found: Size = 0,
+  closing: Closing? = none,
+} where found <= (sought?.quantity else 0)
 
 pub data SearchIndexes { open: store.Index<Int> }
 
 pub SearchIndexes is store.Indexes<Int, Search> {
-  fn add_keys(edit self, _number: Int, _search: Search) { @open.add(yes) }
+  fn add_keys(edit self, _number: Int, search: Search) {
+    if search.closing is none { @open.add(yes) }
+  }
 }
 
 pub type Event =

@@ -383,3 +383,11 @@ test "no piece is missing without a search, or without an entry that says so" {
     _ = db.log.update(2, entry => { entry.event = :moved(screws, :went_missing, 1) })
   }) == rule
 }
+
+test "a closed search never changes" {
+  var closed = with_search()
+  closed.find(tx_of("bo"), 1, 2, "Under the floor plate")
+  rule = "a closed search never changes"
+  expect rule_against_search(closed, "lena", row => { row.closing = none }) == rule
+  expect rule_against_search(closed, "lena", row => { row.found = 1 }) == rule
+}

@@ -16,7 +16,9 @@ pub spec fn State.is_valid(self) -> Bool {
     }
 }
 
-pub proof fn a_new_server_is_valid() { claim State {}.is_valid() and State {}.counts_its_fixings() }
+pub proof fn a_new_server_is_valid() {
+  claim State {}.is_valid() and State {}.counts_its_fixings() and State {}.counts_its_searches()
+}
 
 // The brief's rule, and that no clearance stands while a search is open.
 spec fn State.is_safe(self) -> Bool {
@@ -64,6 +66,23 @@ proof fn State.has_pieces_of(self, fixing_id: Int) {
   claim if @counts_its_fixings() and @fixings.row(fixing_id) is some(fixing) {
     fixing.quantity <= @pieces(fixing.item_id, fixing.place())
   }
+}
+
+// The same two things, for searches.
+pub spec fn State.counts_its_searches(self) -> Bool {
+  every id: Int {
+    @pieces(id, :missing) == @searches.sum(search => search.missing_of(id))
+  }
+}
+
+proof fn State.has_missing_of(self, number: Int) {
+  claim if @counts_its_searches() and @searches.row(number)?.sought is some(sought) {
+    @missing_in(number) <= @pieces(sought.item_id, :missing)
+  }
+}
+
+spec fn Search.missing_of(self, item_id: Int) -> Int {
+  if @sought?.item_id == item_id { @missing() } else { 0 }
 }
 
 fn Fixing.place(self) -> Place {

@@ -22,6 +22,7 @@ view EntryStory(entry: ShownEntry) {
         if entry.subject is not :no_item { " for " <CountedSubject subject={entry.subject}/> }
       } else {
         <CountedSubject subject={entry.subject}/>
+        if not entry.searches.is_empty() { " for " <SearchLinks numbers={entry.searches}/> }
       }
     </p>
     if not entry.note.is_blank() { <p class="note muted">{entry.note}</p> }
@@ -60,6 +61,7 @@ pub view ActionIcon(action: Action) {
       :taken_off => <Icon name={icons.wrench}/>
       :left_with_model => <Icon name={icons.plane}/>
       :opened => <Icon name={icons.search}/>
+      :found => <Icon name={icons.locate_fixed}/>
       :signed => <Icon name={icons.signature}/>
       :withdrew => <Icon name={icons.hand}/>
       :restarted => <Icon name={icons.power}/>
