@@ -10,6 +10,7 @@ pub table Action  | label: Str         | verb: Str {
   left_with_model | "Left with model"  | "sent out with the model"
   opened          | "Opened a search"  | "opened"
   found | "Found" | "found"
+  checked | "Checked" | "checked"
   signed          | "Signed"           | "signed"
   withdrew        | "Withdrew"         | "withdrew"
   restarted       | "Server restarted" | "restarted, which ended"

@@ -83,6 +83,7 @@ const for_everyone = """
 const for_the_crew = """
   /_calls/items/* /_calls/clearances/withdraw
   /_calls/searches/open /_calls/searches/report_missing /_calls/searches/find
+  /_calls/searches/check_area
   /_calls/fixings/fix /_calls/fixings/confirm /_calls/fixings/send_back /_calls/fixings/take_off
   """
 
@@ -121,5 +122,7 @@ fn work_a_shift(technician: TestClient, lead: TestClient, name: Str) {
   _ = lead.post_call(Server.fixings.remove_model(Seen.of(lead.send(Server.fixings.list()))))
 
   washers = technician.send(Server.items.carry_in("{name} washer", :part, 9))
-  find_as(technician, report(technician, washers, 5), 1)
+  number = report(technician, washers, 5)
+  find_as(technician, number, 1)
+  technician.send(Server.searches.check_area(:fan, [number]))
 }

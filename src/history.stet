@@ -4,11 +4,12 @@ import text_search
 import extra/data_table { Query, ServerPage }
 import server/backend { User }
 import ../share/actions { Action }
+import ../share/areas { Area }
 import ../share/count { Move }
 import ./account { Signature }
 import ./state { Entry, State }
 
-pub type Subject = item(id: Int, name: Text, quantity: Int) | clearance(number: Int) | no_item
+pub type Subject = item(id: Int, name: Text, quantity: Int) | clearance(number: Int) | area(Area) | no_item
 
 pub data ShownEntry {
   key number: Int,
@@ -30,6 +31,7 @@ fn shown(db: State, user: User, number: Int, entry: Entry) -> ShownEntry {
     :withdrew(clearance) => (:withdrew, :clearance(clearance))
     :restarted(clearance) => (:restarted, :clearance(clearance))
     :opened => (:opened, :no_item)
+    :checked(area) => (:checked, :area(area))
   }
 
   previous = db.entry(user, number - 1)?.event
@@ -97,6 +99,7 @@ fn ShownEntry.matches(self, words: [Text], actions: [Text]) -> Bool {
   subject = match @subject {
     :item(_, name, _) => copy name
     :clearance(number) => "clearance {number}"
+    :area(area) => area.label
     :no_item => ""
   }
 

@@ -109,6 +109,13 @@ pub State is saved_state.Stored {
     kept_aims = tx.keeps_rule("what a search is for, and who opened it, never changes", has_aim)
     proved require kept_aims
 
+    are_own = searches.all_changes(
+      before.searches,
+      (_, was, search) => keeps_checks(was, search, tx.user_id),
+    )
+    kept_checks = tx.keeps_rule("a check is in its maker's name, and is never changed", are_own)
+    proved require kept_checks
+
     was_open = searches.all_old_rows(before.searches, search => search.closing is none)
     kept_closed = tx.keeps_rule("a closed search never changes", was_open)
     proved require kept_closed
@@ -274,4 +281,12 @@ fn keeps_aim(old_search: Search?, new_search: Search?, stamp: Stamp) -> Bool {
   was = old_search
     else return search == Search { sought: search.sought, reason: search.reason, opened: stamp }
   search.sought == was.sought and search.reason == was.reason and search.opened == was.opened
+}
+
+// A new search has no checks, by `keeps_aim`.
+fn keeps_checks(old_search: Search?, new_search: Search?, user_id: Str) -> Bool {
+  (some(was), some(search)) = (old_search, new_search) else return true
+  search.checks == was.checks
+    or (search.checks.last()?.user_id == user_id
+      and search.checks[..search.checks.size - 1] == was.checks)
 }

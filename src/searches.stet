@@ -1,6 +1,7 @@
 // Opening a search, and taking it to its close.
 import calls { Seen }
 import server/backend { Tx, User }
+import ../share/areas { Area }
 import ../share/count { Count }
 import ../share/inputs { Location, Quantity, Reason }
 import ./account { Signature }
@@ -8,6 +9,8 @@ import ./items { Version }
 import ./state { Pieces, Search, State }
 
 pub data Sought { item_id: Int, name: Text, brought_by: Text, quantity: Int }
+
+pub data ShownCheck { area: Area, user_id: Text, name: Text }
 
 // The reason is the lead's, or none if finding the last piece closed the search.
 pub data ShownClosing { made: Signature, reason: Text? }
@@ -19,6 +22,7 @@ pub data ShownSearch {
   opened: Signature,
   found: Int,
   unfound: Int,  // missing while the search is open, and not found once it's closed
+  checks: List<ShownCheck>,
   closing: ShownClosing?,
 }
 
@@ -30,6 +34,11 @@ fn shown(db: State, user: User, number: Int, search: Search) -> ShownSearch {
     opened: account.signature(db, search.opened),
     found: search.found,
     unfound: search.unfound(),
+    checks: search.checks.map(it => ShownCheck {
+      area: it.area,
+      user_id: it.user_id,
+      name: account.name_of(db, it.user_id),
+    }),
     closing: search.closing.map(it => ShownClosing {
       made: account.signature(db, it.stamp),
       reason: it.reason,
@@ -127,4 +136,18 @@ export mutation find(
 
   state.permit(user.role, :record)
   db.find(tx, unchanged_search(db, user, seen), quantity, location)
+}
+
+// `on_screen` has the numbers of the open searches that the person was shown. A list that's out of
+// date isn't refused, since their check is still good for the searches that it has.
+export mutation check_area(edit db: State, edit tx: Tx, area: Area, on_screen: List<Int>) {
+  claim if succeeds {
+    every number: Int {
+      db.has_checked(number, tx.user_id, area)
+        == ((old db).has_checked(number, tx.user_id, area)
+          or ((old db).is_open(number) and on_screen.has(number)))
+    }
+  }
+
+  db.check_area(tx, area, on_screen)
 }

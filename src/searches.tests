@@ -1,6 +1,6 @@
 import tasks
 import test_tabs { css, open_tab }
-import server/scenarios { TestClient, becomes_true }
+import server/scenarios { TestClient, becomes_true, kill, start }
 import ../share/count { Count }
 import ./account { joined }
 import ./clearances { sign_as }
@@ -34,6 +34,22 @@ pub fn search_seen_by(person: TestClient, number: Int) -> Seen<SearchVersion> {
 pub fn find_as(person: TestClient, number: Int, quantity: Quantity) {
   seen = search_seen_by(person, number)
   person.send(Server.searches.find(seen, quantity, "Under the floor plate"))
+}
+
+// Checks an area for every search that's open.
+pub fn check_as(person: TestClient, area: Area) {
+  on_screen = person.send(Server.searches.list_open()).map(it => it.search.number)
+  person.send(Server.searches.check_area(area, on_screen))
+}
+
+pub fn walk(person: TestClient) {
+  for area in Area.all { check_as(person, area) }
+}
+
+// Each open search's checks, as in "ann fan, bo intake".
+pub fn checks_seen_by(person: TestClient) -> List<Text> {
+  person.send(Server.searches.list_open())
+    .map(it => it.search.checks.map(check => "{check.name} {check.area.name}").join(", "))
 }
 
 pub fn last_entry(person: TestClient) -> Int { person.send(Server.clearances.sheet()).last_entry }
@@ -135,6 +151,46 @@ test "three people report or find the same screw at once, and it counts once" wi
   })
 }
 
+const not_needed = "No open search on your screen needs you to check that area."
+
+test "a check counts once for each open search that was shown, and for no other" with scenarios {
+  play(() => {
+    (ann, bo) = (joined("ann"), joined("bo"))
+    expect check_as(ann, :intake) fails e and e.message == not_needed
+    for reason in ["Rattle", "Squeak", "Clunk"] { _ = bo.send(Server.searches.open(reason)) }
+    ann.send(Server.searches.check_area(:intake, [3, 1, 1, 4, -1]))
+    expect checks_seen_by(bo) == ["ann intake", "", "ann intake"]
+    for on_screen in [List<Int>(), [1, 3], [4]] {
+      expect ann.send(Server.searches.check_area(:intake, on_screen)) fails e
+        and e.message == not_needed
+    }
+
+    check_as(ann, :intake)
+    check_as(bo, :fan)
+    _ = bo.send(Server.searches.open("Hum"))
+    kill()
+    start([])
+    expect checks_seen_by(bo) == List.filled(3, Text("ann intake, bo fan")) + [""]
+    expect bo.send(Server.history.latest()).map(it => it.searches)[..4]
+      == [[4], [1, 2, 3], [2], [1, 3]]
+  })
+}
+
+test "checks that are made at once all count, but each person's only once" with scenarios {
+  play(() => {
+    (ann, bo) = (joined("ann"), joined("bo"))
+    call = Server.searches.check_area(:fan, [ann.send(Server.searches.open("Rattle"))])
+    senders = [copy ann, copy ann, bo]
+    simulate(only: [], () => {
+      replies = tasks.map_index(senders.size, i => senders[i].post_call(call))
+      expect replies.map(reply => reply.status()).sorted() == [200, 200, 400]
+    })
+
+    expect checks_seen_by(ann)[0] is "ann fan, bo fan" | "bo fan, ann fan"
+    expect last_entry(ann) == 3
+  })
+}
+
 test "the log has each step of a search, and its search and filter find them"
     with scenarios, test_tabs {
   play(() => {
@@ -142,8 +198,10 @@ test "the log has each step of a search, and its search and filter find them"
     _ = lose_screws(ann, brought: 4, out: 1, missing: 3)
     _ = bo.send(Server.searches.open("Rattle"))
     find_as(bo, 1, 1)
+    check_as(ann, :test_section)
     tab = ann.open_tab("/")
-    expect tab.texts(css(".deed"))[..3] == [
+    expect tab.texts(css(".deed"))[..4] == [
+      "ann checked Test section for Search 1, Search 2",
       "bo found M4 screw (1) for Search 1",
       "bo opened Search 2",
       "ann opened Search 1 for M4 screw (3)",
@@ -155,10 +213,16 @@ test "the log has each step of a search, and its search and filter find them"
         == ["M4 screw · Search 1", "Found", "1", "Under the floor plate", "bo"]
     }
 
+    for query in ["search=section+ann", "filter=action:checked"] {
+      tab.visit("/log?{query}")
+      expect tab.texts(css("tbody tr > *"))[..5]
+        == ["Test section · Search 1, Search 2", "Checked", "", "", "ann"]
+    }
+
     tab.visit("/log?filter=action:opened")
     expect column(tab, 1) == ["Search 2", "M4 screw · Search 1"] and column(tab, 3) == ["", "3"]
     expect column(tab, 4) == ["Rattle", "Dropped"] and column(tab, 5) == ["bo", "ann"]
     tab.visit("/log?search=search+2")
-    expect column(tab, 4) == ["Rattle"]
+    expect column(tab, 2) == ["Checked", "Opened a search"]
   })
 }

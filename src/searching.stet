@@ -28,6 +28,10 @@ pub spec fn State.has_no_open_search(self) -> Bool {
 
 pub spec fn State.missing_in(self, number: Int) -> Int { @searches.row(number)?.missing() else 0 }
 
+pub spec fn State.has_checked(self, number: Int, user_id: Text, area: Area) -> Bool {
+  @searches.row(number) is some(search) and search.checks.has(Check { area, user_id })
+}
+
 // ## The steps
 
 // Returns the new search's number.
@@ -82,6 +86,43 @@ pub fn State.find(edit self, tx: Tx, number: Int, quantity: Quantity, location: 
   }
 
   @searches.put(number, after)
+}
+
+// A search that the person hadn't been shown may have been opened after they looked, so this only
+// counts for those in `shown`.
+pub fn State.check_area(edit self, tx: Tx, area: Area, shown: [Int]) {
+  spec is_needed = any number in shown {
+    (old self).is_open(number) and not (old self).has_checked(number, tx.user_id, area)
+  }
+
+  claim succeeds == (is_crew(tx.role) and is_needed)
+  claim if succeeds {
+    every number: Int {
+      @has_checked(number, tx.user_id, area)
+        == ((old self).has_checked(number, tx.user_id, area)
+          or ((old self).is_open(number) and shown.has(number)))
+    }
+  }
+
+  permit(tx.role, :record)
+  check = Check { area, user_id: tx.user_id }
+  numbers = @lacking(check, Set.of(shown))
+  if numbers.is_empty() {
+    fail calls.invalid("No open search on your screen needs you to check that area.")
+  }
+
+  _ = @write(tx, :checked(area), "", numbers)
+  for number in numbers {
+    _ = @searches.update(number, search => search.checks.push(check))
+  }
+}
+
+// The open searches, of those given, that don't have this check yet.
+fn State.lacking(self, check: Check, among: Set<Int>) -> List<Int> {
+  @searches
+    .all_with_key(it => it.open, yes)
+    .keys()
+    .filter(number => among.has(number) and not @find_search(number).checks.has(check))
 }
 
 fn State.find_search(self, number: Int) -> Search {

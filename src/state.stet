@@ -16,6 +16,7 @@ import server/backend { Tx, User }
 import server/members
 import server/saved_state
 import server/store
+import ../share/areas { Area }
 import ../share/count { Count, Move, Place }
 import ../share/inputs { ItemName, Kind, Location, Note, Purpose, Quantity, Reason }
 import ../share/roles { Role }
@@ -71,6 +72,9 @@ pub data Fixing {
 
 pub data Pieces { item_id: Int, quantity: Quantity }
 
+// The log has its time.
+pub data Check { area: Area, user_id: Text }
+
 pub data Closing {
   entry: Int,
   stamp: Stamp,
@@ -83,6 +87,7 @@ pub data Search {
   reason: Text,
   opened: Stamp,
   found: Size = 0,
+  checks: List<Check> = [],  // oldest first
   closing: Closing? = none,
 } where found <= (sought?.quantity else 0)
 
@@ -101,6 +106,7 @@ pub type Event =
   | withdrew(clearance: Int)
   | restarted(clearance: Int)  // The server started while it stood. The stamp has no user's id.
   | opened                     // a search for no item. One for an item is a move of its pieces.
+  | checked(area: Area)
 
 // One line of the log.
 pub data Entry {
@@ -113,7 +119,7 @@ pub data Entry {
 pub fn Entry.item_id(self) -> Int? {
   match @event {
     :carried_in(item_id, _) | :moved(item_id, _, _) => item_id
-    :signed(_) | :withdrew(_) | :restarted(_) | :opened => none
+    :signed(_) | :withdrew(_) | :restarted(_) | :opened | :checked(_) => none
   }
 }
 

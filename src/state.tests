@@ -391,3 +391,21 @@ test "a closed search never changes" {
   expect rule_against_search(closed, "lena", row => { row.closing = none }) == rule
   expect rule_against_search(closed, "lena", row => { row.found = 1 }) == rule
 }
+
+test "a check is in its maker's name, and is never changed" {
+  rule = "a check is in its maker's name, and is never changed"
+  var checked = with_search()
+  checked.check_area(tx_of("ann"), :fan, [1])
+  by_bo = Check { area: :fan, user_id: "bo" }
+  expect rule_against_search(checked, "bo", row => row.checks.push(by_bo)) == ""
+  expect rule_against_search(checked, "ann", row => row.checks.push(by_bo)) == rule
+  expect rule_against_search(checked, "bo", row => { row.checks = [by_bo] }) == rule
+  expect rule_against_search(checked, "ann", row => { row.checks[0].area = :intake }) == rule
+  expect rule_against_search(checked, "ann", row => row.checks.clear()) == rule
+
+  // Nor can a search start out with an earlier one's checks.
+  expect broken_rule(checked, "ann", (db, tx) => {
+    number = db.open_search(tx, none, "Rattle")
+    _ = db.searches.update(number, row => row.checks.push(Check { area: :fan, user_id: "ann" }))
+  }) == "what a search is for, and who opened it, never changes"
+}

@@ -46,6 +46,7 @@ pub view SubjectLink(subject: Subject) {
   match subject {
     :item(id, name, _) => <a class="item-name" href="/items/{id}">{name}</a>
     :clearance(number) => <a class="item-name" href="/clearances/{number}">"Clearance {number}"</a>
+    :area(area) => <span class="item-name">{area.label}</span>
     :no_item => {}
   }
 }
@@ -62,6 +63,7 @@ pub view ActionIcon(action: Action) {
       :left_with_model => <Icon name={icons.plane}/>
       :opened => <Icon name={icons.search}/>
       :found => <Icon name={icons.locate_fixed}/>
+      :checked => <Icon name={icons.flashlight}/>
       :signed => <Icon name={icons.signature}/>
       :withdrew => <Icon name={icons.hand}/>
       :restarted => <Icon name={icons.power}/>

@@ -75,7 +75,8 @@ pub view Ending(entry: ShownEntry) {
         _,
         :item(_, name, _),
       ) => "Clearance {number} was canceled when {entry.made.name} {entry.action.verb} “{name}”."
-      (_, :no_item) => {
+      // Any other step of a search needs an open one, and then no clearance stands.
+      (_, :no_item | :area(_)) => {
         "Clearance {number} was canceled when {entry.made.name} opened a search: “{entry.note}”"
       }
     }
