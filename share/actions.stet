@@ -11,6 +11,7 @@ pub table Action  | label: Str         | verb: Str {
   opened          | "Opened a search"  | "opened"
   found | "Found" | "found"
   checked | "Checked" | "checked"
+  closed | "Closed a search" | "closed"
   signed          | "Signed"           | "signed"
   withdrew        | "Withdrew"         | "withdrew"
   restarted       | "Server restarted" | "restarted, which ended"

@@ -3,11 +3,12 @@
 import ./inputs { Quantity }
 
 pub type Place =
-  | loose     // inside the tunnel, and not fixed to anything
-  | missing   // reported as lost, in a search that's still open
-  | awaiting  // marked as fixed to the model, and waiting for a second person
-  | on_model  // confirmed as fixed
-  | outside
+  | loose      // inside the tunnel, and not fixed to anything
+  | missing    // reported as lost, in a search that's still open
+  | awaiting   // marked as fixed to the model, and waiting for a second person
+  | on_model   // confirmed as fixed
+  | outside    // carried out, by hand or on the model
+  | not_found  // still missing when a lead closed its search, and so counted as out
 
 pub table Move    | source: Place | target: Place {
   carried_out     | :loose        | :outside
@@ -19,6 +20,13 @@ pub table Move    | source: Place | target: Place {
   left_with_model | :on_model     | :outside
   went_missing    | :loose        | :missing
   found           | :missing      | :loose
+  given_up        | :missing      | :not_found
+}
+
+// A piece that's lost has to be found, and so be loose again, before it can be carried out or
+// fixed.
+claim every move: Move {
+  if move.source is :missing | :not_found { move.target is :loose | :not_found }
 }
 
 pub data Count {
@@ -27,25 +35,29 @@ pub data Count {
   awaiting: Size = 0,
   confirmed: Size = 0,
   missing: Size = 0,
-} where carried_out + awaiting + confirmed + missing <= carried_in
+  not_found: Size = 0,
+} where carried_out + awaiting + confirmed + missing + not_found <= carried_in
+
+pub fn Count.out(self) -> Size { @carried_out + @not_found }
 
 // The brief's test for one item.
 pub fn Count.is_balanced(self) -> Bool {
   // Whatever the sum says, a balanced item leaves nothing that could reach the fan.
   claim result == (@at(:loose) == 0 and @at(:awaiting) == 0 and @at(:missing) == 0)
 
-  @carried_in == @carried_out + @confirmed
+  @carried_in == @out() + @confirmed
 }
 
-pub fn Count.has_any_inside(self) -> Bool { @carried_out < @carried_in }
+pub fn Count.has_any_inside(self) -> Bool { @out() < @carried_in }
 
 pub fn Count.at(self, place: Place) -> Size {
   match place {
-    :loose => @carried_in - @carried_out - @awaiting - @confirmed - @missing
+    :loose => @carried_in - @out() - @awaiting - @confirmed - @missing
     :missing => @missing
     :awaiting => @awaiting
     :on_model => @confirmed
     :outside => @carried_out
+    :not_found => @not_found
   }
 }
 
@@ -70,6 +82,7 @@ pub fn Count.after(self, move: Move, quantity: Quantity) -> Count? {
     awaiting: @awaiting + move.effect_on(:awaiting, quantity),
     confirmed: @confirmed + move.effect_on(:on_model, quantity),
     missing: @missing + move.effect_on(:missing, quantity),
+    not_found: @not_found + move.effect_on(:not_found, quantity),
   }
 }
 

@@ -2,13 +2,14 @@ import calls { Seen }
 import server/access_test { Customer }
 import server/scenarios { Reply, TestClient, anonymous }
 import server/two_worlds
+import ../share/areas { Area }
 import ./account { joined, signed_in }
 import ./clearances { sign_as }
 import ./fixings { fit }
 import ./items { seen_by, take_out }
 import ./main { play }
 import ./people { invited }
-import ./searches { find_as, report }
+import ./searches { close_as, find_as, report }
 
 // Everyone works on the same count, so every route is shared. This fails if a role can use a route
 // that `set_up_users` doesn't list for it, including one that's added later.
@@ -124,5 +125,12 @@ fn work_a_shift(technician: TestClient, lead: TestClient, name: Str) {
   washers = technician.send(Server.items.carry_in("{name} washer", :part, 9))
   number = report(technician, washers, 5)
   find_as(technician, number, 1)
-  technician.send(Server.searches.check_area(:fan, [number]))
+  rattle = technician.send(Server.searches.open("{name} rattle"))
+  for person in [copy technician, copy lead] {
+    for area in Area.all {
+      person.send(Server.searches.check_area(area, [number, rattle]))
+    }
+  }
+
+  close_as(lead, number)
 }

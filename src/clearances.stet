@@ -15,7 +15,8 @@ pub data SheetRow {
   kind: Kind,
   brought_by: Text,
   carried_in: Int,
-  carried_out: Int,
+  out: Int,
+  not_found: Int,  // of those that are out
   confirmed: Int,
   unaccounted: Int,
 }
@@ -31,6 +32,13 @@ pub data Sheet {
   ending: ShownEntry?,           // the entry that ended the newest clearance
 }
 
+// Whether it counts as carried out just the pieces that were, and marks the rest of those out.
+spec fn SheetRow.is_true_to(self, line: SheetLine) -> Bool {
+  @item_id == line.item_id
+    and @out - @not_found == line.count.at(:outside)
+    and @not_found == line.count.at(:not_found)
+}
+
 fn sheet_row(db: State, user: User, line: SheetLine) -> SheetRow {
   SheetLine { item_id, count } = line
   item = db.item(user, item_id)
@@ -40,7 +48,8 @@ fn sheet_row(db: State, user: User, line: SheetLine) -> SheetRow {
     kind: item.kind,
     brought_by: account.name_of(db, item.brought.user_id),
     carried_in: count.carried_in,
-    carried_out: count.carried_out,
+    out: count.out(),
+    not_found: count.not_found,
     confirmed: count.confirmed,
     unaccounted: count.at(:loose) + count.at(:awaiting) + count.at(:missing),
   }
@@ -99,6 +108,11 @@ pub data Certificate { clearance: ShownClearance, rows: List<SheetRow> }
 
 export query certificate(user: User, db: State, number: Int) -> Certificate {
   claim if succeeds { result.clearance.names_its_signer(db, number) }
+  claim if succeeds {
+    db.signed_sheet(number) is some(lines)
+      and result.rows.size == lines.size
+      and every i in 0..lines.size { result.rows[i].is_true_to(lines[i]) }
+  }
 
   saved =
     db.clearance(user, number) else fail calls.not_found("There's no clearance with that number.")

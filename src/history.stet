@@ -31,6 +31,7 @@ fn shown(db: State, user: User, number: Int, entry: Entry) -> ShownEntry {
     :withdrew(clearance) => (:withdrew, :clearance(clearance))
     :restarted(clearance) => (:restarted, :clearance(clearance))
     :opened => (:opened, :no_item)
+    :closed => (:closed, :no_item)
     :checked(area) => (:checked, :area(area))
   }
 
@@ -56,6 +57,7 @@ table action_for(move: Move) -> Action {
   :left_with_model => :left_with_model
   :went_missing    => :opened
   :found => :found
+  :given_up => :closed
 }
 
 pub fn find(db: State, user: User, number: Int) -> ShownEntry? {

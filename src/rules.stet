@@ -120,6 +120,22 @@ pub State is saved_state.Stored {
     kept_closed = tx.keeps_rule("a closed search never changes", was_open)
     proved require kept_closed
 
+    is_earned = searches.all_changes(before.searches, (_, _, search) => {
+      search is some(it) and is_open_or_fairly_closed(before, after, it, tx)
+    })
+
+    kept_closings = tx.keeps_rule(
+      "unless all is found, a lead closes a search, after two people have checked each area",
+      is_earned,
+    )
+    proved require kept_closings
+
+    is_searched_for =
+      items.all_changes(before.items, (id, _, _) => was_searched_for(before, after, id))
+    kept_not_found =
+      tx.keeps_rule("a piece only counts as not found as its search is closed", is_searched_for)
+    proved require kept_not_found
+
     is_as_signed = clearances.all_changes(before.clearances, (number, was, clearance) => {
       was is none
         and is_signing
@@ -158,7 +174,12 @@ pub State is saved_state.Stored {
 
     kept_out = checks.keeps_rule(
       "the number out is what the log adds up to",
-      after.log_adds_up(before, entry => entry.pieces_to(:outside), count => count.carried_out),
+      after.log_adds_up(before, entry => entry.pieces_to(:outside), count => count.carried_out)
+        and after.log_adds_up(
+          before,
+          entry => entry.pieces_to(:not_found),
+          count => count.not_found,
+        ),
     )
     proved require kept_out
 
@@ -289,4 +310,35 @@ fn keeps_checks(old_search: Search?, new_search: Search?, user_id: Str) -> Bool 
   search.checks == was.checks
     or (search.checks.last()?.user_id == user_id
       and search.checks[..search.checks.size - 1] == was.checks)
+}
+
+fn is_open_or_fairly_closed(before: State, after: State, search: Search, tx: Tx) -> Bool {
+  closing = search.closing else return true
+  has_found_all = search.sought is not none and search.unfound() == 0
+  closing.stamp == Stamp(tx)
+    and closing.entry == after.log.size()
+    and (has_found_all or (tx.role == Role.lead.rank and search.is_covered()))
+    and search.sought.map(it => newly_not_found(before, after, it.item_id) == search.unfound())
+      != false
+}
+
+// Whether any of the item's pieces that now count as not found, and didn't before, are those of a
+// search that this change has closed.
+fn was_searched_for(before: State, after: State, item_id: Int) -> Bool {
+  gained = newly_not_found(before, after, item_id)
+  if gained <= 0 { return true }
+
+  number = after.log.get(after.log.size())?.searches.first() else return false
+  search = after.searches.get(number) else return false
+  before.searches.get(number)?.missing() == gained
+    and search.closing is not none
+    and search.sought?.item_id == item_id
+}
+
+fn newly_not_found(before: State, after: State, item_id: Int) -> Int {
+  after.not_found_of(item_id) - before.not_found_of(item_id)
+}
+
+fn State.not_found_of(self, item_id: Int) -> Int {
+  @items.read(item_id, item => Int(item.count.not_found)) else 0
 }

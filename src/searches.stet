@@ -61,7 +61,7 @@ fn sought(db: State, user: User, pieces: Pieces) -> Sought {
 pub data SearchVersion { number: Int, item: Version? }
 
 // An open search, with its item's count as it is now.
-pub data OpenSearch { search: ShownSearch, count: Count?, version: SearchVersion }
+pub data OpenSearch { search: ShownSearch, is_covered: Bool, count: Count?, version: SearchVersion }
 
 // Oldest first.
 export query list_open(user: User, db: State) -> List<OpenSearch> {
@@ -75,6 +75,7 @@ export query list_open(user: User, db: State) -> List<OpenSearch> {
     item = search.sought.map(it => items.one(user, db, it.item_id))
     OpenSearch {
       search: shown(db, user, number, search),
+      is_covered: search.is_covered(),
       count: item?.count,
       version: SearchVersion { number, item: item?.version },
     }
@@ -150,4 +151,19 @@ export mutation check_area(edit db: State, edit tx: Tx, area: Area, on_screen: L
   }
 
   db.check_area(tx, area, on_screen)
+}
+
+export mutation close(
+  user: User,
+  edit db: State,
+  edit tx: Tx,
+  seen: Seen<SearchVersion>,
+  reason: Reason,
+) {
+  claim if succeeds {
+    is_current(old db, seen.value) and not db.is_open(seen.value.number)
+  }
+
+  state.permit(user.role, :lead)
+  db.close_search(tx, unchanged_search(db, user, seen), reason)
 }

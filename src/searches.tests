@@ -46,6 +46,10 @@ pub fn walk(person: TestClient) {
   for area in Area.all { check_as(person, area) }
 }
 
+pub fn close_as(person: TestClient, number: Int) {
+  person.send(Server.searches.close(search_seen_by(person, number), "Probably never went in"))
+}
+
 // Each open search's checks, as in "ann fan, bo intake".
 pub fn checks_seen_by(person: TestClient) -> List<Text> {
   person.send(Server.searches.list_open())
@@ -191,6 +195,92 @@ test "checks that are made at once all count, but each person's only once" with 
   })
 }
 
+const not_covered = "Each area has to be checked by two different people first."
+
+test "a lead closes a search once two people have checked each area" with scenarios, test_tabs {
+  play(() => {
+    (ann, bo, (lena, _)) = (joined("ann"), joined("bo"), invited("lena", :lead))
+    screws = lose_screws(ann, brought: 4, out: 3, missing: 1)
+    walk(ann)
+    for area in [Area.intake, :test_section, :diffuser] { check_as(bo, area) }
+    expect last_entry(ann) == 10
+    expect check_as(ann, :fan) fails e and e.message == not_needed
+    expect close_as(lena, 1) fails e and e.message == not_covered
+    check_as(bo, :fan)
+    expect close_as(bo, 1) fails e and e.message == "Only a test lead can do that."
+    close_as(lena, 1)
+    expect last_entry(ann) == 12 and headline(open_tab("/door")) == "Not signed"
+    expect count_of(ann, screws) == Count { carried_in: 4, carried_out: 3, not_found: 1 }
+    expect sign_as(lena) == 1 and last_entry(ann) == 13
+  })
+}
+
+test "a second search for the same item needs checks of its own" with scenarios {
+  play(() => {
+    (ann, bo, (lena, _)) = (joined("ann"), joined("bo"), invited("lena", :lead))
+    shims = ann.send(Server.items.carry_in("Shim", :part, 5))
+    expect report(ann, shims, 1) == 1
+    walk(ann)
+    expect report(bo, shims, 2) == 2
+    walk(bo)
+    expect close_as(lena, 2) fails e and e.message == not_covered
+    close_as(lena, 1)
+    expect count_of(ann, shims) == Count { carried_in: 5, not_found: 1, missing: 2 }
+    walk(ann)
+    find_as(bo, 2, 1)
+    close_as(lena, 2)
+    expect count_of(ann, shims) == Count { carried_in: 5, not_found: 2 }
+    expect check_as(lena, :fan) fails e and e.message == not_needed
+    expect lena.send(Server.searches.check_area(:fan, [1, 2])) fails e and e.message == not_needed
+  })
+}
+
+test "if a lead closes a search just as a piece is found, only one of them counts" with scenarios {
+  play(() => {
+    (ann, (lena, _)) = (joined("ann"), invited("lena", :lead))
+    screws = lose_screws(ann, brought: 4, out: 1, missing: 3)
+    for person in [copy ann, copy lena] { walk(person) }
+    seen = search_seen_by(ann, 1)
+    racing = [Server.searches.close(seen, "Gone"), Server.searches.find(seen, 1, "Fan")]
+    simulate(only: [], () => {
+      replies = tasks.map_index(2, i => lena.post_call(racing[i]))
+      expect replies.count(reply => reply.contains("changed_elsewhere")) == 1
+      count = count_of(ann, screws)
+      expect (count.not_found, count.missing)
+        == if replies[0].status() == 200 { (3, 0) } else { (0, 2) }
+    })
+  })
+}
+
+test "no screen passes off a piece that wasn't found as carried out" with scenarios, test_tabs {
+  play(() => {
+    (ann, (lena, _)) = (joined("ann"), invited("lena", :lead))
+    screws = lose_screws(ann, brought: 7, out: 4, missing: 2)
+    for person in [copy ann, copy lena] { walk(person) }
+    close_as(lena, 1)
+    tab = lena.open_tab("/")
+    expect tab.texts(css("#loose .tally")) == ["7 in · 6 out (2 not found)"]
+    take_out(ann, screws, 1)
+
+    tab.visit("/sheet")
+    expect tab.is_visible(
+      "I, lena, declare that 2 pieces above weren't found when the tunnel was searched, and that every other has been carried out, or confirmed as fixed to the model."
+    )
+    _ = sign_as(lena)
+    for address in ["/", "/clearances/1"] {
+      tab.visit(address)
+      expect tab.texts(css(".balance dd")) == ["7", "7", "0", "0"]
+      expect tab.texts(css(".balance dt"))[1] == "Out, of which 2 not found"
+    }
+
+    expect column(tab, 4) == ["7 (2 not found)"]
+    expect tab.texts(css(".declaration p"))[0]
+      == "2 pieces above weren't found when the tunnel was searched. Every other had been carried out, or confirmed as fixed to the model."
+    tab.visit("/items/{screws}")
+    expect tab.texts(css(".places .outside > *")) == ["Out, of which 2 not found", "7"]
+  })
+}
+
 test "the log has each step of a search, and its search and filter find them"
     with scenarios, test_tabs {
   play(() => {
@@ -224,5 +314,18 @@ test "the log has each step of a search, and its search and filter find them"
     expect column(tab, 4) == ["Rattle", "Dropped"] and column(tab, 5) == ["bo", "ann"]
     tab.visit("/log?search=search+2")
     expect column(tab, 2) == ["Checked", "Opened a search"]
+
+    (lena, _) = invited("lena", :lead)
+    for area in [Area.intake, :diffuser, :fan] { check_as(ann, area) }
+    walk(lena)
+    for number in 1..=2 { close_as(lena, number) }
+    tab.visit("/")
+    expect tab.texts(css(".deed"))[..2]
+      == ["lena closed Search 2", "lena closed Search 1 without finding M4 screw (2)"]
+    for query in ["search=never+went", "filter=action:closed"] {
+      tab.visit("/log?{query}")
+      expect column(tab, 1) == ["Search 2", "M4 screw · Search 1"] and column(tab, 3) == ["", "2"]
+      expect tab.texts(css("tbody .badge")) == ["Not found"]
+    }
   })
 }

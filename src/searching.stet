@@ -8,6 +8,23 @@ pub fn Search.missing(self) -> Int {
   if @closing is none { @unfound() } else { 0 }
 }
 
+// Whether it has had all the checks that a lead needs to close it.
+pub fn Search.is_covered(self) -> Bool {
+  // The rules call this too, so only this claim would notice a mistake in it.
+  claim result == every area: Area {
+    any one in @checks {
+      any other in @checks {
+        one.area == area and other.area == area and one.user_id != other.user_id
+      }
+    }
+  }
+
+  Area.all.all(area => {
+    @checks.first_where(it => it.area == area) is some(first)
+      and @checks.any(it => it.area == area and it.user_id != first.user_id)
+  })
+}
+
 pub fn State.open_search_count(self) -> Int {
   claim result >= 0 and (result == 0) == @has_no_open_search()
 
@@ -80,12 +97,13 @@ pub fn State.find(edit self, tx: Tx, number: Int, quantity: Quantity, location: 
   if quantity > search.unfound() { fail too_many(search.unfound()) }
 
   entry = @move(tx, sought.item_id, :found, quantity, location, [number])
-  var after = Search { ..search, found: search.found + quantity }
-  if after.unfound() == 0 {
-    after.closing = Closing { entry, stamp: Stamp(tx), reason: none }
+  closing: Closing? = if quantity == search.unfound() {
+    Closing { entry, stamp: Stamp(tx), reason: none }
+  } else {
+    none
   }
 
-  @searches.put(number, after)
+  @searches.put(number, Search { ..search, found: search.found + quantity, closing })
 }
 
 // A search that the person hadn't been shown may have been opened after they looked, so this only
@@ -123,6 +141,37 @@ fn State.lacking(self, check: Check, among: Set<Int>) -> List<Int> {
     .all_with_key(it => it.open, yes)
     .keys()
     .filter(number => among.has(number) and not @find_search(number).checks.has(check))
+}
+
+// The pieces that are still missing then count as out, marked as not found.
+pub fn State.close_search(edit self, tx: Tx, number: Int, reason: Reason) {
+  spec asked = (old self).searches.row(number)
+  claim if (old self).counts_its_searches() {
+    succeeds
+      == (tx.role == Role.lead.rank
+        and asked is some(it)
+        and it.closing is none
+        and it.is_covered())
+  }
+
+  claim if succeeds { not @is_open(number) }
+  claim if succeeds and asked?.sought is some(it) {
+    @has_moved(old self, it.item_id, (old self).missing_in(number), :missing, :not_found)
+  }
+
+  permit(tx.role, :lead)
+  search = @unclosed_search(number)
+  if not search.is_covered() {
+    fail calls.invalid("Each area has to be checked by two different people first.")
+  }
+
+  entry = if search.sought is some(sought) {
+    @move(tx, sought.item_id, :given_up, search.unfound(), reason, [number])
+  } else {
+    @write(tx, :closed, reason, [number])
+  }
+
+  @searches.put(number, Search { ..search, closing: Closing { entry, stamp: Stamp(tx), reason } })
 }
 
 fn State.find_search(self, number: Int) -> Search {

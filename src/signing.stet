@@ -18,11 +18,15 @@ pub spec fn State.stands(self, number: Int) -> Bool {
 
 pub spec fn State.signer(self, number: Int) -> Stamp? { @clearances.row(number)?.signed }
 
-// The brief's own words.
+pub spec fn State.signed_sheet(self, number: Int) -> List<SheetLine>? {
+  @clearances.row(number)?.sheet
+}
+
+// The brief's own words. The number out includes the pieces that weren't found.
 pub spec fn State.every_item_balances(self) -> Bool {
   every id: Int {
     if @items.row(id) is some(item) {
-      item.count.carried_in == item.count.carried_out + item.count.confirmed
+      item.count.carried_in == item.count.carried_out + item.count.not_found + item.count.confirmed
     }
   }
 }
@@ -90,7 +94,7 @@ fn State.current_sheet(self) -> List<SheetLine> {
   claim every id: Int {
     if @items.row(id) is some(item) {
       result.any(line => line.item_id == id)
-        == (item.count.carried_out < item.count.carried_in
+        == (item.count.carried_out + item.count.not_found < item.count.carried_in
           or @is_after_every_signing(item.last_entry))
     }
   }

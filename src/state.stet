@@ -81,7 +81,8 @@ pub data Closing {
   reason: Text?,  // the lead's, or none if finding the last piece closed the search
 }
 
-// A search of the tunnel, for some of an item's pieces or for no item.
+// A search of the tunnel, for some of an item's pieces or for no item. It closes without a reason
+// just when its last piece is found.
 pub data Search {
   sought: Pieces?,
   reason: Text,
@@ -89,7 +90,9 @@ pub data Search {
   found: Size = 0,
   checks: List<Check> = [],  // oldest first
   closing: Closing? = none,
-} where found <= (sought?.quantity else 0)
+}
+  where found <= (sought?.quantity else 0)
+    and (found == sought?.quantity) == (closing is not none and closing?.reason is none)
 
 pub data SearchIndexes { open: store.Index<Int> }
 
@@ -107,6 +110,7 @@ pub type Event =
   | restarted(clearance: Int)  // The server started while it stood. The stamp has no user's id.
   | opened                     // a search for no item. One for an item is a move of its pieces.
   | checked(area: Area)
+  | closed  // a search for no item, likewise
 
 // One line of the log.
 pub data Entry {
@@ -119,7 +123,7 @@ pub data Entry {
 pub fn Entry.item_id(self) -> Int? {
   match @event {
     :carried_in(item_id, _) | :moved(item_id, _, _) => item_id
-    :signed(_) | :withdrew(_) | :restarted(_) | :opened | :checked(_) => none
+    :signed(_) | :withdrew(_) | :restarted(_) | :opened | :checked(_) | :closed => none
   }
 }
 

@@ -388,8 +388,12 @@ test "a closed search never changes" {
   var closed = with_search()
   closed.find(tx_of("bo"), 1, 2, "Under the floor plate")
   rule = "a closed search never changes"
-  expect rule_against_search(closed, "lena", row => { row.closing = none }) == rule
-  expect rule_against_search(closed, "lena", row => { row.found = 1 }) == rule
+  expect rule_against_search(closed, "lena", row => {
+    row = Search { ..row, found: 1, closing: none }
+  }) == rule
+
+  late = Check { area: :fan, user_id: "lena" }
+  expect rule_against_search(closed, "lena", row => row.checks.push(late)) == rule
 }
 
 test "a check is in its maker's name, and is never changed" {
@@ -408,4 +412,54 @@ test "a check is in its maker's name, and is never changed" {
     number = db.open_search(tx, none, "Rattle")
     _ = db.searches.update(number, row => row.checks.push(Check { area: :fan, user_id: "ann" }))
   }) == "what a search is for, and who opened it, never changes"
+}
+
+// Ann has then checked every area, and Bo all but the one given.
+fn walked(but: Area? = none) -> State {
+  var db = with_search()
+  for area in Area.all {
+    db.check_area(tx_of("ann"), area, [1])
+    if area != but { db.check_area(tx_of("bo"), area, [1]) }
+  }
+
+  db
+}
+
+// Saves what `close_search` would, with none of its checks.
+fn forge_closing(edit db: State, tx: Tx) { close_by(edit db, tx, [:given_up]) }
+
+fn close_by(edit db: State, tx: Tx, moves: [Move]) {
+  for move in moves { _ = db.move(tx, screws, move, 2, "Gone", [1]) }
+  closing = Closing { entry: db.log.size(), stamp: Stamp(tx), reason: "Gone" }
+  _ = db.searches.update(1, row => { row.closing = closing })
+}
+
+test "unless all is found, a lead closes a search, after two people have checked each area" {
+  rule = "unless all is found, a lead closes a search, after two people have checked each area"
+  expect broken_rule(walked(), "lena", (db, tx) => forge_closing(edit db, tx)) == ""
+  expect broken_rule(walked(), "bo", (db, tx) => forge_closing(edit db, tx)) == rule
+
+  // Ann's second check of an area doesn't stand in for Bo's.
+  area = each(Area.all)
+  var alone = walked(but: area)
+  _ = alone.searches.update(1, row => row.checks.push(Check { area, user_id: "ann" }))
+  expect broken_rule(alone, "lena", (db, tx) => forge_closing(edit db, tx)) == rule
+
+  // Nor can the closing pass the pieces off as carried out, or be in someone else's name.
+  expect broken_rule(walked(), "lena", (db, tx) => close_by(edit db, tx, [:found, :carried_out]))
+    == rule
+  expect broken_rule(walked(), "lena", (db, tx) => {
+    forge_closing(edit db, tx)
+    closing = Closing { entry: db.log.size(), stamp: Stamp(tx_of("bo")), reason: "Gone" }
+    _ = db.searches.update(1, row => { row.closing = closing })
+  }) == rule
+}
+
+test "a piece only counts as not found as its search is closed" {
+  rule = "a piece only counts as not found as its search is closed"
+  expect broken_rule(walked(), "lena", (db, tx) => _ = db.move(tx, screws, :given_up, 2, "", [1]))
+    == rule
+  expect broken_rule(with_screws(), "lena", (db, tx) => {
+    for move in [Move.went_missing, :given_up] { _ = db.move(tx, screws, move, 1, "") }
+  }) == rule
 }

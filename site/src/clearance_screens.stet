@@ -5,7 +5,7 @@ import extra/data_table { Query }
 import ../../share/verdicts { Status }
 import ../../src/clearances { ShownClearance }
 import ../../src/status
-import ./sheet_parts { Balance, Ending, SheetTable }
+import ./sheet_parts { Balance, Ending, SheetTable, admission }
 import ./shell { Shell }
 import ./verdict
 
@@ -95,7 +95,10 @@ view CertificateScreen(number: Int) at "/clearances/{number}" in Shell {
   <div class="card"><Balance rows={@certificate.rows}/></div>
   <SheetTable rows={@certificate.rows}/>
   <div class="card declaration">
-    <p>"Every item above had been carried out, or confirmed as fixed to the model."</p>
+    <p>
+      if admission(@certificate.rows) is some(words) { "{words}. Every other" } else { "Every item above" }
+      " had been carried out, or confirmed as fixed to the model."
+    </p>
     <p class="signature">{@clearance.signed.name}</p>
     <p class="muted">"Test lead · {locale.date_time(@clearance.signed.at, :long, :long)}"</p>
   </div>

@@ -17,9 +17,12 @@ view EntryStory(entry: ShownEntry) {
     <p class="deed">
       if entry.action is :restarted { "The server" } else { {entry.made.name} }
       " {entry.action.verb} "
-      if entry.action is :opened {
+      if entry.action is :opened | :closed {
         <SearchLinks numbers={entry.searches}/>
-        if entry.subject is not :no_item { " for " <CountedSubject subject={entry.subject}/> }
+        if entry.subject is not :no_item {
+          if entry.action is :opened { " for " } else { " without finding " }
+          <CountedSubject subject={entry.subject}/>
+        }
       } else {
         <CountedSubject subject={entry.subject}/>
         if not entry.searches.is_empty() { " for " <SearchLinks numbers={entry.searches}/> }
@@ -64,6 +67,7 @@ pub view ActionIcon(action: Action) {
       :opened => <Icon name={icons.search}/>
       :found => <Icon name={icons.locate_fixed}/>
       :checked => <Icon name={icons.flashlight}/>
+      :closed => <Icon name={icons.search_x}/>
       :signed => <Icon name={icons.signature}/>
       :withdrew => <Icon name={icons.hand}/>
       :restarted => <Icon name={icons.power}/>

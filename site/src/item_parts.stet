@@ -10,6 +10,11 @@ pub view KindIcon(kind: Kind) {
   }
 }
 
+// What to call the number out, which mustn't pass off lost pieces as carried out.
+pub fn out_label(not_found: Int) -> Text {
+  if not_found == 0 { "Carried out" } else { "Out, of which {not_found.with_commas()} not found" }
+}
+
 // A dialog that makes one entry. Its children are the fields.
 pub view EntryDialog(heading: Str, detail: Str, accept: Str, on.close, children: view(), ...form) {
   <dialog.Dialog aria-label={heading} on.close={on.close()}>

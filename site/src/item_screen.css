@@ -3,6 +3,7 @@
 .awaiting { --tone: var(--lamp-amber) }
 .on_model { --tone: #2b9a66 }
 .outside { --tone: #8b9bb0 }
+.not_found { --tone: repeating-linear-gradient(135deg, #8b9bb0 0 4px, #a855f7 4px 8px) }
 
 .bar { display: flex; gap: 2px; height: 0.875rem; overflow: hidden; border-radius: 0.5rem }
 .bar span { min-width: 4px; background: var(--tone) }

@@ -6,7 +6,7 @@ import ../../src/account
 import ../../src/history
 import ../../src/items { ShownItem }
 import ./entry_parts { EntryList }
-import ./item_parts { CountField, EntryDialog }
+import ./item_parts { CountField, EntryDialog, out_label }
 import ./layout { Field }
 import ./shell { Shell }
 
@@ -40,19 +40,17 @@ view Whereabouts(pieces: Count) {
       }
     </div>
     <dl class="places">
-      for place in Place.all if place is not :missing or pieces.missing > 0 {
-        <div class={place.name}><dt>{label_for(place)}</dt><dd>"{pieces.at(place)}"</dd></div>
-      }
+      <Figure place={:loose} label="Loose inside" pieces={pieces.at(:loose)}/>
+      if pieces.missing > 0 { <Figure place={:missing} label="Missing" pieces={pieces.missing}/> }
+      <Figure place={:awaiting} label="To confirm" pieces={pieces.awaiting}/>
+      <Figure place={:on_model} label="Confirmed fixed" pieces={pieces.confirmed}/>
+      <Figure place={:outside} label={out_label(pieces.not_found)} pieces={pieces.out()}/>
     </dl>
   </div>
 }
 
-table label_for(place: Place) -> Str {
-  :loose    => "Loose inside"
-  :missing  => "Missing"
-  :awaiting => "To confirm"
-  :on_model => "Confirmed fixed"
-  :outside  => "Carried out"
+view Figure(place: Place, label: Str, pieces: Int) {
+  <div class={place.name}><dt>{label}</dt><dd>"{pieces}"</dd></div>
 }
 
 view StillInsideButton(item: ShownItem) {

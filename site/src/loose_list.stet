@@ -118,7 +118,7 @@ view LooseRow(item: ShownItem, may_record: Bool) {
 fn tally(of: Count) -> Text {
   parts: List<(Int, Text)> = [
     (of.carried_in, "in"),
-    (of.carried_out, "out"),
+    (of.out(), if of.not_found > 0 { "out ({of.not_found} not found)" } else { "out" }),
     (of.confirmed, "fixed"),
     (of.awaiting, "to confirm"),
     (of.missing, "missing"),

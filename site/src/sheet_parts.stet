@@ -2,13 +2,13 @@
 import extra/data_table
 import ../../src/clearances { SheetRow }
 import ../../src/history { ShownEntry }
-import ./item_parts { KindIcon }
+import ./item_parts { KindIcon, out_label }
 
 // No item can have more out than in, so these totals only balance when every item does.
 pub view Balance(rows: List<SheetRow>) {
   <dl class="balance">
     <Term label="Carried in" pieces={rows.sum(row => row.carried_in)}/>
-    <Term label="Carried out" pieces={rows.sum(row => row.carried_out)}/>
+    <Term label={out_label(rows.sum(row => row.not_found))} pieces={rows.sum(row => row.out)}/>
     <Term label="Confirmed fixed" pieces={rows.sum(row => row.confirmed)}/>
     <Term label="Unaccounted for" pieces={rows.sum(row => row.unaccounted)}/>
   </dl>
@@ -24,7 +24,7 @@ pub view SheetTable(rows: List<SheetRow>) {
     data_table.column("name", "Item", cell_class: "wrap"),
     data_table.column("brought_by", "Brought by", cell_class: "wrap"),
     data_table.column("carried_in", "In"),
-    data_table.column("carried_out", "Out"),
+    data_table.column("out", "Out"),
     data_table.column("confirmed", "Fixed"),
     data_table.column("unaccounted", "Unaccounted"),
   ]
@@ -47,6 +47,8 @@ pub view SheetTable(rows: List<SheetRow>) {
         <span class="with-icon">
           <KindIcon kind={row.kind}/><a class="item-name" href="/items/{row.item_id}">{row.name}</a>
         </span>
+      } else if field == "out" and row.not_found > 0 {
+        <span>"{@table.cell_text(row, field)} " <b class="warning">"({row.not_found.with_commas()} not found)"</b></span>
       } else if field == "unaccounted" and row.unaccounted > 0 {
         <b class="danger">{@table.cell_text(row, field)}</b>
       } else {
@@ -54,6 +56,13 @@ pub view SheetTable(rows: List<SheetRow>) {
       }
     }
   </data_table.Table>
+}
+
+// The words with which a declaration admits that some of these pieces weren't found, if any.
+pub fn admission(rows: [SheetRow]) -> Text? {
+  pieces = rows.sum(row => row.not_found)
+  if pieces == 0 { return none }
+  "{pieces.with_noun("piece above wasn't", "pieces above weren't")} found when the tunnel was searched"
 }
 
 // Says how an entry ended the clearance before it.

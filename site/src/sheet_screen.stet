@@ -5,7 +5,7 @@ import router
 import ../../src/account
 import ../../src/clearances { Sheet }
 import ./layout { Field }
-import ./sheet_parts { Balance, Ending, SheetTable }
+import ./sheet_parts { Balance, Ending, SheetTable, admission }
 import ./shell { Shell }
 
 view SheetScreen() at "/sheet" in Shell {
@@ -54,7 +54,9 @@ view SignForm(sheet: Sheet, name: Str, decision: calls.deciding_on<Int>) {
       <div class="alert warning"><Ending entry={entry}/></div>
     }
     <p>
-      "I, {name}, declare that every item above has been carried out, or confirmed as fixed to the model."
+      "I, {name}, declare that "
+      if admission(sheet.rows) is some(words) { "{words}, and that every other" } else { "every item above" }
+      " has been carried out, or confirmed as fixed to the model."
     </p>
     <div class="short-form">
       <Field
