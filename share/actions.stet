@@ -12,6 +12,7 @@ pub table Action  | label: Str         | verb: Str {
   found | "Found" | "found"
   checked | "Checked" | "checked"
   closed | "Closed a search" | "closed"
+  turned_up | "Turned up" | "reported as turned up"
   signed          | "Signed"           | "signed"
   withdrew        | "Withdrew"         | "withdrew"
   restarted       | "Server restarted" | "restarted, which ended"

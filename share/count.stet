@@ -21,6 +21,7 @@ pub table Move    | source: Place | target: Place {
   went_missing    | :loose        | :missing
   found           | :missing      | :loose
   given_up        | :missing      | :not_found
+  turned_up       | :not_found    | :loose
 }
 
 // A piece that's lost has to be found, and so be loose again, before it can be carried out or

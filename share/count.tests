@@ -41,4 +41,5 @@ test "a piece that wasn't found counts as out, but not as carried out" {
   expect Count { carried_in: 4, carried_out: 3, missing: 1 }.after(:given_up, 1) == lost
   expect lost.out() == 4 and lost.is_balanced() and not lost.has_any_inside()
   expect lost.after(:still_inside, 3) is not none and lost.after(:still_inside, 4) is none
+  expect lost.after(:turned_up, 1) == Count { carried_in: 4, carried_out: 3 }
 }

@@ -133,4 +133,5 @@ fn work_a_shift(technician: TestClient, lead: TestClient, name: Str) {
   }
 
   close_as(lead, number)
+  technician.send(Server.items.report_turned_up(seen_by(technician, washers), 1, "Fan"))
 }

@@ -58,6 +58,7 @@ table action_for(move: Move) -> Action {
   :went_missing    => :opened
   :found => :found
   :given_up => :closed
+  :turned_up => :turned_up
 }
 
 pub fn find(db: State, user: User, number: Int) -> ShownEntry? {

@@ -3,7 +3,7 @@ import calls { Seen }
 import text_search
 import server/backend { Tx, User }
 import ../share/count { Count, Place }
-import ../share/inputs { ItemName, Kind, Note, Quantity }
+import ../share/inputs { ItemName, Kind, Location, Note, Quantity }
 import ./account { Signature }
 import ./state { Item, State }
 
@@ -139,4 +139,20 @@ export mutation report_still_inside(
   }
 
   db.report_still_inside(tx, unchanged_item(db, user, seen), quantity, note)
+}
+
+export mutation report_turned_up(
+  user: User,
+  edit db: State,
+  edit tx: Tx,
+  seen: Seen<Version>,
+  quantity: Quantity,
+  location: Location,
+) {
+  claim succeeds == may_count(old db, user, tx, seen.value, quantity, :not_found)
+  claim if succeeds {
+    db.has_moved(old db, seen.value.item_id, quantity, :not_found, :loose)
+  }
+
+  db.report_turned_up(tx, unchanged_item(db, user, seen), quantity, location)
 }

@@ -103,6 +103,20 @@ pub fn State.report_still_inside(edit self, tx: Tx, item_id: Int, quantity: Quan
   _ = @move(tx, item_id, :still_inside, quantity, note)
 }
 
+// The search that didn't find these pieces is closed, and stays as it was.
+pub fn State.report_turned_up(
+  edit self,
+  tx: Tx,
+  item_id: Int,
+  quantity: Quantity,
+  location: Location,
+) {
+  claim succeeds == (is_crew(tx.role) and quantity <= (old self).pieces(item_id, :not_found))
+  claim if succeeds { @has_moved(old self, item_id, quantity, :not_found, :loose) }
+
+  _ = @move(tx, item_id, :turned_up, quantity, location)
+}
+
 // ## On and off the model
 
 // Returns the new fixing's id.

@@ -6,7 +6,7 @@ import ./account { joined }
 import ./clearances { sign_as }
 import ./fixings
 import ./history { column }
-import ./items { count_of, seen_by, take_out }
+import ./items { count_of, expect_stopped, seen_by, take_out }
 import ./main { play }
 import ./people { invited }
 import ./status { explanation, headline }
@@ -54,6 +54,13 @@ pub fn close_as(person: TestClient, number: Int) {
 pub fn checks_seen_by(person: TestClient) -> List<Text> {
   person.send(Server.searches.list_open())
     .map(it => it.search.checks.map(check => "{check.name} {check.area.name}").join(", "))
+}
+
+// Both people walk the tunnel, and the lead closes the search.
+pub fn give_up(other: TestClient, lead: TestClient, number: Int) {
+  walk(other)
+  walk(lead)
+  close_as(lead, number)
 }
 
 pub fn last_entry(person: TestClient) -> Int { person.send(Server.clearances.sheet()).last_entry }
@@ -256,8 +263,7 @@ test "no screen passes off a piece that wasn't found as carried out" with scenar
   play(() => {
     (ann, (lena, _)) = (joined("ann"), invited("lena", :lead))
     screws = lose_screws(ann, brought: 7, out: 4, missing: 2)
-    for person in [copy ann, copy lena] { walk(person) }
-    close_as(lena, 1)
+    give_up(ann, lena, 1)
     tab = lena.open_tab("/")
     expect tab.texts(css("#loose .tally")) == ["7 in · 6 out (2 not found)"]
     take_out(ann, screws, 1)
@@ -278,6 +284,58 @@ test "no screen passes off a piece that wasn't found as carried out" with scenar
       == "2 pieces above weren't found when the tunnel was searched. Every other had been carried out, or confirmed as fixed to the model."
     tab.visit("/items/{screws}")
     expect tab.texts(css(".places .outside > *")) == ["Out, of which 2 not found", "7"]
+  })
+}
+
+test "a piece that turns up is loose again, and cancels the clearance" with scenarios, test_tabs {
+  play(() => {
+    (ann, bo, (lena, _)) = (joined("ann"), joined("bo"), invited("lena", :lead))
+    screws = lose_screws(ann, brought: 4, out: 3, missing: 1)
+    give_up(ann, lena, 1)
+    _ = sign_as(lena)
+    first = lena.send(Server.clearances.certificate(1)).rows
+    expect ann.send(Server.items.report_still_inside(seen_by(ann, screws), 4, "")) fails e
+      and e.message == "That's too many. The most it can be is 3."
+    expect ann.send(Server.items.report_turned_up(seen_by(ann, screws), 2, "Fan")) fails e
+      and e.message == "That's too many. The most it can be is 1."
+
+    tab = bo.open_tab("/items/{screws}")
+    tab.click("Record a turning up")
+    tab.type("Where?", "Behind the corner vanes")
+    tab.click("Record as loose")
+    expect last_entry(bo) == 14 and tab.texts(css(".places dd")) == ["1", "0", "0", "3"]
+    expect tab.texts(css(".places .outside dt")) == ["Carried out"]
+    expect not tab.is_visible("Record a turning up")
+    tab.click("Tunnel")
+    expect tab.is_visible("Clearance 1 was canceled when bo reported as turned up “M4 screw”.")
+    expect lena.send(Server.clearances.certificate(1)).rows == first and first[0].not_found == 1
+    for query in ["search=vanes", "filter=action:turned_up"] {
+      tab.visit("/log?{query}")
+      expect column(tab, 2) == ["Turned up"] and column(tab, 5) == ["bo"]
+    }
+
+    take_out(bo, screws, 1)
+    expect sign_as(lena) == 2 and last_entry(bo) == 16
+    tab.visit("/clearances/2")
+    expect column(tab, 3) == ["4"] and column(tab, 4) == ["4"]
+    expect not tab.screen().contains("found")
+  })
+}
+
+test "someone is stopped if a colleague records the same turning up while they type"
+    with scenarios, test_tabs {
+  play(() => {
+    (ann, (lena, _)) = (joined("ann"), invited("lena", :lead))
+    screws = lose_screws(ann, brought: 4, out: 1, missing: 3)
+    give_up(ann, lena, 1)
+    tab = ann.open_tab("/items/{screws}")
+    tab.click("Record a turning up")
+    tab.type("How many turned up?", "1")
+    tab.type("Where?", "Fan")
+    lena.send(Server.items.report_turned_up(seen_by(lena, screws), 1, "Fan"))
+    expect_stopped(ann, tab, "M4 screw: 2 not found", "Record as loose")
+    tab.click("Record as loose")
+    expect count_of(ann, screws).not_found == 1
   })
 }
 

@@ -455,6 +455,16 @@ test "unless all is found, a lead closes a search, after two people have checked
   }) == rule
 }
 
+test "a piece that wasn't found can't be relabeled as carried out" {
+  var lost = walked()
+  lost.close_search(tx_of("lena"), 1, "Gone")
+  expect broken_rule(lost, "ann", (db, tx) => db.report_turned_up(tx, screws, 1, "Fan")) == ""
+  expect broken_rule(lost, "ann", (db, tx) => {
+    db.carry_out(tx, screws, 1, "")
+    _ = db.items.update(screws, item => { item.count.not_found = 1 })
+  }) == "the number out is what the log adds up to"
+}
+
 test "a piece only counts as not found as its search is closed" {
   rule = "a piece only counts as not found as its search is closed"
   expect broken_rule(walked(), "lena", (db, tx) => _ = db.move(tx, screws, :given_up, 2, "", [1]))

@@ -65,7 +65,7 @@ pub view ActionIcon(action: Action) {
       :taken_off => <Icon name={icons.wrench}/>
       :left_with_model => <Icon name={icons.plane}/>
       :opened => <Icon name={icons.search}/>
-      :found => <Icon name={icons.locate_fixed}/>
+      :found | :turned_up => <Icon name={icons.locate_fixed}/>
       :checked => <Icon name={icons.flashlight}/>
       :closed => <Icon name={icons.search_x}/>
       :signed => <Icon name={icons.signature}/>

@@ -24,6 +24,7 @@ view ItemScreen(id: Int) at "/items/{id}" in Shell {
       </p>
     </hgroup>
     if @me.may_record and @item.count.carried_out > 0 { <StillInsideButton item={@item}/> }
+    if @me.may_record and @item.count.not_found > 0 { <TurnedUpButton item={@item}/> }
   </header>
   <Whereabouts pieces={@item.count}/>
   <section class="card">
@@ -55,13 +56,14 @@ view Figure(place: Place, label: Str, pieces: Int) {
 
 view StillInsideButton(item: ShownItem) {
   live decision = calls.deciding_on(item.version)
+  live besides = if item.count.not_found > 0 { ", besides {item.count.not_found} not found" } else { "" }
   var is_asking = false
 
   <button on.click={@is_asking = true}><Icon name={icons.undo_2}/>"Correct a carry-out"</button>
   if @is_asking {
     <EntryDialog
       heading="Still inside"
-      detail="{item.name}: {item.count.carried_out} recorded as out"
+      detail="{item.name}: {item.count.carried_out} recorded as out{@besides}"
       accept="Record as loose"
       on.close={@is_asking = false}
       on.submit={
@@ -71,6 +73,29 @@ view StillInsideButton(item: ShownItem) {
     >
       <CountField label="How many didn't come out?" most={item.count.carried_out}/>
       <Field label="Note (optional)" name="note" autocomplete="off"/>
+    </EntryDialog>
+  }
+}
+
+view TurnedUpButton(item: ShownItem) {
+  live decision = calls.deciding_on(item.version)
+  var is_asking = false
+
+  <button on.click={@is_asking = true}><Icon name={icons.locate_fixed}/>"Record a turning up"</button>
+  if @is_asking {
+    <EntryDialog
+      heading="Turned up"
+      detail="{item.name}: {item.count.not_found} not found"
+      accept="Record as loose"
+      on.close={@is_asking = false}
+      on.submit={
+        await Server.items.report_turned_up(@decision.seen, form)
+        @is_asking = false
+      }
+    >
+      <CountField label="How many turned up?" most={item.count.not_found}/>
+      <Field label="Where?" name="location" required autocomplete="off"/>
+      <p class="muted">"They count as loose until they're carried out or fixed."</p>
     </EntryDialog>
   }
 }
