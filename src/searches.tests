@@ -1,6 +1,6 @@
 import tasks
-import test_tabs { css, open_tab }
-import server/scenarios { TestClient, becomes_true, kill, start }
+import test_tabs { BrowserTab, css, open_tab }
+import server/scenarios { TestClient, becomes_true, kill, start, wait }
 import ../share/count { Count }
 import ./account { joined }
 import ./clearances { sign_as }
@@ -385,5 +385,129 @@ test "the log has each step of a search, and its search and filter find them"
       expect column(tab, 1) == ["Search 2", "M4 screw · Search 1"] and column(tab, 3) == ["", "2"]
       expect tab.texts(css("tbody .badge")) == ["Not found"]
     }
+  })
+}
+
+// ## On the first screen
+
+fn check_on(tab: BrowserTab, area: Str) {
+  tab.click(area)
+  tab.click("Yes, I've checked it")
+}
+
+test "the crew take a search from its report to its close" with scenarios, test_tabs {
+  play(() => {
+    (ann, bo, (lena, _)) = (joined("ann"), joined("bo"), invited("lena", :lead))
+    screws = ann.send(Server.items.carry_in("M4 screw", :part, 12))
+    tab = bo.open_tab("/")
+    expect not tab.is_visible("Open searches")
+    tab.click("Report missing: M4 screw")
+    tab.type("What happened?", "Tub fell over")
+    tab.type("How many are missing?", "0")
+    tab.click("Record as missing")
+    expect last_entry(bo) == 1
+    tab.type("How many are missing?", "5")
+    tab.click("Record as missing")
+    expect tab.texts(css("#loose .tally")) == ["12 in · 5 missing"]
+
+    tab.click("Record a find for search 1")
+    tab.type("How many did you find?", "2")
+    tab.type("Where?", "Floor")
+    tab.click("Record as found")
+    check_on(tab, "Diffuser")
+    expect tab.is_disabled("Diffuser") and not tab.is_disabled("Fan")
+    expect not tab.is_visible("Close search 1")
+    check_as(ann, :diffuser)
+    check_as(ann, :intake)
+
+    leading = lena.open_tab("/")
+    expect leading.texts(css(".aim p"))
+      == ["M4 screw, brought by ann: 2 found, 3 missing", "“Tub fell over”"]
+    expect leading.texts(css(".areas dt")) == ["Intake", "Test section", "Diffuser", "Fan"]
+    expect leading.texts(css(".areas dd")) == ["ann", "Not checked", "bo, ann", "Not checked"]
+    expect leading.is_disabled("Close search 1")
+    for area in [Area.test_section, :fan] { check_as(ann, area) }
+    for area in ["Intake", "Test section", "Fan"] { check_on(leading, area) }
+    leading.click("Close search 1")
+    leading.type("Why is it safe to stop?", "Miscounted")
+    leading.click("Close it")
+    expect not leading.is_visible("Open searches")
+    expect count_of(ann, screws) == Count { carried_in: 12, not_found: 3 }
+  })
+}
+
+test "a check doesn't count for a search that the screen hadn't shown" with scenarios, test_tabs {
+  is_on_its_way = each(true, false)
+  play(() => {
+    (ann, bo) = (joined("ann"), joined("bo"))
+    tab = ann.open_tab("/")
+    tab.click("Open a search")
+    tab.type("Why?", "Rattle")
+    tab.click("Open it")
+
+    // Bo opens his while her check is on its way, or while she's still being asked about it.
+    tab.click("Intake")
+    if is_on_its_way {
+      tab.set_network(:offline)
+      tab.click("Yes, I've checked it")
+    }
+
+    _ = bo.send(Server.searches.open("Squeak"))
+    wait(3s)
+    if is_on_its_way { tab.set_network(:ok) } else { tab.click("Yes, I've checked it") }
+    expect becomes_true(30s, () => tab.count(css(".search")) == 2 and last_entry(bo) == 3)
+    expect checks_seen_by(bo) == ["ann intake", ""]
+
+    wait(3s)
+    check_on(tab, "Intake")
+    expect checks_seen_by(bo) == ["ann intake", "ann intake"] and tab.is_disabled("Intake")
+  })
+}
+
+test "someone is stopped if the item's count changes while they type a find or a closing"
+    with scenarios, test_tabs {
+  is_a_find = each(true, false)
+  play(() => {
+    (ann, bo, (lena, _)) = (joined("ann"), joined("bo"), invited("lena", :lead))
+    screws = lose_screws(ann, brought: 5, out: 1, missing: 3)
+    for person in [copy ann, copy bo] { walk(person) }
+    (finding, closing) = (ann.open_tab("/"), lena.open_tab("/"))
+    finding.click("Record a find for search 1")
+    finding.type("How many did you find?", "1")
+    finding.type("Where?", "Floor")
+    closing.click("Close search 1")
+    closing.type("Why is it safe to stop?", "Miscounted")
+
+    if is_a_find { find_as(bo, 1, 1) } else { take_out(bo, screws, 1) }
+    (out, left) = if is_a_find { (1, 2) } else { (2, 3) }
+    now = "{left} still missing in this search. M4 screw: 5 in · {out} out · {left} missing"
+    expect_stopped(ann, finding, now, "Record as found")
+    expect_stopped(lena, closing, now, "Close it")
+    expect count_of(ann, screws).missing == left
+    closing.click("Close it")
+    expect count_of(ann, screws) == Count { carried_in: 5, carried_out: out, not_found: left }
+  })
+}
+
+test "someone is stopped if a colleague reports the same pieces, but not by a check"
+    with scenarios, test_tabs {
+  play(() => {
+    (ann, bo) = (joined("ann"), joined("bo"))
+    screws = ann.send(Server.items.carry_in("M4 screw", :part, 6))
+    tab = ann.open_tab("/")
+    tab.click("Report missing: M4 screw")
+    tab.type("How many are missing?", "2")
+    tab.type("What happened?", "Dropped")
+    _ = report(bo, screws, 2)
+    expect_stopped(ann, tab, "M4 screw: 6 in · 2 missing · 4 loose", "Record as missing")
+    tab.click("Cancel")
+
+    tab.click("Record a find for search 1")
+    tab.type("How many did you find?", "1")
+    tab.type("Where?", "Floor")
+    walk(bo)
+    wait(3s)
+    tab.click("Record as found")
+    expect count_of(ann, screws).missing == 1
   })
 }

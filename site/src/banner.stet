@@ -5,6 +5,7 @@ import ../../src/account { Me }
 import ../../src/clearances { Sheet }
 import ./item_parts { EntryDialog }
 import ./layout { Field }
+import ./open_searches { OpenSearchButton }
 import ./sheet_parts { Balance, Ending }
 import ./tunnel_drawing { TunnelDrawing }
 import ./verdict { Statement }
@@ -25,6 +26,7 @@ pub view Banner(latest: Status, sheet: Sheet, me: Me) {
           <a class="button on-panel" href="/clearances/{standing.number}">"See the clearance"</a>
           if me.may_record { <WithdrawButton/> }
         }
+        if me.may_record { <OpenSearchButton class="on-panel"/> }
       </div>
     </div>
     <div class="drawing"><TunnelDrawing shown={@judged.verdict} latest={latest}/></div>

@@ -4,11 +4,13 @@ import ../../src/clearances
 import ../../src/fixings
 import ../../src/history
 import ../../src/items
+import ../../src/searches
 import ../../src/status
 import ./banner { Banner }
 import ./carry_in_form { CarryInForm }
 import ./entry_parts { EntryList }
 import ./loose_list { LooseList }
+import ./open_searches { OpenSearches }
 import ./shell { Shell }
 import ./waiting_list { WaitingList }
 
@@ -16,6 +18,7 @@ view BoardScreen() at "/" in Shell {
   live me = await Server.account.me()
   live loose = await Server.items.loose()
   live fixed = await Server.fixings.list()
+  live searching = await Server.searches.list_open()
   live latest = await Server.status.current()
   live sheet = await Server.clearances.sheet()
   live entries = await Server.history.latest()
@@ -33,6 +36,7 @@ view BoardScreen() at "/" in Shell {
           </p>
         </div>
       }
+      <OpenSearches listed={@searching} me={@me}/>
       <LooseList loose={@loose} me={@me}/>
     </div>
     <div class="stack">

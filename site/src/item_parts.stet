@@ -1,6 +1,7 @@
 // Small views that several screens use to show an item, or to ask about one.
 import icons { Icon }
 import widgets/dialog
+import ../../share/count { Count }
 import ../../share/inputs { Kind }
 
 pub view KindIcon(kind: Kind) {
@@ -46,4 +47,16 @@ pub view CountField(label: Str, most: Int) {
       />
     </label>
   </div>
+}
+
+// Gives a line such as "12 in · 2 out · 4 fixed", and leaves out the zeros.
+pub fn tally(of: Count) -> Text {
+  parts: List<(Int, Text)> = [
+    (of.carried_in, "in"),
+    (of.out(), if of.not_found > 0 { "out ({of.not_found} not found)" } else { "out" }),
+    (of.confirmed, "fixed"),
+    (of.awaiting, "to confirm"),
+    (of.missing, "missing"),
+  ]
+  parts.filter(((pieces, _)) => pieces > 0).map(((pieces, word)) => "{pieces} {word}").join(" · ")
 }

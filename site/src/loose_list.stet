@@ -3,11 +3,11 @@ import avatar { Avatar }
 import calls
 import icons { Icon }
 import widgets/relative_time { RelativeTime }
-import ../../share/count { Count }
 import ../../src/account { Me }
 import ../../src/fixings
 import ../../src/items { ShownItem }
-import ./item_parts { CountField, EntryDialog, KindIcon }
+import ../../src/searches
+import ./item_parts { CountField, EntryDialog, KindIcon, tally }
 import ./layout { Field }
 
 data Carrier { key id: Text, name: Text, brought: List<ShownItem> = [] }
@@ -45,7 +45,7 @@ pub view LooseList(loose: List<ShownItem>, me: Me) {
   </section>
 }
 
-type Step = carry_out | fix
+type Step = carry_out | fix | report
 
 view LooseRow(item: ShownItem, may_record: Bool) {
   live decision = calls.deciding_on(item.version)
@@ -72,6 +72,9 @@ view LooseRow(item: ShownItem, may_record: Bool) {
         </button>
         <button class="ghost" aria-label="Fix to model: {item.name}" on.click={@step = :fix}>
           "Fix to model"
+        </button>
+        <button class="ghost" aria-label="Report missing: {item.name}" on.click={@step = :report}>
+          "Missing"
         </button>
       </div>
     }
@@ -111,17 +114,20 @@ view LooseRow(item: ShownItem, may_record: Bool) {
         <p class="muted">"Record only what you fixed yourself. Someone else then confirms it."</p>
       </EntryDialog>
     }
+    if @step == :report {
+      <EntryDialog
+        heading="Report missing"
+        detail={@summary}
+        accept="Record as missing"
+        on.close={@step = none}
+        on.submit={
+          _ = await Server.searches.report_missing(@decision.seen, form)
+          if @step == :report { @step = none }
+        }
+      >
+        <CountField label="How many are missing?" most={@left}/>
+        <Field label="What happened?" name="reason" placeholder="Dropped, or miscounted" required autocomplete="off"/>
+      </EntryDialog>
+    }
   </li>
-}
-
-// Gives a line such as "12 in · 2 out · 4 fixed", and leaves out the zeros.
-fn tally(of: Count) -> Text {
-  parts: List<(Int, Text)> = [
-    (of.carried_in, "in"),
-    (of.out(), if of.not_found > 0 { "out ({of.not_found} not found)" } else { "out" }),
-    (of.confirmed, "fixed"),
-    (of.awaiting, "to confirm"),
-    (of.missing, "missing"),
-  ]
-  parts.filter(((pieces, _)) => pieces > 0).map(((pieces, word)) => "{pieces} {word}").join(" · ")
 }
