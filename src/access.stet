@@ -98,6 +98,8 @@ pub fn State.open_searches(self, _reader: User) -> List<(Int, Search)> {
   @searches.all_with_key(it => it.open, yes).to_list()
 }
 
+pub fn State.search_count(self, _reader: User) -> Int { @searches.size() }
+
 pub fn State.search(self, _reader: User, number: Int) -> Search { @find_search(number) }
 
 pub fn State.sheet(self, _reader: User) -> List<SheetLine> { @current_sheet() }
@@ -108,6 +110,10 @@ pub fn State.entry(self, _reader: User, number: Int) -> Entry? { @log.get(number
 
 pub fn State.entries_about(self, _reader: User, item_id: Int) -> List<(Int, Entry)> {
   @log.all_with_key(it => it.item, item_id).to_list()
+}
+
+pub fn State.steps_of_search(self, _reader: User, number: Int) -> List<(Int, Entry)> {
+  @log.all_with_key(it => it.search, number).to_list()
 }
 
 pub fn State.clearance_count(self, _reader: User) -> Int { @clearances.size() }

@@ -78,7 +78,8 @@ const for_everyone = """
   /_calls/account/* /_calls/reset/* /_calls/session /_calls/sign_out
   /_calls/items/loose /_calls/items/suggestions /_calls/items/one /_calls/fixings/list
   /_calls/clearances/sheet /_calls/clearances/list /_calls/clearances/certificate
-  /_calls/status/current /_calls/history/* /_calls/searches/list_open
+  /_calls/status/current /_calls/history/*
+  /_calls/searches/list_open /_calls/searches/list /_calls/searches/one
   """
 
 const for_the_crew = """

@@ -81,6 +81,11 @@ export query of_item(user: User, db: State, id: Int) -> List<ShownEntry> {
   db.entries_about(user, id).map(((number, entry)) => shown(db, user, number, entry))
 }
 
+// Oldest first.
+pub fn of_search(db: State, user: User, search: Int) -> List<ShownEntry> {
+  db.steps_of_search(user, search).map(((number, entry)) => shown(db, user, number, entry))
+}
+
 // One page of the entries that match, newest first.
 export query search(user: User, db: State, query: Query) -> ServerPage<ShownEntry> {
   (words, actions) = (query.search_words(), query.filter_values("action"))

@@ -1,10 +1,12 @@
 // Opening a search, and taking it to its close.
 import calls { Seen }
+import extra/data_table { Query }
 import server/backend { Tx, User }
 import ../share/areas { Area }
 import ../share/count { Count }
 import ../share/inputs { Location, Quantity, Reason }
 import ./account { Signature }
+import ./history { ShownEntry }
 import ./items { Version }
 import ./state { Pieces, Search, State }
 
@@ -80,6 +82,30 @@ export query list_open(user: User, db: State) -> List<OpenSearch> {
       version: SearchVersion { number, item: item?.version },
     }
   })
+}
+
+pub data SearchRecord { search: ShownSearch, history: List<ShownEntry> }
+
+export query one(user: User, db: State, number: Int) -> SearchRecord {
+  SearchRecord {
+    search: shown(db, user, number, db.search(user, number)),
+    history: history.of_search(db, user, number),
+  }
+}
+
+pub data SearchPage { records: List<SearchRecord>, page_count: Size }
+
+const searches_on_a_page = 10
+
+// Newest first. A page that's past the end gives the last one.
+export query list(user: User, db: State, page: Int) -> SearchPage {
+  total = db.search_count(user)
+  query = Query { page, page_size: searches_on_a_page }
+  numbers = query.page_of(List.filled_by(total, age => total - age)).rows
+  SearchPage {
+    records: numbers.map(number => one(user, db, number)),
+    page_count: total.ceil_div(searches_on_a_page),
+  }
 }
 
 // Opens a search for no item, and returns its number.

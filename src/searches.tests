@@ -1,8 +1,8 @@
 import tasks
 import test_tabs { BrowserTab, css, open_tab }
-import server/scenarios { TestClient, becomes_true, kill, start, wait }
+import server/scenarios { TestClient, anonymous, becomes_true, kill, start, wait }
 import ../share/count { Count }
-import ./account { joined }
+import ./account { joined, signed_in }
 import ./clearances { sign_as }
 import ./fixings
 import ./history { column }
@@ -509,5 +509,100 @@ test "someone is stopped if a colleague reports the same pieces, but not by a ch
     wait(3s)
     tab.click("Record as found")
     expect count_of(ann, screws).missing == 1
+  })
+}
+
+// ## The Searches screen
+
+test "the searches are listed newest first, each with its own history" with scenarios, test_tabs {
+  play(() => {
+    (ann, bo, (lena, _)) = (joined("ann"), joined("bo"), invited("lena", :lead))
+    tab = ann.open_tab("/")
+    tab.click("Searches")
+    expect tab.is_visible("Nobody has opened a search yet.")
+    screws = lose_screws(ann, brought: 9, out: 1, missing: 3)
+    check_as(ann, :intake)
+    _ = report(bo, screws, 1)
+    check_as(bo, :intake)
+    find_as(ann, 2, 1)
+    find_as(bo, 1, 1)
+    for area in [Area.test_section, :diffuser, :fan] { check_as(ann, area) }
+    walk(lena)
+    close_as(lena, 1)
+    _ = bo.send(Server.searches.open("Rattle"))
+    closed = ann.send(Server.searches.one(1))
+    ann.send(Server.items.report_turned_up(seen_by(ann, screws), 2, "Fan"))
+    expect ann.send(Server.searches.one(1)) == closed
+
+    tab.reload()
+    expect tab.texts(css("article h2")) == ["Search 3", "Search 2", "Search 1"]
+    expect tab.texts(css("article .badge")) == ["Open", "Closed", "Closed, 2 not found"]
+    expect tab.texts(css(".sought")) == [
+      "For no item",
+      "M4 screw, brought by ann: 1 found, 0 not found",
+      "M4 screw, brought by ann: 1 found, 2 not found",
+    ]
+
+    expect tab.texts(css(".deed"))[..5] == [
+      "bo opened Search 3",
+      "bo opened Search 2 for M4 screw (1)",
+      "bo checked Intake for Search 1, Search 2",
+      "ann found M4 screw (1) for Search 2",
+      "ann opened Search 1 for M4 screw (3)",
+    ]
+
+    tab.visit("/items/{screws}")
+    tab.click(css(".entries li:nth-child(3) a", text: "Search 1"))
+    expect tab.address() == "/searches/1" and tab.count(css(".deed")) == 12
+    expect tab.texts(css(".note")) == ["Dropped", "Under the floor plate", "Probably never went in"]
+    tab.visit("/searches/4")
+    expect tab.is_visible("There's no search with that number.")
+  })
+}
+
+test "the second page of searches starts where the first one ends" with scenarios, test_tabs {
+  play(() => {
+    ann = joined("ann")
+    for _ in 1..=12 { _ = ann.send(Server.searches.open("Rattle")) }
+    tab = ann.open_tab("/searches")
+    expect tab.texts(css("article h2")).last() == "Search 3"
+    tab.click("Next page")
+    expect tab.texts(css("article h2")) == ["Search 2", "Search 1"]
+    tab.visit("/searches?page={each(0, 99)}")
+    expect tab.count(css("article")) > 0
+  })
+}
+
+test "an observer and the admin read a search but take no step, and a visitor can't read it"
+    with scenarios, test_tabs {
+  play(() => {
+    (bo, (guest, _)) = (joined("bo"), invited("guest", :observer))
+    _ = bo.send(Server.searches.open("Rattle near the fan"))
+    screws = lose_screws(bo, brought: 4, out: 1, missing: 1)
+    (item, search) = (seen_by(bo, screws), search_seen_by(bo, 2))
+    for reader in [guest, signed_in("admin")] {
+      for address in ["/", "/searches", "/searches/1"] {
+        tab = reader.open_tab(address)
+        expect tab.is_visible("“Rattle near the fan”") and tab.count(css("main button")) == 0
+      }
+
+      expect reader.send(Server.searches.open("Hum")) fails e and e.kind is :forbidden
+      expect reader.send(Server.searches.report_missing(item, 1, "Gone")) fails e
+        and e.kind is :forbidden
+      for step in [
+        Server.searches.find(search, 1, "Fan"),
+        Server.searches.check_area(:fan, [1]),
+        Server.searches.close(search, "Gone"),
+        Server.items.report_turned_up(item, 1, "Fan"),
+      ] {
+        expect reader.send(step) fails e and e.kind is :forbidden
+      }
+    }
+
+    for address in ["/", "/door", "/searches", "/searches/1"] {
+      expect not open_tab(address, browser: "visitor").screen().contains("Rattle")
+    }
+
+    expect anonymous().send(Server.searches.one(1)) fails e and e.kind is :signed_out
   })
 }

@@ -127,12 +127,17 @@ pub fn Entry.item_id(self) -> Int? {
   }
 }
 
-pub data EntryIndexes { item: store.Index<Int>, author: store.Index<Text> }
+pub data EntryIndexes {
+  item: store.Index<Int>,
+  author: store.Index<Text>,
+  search: store.Index<Int>,
+}
 
 pub EntryIndexes is store.Indexes<Int, Entry> {
   fn add_keys(edit self, _number: Int, entry: Entry) {
     if entry.item_id() is some(item_id) { @item.add(item_id) }
     @author.add(entry.stamp.user_id)
+    for number in entry.searches { @search.add(number) }
   }
 }
 

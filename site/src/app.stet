@@ -12,6 +12,7 @@ import ./log_screen
 import ./model_screen
 import ./people_screen
 import ./reset_screens
+import ./search_screens
 import ./sheet_screen
 import ./welcome { Welcome }
 

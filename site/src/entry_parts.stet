@@ -41,7 +41,7 @@ view CountedSubject(subject: Subject) {
 pub view SearchLinks(numbers: List<Int>) {
   for i, number in numbers key number {
     if i > 0 { ", " }
-    <span class="item-name">"Search {number}"</span>
+    <a class="item-name" href="/searches/{number}">"Search {number}"</a>
   }
 }
 

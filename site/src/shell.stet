@@ -24,6 +24,7 @@ pub view Shell(children: view()) in Layout {
       <nav>
         <NavLink to="/"><Icon name={icons.wind}/>"Tunnel"</NavLink>
         <NavLink to="/model"><Icon name={icons.plane}/>"Model"</NavLink>
+        <NavLink to="/searches"><Icon name={icons.search}/>"Searches"</NavLink>
         <NavLink to="/sheet"><Icon name={icons.clipboard_list}/>"Sheet"</NavLink>
         <NavLink to="/clearances"><Icon name={icons.signature}/>"Clearances"</NavLink>
         <NavLink to="/log"><Icon name={icons.scroll_text}/>"Log"</NavLink>
