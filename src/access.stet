@@ -104,6 +104,8 @@ pub fn State.search(self, _reader: User, number: Int) -> Search { @find_search(n
 
 pub fn State.sheet(self, _reader: User) -> List<SheetLine> { @current_sheet() }
 
+pub fn State.searches_to_sign_for(self, _reader: User) -> List<Int> { @newly_closed() }
+
 pub fn State.entry_count(self, _reader: User) -> Int { @log.size() }
 
 pub fn State.entry(self, _reader: User, number: Int) -> Entry? { @log.get(number) }

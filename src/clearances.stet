@@ -7,6 +7,7 @@ import ../share/inputs { Kind, Purpose, Reason }
 import ../share/roles { Role }
 import ./account { Signature }
 import ./history { ShownEntry }
+import ./searches { ShownSearch }
 import ./state { Clearance, SheetLine, State }
 
 pub data SheetRow {
@@ -18,7 +19,10 @@ pub data SheetRow {
   out: Int,
   not_found: Int,  // of those that are out
   confirmed: Int,
-  unaccounted: Int,
+  unaccounted: Int,  // the sum of the next three
+  loose: Int,
+  awaiting: Int,
+  missing: Int,
 }
 
 pub SheetRow is fields.Fields
@@ -27,6 +31,7 @@ pub data Sheet {
   rows: List<SheetRow>,
   last_entry: Int,  // This stands for the whole sheet, so it's what a lead signs against.
   open_searches: Int,
+  closed_searches: List<ShownSearch>,  // since the last signing
   standing_clearance: Int?,
   signed_rows: List<SheetRow>?,  // those of the clearance that stands
   ending: ShownEntry?,           // the entry that ended the newest clearance
@@ -52,6 +57,9 @@ fn sheet_row(db: State, user: User, line: SheetLine) -> SheetRow {
     not_found: count.not_found,
     confirmed: count.confirmed,
     unaccounted: count.at(:loose) + count.at(:awaiting) + count.at(:missing),
+    loose: count.at(:loose),
+    awaiting: count.awaiting,
+    missing: count.missing,
   }
 }
 
@@ -61,6 +69,7 @@ export query sheet(user: User, db: State) -> Sheet {
     rows: db.sheet(user).map(line => sheet_row(db, user, line)),
     last_entry: db.entry_count(user),
     open_searches: db.open_search_count(),
+    closed_searches: db.searches_to_sign_for(user).map(it => searches.numbered(db, user, it)),
     standing_clearance,
     signed_rows: standing_clearance.map(number => certificate(user, db, number).rows),
     ending: find(db, user, db.clearance_count(user))?.ending,
@@ -104,7 +113,11 @@ export query list(user: User, db: State, query: Query) -> ServerPage<ShownCleara
   ServerPage { rows: numbers.filter_map(number => find(db, user, number)), total, query }
 }
 
-pub data Certificate { clearance: ShownClearance, rows: List<SheetRow> }
+pub data Certificate {
+  clearance: ShownClearance,
+  rows: List<SheetRow>,
+  searches: List<ShownSearch>,
+}
 
 export query certificate(user: User, db: State, number: Int) -> Certificate {
   claim if succeeds { result.clearance.names_its_signer(db, number) }
@@ -119,6 +132,7 @@ export query certificate(user: User, db: State, number: Int) -> Certificate {
   Certificate {
     clearance: shown(db, user, number, saved),
     rows: saved.sheet.map(line => sheet_row(db, user, line)),
+    searches: saved.searches.map(it => searches.numbered(db, user, it)),
   }
 }
 

@@ -7,6 +7,7 @@ import ./history { column }
 import ./items { seen_by, take_out }
 import ./main { play }
 import ./people { invited }
+import ./searches { give_up }
 import ./status { headline }
 
 fn sheet_of(person: TestClient) -> Sheet { person.send(Server.clearances.sheet()) }
@@ -113,7 +114,8 @@ test "the sheet shows each item's sum, and offers only a lead the pen" with scen
     expect column(tab, 1) == ["M4 screw", "Sting bolt", "Torch"]
     expect column(tab, 2) == ["ann", "ann", "lena"]
     expect column(tab, 3) == ["10", "8", "1"] and column(tab, 4) == ["1", "0", "1"]
-    expect column(tab, 5) == ["2", "8", "0"] and column(tab, 6) == ["7", "0", "0"]
+    expect column(tab, 5) == ["2", "8", "0"] and column(tab, 6) == ["4", "0", "0"]
+    expect column(tab, 7) == ["3", "0", "0"] and tab.texts(css(".balance dd"))[3] == "7"
     expect tab.is_visible("1 item doesn't balance, so the tunnel can't be cleared yet.")
     expect not tab.is_visible("Sign the clearance")
     tab.click(css("th button", text: "Fixed"))
@@ -232,7 +234,13 @@ test "a lead is stopped if a part is fitted after they've read the sheet"
 }
 
 // Work that starts and ends with every item in balance.
-type Errand = fetch_a_tool | fit_a_part | refit_the_model | take_the_model_out | sign_and_withdraw
+type Errand =
+  | fetch_a_tool
+  | fit_a_part
+  | refit_the_model
+  | take_the_model_out
+  | sign_and_withdraw
+  | search
 
 // This pauses halfway, so that an open screen shows that too.
 fn run_errand(errand: Errand, ann: TestClient, kim: TestClient) {
@@ -259,6 +267,11 @@ fn run_errand(errand: Errand, ann: TestClient, kim: TestClient) {
       _ = sign_as(kim)
       wait(3s)
       ann.send(Server.clearances.withdraw("Rattle"))
+    }
+    :search => {
+      number = ann.send(Server.searches.open("Rattle"))
+      wait(3s)
+      give_up(ann, kim, number)
     }
   }
 }

@@ -157,6 +157,15 @@ pub State is saved_state.Stored {
     kept_sheet = tx.keeps_rule("a clearance has the counts that were signed for", has_true_sheet)
     proved require kept_sheet
 
+    has_true_list = clearances.all_new_values(
+      before.clearances,
+      clearance => clearance.searches,
+      listed => listed == before.newly_closed(),
+    )
+    kept_list =
+      tx.keeps_rule("a clearance lists the searches closed since the one before", has_true_list)
+    proved require kept_list
+
     // The tests that break a rule on purpose skip the proof. package.stet lets nothing else do so.
     if not tx.skips_proof {
       proved require if before.counts_its_fixings() { after.counts_its_fixings() }

@@ -48,6 +48,10 @@ fn shown(db: State, user: User, number: Int, search: Search) -> ShownSearch {
   }
 }
 
+pub fn numbered(db: State, user: User, number: Int) -> ShownSearch {
+  shown(db, user, number, db.search(user, number))
+}
+
 fn sought(db: State, user: User, pieces: Pieces) -> Sought {
   Pieces { item_id, quantity } = pieces
   item = db.item(user, item_id)
@@ -87,10 +91,7 @@ export query list_open(user: User, db: State) -> List<OpenSearch> {
 pub data SearchRecord { search: ShownSearch, history: List<ShownEntry> }
 
 export query one(user: User, db: State, number: Int) -> SearchRecord {
-  SearchRecord {
-    search: shown(db, user, number, db.search(user, number)),
-    history: history.of_search(db, user, number),
-  }
+  SearchRecord { search: numbered(db, user, number), history: history.of_search(db, user, number) }
 }
 
 pub data SearchPage { records: List<SearchRecord>, page_count: Size }

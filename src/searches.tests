@@ -606,3 +606,117 @@ test "an observer and the admin read a search but take no step, and a visitor ca
     expect anonymous().send(Server.searches.one(1)) fails e and e.kind is :signed_out
   })
 }
+
+// ## On the sheet and the certificate
+
+test "the sheet splits what's unaccounted for into loose, waiting and missing"
+    with scenarios, test_tabs {
+  play(() => {
+    ann = joined("ann")
+    take_out(ann, ann.send(Server.items.carry_in("Clamp", :tool, 1)), 1)
+    screws = lose_screws(ann, brought: 15, out: 9, missing: 2)
+    _ = ann.send(Server.fixings.fix(seen_by(ann, screws), 3, "Fin"))
+    tab = ann.open_tab("/sheet")
+    expect tab.texts(css("thead th"))[5..] == ["Loose", "Waiting", "Missing"]
+    expect tab.texts(css("tbody tr:first-child > *"))
+      == ["M4 screw", "ann", "15", "9", "0", "1", "3", "2"]
+    expect tab.texts(css(".balance dd")) == ["16", "10", "0", "6"]
+    tab.visit("/items/{screws}")
+    expect tab.texts(css(".places dd")) == ["1", "2", "3", "0", "9"]
+  })
+}
+
+test "a certificate lists a search that found everything, and marks nothing"
+    with scenarios, test_tabs {
+  play(() => {
+    (ann, bo, (lena, _)) = (joined("ann"), joined("bo"), invited("lena", :lead))
+    screws = lose_screws(ann, brought: 12, out: 9, missing: 2)
+    for _ in 0..2 { find_as(bo, 1, 1) }
+    take_out(ann, screws, 3)
+    _ = sign_as(lena)
+    tab = ann.open_tab("/clearances/1")
+    expect tab.texts(css("tbody tr > *")) == ["M4 screw", "ann", "12", "12", "0", "0"]
+    expect tab.texts(css(".closed p")) == [
+      "M4 screw, brought by ann: 2 found, 0 not found",
+      "“Dropped”",
+      "Closed when bo found the last piece.",
+    ]
+
+    expect tab.is_visible(
+      "Every item above had been carried out, or confirmed as fixed to the model."
+    )
+  })
+}
+
+test "the form and the certificate list who checked each area, and who closed the search and why"
+    with scenarios, test_tabs {
+  play(() => {
+    (ann, bo, (lena, _)) = (joined("ann"), joined("bo"), invited("lena", :lead))
+    screws = lose_screws(ann, brought: 4, out: 3, missing: 1)
+    for person in [copy ann, copy bo] { walk(person) }
+    close_as(lena, 1)
+    tab = lena.open_tab("/sheet")
+    expect_search_listed(tab)
+    _ = sign_as(lena)
+    expect becomes_true(3s, () => tab.count(css(".closed")) == 0)
+
+    // Nothing that happens later changes it.
+    bo.send(Server.items.report_turned_up(seen_by(bo, screws), 1, "Fan"))
+    take_out(bo, screws, 1)
+    _ = sign_as(lena)
+    tab.visit("/clearances/1")
+    expect_search_listed(tab)
+    expect tab.texts(css("tbody tr > *")) == ["M4 screw", "ann", "4", "4 (1 not found)", "0", "0"]
+    expect tab.has_text(css(".declaration"), "1 piece above wasn't found")
+    tab.visit("/clearances/2")
+    expect tab.count(css(".closed")) == 0
+  })
+}
+
+fn expect_search_listed(tab: BrowserTab) {
+  expect tab.texts(css(".closed article > a")) == ["Search 1"]
+  expect tab.texts(css(".closed dd")) == List.filled(4, Text("ann, bo"))
+  expect tab.texts(css(".closed p")) == [
+    "M4 screw, brought by ann: 0 found, 1 not found",
+    "“Dropped”",
+    "Closed by lena: “Probably never went in”",
+  ]
+}
+
+test "a search for no item outlasts a restart, and is on the next certificate only"
+    with scenarios, test_tabs {
+  play(() => {
+    (ann, bo, (lena, _)) = (joined("ann"), joined("bo"), invited("lena", :lead))
+    _ = sign_as(lena)
+    _ = bo.send(Server.searches.open("Rattle near the fan"))
+    walk(ann)
+    start([])
+    walk(lena)
+    close_as(lena, 1)
+    expect sign_as(lena) == 2 and last_entry(lena) == 12
+    _ = sign_as(lena)
+    listed = [1, 2, 3].map(number => lena.send(Server.clearances.certificate(number)).searches.size)
+    expect listed == [0, 1, 0]
+    tab = ann.open_tab("/clearances/2")
+    expect tab.texts(css(".closed .aim p")) == ["For no item", "“Rattle near the fan”"]
+    expect tab.texts(css(".closed dd")) == List.filled(4, Text("ann, lena"))
+  })
+}
+
+test "a declaration admits what's still not found, whichever run lost it"
+    with scenarios, test_tabs {
+  play(() => {
+    (ann, (lena, _)) = (joined("ann"), invited("lena", :lead))
+    screws = lose_screws(ann, brought: 9, out: 2, missing: 3)
+    lena.send(Server.fixings.confirm(ann.send(Server.fixings.fix(seen_by(ann, screws), 4, "Fin"))))
+    give_up(ann, lena, 1)
+    ann.send(Server.items.report_turned_up(seen_by(ann, screws), 1, "Fan"))
+    take_out(ann, screws, 1)
+    for number in 1..=2 {
+      tab = lena.open_tab("/clearances/{sign_as(lena)}")
+      expect column(tab, 4) == ["5 (2 not found)"]
+      expect tab.has_text(css(".declaration"), "2 pieces above weren't found")
+      expect tab.screen().contains("turned up after their search") == (number == 1)
+    }
+  })
+}

@@ -56,9 +56,9 @@ pub fn State.sign(edit self, tx: Tx, purpose: Purpose) -> Int {
     fail calls.invalid("Something is still unaccounted for, so the tunnel can't be cleared.")
   }
 
-  (number, sheet) = (@clearances.size() + 1, @current_sheet())
+  (number, sheet, searches) = (@clearances.size() + 1, @current_sheet(), @newly_closed())
   entry = @write(tx, :signed(number), purpose)
-  @clearances.insert(number, Clearance { entry, signed: Stamp(tx), purpose, sheet })
+  @clearances.insert(number, Clearance { entry, signed: Stamp(tx), purpose, sheet, searches })
   number
 }
 
@@ -100,6 +100,17 @@ fn State.current_sheet(self) -> List<SheetLine> {
   }
 
   @inside_or_moved(@last_signing()).map(item_id => SheetLine { item_id, count: @count_of(item_id) })
+}
+
+// The searches that have been closed since the last signing, in the order of their closing.
+fn State.newly_closed(self) -> List<Int> {
+  claim every number: Int {
+    result.has(number)
+      == (@searches.row(number)?.closing is some(closing)
+        and @is_after_every_signing(closing.entry))
+  }
+
+  @searches.all_by(it => it.closing_entry).after(@last_signing()).keys()
 }
 
 spec fn State.is_signing(self, entry: Int) -> Bool { @log.row(entry)?.event is some(:signed(_)) }

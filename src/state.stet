@@ -94,11 +94,11 @@ pub data Search {
   where found <= (sought?.quantity else 0)
     and (found == sought?.quantity) == (closing is not none and closing?.reason is none)
 
-pub data SearchIndexes { open: store.Index<Int> }
+pub data SearchIndexes { open: store.Index<Int>, closing_entry: store.Index<Int> }
 
 pub SearchIndexes is store.Indexes<Int, Search> {
   fn add_keys(edit self, _number: Int, search: Search) {
-    if search.closing is none { @open.add(yes) }
+    if search.closing is some(closing) { @closing_entry.add(closing.entry) } else { @open.add(yes) }
   }
 }
 
@@ -148,7 +148,8 @@ pub data Clearance {
   entry: Int,
   signed: Stamp,
   purpose: Text,
-  sheet: List<SheetLine>,  // the counts as they were signed
+  sheet: List<SheetLine>,    // the counts as they were signed
+  searches: List<Int> = [],  // those that were closed since the signing before
 }
 
 // The tunnel's tables are private to this module. Other code reads them through access.stet, and

@@ -455,6 +455,21 @@ test "unless all is found, a lead closes a search, after two people have checked
   }) == rule
 }
 
+test "a clearance lists the searches closed since the one before" {
+  rule = "a clearance lists the searches closed since the one before"
+  var db = walked()
+  db.close_search(tx_of("lena"), 1, "Gone")
+  db.carry_out(tx_of("ann"), screws, 4, "")
+  expect rule_against_clearance(db, row => { row.searches = [1] }) == ""
+  expect rule_against_clearance(db, row => row.searches.clear()) == rule
+  expect rule_against_clearance(db, row => {
+    row.sheet[0].count = Count { carried_in: 6, carried_out: 6 }
+  }) == "a clearance has the counts that were signed for"
+
+  _ = db.sign(tx_of("lena"), "Run 1")
+  expect rule_against_clearance(db, row => { row.searches = [1] }) == rule
+}
+
 test "a piece that wasn't found can't be relabeled as carried out" {
   var lost = walked()
   lost.close_search(tx_of("lena"), 1, "Gone")

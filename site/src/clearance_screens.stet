@@ -5,6 +5,7 @@ import extra/data_table { Query }
 import ../../share/verdicts { Status }
 import ../../src/clearances { ShownClearance }
 import ../../src/status
+import ./search_parts { ClosedSearches }
 import ./sheet_parts { Balance, Ending, SheetTable, admission }
 import ./shell { Shell }
 import ./verdict
@@ -93,7 +94,8 @@ view CertificateScreen(number: Int) at "/clearances/{number}" in Shell {
     </div>
   }
   <div class="card"><Balance rows={@certificate.rows}/></div>
-  <SheetTable rows={@certificate.rows}/>
+  <SheetTable rows={@certificate.rows} is_signed={true}/>
+  <ClosedSearches closed={@certificate.searches} rows={@certificate.rows}/>
   <div class="card declaration">
     <p>
       if admission(@certificate.rows) is some(words) { "{words}. Every other" } else { "Every item above" }

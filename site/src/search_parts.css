@@ -6,6 +6,10 @@ p { margin: 0 }
 .areas .covered { border-color: #2b9a66 }
 dd { margin: 0; overflow-wrap: anywhere }
 
+.closed h3 { font-size: 1.0625em }
+.closed article { --gap: 0.5rem; padding-top: 0.75rem; border-top: 1px solid var(--border); break-inside: avoid }
+.closing { overflow-wrap: anywhere }
+
 @media screen and (max-width: 40rem) {
   .areas { grid-template-columns: repeat(2, minmax(0, 1fr)) }
 }

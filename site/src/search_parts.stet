@@ -1,6 +1,7 @@
 // The views of a search that several screens share.
 import locale
 import ../../share/areas { Area }
+import ../../src/clearances { SheetRow }
 import ../../src/searches { ShownCheck, ShownSearch }
 
 // What it's for, and why it was opened.
@@ -34,4 +35,31 @@ pub view AreaChecks(checks: List<ShownCheck>) {
       </div>
     }
   </dl>
+}
+
+// The searches that a lead signs for, along with these rows.
+pub view ClosedSearches(closed: List<ShownSearch>, rows: List<SheetRow>) {
+  if closed.is_empty() { return }
+
+  <div class="stack closed">
+    <h3>"Searches closed since the signing before"</h3>
+    for search in closed {
+      closing = search.closing else continue
+      <article class="stack">
+        <a class="item-name" href="/searches/{search.number}">"Search {search.number}"</a>
+        <SearchAim search={search}/>
+        <AreaChecks checks={search.checks}/>
+        <p class="closing">
+          if closing.reason is some(reason) {
+            "Closed by {closing.made.name}: “{reason}”"
+          } else {
+            "Closed when {closing.made.name} found the last piece."
+          }
+        </p>
+      </article>
+    }
+    if closed.sum(search => search.unfound) > rows.sum(row => row.not_found) {
+      <p class="muted">"The sheet doesn't mark the pieces that turned up after their search was closed."</p>
+    }
+  </div>
 }

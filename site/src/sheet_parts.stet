@@ -18,15 +18,18 @@ view Term(label: Str, pieces: Int) {
   <div><dt>{label}</dt><dd>{pieces.with_commas()}</dd></div>
 }
 
-// The items that don't balance come first.
-pub view SheetTable(rows: List<SheetRow>) {
+// The items that don't balance come first. A signed sheet has nothing unaccounted for to split up.
+pub view SheetTable(rows: List<SheetRow>, is_signed: Bool) {
   live columns = [
     data_table.column("name", "Item", cell_class: "wrap"),
     data_table.column("brought_by", "Brought by", cell_class: "wrap"),
     data_table.column("carried_in", "In"),
     data_table.column("out", "Out"),
     data_table.column("confirmed", "Fixed"),
-    data_table.column("unaccounted", "Unaccounted"),
+    data_table.column("unaccounted", "Unaccounted", hidden: not is_signed),
+    data_table.column("loose", "Loose", hidden: is_signed),
+    data_table.column("awaiting", "Waiting", hidden: is_signed),
+    data_table.column("missing", "Missing", hidden: is_signed),
   ]
   var sort = ""
   live table = data_table.table(
@@ -49,7 +52,7 @@ pub view SheetTable(rows: List<SheetRow>) {
         </span>
       } else if field == "out" and row.not_found > 0 {
         <span>"{@table.cell_text(row, field)} " <b class="warning">"({row.not_found.with_commas()} not found)"</b></span>
-      } else if field == "unaccounted" and row.unaccounted > 0 {
+      } else if field is "loose" | "awaiting" | "missing" and @table.cell_text(row, field) != "0" {
         <b class="danger">{@table.cell_text(row, field)}</b>
       } else {
         "{@table.cell_text(row, field)}"

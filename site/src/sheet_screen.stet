@@ -5,6 +5,7 @@ import router
 import ../../src/account
 import ../../src/clearances { Sheet }
 import ./layout { Field }
+import ./search_parts { ClosedSearches }
 import ./sheet_parts { Balance, Ending, SheetTable, admission }
 import ./shell { Shell }
 
@@ -32,7 +33,7 @@ view SheetScreen() at "/sheet" in Shell {
       "{@sheet.open_searches.with_noun("search is", "searches are")} open, so nobody can sign yet."
     </p>
   }
-  <SheetTable rows={@sheet.rows}/>
+  <SheetTable rows={@sheet.rows} is_signed={false}/>
   if @unbalanced == 0 and @sheet.open_searches == 0 and @me.may_lead {
     <SignForm sheet={@sheet} name={@me.name} decision={@decision}/>
   }
@@ -53,6 +54,7 @@ view SignForm(sheet: Sheet, name: Str, decision: calls.deciding_on<Int>) {
     if sheet.ending is some(entry) and entry.action is :withdrew | :restarted {
       <div class="alert warning"><Ending entry={entry}/></div>
     }
+    <ClosedSearches closed={sheet.closed_searches} rows={sheet.rows}/>
     <p>
       "I, {name}, declare that "
       if admission(sheet.rows) is some(words) { "{words}, and that every other" } else { "every item above" }
