@@ -4,7 +4,7 @@
 type Person = ann | bo | lena
 type Few = Int where 1 <= it <= 3
 
-// `pick` chooses among the items or the fixings that there are by then.
+// `pick` chooses among the items, fixings or searches that there are by then.
 type Step =
   | bring(quantity: Few)
   | take_away(pick: u8, quantity: Few)
@@ -18,9 +18,25 @@ type Step =
   | declare
   | doubt
   | restart
+  | lose(pick: u8, quantity: Few)
+  | hear_a_rattle
+  | spot(pick: u8, quantity: Few)
+  | look(area: Area, has_seen_newest: Bool)
+  | walk_in_pairs
+  | stop_looking(pick: u8)
+  | wind_up
+  | come_across(pick: u8, quantity: Few)
 
-type Spot = floor | marked(fixing: Int) | checked(fixing: Int) | gone
+type Spot =
+  | floor
+  | marked(fixing: Int)
+  | checked(fixing: Int)
+  | gone
+  | lost(search: Int)
+  | never_found
+
 data Piece { item: Int, spot: Spot }
+data Look { search: Int, area: Area, person: Person }
 
 type Model {
   pieces: List<Piece> = [],
@@ -28,19 +44,25 @@ type Model {
   fixers: Map<Int, Person> = Map(),  // by fixing
   is_signed: Bool = false,
   moved: List<Int> = [],  // the items that have moved since the last signing
+  search_count: Int = 0,
+  open: List<Int> = [],
+  closed: List<Int> = [],  // since the last signing
+  looks: List<Look> = [],
 }
 
 fn Model.sheet(self) -> List<SheetLine> {
   var lines = List<SheetLine>()
   for item_id in 1..=@item_count {
     spots = @pieces.filter(piece => piece.item == item_id).map(piece => piece.spot)
-    if spots.all(spot => spot is :gone) and not @moved.has(item_id) { continue }
+    if spots.all(spot => spot is :gone | :never_found) and not @moved.has(item_id) { continue }
 
     count = Count {
       carried_in: spots.size,
       carried_out: spots.count(spot => spot is :gone),
       awaiting: spots.count(spot => spot is :marked(_)),
       confirmed: spots.count(spot => spot is :checked(_)),
+      missing: spots.count(spot => spot is :lost(_)),
+      not_found: spots.count(spot => spot is :never_found),
     }
 
     lines.push(SheetLine { item_id, count })
@@ -124,11 +146,16 @@ fn take_step(edit db: State, edit model: Model, person: Person, step: Step) {
       if not is_possible { db = before }  // The store undoes a change that fails partway.
     }
     :declare => {
-      is_possible = person is :lena and model.marked() == 0 and model.count_at(:floor) == 0
+      is_possible = person is :lena
+        and model.marked() == 0
+        and model.count_at(:floor) == 0
+        and model.open.is_empty()
       expect is_possible != (db.sign(tx, "Run") fails _)
       if is_possible {
         expect db.clearances.get(db.clearances.size())?.sheet == model.sheet()
+        expect db.clearances.get(db.clearances.size())?.searches == model.closed
         model.moved.clear()
+        model.closed.clear()
         model.is_signed = true
       }
     }
@@ -142,8 +169,77 @@ fn take_step(edit db: State, edit model: Model, person: Person, step: Step) {
       expect db.log.size() == entries
       model.is_signed = false
     }
+    :lose(pick, quantity) => {
+      (item, search) = (model.pick_item(pick), model.search_count + 1)
+      is_possible = model.shift(quantity, :lost(search), it => it == Piece { item, spot: :floor })
+      expect is_possible != (db.open_search(tx, Pieces { item_id: item, quantity }, "Lost") fails _)
+      if is_possible { model.begin_search() }
+    }
+    :hear_a_rattle => {
+      model.begin_search()
+      expect db.open_search(tx, none, "Rattle") == model.search_count
+    }
+    :spot(pick, quantity) => {
+      search = model.pick_search(pick)
+      is_possible = model.shift(quantity, :floor, it => it.spot == :lost(search))
+      expect is_possible != (db.find(tx, search, quantity, "Fan") fails _)
+      if is_possible and model.count_at(:lost(search)) == 0 { model.end_search(search) }
+    }
+    :look(area, has_seen_newest) => {
+      shown = List
+        .filled_by(model.search_count, i => i + 1)
+        .filter(it => has_seen_newest or it != model.search_count)
+      looks = shown
+        .map(search => Look { search, area, person })
+        .filter(look => model.open.has(look.search) and not model.looks.has(look))
+      expect looks.is_empty() == (db.check_area(tx, area, shown) fails _)
+      model.looks.extend(looks)
+    }
+    :walk_in_pairs => {
+      for area in Area.all {
+        for walker in [person, :lena] { take_step(edit db, edit model, walker, :look(area, true)) }
+      }
+    }
+    :stop_looking(pick) => {
+      search = model.pick_search(pick)
+      is_possible = person is :lena and model.open.has(search) and model.is_covered(search)
+      expect is_possible != (db.close_search(tx, search, "Gone") fails _)
+      if is_possible {
+        _ = model.shift_all(:lost(search), :never_found)
+        model.end_search(search)
+      }
+    }
+    // So that a shift with many searches still gets as far as signing.
+    :wind_up => {
+      take_step(edit db, edit model, :bo, :walk_in_pairs)
+      for search in copy model.open {
+        take_step(edit db, edit model, :lena, :stop_looking(u8(search - 1)))
+      }
+    }
+    :come_across(pick, quantity) => {
+      item = model.pick_item(pick)
+      is_possible = model.shift(quantity, :floor, it => it == Piece { item, spot: :never_found })
+      expect is_possible != (db.report_turned_up(tx, item, quantity, "Fan") fails _)
+    }
   }
 }
+
+fn Model.begin_search(edit self) {
+  @search_count += 1
+  @open.push(@search_count)
+  @is_signed = false
+}
+
+fn Model.end_search(edit self, search: Int) {
+  @open.retain(it => it != search)
+  @closed.push(search)
+}
+
+fn Model.is_covered(self, search: Int) -> Bool {
+  Area.all.all(area => Person.all.count(person => @looks.has(Look { search, area, person })) >= 2)
+}
+
+fn Model.pick_search(self, pick: u8) -> Int { Int(pick) % max(@search_count, 1) + 1 }
 
 fn Model.shift_all(edit self, source: Spot, target: Spot) -> Bool {
   @shift(@count_at(source), target, piece => piece.spot == source)
@@ -162,16 +258,37 @@ const opening: List<(Person, Step)> = [
   (:bo, :take_away(1, 1)),
 ]
 
-test "the ledger agrees with a model that follows each piece" (steps: List<(Person, Step)>) {
+// Some shifts go on to a piece that wasn't found, and a search that has one person's checks.
+const searching: List<(Person, Step)> = [
+  (:ann, :bring(3)), (:ann, :lose(2, 1)), (:ann, :wind_up), (:bo, :lose(2, 2)),
+  (:lena, :walk_in_pairs),
+]
+
+// Every shift ends with a signing, whatever has happened in it.
+fn clear_up(edit db: State, edit model: Model) {
+  take_step(edit db, edit model, :lena, :wind_up)
+  for pick in 0..model.fixers.size { take_step(edit db, edit model, :lena, :reject(u8(pick))) }
+  for step in [Step.take_all_away, :declare] { take_step(edit db, edit model, :lena, step) }
+  expect model.is_signed
+}
+
+test "the ledger agrees with a model that follows each piece" (
+  has_searched: Bool,
+  steps: List<(Person, Step)>,
+) {
   var db = State {}, model = Model {}
-  for (person, step) in opening + steps {
+  for (person, step) in opening + (if has_searched { searching } else { [] }) + steps {
     take_step(edit db, edit model, person, step)
     expect db.loose_pieces() == model.count_at(:floor) and db.awaiting_pieces() == model.marked()
     expect (db.standing_signature() is not none) == model.is_signed
     expect db.current_sheet() == model.sheet()
+    expect db.missing_pieces() == model.pieces.count(it => it.spot is :lost(_))
+    expect db.open_search_count() == model.open.size and db.newly_closed() == model.closed
 
     // Nothing that's inside can be missing from the sheet that a lead signs.
     listed = db.current_sheet().map(line => line.item_id)
-    expect model.pieces.all(piece => piece.spot is :gone or listed.has(piece.item))
+    expect model.pieces.all(piece => piece.spot is :gone | :never_found or listed.has(piece.item))
   }
+
+  clear_up(edit db, edit model)
 }
