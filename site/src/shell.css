@@ -17,8 +17,12 @@
 @media screen and (max-width: 76rem) {
   .name { display: none }
 }
-@media (48rem < width <= 58rem) {
+@media (48rem < width <= 68rem) {
   nav :global(svg) { display: none }
+}
+@media (48rem < width <= 56rem) {
+  .brand { display: none }
+  nav :global(a) { padding-inline: 0.375rem }
 }
 
 /* Paper can't follow the count. */
