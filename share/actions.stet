@@ -9,10 +9,10 @@ pub table Action  | label: Str         | verb: Str {
   taken_off       | "Taken off"        | "took off"
   left_with_model | "Left with model"  | "sent out with the model"
   opened          | "Opened a search"  | "opened"
-  found | "Found" | "found"
-  checked | "Checked" | "checked"
-  closed | "Closed a search" | "closed"
-  turned_up | "Turned up" | "reported as turned up"
+  found           | "Found"            | "found"
+  checked         | "Checked"          | "checked"
+  closed          | "Closed a search"  | "closed"
+  turned_up       | "Turned up"        | "reported as turned up"
   signed          | "Signed"           | "signed"
   withdrew        | "Withdrew"         | "withdrew"
   restarted       | "Server restarted" | "restarted, which ended"

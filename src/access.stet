@@ -95,6 +95,8 @@ pub fn State.all_fixings(self, _reader: User) -> List<(Int, Fixing)> { @fixings.
 pub fn State.fixing(self, _reader: User, id: Int) -> Fixing { @find_fixing(id) }
 
 pub fn State.open_searches(self, _reader: User) -> List<(Int, Search)> {
+  claim every number: Int { result.any(it => it.0 == number) == @is_open(number) }
+
   @searches.all_with_key(it => it.open, yes).to_list()
 }
 

@@ -127,6 +127,12 @@ export query certificate(user: User, db: State, number: Int) -> Certificate {
       and every i in 0..lines.size { result.rows[i].is_true_to(lines[i]) }
   }
 
+  claim if succeeds {
+    db.signed_searches(number) is some(numbers)
+      and result.searches.size == numbers.size
+      and every i in 0..numbers.size { result.searches[i].is_true_to(db, numbers[i]) }
+  }
+
   saved =
     db.clearance(user, number) else fail calls.not_found("There's no clearance with that number.")
   Certificate {

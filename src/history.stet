@@ -9,7 +9,11 @@ import ../share/count { Move }
 import ./account { Signature }
 import ./state { Entry, State }
 
-pub type Subject = item(id: Int, name: Text, quantity: Int) | clearance(number: Int) | area(Area) | no_item
+pub type Subject =
+  | item(id: Int, name: Text, quantity: Int)
+  | clearance(number: Int)
+  | area(Area)
+  | no_item
 
 pub data ShownEntry {
   key number: Int,
@@ -56,9 +60,9 @@ table action_for(move: Move) -> Action {
   :taken_off       => :taken_off
   :left_with_model => :left_with_model
   :went_missing    => :opened
-  :found => :found
-  :given_up => :closed
-  :turned_up => :turned_up
+  :found           => :found
+  :given_up        => :closed
+  :turned_up       => :turned_up
 }
 
 pub fn find(db: State, user: User, number: Int) -> ShownEntry? {

@@ -247,10 +247,12 @@ pub State is saved_state.Stored {
     kept_safe = checks.keeps_rule("nothing is unaccounted for in a clear tunnel", is_balanced)
     proved require kept_safe
 
-    kept_none_open = checks.keeps_rule(
-      "no search is open in a clear tunnel",
-      not after.is_clear() or after.open_search_count() == 0,
+    are_closed = after.searches.all_new_values(
+      before.searches,
+      search => search.closing is not none,
+      is_closed => is_closed or not after.is_clear(),
     )
+    kept_none_open = checks.keeps_rule("no search is open in a clear tunnel", are_closed)
     proved require kept_none_open
 
     proved require if before.is_valid() and checks.have_passed() { after.is_valid() }

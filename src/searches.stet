@@ -8,7 +8,7 @@ import ../share/inputs { Location, Quantity, Reason }
 import ./account { Signature }
 import ./history { ShownEntry }
 import ./items { Version }
-import ./state { Pieces, Search, State }
+import ./state { Check, Pieces, Search, State }
 
 pub data Sought { item_id: Int, name: Text, brought_by: Text, quantity: Int }
 
@@ -26,6 +26,14 @@ pub data ShownSearch {
   unfound: Int,  // missing while the search is open, and not found once it's closed
   checks: List<ShownCheck>,
   closing: ShownClosing?,
+}
+
+// Whether it's that search, with the right numbers of pieces found and not found.
+pub spec fn ShownSearch.is_true_to(self, db: State, number: Int) -> Bool {
+  db.saved_search(number) is some(saved)
+    and @number == number
+    and @found == saved.found
+    and @found + @unfound == (saved.sought?.quantity else 0)
 }
 
 fn shown(db: State, user: User, number: Int, search: Search) -> ShownSearch {
@@ -49,6 +57,8 @@ fn shown(db: State, user: User, number: Int, search: Search) -> ShownSearch {
 }
 
 pub fn numbered(db: State, user: User, number: Int) -> ShownSearch {
+  claim if succeeds { result.is_true_to(db, number) }
+
   shown(db, user, number, db.search(user, number))
 }
 
@@ -69,6 +79,18 @@ pub data SearchVersion { number: Int, item: Version? }
 // An open search, with its item's count as it is now.
 pub data OpenSearch { search: ShownSearch, is_covered: Bool, count: Count?, version: SearchVersion }
 
+fn shown_open(db: State, user: User, number: Int, search: Search) -> OpenSearch {
+  claim if succeeds { result.search.number == number }
+
+  item = search.sought.map(it => items.one(user, db, it.item_id))
+  OpenSearch {
+    search: shown(db, user, number, search),
+    is_covered: search.is_covered(),
+    count: item?.count,
+    version: SearchVersion { number, item: item?.version },
+  }
+}
+
 // Oldest first.
 export query list_open(user: User, db: State) -> List<OpenSearch> {
   claim if succeeds {
@@ -77,15 +99,7 @@ export query list_open(user: User, db: State) -> List<OpenSearch> {
     }
   }
 
-  db.open_searches(user).map(((number, search)) => {
-    item = search.sought.map(it => items.one(user, db, it.item_id))
-    OpenSearch {
-      search: shown(db, user, number, search),
-      is_covered: search.is_covered(),
-      count: item?.count,
-      version: SearchVersion { number, item: item?.version },
-    }
-  })
+  db.open_searches(user).map(((number, search)) => shown_open(db, user, number, search))
 }
 
 pub data SearchRecord { search: ShownSearch, history: List<ShownEntry> }
@@ -170,11 +184,7 @@ export mutation find(
 // date isn't refused, since their check is still good for the searches that it has.
 export mutation check_area(edit db: State, edit tx: Tx, area: Area, on_screen: List<Int>) {
   claim if succeeds {
-    every number: Int {
-      db.has_checked(number, tx.user_id, area)
-        == ((old db).has_checked(number, tx.user_id, area)
-          or ((old db).is_open(number) and on_screen.has(number)))
-    }
+    db.has_added_check(old db, Check { area, user_id: tx.user_id }, on_screen)
   }
 
   db.check_area(tx, area, on_screen)

@@ -45,8 +45,17 @@ pub spec fn State.has_no_open_search(self) -> Bool {
 
 pub spec fn State.missing_in(self, number: Int) -> Int { @searches.row(number)?.missing() else 0 }
 
-pub spec fn State.has_checked(self, number: Int, user_id: Text, area: Area) -> Bool {
-  @searches.row(number) is some(search) and search.checks.has(Check { area, user_id })
+spec fn State.has_check(self, number: Int, check: Check) -> Bool {
+  @searches.row(number) is some(search) and search.checks.has(check)
+}
+
+// Whether each open search among `shown` now has this check, and no search has any other new one.
+pub spec fn State.has_added_check(self, before: State, check: Check, shown: [Int]) -> Bool {
+  every number: Int, one: Check {
+    @has_check(number, one)
+      == (before.has_check(number, one)
+        or (one == check and before.is_open(number) and shown.has(number)))
+  }
 }
 
 // ## The steps
@@ -109,18 +118,13 @@ pub fn State.find(edit self, tx: Tx, number: Int, quantity: Quantity, location: 
 // A search that the person hadn't been shown may have been opened after they looked, so this only
 // counts for those in `shown`.
 pub fn State.check_area(edit self, tx: Tx, area: Area, shown: [Int]) {
+  spec asked = Check { area, user_id: tx.user_id }
   spec is_needed = any number in shown {
-    (old self).is_open(number) and not (old self).has_checked(number, tx.user_id, area)
+    (old self).is_open(number) and not (old self).has_check(number, asked)
   }
 
   claim succeeds == (is_crew(tx.role) and is_needed)
-  claim if succeeds {
-    every number: Int {
-      @has_checked(number, tx.user_id, area)
-        == ((old self).has_checked(number, tx.user_id, area)
-          or ((old self).is_open(number) and shown.has(number)))
-    }
-  }
+  claim if succeeds { @has_added_check(old self, asked, shown) }
 
   permit(tx.role, :record)
   check = Check { area, user_id: tx.user_id }
@@ -130,17 +134,33 @@ pub fn State.check_area(edit self, tx: Tx, area: Area, shown: [Int]) {
   }
 
   _ = @write(tx, :checked(area), "", numbers)
-  for number in numbers {
+  for done, number in numbers {
+    invariant every other: Int {
+      @searches.row(other)
+        == if numbers[..done].has(other) {
+          (old self).searches.row(other).map(it => Search { ..it, checks: it.checks + [check] })
+        } else {
+          (old self).searches.row(other)
+        }
+    }
+
     _ = @searches.update(number, search => search.checks.push(check))
   }
 }
 
 // The open searches, of those given, that don't have this check yet.
 fn State.lacking(self, check: Check, among: Set<Int>) -> List<Int> {
+  claim result.all_distinct(number => number)
+  claim every number: Int {
+    result.has(number) == (among.has(number) and @is_open(number) and not @has_check(number, check))
+  }
+
   @searches
     .all_with_key(it => it.open, yes)
     .keys()
-    .filter(number => among.has(number) and not @find_search(number).checks.has(check))
+    .filter(
+      number => among.has(number) and @searches.read(number, it => it.checks.has(check)) == false
+    )
 }
 
 // The pieces that are still missing then count as out, marked as not found.

@@ -22,6 +22,10 @@ pub spec fn State.signed_sheet(self, number: Int) -> List<SheetLine>? {
   @clearances.row(number)?.sheet
 }
 
+pub spec fn State.signed_searches(self, number: Int) -> List<Int>? {
+  @clearances.row(number)?.searches
+}
+
 // The brief's own words. The number out includes the pieces that weren't found.
 pub spec fn State.every_item_balances(self) -> Bool {
   every id: Int {

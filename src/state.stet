@@ -135,6 +135,10 @@ pub data EntryIndexes {
 
 pub EntryIndexes is store.Indexes<Int, Entry> {
   fn add_keys(edit self, _number: Int, entry: Entry) {
+    claim every id: Text {
+      @author.has(id) == ((old @author).has(id) or id == entry.stamp.user_id)
+    }
+
     if entry.item_id() is some(item_id) { @item.add(item_id) }
     @author.add(entry.stamp.user_id)
     for number in entry.searches { @search.add(number) }

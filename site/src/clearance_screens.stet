@@ -98,7 +98,11 @@ view CertificateScreen(number: Int) at "/clearances/{number}" in Shell {
   <ClosedSearches closed={@certificate.searches} rows={@certificate.rows}/>
   <div class="card declaration">
     <p>
-      if admission(@certificate.rows) is some(words) { "{words}. Every other" } else { "Every item above" }
+      if admission(@certificate.rows) is some(words) {
+        "{words}. Every other"
+      } else {
+        "Every item above"
+      }
       " had been carried out, or confirmed as fixed to the model."
     </p>
     <p class="signature">{@clearance.signed.name}</p>

@@ -42,7 +42,9 @@ view Whereabouts(pieces: Count) {
     </div>
     <dl class="places">
       <Figure place={:loose} label="Loose inside" pieces={pieces.at(:loose)}/>
-      if pieces.missing > 0 { <Figure place={:missing} label="Missing" pieces={pieces.missing}/> }
+      if pieces.missing > 0 {
+        <Figure place={:missing} label="Missing" pieces={pieces.missing}/>
+      }
       <Figure place={:awaiting} label="To confirm" pieces={pieces.awaiting}/>
       <Figure place={:on_model} label="Confirmed fixed" pieces={pieces.confirmed}/>
       <Figure place={:outside} label={out_label(pieces.not_found)} pieces={pieces.out()}/>
@@ -56,7 +58,12 @@ view Figure(place: Place, label: Str, pieces: Int) {
 
 view StillInsideButton(item: ShownItem) {
   live decision = calls.deciding_on(item.version)
-  live besides = if item.count.not_found > 0 { ", besides {item.count.not_found} not found" } else { "" }
+  live besides = if item.count.not_found > 0 {
+    ", besides {item.count.not_found} not found"
+  } else {
+    ""
+  }
+
   var is_asking = false
 
   <button on.click={@is_asking = true}><Icon name={icons.undo_2}/>"Correct a carry-out"</button>
@@ -81,7 +88,9 @@ view TurnedUpButton(item: ShownItem) {
   live decision = calls.deciding_on(item.version)
   var is_asking = false
 
-  <button on.click={@is_asking = true}><Icon name={icons.locate_fixed}/>"Record a turning up"</button>
+  <button on.click={@is_asking = true}>
+    <Icon name={icons.locate_fixed}/>"Record a turning up"
+  </button>
   if @is_asking {
     <EntryDialog
       heading="Turned up"

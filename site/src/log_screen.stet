@@ -68,7 +68,9 @@ view EntryCell(entry: ShownEntry, field: Text) {
     "quantity" => if entry.subject is :item(_, _, quantity) { "{quantity}" }
     "note" => <span class="row">
       {entry.note}
-      if entry.action is :closed and entry.subject is :item(_, _, _) { <span class="badge warning">"Not found"</span> }
+      if entry.action is :closed and entry.subject is :item(_, _, _) {
+        <span class="badge warning">"Not found"</span>
+      }
       if entry.ended_clearance is some(number) {
         <span class="badge warning">"Ended clearance {number}"</span>
       }

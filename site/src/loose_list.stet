@@ -126,7 +126,13 @@ view LooseRow(item: ShownItem, may_record: Bool) {
         }
       >
         <CountField label="How many are missing?" most={@left}/>
-        <Field label="What happened?" name="reason" placeholder="Dropped, or miscounted" required autocomplete="off"/>
+        <Field
+          label="What happened?"
+          name="reason"
+          placeholder="Dropped, or miscounted"
+          required
+          autocomplete="off"
+        />
       </EntryDialog>
     }
   </li>

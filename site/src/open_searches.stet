@@ -19,7 +19,9 @@ pub view OpenSearches(listed: List<OpenSearch>, me: Me) {
       <div class="card stack" role="group" aria-labelledby="walk">
         <h3 id="walk">"Which area have you checked?"</h3>
         <div class="walk">
-          for area in Area.all { <CheckButton area={area} numbers={needing(listed, area, me.id)}/> }
+          for area in Area.all {
+            <CheckButton area={area} numbers={needing(listed, area, me.id)}/>
+          }
         </div>
       </div>
     }
@@ -74,12 +76,20 @@ view SearchCard(open: OpenSearch, me: Me) {
         </button>
       }
       if me.may_lead {
-        <button aria-label="Close search {@number}" disabled={not open.is_covered} on.click={@step = :close}>
+        <button
+          aria-label="Close search {@number}"
+          disabled={not open.is_covered}
+          on.click={@step = :close}
+        >
           "Close search"
         </button>
       }
       <small class="muted next">
-        if open.is_covered { "A test lead can close it now." } else { "A test lead can close it once two people have checked each area." }
+        if open.is_covered {
+          "A test lead can close it now."
+        } else {
+          "A test lead can close it once two people have checked each area."
+        }
       </small>
     </div>
     if @step == :find {
@@ -108,7 +118,9 @@ view SearchCard(open: OpenSearch, me: Me) {
       >
         <Field label="Why is it safe to stop?" name="reason" required autofocus autocomplete="off"/>
         if open.search.sought is not none {
-          <p class="muted">"What's missing will count as out, and the certificate will say that it wasn't found."</p>
+          <p class="muted">
+            "What's missing will count as out, and the certificate will say that it wasn't found."
+          </p>
         }
       </EntryDialog>
     }
@@ -137,8 +149,17 @@ pub view OpenSearchButton(...button) {
         @is_asking = false
       }
     >
-      <Field label="Why?" name="reason" placeholder="Rattle near the fan" required autofocus autocomplete="off"/>
-      <p class="muted">"If a piece that was counted in is lost, press Missing beside its item instead."</p>
+      <Field
+        label="Why?"
+        name="reason"
+        placeholder="Rattle near the fan"
+        required
+        autofocus
+        autocomplete="off"
+      />
+      <p class="muted">
+        "If a piece that was counted in is lost, press Missing beside its item instead."
+      </p>
     </EntryDialog>
   }
 }

@@ -16,7 +16,9 @@ pub view SearchAim(search: ShownSearch) {
       <p class="sought">"For no item"</p>
     }
     <p class="reason">"“{search.reason}”"</p>
-    <small class="muted">"Opened by {search.opened.name} · {locale.date_time(search.opened.at)}"</small>
+    <small class="muted">
+      "Opened by {search.opened.name} · {locale.date_time(search.opened.at)}"
+    </small>
   </div>
 }
 
@@ -31,7 +33,9 @@ pub view AreaChecks(checks: List<ShownCheck>) {
       names = checks.filter(check => check.area == area).map(check => copy check.name)
       <div class.covered={names.size >= 2}>
         <dt>{area.label}</dt>
-        <dd>if names.is_empty() { "Not checked" } else { {names.join(", ")} }</dd>
+        <dd>
+          if names.is_empty() { "Not checked" } else { {names.join(", ")} }
+        </dd>
       </div>
     }
   </dl>
@@ -59,7 +63,9 @@ pub view ClosedSearches(closed: List<ShownSearch>, rows: List<SheetRow>) {
       </article>
     }
     if closed.sum(search => search.unfound) > rows.sum(row => row.not_found) {
-      <p class="muted">"The sheet doesn't mark the pieces that turned up after their search was closed."</p>
+      <p class="muted">
+        "The sheet doesn't mark the pieces that turned up after their search was closed."
+      </p>
     }
   </div>
 }

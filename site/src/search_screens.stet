@@ -16,12 +16,18 @@ view SearchesScreen(edit page: Int = 1) at "/searches" in Shell {
   if @found.records.is_empty() { <p class="empty">"Nobody has opened a search yet."</p> }
   for record in @found.records key record.search.number {
     <article class="card stack">
-      <div class="row"><h2>"Search {record.search.number}"</h2><SearchBadge search={record.search}/></div>
+      <div class="row">
+        <h2>"Search {record.search.number}"</h2><SearchBadge search={record.search}/>
+      </div>
       <Story record={record}/>
     </article>
   }
   if @found.page_count > 1 {
-    <Pagination page={@page.clamp(1, @found.page_count)} page_count={@found.page_count} on.change={@page = value}/>
+    <Pagination
+      page={@page.clamp(1, @found.page_count)}
+      page_count={@found.page_count}
+      on.change={@page = value}
+    />
   }
 }
 

@@ -51,7 +51,10 @@ pub view SheetTable(rows: List<SheetRow>, is_signed: Bool) {
           <KindIcon kind={row.kind}/><a class="item-name" href="/items/{row.item_id}">{row.name}</a>
         </span>
       } else if field == "out" and row.not_found > 0 {
-        <span>"{@table.cell_text(row, field)} " <b class="warning">"({row.not_found.with_commas()} not found)"</b></span>
+        <span>
+          "{@table.cell_text(row, field)} "
+          <b class="warning">"({row.not_found.with_commas()} not found)"</b>
+        </span>
       } else if field is "loose" | "awaiting" | "missing" and @table.cell_text(row, field) != "0" {
         <b class="danger">{@table.cell_text(row, field)}</b>
       } else {

@@ -57,7 +57,11 @@ view SignForm(sheet: Sheet, name: Str, decision: calls.deciding_on<Int>) {
     <ClosedSearches closed={sheet.closed_searches} rows={sheet.rows}/>
     <p>
       "I, {name}, declare that "
-      if admission(sheet.rows) is some(words) { "{words}, and that every other" } else { "every item above" }
+      if admission(sheet.rows) is some(words) {
+        "{words}, and that every other"
+      } else {
+        "every item above"
+      }
       " has been carried out, or confirmed as fixed to the model."
     </p>
     <div class="short-form">
