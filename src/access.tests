@@ -25,6 +25,7 @@ test "only an admin can tell what a member's email address is" with scenarios {
   two_worlds.run(play, worlds => {
     (admin, (bo, _)) = (signed_in("admin"), invited("bo"))
     _ = sign_as(invited("lena", :lead).0)
+    find_as(bo, report(bo, bo.send(Server.items.carry_in("Washer", :part, 9)), 5), 1)
     _ = worlds.secretly_either(
       owner: admin,
       outsiders: [bo, anonymous()],

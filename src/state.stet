@@ -135,6 +135,7 @@ pub data EntryIndexes {
 
 pub EntryIndexes is store.Indexes<Int, Entry> {
   fn add_keys(edit self, _number: Int, entry: Entry) {
+    // `has_entry_by` rests on this, which the loop would otherwise hide from its proof.
     claim every id: Text {
       @author.has(id) == ((old @author).has(id) or id == entry.stamp.user_id)
     }
