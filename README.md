@@ -1,15 +1,18 @@
 # Nothing Left in the Tunnel
 
-A wind tunnel's count of every tool and screw that's carried inside. Technicians record what they take in, and later count it out or fix it to the model, where a second person confirms it. When every item balances, a test lead signs a clearance, and the next entry cancels it. So does every start of the server. The app only knows what people record, and isn't wired to the fan.
+A wind tunnel's count of every tool and screw that's carried inside. Technicians record what they take in, and later count it out or fix it to the model, where a second person confirms it. If something is lost, they search the tunnel. When every item balances and no search is open, a test lead signs a clearance, and the next entry cancels it. So does every start of the server. The app only knows what people record, and isn't wired to the fan.
 
 | Screen | What it's for |
 |-|-|
-| Tunnel | The verdict, what's loose and who brought it, and the fixings to confirm |
+| Tunnel | The verdict, the open searches, what's loose and who brought it, and the fixings to confirm |
 | Model | What's fixed and where. Parts come off here, or leave with the model |
-| Sheet | In, out and fixed for each item, with the lead's form to sign |
+| Searches | Every search, newest first, with its history |
+| Sheet | In, out, fixed, loose, waiting and missing for each item, with the lead's form to sign |
 | Clearances | Each one as it was signed, and how it ended, ready to print |
 | Log | Every entry, with a search. Each item has a history of its own too |
 | /door | A full-screen sign for the tunnel's door, which needs no account |
+
+To open a search, press **Missing** beside a loose item, or **Open a search** for something like a rattle. It closes when its last piece is found, or when two people have checked each of the four areas and a lead gives a reason. What's still missing then counts as out, marked "not found". If it turns up later, record that on the item's own screen.
 
 NOTES.md says who may do what, and lists the rules and the open questions.
 
@@ -28,12 +31,14 @@ To check it, run `stet prove --thorough` and `stet test --thorough --scripts`. A
 The proofs take Stet's store on trust, and its word for who is calling. They say nothing of a call that panics, which saves nothing, or of the entries that are lost when a backup is restored.
 
 **Every change that the server can save** keeps these (src/rules.stet):
-- While a clearance stands, every item's number in equals its number out plus its number confirmed as fixed.
+- While a clearance stands, every item's number in equals its number out plus its number confirmed as fixed, and no search is open. The number out includes the pieces that weren't found.
 - A piece counts as fixed only once a second account has confirmed it. Nothing can tell if one person has two crew accounts, so that's up to the admin.
-- Any change to a count cancels the clearance, and adds an entry to the log. Each of an item's numbers is what its entries add up to.
-- Only a test lead can sign, or record that the model has left.
+- A piece only comes to count as not found when a lead closes its search, after two different accounts have checked each area for that search. All that the search hadn't found is then marked so, and stays so until an entry says that it turned up.
+- A search starts with no checks. Each check is in the name of whoever made it, and is never changed or removed. What a search is for never changes, and nor does anything about a closed one.
+- Any change to a count or a search cancels the clearance, and adds an entry to the log. Each of an item's numbers is what its entries add up to, and its number missing is also what its open searches add up to.
+- Only a test lead can sign, record that the model has left, or close a search that hasn't found all of its pieces.
 - Each signing in the log has a clearance of its own, with the same signer, time and purpose. So no later entry can bring an old one back. A withdrawal or a restart names the one that stood.
-- A clearance is never changed. Its sheet has the counts as they were at its signing, lists no item twice, and leaves out none that had a piece inside. Its other items are just those that have moved since the signing before it.
+- A clearance is never changed. Its sheet has the counts as they were at its signing, lists no item twice, and leaves out none that had a piece inside. Its other items are just those that have moved since the signing before it. It lists just the searches that were closed since then.
 - What was carried in, how many and by whom is never changed or removed.
 - The log only grows, and each entry names the technician or lead who made it. The one exception is a restart, which is in nobody's name and has the time at which it was saved.
 - Once someone has made an entry, their name is never changed or removed. Until then, only they or an admin can set it.
@@ -44,43 +49,48 @@ The proofs take Stet's store on trust, and its word for who is calling. They say
 - Recording it leaves no clearance standing, and changes nothing but the log. It adds one entry if a clearance stood, and otherwise none.
 - No signed-in caller can make that entry. A limit in package.stet keeps every other module, and so every visitor's route, from calling the function that does.
 
-**Valid work is accepted** (src/ledger.stet and src/signing.stet):
-- The crew can always carry something in, and withdraw a clearance that stands. A lead can sign just when everything balances.
-- The crew can carry out, correct, fix, confirm, send back and take off just when the pieces are there to move and, for confirming, someone else fixed them. Each moves just those pieces, and makes or loses none.
+**Valid work is accepted** (src/ledger.stet, src/searching.stet and src/signing.stet):
+- The crew can always carry something in, open a search for no item, and withdraw a clearance that stands. A lead can sign just when everything balances and no search is open.
+- The crew can carry out, correct, fix, confirm, send back, take off, report missing, find and record a turning up just when the pieces are there to move and, for confirming, someone else fixed them. Each moves just those pieces, and makes or loses none.
+- The crew can check an area just when an open search that they were shown lacks their check of it. It counts for each of those, and for no other.
+- A lead can close an open search just when two accounts have checked each area. A find closes it just when that was its last piece.
 - A lead can take the model out just when it has fixings and all are confirmed. Whatever is loose stays so.
 - An invitation's name is refused just when another account has it, and it isn't already the invitee's own (src/state.stet). That a refusal mails nothing is only tested.
-- The routes for carrying in, carrying out, correcting, fixing and signing refuse nothing more, apart from a screen that's out of date. That the other routes refuse nothing more is only tested.
-- A carry-out, a correction, a fixing or a signature is refused if its count has changed since it was shown, and so is taking parts off if their fixing's quantity has. Taking the model out is refused unless every fixing on it was shown, with its quantity. The number that's saved is the one that was sent. All of this goes by what the page says that it showed, which is only tested.
-- If the route for confirming, sending back, withdrawing or signing succeeds, it has done that.
+- The routes for carrying in, carrying out, correcting, fixing, opening a search, recording a turning up and signing refuse nothing more, apart from a screen that's out of date. That the other routes refuse nothing more is only tested.
+- A carry-out, a correction, a fixing, a report of missing pieces, a find, a closing, a turning up or a signature is refused if its count has changed since it was shown, and so is taking parts off if their fixing's quantity has. Taking the model out is refused unless every fixing on it was shown, with its quantity. The number that's saved is the one that was sent. All of this goes by what the page says that it showed, which is only tested.
+- If the route for confirming, sending back, checking, closing, withdrawing or signing succeeds, it has done that.
 
-That confirming, sending back, taking off and taking the model out are accepted rests on each count agreeing with its fixings. That's proved from an empty server through every change, and is only checked for rows that another release saved.
+That confirming, sending back, taking off and taking the model out are accepted rests on each count agreeing with its fixings, and the same goes for finding and closing, and its searches. That's proved from an empty server through every change, and is only checked for rows that another release saved.
 
-**What people are told** (src/status.stet, src/clearances.stet, src/items.stet, src/fixings.stet and share/verdicts.stet):
-- The list of what's loose has just the items with a loose piece, each with its name, its count and the account that brought it. The list of fixings leaves none out, though that it's never refused is only tested.
-- The status reports a clearance just when it was signed and there's been no entry since. It gives that clearance's signer and time, and the true numbers of pieces that are loose and waiting.
-- The verdict on that status is "Clear" just when a clearance stands and the screen is in touch, with an answer to its own question that names the same clearance. It's never "Clear" while an item is out of balance. The same goes for saying that a particular clearance stands.
-- A certificate is sent with its own signer's name and time of signing, however it ended.
+**What people are told** (src/status.stet, src/clearances.stet, src/items.stet, src/fixings.stet, src/searches.stet and share/verdicts.stet):
+- The list of what's loose has just the items with a loose piece, each with its name, its count and the account that brought it. The list of fixings leaves none out, and the list of open searches has just those. That these two are never refused is only tested.
+- The status reports a clearance just when it was signed and there's been no entry since. It gives that clearance's signer and time, and the true numbers of pieces that are loose, waiting and missing. Its number of open searches is 0 just when none is open, and is otherwise only tested.
+- The verdict on that status is "Clear" just when a clearance stands and the screen is in touch, with an answer to its own question that names the same clearance. It's never "Clear" while an item is out of balance or a search is open. The same goes for saying that a particular clearance stands.
+- A certificate is sent with its own signer's name and time of signing, however it ended. Each of its rows has the number that was carried out and the number that wasn't found, as they were signed. It has the clearance's searches, each with its numbers found and not found.
 - The status is never refused, and depends on nothing but what's listed here and the time. So it can't give away what an item is, or what anyone wrote.
 
 These stop at the lists and the verdict, and are true as of when the server answered. Drawing them is only tested, and so is deciding whether a screen is in touch.
 
 ## What's checked as it runs
-- Every rule about changes is also checked at each save. The type of a count holds that no more is out or fixed than came in.
-- A release that finds rows which another has saved tests `State.invariants` on them, and won't start if one fails. Those cover the totals, the log's numbering, the tie between signings and clearances, and a clear tunnel's balance. They don't cover old sheets or names.
+- Every rule about changes is also checked at each save. The type of a count holds that no more is out, fixed or missing than came in.
+- A release that finds rows which another has saved tests `State.invariants` on them, and won't start if one fails. Those cover the totals, the log's numbering, the tie between signings and clearances, and a clear tunnel's balance and searches. They don't cover old sheets, checks or names.
 
 ## What's only tested
 - All that the screens draw, including each headline, lamp and color, the sheets, the signer and time on each certificate and in their list, and that a form sends what was typed.
+- That the sheet, an item's screen and a certificate mark what wasn't found, and that the declaration admits it. So are the names of who checked and closed a search, its history, and the log's search and filter.
+- That a check is sent with just the searches that the screen showed.
+- That data from the release before searches opens, with its certificate as it was (test/old_data.sh).
 - That no screen says "Clear" ten seconds after the clearance has ended, even if its news comes late or its clock is set back, nor a second after waking from a longer sleep. The tests stand in for sleep by moving the date while no timer runs.
 - That Back doesn't revive an ended clearance, and that no screen says "Clear" before its script is running (test/first_draw.sh, which needs curl).
 - That someone is stopped if a colleague counts the same pieces while their dialog is open. A limit in package.stet also keeps the page from calling `calls.Seen.of`, which would pass off a live value as what they saw.
 - That a lead is stopped once if the count changes on their open screen, before they sign or take the model out.
-- That each role is refused the routes that aren't theirs, that no other route tells a visitor what the items are, and that only an admin can learn an email address.
+- That each role is refused the routes that aren't theirs, that no other route tells a visitor what the items are or what a search is for, and that only an admin can learn an email address.
 - People acting at once, lost replies, crashes, and starts on a restored copy or a failing disk.
 
 ## Reading the code
-Start at share/count.stet, the arithmetic of one item, and then src/state.stet and its five parts: rules, validity, ledger, signing and access. The tunnel's tables are private to that module. The other files in src/ export what the screens in site/src/ call. share/verdicts.stet turns a status into a verdict, and site/src/verdict.stet decides whether the screen is in touch.
+Start at share/count.stet, the arithmetic of one item, and then src/state.stet and its six parts: rules, validity, ledger, searching, signing and access. The tunnel's tables are private to that module. The other files in src/ export what the screens in site/src/ call. share/verdicts.stet turns a status into a verdict, and site/src/verdict.stet decides whether the screen is in touch.
 
-The page uses Stet's look, data table, combobox, dialogs, menus, toasts and icons. It leaves out tabs, since each screen has its own address. The loose items are a list and not a grouped data table, since each row is a job with two buttons, and has no columns to compare.
+The page uses Stet's look, data table, pagination, combobox, dialogs, menus, toasts and icons. It leaves out tabs, since each screen has its own address. The loose items are a list and not a grouped data table, since each row is a job with its own buttons, and has no columns to compare. Searches are cards for the same reason, and since each has a history under it.
 
 ## Putting it online
 Stet's pages are experimental.
@@ -90,7 +100,7 @@ For a hosting service, run `stet release --verify --target x86_64-linux-gnu` and
 - STET_BEHIND_PROXY=https says that a proxy in front of it handles TLS. With no proxy, as on a local network, set it to `none`. Passwords and cookies then travel unencrypted.
 - DATA is the folder that it saves in, which has to be on a disk that lasts. After the first start, set DATA_THERE=1, so that it won't start empty if that disk is missing. Back it up with `out/backup --from FOLDER --to NEW_FOLDER`, and never with cp.
 - **Every start ends a clearance that stands,** so don't deploy or restart just before a run. If the disk can't take that entry, the server doesn't start. A network outage alone ends nothing.
-- **A restore loses the entries that were made after the backup, and may reuse clearance numbers,** so a printed certificate may share its number with a later one. Entry and item numbers are reused too. After any restore, have everyone reload their screens, search the tunnel and record what's inside. The screens only warn of this if a clearance stood in the backup.
-- Once the log has a restart in it, a release from before such entries won't open the data.
+- **A restore loses the entries that were made after the backup, and may reuse clearance numbers,** so a printed certificate may share its number with a later one. Entry, item and search numbers are reused too. After any restore, have everyone reload their screens, search the tunnel and record what's inside. The screens only warn of this if a clearance stood in the backup.
+- Once this release has saved an entry, even a restart, an earlier release won't open the data. So take a backup before you deploy it.
 - ADMIN_EMAIL and ADMIN_PASSWORD add an admin. Use an address that's yours, since its mail can reset the password. If no admin can sign in, a new address adds another.
 - SMTP is the mail relay's HOST:PORT, and SMTP_LOGIN is user:password@HOST if it needs a login. MAIL_FROM is the sender's address, and SITE_URL is where a mail's links lead.
