@@ -62,7 +62,7 @@ proof fn sum_without_zeros(whole: [Int], some_of: [Int], term: fn(Int) -> Int) {
 
   if whole.size > 0 {
     if some_of.find(whole[0]) is some(at) {
-      sum_without(some_of, at, term)
+      sum_without(some_of, at, term)  // Both sums lose that one term.
       sum_without_zeros(whole[1..], some_of.without(at), term)
     } else {
       sum_without_zeros(whole[1..], some_of, term)

@@ -24,8 +24,10 @@ test "only an admin can tell what a member's email address is" with scenarios {
   set_time_limit(5m)
   two_worlds.run(play, worlds => {
     (admin, (bo, _)) = (signed_in("admin"), invited("bo"))
+    washer = bo.send(Server.items.carry_in("Washer", :part, 1))
+    find_as(bo, report(bo, washer, 1), 1)
+    take_out(bo, washer, 1)
     _ = sign_as(invited("lena", :lead).0)
-    find_as(bo, report(bo, bo.send(Server.items.carry_in("Washer", :part, 9)), 5), 1)
     _ = worlds.secretly_either(
       owner: admin,
       outsiders: [bo, anonymous()],

@@ -152,7 +152,7 @@ fn State.last_signing(self) -> Int {
   claim every entry: Int { (entry > result) == @is_after_every_signing(entry) }
 
   for number in reverse 1..=@log.size() {
-    invariant @is_after_every_signing(number + 1)
+    invariant @is_after_every_signing(number + 1)  // None of the later entries is a signing.
 
     if @log.read(number, entry => entry.event) is some(:signed(_)) { return number }
   }
