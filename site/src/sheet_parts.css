@@ -15,4 +15,10 @@ dd { margin: 0; font-size: 1.75rem; font-weight: 700; font-variant-numeric: tabu
 }
 .balance div:last-child::before { content: "=" }
 
+/* On paper or a tablet, the last column, Missing, would otherwise be out of sight. */
+@media print, (48rem < width <= 64rem) {
+  .sheet :global(:is(th, td)) { min-width: 0; padding-inline: 0.25rem }
+  .sheet :global(b.warning) { display: block }
+}
+
 .ending { overflow-wrap: anywhere }

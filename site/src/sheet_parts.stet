@@ -44,7 +44,12 @@ pub view SheetTable(rows: List<SheetRow>, is_signed: Bool) {
   // A sheet is signed and printed as a whole.
   tested claim @table.page.size == rows.size
 
-  <data_table.Table table={@table} label="Count sheet" empty="Nothing inside, and nothing moved.">
+  <data_table.Table
+    table={@table}
+    class="sheet"
+    label="Count sheet"
+    empty="Nothing inside, and nothing moved."
+  >
     view cell(row, field) {
       if field == "name" {
         <span class="with-icon">
