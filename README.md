@@ -101,6 +101,6 @@ For a hosting service, run `stet release --verify --target x86_64-linux-gnu` and
 - DATA is the folder that it saves in, which has to be on a disk that lasts. After the first start, set DATA_THERE=1, so that it won't start empty if that disk is missing. Back it up with `out/backup --from FOLDER --to NEW_FOLDER`, and never with cp.
 - **Every start ends a clearance that stands,** so don't deploy or restart just before a run. If the disk can't take that entry, the server doesn't start. A network outage alone ends nothing.
 - **A restore loses the entries that were made after the backup, and may reuse clearance numbers,** so a printed certificate may share its number with a later one. Entry, item and search numbers are reused too. After any restore, have everyone reload their screens, search the tunnel and record what's inside. The screens only warn of this if a clearance stood in the backup.
-- Once this release has saved an entry, even a restart, an earlier release won't open the data. So take a backup before you deploy it.
+- Once the log has a restart or a search in it, a release from before such entries won't open the data.
 - ADMIN_EMAIL and ADMIN_PASSWORD add an admin. Use an address that's yours, since its mail can reset the password. If no admin can sign in, a new address adds another.
 - SMTP is the mail relay's HOST:PORT, and SMTP_LOGIN is user:password@HOST if it needs a login. MAIL_FROM is the sender's address, and SITE_URL is where a mail's links lead.
