@@ -77,7 +77,8 @@ These stop at the lists and the verdict, and are true as of when the server answ
 
 ## What's only tested
 - All that the screens draw, including each headline, lamp and color, the sheets, the signer and time on each certificate and in their list, and that a form sends what was typed.
-- That the sheet, an item's screen and a certificate mark what wasn't found, and that the declaration admits it. So are the names of who checked and closed a search, its history, and the log's search and filter.
+- That the sheet, an item's screen and a certificate mark what wasn't found, and that the declaration admits it.
+- The names shown for who checked and closed a search, its history, and the log's search and filter.
 - That a check is sent with just the searches that the screen showed.
 - That data from the release before searches opens, with its certificate as it was (test/old_data.sh).
 - That no screen says "Clear" ten seconds after the clearance has ended, even if its news comes late or its clock is set back, nor a second after waking from a longer sleep. The tests stand in for sleep by moving the date while no timer runs.
