@@ -1,10 +1,9 @@
 # Notes
 
 ## Open questions
-- **Should a piece that was never found be on every later certificate?** It counts as out, so its
-  item leaves the sheet after the next signing, unless it has pieces on the model or moves again. A
-  lead who signs a second time, as after a restart, then sees no sign of it. The alternative is to
-  keep the item on every sheet until the piece turns up.
+- **Should old records take an item's corrected name?** The ticket says that the item goes by its
+  new name "from then on", and rules 7, 8 and 16 say that the log, a clearance and a closed search
+  never change. So those keep the name of their time, even a wrong one, and link to the item.
 
 ## Who may do what
 | | Visitor | Observer | Technician | Test lead | Admin |
@@ -13,6 +12,7 @@
 | See the items, the searches, the log and past clearances | | yes | yes | yes | yes |
 | Record, confirm someone else's fixing, and withdraw a clearance | | | yes | yes | |
 | Open a search, check an area, and record what was found or turned up | | | yes | yes | |
+| Correct an item's name | | | yes | yes | |
 | Sign a clearance, close a search, and record that the model has left | | | | yes | |
 | See email addresses, invite people, give roles and disable accounts | | | | | yes |
 
@@ -25,7 +25,8 @@ Technicians and test leads are "the crew". An admin who also works in the tunnel
 3. Any later entry cancels the clearance, and no count changes without an entry.
 4. Only a test lead signs a clearance, and only for the count that they were shown.
 5. No more of an item is out, fixed or missing than was carried in.
-6. What was carried in, how many and by whom is never changed or removed.
+6. What was carried in, how many and by whom is never changed or removed. An item's name can be
+   corrected, but the name that it was carried in under is never lost.
 7. The log is never rewritten. Apart from the entry for a restart, every entry is in the name of the
    crew member who made it. That name is never changed or removed afterward, even to correct it.
 8. A clearance has its own entry in the log, and the counts as they were signed. It's never changed,
@@ -39,6 +40,7 @@ Technicians and test leads are "the crew". An admin who also works in the tunnel
     reported missing, and a lead has closed its search.
 15. No certificate passes off a piece that wasn't found as one that was carried out.
 16. A closed search never changes.
+17. Correcting a name changes no count, and no other item.
 
 ## Other rules
 - Nobody joins without an invitation.
@@ -80,12 +82,28 @@ Technicians and test leads are "the crew". An admin who also works in the tunnel
 - The count sheet has every item with a piece inside, and every item that has moved since the
   last signing, whether or not that clearance still stands. While it does, the first screen shows its
   totals as they were signed.
+- A piece that was never found doesn't keep its item on later sheets. Searches keeps the record.
 - A screen asks for the status every two seconds while it's in view. It says "Status unknown" if
   nothing that it asked in the last ten seconds has been answered.
 - A screen says "Checking" in place of "Clear" until such an answer has named that clearance.
 - A number of pieces isn't filled in for you, unless it can only be one.
 - A carry-out that was a mistake can be corrected at any time, which makes the pieces loose again.
   That doesn't cover pieces that weren't found.
+
+## Correcting an item's name
+- Anyone in the crew may correct any item, as often as needed, even one that's all out. The new name
+  has the limits of a carry-in's, and may be another item's. It's refused if it's exactly the
+  present name, so a change of case or spacing is a correction.
+- A correction is one entry, which gives the name before and the name after. It cancels the
+  clearance, and puts the item on the next sheet as if it had moved.
+- The person is stopped once if there's been an entry for that item since it was shown. A correction
+  likewise stops someone who's counting that item, taking it off or taking the model out. It doesn't
+  stop a confirmation, a sending back or a check, or undo one.
+- From then on the item goes by its new name, in the suggestions too. The old name is still
+  suggested if another item has it. The item's screen says what it was carried in as, if that differs.
+- An entry keeps the name that its item had when it was made, and the log's search goes by that. A
+  certificate keeps the names that were signed for, and a closed search the name at its closing.
+  Where a sheet has another name for a closed search's item, the search gives that too.
 
 ## Searches
 - A search has a reason, and is for some of one item's loose pieces or for no item. Searches are
@@ -101,10 +119,11 @@ Technicians and test leads are "the crew". An admin who also works in the tunnel
 - Pieces that turn up are recorded on the item, and are loose again. Their search and any earlier
   certificate still say that they weren't found.
 - Opening, finding, checking, closing and turning up are one entry each.
-- Someone who reports, finds, closes or records a turning up is stopped once if that item's count has
-  changed since it was shown. A check changes no count, so it stops none of those.
+- Someone who reports, finds, closes or records a turning up is stopped once if that item's count or
+  name has changed since it was shown. A check changes neither, so it stops none of those.
 - While a search is open the verdict is "Not clear", with the numbers of open searches and missing
-  pieces. That's all that a visitor learns of searches.
+  pieces. That's all that a visitor learns of searches. The drawing of the tunnel labels any missing
+  pieces, as "2 missing", on the first screen and the door sign.
 - The form for signing and the certificate list each search closed since the signing before.
 - The declaration says how many of the sheet's pieces weren't found, if any. That includes one from
   an earlier run whose item is still on the sheet, and leaves out one that has since turned up.
