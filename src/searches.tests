@@ -65,6 +65,9 @@ pub fn give_up(other: TestClient, lead: TestClient, number: Int) {
 
 pub fn last_entry(person: TestClient) -> Int { person.send(Server.clearances.sheet()).last_entry }
 
+// What's written on the drawing of the tunnel.
+pub fn labels(tab: BrowserTab) -> List<Text> { tab.texts(css("svg text")) }
+
 test "missing pieces can't be carried out, fixed or reported again" with scenarios, test_tabs {
   play(() => {
     ann = joined("ann")
@@ -86,6 +89,21 @@ test "missing pieces can't be carried out, fixed or reported again" with scenari
       () => explanation(door) == "2 searches are open, and 3 pieces are missing.",
     )
     expect headline(door) == "Not clear"
+  })
+}
+
+test "the drawings label the missing pieces, for as long as there are any"
+    with scenarios, test_tabs {
+  play(() => {
+    ann = joined("ann")
+    _ = lose_screws(ann, brought: 5, out: 3, missing: 2)
+    _ = ann.send(Server.searches.open("Rattle"))
+    tab = if each(true, false) { ann.open_tab("/") } else { open_tab("/door") }
+    expect labels(tab) == ["2 missing"]
+    find_as(ann, 1, 1)
+    expect becomes_true(3s, () => labels(tab) == ["1 loose", "1 missing"])
+    find_as(ann, 1, 1)
+    expect becomes_true(3s, () => labels(tab) == ["2 loose"])
   })
 }
 

@@ -9,3 +9,4 @@
 text { font-size: 17px; font-weight: 600; text-anchor: middle }
 .loose { fill: var(--lamp-red) }
 .awaiting { fill: var(--lamp-amber) }
+.missing { fill: #e9d5ff }

@@ -15,6 +15,7 @@ pub view TunnelDrawing(shown: Verdict, latest: Status) {
     if shown is :unbalanced {
       <LoosePieces count={latest.loose}/>
       <AwaitingPieces count={latest.awaiting}/>
+      <MissingPieces count={latest.missing}/>
     }
   </svg>
 }
@@ -74,5 +75,12 @@ view AwaitingPieces(count: Int) {
   for i in 0..min(count, most_rings) { <circle class="ring" cx={250 + 12 * i} cy="89" r="4.5"/> }
   if count > 0 {
     <text class="awaiting" x="310" y="26">"{count.with_commas()} to confirm"</text>
+  }
+}
+
+// Nobody knows where these are, so they have only a label.
+view MissingPieces(count: Int) {
+  if count > 0 {
+    <text class="missing" x="276" y="65">"{count.with_commas()} missing"</text>
   }
 }
