@@ -13,6 +13,7 @@ pub table Action  | label: Str         | verb: Str {
   checked         | "Checked"          | "checked"
   closed          | "Closed a search"  | "closed"
   turned_up       | "Turned up"        | "reported as turned up"
+  corrected_name  | "Corrected a name" | "corrected the name"
   signed          | "Signed"           | "signed"
   withdrew        | "Withdrew"         | "withdrew"
   restarted       | "Server restarted" | "restarted, which ended"

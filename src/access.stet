@@ -82,13 +82,18 @@ pub fn State.unbalanced_items(self, _reader: User) -> List<(Int, Item)> {
   @items.all_with_key(it => it.unbalanced, yes).to_list()
 }
 
-pub fn State.newest_items(self, _reader: User, limit: Int) -> List<Item> {
-  @items.all().reversed().limit(limit).values()
+pub fn State.newest_items(self, _reader: User, limit: Int) -> List<(Int, Item)> {
+  @items.all().reversed().limit(limit).to_list()
 }
 
 pub fn State.item(self, _reader: User, id: Int) -> Item {
   @items.get(id) else fail calls.not_found("There's no item with that number.")
 }
+
+pub fn State.item_name(self, _reader: User, id: Int) -> Text { @name_at(id, @log.size()) }
+
+// The name that it had once that entry had been made.
+pub fn State.item_name_at(self, _reader: User, id: Int, entry: Int) -> Text { @name_at(id, entry) }
 
 pub fn State.all_fixings(self, _reader: User) -> List<(Int, Fixing)> { @fixings.all().to_list() }
 

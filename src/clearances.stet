@@ -44,12 +44,13 @@ spec fn SheetRow.is_true_to(self, line: SheetLine) -> Bool {
     and @not_found == line.count.at(:not_found)
 }
 
-fn sheet_row(db: State, user: User, line: SheetLine) -> SheetRow {
+// The item has the name that it had at the entry `as_of`.
+fn sheet_row(db: State, user: User, line: SheetLine, as_of: Int) -> SheetRow {
   SheetLine { item_id, count } = line
   item = db.item(user, item_id)
   SheetRow {
     item_id,
-    name: item.name,
+    name: db.item_name_at(user, item_id, as_of),
     kind: item.kind,
     brought_by: account.name_of(db, item.brought.user_id),
     carried_in: count.carried_in,
@@ -64,10 +65,10 @@ fn sheet_row(db: State, user: User, line: SheetLine) -> SheetRow {
 }
 
 export query sheet(user: User, db: State) -> Sheet {
-  standing_clearance = db.standing_clearance()
+  (standing_clearance, last_entry) = (db.standing_clearance(), db.entry_count(user))
   Sheet {
-    rows: db.sheet(user).map(line => sheet_row(db, user, line)),
-    last_entry: db.entry_count(user),
+    rows: db.sheet(user).map(line => sheet_row(db, user, line, last_entry)),
+    last_entry,
     open_searches: db.open_search_count(),
     closed_searches: db.searches_to_sign_for(user).map(it => searches.numbered(db, user, it)),
     standing_clearance,
@@ -137,7 +138,7 @@ export query certificate(user: User, db: State, number: Int) -> Certificate {
     db.clearance(user, number) else fail calls.not_found("There's no clearance with that number.")
   Certificate {
     clearance: shown(db, user, number, saved),
-    rows: saved.sheet.map(line => sheet_row(db, user, line)),
+    rows: saved.sheet.map(line => sheet_row(db, user, line, saved.entry)),
     searches: saved.searches.map(it => searches.numbered(db, user, it)),
   }
 }

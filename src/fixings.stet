@@ -23,7 +23,7 @@ fn shown(db: State, user: User, id: Int, fixing: Fixing) -> ShownFixing {
   ShownFixing {
     id,
     item_id: fixing.item_id,
-    name: db.item(user, fixing.item_id).name,
+    name: db.item_name(user, fixing.item_id),
     quantity: fixing.quantity,
     location: fixing.location,
     fixed: account.signature(db, fixing.fixed),

@@ -11,6 +11,7 @@ import ./state { Entry, State }
 
 pub type Subject =
   | item(id: Int, name: Text, quantity: Int)
+  | renamed_item(id: Int, before: Text, after: Text)
   | clearance(number: Int)
   | area(Area)
   | no_item
@@ -27,10 +28,17 @@ pub data ShownEntry {
 
 pub ShownEntry is fields.Fields
 
+// An item has the name that it had then, so that correcting it doesn't rewrite the log.
 fn shown(db: State, user: User, number: Int, entry: Entry) -> ShownEntry {
   (action, subject): (Action, Subject) = match entry.event {
-    :carried_in(id, quantity) => (:carried_in, :item(id, db.item(user, id).name, quantity))
-    :moved(id, move, quantity) => (action_for(move), :item(id, db.item(user, id).name, quantity))
+    :carried_in(id, quantity) =>
+      (:carried_in, :item(id, db.item_name_at(user, id, number), quantity))
+    :moved(id, move, quantity) =>
+      (action_for(move), :item(id, db.item_name_at(user, id, number), quantity))
+    :corrected_name(id) => {
+      before = db.item_name_at(user, id, number - 1)
+      (:corrected_name, :renamed_item(id, before, db.item_name_at(user, id, number)))
+    }
     :signed(clearance) => (:signed, :clearance(clearance))
     :withdrew(clearance) => (:withdrew, :clearance(clearance))
     :restarted(clearance) => (:restarted, :clearance(clearance))
@@ -110,6 +118,7 @@ fn ShownEntry.matches(self, words: [Text], actions: [Text]) -> Bool {
 
   subject = match @subject {
     :item(_, name, _) => copy name
+    :renamed_item(_, before, after) => "{before} {after}"
     :clearance(number) => "clearance {number}"
     :area(area) => area.label
     :no_item => ""

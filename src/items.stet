@@ -16,10 +16,10 @@ pub data ShownItem {
   version: Version,
 }
 
-fn shown(db: State, id: Int, item: Item) -> ShownItem {
+fn shown(db: State, user: User, id: Int, item: Item) -> ShownItem {
   ShownItem {
     id,
-    name: item.name,
+    name: db.item_name(user, id),
     kind: item.kind,
     brought: account.signature(db, item.brought),
     count: item.count,
@@ -32,14 +32,14 @@ export query loose(user: User, db: State) -> List<ShownItem> {
   claim succeeds and every id: Int { result.any(it => it.id == id) == (db.pieces(id, :loose) > 0) }
   claim succeeds and every it in result {
     db.saved_item(it.id) is some(item)
-      and it.name == item.name
+      and db.goes_by(it.id, it.name)
       and it.count == item.count
       and it.brought.user_id == item.brought.user_id
   }
 
   db.unbalanced_items(user)
     .filter(((_, item)) => item.count.at(:loose) > 0)
-    .map(((id, item)) => shown(db, id, item))
+    .map(((id, item)) => shown(db, user, id, item))
 }
 
 pub data Suggestion { name: Text, kind: Kind }
@@ -49,17 +49,17 @@ const items_to_suggest_from = 1_000
 // The names that have been used lately, newest first.
 export query suggestions(user: User, db: State) -> List<Suggestion> {
   var found = Map<Text, Suggestion>()
-  for item in db.newest_items(user, items_to_suggest_from) {
-    _ = found.get_or_insert(text_search.fold(item.name), Suggestion {
-      name: item.name,
-      kind: item.kind,
-    })
+  for (id, item) in db.newest_items(user, items_to_suggest_from) {
+    name = db.item_name(user, id)
+    _ = found.get_or_insert(text_search.fold(name), Suggestion { name, kind: item.kind })
   }
 
   found.values()
 }
 
-export query one(user: User, db: State, id: Int) -> ShownItem { shown(db, id, db.item(user, id)) }
+export query one(user: User, db: State, id: Int) -> ShownItem {
+  shown(db, user, id, db.item(user, id))
+}
 
 // Returns the new item's number.
 export mutation carry_in(

@@ -66,7 +66,7 @@ pub fn State.carry_in(edit self, tx: Tx, name: ItemName, kind: Kind, quantity: Q
   id = @items.size() + 1
   last_entry = @write(tx, :carried_in(id, quantity), "")
   count = Count { carried_in: quantity }
-  @items.insert(id, Item { name, kind, brought: Stamp(tx), count, last_entry })
+  @items.insert(id, Item { carried_in_as: name, kind, brought: Stamp(tx), count, last_entry })
   id
 }
 

@@ -3,6 +3,7 @@
 
 type Person = ann | bo | lena
 type Few = Int where 1 <= it <= 3
+type Label = screw | shim | torch
 
 // `pick` chooses among the items, fixings or searches that there are by then.
 type Step =
@@ -26,6 +27,7 @@ type Step =
   | stop_looking(pick: u8)
   | wind_up
   | come_across(pick: u8, quantity: Few)
+  | relabel(pick: u8, label: Label)
 
 type Spot =
   | floor
@@ -48,6 +50,7 @@ type Model {
   open: List<Int> = [],
   closed: List<Int> = [],  // since the last signing
   looks: List<Look> = [],
+  labels: List<Label> = [],  // item 1's first
 }
 
 fn Model.sheet(self) -> List<SheetLine> {
@@ -92,9 +95,10 @@ fn take_step(edit db: State, edit model: Model, person: Person, step: Step) {
   tx = tx_of(person.name)
   match step {
     :bring(quantity) => {
-      item = db.carry_in(tx, "Screw", :part, quantity)
+      item = db.carry_in(tx, "screw", :part, quantity)
       for _ in 0..quantity { model.pieces.push(Piece { item, spot: :floor }) }
       model.item_count += 1
+      model.labels.push(:screw)
       model.is_signed = false
       model.moved.push(item)
     }
@@ -221,6 +225,16 @@ fn take_step(edit db: State, edit model: Model, person: Person, step: Step) {
       is_possible = model.shift(quantity, :floor, it => it == Piece { item, spot: :never_found })
       expect is_possible != (db.report_turned_up(tx, item, quantity, "Fan") fails _)
     }
+    :relabel(pick, label) => {
+      item = model.pick_item(pick)
+      is_possible = model.labels[item - 1] != label
+      expect is_possible != (db.correct_name(tx, item, label.name) fails _)
+      if is_possible {
+        model.labels[item - 1] = label
+        model.is_signed = false
+        model.moved.push(item)
+      }
+    }
   }
 }
 
@@ -277,6 +291,7 @@ test "the ledger agrees with a model that follows each piece" (
   steps: List<(Person, Step)>,
 ) {
   var db = State {}, model = Model {}
+  var labels_at = Map<Int, List<Label>>()  // by the entry that was then the newest
   for (person, step) in opening + (if has_searched { searching } else { [] }) + steps {
     take_step(edit db, edit model, person, step)
     expect db.loose_pieces() == model.count_at(:floor) and db.awaiting_pieces() == model.marked()
@@ -288,7 +303,15 @@ test "the ledger agrees with a model that follows each piece" (
     // Nothing that's inside can be missing from the sheet that a lead signs.
     listed = db.current_sheet().map(line => line.item_id)
     expect model.pieces.all(piece => piece.spot is :gone | :never_found or listed.has(piece.item))
+    labels_at[db.log.size()] = model.labels
   }
 
   clear_up(edit db, edit model)
+
+  // Whatever has been corrected since, each item still has the name that it had at each step.
+  for entry, labels in labels_at {
+    for i, label in labels { expect db.name_at(i + 1, entry) == label.name }
+  }
+
+  expect db.items.all().values().all(item => item.carried_in_as == "screw")
 }

@@ -9,7 +9,7 @@ pub State is saved_state.Stored {
 
   fn rules(before: State, after: State, edit tx: saved_state.Tx) {
     // A new table won't compile until it's listed here.
-    State { names, items, fixings, log, clearances, searches } = after
+    State { names, items, fixings, log, clearances, searches, corrections } = after
 
     only_own_name = names.all_changes(before.names, (member_id, _, _) => member_id == tx.user_id)
     kept_own_name = tx.keeps_rule(
@@ -67,6 +67,26 @@ pub State is saved_state.Stored {
 
     kept_logged = tx.keeps_rule("no count changes without an entry", is_logged(before, after))
     proved require kept_logged
+
+    // So no earlier entry, certificate or closed search is ever given another name.
+    is_newly_entered = corrections.all_changes(before.corrections, ((id, entry), was, _) => {
+      was is none
+        and entry > before.log.size()
+        and log.get(entry)?.event == Event.corrected_name(id)
+    })
+
+    kept_corrections = tx.keeps_rule(
+      "a name is corrected by a new entry, and that's never changed",
+      is_newly_entered,
+    )
+    proved require kept_corrections
+
+    is_alone = corrections.all_changes(
+      before.corrections,
+      ((id, _), _, _) => changes_only_name(before, after, id),
+    )
+    kept_others = tx.keeps_rule("correcting a name changes no count, and no other item", is_alone)
+    proved require kept_others
 
     is_checked =
       fixings.all_changes(before.fixings, (_, was, fixing) => takes_two(was, fixing, Stamp(tx)))
@@ -286,10 +306,17 @@ fn is_logged(before: State, after: State) -> Bool {
 fn keeps_origin(old_item: Item?, new_item: Item?, stamp: Stamp) -> Bool {
   item = new_item else return false
   was = old_item else return item.brought == stamp
-  item.name == was.name
+  item.carried_in_as == was.carried_in_as
     and item.kind == was.kind
     and item.brought == was.brought
     and item.count.carried_in == was.count.carried_in
+}
+
+fn changes_only_name(before: State, after: State, item_id: Int) -> Bool {
+  after.corrections.all_changes(before.corrections, ((id, _), _, _) => id == item_id)
+    and after.items.all_changes(before.items, (id, was, item) => {
+      id == item_id and item?.count == was?.count
+    })
 }
 
 fn takes_two(old_fixing: Fixing?, new_fixing: Fixing?, stamp: Stamp) -> Bool {

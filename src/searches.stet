@@ -37,9 +37,11 @@ pub spec fn ShownSearch.is_true_to(self, db: State, number: Int) -> Bool {
 }
 
 fn shown(db: State, user: User, number: Int, search: Search) -> ShownSearch {
+  // A closed search never changes, even if its item's name does.
+  as_of = search.closing?.entry else db.entry_count(user)
   ShownSearch {
     number,
-    sought: search.sought.map(pieces => sought(db, user, pieces)),
+    sought: search.sought.map(pieces => sought(db, user, pieces, as_of)),
     reason: search.reason,
     opened: account.signature(db, search.opened),
     found: search.found,
@@ -62,12 +64,12 @@ pub fn numbered(db: State, user: User, number: Int) -> ShownSearch {
   shown(db, user, number, db.search(user, number))
 }
 
-fn sought(db: State, user: User, pieces: Pieces) -> Sought {
+fn sought(db: State, user: User, pieces: Pieces, as_of: Int) -> Sought {
   Pieces { item_id, quantity } = pieces
   item = db.item(user, item_id)
   Sought {
     item_id,
-    name: item.name,
+    name: db.item_name_at(user, item_id, as_of),
     brought_by: account.name_of(db, item.brought.user_id),
     quantity,
   }

@@ -1,11 +1,12 @@
 // What the server saves. rules.stet and validity.stet have the rules that every change follows,
-// ledger.stet, searching.stet and signing.stet make the changes, and access.stet says who may see
-// and do what.
+// ledger.stet, naming.stet, searching.stet and signing.stet make the changes, and access.stet says
+// who may see and do what.
 //
 // What people type is saved as plain Text. It can't be rewritten, so it has to outlast a stricter
 // check on new input.
 part access
 part ledger
+part naming
 part rules
 part searching
 part signing
@@ -36,12 +37,14 @@ pub data Stamp { user_id: Text, at: Moment }
 
 // One or more pieces of the same thing, which someone carried in together.
 pub data Item {
-  name: Text,
+  carried_in_as: Text,  // It may have been corrected since, so get its name from `State.item_name`.
   kind: Kind,
   brought: Stamp,
   count: Count,
   last_entry: Int,  // the number of the newest entry about it
 }
+
+pub Item is store.Row { carried_in_as as "name" }
 
 pub data ItemIndexes {
   unbalanced: store.Index<Int>,
@@ -110,7 +113,8 @@ pub type Event =
   | restarted(clearance: Int)  // The server started while it stood. The stamp has no user's id.
   | opened                     // a search for no item. One for an item is a move of its pieces.
   | checked(area: Area)
-  | closed  // a search for no item, likewise
+  | closed                        // a search for no item, likewise
+  | corrected_name(item_id: Int)  // `State.corrections` has the name.
 
 // One line of the log.
 pub data Entry {
@@ -122,7 +126,7 @@ pub data Entry {
 
 pub fn Entry.item_id(self) -> Int? {
   match @event {
-    :carried_in(item_id, _) | :moved(item_id, _, _) => item_id
+    :carried_in(item_id, _) | :moved(item_id, _, _) | :corrected_name(item_id) => item_id
     :signed(_) | :withdrew(_) | :restarted(_) | :opened | :checked(_) | :closed => none
   }
 }
@@ -158,7 +162,7 @@ pub data Clearance {
 }
 
 // The tunnel's tables are private to this module. Other code reads them through access.stet, and
-// changes them through ledger.stet, searching.stet and signing.stet.
+// changes them through ledger.stet, naming.stet, searching.stet and signing.stet.
 pub type State {
   // By user id. Show these to others, and not email addresses.
   pub names: store.Table<Text, Text, store.InMemory, NameIndexes> = store.Table(),
@@ -167,6 +171,8 @@ pub type State {
   log: store.Table<Int, Entry, store.InMemory, EntryIndexes> = store.Table(),  // numbered from 1
   clearances: store.Table<Int, Clearance> = store.Table(),  // numbered from 1
   searches: store.Table<Int, Search, store.InMemory, SearchIndexes> = store.Table(),  // likewise
+  // Each name that an item was corrected to, by the numbers of the item and of the entry.
+  corrections: store.Table<(Int, Int), Text> = store.Table(),
 }
 
 pub State is store.Tables

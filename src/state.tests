@@ -110,7 +110,7 @@ test "what was carried in, and by whom, never changes" {
   expect broken_rule(with_screws(), "admin", (db, _) => db.items.remove(screws)) == rule
   expect rule_against(item => { item.count.carried_in = 5 }) == rule
   expect rule_against(item => { item.brought.user_id = "bo" }) == rule
-  expect rule_against(item => { item.name = "Washer" }) == rule
+  expect rule_against(item => { item.carried_in_as = "Washer" }) == rule
 }
 
 fn rule_against(change: fn(edit Item)) -> Text {
@@ -487,4 +487,57 @@ test "a piece only counts as not found as its search is closed" {
   expect broken_rule(with_screws(), "lena", (db, tx) => {
     for move in [Move.went_missing, :given_up] { _ = db.move(tx, screws, move, 1, "") }
   }) == rule
+}
+
+// ## Correcting a name
+
+// Ann has carried in six screws and a torch, and Bo has corrected the screws' name in entry 3.
+fn with_correction() -> State {
+  var db = with_screws()
+  _ = db.carry_in(tx_of("ann"), "Torch", :tool, 1)
+  db.correct_name(tx_of("bo"), screws, "M5 screw")
+  db
+}
+
+const torch = 2
+
+test "a name is corrected by a new entry, and that's never changed" {
+  (rule, before) =
+    ("a name is corrected by a new entry, and that's never changed", with_correction())
+  expect broken_rule(before, "ann", (db, tx) => db.correct_name(tx, screws, "M6 screw")) == ""
+  expect broken_rule(before, "ann", (db, _) => db.corrections.remove((screws, 3))) == rule
+  expect broken_rule(before, "ann", (db, _) => db.corrections.put((screws, each(1, 3, 4)), "Nut"))
+    == rule
+
+  // Nor can it be slipped in with another kind of entry, or with another item's correction.
+  expect broken_rule(before, "ann", (db, tx) => {
+    db.carry_out(tx, screws, 1, "")
+    db.corrections.put((screws, 4), "Nut")
+  }) == rule
+
+  expect broken_rule(before, "ann", (db, tx) => {
+    db.correct_name(tx, torch, "Lamp")
+    db.corrections.put((screws, 4), "Nut")
+  }) == rule
+}
+
+test "correcting a name changes no count, and no other item" {
+  (rule, before) = ("correcting a name changes no count, and no other item", with_correction())
+  expect broken_rule(before, "ann", (db, tx) => {
+    db.carry_out(tx, each(screws, torch), 1, "")
+    db.correct_name(tx, screws, "M6 screw")
+  }) == rule
+
+  expect broken_rule(before, "ann", (db, tx) => {
+    entry = db.write(tx, :corrected_name(torch), "")
+    db.corrections.put((torch, entry), "Lamp")
+    db.correct_name(tx, screws, "M6 screw")
+  }) == rule
+}
+
+test "a correction can't replace the name that an item was carried in under" {
+  expect broken_rule(with_correction(), "ann", (db, tx) => {
+    db.correct_name(tx, screws, "M6 screw")
+    _ = db.items.update(screws, item => { item.carried_in_as = "M5 screw" })
+  }) == "what was carried in, and by whom, never changes"
 }

@@ -39,7 +39,8 @@ fn State.is_backed(self, entry_number: Int) -> Bool {
     :signed(number) => @clearances.read(number, clearance => clearance.entry) == entry_number
     :withdrew(number) | :restarted(number) =>
       entry_number > 1 and @log.get(entry_number - 1)?.event == Event.signed(number)
-    :carried_in(_, _) | :moved(_, _, _) | :opened | :checked(_) | :closed => true
+    :carried_in(_, _) | :moved(_, _, _) | :corrected_name(_) | :opened | :checked(_) | :closed =>
+      true
   }
 }
 

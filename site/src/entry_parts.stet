@@ -48,6 +48,9 @@ pub view SearchLinks(numbers: List<Int>) {
 pub view SubjectLink(subject: Subject) {
   match subject {
     :item(id, name, _) => <a class="item-name" href="/items/{id}">{name}</a>
+    :renamed_item(id, before, after) => {
+      "“{before}” to " <a class="item-name" href="/items/{id}">"“{after}”"</a>
+    }
     :clearance(number) => <a class="item-name" href="/clearances/{number}">"Clearance {number}"</a>
     :area(area) => <span class="item-name">{area.label}</span>
     :no_item => {}
@@ -68,6 +71,7 @@ pub view ActionIcon(action: Action) {
       :found | :turned_up => <Icon name={icons.locate_fixed}/>
       :checked => <Icon name={icons.flashlight}/>
       :closed => <Icon name={icons.search_x}/>
+      :corrected_name => <Icon name={icons.pencil}/>
       :signed => <Icon name={icons.signature}/>
       :withdrew => <Icon name={icons.hand}/>
       :restarted => <Icon name={icons.power}/>

@@ -95,6 +95,10 @@ pub view Ending(entry: ShownEntry) {
         _,
         :item(_, name, _),
       ) => "Clearance {number} was canceled when {entry.made.name} {entry.action.verb} “{name}”."
+      (_, :renamed_item(_, before, after)) => {
+        "Clearance {number} was canceled when {entry.made.name} {entry.action.verb} "
+        "“{before}” to “{after}”."
+      }
       // Any other step of a search needs an open one, and then no clearance stands.
       (_, :no_item | :area(_)) => {
         "Clearance {number} was canceled when {entry.made.name} opened a search: “{entry.note}”"
