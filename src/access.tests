@@ -6,7 +6,7 @@ import ../share/areas { Area }
 import ./account { joined, signed_in }
 import ./clearances { sign_as }
 import ./fixings { fit }
-import ./items { seen_by, take_out }
+import ./items { rename, seen_by, take_out }
 import ./main { play }
 import ./people { invited }
 import ./searches { close_as, find_as, report }
@@ -66,6 +66,7 @@ test "a visitor can't tell what a search is for" with scenarios {
 // Opens a search of each kind, with the secret in everything that's typed.
 fn search_with(technician: TestClient, secret: Str) -> Reply {
   item_id = technician.send(Server.items.carry_in(secret, :part, 3))
+  rename(technician, item_id, "{secret} shim")
   _ = technician.send(Server.searches.report_missing(seen_by(technician, item_id), 2, secret))
   technician.post_call(Server.searches.open(secret))
 }
@@ -127,6 +128,7 @@ fn work_a_shift(technician: TestClient, lead: TestClient, name: Str) {
   _ = lead.post_call(Server.fixings.remove_model(Seen.of(lead.send(Server.fixings.list()))))
 
   washers = technician.send(Server.items.carry_in("{name} washer", :part, 9))
+  rename(technician, washers, "{name} spring washer")
   number = report(technician, washers, 5)
   find_as(technician, number, 1)
   rattle = technician.send(Server.searches.open("{name} rattle"))

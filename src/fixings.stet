@@ -63,7 +63,8 @@ export mutation fix(
   db.fix(tx, items.unchanged_item(db, user, seen), quantity, location)
 }
 
-// A fixing can't be edited while it waits, and no id is used twice, so the id says what was seen.
+// A fixing can't be edited while it waits, and no id is used twice, so the id says which pieces
+// were seen, even if their name has been corrected.
 export mutation confirm(edit db: State, edit tx: Tx, id: Int) {
   claim if succeeds {
     (old db).saved_fixing(id) is some(it)

@@ -1,4 +1,4 @@
-// Carrying things in and out.
+// Carrying things in and out, and correcting their names.
 import calls { Seen }
 import text_search
 import server/backend { Tx, User }
@@ -10,6 +10,7 @@ import ./state { Item, State }
 pub data ShownItem {
   key id: Int,
   name: Text,
+  carried_in_as: Text,
   kind: Kind,
   brought: Signature,
   count: Count,
@@ -20,6 +21,7 @@ fn shown(db: State, user: User, id: Int, item: Item) -> ShownItem {
   ShownItem {
     id,
     name: db.item_name(user, id),
+    carried_in_as: item.carried_in_as,
     kind: item.kind,
     brought: account.signature(db, item.brought),
     count: item.count,
@@ -155,4 +157,14 @@ export mutation report_turned_up(
   }
 
   db.report_turned_up(tx, unchanged_item(db, user, seen), quantity, location)
+}
+
+export mutation correct_name(
+  user: User,
+  edit db: State,
+  edit tx: Tx,
+  seen: Seen<Version>,
+  name: ItemName,
+) {
+  db.correct_name(tx, unchanged_item(db, user, seen), name)
 }

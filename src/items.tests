@@ -18,6 +18,10 @@ pub fn take_out(person: TestClient, id: Int, quantity: Quantity) {
   person.send(Server.items.carry_out(seen_by(person, id), quantity, ""))
 }
 
+pub fn rename(person: TestClient, id: Int, name: ItemName) {
+  person.send(Server.items.correct_name(seen_by(person, id), name))
+}
+
 test "anyone in the crew carries out what's loose, and no more" with scenarios {
   play(() => {
     (ann, bo) = (joined("ann"), joined("bo"))

@@ -1,0 +1,162 @@
+// Correcting an item's name, and what each screen then calls it.
+import calls { Seen }
+import tasks
+import test_tabs { css, open_tab }
+import server/scenarios { TestClient, anonymous, becomes_true, kill, start, wait }
+import ./account { joined, signed_in }
+import ./clearances { sign_as }
+import ./fixings { fit }
+import ./history { column }
+import ./items { rename, seen_by, take_out }
+import ./main { play }
+import ./people { invited }
+import ./searches { check_as, find_as, give_up, labels, last_entry, lose_screws, report }
+import ./status { headline }
+
+test "a corrected name is on the first screen and the sheet, and the log finds it by either"
+    with scenarios, test_tabs {
+  play(() => {
+    (ann, bo) = (joined("ann"), joined("bo"))
+    screws = ann.send(Server.items.carry_in("M4 srew", :part, 12))
+    take_out(ann, screws, 2)
+    rename(bo, screws, "M4 screw")
+    expect last_entry(bo) == 3 and bo.send(Server.items.one(screws)).kind is :part
+
+    tab = bo.open_tab("/")
+    expect tab.texts(css("#loose h3")) == ["ann"] and tab.texts(css("#loose .pieces")) == ["10"]
+    expect tab.texts(css("#loose .item-name")) == ["M4 screw"]
+    expect tab.texts(css(".deed"))[0] == "bo corrected the name “M4 srew” to “M4 screw”"
+    tab.visit("/sheet")
+    expect [1, 2, 3, 4].flat_map(it => column(tab, it)) == ["M4 screw", "ann", "12", "2"]
+
+    // The earlier entries say what they always did.
+    tab.visit("/log")
+    correction = "“M4 srew” to “M4 screw”"
+    expect column(tab, 1) == [correction, "M4 srew", "M4 srew"]
+    expect column(tab, 2) == ["Corrected a name", "Carried out", "Carried in"]
+    expect column(tab, 3) == ["", "2", "12"] and column(tab, 5) == ["bo", "ann", "ann"]
+    tab.visit("/log?search=srew")
+    expect column(tab, 1) == [correction, "M4 srew", "M4 srew"]
+    tab.visit("/log?filter=action:corrected_name")
+    expect column(tab, 1) == [correction]
+    take_out(ann, screws, 1)
+    tab.visit("/log?search=screw")
+    expect column(tab, 1) == ["M4 screw", correction]
+  })
+}
+
+test "a corrected name follows a fixing onto the model and the certificate"
+    with scenarios, test_tabs {
+  play(() => {
+    (ann, bo, (lena, _)) = (joined("ann"), joined("bo"), invited("lena", :lead))
+    (screws, flap) = fit(ann, "M4 screw", 4)
+    rename(ann, screws, "M5 screw")
+    tab = bo.open_tab("/")
+    expect last_entry(bo) == 3 and tab.texts(css("#waiting .item-name")) == ["M5 screw"]
+    bo.send(Server.fixings.confirm(flap))
+    tab.visit("/model")
+    expect column(tab, 1) == ["M5 screw"]
+    expect sign_as(lena) == 1 and last_entry(lena) == 5
+    tab.visit("/clearances/1")
+    expect [1, 3, 5].flat_map(it => column(tab, it)) == ["M5 screw", "4", "4"]
+  })
+}
+
+fn suggested(person: TestClient) -> List<Text> {
+  person.send(Server.items.suggestions()).map(it => copy it.name)
+}
+
+test "a correction leaves a namesake alone, and outlasts a restart" with scenarios {
+  play(() => {
+    ann = joined("ann")
+    for _ in 1..=2 { _ = ann.send(Server.items.carry_in("Hex key", :tool, 1)) }
+    first = ann.send(Server.items.one(1))
+    rename(ann, 2, "Hex key 3 mm")
+    rename(ann, 2, "Hex key 4 mm")
+    if each(false, true) {
+      kill()
+      start([])
+    }
+
+    second = ann.send(Server.items.one(2))
+    expect ann.send(Server.items.one(1)) == first and first.name == "Hex key"
+    expect second.name == "Hex key 4 mm" and second.carried_in_as == "Hex key"
+    expect suggested(ann) == ["Hex key 4 mm", "Hex key"]
+
+    // It may take another item's name, and the old one then leaves the suggestions.
+    rename(ann, 1, "Hex key 4 mm")
+    expect suggested(ann) == ["Hex key 4 mm"]
+  })
+}
+
+test "only the crew correct a name, and only to a different one" with scenarios {
+  play(() => {
+    (ann, bo) = (joined("ann"), joined("bo"))
+    torch = ann.send(Server.items.carry_in("torch", :tool, 1))
+    expect rename(ann, torch, "torch") fails e and e.message == "That's already its name."
+    for name in ["   ", "x".repeat(81)] {
+      body = `{"seen":{"item_id":1,"last_entry":1},"name":"` + name + `"}`
+      expect ann.post("/_calls/items/correct_name", body).contains("in up to 80 characters")
+    }
+
+    call = Server.items.correct_name(seen_by(ann, torch), "Torch")
+    for outsider in [invited("guest", :observer).0, signed_in("admin")] {
+      expect outsider.send(call) fails e and e.kind is :forbidden
+    }
+
+    expect anonymous().post_call(call).status() == 401
+    unknown = Seen.of(items.Version { item_id: 2, last_entry: 1 })
+    expect ann.send(Server.items.correct_name(unknown, "Torch")) fails e and e.kind is :not_found
+    expect last_entry(ann) == 1
+
+    bo.send(call)
+    expect ann.send(Server.items.one(torch)).name == "Torch"
+    expect rename(ann, torch, "Torch") fails e and e.message == "That's already its name."
+    rename(ann, torch, "x".repeat(80))
+    rename(ann, torch, "torch")
+    expect last_entry(ann) == 4
+  })
+}
+
+test "of two corrections and a carry-out that are made at once, only one is saved" with scenarios {
+  play(() => {
+    crew = ["ann", "bo", "cy"].map(name => joined(name))
+    seen = seen_by(crew[0], crew[0].send(Server.items.carry_in("Spaner", :tool, 1)))
+    racing = [
+      Server.items.correct_name(seen, "Spanner"),
+      Server.items.correct_name(seen, "Wrench"),
+      Server.items.carry_out(seen, 1, ""),
+    ]
+    simulate(only: [], () => {
+      replies = tasks.map_index(crew.size, i => crew[i].post_call(racing[i]))
+      expect replies.count(reply => reply.contains("changed_elsewhere")) == 2
+      winner = replies.find_where(reply => reply.status() == 200) else panic("none was saved")
+      expect crew[0].send(Server.items.one(1)).name == ["Spanner", "Wrench", "Spaner"][winner]
+      expect last_entry(crew[0]) == 2
+    })
+  })
+}
+
+test "an open search takes the corrected name, and keeps its checks" with scenarios, test_tabs {
+  play(() => {
+    (ann, bo) = (joined("ann"), joined("bo"))
+    shims = ann.send(Server.items.carry_in("Shim", :part, 5))
+    take_out(ann, shims, 3)
+    search = report(ann, shims, 2)
+    check_as(ann, :intake)
+    (tab, door) = (ann.open_tab("/"), open_tab("/door"))
+    expect labels(tab) == ["2 missing"] and labels(door) == ["2 missing"]
+
+    rename(bo, shims, "Brass shim")
+    expect last_entry(bo) == 5
+    expect becomes_true(
+      3s,
+      () => tab.texts(css(".sought")) == ["Brass shim, brought by ann: 0 found, 2 missing"],
+    )
+    expect tab.texts(css(".areas dd")) == ["ann", "Not checked", "Not checked", "Not checked"]
+
+    find_as(bo, search, 1)
+    expect becomes_true(3s, () => labels(tab) == ["1 loose", "1 missing"])
+    expect becomes_true(3s, () => labels(door) == ["1 loose", "1 missing"])
+  })
+}
