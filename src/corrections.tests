@@ -7,11 +7,10 @@ import ./account { joined, signed_in }
 import ./clearances { sign_as }
 import ./fixings { fit }
 import ./history { column }
-import ./items { rename, seen_by, take_out }
+import ./items { expect_stopped, rename, seen_by, take_out }
 import ./main { play }
 import ./people { invited }
 import ./searches { check_as, find_as, give_up, labels, last_entry, lose_screws, report }
-import ./status { headline }
 
 test "a corrected name is on the first screen and the sheet, and the log finds it by either"
     with scenarios, test_tabs {
@@ -158,5 +157,100 @@ test "an open search takes the corrected name, and keeps its checks" with scenar
     find_as(bo, search, 1)
     expect becomes_true(3s, () => labels(tab) == ["1 loose", "1 missing"])
     expect becomes_true(3s, () => labels(door) == ["1 loose", "1 missing"])
+  })
+}
+
+// ## The item's screen
+
+const new_name = "What should it be called?"
+const record_name = "Record the new name"
+
+test "the dialog starts with the present name, and the screen says what it was carried in as"
+    with scenarios, test_tabs {
+  play(() => {
+    (ann, bo) = (joined("ann"), joined("bo"))
+    _ = ann.send(Server.items.carry_in("M4 srew", :part, 12))
+    tab = bo.open_tab("/items/1")
+    expect tab.is_visible("Item 1 · Part · 12 carried in by ann")
+    tab.click("Correct the name")
+    expect tab.value(new_name) == "M4 srew"
+    tab.click(record_name)
+    expect tab.is_visible("That's already its name.")
+    tab.type(new_name, each("   ", "x".repeat(81)))
+    tab.click(record_name)
+    expect tab.is_visible("Say what it is, in up to 80 characters.") and last_entry(bo) == 1
+    tab.click("Cancel")
+
+    for (before, after) in [("M4 srew", "M4 screw"), ("M4 screw", "M5 screw")] {
+      tab.click("Correct the name")
+      expect tab.value(new_name) == before
+      tab.type(new_name, after)
+      tab.click(record_name)
+      expect tab.texts(css("h1")) == [after] and not tab.is_visible(record_name)
+      expect tab.is_visible("Item 1 · Part · 12 carried in by ann as “M4 srew”")
+    }
+
+    expect tab.texts(css(".deed")) == [
+      "ann carried in M4 srew (12)",
+      "bo corrected the name “M4 srew” to “M4 screw”",
+      "bo corrected the name “M4 screw” to “M5 screw”",
+    ]
+    for outsider in [invited("guest", :observer).0, signed_in("admin")] {
+      watching = outsider.open_tab("/items/1")
+      expect watching.texts(css("h1")) == ["M5 screw"] and watching.count(css("main button")) == 0
+    }
+  })
+}
+
+test "someone is stopped once if there's an entry for the item while they type its name"
+    with scenarios, test_tabs {
+  play(() => {
+    (ann, bo) = (joined("ann"), joined("bo"))
+    spanner = ann.send(Server.items.carry_in("Spaner", :tool, 1))
+    tab = ann.open_tab("/items/{spanner}")
+    tab.click("Correct the name")
+    tab.type(new_name, "Spanner")
+    is_renamed = each(true, false)
+    if is_renamed { rename(bo, spanner, "Spanner 10 mm") } else { take_out(bo, spanner, 1) }
+    (before, tally) = if is_renamed {
+      ("Spanner 10 mm", "1 in")
+    } else {
+      ("Spaner", "1 in · 1 out")
+    }
+
+    expect_stopped(ann, tab, "{before}: {tally}", record_name)
+
+    tab.click(record_name)
+    expect tab.texts(css("h1")) == ["Spanner"] and last_entry(ann) == 3
+    expect tab.texts(css(".deed")).last() == "ann corrected the name “{before}” to “Spanner”"
+  })
+}
+
+test "someone who's counting an item is stopped once if its name is corrected"
+    with scenarios, test_tabs {
+  play(() => {
+    (ann, bo) = (joined("ann"), joined("bo"))
+    screws = ann.send(Server.items.carry_in("M4 screw", :part, 4))
+    tab = ann.open_tab("/")
+    tab.click("Carry out M4 screw")
+    tab.type("How many did you count outside?", "3")
+    rename(bo, screws, "M5 screw")
+    expect_stopped(ann, tab, "M5 screw: 4 in · 4 loose", "Record as out")
+    tab.click("Record as out")
+    expect tab.texts(css("#loose .pieces")) == ["1"]
+  })
+}
+
+test "a correction is one entry, whatever the network does" with scenarios, test_tabs {
+  play(() => {
+    ann = joined("ann")
+    tab = ann.open_tab("/items/{ann.send(Server.items.carry_in("Tourch", :tool, 1))}")
+    tab.click("Correct the name")
+    tab.type(new_name, "Torch")
+    tab.set_network(each(:lost_request(1), :lost_reply(1), :repeat(5s)))
+    tab.click(record_name)
+    wait(45s)
+    expect last_entry(ann) == 2 and tab.texts(css("h1")) == ["Torch"]
+    expect not tab.is_visible(record_name)
   })
 }

@@ -6,7 +6,7 @@ import ../../src/account
 import ../../src/history
 import ../../src/items { ShownItem }
 import ./entry_parts { EntryList }
-import ./item_parts { CountField, EntryDialog, out_label }
+import ./item_parts { CountField, EntryDialog, out_label, tally }
 import ./layout { Field }
 import ./shell { Shell }
 
@@ -21,8 +21,10 @@ view ItemScreen(id: Int) at "/items/{id}" in Shell {
       <h1>{@item.name}</h1>
       <p>
         "Item {id} · {@item.kind.label} · {@item.count.carried_in} carried in by {@item.brought.name}"
+        if @item.carried_in_as != @item.name { " as “{@item.carried_in_as}”" }
       </p>
     </hgroup>
+    if @me.may_record { <CorrectNameButton item={@item}/> }
     if @me.may_record and @item.count.carried_out > 0 { <StillInsideButton item={@item}/> }
     if @me.may_record and @item.count.not_found > 0 { <TurnedUpButton item={@item}/> }
   </header>
@@ -54,6 +56,40 @@ view Whereabouts(pieces: Count) {
 
 view Figure(place: Place, label: Str, pieces: Int) {
   <div class={place.name}><dt>{label}</dt><dd>"{pieces}"</dd></div>
+}
+
+view CorrectNameButton(item: ShownItem) {
+  live decision = calls.deciding_on(item.version)
+  var is_asking = false
+
+  <button class="small" on.click={@is_asking = true}>
+    <Icon name={icons.pencil}/>"Correct the name"
+  </button>
+  if @is_asking {
+    <EntryDialog
+      heading="Correct the name"
+      detail="{item.name}: {tally(item.count)}"
+      accept="Record the new name"
+      on.close={@is_asking = false}
+      on.submit={
+        await Server.items.correct_name(@decision.seen, form)
+        @is_asking = false
+      }
+    >
+      <Field
+        label="What should it be called?"
+        name="name"
+        value={item.name}
+        data-never-store=""
+        required
+        autofocus
+        autocomplete="off"
+      />
+      <p class="muted">
+        "This changes no count. Like any entry, it cancels a clearance that stands."
+      </p>
+    </EntryDialog>
+  }
 }
 
 view StillInsideButton(item: ShownItem) {
