@@ -11,6 +11,7 @@ import ./items { expect_stopped, rename, seen_by, take_out }
 import ./main { play }
 import ./people { invited }
 import ./searches { check_as, find_as, give_up, labels, last_entry, lose_screws, report }
+import ./status { headline }
 
 test "a corrected name is on the first screen and the sheet, and the log finds it by either"
     with scenarios, test_tabs {
@@ -252,5 +253,59 @@ test "a correction is one entry, whatever the network does" with scenarios, test
     wait(45s)
     expect last_entry(ann) == 2 and tab.texts(css("h1")) == ["Torch"]
     expect not tab.is_visible(record_name)
+  })
+}
+
+// ## What was recorded before
+
+test "a correction cancels the clearance, and is on the next certificate but not that one"
+    with scenarios, test_tabs {
+  play(() => {
+    (ann, bo, (lena, _)) = (joined("ann"), joined("bo"), invited("lena", :lead))
+    for name in ["Tourch", "Pen"] {
+      take_out(ann, ann.send(Server.items.carry_in(name, :tool, 1)), 1)
+    }
+
+    _ = sign_as(lena)
+    signed = lena.send(Server.clearances.certificate(1)).rows
+    rename(bo, 1, "Torch")
+
+    tab = lena.open_tab("/")
+    ending = "Clearance 1 was canceled when bo corrected the name “Tourch” to “Torch”."
+    expect headline(tab) == "Not signed" and tab.is_visible(ending)
+    tab.visit("/sheet")
+    expect column(tab, 1) == ["Torch"]
+    _ = sign_as(lena)
+    rename(bo, 1, "Head torch")
+
+    expect lena.send(Server.clearances.certificate(1)).rows == signed
+    tab.visit("/clearances/1")
+    expect column(tab, 1) == ["Tourch", "Pen"] and tab.is_visible(ending)
+    tab.visit("/clearances/2")
+    expect column(tab, 1) == ["Torch"]
+  })
+}
+
+test "a closed search keeps the name that it closed with, and gives the sheet's too"
+    with scenarios, test_tabs {
+  play(() => {
+    (ann, (lena, _)) = (joined("ann"), invited("lena", :lead))
+    screws = lose_screws(ann, brought: 3, out: 1, missing: 2)
+    rename(ann, screws, "M5 screw")
+    give_up(ann, lena, 1)
+    closed = ann.send(Server.searches.one(1))
+    tab = lena.open_tab("/sheet")
+    expect not tab.screen().contains("The sheet has this item as")
+
+    rename(ann, screws, "M6 screw")
+    hint = "The sheet has this item as “M6 screw”."
+    expect becomes_true(3s, () => tab.is_visible(hint))
+    _ = sign_as(lena)
+    rename(ann, screws, "M8 screw")
+
+    expect ann.send(Server.searches.one(1)) == closed
+    tab.visit("/clearances/1")
+    expect tab.texts(css(".sought")) == ["M5 screw, brought by ann: 0 found, 2 not found"]
+    expect column(tab, 1) == ["M6 screw"] and tab.is_visible(hint)
   })
 }

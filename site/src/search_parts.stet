@@ -52,6 +52,9 @@ pub view ClosedSearches(closed: List<ShownSearch>, rows: List<SheetRow>) {
       <article class="stack">
         <a class="item-name" href="/searches/{search.number}">"Search {search.number}"</a>
         <SearchAim search={search}/>
+        if name_on_sheet(search, rows) is some(name) {
+          <p class="muted">"The sheet has this item as “{name}”."</p>
+        }
         <AreaChecks checks={search.checks}/>
         <p class="closing">
           if closing.reason is some(reason) {
@@ -68,4 +71,10 @@ pub view ClosedSearches(closed: List<ShownSearch>, rows: List<SheetRow>) {
       </p>
     }
   </div>
+}
+
+// The name that the sheet gives a search's item, if that was corrected after the search closed.
+fn name_on_sheet(search: ShownSearch, rows: [SheetRow]) -> Text? {
+  sought = try search.sought
+  rows.first_where(row => row.item_id == sought.item_id and row.name != sought.name)?.name
 }
