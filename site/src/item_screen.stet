@@ -62,7 +62,7 @@ view CorrectNameButton(item: ShownItem) {
   live decision = calls.deciding_on(item.version)
   var is_asking = false
 
-  <button class="small" on.click={@is_asking = true}>
+  <button class="small ghost" on.click={@is_asking = true}>
     <Icon name={icons.pencil}/>"Correct the name"
   </button>
   if @is_asking {
