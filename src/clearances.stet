@@ -129,6 +129,11 @@ export query certificate(user: User, db: State, number: Int) -> Certificate {
   }
 
   claim if succeeds {
+    db.signing_entry(number) is some(entry)
+      and every row in result.rows { db.had_name(row.item_id, entry, row.name) }
+  }
+
+  claim if succeeds {
     db.signed_searches(number) is some(numbers)
       and result.searches.size == numbers.size
       and every i in 0..numbers.size { result.searches[i].is_true_to(db, numbers[i]) }

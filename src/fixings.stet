@@ -20,6 +20,8 @@ pub data ShownFixing {
 pub ShownFixing is fields.Fields
 
 fn shown(db: State, user: User, id: Int, fixing: Fixing) -> ShownFixing {
+  claim if succeeds { result.id == id and result.quantity == fixing.quantity }
+
   ShownFixing {
     id,
     item_id: fixing.item_id,

@@ -30,6 +30,11 @@ pub ShownEntry is fields.Fields
 
 // An item has the name that it had then, so that correcting it doesn't rewrite the log.
 fn shown(db: State, user: User, number: Int, entry: Entry) -> ShownEntry {
+  claim if succeeds and result.subject is :item(id, name, _) { db.had_name(id, number, name) }
+  claim if succeeds and result.subject is :renamed_item(id, before, after) {
+    db.had_name(id, number - 1, before) and db.had_name(id, number, after)
+  }
+
   (action, subject): (Action, Subject) = match entry.event {
     :carried_in(id, quantity) =>
       (:carried_in, :item(id, db.item_name_at(user, id, number), quantity))

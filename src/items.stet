@@ -18,6 +18,12 @@ pub data ShownItem {
 }
 
 fn shown(db: State, user: User, id: Int, item: Item) -> ShownItem {
+  claim if db.saved_item(id) is not none { succeeds }
+  claim if succeeds { result.id == id and db.goes_by(id, result.name) }
+  claim if succeeds {
+    result.count == item.count and result.brought.user_id == item.brought.user_id
+  }
+
   ShownItem {
     id,
     name: db.item_name(user, id),
@@ -159,6 +165,7 @@ export mutation report_turned_up(
   db.report_turned_up(tx, unchanged_item(db, user, seen), quantity, location)
 }
 
+// It's allowed just when a count of no pieces would be, and the name is a new one.
 export mutation correct_name(
   user: User,
   edit db: State,
@@ -166,5 +173,13 @@ export mutation correct_name(
   seen: Seen<Version>,
   name: ItemName,
 ) {
+  spec item_id = seen.value.item_id
+  claim succeeds
+    == (may_count(old db, user, tx, seen.value, 0, :loose) and not (old db).goes_by(item_id, name))
+  claim if succeeds { db.has_corrected(old db, item_id, name) }
+
+  // Whatever is still inside, a new name can't make it count as gone.
+  claim every id: Int, place: Place { db.pieces(id, place) == (old db).pieces(id, place) }
+
   db.correct_name(tx, unchanged_item(db, user, seen), name)
 }

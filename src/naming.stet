@@ -19,15 +19,48 @@ pub spec fn State.goes_by(self, item_id: Int, name: Str) -> Bool {
   @had_name(item_id, @log.size(), name)
 }
 
+// Whether each entry that had been made still gives every item the name that it did.
+spec fn State.keeps_past_names(self, before: State) -> Bool {
+  every item_id: Int, entry: Int, name: Text {
+    if entry <= before.log.size() and before.had_name(item_id, entry, name) {
+      @had_name(item_id, entry, name)
+    }
+  }
+}
+
+// Whether one entry has given the item this name, and nothing else has changed.
+pub spec fn State.has_corrected(self, before: State, item_id: Int, name: Str) -> Bool {
+  last_entry = before.log.size() + 1
+  @goes_by(item_id, name)
+    and @log.size() == last_entry
+    and @log.row(last_entry)?.event == Event.corrected_name(item_id)
+    and before.items.row(item_id) is some(was)
+    and @items.row(item_id) == Item { ..was, last_entry: @log.size() }
+    and @items.differs_only_at(before.items, item_id)
+    and @corrections.differs_only_at(before.corrections, (item_id, @log.size()))
+    and identical(self, State { ..before, items: @items, log: @log, corrections: @corrections })
+}
+
 fn State.name_at(self, item_id: Int, entry: Int) -> Text {
-  newest = @corrections.all().under(item_id).through((item_id, entry)).reversed().limit(1).values()
-  if newest.first() is some(name) { return copy name }
+  claim if succeeds { @had_name(item_id, entry, result) }
+  claim if @items.row(item_id) is not none { succeeds }
+
+  newest_first = @corrections.all().under(item_id).through((item_id, entry)).reversed()
+  if newest_first.first() is some(newest) {
+    prove newest.key().0 == item_id and @corrections.row(newest.key()) == newest.value()
+    return copy newest.value()
+  }
 
   @items.read(item_id, item => copy item.carried_in_as)
     else fail calls.not_found("There's no item with that number.")
 }
 
 pub fn State.correct_name(edit self, tx: Tx, item_id: Int, name: ItemName) {
+  spec asked = (old self).items.row(item_id)
+  claim succeeds
+    == (is_crew(tx.role) and asked is not none and not (old self).goes_by(item_id, name))
+  claim if succeeds { @has_corrected(old self, item_id, name) }
+
   permit(tx.role, :record)
   item = @items.get(item_id) else fail calls.not_found("There's no item with that number.")
   if name == @name_at(item_id, @log.size()) {

@@ -190,6 +190,7 @@ pub State is saved_state.Stored {
     if not tx.skips_proof {
       proved require if before.counts_its_fixings() { after.counts_its_fixings() }
       proved require if before.counts_its_searches() { after.counts_its_searches() }
+      proved require after.keeps_past_names(before)
     }
   }
 
@@ -274,6 +275,13 @@ pub State is saved_state.Stored {
     )
     kept_none_open = checks.keeps_rule("no search is open in a clear tunnel", are_closed)
     proved require kept_none_open
+
+    // The proof of the last line gets lost unless it's given this part first.
+    proved require if before.is_valid() and checks.have_passed() {
+      every number: Int {
+        if after.log.row(number) is not none { after.is_backed(number) }
+      }
+    }
 
     proved require if before.is_valid() and checks.have_passed() { after.is_valid() }
   }

@@ -28,12 +28,17 @@ pub data ShownSearch {
   closing: ShownClosing?,
 }
 
-// Whether it's that search, with the right numbers of pieces found and not found.
+// Whether it's that search, with the right numbers of pieces found and not found, and the name that
+// its item had at its closing, or has now if it's open.
 pub spec fn ShownSearch.is_true_to(self, db: State, number: Int) -> Bool {
   db.saved_search(number) is some(saved)
     and @number == number
     and @found == saved.found
     and @found + @unfound == (saved.sought?.quantity else 0)
+    and if saved.sought is some(pieces) {
+      @sought is some(it)
+        and db.had_name(pieces.item_id, saved.closing?.entry else db.last_entry(), it.name)
+    }
 }
 
 fn shown(db: State, user: User, number: Int, search: Search) -> ShownSearch {

@@ -18,6 +18,8 @@ pub spec fn State.stands(self, number: Int) -> Bool {
 
 pub spec fn State.signer(self, number: Int) -> Stamp? { @clearances.row(number)?.signed }
 
+pub spec fn State.signing_entry(self, number: Int) -> Int? { @clearances.row(number)?.entry }
+
 pub spec fn State.signed_sheet(self, number: Int) -> List<SheetLine>? {
   @clearances.row(number)?.sheet
 }
