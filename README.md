@@ -14,6 +14,8 @@ A wind tunnel's count of every tool and screw that's carried inside. Technicians
 
 To open a search, press **Missing** beside a loose item, or **Open a search** for something like a rattle. It closes when its last piece is found, or when two people have checked each of the four areas and a lead gives a reason. What's still missing then counts as out, marked "not found". If it turns up later, record that on the item's own screen.
 
+To mend a wrong name, press **Correct the name** on the item's own screen. That's an entry like any other, so it cancels a clearance. Earlier entries, certificates and closed searches keep the name of their time, and link to the item.
+
 NOTES.md says who may do what, and lists the rules and the open questions.
 
 ## Starting it
@@ -38,8 +40,9 @@ The proofs take Stet's store on trust, and its word for who is calling. They say
 - Any change to a count or a search cancels the clearance, and adds an entry to the log. Each of an item's numbers is what its entries add up to, and its number missing is also what its open searches add up to.
 - Only a test lead can sign, record that the model has left, or close a search that hasn't found all of its pieces.
 - Each signing in the log has a clearance of its own, with the same signer, time and purpose. So no later entry can bring an old one back. A withdrawal or a restart names the one that stood.
-- A clearance is never changed. Its sheet has the counts as they were at its signing, lists no item twice, and leaves out none that had a piece inside. Its other items are just those that have moved since the signing before it. It lists just the searches that were closed since then.
-- What was carried in, how many and by whom is never changed or removed.
+- A clearance is never changed. Its sheet has the counts as they were at its signing, lists no item twice, and leaves out none that had a piece inside. Its other items are just those that have moved, or had their name corrected, since the signing before it. It lists just the searches that were closed since then.
+- The name that an item was carried in under, its kind, how many came in and who brought them are never changed or removed.
+- A name is only corrected with a new entry that says so, in a change that touches no count and no other item. The name that an item had at any earlier entry stays what it was.
 - The log only grows, and each entry names the technician or lead who made it. The one exception is a restart, which is in nobody's name and has the time at which it was saved.
 - Once someone has made an entry, their name is never changed or removed. Until then, only they or an admin can set it.
 - No invitation gives anyone a name that someone else has, though whoever is invited again may keep their own. Which spellings count as the same name is only tested.
@@ -49,38 +52,41 @@ The proofs take Stet's store on trust, and its word for who is calling. They say
 - Recording it leaves no clearance standing, and changes nothing but the log. It adds one entry if a clearance stood, and otherwise none.
 - No signed-in caller can make that entry. A limit in package.stet keeps every other module, and so every visitor's route, from calling the function that does.
 
-**Valid work is accepted** (src/ledger.stet, src/searching.stet and src/signing.stet):
+**Valid work is accepted** (src/ledger.stet, src/naming.stet, src/searching.stet and src/signing.stet):
 - The crew can always carry something in, open a search for no item, and withdraw a clearance that stands. A lead can sign just when everything balances and no search is open.
-- The crew can carry out, correct, fix, confirm, send back, take off, report missing, find and record a turning up just when the pieces are there to move and, for confirming, someone else fixed them. Each moves just those pieces, and makes or loses none.
+- The crew can carry out, correct a carry-out, fix, confirm, send back, take off, report missing, find and record a turning up just when the pieces are there to move and, for confirming, someone else fixed them. Each moves just those pieces, and makes or loses none.
+- The crew can correct any item's name just when the new one isn't exactly its present one. That adds one entry, and gives the item that name. That a blank or overlong name is refused is only tested.
 - The crew can check an area just when an open search that they were shown lacks their check of it. It counts for each of those, and for no other.
 - A lead can close an open search just when two accounts have checked each area. A find closes it just when that was its last piece.
 - A lead can take the model out just when it has fixings and all are confirmed. Whatever is loose stays so.
 - An invitation's name is refused just when another account has it, and it isn't already the invitee's own (src/state.stet). That a refusal mails nothing is only tested.
-- The routes for carrying in, carrying out, correcting, fixing, opening a search, recording a turning up and signing refuse nothing more, apart from a screen that's out of date. That the other routes refuse nothing more is only tested.
-- A carry-out, a correction, a fixing, a report of missing pieces, a find, a closing, a turning up or a signature is refused if its count has changed since it was shown, and so is taking parts off if their fixing's quantity has. Taking the model out is refused unless every fixing on it was shown, with its quantity. The number that's saved is the one that was sent. All of this goes by what the page says that it showed, which is only tested.
+- The routes for carrying in, carrying out, correcting a carry-out or a name, fixing, opening a search, recording a turning up and signing refuse nothing more, apart from a screen that's out of date. That the other routes refuse nothing more is only tested.
+- A carry-out, either kind of correction, a fixing, a report of missing pieces, a find, a closing, a turning up or a signature is refused if its count has changed since it was shown, and so is taking parts off if their fixing's quantity has. Taking the model out is refused unless every fixing on it was shown, with its quantity. The number that's saved is the one that was sent. All of this goes by what the page says that it showed, which is only tested.
 - If the route for confirming, sending back, checking, closing, withdrawing or signing succeeds, it has done that.
 
 That confirming, sending back, taking off and taking the model out are accepted rests on each count agreeing with its fixings, and the same goes for finding and closing, and its searches. That's proved from an empty server through every change, and is only checked for rows that another release saved.
 
-**What people are told** (src/status.stet, src/clearances.stet, src/items.stet, src/fixings.stet, src/searches.stet and share/verdicts.stet):
-- The list of what's loose has just the items with a loose piece, each with its name, its count and the account that brought it. The list of fixings leaves none out, and the list of open searches has just those. That these two are never refused is only tested.
+**What people are told** (src/status.stet, src/clearances.stet, src/items.stet, src/fixings.stet, src/searches.stet, src/history.stet and share/verdicts.stet):
+- The list of what's loose has just the items with a loose piece, each with its present name, its count and the account that brought it. The list of fixings leaves none out, and the list of open searches has just those. That these two are never refused is only tested.
 - The status reports a clearance just when it was signed and there's been no entry since. It gives that clearance's signer and time, and the true numbers of pieces that are loose, waiting and missing. Its number of open searches is 0 just when none is open, and is otherwise only tested.
 - The verdict on that status is "Clear" just when a clearance stands and the screen is in touch, with an answer to its own question that names the same clearance. It's never "Clear" while an item is out of balance or a search is open. The same goes for saying that a particular clearance stands.
-- A certificate is sent with its own signer's name and time of signing, however it ended. Each of its rows has the number that was carried out and the number that wasn't found, as they were signed. It has the clearance's searches, each with its numbers found and not found.
+- A certificate is sent with its own signer's name and time of signing, however it ended. Each of its rows has the item's name, the number that was carried out and the number that wasn't found, as they were signed. It has the clearance's searches, each with its numbers found and not found, and the name that its item had at its closing.
+- Where an entry is sent with an item's name, that's the name it had then. For a correction, it's the names just before and just after.
 - The status is never refused, and depends on nothing but what's listed here and the time. So it can't give away what an item is, or what anyone wrote.
 
 These stop at the lists and the verdict, and are true as of when the server answered. Drawing them is only tested, and so is deciding whether a screen is in touch.
 
 ## What's checked as it runs
 - Every rule about changes is also checked at each save. The type of a count holds that no more is out, fixed or missing than came in.
-- A release that finds rows which another has saved tests `State.invariants` on them, and won't start if one fails. Those cover the totals, the log's numbering, the tie between signings and clearances, and a clear tunnel's balance and searches. They don't cover old sheets, checks or names.
+- A release that finds rows which another has saved tests `State.invariants` on them, and won't start if one fails. Those cover the totals, the log's numbering, the tie between signings and clearances, and a clear tunnel's balance and searches. They don't cover old sheets, checks, corrections or names.
 
 ## What's only tested
 - All that the screens draw, including each headline, lamp and color, the sheets, the signer and time on each certificate and in their list, and that a form sends what was typed.
 - That the sheet, an item's screen and a certificate mark what wasn't found, and that the declaration admits it.
 - The names shown for who checked and closed a search, its history, and the log's search and filter.
+- That a corrected name reaches the live sheet, the fixings, the open searches and the suggestions, and that an item's screen says what it was carried in as.
 - That a check is sent with just the searches that the screen showed.
-- That data from the release before searches opens, with its certificate as it was (test/old_data.sh).
+- That data from the release before searches opens, with its certificate as it was (test/old_data.sh), and that data from the release before corrected names opens and takes one (test/old_name.sh).
 - That no screen says "Clear" ten seconds after the clearance has ended, even if its news comes late or its clock is set back, nor a second after waking from a longer sleep. The tests stand in for sleep by moving the date while no timer runs.
 - That Back doesn't revive an ended clearance, and that no screen says "Clear" before its script is running (test/first_draw.sh, which needs curl).
 - That someone is stopped if a colleague counts the same pieces while their dialog is open. A limit in package.stet also keeps the page from calling `calls.Seen.of`, which would pass off a live value as what they saw.
@@ -89,7 +95,7 @@ These stop at the lists and the verdict, and are true as of when the server answ
 - People acting at once, lost replies, crashes, and starts on a restored copy or a failing disk.
 
 ## Reading the code
-Start at share/count.stet, the arithmetic of one item, and then src/state.stet and its six parts: rules, validity, ledger, searching, signing and access. The tunnel's tables are private to that module. The other files in src/ export what the screens in site/src/ call. share/verdicts.stet turns a status into a verdict, and site/src/verdict.stet decides whether the screen is in touch.
+Start at share/count.stet, the arithmetic of one item, and then src/state.stet and its seven parts: rules, validity, ledger, naming, searching, signing and access. The tunnel's tables are private to that module. The other files in src/ export what the screens in site/src/ call. share/verdicts.stet turns a status into a verdict, and site/src/verdict.stet decides whether the screen is in touch.
 
 The page uses Stet's look, data table, pagination, combobox, dialogs, menus, toasts and icons. It leaves out tabs, since each screen has its own address. The loose items are a list and not a grouped data table, since each row is a job with its own buttons, and has no columns to compare. Searches are cards for the same reason, and since each has a history under it.
 
@@ -102,6 +108,6 @@ For a hosting service, run `stet release --verify --target x86_64-linux-gnu` and
 - DATA is the folder that it saves in, which has to be on a disk that lasts. After the first start, set DATA_THERE=1, so that it won't start empty if that disk is missing. Back it up with `out/backup --from FOLDER --to NEW_FOLDER`, and never with cp.
 - **Every start ends a clearance that stands,** so don't deploy or restart just before a run. If the disk can't take that entry, the server doesn't start. A network outage alone ends nothing.
 - **A restore loses the entries that were made after the backup, and may reuse clearance numbers,** so a printed certificate may share its number with a later one. Entry, item and search numbers are reused too. After any restore, have everyone reload their screens, search the tunnel and record what's inside. The screens only warn of this if a clearance stood in the backup.
-- Once the log has a restart or a search in it, a release from before such entries won't open the data.
+- Once the log has a restart, a search or a corrected name in it, a release from before such entries won't open the data.
 - ADMIN_EMAIL and ADMIN_PASSWORD add an admin. Use an address that's yours, since its mail can reset the password. If no admin can sign in, a new address adds another.
 - SMTP is the mail relay's HOST:PORT, and SMTP_LOGIN is user:password@HOST if it needs a login. MAIL_FROM is the sender's address, and SITE_URL is where a mail's links lead.
