@@ -1,3 +1,5 @@
+hgroup { overflow-wrap: anywhere }
+
 .loose { --tone: #e5484d }
 .missing { --tone: #a855f7 }
 .awaiting { --tone: var(--lamp-amber) }
