@@ -30,11 +30,15 @@ An invitation needs a name that nobody else has, ignoring case, invisible charac
 To check it, run `stet prove --thorough` and `stet test --thorough --scripts`. After changing a saved type, run `stet accept`.
 
 ## What's proved
-The proofs take Stet's store on trust, and its word for who is calling. They say nothing of a call that panics, which saves nothing, or of the entries that are lost when a backup is restored.
+The proofs have these limits:
+- They take Stet's store on trust, and its word for who is calling. They say nothing of a call that panics, which saves nothing, or of the entries that are lost when a backup is restored.
+- They assume that there's room to save. On a full disk even a withdrawal is refused, and the door goes on saying "Clear" (REVIEWS.md, bug 3).
+- They know accounts, and not people. Someone with two crew accounts could confirm their own work, or make both checks of an area. Preventing that is up to the admin.
+- What a person "was shown" is whatever their page reports, and that's only tested. The page can miss a colleague's entry after a dropped connection or a fresh sign-in, so the same pieces can be counted twice, or a lead can sign a changed count (REVIEWS.md, bugs 1 and 2).
 
 **Every change that the server can save** keeps these (src/rules.stet):
 - While a clearance stands, every item's number in equals its number out plus its number confirmed as fixed, and no search is open. The number out includes the pieces that weren't found.
-- A piece counts as fixed only once a second account has confirmed it. Nothing can tell if one person has two crew accounts, so that's up to the admin.
+- A piece counts as fixed only once a second account has confirmed it.
 - A piece only comes to count as not found when a lead closes its search, after two different accounts have checked each area for that search. All that the search hadn't found is then marked so, and stays so until an entry says that it turned up.
 - A search starts with no checks. Each check is in the name of whoever made it, and is never changed or removed. What a search is for never changes, and nor does anything about a closed one.
 - Any change to a count or a search cancels the clearance, and adds an entry to the log. Each of an item's numbers is what its entries add up to, and its number missing is also what its open searches add up to.
@@ -53,28 +57,33 @@ The proofs take Stet's store on trust, and its word for who is calling. They say
 - No signed-in caller can make that entry. A limit in package.stet keeps every other module, and so every visitor's route, from calling the function that does.
 
 **Valid work is accepted** (src/ledger.stet, src/naming.stet, src/searching.stet and src/signing.stet):
-- The crew can always carry something in, open a search for no item, and withdraw a clearance that stands. A lead can sign just when everything balances and no search is open.
-- The crew can carry out, correct a carry-out, fix, confirm, send back, take off, report missing, find and record a turning up just when the pieces are there to move and, for confirming, someone else fixed them. Each moves just those pieces, and makes or loses none.
+- Whatever the count is, the crew can carry something in, open a search for no item, and withdraw a clearance that stands. A lead can sign just when everything balances and no search is open.
+- The crew can carry out, correct a carry-out, fix, confirm, send back, take off, report missing, find and record a turning up just when the pieces are there to move. To confirm them, someone else must also have fixed them. Each step moves just those pieces, and makes or loses none.
 - The crew can correct any item's name just when the new one isn't exactly its present one. That adds one entry, and gives the item that name. That a blank or overlong name is refused is only tested.
 - The crew can check an area just when an open search that they were shown lacks their check of it. It counts for each of those, and for no other.
 - A lead can close an open search just when two accounts have checked each area. A find closes it just when that was its last piece.
-- A lead can take the model out just when it has fixings and all are confirmed. Whatever is loose stays so.
+- A lead can take the model out just when it has fixings and all are confirmed. Whatever is loose stays so. The proof leaves out the limit on a request's size, which refuses a model with more than about 5,000 fixings.
 - An invitation's name is refused just when another account has it, and it isn't already the invitee's own (src/state.stet). That a refusal mails nothing is only tested.
-- The routes for carrying in, carrying out, correcting a carry-out or a name, fixing, opening a search, recording a turning up and signing refuse nothing more, apart from a screen that's out of date. That the other routes refuse nothing more is only tested.
-- A carry-out, either kind of correction, a fixing, a report of missing pieces, a find, a closing, a turning up or a signature is refused if its count has changed since it was shown, and so is taking parts off if their fixing's quantity has. Taking the model out is refused unless every fixing on it was shown, with its quantity. The number that's saved is the one that was sent. All of this goes by what the page says that it showed, which is only tested.
-- If the route for confirming, sending back, checking, closing, withdrawing or signing succeeds, it has done that.
 
-That confirming, sending back, taking off and taking the model out are accepted rests on each count agreeing with its fixings, and the same goes for finding and closing, and its searches. That's proved from an empty server through every change, and is only checked for rows that another release saved.
+Some of these rely on each item's count agreeing with its fixings and its searches. That's proved for a server that began empty. Data from another release is checked for it when the server starts.
+
+**Requests from the page** (src/items.stet, src/fixings.stet, src/searches.stet and src/clearances.stet):
+- A signature is refused if there's been any entry since the sheet was shown.
+- A carry-out, a correction of a carry-out or a name, a fixing, a report of missing pieces, a find, a closing or a turning up is refused if there's been an entry for its item since that was shown.
+- Taking parts off is refused if their fixing's quantity has changed since it was shown. Taking the model out is refused unless every fixing on it was shown, with its quantity.
+- From a screen that's up to date, a valid request to carry in, carry out, correct, fix, open a search, record a turning up, withdraw or sign is accepted. For the other requests, it's only tested that nothing but the rules above refuses them.
+- The number that's saved is the one that was sent. If a request to confirm, send back, check, close, withdraw or sign succeeds, it has done that.
 
 **What people are told** (src/status.stet, src/clearances.stet, src/items.stet, src/fixings.stet, src/searches.stet, src/history.stet and share/verdicts.stet):
-- The list of what's loose has just the items with a loose piece, each with its present name, its count and the account that brought it. The list of fixings leaves none out, and the list of open searches has just those. That these two are never refused is only tested.
+- The list of what's loose has just the items with a loose piece, each with its present name, its count and the account that brought it. The name that's given for that person is only tested.
+- The list of fixings leaves none out, and the list of open searches has just those. That these two lists always load is only tested.
 - The status reports a clearance just when it was signed and there's been no entry since. It gives that clearance's signer and time, and the true numbers of pieces that are loose, waiting and missing. Its number of open searches is 0 just when none is open, and is otherwise only tested.
 - The verdict on that status is "Clear" just when a clearance stands and the screen is in touch, with an answer to its own question that names the same clearance. It's never "Clear" while an item is out of balance or a search is open. The same goes for saying that a particular clearance stands.
-- A certificate is sent with its own signer's name and time of signing, however it ended. Each of its rows has the item's name, the number that was carried out and the number that wasn't found, as they were signed. It has the clearance's searches, each with its numbers found and not found, and the name that its item had at its closing.
-- Where an entry is sent with an item's name, that's the name it had then. For a correction, it's the names just before and just after.
+- A certificate is sent with its own signer's name and time of signing, however it ended. Each of its rows has the item's name, the number that was carried out and the number that wasn't found, as they were signed. It has the clearance's searches, each with its numbers found and not found, and the name that its item had at its closing. The rest of what's sent is only tested, including the numbers in and fixed, who brought each item, and how the clearance ended.
+- Where an entry is sent with an item's name, that's the name it had then. For a correction, it's the names just before and just after. That it's sent with the right item, number of pieces, action and person is only tested.
 - The status is never refused, and depends on nothing but what's listed here and the time. So it can't give away what an item is, or what anyone wrote.
 
-These stop at the lists and the verdict, and are true as of when the server answered. Drawing them is only tested, and so is deciding whether a screen is in touch.
+These are true as of when the server answered. Drawing them is only tested, and so is deciding whether a screen is in touch. The sheet that's saved with a clearance is proved, but the one that a lead reads before signing is only tested.
 
 ## What's checked as it runs
 - Every rule about changes is also checked at each save. The type of a count holds that no more is out, fixed or missing than came in.
@@ -89,8 +98,8 @@ These stop at the lists and the verdict, and are true as of when the server answ
 - That data from the release before searches opens, with its certificate as it was (test/old_data.sh), and that data from the release before corrected names opens and takes one (test/old_name.sh).
 - That no screen says "Clear" ten seconds after the clearance has ended, even if its news comes late or its clock is set back, nor a second after waking from a longer sleep. The tests stand in for sleep by moving the date while no timer runs.
 - That Back doesn't revive an ended clearance, and that no screen says "Clear" before its script is running (test/first_draw.sh, which needs curl).
-- That someone is stopped if a colleague counts the same pieces while their dialog is open. A limit in package.stet also keeps the page from calling `calls.Seen.of`, which would pass off a live value as what they saw.
-- That a lead is stopped once if the count changes on their open screen, before they sign or take the model out.
+- That someone is stopped if a colleague counts the same pieces while their dialog is open, apart from bugs 1 and 2 in REVIEWS.md. A limit in package.stet also keeps the page from calling `calls.Seen.of`, which would pass off a live value as what they saw.
+- That a lead is stopped once if the count changes on their open screen, before they sign or take the model out, apart from bug 2.
 - That each role is refused the routes that aren't theirs, that no other route tells a visitor what the items are or what a search is for, and that only an admin can learn an email address.
 - People acting at once, lost replies, crashes, and starts on a restored copy or a failing disk.
 
