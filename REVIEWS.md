@@ -67,3 +67,58 @@ README.md or NOTES.md names each of these gaps. I tried each, and it could hurt 
   clearance. A doubled space is logged as “M5 screw” to “M5 screw”.
 - **A model with 7,000 fixings can't be taken out.** The lead is told only "the request is too
   large". With 3,000 it worked.
+
+## 2027-01-08, of e77ea98
+The code is the same as in the review above, so its bugs are still open, and I didn't try them again.
+
+**Tried,** on the built server, in Chromium and by its routes:
+- *Ways past the stop on a changed count:* a double click, a held Enter, two changes in a row, a
+  rename, a refused field, an outage of over 30 seconds, a frozen tab, and a script that comes late.
+  Each was stopped.
+- *The page:* typing across Back and a reload, a row that goes while its dialog is open, two accounts
+  in one browser, eight windows, a door sign whose account is disabled, another time zone, a phone on
+  its side, and screens left open across an upgrade from the release before.
+- *The server:* its data cut short, altered, removed, linked or already in use, a mail relay that
+  refuses or stalls, odd addresses, ADMIN_EMAIL set to a member's, and 1,300 invitations. With 120,000
+  entries and 300 clearances, a search of the log took 0.2 seconds, and a start 0.5.
+
+I found no lost entry, no panic, and no "Clear" beside a count that didn't balance.
+
+### Bugs, worst first
+Neither is as serious as bugs 1 to 3.
+
+**6. The same screws are taken off the model twice, if their item has two fixings.**
+- *Input.* Ann carries in 8 of "M4 screw", and fixes 4 and then 4 more, both at "Port flap". Bo
+  confirms both. Then 2 screws come off. Ann presses Take off on the second row, and types 2. Bo
+  records those same 2 on the first row. Two seconds later, she presses Record as loose.
+- *Right answer.* She's stopped once, and 2 are loose. NOTES.md says that a count is refused if someone
+  else has made an entry for that item since it was shown, so that two people can't count the same
+  screws twice. Only their times tell the two rows apart.
+- *What it did.* Her first press was saved with no warning, so 4 were loose, with 2 of them still on
+  the model. That errs toward "Not clear", but has the crew looking for screws that aren't loose.
+
+**7. The number carried in is filled in for you, as 1.**
+- *Input.* Ann has 12 screws. She types "M4 screw" under "What are you taking in?", and presses Enter.
+- *Right answer.* She's asked how many. NOTES.md says that a number of pieces isn't filled in for you,
+  unless it can only be one. If the 1 is wanted here, that line has to say so.
+- *What it did.* It saved 1, and said "Recorded as carried in." The Carry out dialog then had 1 filled
+  in too, and another Enter balanced the item, with 11 never counted.
+
+### For the owner to decide
+README.md or NOTES.md names each of these gaps. I tried each, and it could hurt someone.
+- **After a restore, a screen that wasn't reloaded can confirm the wrong part.** Bo's tablet was
+  offline, asking him to confirm 4 of "M4 screw" at "Port flap". I restored a copy from before that
+  fixing, and Ann fixed a "Pitot probe", which got the same number. His tablet caught up, the question
+  still named the screws, and his yes confirmed the probe.
+- **A restart takes lost pieces off the certificate for the same run.** Lena signed for "Run 42" with 2
+  shims not found. The server restarted, and she signed for "Run 42" again. The certificate that stood
+  had no rows and no search, and said "Every item above had been carried out, or confirmed as fixed to
+  the model." The ticket keeps such pieces off later certificates, but here no run had come between.
+- **The log's search for a corrected name misses the carry-in.** Ann carried in 12 of "M4 srew" and
+  carried out 2. Bo corrected the name, and she carried out 10. A search for "M4 screw" found only the
+  correction and the 10.
+
+### Small things
+- The log's search for "not found" says "No results", though an entry is marked "Not found". The
+  Model's search for a person finds what they fixed, but not what they confirmed.
+- On a phone, the first screen's totals run together at five digits, as "72,00572,003".
