@@ -128,6 +128,35 @@ test "a technician counts screws out and onto the model, and is told of mistakes
   })
 }
 
+test "the number carried in starts blank, so a name alone records nothing"
+    with scenarios, test_tabs {
+  play(() => {
+    ann = joined("ann")
+    tab = ann.open_tab("/")
+    tab.type("What are you taking in?", "M4 screw")
+    tab.press("enter")
+    expect ann.send(Server.items.loose()).is_empty()
+    expect tab.is_focused("How many") and tab.count(css(".field-error")) == 1
+
+    tab.type("How many", "12")
+    tab.click("Carry in")
+    expect tab.texts(css("#loose .pieces")) == ["12"] and tab.value("How many") == ""
+    tab.type("What are you taking in?", "scr")
+    tab.click(css("[role=option]"))
+    expect tab.value("How many") == ""
+    for kind in ["Part", "Tool"] {
+      tab.type("Kind", kind)
+      expect tab.value("How many") == ""
+    }
+
+    tab.click("Carry out M4 screw")
+    tab.type(counted_out, "11")
+    tab.click("Record as out")
+    tab.click("Carry out M4 screw")
+    expect tab.value(counted_out) == "1"
+  })
+}
+
 test "a name that's been used is offered once, and brings its kind" with scenarios, test_tabs {
   play(() => {
     ann = joined("ann")
