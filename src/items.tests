@@ -6,6 +6,7 @@ import ./fixings { fit }
 import ./history
 import ./main { play }
 import ./people { invited }
+import ./searches { give_up, report, walk }
 
 // The item as this person's screen would show it now.
 pub fn seen_by(person: TestClient, id: Int) -> Seen<Version> {
@@ -154,6 +155,45 @@ test "the number carried in starts blank, so a name alone records nothing"
     tab.click("Record as out")
     tab.click("Carry out M4 screw")
     expect tab.value(counted_out) == "1"
+  })
+}
+
+// Carries in some screws as item 1, and leaves `pieces` of them in each place that a piece can be.
+// Search 2 is for those that are missing, and has had all its checks.
+pub fn scatter(technician: TestClient, lead: TestClient, pieces: Quantity) {
+  screws = technician.send(Server.items.carry_in("M4 screw", :part, pieces * Place.all.size))
+  take_out(technician, screws, pieces)
+  give_up(technician, lead, report(technician, screws, pieces))
+  _ = report(technician, screws, pieces)
+  for person in [copy technician, copy lead] { walk(person) }
+  flap = technician.send(Server.fixings.fix(seen_by(technician, screws), pieces, "Port flap"))
+  lead.send(Server.fixings.confirm(flap))
+  _ = technician.send(Server.fixings.fix(seen_by(technician, screws), pieces, "Fin"))
+}
+
+// This presses whichever buttons it finds, so it also covers a form that's added later.
+test "no form fills in a number of pieces, unless it can only be one" with scenarios, test_tabs {
+  set_time_limit(2m)
+  pieces: Quantity = each(1, 2)
+  (address, dialogs) = each(("/", 4), ("/items/1", 2), ("/model", 1))
+  play(() => {
+    (lena, _) = invited("lena", :lead)
+    scatter(joined("ann"), lena, pieces)
+    tab = lena.open_tab(address)
+
+    // Any number can be carried in, however few are inside.
+    on_screen = css("main input[name=quantity]")
+    expect tab.count(on_screen) == 0 or tab.value(on_screen) == ""
+
+    var filled_in = List<Text>()
+    for label in tab.texts(css("main button:not(:disabled)")).filter(it => not it.is_empty()) {
+      tab.click(css("main button", text: label))
+      in_dialog = css("dialog input[name=quantity]")
+      if tab.count(in_dialog) > 0 { filled_in.push(tab.value(in_dialog)) }
+      tab.press("escape")
+    }
+
+    expect filled_in == List.filled(dialogs, Text(if pieces == 1 { "1" } else { "" }))
   })
 }
 
