@@ -41,6 +41,8 @@ Technicians and test leads are "the crew". An admin who also works in the tunnel
 15. No certificate passes off a piece that wasn't found as one that was carried out.
 16. A closed search never changes.
 17. Correcting a name changes no count, and no other item.
+18. A number of pieces is never filled in for you, unless it can only be one. The number carried in
+    always starts blank, even for a tool.
 
 ## Other rules
 - Nobody joins without an invitation.
@@ -86,7 +88,6 @@ Technicians and test leads are "the crew". An admin who also works in the tunnel
 - A screen asks for the status every two seconds while it's in view. It says "Status unknown" if
   nothing that it asked in the last ten seconds has been answered.
 - A screen says "Checking" in place of "Clear" until such an answer has named that clearance.
-- A number of pieces isn't filled in for you, unless it can only be one.
 - A carry-out that was a mistake can be corrected at any time, which makes the pieces loose again.
   That doesn't cover pieces that weren't found.
 

@@ -87,6 +87,7 @@ test "what's loose is listed under who brought it, with one's own first" with sc
     _ = cy.send(Server.items.carry_in("Hex key", :tool, 1))
     tab = bo.open_tab("/")
     tab.type("What are you taking in?", "Torch")
+    tab.type("How many", "1")
     tab.click("Carry in")
 
     expect tab.texts(css("#loose h3")) == ["bo (you)", "ann", "cy"]
@@ -208,6 +209,7 @@ test "a name that's been used is offered once, and brings its kind" with scenari
     tab.type("What are you taking in?", "scr")
     expect tab.texts(css("[role=option]")) == ["M4 screw"]
     tab.click(css("[role=option]"))
+    tab.type("How many", "2")
     tab.click("Carry in")
     added = ann.send(Server.items.one(4))
     expect added.name == "M4 screw" and added.kind is :part
@@ -301,6 +303,7 @@ test "a name that can't be seen, or that turns the count round, is refused"
     ann = joined("ann")
     tab = ann.open_tab("/")
     tab.type("What are you taking in?", name)
+    tab.type("How many", "1")
     tab.click("Carry in")
     expect ann.send(Server.items.loose()).is_empty()
     expect tab.is_visible("Say what it is, in up to 80 characters.")

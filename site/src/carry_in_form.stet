@@ -49,7 +49,7 @@ pub view CarryInForm() {
         for choice in Kind.all { <option value={choice.name}>{choice.label}</option> }
       </select>
     </label>
-    <Field label="How many" name="quantity" type="number" min="1" value="1" required/>
+    <Field label="How many" name="quantity" type="number" min="1" data-never-store="" required/>
     <button class="primary"><Icon name={icons.log_in}/>"Carry in"</button>
   </form>
 }
