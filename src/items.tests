@@ -75,7 +75,7 @@ test "a carry-in counts once, even if it's sent again after the server is killed
 
 // ## Through the page
 
-const counted_out = "How many did you count outside?"
+pub const counted_out = "How many did you count outside?"
 
 test "what's loose is listed under who brought it, with one's own first" with scenarios, test_tabs {
   play(() => {

@@ -1,0 +1,101 @@
+// Nobody counts, confirms or signs for something that has changed since it was shown, without being
+// stopped once.
+import test_tabs { BrowserTab, css }
+import server/scenarios { TestClient, becomes_true, wait }
+import ../share/count { Count }
+import ./account { joined, sign_in_by_form, signed_in }
+import ./clearances
+import ./fixings { fit }
+import ./items { count_of, counted_out, rename, seen_by, take_out }
+import ./main { play }
+import ./people { invited }
+import ./searches { find_as, last_entry, report }
+
+// ## A save that waits for the network
+
+type Holdup = offline | lost_reply
+
+// Leaves the tab with a save that it hasn't had an answer to.
+fn carry_in_a_torch(tab: BrowserTab, holdup: Holdup) {
+  tab.set_network(if holdup is :offline { :offline } else { :lost_reply(1) })
+  tab.type("What are you taking in?", "Torch")
+  tab.type("How many", "1")
+  tab.click("Carry in")
+}
+
+fn reconnect(tab: BrowserTab) {
+  tab.set_network(:ok)
+  wait(8s)
+}
+
+test "screws aren't counted out twice while an earlier save waits" with scenarios, test_tabs {
+  holdup = each(Holdup.all)
+  play(() => {
+    (ann, bo) = (joined("ann"), joined("bo"))
+    screws = ann.send(Server.items.carry_in("M4 screw", :part, 4))
+    tab = ann.open_tab("/")
+    carry_in_a_torch(tab, holdup)
+    tab.click("Carry out M4 screw")
+    tab.type(counted_out, "2")
+    take_out(bo, screws, 2)
+    reconnect(tab)
+    expect tab.texts(css("#loose .item-name")) == ["M4 screw", "Torch"]
+
+    tab.click("Record as out")
+    expect count_of(ann, screws).carried_out == 2
+    expect tab.has_text(css("dialog"), "count has changed since")
+    tab.click("Record as out")
+    expect count_of(ann, screws).carried_out == 4
+  })
+}
+
+test "nor while a confirmation waits, even of the same item" with scenarios, test_tabs {
+  play(() => {
+    (ann, bo) = (joined("ann"), joined("bo"))
+    screws = ann.send(Server.items.carry_in("M4 screw", :part, 5))
+    _ = bo.send(Server.fixings.fix(seen_by(bo, screws), 1, "Fin"))
+    tab = ann.open_tab("/")
+    tab.set_network(:offline)
+    tab.click("Confirm M4 screw (1 piece)")
+    tab.click("Yes, confirm")
+    tab.click("Carry out M4 screw")
+    tab.type(counted_out, "2")
+    take_out(bo, screws, 2)
+    reconnect(tab)
+
+    tab.click("Record as out")
+    expect count_of(ann, screws) == Count { carried_in: 5, carried_out: 2, confirmed: 1 }
+    tab.click("Record as out")
+    expect count_of(ann, screws).carried_out == 4
+  })
+}
+
+test "nor are shims found or fixed twice" with scenarios, test_tabs {
+  is_a_find = each(true, false)
+  play(() => {
+    (ann, bo) = (joined("ann"), joined("bo"))
+    shims = ann.send(Server.items.carry_in("Shim", :part, 5))
+    search = report(ann, shims, 2)
+    tab = ann.open_tab("/")
+    carry_in_a_torch(tab, :offline)
+    if is_a_find {
+      tab.click("Record a find for search 1")
+      tab.type("How many did you find?", "1")
+      tab.type("Where?", "Floor")
+      find_as(bo, search, 1)
+      reconnect(tab)
+      tab.click("Record as found")
+      expect ann.send(Server.searches.list_open()).map(it => it.search.unfound) == [1]
+    } else {
+      tab.click("Fix to model: Shim")
+      tab.type("How many did you fix?", "2")
+      tab.type("Where on the model?", "Fin")
+      _ = bo.send(Server.fixings.fix(seen_by(bo, shims), 2, "Fin"))
+      reconnect(tab)
+      tab.click("Record as fixed")
+      expect count_of(ann, shims).awaiting == 2
+    }
+
+    expect tab.has_text(css("dialog"), "count has changed since")
+  })
+}
