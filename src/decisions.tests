@@ -99,3 +99,59 @@ test "nor are shims found or fixed twice" with scenarios, test_tabs {
     expect tab.has_text(css("dialog"), "count has changed since")
   })
 }
+
+// ## A session that ends
+
+// Changes their password on another device, which ends the session in this tab.
+fn end_session(tab: BrowserTab, name: Str) {
+  signed_in(name).send(Server.account.change_password("a-password", "another-password"))
+  expect becomes_true(1m, () => tab.is_visible("Your session has ended."))
+}
+
+fn sign_in_again(tab: BrowserTab, name: Str) {
+  sign_in_by_form(tab, name, "another-password")
+  wait(3s)
+}
+
+test "a lead who signs in again is stopped once for what changed meanwhile"
+    with scenarios, test_tabs {
+  play(() => {
+    (ann, bo, (lena, _)) = (joined("ann"), joined("bo"), invited("lena", :lead))
+    tab = lena.open_tab("/sheet")
+    tab.type("Which run is it for?", "Run 42")
+    end_session(tab, "lena")
+    ann.send(Server.fixings.confirm(fit(bo, "Clamp", 2).1))
+    sign_in_again(tab, "lena")
+
+    tab.click("Sign the clearance")
+    expect last_entry(ann) == 3 and tab.has_text(css("form"), "count has changed since")
+    tab.click("Sign the clearance")
+    signed = ann.send(Server.clearances.certificate(1))
+    expect signed.clearance.purpose == "Run 42"
+    expect signed.rows.map(it => (copy it.name, it.carried_in, it.confirmed)) == [("Clamp", 2, 2)]
+  })
+}
+
+test "so is someone whose dialog was open over a sign-in" with scenarios, test_tabs {
+  is_counting = each(true, false)
+  play(() => {
+    (ann, bo) = (joined("ann"), joined("bo"))
+    screws = ann.send(Server.items.carry_in("M4 screw", :part, 4))
+    tab = ann.open_tab(if is_counting { "/" } else { "/items/1" })
+    if is_counting {
+      tab.click("Carry out M4 screw")
+      tab.type(counted_out, "2")
+    } else {
+      tab.click("Correct the name")
+      tab.type("What should it be called?", "M5 screw")
+    }
+
+    end_session(tab, "ann")
+    if is_counting { take_out(bo, screws, 2) } else { rename(bo, screws, "M6 screw") }
+    as_bo_left_it = bo.send(Server.items.one(screws))
+    sign_in_again(tab, "ann")
+
+    tab.click(if is_counting { "Record as out" } else { "Record the new name" })
+    expect bo.send(Server.items.one(screws)) == as_bo_left_it
+  })
+}
