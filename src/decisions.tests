@@ -1,12 +1,13 @@
 // Nobody counts, confirms or signs for something that has changed since it was shown, without being
 // stopped once.
+import calls { Seen }
 import test_tabs { BrowserTab, css }
 import server/scenarios { TestClient, becomes_true, wait }
 import ../share/count { Count }
 import ./account { joined, sign_in_by_form, signed_in }
 import ./clearances
 import ./fixings { fit }
-import ./items { count_of, counted_out, rename, seen_by, take_out }
+import ./items { count_of, counted_out, rename, scatter, seen_by, take_out }
 import ./main { play }
 import ./people { invited }
 import ./searches { find_as, last_entry, report }
@@ -153,5 +154,134 @@ test "so is someone whose dialog was open over a sign-in" with scenarios, test_t
 
     tab.click(if is_counting { "Record as out" } else { "Record the new name" })
     expect bo.send(Server.items.one(screws)) == as_bo_left_it
+  })
+}
+
+// ## Every job, however the news comes
+
+table Job      | address: Str | opener: Str                    | accept: Str {
+  carry_out    | "/"          | "Carry out M4 screw"           | "Record as out"
+  fix          | "/"          | "Fix to model: M4 screw"       | "Record as fixed"
+  report       | "/"          | "Report missing: M4 screw"     | "Record as missing"
+  find         | "/"          | "Record a find for search 2"   | "Record as found"
+  close        | "/"          | "Close search 2"               | "Close it"
+  still_inside | "/items/1"   | "Correct a carry-out"          | "Record as loose"
+  turned_up    | "/items/1"   | "Record a turning up"          | "Record as loose"
+  correct_name | "/items/1"   | "Correct the name"             | "Record the new name"
+  take_off     | "/model"     | "Take off M4 screw, Port flap" | "Record as loose"
+  remove_model | "/model"     | "Take the model out"           | "Yes, with everything on it"
+  sign         | "/sheet"     | ""                             | "Sign the clearance"
+}
+
+// Leaves the tunnel so that a lead can do the job.
+fn prepare(job: Job, technician: TestClient, lead: TestClient) {
+  match job {
+    :sign => take_out(technician, technician.send(Server.items.carry_in("Pen", :tool, 1)), 1)
+    :remove_model => lead.send(Server.fixings.confirm(fit(technician, "M4 screw", 4).1))
+    else => scatter(technician, lead, 4)
+  }
+}
+
+// Does all of the job but its last press.
+fn begin(job: Job, tab: BrowserTab) {
+  if job.opener != "" { tab.click(job.opener) }
+  for (name, text) in [
+    ("quantity", "1"),
+    ("location", "Nose"),
+    ("reason", "Miscounted"),
+    ("name", "M5 screw"),
+    ("purpose", "Run 42"),
+  ] {
+    field = css("{if job is :sign { "form" } else { "dialog" }} input[name={name}]")
+    if tab.count(field) > 0 { tab.type(field, text) }
+  }
+}
+
+// Changes what the job is about, and leaves it possible.
+fn interfere(job: Job, person: TestClient) {
+  match job {
+    :sign => take_out(person, person.send(Server.items.carry_in("Hex key", :tool, 1)), 1)
+    :take_off | :remove_model =>
+      person.send(Server.fixings.take_off(Seen.of(person.send(Server.fixings.list())[0]), 1))
+    else => take_out(person, 1, 1)
+  }
+}
+
+// Makes the job's last press, and returns whether that made an entry.
+fn is_accepted(job: Job, tab: BrowserTab, witness: TestClient) -> Bool {
+  before = last_entry(witness)
+  if not tab.is_visible(job.accept) { tab.click(job.opener) }  // A question closes once answered.
+  tab.click(job.accept)
+  reconnect(tab)
+  last_entry(witness) > before
+}
+
+// When a screen hears of a change.
+type Arrival = at_once | when_shown_again | with_a_save | with_a_sign_in | after_the_press
+
+test "whatever the job, and however the news comes, a colleague's change stops it just once"
+    with scenarios, test_tabs {
+  set_time_limit(5m)
+  job = each(Job.all)
+
+  // No other screen can be used while one of its saves waits.
+  arrival = each(Arrival.all.filter(it => it is not :with_a_save or job.address == "/"))
+  play(() => {
+    (ann, bo, (lena, _)) = (joined("ann"), joined("bo"), invited("lena", :lead))
+    prepare(job, ann, lena)
+    tab = lena.open_tab(job.address)
+    if arrival is :with_a_save { carry_in_a_torch(tab, :offline) }
+    begin(job, tab)
+    match arrival {
+      :when_shown_again => tab.hide()
+      :with_a_sign_in => end_session(tab, "lena")
+      :after_the_press => tab.set_network(:offline)
+      :at_once | :with_a_save => {}
+    }
+
+    interfere(job, bo)
+    match arrival {
+      :when_shown_again => tab.show()
+      :with_a_sign_in => sign_in_again(tab, "lena")
+      :with_a_save => reconnect(tab)
+      :at_once | :after_the_press => {}
+    }
+
+    wait(3s)
+    expect not is_accepted(job, tab, ann) and tab.screen().contains("has changed since")
+    expect is_accepted(job, tab, ann)
+  })
+}
+
+test "nobody is stopped by their own change, or by a colleague's to something else"
+    with scenarios, test_tabs {
+  set_time_limit(5m)
+  job = each(Job.all)
+  play(() => {
+    (ann, (lena, _)) = (joined("ann"), invited("lena", :lead))
+    prepare(job, ann, lena)
+    tab = lena.open_tab(job.address)
+    begin(job, tab)
+    if job is not :sign { _ = ann.send(Server.items.carry_in("Torch", :tool, 1)) }
+    wait(3s)
+    interfere(job, lena)
+    wait(3s)
+    expect is_accepted(job, tab, ann)
+  })
+}
+
+test "a double click doesn't get past the stop" with scenarios, test_tabs {
+  play(() => {
+    (ann, (lena, _)) = (joined("ann"), invited("lena", :lead))
+    job = each(Job.carry_out, :sign)
+    prepare(job, ann, lena)
+    tab = lena.open_tab(job.address)
+    begin(job, tab)
+    interfere(job, ann)
+    wait(3s)
+    before = last_entry(ann)
+    tab.double_click(job.accept)
+    wait(3s)
+    expect last_entry(ann) == before
   })
 }
