@@ -61,8 +61,9 @@ Technicians and test leads are "the crew". An admin who also works in the tunnel
 - Anyone in the crew may carry out or fix what someone else brought in.
 - The number in is never lowered. If a piece is lost, or too many were recorded, someone reports it
   missing. One that's gone from the model is taken off first.
-- A count is refused if someone else has made an entry for that item since it was shown, so that two
-  people can't count the same screws twice.
+- A count is refused once if someone else has made an entry for that item since it was shown, so that
+  two people can't count the same screws twice. That's however long ago the entry was, and however
+  the screen came to hear of it. A person's own entry doesn't stop them, once their screen has it.
 - A tool can be fixed to the model, just as a part can.
 - A fixing is the work of whoever marked the part as fixed. Whoever only carried the part in may
   confirm another's fixing of it.
@@ -70,8 +71,8 @@ Technicians and test leads are "the crew". An admin who also works in the tunnel
 - When the model leaves, its confirmed parts count as carried out. That's refused while any fixing
   is waiting, or if the list of fixings is over 2 MB, which usually takes more than 5,000.
 - A lead who worked inside may sign. Someone else still has to confirm the lead's fixings.
-- A lead is stopped once if the count changes on their screen after it has offered them the button
-  to sign, or to take the model out.
+- A lead is stopped once if someone else changes the count on their screen after it has offered them
+  the button to sign, or to take the model out.
 - Anyone in the crew may withdraw a clearance, with a reason. That withdraws whichever one stands.
 - A clearance never expires, and outlasts its signer's role or account. A lead may sign again for
   the next run, which replaces it.
@@ -97,9 +98,9 @@ Technicians and test leads are "the crew". An admin who also works in the tunnel
   present name, so a change of case or spacing is a correction.
 - A correction is one entry, which gives the name before and the name after. It cancels the
   clearance, and puts the item on the next sheet as if it had moved.
-- The person is stopped once if there's been an entry for that item since it was shown. A correction
-  likewise stops someone who's counting that item, taking it off or taking the model out. It doesn't
-  stop a confirmation, a sending back or a check, or undo one.
+- The person is stopped once if someone else has made an entry for that item since it was shown. A
+  correction likewise stops someone who's counting that item, taking it off or taking the model out.
+  It doesn't stop a confirmation, a sending back or a check, or undo one.
 - From then on the item goes by its new name, in the suggestions too. The old name is still
   suggested if another item has it. The item's screen says what it was carried in as, if that differs.
 - An entry keeps the name that its item had when it was made, and the log's search goes by that. A
@@ -120,8 +121,8 @@ Technicians and test leads are "the crew". An admin who also works in the tunnel
 - Pieces that turn up are recorded on the item, and are loose again. Their search and any earlier
   certificate still say that they weren't found.
 - Opening, finding, checking, closing and turning up are one entry each.
-- Someone who reports, finds, closes or records a turning up is stopped once if that item's count or
-  name has changed since it was shown. A check changes neither, so it stops none of those.
+- Someone who reports, finds, closes or records a turning up is stopped once if someone else has
+  changed that item's count or name since it was shown. A check changes neither, so it stops none.
 - While a search is open the verdict is "Not clear", with the numbers of open searches and missing
   pieces. That's all that a visitor learns of searches. The drawing of the tunnel labels any missing
   pieces, as "2 missing", on the first screen and the door sign.

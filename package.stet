@@ -14,8 +14,10 @@ limits src/main.stet
 // The sites that the page may load from or send to. It checks each address against this as it runs (stet doc NEEDS, Pages).
 limits site
   may connect to self
-  // That would vouch for a count that the person may not have noticed. Use `calls.deciding_on`.
-  nobody may use calls.Seen.of
+  // That would vouch for a count that the person may not have noticed. Use `decisions.deciding_on`.
+  only site/src/decisions may use calls.Seen.of
+  // That can take a colleague's change for the person's own.
+  nobody may use calls.deciding_on
 
 ui site/
 shared share/  // Both the server and the page may import these files, so anyone can read them.

@@ -121,6 +121,15 @@ pub fn State.entries_about(self, _reader: User, item_id: Int) -> List<(Int, Entr
   @log.all_with_key(it => it.item, item_id).to_list()
 }
 
+pub fn State.entries_by_others(self, reader: User) -> Int {
+  @log.size() - @log.count_by(it => it.author, reader.id)
+}
+
+pub fn State.entries_by_others_about(self, reader: User, item_id: Int) -> Int {
+  @log.count_by(it => it.item, item_id)
+    - @log.count_by(it => it.item_and_author, (item_id, copy reader.id))
+}
+
 pub fn State.steps_of_search(self, _reader: User, number: Int) -> List<(Int, Entry)> {
   @log.all_with_key(it => it.search, number).to_list()
 }

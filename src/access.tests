@@ -80,7 +80,8 @@ fn clear_with(technician: TestClient, lead: TestClient, secret: Str) -> Reply {
 // Each list names what the role may use, so that a route that's added later is refused too.
 const for_everyone = """
   /_calls/account/* /_calls/reset/* /_calls/session /_calls/sign_out
-  /_calls/items/loose /_calls/items/suggestions /_calls/items/one /_calls/fixings/list
+  /_calls/items/loose /_calls/items/suggestions /_calls/items/one
+  /_calls/fixings/list /_calls/fixings/model
   /_calls/clearances/sheet /_calls/clearances/list /_calls/clearances/certificate
   /_calls/status/current /_calls/history/*
   /_calls/searches/list_open /_calls/searches/list /_calls/searches/one

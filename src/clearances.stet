@@ -7,6 +7,7 @@ import ../share/inputs { Kind, Purpose, Reason }
 import ../share/roles { Role }
 import ./account { Signature }
 import ./history { ShownEntry }
+import ./news { News }
 import ./searches { ShownSearch }
 import ./state { Clearance, SheetLine, State }
 
@@ -30,6 +31,7 @@ pub SheetRow is fields.Fields
 pub data Sheet {
   rows: List<SheetRow>,
   last_entry: Int,  // This stands for the whole sheet, so it's what a lead signs against.
+  news: News,
   open_searches: Int,
   closed_searches: List<ShownSearch>,  // since the last signing
   standing_clearance: Int?,
@@ -69,6 +71,7 @@ export query sheet(user: User, db: State) -> Sheet {
   Sheet {
     rows: db.sheet(user).map(line => sheet_row(db, user, line, last_entry)),
     last_entry,
+    news: news.of_tunnel(db, user),
     open_searches: db.open_search_count(),
     closed_searches: db.searches_to_sign_for(user).map(it => searches.numbered(db, user, it)),
     standing_clearance,
@@ -164,7 +167,7 @@ export mutation sign(
   state.permit(user.role, :lead)
   last_entry.check_unchanged(
     db.entry_count(user),
-    message: "There's been an entry since you saw the count. Check it again before you sign.",
+    message: "The count has changed since it was shown. Check it again before you sign.",
   )
   db.sign(tx, purpose)
 }

@@ -200,7 +200,7 @@ fn begin(job: Job, tab: BrowserTab) {
 // Changes what the job is about, and leaves it possible.
 fn interfere(job: Job, person: TestClient) {
   match job {
-    :sign => take_out(person, person.send(Server.items.carry_in("Hex key", :tool, 1)), 1)
+    :sign => rename(person, 1, "Pencil")
     :take_off | :remove_model =>
       person.send(Server.fixings.take_off(Seen.of(person.send(Server.fixings.list())[0]), 1))
     else => take_out(person, 1, 1)

@@ -5,6 +5,7 @@ import server/backend { Tx, User }
 import ../share/inputs { Location, Quantity, Reason }
 import ./account { Signature }
 import ./items { Version }
+import ./news { News }
 import ./state { Fixing, State }
 
 pub data ShownFixing {
@@ -46,6 +47,12 @@ export query list(user: User, db: State) -> List<ShownFixing> {
   claim if succeeds { lists_every_fixing(result, db) }
 
   db.all_fixings(user).map(((id, fixing)) => shown(db, user, id, fixing))
+}
+
+pub data Model { fixings: List<ShownFixing>, news: News }
+
+export query model(user: User, db: State) -> Model {
+  Model { fixings: list(user, db), news: news.of_tunnel(db, user) }
 }
 
 // Returns the new fixing's id.

@@ -5,6 +5,7 @@ import server/backend { Tx, User }
 import ../share/count { Count, Place }
 import ../share/inputs { ItemName, Kind, Location, Note, Quantity }
 import ./account { Signature }
+import ./news { News }
 import ./state { Item, State }
 
 pub data ShownItem {
@@ -15,6 +16,7 @@ pub data ShownItem {
   brought: Signature,
   count: Count,
   version: Version,
+  news: News,
 }
 
 fn shown(db: State, user: User, id: Int, item: Item) -> ShownItem {
@@ -32,6 +34,7 @@ fn shown(db: State, user: User, id: Int, item: Item) -> ShownItem {
     brought: account.signature(db, item.brought),
     count: item.count,
     version: Version { item_id: id, last_entry: item.last_entry },
+    news: news.of_item(db, user, id),
   }
 }
 
@@ -102,7 +105,7 @@ pub spec fn may_count(
 }
 
 pub const count_has_changed =
-  "Someone has just made an entry for this item. Check its count, and try again."
+  "This item's count has changed since it was shown, or its name has. Check it, and try again."
 
 // Returns the item's number, unless there's been an entry about it since it was shown. Otherwise
 // two people could each record the same two screws of four, and the item would balance with two

@@ -8,6 +8,7 @@ import ../share/inputs { Location, Quantity, Reason }
 import ./account { Signature }
 import ./history { ShownEntry }
 import ./items { Version }
+import ./news { News }
 import ./state { Check, Pieces, Search, State }
 
 pub data Sought { item_id: Int, name: Text, brought_by: Text, quantity: Int }
@@ -84,7 +85,13 @@ fn sought(db: State, user: User, pieces: Pieces, as_of: Int) -> Sought {
 pub data SearchVersion { number: Int, item: Version? }
 
 // An open search, with its item's count as it is now.
-pub data OpenSearch { search: ShownSearch, is_covered: Bool, count: Count?, version: SearchVersion }
+pub data OpenSearch {
+  search: ShownSearch,
+  is_covered: Bool,
+  count: Count?,
+  version: SearchVersion,
+  news: News,
+}
 
 fn shown_open(db: State, user: User, number: Int, search: Search) -> OpenSearch {
   claim if succeeds { result.search.number == number }
@@ -95,6 +102,7 @@ fn shown_open(db: State, user: User, number: Int, search: Search) -> OpenSearch 
     is_covered: search.is_covered(),
     count: item?.count,
     version: SearchVersion { number, item: item?.version },
+    news: item?.news else news.of_tunnel(db, user),
   }
 }
 

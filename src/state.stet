@@ -134,6 +134,7 @@ pub fn Entry.item_id(self) -> Int? {
 pub data EntryIndexes {
   item: store.Index<Int>,
   author: store.Index<Text>,
+  item_and_author: store.Index<(Int, Text)>,
   search: store.Index<Int>,
 }
 
@@ -144,7 +145,11 @@ pub EntryIndexes is store.Indexes<Int, Entry> {
       @author.has(id) == ((old @author).has(id) or id == entry.stamp.user_id)
     }
 
-    if entry.item_id() is some(item_id) { @item.add(item_id) }
+    if entry.item_id() is some(item_id) {
+      @item.add(item_id)
+      @item_and_author.add((item_id, copy entry.stamp.user_id))
+    }
+
     @author.add(entry.stamp.user_id)
     for number in entry.searches { @search.add(number) }
   }

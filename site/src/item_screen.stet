@@ -1,10 +1,10 @@
 // One item: where each of its pieces is, and how it got there.
-import calls
 import icons { Icon }
 import ../../share/count { Count, Place }
 import ../../src/account
 import ../../src/history
 import ../../src/items { ShownItem }
+import ./decisions
 import ./entry_parts { EntryList }
 import ./item_parts { CountField, EntryDialog, out_label, tally }
 import ./layout { Field }
@@ -59,7 +59,7 @@ view Figure(place: Place, label: Str, pieces: Int) {
 }
 
 view CorrectNameButton(item: ShownItem) {
-  live decision = calls.deciding_on(item.version)
+  live decision = decisions.deciding_on(item.version, item.news)
   var is_asking = false
 
   <button class="small ghost" on.click={@is_asking = true}>
@@ -72,7 +72,7 @@ view CorrectNameButton(item: ShownItem) {
       accept="Record the new name"
       on.close={@is_asking = false}
       on.submit={
-        await Server.items.correct_name(@decision.seen, form)
+        await Server.items.correct_name(@decision.seen, form) catch e { @decision.pass_on(e) }
         @is_asking = false
       }
     >
@@ -93,7 +93,7 @@ view CorrectNameButton(item: ShownItem) {
 }
 
 view StillInsideButton(item: ShownItem) {
-  live decision = calls.deciding_on(item.version)
+  live decision = decisions.deciding_on(item.version, item.news)
   live besides = if item.count.not_found > 0 {
     ", besides {item.count.not_found} not found"
   } else {
@@ -110,7 +110,9 @@ view StillInsideButton(item: ShownItem) {
       accept="Record as loose"
       on.close={@is_asking = false}
       on.submit={
-        await Server.items.report_still_inside(@decision.seen, form)
+        await Server.items.report_still_inside(@decision.seen, form) catch e {
+          @decision.pass_on(e)
+        }
         @is_asking = false
       }
     >
@@ -121,7 +123,7 @@ view StillInsideButton(item: ShownItem) {
 }
 
 view TurnedUpButton(item: ShownItem) {
-  live decision = calls.deciding_on(item.version)
+  live decision = decisions.deciding_on(item.version, item.news)
   var is_asking = false
 
   <button on.click={@is_asking = true}>
@@ -134,7 +136,7 @@ view TurnedUpButton(item: ShownItem) {
       accept="Record as loose"
       on.close={@is_asking = false}
       on.submit={
-        await Server.items.report_turned_up(@decision.seen, form)
+        await Server.items.report_turned_up(@decision.seen, form) catch e { @decision.pass_on(e) }
         @is_asking = false
       }
     >

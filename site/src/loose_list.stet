@@ -1,12 +1,12 @@
 // What's loose in the tunnel, under the name of whoever brought it in.
 import avatar { Avatar }
-import calls
 import icons { Icon }
 import widgets/relative_time { RelativeTime }
 import ../../src/account { Me }
 import ../../src/fixings
 import ../../src/items { ShownItem }
 import ../../src/searches
+import ./decisions
 import ./item_parts { CountField, EntryDialog, KindIcon, tally }
 import ./layout { Field }
 
@@ -48,7 +48,7 @@ pub view LooseList(loose: List<ShownItem>, me: Me) {
 type Step = carry_out | fix | report
 
 view LooseRow(item: ShownItem, may_record: Bool) {
-  live decision = calls.deciding_on(item.version)
+  live decision = decisions.deciding_on(item.version, item.news)
   live left = item.count.at(:loose)
   live summary = "{item.name}: {tally(item.count)} · {@left} loose"
   var step: Step? = none
@@ -85,7 +85,7 @@ view LooseRow(item: ShownItem, may_record: Bool) {
         accept="Record as out"
         on.close={@step = none}
         on.submit={
-          await Server.items.carry_out(@decision.seen, form)
+          await Server.items.carry_out(@decision.seen, form) catch e { @decision.pass_on(e) }
           if @step == :carry_out { @step = none }
         }
       >
@@ -100,7 +100,7 @@ view LooseRow(item: ShownItem, may_record: Bool) {
         accept="Record as fixed"
         on.close={@step = none}
         on.submit={
-          _ = await Server.fixings.fix(@decision.seen, form)
+          _ = await Server.fixings.fix(@decision.seen, form) catch e { @decision.pass_on(e) }
           if @step == :fix { @step = none }
         }
       >
@@ -121,7 +121,9 @@ view LooseRow(item: ShownItem, may_record: Bool) {
         accept="Record as missing"
         on.close={@step = none}
         on.submit={
-          _ = await Server.searches.report_missing(@decision.seen, form)
+          _ = await Server.searches.report_missing(@decision.seen, form) catch e {
+            @decision.pass_on(e)
+          }
           if @step == :report { @step = none }
         }
       >

@@ -1,20 +1,25 @@
 // What's been confirmed as fixed to the model, and the two ways that it can come off.
-import calls
 import icons { Icon }
 import locale
 import extra/data_table
 import widgets/dialog
 import ../../src/account { Signature }
 import ../../src/fixings { ShownFixing }
+import ../../src/news { News }
+import ./decisions
 import ./item_parts { CountField, EntryDialog }
 import ./shell { Shell }
 
 view ModelScreen() at "/model" in Shell {
   live me = await Server.account.me()
-  live everything = await Server.fixings.list()
+  live model = await Server.fixings.model()
+  live everything = @model.fixings
   live confirmed = @everything.filter(fixing => fixing.confirmed is not none)
   live waiting = @everything.size - @confirmed.size
-  live decision = calls.deciding_on(@everything)  // This has to outlast the button that uses it.
+  live may_remove = @me.may_lead and not @confirmed.is_empty()
+
+  // This has to outlast the button that uses it.
+  live decision = decisions.deciding_on(@everything, @model.news, is_offered: @may_remove)
   live columns = [
     data_table.column("name", "Item", cell_class: "wrap"),
     data_table.column("quantity", "Pieces"),
@@ -32,7 +37,7 @@ view ModelScreen() at "/model" in Shell {
       <h1>"On the model"</h1>
       <p>"{pieces_in(@confirmed)} confirmed as fixed"</p>
     </hgroup>
-    if @me.may_lead and not @confirmed.is_empty() {
+    if @may_remove {
       <RemoveModelButton on_model={@everything} decision={@decision}/>
     }
   </header>
@@ -54,7 +59,7 @@ view ModelScreen() at "/model" in Shell {
         "name" => <a class="item-name" href="/items/{fixing.item_id}">{fixing.name}</a>
         "fixed.name" => <Signed by={fixing.fixed}/>
         "confirmer" => if fixing.confirmed is some(signature) { <Signed by={signature}/> }
-        "actions" => if @me.may_record { <TakeOffButton fixing={fixing}/> }
+        "actions" => if @me.may_record { <TakeOffButton fixing={fixing} news={@model.news}/> }
         else => "{@table.cell_text(fixing, field)}"
       }
     }
@@ -70,8 +75,8 @@ view Signed(by: Signature) {
   <div>{by.name}<br/><small class="muted">{locale.date_time(by.at)}</small></div>
 }
 
-view TakeOffButton(fixing: ShownFixing) {
-  live decision = calls.deciding_on(fixing)
+view TakeOffButton(fixing: ShownFixing, news: News) {
+  live decision = decisions.deciding_on(fixing, news)
   var is_asking = false
 
   <button
@@ -88,7 +93,7 @@ view TakeOffButton(fixing: ShownFixing) {
       accept="Record as loose"
       on.close={@is_asking = false}
       on.submit={
-        await Server.fixings.take_off(@decision.seen, form)
+        await Server.fixings.take_off(@decision.seen, form) catch e { @decision.pass_on(e) }
         @is_asking = false
       }
     >
@@ -102,7 +107,7 @@ view TakeOffButton(fixing: ShownFixing) {
 
 view RemoveModelButton(
   on_model: List<ShownFixing>,
-  decision: calls.deciding_on<List<ShownFixing>>,
+  decision: decisions.deciding_on<List<ShownFixing>>,
 ) {
   fn ask() {
     if await dialog.confirm(
@@ -111,7 +116,7 @@ view RemoveModelButton(
       accept: "Yes, with everything on it",
       is_destructive: true,
     ) {
-      await Server.fixings.remove_model(decision.seen)
+      await Server.fixings.remove_model(decision.seen) catch e { decision.pass_on(e) }
     }
   }
 

@@ -1,10 +1,10 @@
 // The searches that are open, and the steps that take each to its close.
-import calls
 import icons { Icon }
 import widgets/dialog
 import ../../share/areas { Area }
 import ../../src/account { Me }
 import ../../src/searches { OpenSearch }
+import ./decisions
 import ./item_parts { CountField, EntryDialog, tally }
 import ./layout { Field }
 import ./search_parts { AreaChecks, SearchAim }
@@ -56,7 +56,7 @@ view CheckButton(area: Area, numbers: List<Int>) {
 type Step = find | close
 
 view SearchCard(open: OpenSearch, me: Me) {
-  live decision = calls.deciding_on(open.version)
+  live decision = decisions.deciding_on(open.version, open.news)
   live number = open.search.number
   var step: Step? = none
 
@@ -99,7 +99,7 @@ view SearchCard(open: OpenSearch, me: Me) {
         accept="Record as found"
         on.close={@step = none}
         on.submit={
-          await Server.searches.find(@decision.seen, form)
+          await Server.searches.find(@decision.seen, form) catch e { @decision.pass_on(e) }
           if @step == :find { @step = none }
         }
       >
@@ -114,7 +114,9 @@ view SearchCard(open: OpenSearch, me: Me) {
         detail={summary(open)}
         accept="Close it"
         on.close={@step = none}
-        on.submit={await Server.searches.close(@decision.seen, form)}
+        on.submit={await Server.searches.close(@decision.seen, form) catch e {
+          @decision.pass_on(e)
+        }}
       >
         <Field label="Why is it safe to stop?" name="reason" required autofocus autocomplete="off"/>
         if open.search.sought is not none {

@@ -1,9 +1,9 @@
 // The count, item by item. This is where a lead signs.
-import calls
 import icons { Icon }
 import router
 import ../../src/account
 import ../../src/clearances { Sheet }
+import ./decisions
 import ./layout { Field }
 import ./search_parts { ClosedSearches }
 import ./sheet_parts { Balance, Ending, SheetTable, admission }
@@ -13,9 +13,10 @@ view SheetScreen() at "/sheet" in Shell {
   live me = await Server.account.me()
   live sheet = await Server.clearances.sheet()
   live unbalanced = @sheet.rows.count(row => row.unaccounted > 0)
+  live may_sign = @unbalanced == 0 and @sheet.open_searches == 0 and @me.may_lead
 
   // The form comes and goes with the balance, and would forget what the lead had seen.
-  live decision = calls.deciding_on(@sheet.last_entry)
+  live decision = decisions.deciding_on(@sheet.last_entry, @sheet.news, is_offered: @may_sign)
 
   <title>"Count sheet"</title>
   <hgroup>
@@ -34,16 +35,16 @@ view SheetScreen() at "/sheet" in Shell {
     </p>
   }
   <SheetTable rows={@sheet.rows} is_signed={false}/>
-  if @unbalanced == 0 and @sheet.open_searches == 0 and @me.may_lead {
+  if @may_sign {
     <SignForm sheet={@sheet} name={@me.name} decision={@decision}/>
   }
 }
 
-view SignForm(sheet: Sheet, name: Str, decision: calls.deciding_on<Int>) {
+view SignForm(sheet: Sheet, name: Str, decision: decisions.deciding_on<Int>) {
   <form
     class="card"
     on.submit={
-      _ = await Server.clearances.sign(decision.seen, form)
+      _ = await Server.clearances.sign(decision.seen, form) catch e { decision.pass_on(e) }
       router.push("/")
     }
   >
