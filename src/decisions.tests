@@ -2,7 +2,7 @@
 // stopped once.
 import calls { Seen }
 import test_tabs { BrowserTab, css }
-import server/scenarios { TestClient, becomes_true, wait }
+import server/scenarios { TestClient, becomes_true, start, wait }
 import ../share/count { Count }
 import ./account { joined, sign_in_by_form, signed_in }
 import ./clearances
@@ -10,6 +10,7 @@ import ./fixings { fit }
 import ./items { count_of, counted_out, rename, scatter, seen_by, take_out }
 import ./main { play }
 import ./people { invited }
+import ./restart { copy_folder }
 import ./searches { find_as, last_entry, report }
 
 // ## A save that waits for the network
@@ -154,6 +155,54 @@ test "so is someone whose dialog was open over a sign-in" with scenarios, test_t
 
     tab.click(if is_counting { "Record as out" } else { "Record the new name" })
     expect bo.send(Server.items.one(screws)) == as_bo_left_it
+  })
+}
+
+// ## A backup that's restored
+
+fn back_up() { copy_folder("data", "backup") }
+fn restore() { start(["DATA=backup"]) }
+
+test "after a restore, a yes doesn't confirm another part" with scenarios, test_tabs {
+  play(() => {
+    (ann, bo) = (joined("ann"), joined("bo"))
+    back_up()
+    _ = fit(ann, "M4 screw", 4)
+    tab = bo.open_tab("/")
+    tab.click("Confirm M4 screw (4 pieces)")
+    tab.set_network(:offline)
+    restore()
+    (probe, _) = fit(ann, "Pitot probe", 1, "Nose")
+    reconnect(tab)
+    expect tab.texts(css("#waiting .item-name")) == ["Pitot probe"]
+
+    tab.click("Yes, confirm")
+    expect count_of(ann, probe) == Count { carried_in: 1, awaiting: 1 }
+    wait(1s)
+    tab.click("Confirm Pitot probe (1 piece)")
+    expect tab.is_visible("You're confirming Pitot probe (1 piece) as secure. Where: Nose.")
+    tab.click("Yes, confirm")
+    expect count_of(ann, probe) == Count { carried_in: 1, confirmed: 1 }
+  })
+}
+
+test "nor does a signature go to another sheet" with scenarios, test_tabs {
+  has_caught_up = each(true, false)
+  play(() => {
+    (ann, (lena, _)) = (joined("ann"), invited("lena", :lead))
+    back_up()
+    take_out(ann, ann.send(Server.items.carry_in("Torch", :tool, 1)), 1)
+    tab = lena.open_tab("/sheet")
+    tab.type("Which run is it for?", "Run 42")
+    tab.set_network(:offline)
+    restore()
+    take_out(ann, ann.send(Server.items.carry_in("Hex key", :tool, 1)), 1)
+    if has_caught_up { reconnect(tab) }
+    expect tab.texts(css("tbody .item-name")) == [if has_caught_up { "Hex key" } else { "Torch" }]
+
+    expect not is_accepted(:sign, tab, ann) and tab.texts(css("tbody .item-name")) == ["Hex key"]
+    expect is_accepted(:sign, tab, ann)
+    expect ann.send(Server.clearances.certificate(1)).rows.map(it => copy it.name) == ["Hex key"]
   })
 }
 

@@ -15,7 +15,7 @@ import ./main { play }
 import ./people { invited }
 import ./status { explanation, headline }
 
-fn copy_folder(from: Path, to: Path) {
+pub fn copy_folder(from: Path, to: Path) {
   io.make_folders(to)
   for entry in io.walk(from, _ => true) {
     target: Path = "{to}/{entry.name}"
