@@ -208,18 +208,21 @@ test "nor does a signature go to another sheet" with scenarios, test_tabs {
 
 // ## Every job, however the news comes
 
-table Job      | address: Str | opener: Str                    | accept: Str {
-  carry_out    | "/"          | "Carry out M4 screw"           | "Record as out"
-  fix          | "/"          | "Fix to model: M4 screw"       | "Record as fixed"
-  report       | "/"          | "Report missing: M4 screw"     | "Record as missing"
-  find         | "/"          | "Record a find for search 2"   | "Record as found"
-  close        | "/"          | "Close search 2"               | "Close it"
-  still_inside | "/items/1"   | "Correct a carry-out"          | "Record as loose"
-  turned_up    | "/items/1"   | "Record a turning up"          | "Record as loose"
-  correct_name | "/items/1"   | "Correct the name"             | "Record the new name"
-  take_off     | "/model"     | "Take off M4 screw, Port flap" | "Record as loose"
-  remove_model | "/model"     | "Take the model out"           | "Yes, with everything on it"
-  sign         | "/sheet"     | ""                             | "Sign the clearance"
+table Job      | address: Str | opener: Str                     | accept: Str {
+  carry_out    | "/"          | "Carry out M4 screw"            | "Record as out"
+  fix          | "/"          | "Fix to model: M4 screw"        | "Record as fixed"
+  report       | "/"          | "Report missing: M4 screw"      | "Record as missing"
+  find         | "/"          | "Record a find for search 2"    | "Record as found"
+  close        | "/"          | "Close search 2"                | "Close it"
+  still_inside | "/items/1"   | "Correct a carry-out"           | "Record as loose"
+  turned_up    | "/items/1"   | "Record a turning up"           | "Record as loose"
+  correct_name | "/items/1"   | "Correct the name"              | "Record the new name"
+  take_off     | "/model"     | "Take off M4 screw, Port flap"  | "Record as loose"
+  remove_model | "/model"     | "Take the model out"            | "Yes, with everything on it"
+  sign         | "/sheet"     | ""                              | "Sign the clearance"
+  confirm      | "/"          | "Confirm M4 screw (4 pieces)"   | "Yes, confirm"
+  send_back    | "/"          | "Send back M4 screw (4 pieces)" | "Mark as loose"
+  check        | "/"          | "Fan"                           | "Yes, I've checked it"
 }
 
 // Leaves the tunnel so that a lead can do the job.
@@ -229,6 +232,8 @@ fn prepare(job: Job, technician: TestClient, lead: TestClient) {
     :remove_model => lead.send(Server.fixings.confirm(fit(technician, "M4 screw", 4).1))
     else => scatter(technician, lead, 4)
   }
+
+  if job is :check { _ = technician.send(Server.searches.open("Rattle")) }
 }
 
 // Does all of the job but its last press.
@@ -271,7 +276,9 @@ type Arrival = at_once | when_shown_again | with_a_save | with_a_sign_in | after
 test "whatever the job, and however the news comes, a colleague's change stops it just once"
     with scenarios, test_tabs {
   set_time_limit(5m)
-  job = each(Job.all)
+
+  // Nobody can edit a waiting fixing or a search, so a count doesn't stop those three.
+  job = each(Job.all.filter(it => it is not :confirm | :send_back | :check))
 
   // No other screen can be used while one of its saves waits.
   arrival = each(Arrival.all.filter(it => it is not :with_a_save or job.address == "/"))
@@ -315,6 +322,25 @@ test "nobody is stopped by their own change, or by a colleague's to something el
     wait(3s)
     interfere(job, lena)
     wait(3s)
+    expect is_accepted(job, tab, ann)
+  })
+}
+
+// The same work is done again, so each number is given out again, to something that looks the same.
+test "whatever the job, a restore stops it just once" with scenarios, test_tabs {
+  set_time_limit(5m)
+  (job, has_caught_up) = (each(Job.all), each(true, false))
+  play(() => {
+    (ann, (lena, _)) = (joined("ann"), invited("lena", :lead))
+    back_up()
+    prepare(job, ann, lena)
+    tab = lena.open_tab(job.address)
+    begin(job, tab)
+    tab.set_network(:offline)
+    restore()
+    prepare(job, ann, lena)
+    if has_caught_up { reconnect(tab) }
+    expect not is_accepted(job, tab, ann)
     expect is_accepted(job, tab, ann)
   })
 }
