@@ -82,6 +82,8 @@ Technicians and test leads are "the crew". An admin who also works in the tunnel
 - That clearance is listed as "Ended by a restart". Its certificate warns that entries may be
   missing, and so do the first screen and the form for signing until a lead signs again, which they
   may do at once.
+- A start may have been from a backup, so a screen that was open over one is stopped once at each
+  count, correction, sending back or signing. So is a check that was asked about before the start.
 - The count sheet has every item with a piece inside, and every item that has moved since the
   last signing, whether or not that clearance still stands. While it does, the first screen shows its
   totals as they were signed.
@@ -99,8 +101,8 @@ Technicians and test leads are "the crew". An admin who also works in the tunnel
 - A correction is one entry, which gives the name before and the name after. It cancels the
   clearance, and puts the item on the next sheet as if it had moved.
 - The person is stopped once if someone else has made an entry for that item since it was shown. A
-  correction likewise stops someone who's counting that item, taking it off or taking the model out.
-  It doesn't stop a confirmation, a sending back or a check, or undo one.
+  correction likewise stops someone who's counting that item, confirming it, taking it off or taking
+  the model out. It doesn't stop a sending back or a check, and undoes nothing.
 - From then on the item goes by its new name, in the suggestions too. The old name is still
   suggested if another item has it. The item's screen says what it was carried in as, if that differs.
 - An entry keeps the name that its item had when it was made, and the log's search goes by that. A

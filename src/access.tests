@@ -5,7 +5,7 @@ import server/two_worlds
 import ../share/areas { Area }
 import ./account { joined, signed_in }
 import ./clearances { sign_as }
-import ./fixings { fit }
+import ./fixings { confirm_as, fit, start_seen_by }
 import ./items { rename, seen_by, take_out }
 import ./main { play }
 import ./people { invited }
@@ -73,8 +73,10 @@ fn search_with(technician: TestClient, secret: Str) -> Reply {
 
 // Fits a part and clears the tunnel, with the secret in everything that's typed.
 fn clear_with(technician: TestClient, lead: TestClient, secret: Str) -> Reply {
-  lead.send(Server.fixings.confirm(fit(technician, secret, 2, secret).1))
-  lead.post_call(Server.clearances.sign(Seen.of(3), secret))
+  confirm_as(lead, fit(technician, secret, 2, secret).1)
+  lead.post_call(
+    Server.clearances.sign(Seen.of(lead.send(Server.clearances.sheet()).version), secret)
+  )
 }
 
 // Each list names what the role may use, so that a route that's added later is refused too.
@@ -120,7 +122,7 @@ fn set_up_users(name: Str) -> Customer {
 // crew finds whatever the test has left in the tunnel, so some of theirs are refused.
 fn work_a_shift(technician: TestClient, lead: TestClient, name: Str) {
   (item_id, fixing_id) = fit(technician, "{name} screw", 4)
-  lead.send(Server.fixings.confirm(fixing_id))
+  confirm_as(lead, fixing_id)
   newest = copy (lead.send(Server.fixings.list()).last() else panic("it has just been fixed"))
   technician.send(Server.fixings.take_off(Seen.of(newest), 1))
   take_out(technician, item_id, 1)
@@ -135,7 +137,7 @@ fn work_a_shift(technician: TestClient, lead: TestClient, name: Str) {
   rattle = technician.send(Server.searches.open("{name} rattle"))
   for person in [copy technician, copy lead] {
     for area in Area.all {
-      person.send(Server.searches.check_area(area, [number, rattle]))
+      person.send(Server.searches.check_area(area, start_seen_by(person), [number, rattle]))
     }
   }
 

@@ -28,9 +28,16 @@ pub data SheetRow {
 
 pub SheetRow is fields.Fields
 
+// This stands for the whole sheet, so it's what a lead signs against.
+pub data SheetVersion { start: Text, last_entry: Int }
+
+fn version(db: State, user: User) -> SheetVersion {
+  SheetVersion { start: news.this_start(), last_entry: db.entry_count(user) }
+}
+
 pub data Sheet {
   rows: List<SheetRow>,
-  last_entry: Int,  // This stands for the whole sheet, so it's what a lead signs against.
+  version: SheetVersion,
   news: News,
   open_searches: Int,
   closed_searches: List<ShownSearch>,  // since the last signing
@@ -70,7 +77,7 @@ export query sheet(user: User, db: State) -> Sheet {
   (standing_clearance, last_entry) = (db.standing_clearance(), db.entry_count(user))
   Sheet {
     rows: db.sheet(user).map(line => sheet_row(db, user, line, last_entry)),
-    last_entry,
+    version: version(db, user),
     news: news.of_tunnel(db, user),
     open_searches: db.open_search_count(),
     closed_searches: db.searches_to_sign_for(user).map(it => searches.numbered(db, user, it)),
@@ -156,17 +163,18 @@ export mutation sign(
   user: User,
   edit db: State,
   edit tx: Tx,
-  last_entry: Seen<Int>,
+  seen: Seen<SheetVersion>,
   purpose: Purpose,
 ) -> Int {
   spec is_lead = user.role == Role.lead.rank and (old tx).role == Role.lead.rank
-  claim succeeds
-    == (is_lead and last_entry.value == (old db).last_entry() and (old db).is_ready_to_sign())
+  spec is_current =
+    seen.value.start == news.this_start() and seen.value.last_entry == (old db).last_entry()
+  claim succeeds == (is_lead and is_current and (old db).is_ready_to_sign())
   claim if succeeds { db.standing_clearance() == result }
 
   state.permit(user.role, :lead)
-  last_entry.check_unchanged(
-    db.entry_count(user),
+  seen.check_unchanged(
+    version(db, user),
     message: "The count has changed since it was shown. Check it again before you sign.",
   )
   db.sign(tx, purpose)

@@ -2,7 +2,7 @@ import tasks
 import test_tabs { BrowserTab, css }
 import server/scenarios { TestClient, becomes_true, start, wait }
 import ./account { joined, signed_in }
-import ./fixings { fit, remove_model_as }
+import ./fixings { confirm_as, fit, remove_model_as }
 import ./history { column }
 import ./items { seen_by, take_out }
 import ./main { play }
@@ -13,7 +13,7 @@ import ./status { headline }
 fn sheet_of(person: TestClient) -> Sheet { person.send(Server.clearances.sheet()) }
 
 pub fn sign_as(person: TestClient, purpose: Str = "Run 1") -> Int {
-  person.send(Server.clearances.sign(Seen.of(sheet_of(person).last_entry), purpose))
+  person.send(Server.clearances.sign(Seen.of(sheet_of(person).version), purpose))
 }
 
 test "a lead signs once everything is out or confirmed, and nobody else can" with scenarios {
@@ -25,7 +25,7 @@ test "a lead signs once everything is out or confirmed, and nobody else can" wit
     take_out(ann, torch, 1)
     expect sign_as(lena) fails e and e.message.contains("still unaccounted for")
 
-    lena.send(Server.fixings.confirm(flap))
+    confirm_as(lena, flap)
     for other in [copy ann, signed_in("admin")] {
       expect sign_as(other) fails e and e.message == "Only a test lead can do that."
     }
@@ -43,7 +43,7 @@ test "any later entry cancels the clearance" with scenarios {
   later = each(Later.all)
   play(() => {
     (ann, (lena, _)) = (joined("ann"), invited("lena", :lead))
-    lena.send(Server.fixings.confirm(fit(ann, "M4 screw", 4).1))
+    confirm_as(lena, fit(ann, "M4 screw", 4).1)
     torch = ann.send(Server.items.carry_in("Torch", :tool, 1))
     take_out(ann, torch, 1)
     _ = sign_as(lena)
@@ -64,7 +64,7 @@ test "any later entry cancels the clearance" with scenarios {
 test "a signature that arrives after a withdrawal doesn't undo it" with scenarios {
   play(() => {
     (ann, (lena, _)) = (joined("ann"), invited("lena", :lead))
-    late = Server.clearances.sign(Seen.of(sheet_of(lena).last_entry), "Run 1")
+    late = Server.clearances.sign(Seen.of(sheet_of(lena).version), "Run 1")
     _ = sign_as(lena)
     ann.send(Server.clearances.withdraw("My pen is missing"))
     expect lena.send(late) fails e and e.message.contains("Check it again before you sign")
@@ -74,7 +74,10 @@ test "a signature that arrives after a withdrawal doesn't undo it" with scenario
 test "if a lead signs just as a tool goes in, the tunnel isn't clear" with scenarios {
   play(() => {
     people = [invited("lena", :lead).0, joined("ann")]
-    racing = [Server.clearances.sign(Seen.of(0), "Run 1"), Server.items.carry_in("Torch", :tool, 1)]
+    racing = [
+      Server.clearances.sign(Seen.of(sheet_of(people[0]).version), "Run 1"),
+      Server.items.carry_in("Torch", :tool, 1),
+    ]
     simulate(only: [], () => {
       replies = tasks.map_index(2, i => people[i].post_call(racing[i]))
       expect replies[0].status() == 200 or replies[0].contains("changed_elsewhere")
@@ -101,13 +104,13 @@ test "a crash or a bad disk never leaves a tool inside a clear tunnel" with scen
 test "the sheet shows each item's sum, and offers only a lead the pen" with scenarios, test_tabs {
   play(() => {
     (ann, (lena, _)) = (joined("ann"), invited("lena", :lead))
-    lena.send(Server.fixings.confirm(fit(ann, "Sting bolt", 8).1))
+    confirm_as(lena, fit(ann, "Sting bolt", 8).1)
     take_out(ann, ann.send(Server.items.carry_in("Old spanner", :tool, 1)), 1)
     _ = sign_as(lena)
     take_out(ann, lena.send(Server.items.carry_in("Torch", :tool, 1)), 1)
     screws = ann.send(Server.items.carry_in("M4 screw", :part, 10))
     take_out(ann, screws, 1)
-    lena.send(Server.fixings.confirm(ann.send(Server.fixings.fix(seen_by(ann, screws), 2, "Fin"))))
+    confirm_as(lena, ann.send(Server.fixings.fix(seen_by(ann, screws), 2, "Fin")))
     flap = ann.send(Server.fixings.fix(seen_by(ann, screws), 3, "Flap"))
 
     tab = lena.open_tab("/sheet")
@@ -122,7 +125,7 @@ test "the sheet shows each item's sum, and offers only a lead the pen" with scen
     expect column(tab, 5) == ["0", "2", "8"]
 
     take_out(ann, screws, 4)
-    lena.send(Server.fixings.confirm(flap))
+    confirm_as(lena, flap)
     expect not ann.open_tab("/sheet").is_visible("Sign the clearance")
     expect not ann.open_tab("/").is_visible("Review and sign")
     tab.visit("/")
@@ -156,7 +159,7 @@ test "an observer sees how each clearance ended, and its count as signed"
     (ann, (lena, _)) = (joined("ann"), invited("lena", :lead))
     tab = invited("guest", :observer).0.open_tab("/clearances")
     expect tab.is_visible("No clearance has been signed yet.")
-    lena.send(Server.fixings.confirm(fit(ann, "Sting bolt", 8).1))
+    confirm_as(lena, fit(ann, "Sting bolt", 8).1)
     _ = sign_as(lena, "Run 1")
     remove_model_as(lena)
     _ = sign_as(lena, "Run 2")
@@ -224,7 +227,7 @@ test "a lead is stopped if a part is fitted after they've read the sheet"
     expect tab.is_visible("Nothing inside, and nothing moved.")
     (_, flap) = fit(ann, "Clamp", 1)
     wait(3s)
-    bo.send(Server.fixings.confirm(flap))
+    confirm_as(bo, flap)
     wait(3s)
     tab.type("Which run is it for?", "Run 1")
     tab.click("Sign the clearance")
@@ -253,14 +256,14 @@ fn run_errand(errand: Errand, ann: TestClient, kim: TestClient) {
     :fit_a_part => {
       (_, flap) = fit(ann, "Clamp", 1)
       wait(3s)
-      kim.send(Server.fixings.confirm(flap))
+      confirm_as(kim, flap)
     }
     :refit_the_model => {
       bolts = copy ann.send(Server.fixings.list())[0]
       ann.send(Server.fixings.take_off(Seen.of(bolts), 8))
       wait(3s)
       fin = ann.send(Server.fixings.fix(seen_by(ann, bolts.item_id), 8, "Fin"))
-      kim.send(Server.fixings.confirm(fin))
+      confirm_as(kim, fin)
     }
     :take_the_model_out => remove_model_as(kim)
     :sign_and_withdraw => {
@@ -279,7 +282,7 @@ fn run_errand(errand: Errand, ann: TestClient, kim: TestClient) {
 // Signs, or takes the model out, and returns whether that made an entry.
 pub fn vouches(lead: TestClient, tab: BrowserTab) -> Bool {
   wait(3s)
-  before = sheet_of(lead).last_entry
+  before = sheet_of(lead).version.last_entry
   if tab.address() == "/sheet" {
     tab.type("Which run is it for?", "Run 1")
     tab.click("Sign the clearance")
@@ -288,7 +291,7 @@ pub fn vouches(lead: TestClient, tab: BrowserTab) -> Bool {
     tab.click("Yes, with everything on it")
   }
 
-  sheet_of(lead).last_entry > before
+  sheet_of(lead).version.last_entry > before
 }
 
 test "whatever changes on a lead's screen, they're stopped once before they vouch for it"
@@ -303,7 +306,7 @@ test "whatever changes on a lead's screen, they're stopped once before they vouc
 
   play(() => {
     (ann, (kim, _), (lena, _)) = (joined("ann"), invited("kim", :lead), invited("lena", :lead))
-    kim.send(Server.fixings.confirm(fit(ann, "Sting bolt", 8).1))
+    confirm_as(kim, fit(ann, "Sting bolt", 8).1)
     tab = lena.open_tab(address)
     run_errand(errand, ann, kim)
     expect not vouches(lena, tab) and tab.screen().contains("has changed since")
@@ -325,7 +328,7 @@ test "a clearance that replaces another doesn't list the earlier run's tools"
     with scenarios, test_tabs {
   play(() => {
     (ann, (lena, _)) = (joined("ann"), invited("lena", :lead))
-    lena.send(Server.fixings.confirm(fit(ann, "Sting bolt", 8).1))
+    confirm_as(lena, fit(ann, "Sting bolt", 8).1)
     take_out(ann, ann.send(Server.items.carry_in("Torch", :tool, 1)), 1)
     _ = (sign_as(lena, "Run 1"), sign_as(lena, "Run 2"))
     tab = lena.open_tab("/")

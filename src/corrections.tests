@@ -1,11 +1,12 @@
 // Correcting an item's name, and what each screen then calls it.
 import calls { Seen }
+import json
 import tasks
 import test_tabs { css, open_tab }
 import server/scenarios { TestClient, anonymous, becomes_true, kill, start, wait }
 import ./account { joined, signed_in }
 import ./clearances { sign_as }
-import ./fixings { fit }
+import ./fixings { confirm_as, fit, start_seen_by }
 import ./history { column }
 import ./items { expect_stopped, rename, seen_by, take_out }
 import ./main { play }
@@ -53,7 +54,7 @@ test "a corrected name follows a fixing onto the model and the certificate"
     rename(ann, screws, "M5 screw")
     tab = bo.open_tab("/")
     expect last_entry(bo) == 3 and tab.texts(css("#waiting .item-name")) == ["M5 screw"]
-    bo.send(Server.fixings.confirm(flap))
+    confirm_as(bo, flap)
     tab.visit("/model")
     expect column(tab, 1) == ["M5 screw"]
     expect sign_as(lena) == 1 and last_entry(lena) == 5
@@ -70,12 +71,13 @@ test "a correction leaves a namesake alone, and outlasts a restart" with scenari
   play(() => {
     ann = joined("ann")
     for _ in 1..=2 { _ = ann.send(Server.items.carry_in("Hex key", :tool, 1)) }
-    first = ann.send(Server.items.one(1))
+    var first = ann.send(Server.items.one(1))
     rename(ann, 2, "Hex key 3 mm")
     rename(ann, 2, "Hex key 4 mm")
     if each(false, true) {
       kill()
       start([])
+      (first.version.start, first.news.start) = (start_seen_by(ann), start_seen_by(ann))
     }
 
     second = ann.send(Server.items.one(2))
@@ -95,7 +97,11 @@ test "only the crew correct a name, and only to a different one" with scenarios 
     torch = ann.send(Server.items.carry_in("torch", :tool, 1))
     expect rename(ann, torch, "torch") fails e and e.message == "That's already its name."
     for name in ["   ", "x".repeat(81)] {
-      body = `{"seen":{"item_id":1,"last_entry":1},"name":"` + name + `"}`
+      body = json.fill(
+        `{"seen":{"start":?,"item_id":1,"last_entry":1},"name":?}`,
+        seen_by(ann, torch).value.start,
+        name,
+      )
       expect ann.post("/_calls/items/correct_name", body).contains("in up to 80 characters")
     }
 
@@ -105,7 +111,7 @@ test "only the crew correct a name, and only to a different one" with scenarios 
     }
 
     expect anonymous().post_call(call).status() == 401
-    unknown = Seen.of(items.Version { item_id: 2, last_entry: 1 })
+    unknown = Seen.of(items.Version { ..seen_by(ann, torch).value, item_id: 2 })
     expect ann.send(Server.items.correct_name(unknown, "Torch")) fails e and e.kind is :not_found
     expect last_entry(ann) == 1
 
@@ -239,6 +245,32 @@ test "someone who's counting an item is stopped once if its name is corrected"
     expect_stopped(ann, tab, "M5 screw: 4 in · 4 loose", "Record as out")
     tab.click("Record as out")
     expect tab.texts(css("#loose .pieces")) == ["1"]
+  })
+}
+
+test "a correction stops a confirmation once, but not a sending back" with scenarios, test_tabs {
+  is_confirming = each(true, false)
+  play(() => {
+    (ann, bo) = (joined("ann"), joined("bo"))
+    (screws, _) = fit(ann, "M4 screw", 4)
+    tab = bo.open_tab("/")
+    tab.click(
+      if is_confirming { "Confirm M4 screw (4 pieces)" } else { "Send back M4 screw (4 pieces)" }
+    )
+    rename(ann, screws, "Torque wrench")
+    wait(3s)
+    if is_confirming {
+      tab.click("Yes, confirm")
+      expect last_entry(bo) == 3 and tab.screen().contains("That fixing has changed since")
+      wait(1s)
+      tab.click("Confirm Torque wrench (4 pieces)")
+      tab.click("Yes, confirm")
+    } else {
+      tab.type("What's wrong?", "Cross-threaded")
+      tab.click("Mark as loose")
+    }
+
+    expect last_entry(bo) == 4
   })
 }
 

@@ -6,7 +6,7 @@ import server/scenarios { TestClient, becomes_true, start, wait }
 import ../share/count { Count }
 import ./account { joined, sign_in_by_form, signed_in }
 import ./clearances
-import ./fixings { fit }
+import ./fixings { confirm_as, fit }
 import ./items { count_of, counted_out, rename, scatter, seen_by, take_out }
 import ./main { play }
 import ./people { invited }
@@ -122,7 +122,7 @@ test "a lead who signs in again is stopped once for what changed meanwhile"
     tab = lena.open_tab("/sheet")
     tab.type("Which run is it for?", "Run 42")
     end_session(tab, "lena")
-    ann.send(Server.fixings.confirm(fit(bo, "Clamp", 2).1))
+    confirm_as(ann, fit(bo, "Clamp", 2).1)
     sign_in_again(tab, "lena")
 
     tab.click("Sign the clearance")
@@ -229,7 +229,7 @@ table Job      | address: Str | opener: Str                     | accept: Str {
 fn prepare(job: Job, technician: TestClient, lead: TestClient) {
   match job {
     :sign => take_out(technician, technician.send(Server.items.carry_in("Pen", :tool, 1)), 1)
-    :remove_model => lead.send(Server.fixings.confirm(fit(technician, "M4 screw", 4).1))
+    :remove_model => confirm_as(lead, fit(technician, "M4 screw", 4).1)
     else => scatter(technician, lead, 4)
   }
 

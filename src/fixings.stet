@@ -72,23 +72,44 @@ export mutation fix(
   db.fix(tx, items.unchanged_item(db, user, seen), quantity, location)
 }
 
-// A fixing can't be edited while it waits, and no id is used twice, so the id says which pieces
-// were seen, even if their name has been corrected.
-export mutation confirm(edit db: State, edit tx: Tx, id: Int) {
+export mutation confirm(user: User, edit db: State, edit tx: Tx, seen: Seen<ShownFixing>) {
+  spec asked = seen.value
   claim if succeeds {
-    (old db).saved_fixing(id) is some(it)
-      and db.has_moved(old db, it.item_id, it.quantity, :awaiting, :on_model)
+    (old db).saved_fixing(asked.id) is some(it)
+      and (old db).goes_by(it.item_id, asked.name)
+      and it.location == asked.location
+      and it.fixed == state.Stamp { user_id: asked.fixed.user_id, at: asked.fixed.at }
+      and db.has_moved(old db, asked.item_id, asked.quantity, :awaiting, :on_model)
   }
 
+  state.permit(user.role, :record)
+  id = seen.value.id
+
+  // The ledger has its own words for a fixing that someone else has just confirmed.
+  seen.check_unchanged(
+    ShownFixing { ..shown(db, user, id, db.fixing(user, id)), confirmed: seen.value.confirmed },
+    message: "That fixing has changed since it was shown. See what's waiting, and try again.",
+  )
   db.confirm(tx, id)
 }
 
-export mutation send_back(edit db: State, edit tx: Tx, id: Int, reason: Reason) {
+// A fixing can't be edited while it waits, and no id is used twice in one start. So this says which
+// pieces were seen, even if their name has been corrected.
+pub data FixingId { start: Text, id: Int }
+
+export mutation send_back(edit db: State, edit tx: Tx, seen: Seen<FixingId>, reason: Reason) {
   claim if succeeds {
-    (old db).saved_fixing(id) is some(it)
+    seen.value.start == news.this_start()
+      and (old db).saved_fixing(seen.value.id) is some(it)
       and db.has_moved(old db, it.item_id, it.quantity, :awaiting, :loose)
   }
 
+  state.permit(tx.role, :record)
+  id = seen.value.id
+  seen.check_unchanged(
+    FixingId { start: news.this_start(), id },
+    message: "The server has restarted. See what's waiting, and try again.",
+  )
   db.send_back(tx, id, reason)
 }
 

@@ -19,14 +19,33 @@ pub fn fit(
   (item_id, person.send(Server.fixings.fix(seen_by(person, item_id), quantity, location)))
 }
 
+// The fixing as this person's screen would show it now.
+fn fixing_seen_by(person: TestClient, id: Int) -> Seen<ShownFixing> {
+  listed = person.send(Server.fixings.list())
+  Seen.of(listed.first_where(it => it.id == id) else panic("there's no such fixing"))
+}
+
+// The start that this person's screen would send back now.
+pub fn start_seen_by(person: TestClient) -> Text {
+  copy person.send(Server.fixings.model()).news.start
+}
+
+fn id_seen_by(person: TestClient, id: Int) -> Seen<FixingId> {
+  Seen.of(FixingId { start: start_seen_by(person), id })
+}
+
+pub fn confirm_as(person: TestClient, id: Int) {
+  person.send(Server.fixings.confirm(fixing_seen_by(person, id)))
+}
+
 test "nobody confirms their own fixing, whatever their role" with scenarios {
   play(() => {
     bo = joined("bo")
     for person in [joined("ann"), invited("lena", :lead).0] {
       (screws, flap) = fit(person, "M4 screw", 4)
-      expect person.send(Server.fixings.confirm(flap)) fails e
+      expect confirm_as(person, flap) fails e
         and e.message == "You fixed this, so someone else has to confirm it."
-      bo.send(Server.fixings.confirm(flap))
+      confirm_as(bo, flap)
       expect count_of(bo, screws) == Count { carried_in: 4, confirmed: 4 }
     }
   })
@@ -38,11 +57,11 @@ test "whoever only carried a part in may confirm it, but no observer or admin" w
     screws = ann.send(Server.items.carry_in("M4 screw", :part, 4))
     flap = bo.send(Server.fixings.fix(seen_by(bo, screws), 4, "Port flap"))
     for outsider in [guest, signed_in("admin")] {
-      expect outsider.send(Server.fixings.confirm(flap)) fails e
+      expect confirm_as(outsider, flap) fails e
         and e.message == "Only technicians and test leads can make entries."
     }
 
-    ann.send(Server.fixings.confirm(flap))
+    confirm_as(ann, flap)
   })
 }
 
@@ -51,9 +70,10 @@ test "a fixing that's sent back is loose again, and a late confirmation is refus
     (ann, bo) = (joined("ann"), joined("bo"))
     (screws, flap) = fit(ann, "M4 screw", 4)
     expect take_out(ann, screws, 1) fails e and e.kind is :invalid
-    ann.send(Server.fixings.send_back(flap, "One is cross-threaded"))
+    late = Server.fixings.confirm(fixing_seen_by(bo, flap))
+    ann.send(Server.fixings.send_back(id_seen_by(ann, flap), "One is cross-threaded"))
     _ = ann.send(Server.fixings.fix(seen_by(ann, screws), 3, "Port flap"))
-    expect bo.send(Server.fixings.confirm(flap)) fails e and e.kind is :not_found
+    expect bo.send(late) fails e and e.kind is :not_found
     expect count_of(bo, screws) == Count { carried_in: 4, awaiting: 3 }
   })
 }
@@ -63,9 +83,9 @@ test "of three people who judge a fixing at once, just one succeeds" with scenar
     (ann, judges) = (joined("ann"), ["bo", "cy", "di"].map(name => joined(name)))
     (screws, flap) = fit(ann, "M4 screw", 4)
     verdicts = [
-      Server.fixings.send_back(flap, "Loose"),
-      Server.fixings.confirm(flap),
-      Server.fixings.confirm(flap),
+      Server.fixings.send_back(id_seen_by(ann, flap), "Loose"),
+      Server.fixings.confirm(fixing_seen_by(ann, flap)),
+      Server.fixings.confirm(fixing_seen_by(ann, flap)),
     ]
     simulate(only: [], () => {
       replies = tasks.map_index(3, i => judges[i].post_call(verdicts[i]))
@@ -80,7 +100,7 @@ test "what's taken off the model is loose, and isn't taken off twice" with scena
   play(() => {
     (ann, bo) = (joined("ann"), joined("bo"))
     (screws, flap) = fit(ann, "M4 screw", 4)
-    bo.send(Server.fixings.confirm(flap))
+    confirm_as(bo, flap)
     seen = Seen.of(bo.send(Server.fixings.list())[0])
     expect ann.send(Server.fixings.take_off(seen, 5)) fails e and e.kind is :invalid
     ann.send(Server.fixings.take_off(seen, 1))
@@ -98,12 +118,12 @@ test "a lead takes the model out with its parts, once they're all confirmed" wit
     (ann, (lena, _)) = (joined("ann"), invited("lena", :lead))
     ((screws, flap), (_, fin)) = (fit(ann, "M4 screw", 4), fit(ann, "Dowel", 2, "Fin"))
     torch = ann.send(Server.items.carry_in("Torch", :tool, 1))
-    lena.send(Server.fixings.confirm(flap))
+    confirm_as(lena, flap)
     expect remove_model_as(lena) fails e and e.message.contains("still waiting")
     expect count_of(ann, screws) == Count { carried_in: 4, confirmed: 4 }
 
     stale = Server.fixings.remove_model(Seen.of(lena.send(Server.fixings.list())))
-    lena.send(Server.fixings.confirm(fin))
+    confirm_as(lena, fin)
     expect lena.send(stale) fails e and e.code == "changed_elsewhere"
     expect remove_model_as(ann) fails e and e.message == "Only a test lead can do that."
     remove_model_as(lena)
@@ -141,7 +161,7 @@ test "the model's screen lists what's confirmed, until it's taken off or leaves"
     with scenarios, test_tabs {
   play(() => {
     (ann, (lena, _)) = (joined("ann"), invited("lena", :lead))
-    lena.send(Server.fixings.confirm(fit(ann, "M4 screw", 4).1))
+    confirm_as(lena, fit(ann, "M4 screw", 4).1)
     (_, fin) = fit(lena, "Dowel", 2, "Fin")
     tab = ann.open_tab("/model")
     expect tab.is_visible("4 pieces confirmed as fixed") and column(tab, 1) == ["M4 screw"]
@@ -152,7 +172,7 @@ test "the model's screen lists what's confirmed, until it's taken off or leaves"
     tab.click("Take off M4 screw, Port flap")
     tab.type("How many did you take off?", "1")
     tab.click("Record as loose")
-    ann.send(Server.fixings.confirm(fin))
+    confirm_as(ann, fin)
     leading = lena.open_tab("/model")
     expect column(leading, 2) == ["2", "3"] and column(leading, 3) == ["Fin", "Port flap"]
 
@@ -184,7 +204,7 @@ test "someone is stopped if a colleague takes off the same screw while they type
   play(() => {
     (ann, bo) = (joined("ann"), joined("bo"))
     (screws, flap) = fit(ann, "M4 screw", 4)
-    bo.send(Server.fixings.confirm(flap))
+    confirm_as(bo, flap)
     tab = ann.open_tab("/model")
     tab.click("Take off M4 screw, Port flap")
     tab.type("How many did you take off?", "1")

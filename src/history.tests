@@ -2,7 +2,7 @@ import test_tabs { BrowserTab, css }
 import server/scenarios { wait }
 import ./account { joined }
 import ./clearances { sign_as }
-import ./fixings { fit }
+import ./fixings { confirm_as, fit }
 import ./items { take_out }
 import ./main { play }
 import ./people { invited }
@@ -17,7 +17,7 @@ test "the log says who did what, and can be searched and filtered" with scenario
     (ann, (lena, _)) = (joined("ann"), invited("lena", :lead))
     tab = ann.open_tab("/log")
     expect tab.is_visible("Nobody has made an entry yet.")
-    lena.send(Server.fixings.confirm(fit(ann, "M4 screw", 4).1))
+    confirm_as(lena, fit(ann, "M4 screw", 4).1)
     _ = sign_as(lena)
     take_out(lena, ann.send(Server.items.carry_in("Clamp", :tool, 3)), 2)
 

@@ -33,7 +33,7 @@ fn shown(db: State, user: User, id: Int, item: Item) -> ShownItem {
     kind: item.kind,
     brought: account.signature(db, item.brought),
     count: item.count,
-    version: Version { item_id: id, last_entry: item.last_entry },
+    version: version_of(id, item),
     news: news.of_item(db, user, id),
   }
 }
@@ -86,8 +86,13 @@ export mutation carry_in(
   db.carry_in(tx, name, kind, quantity)
 }
 
-// An item as a screen showed it. Every entry about the item gives it a new version.
-pub data Version { item_id: Int, last_entry: Int }
+// An item as a screen showed it. Every entry about the item gives it a new version, and so does a
+// start of the server.
+pub data Version { start: Text, item_id: Int, last_entry: Int }
+
+pub fn version_of(item_id: Int, item: Item) -> Version {
+  Version { start: news.this_start(), item_id, last_entry: item.last_entry }
+}
 
 // Whether this person may move that many pieces out of `source`, going by what they were shown.
 pub spec fn may_count(
@@ -100,6 +105,7 @@ pub spec fn may_count(
 ) -> Bool {
   state.is_crew(user.role)
     and state.is_crew(tx.role)
+    and seen.start == news.this_start()
     and db.last_entry_about(seen.item_id) == seen.last_entry
     and quantity <= db.pieces(seen.item_id, source)
 }
@@ -113,10 +119,7 @@ pub const count_has_changed =
 pub fn unchanged_item(db: State, user: User, seen: Seen<Version>) -> Int {
   state.permit(user.role, :record)
   item_id = seen.value.item_id
-  seen.check_unchanged(
-    Version { item_id, last_entry: db.item(user, item_id).last_entry },
-    message: count_has_changed,
-  )
+  seen.check_unchanged(version_of(item_id, db.item(user, item_id)), message: count_has_changed)
   item_id
 }
 

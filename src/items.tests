@@ -2,7 +2,7 @@ import tasks
 import test_tabs { BrowserTab, css }
 import server/scenarios { TestClient, becomes_true, kill, start, wait }
 import ./account { joined }
-import ./fixings { fit }
+import ./fixings { confirm_as, fit }
 import ./history
 import ./main { play }
 import ./people { invited }
@@ -168,7 +168,7 @@ pub fn scatter(technician: TestClient, lead: TestClient, pieces: Quantity) {
   _ = report(technician, screws, pieces)
   for person in [copy technician, copy lead] { walk(person) }
   flap = technician.send(Server.fixings.fix(seen_by(technician, screws), pieces, "Port flap"))
-  lead.send(Server.fixings.confirm(flap))
+  confirm_as(lead, flap)
   _ = technician.send(Server.fixings.fix(seen_by(technician, screws), pieces, "Fin"))
 }
 
@@ -274,7 +274,7 @@ test "an item's screen tells its story, and corrects a carry-out" with scenarios
     (ann, bo) = (joined("ann"), joined("bo"))
     screws = ann.send(Server.items.carry_in("M4 screw", :part, 10))
     _ = fit(bo, "Dowel", 2)
-    bo.send(Server.fixings.confirm(ann.send(Server.fixings.fix(seen_by(ann, screws), 3, "Fin"))))
+    confirm_as(bo, ann.send(Server.fixings.fix(seen_by(ann, screws), 3, "Fin")))
     take_out(bo, screws, 6)
     tab = ann.open_tab("/")
     expect tab.texts(css(".tally")) == ["10 in · 6 out · 3 fixed"]

@@ -2,7 +2,7 @@
 // STET_BEHIND_PROXY, ADMIN_EMAIL, ADMIN_PASSWORD and those in mail_settings.stet.
 
 import cores
-import settings
+import settings { Given }
 import system
 import server/backend
 import server/built_page
@@ -12,6 +12,7 @@ import server/earlier_pages
 import server/http
 import server/rules
 import server/saved_state
+import ./news
 import ./people
 import ./routes
 import ./state { database }
@@ -36,7 +37,7 @@ fn main() {
   port = settings.port("PORT") else 8080
   routes.config().validate(host)  // so that a bad setting stops it before it upgrades the data
   var page = built_page.load()
-  with saved_state.Store = database.open(state.store_options) {
+  with saved_state.Store = database.open(state.store_options), Given = settings.give(news.Start()) {
     end_standing_clearance()
 
     // After a deploy, a returning visitor then downloads only what has changed in the scripts.

@@ -1,16 +1,27 @@
-// What lets a page tell a colleague's change from the person's own. site/src/decisions.stet stops
-// them for the one, and not for the other.
+// What lets a page tell a colleague's change from the person's own, and a restored backup from the
+// data that it was shown. site/src/decisions.stet stops them by it.
+import codec
+import settings { Given }
 import server/backend { User }
 import ./state { State }
 
-// This changes with each entry that someone else makes, and with none of the reader's own. Send it
-// in the same result as what it's about, so that a page never has one without the other.
-pub data News { entries_by_others: Int }
+// A restored backup gives out the same entry, item and search numbers again, and the server can't
+// tell that from any other start. So a page sends back a number with the start that it came from.
+pub type Start { id: Text }
+
+pub fn Start.new() -> Start { Start { id: codec.hex(Random.bytes(8)) } }
+
+pub fn this_start() -> Text { copy Given<Start>.get().id }
+
+// This changes with each start and each entry that someone else makes, and with none of the
+// reader's own. Send it in the same result as what it's about, so that a page never has one without
+// the other.
+pub data News { start: Text, entries_by_others: Int }
 
 pub fn of_tunnel(db: State, user: User) -> News {
-  News { entries_by_others: db.entries_by_others(user) }
+  News { start: this_start(), entries_by_others: db.entries_by_others(user) }
 }
 
 pub fn of_item(db: State, user: User, item_id: Int) -> News {
-  News { entries_by_others: db.entries_by_others_about(user, item_id) }
+  News { start: this_start(), entries_by_others: db.entries_by_others_about(user, item_id) }
 }

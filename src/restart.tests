@@ -8,7 +8,7 @@ import server/scenarios {
 }
 import ./account { joined }
 import ./clearances { sign_as, vouches }
-import ./fixings { fit }
+import ./fixings { confirm_as, fit }
 import ./history { column }
 import ./items
 import ./main { play }
@@ -53,7 +53,7 @@ type Last = nothing | confirming | signing | second_signing | withdrawal | carry
 
 fn work_until(last: Last, ann: TestClient, lena: TestClient) {
   if last is :nothing { return }
-  lena.send(Server.fixings.confirm(fit(ann, "M4 screw", 4).1))
+  confirm_as(lena, fit(ann, "M4 screw", 4).1)
   if last is :confirming { return }
   _ = sign_as(lena)
   match last {
@@ -95,7 +95,8 @@ test "every start ends a clearance that stands, by one entry, and otherwise chan
     expect standing() is none
     after = ann.send(Server.clearances.sheet())
     added = if last is :signing | :second_signing { 1 } else { 0 }
-    expect after.last_entry == before.last_entry + added and after.rows == before.rows
+    expect after.version.last_entry == before.version.last_entry + added
+      and after.rows == before.rows
   })
 }
 
@@ -116,7 +117,7 @@ test "whatever fails as the server starts, nobody is told of the old clearance" 
     _ = sign_as(lena)
     kill()
     simulate(() => _ = tasks.all(() => start([]), () => pester()))
-    expect standing() is none and lena.send(Server.clearances.sheet()).last_entry == 2
+    expect standing() is none and lena.send(Server.clearances.sheet()).version.last_entry == 2
   })
 }
 
@@ -150,7 +151,7 @@ test "each screen says that a restart ended the clearance, until a lead signs ag
     with scenarios, test_tabs {
   play(() => {
     (ann, bo, (lena, _)) = (joined("ann"), joined("bo"), invited("lena", :lead))
-    bo.send(Server.fixings.confirm(fit(ann, "M4 screw", 4).1))
+    confirm_as(bo, fit(ann, "M4 screw", 4).1)
     _ = sign_as(lena)
     kill()
     for _ in 0..3 {
@@ -173,7 +174,7 @@ test "each screen says that a restart ended the clearance, until a lead signs ag
     tab.type("Which run is it for?", "Run 2")
     tab.click("Sign the clearance")
     expect headline(open_tab("/door")) == "Clear" and not tab.is_visible(warning)
-    expect lena.send(Server.clearances.sheet()).last_entry == 6
+    expect lena.send(Server.clearances.sheet()).version.last_entry == 6
     rows = [1, 2].map(number => lena.send(Server.clearances.certificate(number)).rows)
     expect rows[0].size == 1 and rows[1] == rows[0]
     tab.click("Sheet")

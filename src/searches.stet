@@ -82,7 +82,7 @@ fn sought(db: State, user: User, pieces: Pieces, as_of: Int) -> Sought {
 }
 
 // A search as a screen showed it. A check changes no count, so it doesn't give it a new version.
-pub data SearchVersion { number: Int, item: Version? }
+pub data SearchVersion { start: Text, number: Int, item: Version? }
 
 // An open search, with its item's count as it is now.
 pub data OpenSearch {
@@ -101,7 +101,7 @@ fn shown_open(db: State, user: User, number: Int, search: Search) -> OpenSearch 
     search: shown(db, user, number, search),
     is_covered: search.is_covered(),
     count: item?.count,
-    version: SearchVersion { number, item: item?.version },
+    version: SearchVersion { start: news.this_start(), number, item: item?.version },
     news: item?.news else news.of_tunnel(db, user),
   }
 }
@@ -163,9 +163,11 @@ export mutation report_missing(
   db.open_search(tx, Pieces { item_id: items.unchanged_item(db, user, seen), quantity }, reason)
 }
 
-// Whether there's been no entry about the search's item since it was shown like this.
+// Whether there's been no start, and no entry about the search's item, since it was shown like
+// this.
 spec fn is_current(db: State, seen: SearchVersion) -> Bool {
-  db.saved_search(seen.number) is some(search)
+  seen.start == news.this_start()
+    and db.saved_search(seen.number) is some(search)
     and if search.sought is some(it) { db.last_entry_about(it.item_id) == seen.item?.last_entry }
 }
 
@@ -173,7 +175,10 @@ spec fn is_current(db: State, seen: SearchVersion) -> Bool {
 fn unchanged_search(db: State, user: User, seen: Seen<SearchVersion>) -> Int {
   number = seen.value.number
   item = db.search(user, number).sought.map(it => items.one(user, db, it.item_id).version)
-  seen.check_unchanged(SearchVersion { number, item }, message: items.count_has_changed)
+  seen.check_unchanged(
+    SearchVersion { start: news.this_start(), number, item },
+    message: items.count_has_changed,
+  )
   number
 }
 
@@ -196,10 +201,23 @@ export mutation find(
 }
 
 // `on_screen` has the numbers of the open searches that the person was shown. A list that's out of
-// date isn't refused, since their check is still good for the searches that it has.
-export mutation check_area(edit db: State, edit tx: Tx, area: Area, on_screen: List<Int>) {
+// date isn't refused, since their check is still good for the searches that it has. But the
+// numbers from another start may now be other searches'.
+export mutation check_area(
+  edit db: State,
+  edit tx: Tx,
+  area: Area,
+  start: Text,
+  on_screen: List<Int>,
+) {
   claim if succeeds {
-    db.has_added_check(old db, Check { area, user_id: tx.user_id }, on_screen)
+    start == news.this_start()
+      and db.has_added_check(old db, Check { area, user_id: tx.user_id }, on_screen)
+  }
+
+  state.permit(tx.role, :record)
+  if start != news.this_start() {
+    fail calls.invalid("The server has restarted. See which searches are open, and try again.")
   }
 
   db.check_area(tx, area, on_screen)

@@ -4,7 +4,7 @@ import server/scenarios { TestClient, anonymous, becomes_true, kill, start, wait
 import ../share/count { Count }
 import ./account { joined, signed_in }
 import ./clearances { sign_as }
-import ./fixings
+import ./fixings { confirm_as, start_seen_by }
 import ./history { column }
 import ./items { count_of, expect_stopped, seen_by, take_out }
 import ./main { play }
@@ -28,7 +28,7 @@ pub fn lose_screws(person: TestClient, brought: Quantity, out: Quantity, missing
 // The open search as this person's screen would show it now.
 pub fn search_seen_by(person: TestClient, number: Int) -> Seen<SearchVersion> {
   listed = person.send(Server.searches.list_open()).first_where(it => it.search.number == number)
-  Seen.of(listed?.version else SearchVersion { number, item: none })
+  Seen.of(listed?.version else SearchVersion { start: start_seen_by(person), number, item: none })
 }
 
 pub fn find_as(person: TestClient, number: Int, quantity: Quantity) {
@@ -39,7 +39,7 @@ pub fn find_as(person: TestClient, number: Int, quantity: Quantity) {
 // Checks an area for every search that's open.
 pub fn check_as(person: TestClient, area: Area) {
   on_screen = person.send(Server.searches.list_open()).map(it => it.search.number)
-  person.send(Server.searches.check_area(area, on_screen))
+  person.send(Server.searches.check_area(area, start_seen_by(person), on_screen))
 }
 
 pub fn walk(person: TestClient) {
@@ -63,7 +63,9 @@ pub fn give_up(other: TestClient, lead: TestClient, number: Int) {
   close_as(lead, number)
 }
 
-pub fn last_entry(person: TestClient) -> Int { person.send(Server.clearances.sheet()).last_entry }
+pub fn last_entry(person: TestClient) -> Int {
+  person.send(Server.clearances.sheet()).version.last_entry
+}
 
 // What's written on the drawing of the tunnel.
 pub fn labels(tab: BrowserTab) -> List<Text> { tab.texts(css("svg text")) }
@@ -136,7 +138,12 @@ test "found pieces are loose again, and the last one closes the search" with sce
     find_as(bo, 1, 1)
     expect last_entry(bo) == 5 and bo.send(Server.searches.list_open()).is_empty()
 
-    now = Seen.of(SearchVersion { number: 1, item: seen_by(bo, screws).value })
+    now = Seen.of(SearchVersion {
+      start: start_seen_by(bo),
+      number: 1,
+      item: seen_by(bo, screws).value,
+    })
+
     expect bo.send(Server.searches.find(now, 1, "Fan")) fails e
       and e.message == "That search has been closed."
     take_out(ann, screws, 3)
@@ -187,10 +194,10 @@ test "a check counts once for each open search that was shown, and for no other"
     (ann, bo) = (joined("ann"), joined("bo"))
     expect check_as(ann, :intake) fails e and e.message == not_needed
     for reason in ["Rattle", "Squeak", "Clunk"] { _ = bo.send(Server.searches.open(reason)) }
-    ann.send(Server.searches.check_area(:intake, [3, 1, 1, 4, -1]))
+    ann.send(Server.searches.check_area(:intake, start_seen_by(ann), [3, 1, 1, 4, -1]))
     expect checks_seen_by(bo) == ["ann intake", "", "ann intake"]
     for on_screen in [List<Int>(), [1, 3], [4]] {
-      expect ann.send(Server.searches.check_area(:intake, on_screen)) fails e
+      expect ann.send(Server.searches.check_area(:intake, start_seen_by(ann), on_screen)) fails e
         and e.message == not_needed
     }
 
@@ -208,7 +215,9 @@ test "a check counts once for each open search that was shown, and for no other"
 test "checks that are made at once all count, but each person's only once" with scenarios {
   play(() => {
     (ann, bo) = (joined("ann"), joined("bo"))
-    call = Server.searches.check_area(:fan, [ann.send(Server.searches.open("Rattle"))])
+    call = Server.searches.check_area(:fan, start_seen_by(ann), [
+      ann.send(Server.searches.open("Rattle")),
+    ])
     senders = [copy ann, copy ann, bo]
     simulate(only: [], () => {
       replies = tasks.map_index(senders.size, i => senders[i].post_call(call))
@@ -256,7 +265,8 @@ test "a second search for the same item needs checks of its own" with scenarios 
     close_as(lena, 2)
     expect count_of(ann, shims) == Count { carried_in: 5, not_found: 2 }
     expect check_as(lena, :fan) fails e and e.message == not_needed
-    expect lena.send(Server.searches.check_area(:fan, [1, 2])) fails e and e.message == not_needed
+    expect lena.send(Server.searches.check_area(:fan, start_seen_by(ann), [1, 2])) fails e
+      and e.message == not_needed
   })
 }
 
@@ -609,7 +619,7 @@ test "an observer and the admin read a search but take no step, and a visitor ca
         and e.kind is :forbidden
       for step in [
         Server.searches.find(search, 1, "Fan"),
-        Server.searches.check_area(:fan, [1]),
+        Server.searches.check_area(:fan, start_seen_by(bo), [1]),
         Server.searches.close(search, "Gone"),
         Server.items.report_turned_up(item, 1, "Fan"),
       ] {
@@ -726,7 +736,7 @@ test "a declaration admits what's still not found, whichever run lost it"
   play(() => {
     (ann, (lena, _)) = (joined("ann"), invited("lena", :lead))
     screws = lose_screws(ann, brought: 9, out: 2, missing: 3)
-    lena.send(Server.fixings.confirm(ann.send(Server.fixings.fix(seen_by(ann, screws), 4, "Fin"))))
+    confirm_as(lena, ann.send(Server.fixings.fix(seen_by(ann, screws), 4, "Fin")))
     give_up(ann, lena, 1)
     ann.send(Server.items.report_turned_up(seen_by(ann, screws), 1, "Fan"))
     take_out(ann, screws, 1)

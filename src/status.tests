@@ -4,7 +4,7 @@ import test_tabs { BrowserTab, css, open_blank_tab, open_tab }
 import server/scenarios { becomes_true, kill, move_clock, start, wait }
 import ./account { joined }
 import ./clearances { sign_as }
-import ./fixings { fit }
+import ./fixings { confirm_as, fit }
 import ./items { take_out }
 import ./main { play }
 import ./people { invited }
@@ -29,7 +29,7 @@ test "the door sign follows the count from loose to clear, and back" with scenar
     take_out(ann, washers, 3)
     expect becomes_true(3s, () => explanation(door) == "1 piece is waiting to be confirmed.")
     expect headline(door) == "Not clear"
-    lena.send(Server.fixings.confirm(fin))
+    confirm_as(lena, fin)
     expect becomes_true(3s, () => headline(door) == "Not signed")
     _ = sign_as(lena)
     expect becomes_true(3s, () => headline(door) == "Clear")

@@ -29,7 +29,9 @@ await_log 'http://.*#'
 code=$(sed -n 's|.*http://.*#\([[:alnum:]_.-]*\).*|\1|p' log)
 call reset/set_password '{"code":"'"$code"'","password":"a-long-password"}'
 call account/sign_in '{"email":"lena@example.com","password":"a-long-password"}'
-call clearances/sign '{"last_entry":0,"purpose":"Run 1"}'
+call clearances/sheet '{}'
+version=$(sed 's/.*"version":\({[^}]*}\).*/\1/' reply)
+call clearances/sign '{"seen":'"$version"',"purpose":"Run 1"}'
 
 # Fetches a screen, with any further arguments for curl.
 expect_not_clear() {

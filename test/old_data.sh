@@ -16,7 +16,8 @@ call status/current '{}' '"loose":1,"awaiting":0,"missing":0,"open_searches":0,'
 call searches/list '{"page":1}' '"records":[]'
 expect_old_certificate
 
-call searches/report_missing '{"seen":{"item_id":2,"last_entry":4},"quantity":1,"reason":"Dropped"}'
+call items/one '{"id":2}' '"item_id":2,"last_entry":4'
+call searches/report_missing '{"seen":'"$(version)"',"quantity":1,"reason":"Dropped"}'
 call searches/one '{"number":1}' '"name":"Hex key","brought_by":"Ann","quantity":1'
 call status/current '{}' '"loose":0,"awaiting":0,"missing":1,"open_searches":1,'
 expect_old_certificate

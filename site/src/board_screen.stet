@@ -17,7 +17,7 @@ import ./waiting_list { WaitingList }
 view BoardScreen() at "/" in Shell {
   live me = await Server.account.me()
   live loose = await Server.items.loose()
-  live fixed = await Server.fixings.list()
+  live model = await Server.fixings.model()
   live searching = await Server.searches.list_open()
   live latest = await Server.status.current()
   live sheet = await Server.clearances.sheet()
@@ -40,7 +40,11 @@ view BoardScreen() at "/" in Shell {
       <LooseList loose={@loose} me={@me}/>
     </div>
     <div class="stack">
-      <WaitingList waiting={@fixed.filter(fixing => fixing.confirmed is none)} me={@me}/>
+      <WaitingList
+        waiting={@model.fixings.filter(fixing => fixing.confirmed is none)}
+        news={@model.news}
+        me={@me}
+      />
       if not @entries.is_empty() {
         <section class="stack">
           <div class="row"><h2>"Latest entries"</h2><a class="end" href="/log">"Whole log"</a></div>

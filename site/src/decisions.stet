@@ -24,6 +24,7 @@ pub helper deciding_on<T: Owned + Copy + Equal>(shown: T, news: News, is_offered
     (@was_offered, @was_stopped) = (@was_offered or is_offered, false)
   }
 
+  // allow(unchecked-edit): `known` follows only the changes that were the person's own.
   pub live seen = Seen.of(@known)
 
   // A refusal comes with the new count, so their next press goes by that.

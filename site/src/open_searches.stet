@@ -10,7 +10,7 @@ import ./layout { Field }
 import ./search_parts { AreaChecks, SearchAim }
 
 pub view OpenSearches(listed: List<OpenSearch>, me: Me) {
-  if listed.is_empty() { return }
+  start = listed.first()?.version.start else return
 
   <section class="stack" id="searches">
     <h2>"Open searches"</h2>
@@ -20,7 +20,7 @@ pub view OpenSearches(listed: List<OpenSearch>, me: Me) {
         <h3 id="walk">"Which area have you checked?"</h3>
         <div class="walk">
           for area in Area.all {
-            <CheckButton area={area} numbers={needing(listed, area, me.id)}/>
+            <CheckButton area={area} start={start} numbers={needing(listed, area, me.id)}/>
           }
         </div>
       </div>
@@ -35,19 +35,19 @@ fn needing(listed: [OpenSearch], area: Area, user_id: Str) -> List<Int> {
     .map(one => one.search.number)
 }
 
-view CheckButton(area: Area, numbers: List<Int>) {
+view CheckButton(area: Area, start: Text, numbers: List<Int>) {
   // A search that's opened while the question is up isn't one that they were asked about.
-  fn ask(asked_about: List<Int>) {
+  fn ask(asked_in: Text, asked_about: List<Int>) {
     if await dialog.confirm(
       "Have you checked the {area.label}?",
       detail: "This counts for {asked_about.map(it => "search {it}").join(", ")}, and can't be taken back.",
       accept: "Yes, I've checked it",
     ) {
-      await Server.searches.check_area(area, asked_about)
+      await Server.searches.check_area(area, asked_in, asked_about)
     }
   }
 
-  <button disabled={numbers.is_empty()} on.click={await ask(copy numbers)}>
+  <button disabled={numbers.is_empty()} on.click={await ask(copy start, copy numbers)}>
     if numbers.is_empty() { <Icon name={icons.check}/> } else { <Icon name={icons.flashlight}/> }
     {area.label}
   </button>

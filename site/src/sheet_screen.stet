@@ -2,7 +2,7 @@
 import icons { Icon }
 import router
 import ../../src/account
-import ../../src/clearances { Sheet }
+import ../../src/clearances { Sheet, SheetVersion }
 import ./decisions
 import ./layout { Field }
 import ./search_parts { ClosedSearches }
@@ -16,7 +16,7 @@ view SheetScreen() at "/sheet" in Shell {
   live may_sign = @unbalanced == 0 and @sheet.open_searches == 0 and @me.may_lead
 
   // The form comes and goes with the balance, and would forget what the lead had seen.
-  live decision = decisions.deciding_on(@sheet.last_entry, @sheet.news, is_offered: @may_sign)
+  live decision = decisions.deciding_on(@sheet.version, @sheet.news, is_offered: @may_sign)
 
   <title>"Count sheet"</title>
   <hgroup>
@@ -40,7 +40,7 @@ view SheetScreen() at "/sheet" in Shell {
   }
 }
 
-view SignForm(sheet: Sheet, name: Str, decision: decisions.deciding_on<Int>) {
+view SignForm(sheet: Sheet, name: Str, decision: decisions.deciding_on<SheetVersion>) {
   <form
     class="card"
     on.submit={

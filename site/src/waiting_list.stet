@@ -3,19 +3,23 @@ import icons { Icon }
 import widgets/dialog
 import widgets/relative_time { RelativeTime }
 import ../../src/account { Me }
-import ../../src/fixings { ShownFixing }
+import ../../src/fixings { FixingId, ShownFixing }
+import ../../src/news { News }
+import ./decisions
 import ./item_parts { EntryDialog }
 import ./layout { Field }
 
-pub view WaitingList(waiting: List<ShownFixing>, me: Me) {
+pub view WaitingList(waiting: List<ShownFixing>, news: News, me: Me) {
   <section class="stack" id="waiting">
     <h2>"Waiting for a second person"</h2>
     if waiting.is_empty() { <p class="empty">"No fixing needs confirming."</p> }
-    for fixing in waiting { <WaitingCard fixing={fixing} me={me}/> }
+    for fixing in waiting { <WaitingCard fixing={fixing} news={news} me={me}/> }
   </section>
 }
 
-view WaitingCard(fixing: ShownFixing, me: Me) {
+view WaitingCard(fixing: ShownFixing, news: News, me: Me) {
+  live confirming = decisions.deciding_on(fixing, news)
+  live sending_back = decisions.deciding_on(FixingId { start: news.start, id: fixing.id }, news)
   live what = "{fixing.name} ({fixing.quantity.with_noun("piece", "pieces")})"
   var is_sending_back = false
 
@@ -25,7 +29,7 @@ view WaitingCard(fixing: ShownFixing, me: Me) {
       detail: "You're confirming {@what} as secure. Where: {fixing.location}.",
       accept: "Yes, confirm",
     ) {
-      await Server.fixings.confirm(fixing.id)
+      await Server.fixings.confirm(@confirming.seen) catch e { @confirming.pass_on(e) }
     }
   }
 
@@ -60,7 +64,9 @@ view WaitingCard(fixing: ShownFixing, me: Me) {
         detail="{@what} will count as loose again."
         accept="Mark as loose"
         on.close={@is_sending_back = false}
-        on.submit={await Server.fixings.send_back(fixing.id, form)}
+        on.submit={await Server.fixings.send_back(@sending_back.seen, form) catch e {
+          @sending_back.pass_on(e)
+        }}
       >
         <Field label="What's wrong?" name="reason" required autofocus/>
       </EntryDialog>

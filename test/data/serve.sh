@@ -20,3 +20,6 @@ call() {
     grep -qF "$text" reply || { echo "no $text in $(cat reply)"; exit 1; }
   done
 }
+
+# Prints the version in the last reply, which a page would send back as what it had shown.
+version() { sed 's/.*"version":\({[^}]*}\).*/\1/' reply; }
