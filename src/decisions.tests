@@ -255,7 +255,7 @@ fn begin(job: Job, tab: BrowserTab) {
 fn interfere(job: Job, person: TestClient) {
   match job {
     :sign => rename(person, 1, "Pencil")
-    :take_off | :remove_model =>
+    :remove_model =>
       person.send(Server.fixings.take_off(Seen.of(person.send(Server.fixings.list())[0]), 1))
     else => take_out(person, 1, 1)
   }

@@ -213,3 +213,21 @@ test "someone is stopped if a colleague takes off the same screw while they type
     expect count_of(ann, screws) == Count { carried_in: 4, confirmed: 3 }
   })
 }
+
+test "or takes it off the item's other fixing" with scenarios, test_tabs {
+  play(() => {
+    (ann, bo) = (joined("ann"), joined("bo"))
+    screws = ann.send(Server.items.carry_in("M4 screw", :part, 8))
+    for location in ["Port flap", "Port flap, outer"] {
+      confirm_as(bo, ann.send(Server.fixings.fix(seen_by(ann, screws), 4, location)))
+    }
+
+    tab = ann.open_tab("/model")
+    tab.click("Take off M4 screw, Port flap, outer")
+    tab.type("How many did you take off?", "2")
+    bo.send(Server.fixings.take_off(Seen.of(bo.send(Server.fixings.list())[0]), 2))
+    wait(2s)
+    expect_stopped(ann, tab, "M4 screw: 4 at “Port flap, outer”", "Record as loose")
+    expect count_of(ann, screws) == Count { carried_in: 8, confirmed: 6 }
+  })
+}
