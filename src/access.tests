@@ -123,8 +123,9 @@ fn set_up_users(name: Str) -> Customer {
 fn work_a_shift(technician: TestClient, lead: TestClient, name: Str) {
   (item_id, fixing_id) = fit(technician, "{name} screw", 4)
   confirm_as(lead, fixing_id)
-  newest = copy (lead.send(Server.fixings.list()).last() else panic("it has just been fixed"))
-  technician.send(Server.fixings.take_off(Seen.of(newest), 1))
+  newest =
+    copy (lead.send(Server.fixings.model()).listed.last() else panic("it has just been fixed"))
+  technician.send(Server.fixings.take_off(Seen.of(newest.version), 1))
   take_out(technician, item_id, 1)
   technician.send(Server.items.report_still_inside(seen_by(technician, item_id), 1, ""))
   take_out(technician, item_id, 1)

@@ -2,7 +2,7 @@ import tasks
 import test_tabs { BrowserTab, css }
 import server/scenarios { TestClient, becomes_true, start, wait }
 import ./account { joined, signed_in }
-import ./fixings { confirm_as, fit, remove_model_as }
+import ./fixings { confirm_as, fit, oldest_seen_by, remove_model_as }
 import ./history { column }
 import ./items { seen_by, take_out }
 import ./main { play }
@@ -50,7 +50,7 @@ test "any later entry cancels the clearance" with scenarios {
     match later {
       :carry_in => take_out(ann, ann.send(Server.items.carry_in("Pen", :tool, 1)), 1)
       :still_inside => ann.send(Server.items.report_still_inside(seen_by(ann, torch), 1, ""))
-      :take_off => ann.send(Server.fixings.take_off(Seen.of(ann.send(Server.fixings.list())[0]), 1))
+      :take_off => ann.send(Server.fixings.take_off(oldest_seen_by(ann), 1))
       :remove_model => remove_model_as(lena)
       :withdraw => ann.send(Server.clearances.withdraw("I heard a rattle"))
     }
@@ -260,7 +260,7 @@ fn run_errand(errand: Errand, ann: TestClient, kim: TestClient) {
     }
     :refit_the_model => {
       bolts = copy ann.send(Server.fixings.list())[0]
-      ann.send(Server.fixings.take_off(Seen.of(bolts), 8))
+      ann.send(Server.fixings.take_off(oldest_seen_by(ann), 8))
       wait(3s)
       fin = ann.send(Server.fixings.fix(seen_by(ann, bolts.item_id), 8, "Fin"))
       confirm_as(kim, fin)

@@ -1,12 +1,11 @@
 // Nobody counts, confirms or signs for something that has changed since it was shown, without being
 // stopped once.
-import calls { Seen }
 import test_tabs { BrowserTab, css }
 import server/scenarios { TestClient, becomes_true, start, wait }
 import ../share/count { Count }
 import ./account { joined, sign_in_by_form, signed_in }
 import ./clearances
-import ./fixings { confirm_as, fit }
+import ./fixings { confirm_as, fit, oldest_seen_by }
 import ./items { count_of, counted_out, rename, scatter, seen_by, take_out }
 import ./main { play }
 import ./people { invited }
@@ -255,8 +254,7 @@ fn begin(job: Job, tab: BrowserTab) {
 fn interfere(job: Job, person: TestClient) {
   match job {
     :sign => rename(person, 1, "Pencil")
-    :remove_model =>
-      person.send(Server.fixings.take_off(Seen.of(person.send(Server.fixings.list())[0]), 1))
+    :remove_model => person.send(Server.fixings.take_off(oldest_seen_by(person), 1))
     else => take_out(person, 1, 1)
   }
 }

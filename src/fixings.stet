@@ -49,10 +49,30 @@ export query list(user: User, db: State) -> List<ShownFixing> {
   db.all_fixings(user).map(((id, fixing)) => shown(db, user, id, fixing))
 }
 
-pub data Model { fixings: List<ShownFixing>, news: News }
+// A fixing as a screen showed it. Its item may have another fixing that looks just the same, so any
+// entry about the item gives it a new version.
+pub data FixingVersion { id: Int, item: Version }
+
+pub data ListedFixing { fixing: ShownFixing, version: FixingVersion }
+
+pub ListedFixing is fields.Fields
+
+pub data Model { listed: List<ListedFixing>, news: News }
+
+fn version(db: State, user: User, id: Int, item_id: Int) -> FixingVersion {
+  FixingVersion { id, item: items.version_of(item_id, db.item(user, item_id)) }
+}
 
 export query model(user: User, db: State) -> Model {
-  Model { fixings: list(user, db), news: news.of_tunnel(db, user) }
+  claim if succeeds { lists_every_fixing(result.listed.map(it => it.fixing), db) }
+
+  Model {
+    listed: list(user, db).map(fixing => ListedFixing {
+      fixing,
+      version: version(db, user, fixing.id, fixing.item_id),
+    }),
+    news: news.of_tunnel(db, user),
+  }
 }
 
 // Returns the new fixing's id.
@@ -117,20 +137,25 @@ export mutation take_off(
   user: User,
   edit db: State,
   edit tx: Tx,
-  seen: Seen<ShownFixing>,
+  seen: Seen<FixingVersion>,
   quantity: Quantity,
 ) {
+  spec asked = seen.value
   claim if succeeds {
-    (old db).pieces_in_fixing(seen.value.id) == seen.value.quantity
+    (old db).saved_fixing(asked.id)?.item_id == asked.item.item_id
+      and items.may_count(old db, user, tx, asked.item, quantity, :on_model)
   }
 
   claim if succeeds {
-    db.pieces_in_fixing(seen.value.id) == seen.value.quantity - quantity
+    db.pieces_in_fixing(asked.id) == (old db).pieces_in_fixing(asked.id) - quantity
   }
 
   state.permit(user.role, :record)
   id = seen.value.id
-  seen.check_unchanged(shown(db, user, id, db.fixing(user, id)))
+  seen.check_unchanged(
+    version(db, user, id, db.fixing(user, id).item_id),
+    message: items.count_has_changed,
+  )
   db.take_off(tx, id, quantity)
 }
 

@@ -38,6 +38,11 @@ pub fn confirm_as(person: TestClient, id: Int) {
   person.send(Server.fixings.confirm(fixing_seen_by(person, id)))
 }
 
+// The oldest fixing's version, as this person's screen would show it now.
+pub fn oldest_seen_by(person: TestClient) -> Seen<FixingVersion> {
+  Seen.of(person.send(Server.fixings.model()).listed[0].version)
+}
+
 test "nobody confirms their own fixing, whatever their role" with scenarios {
   play(() => {
     bo = joined("bo")
@@ -101,7 +106,7 @@ test "what's taken off the model is loose, and isn't taken off twice" with scena
     (ann, bo) = (joined("ann"), joined("bo"))
     (screws, flap) = fit(ann, "M4 screw", 4)
     confirm_as(bo, flap)
-    seen = Seen.of(bo.send(Server.fixings.list())[0])
+    seen = oldest_seen_by(bo)
     expect ann.send(Server.fixings.take_off(seen, 5)) fails e and e.kind is :invalid
     ann.send(Server.fixings.take_off(seen, 1))
     expect bo.send(Server.fixings.take_off(seen, 1)) fails e and e.code == "changed_elsewhere"
@@ -208,7 +213,7 @@ test "someone is stopped if a colleague takes off the same screw while they type
     tab = ann.open_tab("/model")
     tab.click("Take off M4 screw, Port flap")
     tab.type("How many did you take off?", "1")
-    bo.send(Server.fixings.take_off(Seen.of(bo.send(Server.fixings.list())[0]), 1))
+    bo.send(Server.fixings.take_off(oldest_seen_by(bo), 1))
     expect_stopped(ann, tab, "M4 screw: 3 at “Port flap”", "Record as loose")
     expect count_of(ann, screws) == Count { carried_in: 4, confirmed: 3 }
   })
@@ -225,7 +230,7 @@ test "or takes it off the item's other fixing" with scenarios, test_tabs {
     tab = ann.open_tab("/model")
     tab.click("Take off M4 screw, Port flap, outer")
     tab.type("How many did you take off?", "2")
-    bo.send(Server.fixings.take_off(Seen.of(bo.send(Server.fixings.list())[0]), 2))
+    bo.send(Server.fixings.take_off(oldest_seen_by(bo), 2))
     wait(2s)
     expect_stopped(ann, tab, "M4 screw: 4 at “Port flap, outer”", "Record as loose")
     expect count_of(ann, screws) == Count { carried_in: 8, confirmed: 6 }

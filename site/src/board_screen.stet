@@ -41,7 +41,7 @@ view BoardScreen() at "/" in Shell {
     </div>
     <div class="stack">
       <WaitingList
-        waiting={@model.fixings.filter(fixing => fixing.confirmed is none)}
+        waiting={@model.listed.map(it => copy it.fixing).filter(fixing => fixing.confirmed is none)}
         news={@model.news}
         me={@me}
       />

@@ -4,7 +4,7 @@ import locale
 import extra/data_table
 import widgets/dialog
 import ../../src/account { Signature }
-import ../../src/fixings { ShownFixing }
+import ../../src/fixings { FixingVersion, ShownFixing }
 import ../../src/news { News }
 import ./decisions
 import ./item_parts { CountField, EntryDialog }
@@ -13,29 +13,29 @@ import ./shell { Shell }
 view ModelScreen() at "/model" in Shell {
   live me = await Server.account.me()
   live model = await Server.fixings.model()
-  live everything = @model.fixings
-  live confirmed = @everything.filter(fixing => fixing.confirmed is not none)
+  live everything = @model.listed.map(it => copy it.fixing)
+  live confirmed = @model.listed.filter(it => it.fixing.confirmed is not none)
   live waiting = @everything.size - @confirmed.size
   live may_remove = @me.may_lead and not @confirmed.is_empty()
 
   // This has to outlast the button that uses it.
   live decision = decisions.deciding_on(@everything, @model.news, is_offered: @may_remove)
   live columns = [
-    data_table.column("name", "Item", cell_class: "wrap"),
-    data_table.column("quantity", "Pieces"),
-    data_table.column("location", "Where", cell_class: "wrap"),
-    data_table.column("fixed.name", "Fixed by"),
+    data_table.column("fixing.name", "Item", cell_class: "wrap"),
+    data_table.column("fixing.quantity", "Pieces"),
+    data_table.column("fixing.location", "Where", cell_class: "wrap"),
+    data_table.column("fixing.fixed.name", "Fixed by"),
     data_table.column("confirmer", "Confirmed by", has_data: false),
     data_table.actions_column("Take off", width: 110),
   ]
   live table =
-    data_table.table(@confirmed, fixing => "{fixing.id}", @columns, default_sort: "location")
+    data_table.table(@confirmed, it => "{it.fixing.id}", @columns, default_sort: "fixing.location")
 
   <title>"On the model"</title>
   <header>
     <hgroup>
       <h1>"On the model"</h1>
-      <p>"{pieces_in(@confirmed)} confirmed as fixed"</p>
+      <p>"{pieces_in(@confirmed.map(it => copy it.fixing))} confirmed as fixed"</p>
     </hgroup>
     if @may_remove {
       <RemoveModelButton on_model={@everything} decision={@decision}/>
@@ -54,13 +54,16 @@ view ModelScreen() at "/model" in Shell {
     label="On the model"
     empty="Nothing has been confirmed as fixed."
   >
-    view cell(fixing, field) {
+    view cell(row, field) {
+      fixing = row.fixing
       match field {
-        "name" => <a class="item-name" href="/items/{fixing.item_id}">{fixing.name}</a>
-        "fixed.name" => <Signed by={fixing.fixed}/>
+        "fixing.name" => <a class="item-name" href="/items/{fixing.item_id}">{fixing.name}</a>
+        "fixing.fixed.name" => <Signed by={fixing.fixed}/>
         "confirmer" => if fixing.confirmed is some(signature) { <Signed by={signature}/> }
-        "actions" => if @me.may_record { <TakeOffButton fixing={fixing} news={@model.news}/> }
-        else => "{@table.cell_text(fixing, field)}"
+        "actions" => if @me.may_record {
+          <TakeOffButton fixing={fixing} version={row.version} news={@model.news}/>
+        }
+        else => "{@table.cell_text(row, field)}"
       }
     }
   </data_table.Table>
@@ -75,8 +78,8 @@ view Signed(by: Signature) {
   <div>{by.name}<br/><small class="muted">{locale.date_time(by.at)}</small></div>
 }
 
-view TakeOffButton(fixing: ShownFixing, news: News) {
-  live decision = decisions.deciding_on(fixing, news)
+view TakeOffButton(fixing: ShownFixing, version: FixingVersion, news: News) {
+  live decision = decisions.deciding_on(version, news)
   var is_asking = false
 
   <button
