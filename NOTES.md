@@ -27,8 +27,9 @@ Technicians and test leads are "the crew". An admin who also works in the tunnel
 5. No more of an item is out, fixed or missing than was carried in.
 6. What was carried in, how many and by whom is never changed or removed. An item's name can be
    corrected, but the name that it was carried in under is never lost.
-7. The log is never rewritten. Apart from the entry for a restart, every entry is in the name of the
-   crew member who made it. That name is never changed or removed afterward, even to correct it.
+7. The log is never rewritten. Apart from those by which the server ends a clearance, every entry is
+   in the name of the crew member who made it. That name is never changed or removed afterward, even
+   to correct it.
 8. A clearance has its own entry in the log, and the counts as they were signed. It's never changed,
    and once it has ended it never stands again.
 9. A screen that has lost touch with the server stops saying that the tunnel is clear.
@@ -43,6 +44,9 @@ Technicians and test leads are "the crew". An admin who also works in the tunnel
 17. Correcting a name changes no count, and no other item.
 18. A number of pieces is never filled in for you, unless it can only be one. The number carried in
     always starts blank, even for a tool.
+19. No screen goes on saying "Clear" once the server has heard someone in the crew take that back.
+20. Nobody counts, confirms or signs for something that someone else has changed since it was shown,
+    without being stopped once.
 
 ## Other rules
 - Nobody joins without an invitation.
@@ -84,6 +88,13 @@ Technicians and test leads are "the crew". An admin who also works in the tunnel
   may do at once.
 - A start may have been from a backup, so a screen that was open over one is stopped once at each
   count, correction, sending back or signing. So is a check that was asked about before the start.
+- If someone in the crew tries an entry while a clearance stands, and the server fails to save it
+  for any reason of its own, such as a full disk, that clearance never stands again. Screens say
+  "Status unknown", and why, within ten seconds. An outsider's try ends nothing, and nor does a
+  change to an account, or an entry that's refused for what it says.
+- The server then tries every second to end that clearance by an entry in nobody's name, unless
+  another entry has ended it. It's listed as "Ended by an unsaved entry", with a warning in the same
+  places as a restart's. The entry that failed isn't saved later, so someone has to make it again.
 - The count sheet has every item with a piece inside, and every item that has moved since the
   last signing, whether or not that clearance still stands. While it does, the first screen shows its
   totals as they were signed.

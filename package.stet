@@ -10,6 +10,8 @@ limits src/main.stet
   nobody may use saved_state.Tx.skip_proof
   // So that no route can record a restart.
   only src/main may use src/state.State.record_restart
+  // Nor an entry that couldn't be saved.
+  only src/unsaved may use src/state.State.record_unsaved_entry
 
 // The sites that the page may load from or send to. It checks each address against this as it runs (stet doc NEEDS, Pages).
 limits site

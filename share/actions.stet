@@ -17,4 +17,5 @@ pub table Action  | label: Str         | verb: Str {
   signed          | "Signed"           | "signed"
   withdrew        | "Withdrew"         | "withdrew"
   restarted       | "Server restarted" | "restarted, which ended"
+  unsaved         | "Entry not saved"  | "couldn't save an entry, which ended"
 }

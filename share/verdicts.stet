@@ -25,12 +25,16 @@ claim every verdict: Verdict { (verdict.headline == "Clear") == (verdict is :cle
 // What a screen has learned by asking the server. A status can't say how long it was on its way, so
 // a screen only believes a clearance that was also the answer to a question of its own.
 pub type Contact =
-  | starting                  // as on a visit's first screen, whose script may never come
+  | starting  // as on a visit's first screen, whose script may never come
   | in_touch(standing: Int?)  // the clearance that stood when it asked, a few seconds ago
+  | in_doubt  // An entry would have ended the clearance that stood, and couldn't be saved.
   | cut_off
 
-// The contact that a screen has, if this is the answer to a question that it has just asked.
-pub fn Status.as_answer(self) -> Contact { :in_touch(@clearance?.number) }
+// The contact that a screen has, if this and `doubted` answer the questions that it has just asked.
+pub fn Status.as_answer(self, doubted: Int?) -> Contact {
+  standing = @clearance?.number
+  if standing is not none and standing == doubted { :in_doubt } else { :in_touch(standing) }
+}
 
 pub fn Status.verdict(self, contact: Contact) -> Verdict {
   spec is_agreed = @clearance is some(it) and contact == :in_touch(it.number)
@@ -42,6 +46,7 @@ pub fn Status.verdict(self, contact: Contact) -> Verdict {
     is_cut_off: contact is :cut_off,
     is_settled: @loose == 0 and @awaiting == 0 and @missing == 0 and @open_searches == 0,
     is_signed: @clearance is not none,
+    is_doubted: contact is :in_doubt,
     is_checked: contact == :in_touch(@clearance?.number),
   )
 }
@@ -57,11 +62,13 @@ table verdict_for(
   is_cut_off: Bool,
   is_settled: Bool,
   is_signed: Bool,
+  is_doubted: Bool,
   is_checked: Bool,
 ) -> Verdict {
-  true | _     | _     | _     => :unknown
-  _    | false | _     | _     => :unbalanced
-  _    | true  | false | _     => :unsigned
-  _    | true  | true  | false => :checking
-  _    | true  | true  | true  => :clear
+  true | _     | _     | _     | _     => :unknown
+  _    | false | _     | _     | _     => :unbalanced
+  _    | true  | false | _     | _     => :unsigned
+  _    | true  | true  | true  | _     => :unknown
+  _    | true  | true  | false | false => :checking
+  _    | true  | true  | false | true  => :clear
 }

@@ -85,7 +85,7 @@ const for_everyone = """
   /_calls/items/loose /_calls/items/suggestions /_calls/items/one
   /_calls/fixings/list /_calls/fixings/model
   /_calls/clearances/sheet /_calls/clearances/list /_calls/clearances/certificate
-  /_calls/status/current /_calls/history/*
+  /_calls/status/* /_calls/history/*
   /_calls/searches/list_open /_calls/searches/list /_calls/searches/one
   """
 

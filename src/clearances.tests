@@ -94,8 +94,8 @@ test "a crash or a bad disk never leaves a tool inside a clear tunnel" with scen
     reply = simulate(() => lena.post_call(Server.items.carry_in("Torch", :tool, 1)))
     after = sheet_of(lena)
     if reply.end is :status(200) { expect after.standing_clearance is none }
-    has_restarted = after.ending?.action == :restarted
-    expect after.rows.is_empty() == (after.standing_clearance == 1 or has_restarted)
+    is_ended_by_server = after.ending?.action is some(:restarted | :unsaved)
+    expect after.rows.is_empty() == (after.standing_clearance == 1 or is_ended_by_server)
   })
 }
 

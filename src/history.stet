@@ -18,7 +18,7 @@ pub type Subject =
 
 pub data ShownEntry {
   key number: Int,
-  made: Signature,  // A restart's has only the time.
+  made: Signature,  // The server's own entries have only the time.
   action: Action,
   subject: Subject,
   searches: List<Int>,  // those that it's a step of
@@ -47,6 +47,7 @@ fn shown(db: State, user: User, number: Int, entry: Entry) -> ShownEntry {
     :signed(clearance) => (:signed, :clearance(clearance))
     :withdrew(clearance) => (:withdrew, :clearance(clearance))
     :restarted(clearance) => (:restarted, :clearance(clearance))
+    :unsaved(clearance) => (:unsaved, :clearance(clearance))
     :opened => (:opened, :no_item)
     :closed => (:closed, :no_item)
     :checked(area) => (:checked, :area(area))

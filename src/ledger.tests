@@ -19,6 +19,7 @@ type Step =
   | declare
   | doubt
   | restart
+  | fail_to_save(is_stale: Bool)
   | lose(pick: u8, quantity: Few)
   | hear_a_rattle
   | spot(pick: u8, quantity: Few)
@@ -172,6 +173,13 @@ fn take_step(edit db: State, edit model: Model, person: Person, step: Step) {
       db.record_restart(tx_of(nobody))
       expect db.log.size() == entries
       model.is_signed = false
+    }
+    :fail_to_save(is_stale) => {
+      ends = model.is_signed and not is_stale
+      entries = db.log.size() + if ends { 1 } else { 0 }
+      db.record_unsaved_entry(tx_of(nobody), db.clearances.size() - if is_stale { 1 } else { 0 })
+      expect db.log.size() == entries
+      if ends { model.is_signed = false }
     }
     :lose(pick, quantity) => {
       (item, search) = (model.pick_item(pick), model.search_count + 1)

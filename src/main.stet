@@ -4,7 +4,6 @@
 import cores
 import settings { Given }
 import system
-import server/backend
 import server/built_page
 import server/compression
 import server/config
@@ -16,6 +15,7 @@ import ./news
 import ./people
 import ./routes
 import ./state { database }
+import ./unsaved { Doubts }
 
 // Nobody is answered until the restart has been saved.
 claim before http.serve { end_standing_clearance returned _ }
@@ -37,7 +37,9 @@ fn main() {
   port = settings.port("PORT") else 8080
   routes.config().validate(host)  // so that a bad setting stops it before it upgrades the data
   var page = built_page.load()
-  with saved_state.Store = database.open(state.store_options), Given = settings.give(news.Start()) {
+  with saved_state.Store = database.open(state.store_options),
+      Given = settings.give(news.Start()),
+      Doubts = unsaved.Doubt() {
     end_standing_clearance()
 
     // After a deploy, a returning visitor then downloads only what has changed in the scripts.
@@ -52,7 +54,7 @@ fn main() {
         port,
         routes.config(),
         routes.identify,
-        backend.error_response,
+        routes.error_response,
         store: database.upkeep(),
         router => {
           routes.add(edit router)

@@ -1,4 +1,5 @@
 // The server's routes.
+import error
 import server/backend
 import server/http
 import ./account
@@ -12,6 +13,7 @@ import ./reset
 import ./searches
 import ./state { database }
 import ./status
+import ./unsaved
 
 // To keep one user from filling the server, add `calls_per_tenant` (`stet doc OVERLOAD`).
 pub fn config() -> http.Config {
@@ -34,9 +36,24 @@ pub fn add(edit router: backend.Router) {
   backend.add_sign_out(edit router, database)
   router.background(() => account_mail.send_codes(database))
   router.background(() => account_mail.send_links(database))
+  router.background(() => unsaved.save_endings())
+}
+
+// Every mutation in these files makes an entry in the log, and no other does.
+const files_of_entries = ["clearances", "fixings", "items", "searches"]
+
+pub fn error_response(request: backend.Request, failure: error.Error) -> http.Response {
+  if request.may_write()
+      and files_of_entries.any(file => request.route().starts_with("/_calls/{file}/")) {
+    unsaved.note_failure(failure)
+  }
+
+  backend.error_response(request, failure)
 }
 
 // Says who sent each request.
 pub fn identify(request: backend.Credentials) -> backend.Identity {
-  backend.identify(request, database.members())
+  identity = backend.identify(request, database.members())
+  unsaved.note_caller(identity)
+  identity
 }

@@ -38,7 +38,8 @@ pub State is saved_state.Stored {
     is_by_crew = log.all_new_values(
       before.log,
       entry => (entry.stamp, entry.event),
-      ((stamp, event)) => stamp == Stamp(tx) and (is_crew(tx.role) or event is :restarted(_)),
+      ((stamp, event)) => stamp == Stamp(tx)
+        and (is_crew(tx.role) or event is :restarted(_) | :unsaved(_)),
     )
     kept_authors = tx.keeps_rule("an entry names the crew member who made it", is_by_crew)
     proved require kept_authors
@@ -47,10 +48,10 @@ pub State is saved_state.Stored {
     is_by_nobody = log.all_new_values(
       before.log,
       entry => entry.event,
-      event => event is not :restarted(_) or tx.user_id == "",
+      event => event is not :restarted(_) | :unsaved(_) or tx.user_id == "",
     )
-    kept_restarts = tx.keeps_rule("a restart is in nobody's name", is_by_nobody)
-    proved require kept_restarts
+    kept_unnamed = tx.keeps_rule("the server's own entries are in nobody's name", is_by_nobody)
+    proved require kept_unnamed
 
     is_by_lead = log.all_new_values(
       before.log,

@@ -92,6 +92,18 @@ pub fn State.record_restart(edit self, tx: Tx) {
   _ = @write(tx, :restarted(number), "")
 }
 
+// Someone in the crew tried to make an entry while this clearance stood. A lead may have signed
+// again since, and that clearance is left alone.
+pub fn State.record_unsaved_entry(edit self, tx: Tx, clearance: Int) {
+  require tx.user_id == ""
+  spec stood = (old self).standing_clearance()
+  claim @standing_clearance() == if stood == clearance { none } else { stood }
+  claim identical(self, State { ..old self, log: @log })
+  claim @log.size() == old @log.size() + if stood == clearance { 1 } else { 0 }
+
+  if @standing_clearance() == clearance { _ = @write(tx, :unsaved(clearance), "") }
+}
+
 // The items that a lead signs for: all that have a piece inside, and all that have moved since the
 // last signing. Any other went out in full, and is on an earlier sheet.
 fn State.current_sheet(self) -> List<SheetLine> {

@@ -115,6 +115,8 @@ pub type Event =
   | checked(area: Area)
   | closed                        // a search for no item, likewise
   | corrected_name(item_id: Int)  // `State.corrections` has the name.
+  // An entry couldn't be saved while it stood. This has no user's id either.
+  | unsaved(clearance: Int)
 
 // One line of the log.
 pub data Entry {
@@ -127,7 +129,8 @@ pub data Entry {
 pub fn Entry.item_id(self) -> Int? {
   match @event {
     :carried_in(item_id, _) | :moved(item_id, _, _) | :corrected_name(item_id) => item_id
-    :signed(_) | :withdrew(_) | :restarted(_) | :opened | :checked(_) | :closed => none
+    :signed(_) | :withdrew(_) | :restarted(_) | :unsaved(_) | :opened | :checked(_) | :closed =>
+      none
   }
 }
 

@@ -264,21 +264,23 @@ test "a signing or an ending names its own clearance" {
   expect broken_rule(cleared(), "ann", (db, tx) => _ = db.write(tx, :withdrew(2), "")) == rule
   expect broken_rule(withdrawn, "ann", (db, tx) => _ = db.write(tx, :withdrew(1), "")) == rule
 
-  expect broken_rule(cleared(), nobody, (db, tx) => _ = db.write(tx, :restarted(2), "")) == rule
-  expect broken_rule(withdrawn, nobody, (db, tx) => _ = db.write(tx, :restarted(1), "")) == rule
+  for (wrong, late) in [(Event.restarted(2), Event.restarted(1)), (:unsaved(2), :unsaved(1))] {
+    expect broken_rule(cleared(), nobody, (db, tx) => _ = db.write(tx, wrong, "")) == rule
+    expect broken_rule(withdrawn, nobody, (db, tx) => _ = db.write(tx, late, "")) == rule
+  }
 }
 
-test "a restart is in nobody's name" {
+test "the server's own entries are in nobody's name" {
   expect broken_rule(cleared(), nobody, (db, tx) => db.record_restart(tx)) == ""
-  caller = each("ann", "lena", "guest", "admin")
-  expect broken_rule(cleared(), caller, (db, tx) => _ = db.write(tx, :restarted(1), ""))
-    == "a restart is in nobody's name"
+  expect broken_rule(cleared(), nobody, (db, tx) => db.record_unsaved_entry(tx, 1)) == ""
+  (caller, event) = (each("ann", "lena", "guest", "admin"), each(Event.restarted(1), :unsaved(1)))
+  expect broken_rule(cleared(), caller, (db, tx) => _ = db.write(tx, event, ""))
+    == "the server's own entries are in nobody's name"
 
   // Nor can a caller leave their name off it, or a start put someone's on it.
   rule = "an entry names the crew member who made it"
   expect broken_rule(cleared(), caller, (db, _) => db.record_restart(tx_of(nobody))) == rule
-  expect broken_rule(cleared(), nobody, (db, _) => _ = db.write(tx_of(caller), :restarted(1), ""))
-    == rule
+  expect broken_rule(cleared(), nobody, (db, _) => _ = db.write(tx_of(caller), event, "")) == rule
 }
 
 test "a restart changes no count" {

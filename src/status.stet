@@ -3,12 +3,17 @@ import server/backend { Now }
 import ../share/verdicts { Contact, StandingClearance, Status }
 import ./account
 import ./state { State }
+import ./unsaved { Doubts }
 
 export query current(db: State, now: Now) -> Status by anyone {
   claim succeeds and result == report(db, now)
 
   report(db, now)
 }
+
+// A clearance that has ended, though the saved data may not say so yet. A query that reads that
+// data can't use a port, so a screen asks this beside `current`.
+export query doubted() -> Int? by anyone { Doubts.newest() }
 
 pub fn report(db: State, now: Moment) -> Status {
   claim result.loose == db.all_pieces(:loose) and result.awaiting == db.all_pieces(:awaiting)
@@ -24,14 +29,18 @@ pub fn report(db: State, now: Moment) -> Status {
       and shown.signed_by == (db.names.row(stamp.user_id) else "")
   }
 
-  // A screen that's in touch says "Clear" just when a clearance stands.
+  // A screen that's in touch says "Clear" just when a clearance stands, and isn't in doubt.
   claim if db.is_valid() {
-    (result.verdict(result.as_answer()) is :clear) == any number: Int { db.stands(number) }
+    every in_doubt: Int? {
+      (result.verdict(result.as_answer(in_doubt)) is :clear)
+        == any number: Int { db.stands(number) and in_doubt != number }
+    }
   }
 
   claim if db.is_valid() {
-    every number: Int {
-      result.upholds(number, result.as_answer()) == db.stands(number)
+    every number: Int, in_doubt: Int? {
+      result.upholds(number, result.as_answer(in_doubt))
+        == (db.stands(number) and in_doubt != number)
     }
   }
 

@@ -1,15 +1,18 @@
 // What an entry that can't be saved does to a clearance.
 import calls { Seen }
-import test_tabs { BrowserTab, open_tab }
-import server/scenarios { Reply, TestClient, anonymous, becomes_true, set_disk_fault, wait }
+import test_tabs { BrowserTab, css, open_tab }
+import server/scenarios {
+  Reply, TestClient, anonymous, becomes_true, kill, send_sigterm, set_disk_fault, start, wait,
+}
 import ./account { joined, signed_in }
 import ./clearances { sign_as }
 import ./fixings { confirm_as, oldest_seen_by }
+import ./history { column }
 import ./items { seen_by, take_out }
 import ./main { play }
 import ./people { invited }
 import ./searches { give_up, lose_screws }
-import ./status { headline }
+import ./status { explanation, headline }
 
 // Every screen that can say that clearance 1 stands, with the door's first.
 fn open_screens(reader: TestClient) -> List<BrowserTab> {
@@ -21,7 +24,7 @@ fn says_clear(tab: BrowserTab) -> Bool { tab.is_visible("Clear") or tab.is_visib
 
 test "with the disk full, a carry-in that's refused still ends the clearance"
     with scenarios, test_tabs {
-  set_time_limit(2m)
+  set_time_limit(5m)
   play(() => {
     (ann, (lena, _), (guest, _)) =
       (joined("ann"), invited("lena", :lead), invited("guest", :observer))
@@ -43,7 +46,13 @@ test "with the disk full, a carry-in that's refused still ends the clearance"
     expect becomes_true(1m, () => tab.screen().contains("no room to save that"))
 
     set_disk_fault(:ok)
+    expect not becomes_true(5s, () => screens.any(says_clear))
+
+    // Only the door stays in view for so long, since each screen's questions slow the test.
+    for other in screens[1..] + [tab] { other.hide() }
     wait(10m)
+    for other in screens[1..] + [tab] { other.show() }
+    wait(3s)
     expect not screens.any(says_clear) and not says_clear(tab)
     take_out(ann, ann.send(Server.items.carry_in("Torch", :tool, 1)), 1)
     expect sign_as(lena) == 2
@@ -138,5 +147,78 @@ test "nobody outside the crew ends a clearance that way, and nor does a save tha
     expect not becomes_true(15s, () => not says_clear(door))
     set_disk_fault(:ok)
     expect not becomes_true(15s, () => not says_clear(door))
+  })
+}
+
+test "a refusal that's for the person to put right ends nothing" with scenarios, test_tabs {
+  play(() => {
+    (ann, (lena, _)) = (joined("ann"), invited("lena", :lead))
+    clear_with_screws(ann, lena)
+    expect take_out(ann, 1, 1) fails e and e.kind is :invalid
+    expect sign_as(ann) fails e and e.kind is :forbidden
+    wait(3s)
+    expect says_clear(open_tab("/door"))
+  })
+}
+
+const warning = "Clearance 1 ended when an entry couldn't be saved. Ask the crew what's missing from the log before signing again."
+
+test "the screens say why, each time that the disk fills" with scenarios, test_tabs {
+  play(() => {
+    (ann, (lena, _)) = (joined("ann"), invited("lena", :lead))
+    door = open_tab("/door")
+    for _ in 1..=2 {
+      _ = sign_as(lena)
+      expect becomes_true(3s, () => says_clear(door))
+      set_disk_fault(:full)
+      expect ann.post_call(Server.clearances.withdraw("Rattle")).status() == 507
+      expect becomes_true(3s, () => headline(door) == "Status unknown")
+      expect explanation(door).starts_with("Someone made an entry that the server couldn't save.")
+      set_disk_fault(:ok)
+      expect becomes_true(3s, () => headline(door) == "Not signed")
+    }
+
+    tab = lena.open_tab("/")
+    expect tab.texts(css(".deed"))[2]
+      == "The server couldn't save an entry, which ended Clearance 1"
+    tab.click("Review and sign")
+    expect tab.has_text(css("form"), warning.replace("1", "2"))
+    tab.visit("/clearances/1")
+    expect tab.is_visible("Ended by an unsaved entry") and tab.is_visible(warning)
+    tab.visit("/log?filter=action:unsaved")
+    expect column(tab, 1) == ["Clearance 2", "Clearance 1"] and column(tab, 5) == ["", ""]
+  })
+}
+
+test "a server that stops before it has room still ends the clearance" with scenarios {
+  play(() => {
+    (lena, _) = invited("lena", :lead)
+    _ = sign_as(lena)
+    set_disk_fault(:full)
+    expect lena.post_call(Server.clearances.withdraw("Rattle")).status() == 507
+    if each(true, false) { kill() } else { send_sigterm() }
+    set_disk_fault(:ok)
+    start([])
+    expect lena.send(Server.history.latest()).map(it => it.action.name) == ["restarted", "signed"]
+  })
+}
+
+test "however many try at once, the clearance is ended once, and the next one stands"
+    with scenarios {
+  play(() => {
+    (crew, (lena, _)) = (["ann", "bo", "cy"].map(name => joined(name)), invited("lena", :lead))
+    _ = sign_as(lena)
+    simulate(only: [], () => {
+      set_disk_fault(:full)
+      replies = tasks.map(crew, person => person.post_call(Server.searches.open("Rattle")))
+      expect replies.all(reply => reply.status() == 507)
+      set_disk_fault(:ok)
+      wait(2s)
+    })
+
+    expect sign_as(lena) == 2
+    wait(5s)
+    expect lena.send(Server.history.latest()).map(it => it.action.name)
+      == ["signed", "unsaved", "signed"]
   })
 }

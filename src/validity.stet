@@ -37,7 +37,7 @@ fn State.is_backed(self, entry_number: Int) -> Bool {
   entry = @log.get(entry_number) else return false
   match entry.event {
     :signed(number) => @clearances.read(number, clearance => clearance.entry) == entry_number
-    :withdrew(number) | :restarted(number) =>
+    :withdrew(number) | :restarted(number) | :unsaved(number) =>
       entry_number > 1 and @log.get(entry_number - 1)?.event == Event.signed(number)
     :carried_in(_, _) | :moved(_, _, _) | :corrected_name(_) | :opened | :checked(_) | :closed =>
       true

@@ -64,6 +64,7 @@ view StandingBadge(clearance: ShownClearance, latest: Status) {
     some(:signed) => <span class="badge">"Replaced"</span>
     some(:withdrew) => <span class="badge danger">"Withdrawn"</span>
     some(:restarted) => <span class="badge warning">"Ended by a restart"</span>
+    some(:unsaved) => <span class="badge warning">"Ended by an unsaved entry"</span>
     else => <span class="badge">"Canceled"</span>
   }
 }

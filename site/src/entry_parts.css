@@ -15,4 +15,4 @@ p { margin: 0 }
 }
 .confirmed, .signed { --tone: light-dark(#11633a, #86efac) }
 .fixed { --tone: light-dark(#8a5a00, var(--lamp-amber)) }
-.still_inside, .sent_back, .opened, .turned_up, .withdrew, .restarted { --tone: light-dark(#b42318, var(--lamp-red)) }
+.still_inside, .sent_back, .opened, .turned_up, .withdrew, .restarted, .unsaved { --tone: light-dark(#b42318, var(--lamp-red)) }

@@ -15,7 +15,7 @@ pub view EntryList(entries: List<ShownEntry>) {
 view EntryStory(entry: ShownEntry) {
   <div>
     <p class="deed">
-      if entry.action is :restarted { "The server" } else { {entry.made.name} }
+      if entry.action is :restarted | :unsaved { "The server" } else { {entry.made.name} }
       " {entry.action.verb} "
       if entry.action is :opened | :closed {
         <SearchLinks numbers={entry.searches}/>
@@ -75,6 +75,7 @@ pub view ActionIcon(action: Action) {
       :signed => <Icon name={icons.signature}/>
       :withdrew => <Icon name={icons.hand}/>
       :restarted => <Icon name={icons.power}/>
+      :unsaved => <Icon name={icons.save_off}/>
     }
   </span>
 }

@@ -87,6 +87,10 @@ pub view Ending(entry: ShownEntry) {
         "Clearance {number} ended when the server restarted. "
         "Entries may be missing, so search the tunnel before signing again."
       }
+      (:unsaved, _) => {
+        "Clearance {number} ended when an entry couldn't be saved. "
+        "Ask the crew what's missing from the log before signing again."
+      }
       (
         _,
         :clearance(next),

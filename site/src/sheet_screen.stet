@@ -52,7 +52,7 @@ view SignForm(sheet: Sheet, name: Str, decision: decisions.deciding_on<SheetVers
     if sheet.standing_clearance is some(number) {
       <p class="alert">"Signing again replaces clearance {number}."</p>
     }
-    if sheet.ending is some(entry) and entry.action is :withdrew | :restarted {
+    if sheet.ending is some(entry) and entry.action is :withdrew | :restarted | :unsaved {
       <div class="alert warning"><Ending entry={entry}/></div>
     }
     <ClosedSearches closed={sheet.closed_searches} rows={sheet.rows}/>

@@ -24,8 +24,14 @@ action ask_what_stands() {
   skip if running
 
   asked = Stopwatch()
-  answer = await Server.status.current() catch _ { return }  // The last answer will run out.
-  believe(answer.as_answer(), asked)
+  (answer, doubted) = await all(
+    () => await Server.status.current(),
+    () => await Server.status.doubted(),
+  ) catch _ {
+    return  // The last answer will run out.
+  }
+
+  believe(answer.as_answer(doubted), asked)
 }
 
 action believe(news: Contact, age: Stopwatch) {
@@ -73,6 +79,10 @@ pub view VerdictIcon(verdict: Verdict) {
 }
 
 fn explanation(verdict: Verdict, latest: Status) -> Text {
+  if verdict is :unknown and @contact is :in_doubt {
+    return "Someone made an entry that the server couldn't save. Treat the tunnel as not clear."
+  }
+
   if verdict is :unknown {
     return "This screen has lost touch with the server. Treat the tunnel as not clear."
   }
