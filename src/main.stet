@@ -17,19 +17,24 @@ import ./routes
 import ./state { database }
 import ./unsaved { Doubts }
 
-// Nobody is answered until the restart has been saved.
+// Nobody is answered until any clearance that stood has been ended.
 claim before http.serve { end_standing_clearance returned _ }
 
 // If this fails, the server doesn't start.
 fn end_standing_clearance() {
-  claim if succeeds { state.State.record_restart returned _ }
+  claim if succeeds { state.State.record_restart returned _ or saved_clearance returned none }
   claim if succeeds { saved_state.Database.change never failed }
+
+  // After a crash, a store with no room may refuse even a change that edits nothing.
+  if saved_clearance() is none { return }
 
   database.change(rules.no_caller(), (db, tx) => {
     tx.allow_when_full()
     db.record_restart(tx)
   })
 }
+
+fn saved_clearance() -> Int? { database.state().standing_clearance() }
 
 fn main() {
   system.private_file_modes()  // so that this machine's other users can't read what it saves
