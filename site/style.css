@@ -31,7 +31,7 @@
 .statement h1 svg { flex: none; width: 0.95em; height: 0.95em }
 .statement p { margin-top: 0.5em; font-size: 1.1em }
 
-.pieces { min-width: 2rem; font-size: 1.375rem; font-variant-numeric: tabular-nums; text-align: center }
+.pieces { flex: none; min-width: 2rem; font-size: 1.375rem; font-variant-numeric: tabular-nums; text-align: center }
 .item-name { color: inherit; font-weight: 600; overflow-wrap: anywhere }
 a.item-name:not(:hover) { text-decoration: none }
 .with-icon { display: inline-flex; gap: 0.5rem; align-items: center }

@@ -37,6 +37,7 @@ view LogScreen(
   </hgroup>
   <data_table.DataTable
     table={@table}
+    class="log"
     label="Log"
     empty="Nobody has made an entry yet."
     cell={EntryCell}
@@ -50,7 +51,7 @@ fn columns() -> List<data_table.Column> {
     data_table.column("action", "Action", sortable: false, options: options),
     data_table.column("quantity", "Pieces", sortable: false, numeric: true),
     data_table.column("note", "Note", sortable: false, cell_class: "wrap"),
-    data_table.column("who", "Who", sortable: false),
+    data_table.column("who", "Who", sortable: false, cell_class: "wrap"),
     data_table.column("when", "When", sortable: false),
   ]
 }
@@ -66,7 +67,7 @@ view EntryCell(entry: ShownEntry, field: Text) {
       <ActionIcon action={entry.action}/>{entry.action.label}
     </span>
     "quantity" => if entry.subject is :item(_, _, quantity) { "{quantity}" }
-    "note" => <span class="row">
+    "note" => <span class="row note">
       {entry.note}
       if entry.action is :closed and entry.subject is :item(_, _, _) {
         <span class="badge warning">"Not found"</span>

@@ -6,8 +6,10 @@ import ./item_parts { KindIcon, out_label }
 
 // No item can have more out than in, so these totals only balance when every item does.
 pub view Balance(rows: List<SheetRow>) {
-  <dl class="balance">
-    <Term label="Carried in" pieces={rows.sum(row => row.carried_in)}/>
+  carried_in = rows.sum(row => row.carried_in)
+
+  <dl class="balance" style.--longest="{carried_in.with_commas().char_count()}">
+    <Term label="Carried in" pieces={carried_in}/>
     <Term label={out_label(rows.sum(row => row.not_found))} pieces={rows.sum(row => row.out)}/>
     <Term label="Confirmed fixed" pieces={rows.sum(row => row.confirmed)}/>
     <Term label="Unaccounted for" pieces={rows.sum(row => row.unaccounted)}/>
