@@ -31,10 +31,6 @@ pub SheetRow is fields.Fields
 // This stands for the whole sheet, so it's what a lead signs against.
 pub data SheetVersion { start: Text, last_entry: Int }
 
-fn version(db: State, user: User) -> SheetVersion {
-  SheetVersion { start: news.this_start(), last_entry: db.entry_count(user) }
-}
-
 pub data Sheet {
   rows: List<SheetRow>,
   version: SheetVersion,
@@ -75,10 +71,11 @@ fn sheet_row(db: State, user: User, line: SheetLine, as_of: Int) -> SheetRow {
 
 export query sheet(user: User, db: State) -> Sheet {
   (standing_clearance, last_entry) = (db.standing_clearance(), db.entry_count(user))
+  start = news.this_start()
   Sheet {
     rows: db.sheet(user).map(line => sheet_row(db, user, line, last_entry)),
-    version: version(db, user),
-    news: news.of_tunnel(db, user),
+    version: SheetVersion { start, last_entry },
+    news: news.of_tunnel(db, user, start),
     open_searches: db.open_search_count(),
     closed_searches: db.searches_to_sign_for(user).map(it => searches.numbered(db, user, it)),
     standing_clearance,
@@ -167,14 +164,16 @@ export mutation sign(
   purpose: Purpose,
 ) -> Int {
   spec is_lead = user.role == Role.lead.rank and (old tx).role == Role.lead.rank
-  spec is_current =
-    seen.value.start == news.this_start() and seen.value.last_entry == (old db).last_entry()
-  claim succeeds == (is_lead and is_current and (old db).is_ready_to_sign())
+  claim succeeds
+    == (is_lead
+      and news.is_this_start(seen.value.start)
+      and seen.value.last_entry == (old db).last_entry()
+      and (old db).is_ready_to_sign())
   claim if succeeds { db.standing_clearance() == result }
 
   state.permit(user.role, :lead)
   seen.check_unchanged(
-    version(db, user),
+    SheetVersion { start: news.this_start(), last_entry: db.entry_count(user) },
     message: "The count has changed since it was shown. Check it again before you sign.",
   )
   db.sign(tx, purpose)

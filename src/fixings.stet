@@ -59,19 +59,26 @@ pub ListedFixing is fields.Fields
 
 pub data Model { listed: List<ListedFixing>, news: News }
 
-fn version(db: State, user: User, id: Int, item_id: Int) -> FixingVersion {
-  FixingVersion { id, item: items.version_of(item_id, db.item(user, item_id)) }
+fn version(db: State, user: User, start: Str, id: Int, item_id: Int) -> FixingVersion {
+  FixingVersion { id, item: items.version_of(start, item_id, db.item(user, item_id)) }
 }
 
 export query model(user: User, db: State) -> Model {
-  claim if succeeds { lists_every_fixing(result.listed.map(it => it.fixing), db) }
+  claim if succeeds {
+    every id: Int {
+      if db.saved_fixing(id) is some(saved) {
+        result.listed.any(it => it.fixing.id == id and it.fixing.quantity == saved.quantity)
+      }
+    }
+  }
 
+  start = news.this_start()
   Model {
-    listed: list(user, db).map(fixing => ListedFixing {
-      fixing,
-      version: version(db, user, fixing.id, fixing.item_id),
+    listed: db.all_fixings(user).map(((id, fixing)) => ListedFixing {
+      fixing: shown(db, user, id, fixing),
+      version: version(db, user, start, id, fixing.item_id),
     }),
-    news: news.of_tunnel(db, user),
+    news: news.of_tunnel(db, user, start),
   }
 }
 
@@ -89,7 +96,7 @@ export mutation fix(
     db.has_moved(old db, seen.value.item_id, quantity, :loose, :awaiting)
   }
 
-  db.fix(tx, items.unchanged_item(db, user, seen), quantity, location)
+  db.fix(tx, items.unchanged_item(db, user, news.this_start(), seen), quantity, location)
 }
 
 export mutation confirm(user: User, edit db: State, edit tx: Tx, seen: Seen<ShownFixing>) {
@@ -119,7 +126,7 @@ pub data FixingId { start: Text, id: Int }
 
 export mutation send_back(edit db: State, edit tx: Tx, seen: Seen<FixingId>, reason: Reason) {
   claim if succeeds {
-    seen.value.start == news.this_start()
+    news.is_this_start(seen.value.start)
       and (old db).saved_fixing(seen.value.id) is some(it)
       and db.has_moved(old db, it.item_id, it.quantity, :awaiting, :loose)
   }
@@ -153,7 +160,7 @@ export mutation take_off(
   state.permit(user.role, :record)
   id = seen.value.id
   seen.check_unchanged(
-    version(db, user, id, db.fixing(user, id).item_id),
+    version(db, user, news.this_start(), id, db.fixing(user, id).item_id),
     message: items.count_has_changed,
   )
   db.take_off(tx, id, quantity)

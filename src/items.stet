@@ -19,7 +19,7 @@ pub data ShownItem {
   news: News,
 }
 
-fn shown(db: State, user: User, id: Int, item: Item) -> ShownItem {
+pub fn shown(db: State, user: User, start: Str, id: Int, item: Item) -> ShownItem {
   claim if db.saved_item(id) is not none { succeeds }
   claim if succeeds { result.id == id and db.goes_by(id, result.name) }
   claim if succeeds {
@@ -33,8 +33,8 @@ fn shown(db: State, user: User, id: Int, item: Item) -> ShownItem {
     kind: item.kind,
     brought: account.signature(db, item.brought),
     count: item.count,
-    version: version_of(id, item),
-    news: news.of_item(db, user, id),
+    version: version_of(start, id, item),
+    news: news.of_item(db, user, start, id),
   }
 }
 
@@ -48,9 +48,10 @@ export query loose(user: User, db: State) -> List<ShownItem> {
       and it.brought.user_id == item.brought.user_id
   }
 
-  db.unbalanced_items(user)
-    .filter(((_, item)) => item.count.at(:loose) > 0)
-    .map(((id, item)) => shown(db, user, id, item))
+  start = news.this_start()
+  rows = db.unbalanced_items(user).filter(((_, item)) => item.count.at(:loose) > 0)
+  prove every id: Int { rows.any(it => it.0 == id) == (db.pieces(id, :loose) > 0) }
+  rows.map(((id, item)) => shown(db, user, start, id, item))
 }
 
 pub data Suggestion { name: Text, kind: Kind }
@@ -69,7 +70,7 @@ export query suggestions(user: User, db: State) -> List<Suggestion> {
 }
 
 export query one(user: User, db: State, id: Int) -> ShownItem {
-  shown(db, user, id, db.item(user, id))
+  shown(db, user, news.this_start(), id, db.item(user, id))
 }
 
 // Returns the new item's number.
@@ -90,8 +91,8 @@ export mutation carry_in(
 // start of the server.
 pub data Version { start: Text, item_id: Int, last_entry: Int }
 
-pub fn version_of(item_id: Int, item: Item) -> Version {
-  Version { start: news.this_start(), item_id, last_entry: item.last_entry }
+pub fn version_of(start: Str, item_id: Int, item: Item) -> Version {
+  Version { start, item_id, last_entry: item.last_entry }
 }
 
 // Whether this person may move that many pieces out of `source`, going by what they were shown.
@@ -105,7 +106,7 @@ pub spec fn may_count(
 ) -> Bool {
   state.is_crew(user.role)
     and state.is_crew(tx.role)
-    and seen.start == news.this_start()
+    and news.is_this_start(seen.start)
     and db.last_entry_about(seen.item_id) == seen.last_entry
     and quantity <= db.pieces(seen.item_id, source)
 }
@@ -113,13 +114,16 @@ pub spec fn may_count(
 pub const count_has_changed =
   "This item's count has changed since it was shown, or its name has. Check it, and try again."
 
-// Returns the item's number, unless there's been an entry about it since it was shown. Otherwise
+// Returns the item's number, unless it has had a new version since it was shown. Otherwise
 // two people could each record the same two screws of four, and the item would balance with two
 // inside.
-pub fn unchanged_item(db: State, user: User, seen: Seen<Version>) -> Int {
+pub fn unchanged_item(db: State, user: User, start: Str, seen: Seen<Version>) -> Int {
   state.permit(user.role, :record)
   item_id = seen.value.item_id
-  seen.check_unchanged(version_of(item_id, db.item(user, item_id)), message: count_has_changed)
+  seen.check_unchanged(
+    version_of(start, item_id, db.item(user, item_id)),
+    message: count_has_changed,
+  )
   item_id
 }
 
@@ -136,7 +140,7 @@ export mutation carry_out(
     db.has_moved(old db, seen.value.item_id, quantity, :loose, :outside)
   }
 
-  db.carry_out(tx, unchanged_item(db, user, seen), quantity, note)
+  db.carry_out(tx, unchanged_item(db, user, news.this_start(), seen), quantity, note)
 }
 
 export mutation report_still_inside(
@@ -152,7 +156,7 @@ export mutation report_still_inside(
     db.has_moved(old db, seen.value.item_id, quantity, :outside, :loose)
   }
 
-  db.report_still_inside(tx, unchanged_item(db, user, seen), quantity, note)
+  db.report_still_inside(tx, unchanged_item(db, user, news.this_start(), seen), quantity, note)
 }
 
 export mutation report_turned_up(
@@ -168,7 +172,7 @@ export mutation report_turned_up(
     db.has_moved(old db, seen.value.item_id, quantity, :not_found, :loose)
   }
 
-  db.report_turned_up(tx, unchanged_item(db, user, seen), quantity, location)
+  db.report_turned_up(tx, unchanged_item(db, user, news.this_start(), seen), quantity, location)
 }
 
 // It's allowed just when a count of no pieces would be, and the name is a new one.
@@ -187,5 +191,5 @@ export mutation correct_name(
   // Whatever is still inside, a new name can't make it count as gone.
   claim every id: Int, place: Place { db.pieces(id, place) == (old db).pieces(id, place) }
 
-  db.correct_name(tx, unchanged_item(db, user, seen), name)
+  db.correct_name(tx, unchanged_item(db, user, news.this_start(), seen), name)
 }

@@ -22,7 +22,10 @@ claim before http.serve { end_standing_clearance returned _ }
 
 // If this fails, the server doesn't start.
 fn end_standing_clearance() {
-  claim if succeeds { state.State.record_restart returned _ or saved_clearance returned none }
+  claim if succeeds {
+    state.State.record_restart returned _ or saved_clearance returned none
+  }
+
   claim if succeeds { saved_state.Database.change never failed }
 
   // After a crash, a store with no room may refuse even a change that edits nothing.
@@ -34,7 +37,11 @@ fn end_standing_clearance() {
   })
 }
 
-fn saved_clearance() -> Int? { database.state().standing_clearance() }
+fn saved_clearance() -> Int? {
+  claim any state.State.standing_clearance(_) returned found { found == result }
+
+  database.state().standing_clearance()
+}
 
 fn main() {
   system.private_file_modes()  // so that this machine's other users can't read what it saves

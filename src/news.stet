@@ -11,17 +11,22 @@ pub type Start { id: Text }
 
 pub fn Start.new() -> Start { Start { id: codec.hex(Random.bytes(8)) } }
 
+// A proof can't see into a port, so each export calls this once, and passes on the answer.
 pub fn this_start() -> Text { copy Given<Start>.get().id }
+
+pub spec fn is_this_start(start: Str) -> Bool {
+  any this_start() returned id { id == start }
+}
 
 // This changes with each start and each entry that someone else makes, and with none of the
 // reader's own. Send it in the same result as what it's about, so that a page never has one without
 // the other.
 pub data News { start: Text, entries_by_others: Int }
 
-pub fn of_tunnel(db: State, user: User) -> News {
-  News { start: this_start(), entries_by_others: db.entries_by_others(user) }
+pub fn of_tunnel(db: State, user: User, start: Str) -> News {
+  News { start, entries_by_others: db.entries_by_others(user) }
 }
 
-pub fn of_item(db: State, user: User, item_id: Int) -> News {
-  News { start: this_start(), entries_by_others: db.entries_by_others_about(user, item_id) }
+pub fn of_item(db: State, user: User, start: Str, item_id: Int) -> News {
+  News { start, entries_by_others: db.entries_by_others_about(user, item_id) }
 }

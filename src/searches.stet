@@ -93,16 +93,17 @@ pub data OpenSearch {
   news: News,
 }
 
-fn shown_open(db: State, user: User, number: Int, search: Search) -> OpenSearch {
+fn shown_open(db: State, user: User, start: Str, number: Int, search: Search) -> OpenSearch {
   claim if succeeds { result.search.number == number }
 
-  item = search.sought.map(it => items.one(user, db, it.item_id))
+  item =
+    search.sought.map(it => items.shown(db, user, start, it.item_id, db.item(user, it.item_id)))
   OpenSearch {
     search: shown(db, user, number, search),
     is_covered: search.is_covered(),
     count: item?.count,
-    version: SearchVersion { start: news.this_start(), number, item: item?.version },
-    news: item?.news else news.of_tunnel(db, user),
+    version: SearchVersion { start, number, item: item?.version },
+    news: item?.news else news.of_tunnel(db, user, start),
   }
 }
 
@@ -114,7 +115,8 @@ export query list_open(user: User, db: State) -> List<OpenSearch> {
     }
   }
 
-  db.open_searches(user).map(((number, search)) => shown_open(db, user, number, search))
+  start = news.this_start()
+  db.open_searches(user).map(((number, search)) => shown_open(db, user, start, number, search))
 }
 
 pub data SearchRecord { search: ShownSearch, history: List<ShownEntry> }
@@ -160,25 +162,27 @@ export mutation report_missing(
     db.is_open(result) and db.has_moved(old db, seen.value.item_id, quantity, :loose, :missing)
   }
 
-  db.open_search(tx, Pieces { item_id: items.unchanged_item(db, user, seen), quantity }, reason)
+  db.open_search(
+    tx,
+    Pieces { item_id: items.unchanged_item(db, user, news.this_start(), seen), quantity },
+    reason,
+  )
 }
 
 // Whether there's been no start, and no entry about the search's item, since it was shown like
 // this.
 spec fn is_current(db: State, seen: SearchVersion) -> Bool {
-  seen.start == news.this_start()
+  news.is_this_start(seen.start)
     and db.saved_search(seen.number) is some(search)
     and if search.sought is some(it) { db.last_entry_about(it.item_id) == seen.item?.last_entry }
 }
 
 // Returns the search's number, unless its item's count has changed since it was shown.
-fn unchanged_search(db: State, user: User, seen: Seen<SearchVersion>) -> Int {
+fn unchanged_search(db: State, user: User, start: Str, seen: Seen<SearchVersion>) -> Int {
   number = seen.value.number
-  item = db.search(user, number).sought.map(it => items.one(user, db, it.item_id).version)
-  seen.check_unchanged(
-    SearchVersion { start: news.this_start(), number, item },
-    message: items.count_has_changed,
-  )
+  item = db.search(user, number).sought
+    .map(it => items.version_of(start, it.item_id, db.item(user, it.item_id)))
+  seen.check_unchanged(SearchVersion { start, number, item }, message: items.count_has_changed)
   number
 }
 
@@ -197,7 +201,7 @@ export mutation find(
   }
 
   state.permit(user.role, :record)
-  db.find(tx, unchanged_search(db, user, seen), quantity, location)
+  db.find(tx, unchanged_search(db, user, news.this_start(), seen), quantity, location)
 }
 
 // `on_screen` has the numbers of the open searches that the person was shown. A list that's out of
@@ -211,7 +215,7 @@ export mutation check_area(
   on_screen: List<Int>,
 ) {
   claim if succeeds {
-    start == news.this_start()
+    news.is_this_start(start)
       and db.has_added_check(old db, Check { area, user_id: tx.user_id }, on_screen)
   }
 
@@ -235,5 +239,5 @@ export mutation close(
   }
 
   state.permit(user.role, :lead)
-  db.close_search(tx, unchanged_search(db, user, seen), reason)
+  db.close_search(tx, unchanged_search(db, user, news.this_start(), seen), reason)
 }
