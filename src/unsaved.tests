@@ -161,6 +161,31 @@ test "a refusal that's for the person to put right ends nothing" with scenarios,
   })
 }
 
+test "nor does a slow disk or a bad network end the clearance that's being signed"
+    with scenarios, test_tabs {
+  set_time_limit(2m)
+  (delay, trouble) = (each(0s, 3s), each(0..=5))
+  play(() => {
+    (lena, _) = invited("lena", :lead)
+    tab = lena.open_tab("/sheet")
+    tab.type("Which run is it for?", "Run 1")
+    set_disk_fault(:slow(delay))
+    match trouble {
+      0 => tab.set_network(:lost_reply(1))
+      1 => tab.set_network(:late_reply(5s))
+      2 => tab.set_network(:late_request(5s))
+      3 => tab.set_network(:repeat(5s))
+      else => {}
+    }
+
+    tab.click("Sign the clearance")
+    if trouble == 4 { tab.close() }
+    wait(20s)
+    expect lena.send(Server.history.latest()).map(it => it.action.name) == ["signed"]
+    expect says_clear(open_tab("/door"))
+  })
+}
+
 const warning = "Clearance 1 ended when an entry couldn't be saved. Ask the crew what's missing from the log before signing again."
 
 test "the screens say why, each time that the disk fills" with scenarios, test_tabs {
