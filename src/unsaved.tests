@@ -125,6 +125,28 @@ test "whichever entry can't be saved, and for whatever reason, that clearance ne
   })
 }
 
+test "a disk that hangs doesn't keep the door saying clear either" with scenarios, test_tabs {
+  play(() => {
+    (ann, (lena, _), (guest, _)) =
+      (joined("ann"), invited("lena", :lead), invited("guest", :observer))
+    _ = sign_as(lena)
+    (door, is_crew) = (open_tab("/door"), each(true, false))
+    tab = ann.open_tab("/")
+    expect becomes_true(3s, () => says_clear(door))
+    set_disk_fault(:slow(25s))
+    if is_crew {
+      tab.click("Withdraw clearance")
+      tab.type("Why?", "Rattle")
+      tab.click("Withdraw it")
+    } else {
+      _ = guest.post_call(Server.clearances.withdraw("Mischief"))
+    }
+
+    wait(10s)
+    expect not becomes_true(20s, () => says_clear(door) == is_crew)
+  })
+}
+
 test "nobody outside the crew ends a clearance that way, and nor does a save that's no entry"
     with scenarios, test_tabs {
   set_time_limit(2m)
