@@ -95,6 +95,8 @@ Technicians and test leads are "the crew". An admin who also works in the tunnel
 - The server then tries every second to end that clearance by an entry in nobody's name, unless
   another entry has ended it. It's listed as "Ended by an unsaved entry", with a warning in the same
   places as a restart's. The entry that failed isn't saved later, so someone has to make it again.
+- While an entry from the crew has been waiting five seconds or more for the disk, screens say
+  "Status unknown" too. That ends no clearance by itself.
 - The count sheet has every item with a piece inside, and every item that has moved since the
   last signing, whether or not that clearance still stands. While it does, the first screen shows its
   totals as they were signed.

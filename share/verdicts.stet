@@ -27,7 +27,7 @@ claim every verdict: Verdict { (verdict.headline == "Clear") == (verdict is :cle
 pub type Contact =
   | starting  // as on a visit's first screen, whose script may never come
   | in_touch(standing: Int?)  // the clearance that stood when it asked, a few seconds ago
-  | in_doubt  // An entry would have ended the clearance that stood, and couldn't be saved.
+  | in_doubt  // An entry would have ended the clearance that stood, and hasn't been saved.
   | cut_off
 
 // The contact that a screen has, if this and `doubted` answer the questions that it has just asked.

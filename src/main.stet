@@ -74,7 +74,7 @@ fn main() {
           router.public_page("GET /*", page)
           router.health("/healthz", () => true)
         },
-        order: compression.Gzipped(),
+        order: compression.Gzipped(unsaved.TimingEntries {}),
       )
     })
   }

@@ -42,12 +42,12 @@ pub fn add(edit router: backend.Router) {
 // Every mutation in these files makes an entry in the log, and no other does.
 const files_of_entries = ["clearances", "fixings", "items", "searches"]
 
-pub fn error_response(request: backend.Request, failure: error.Error) -> http.Response {
-  if request.may_write()
-      and files_of_entries.any(file => request.route().starts_with("/_calls/{file}/")) {
-    unsaved.note_failure(failure)
-  }
+pub fn makes_an_entry(route: Str, writes: Bool) -> Bool {
+  writes and files_of_entries.any(file => route.starts_with("/_calls/{file}/"))
+}
 
+pub fn error_response(request: backend.Request, failure: error.Error) -> http.Response {
+  unsaved.note_failure(request, failure)
   backend.error_response(request, failure)
 }
 

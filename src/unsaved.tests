@@ -220,7 +220,8 @@ test "the screens say why, each time that the disk fills" with scenarios, test_t
       set_disk_fault(:full)
       expect ann.post_call(Server.clearances.withdraw("Rattle")).status() == 507
       expect becomes_true(3s, () => headline(door) == "Status unknown")
-      expect explanation(door).starts_with("Someone made an entry that the server couldn't save.")
+      expect explanation(door)
+        .starts_with("Someone made an entry that the server hasn't been able to save.")
       set_disk_fault(:ok)
       expect becomes_true(3s, () => headline(door) == "Not signed")
     }

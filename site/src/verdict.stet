@@ -80,7 +80,7 @@ pub view VerdictIcon(verdict: Verdict) {
 
 fn explanation(verdict: Verdict, latest: Status) -> Text {
   if verdict is :unknown and @contact is :in_doubt {
-    return "Someone made an entry that the server couldn't save. Treat the tunnel as not clear."
+    return "Someone made an entry that the server hasn't been able to save. Treat the tunnel as not clear."
   }
 
   if verdict is :unknown {
