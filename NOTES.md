@@ -1,9 +1,10 @@
 # Notes
 
 ## Open questions
-- **Should old records take an item's corrected name?** The ticket says that the item goes by its
-  new name "from then on", and rules 7, 8 and 16 say that the log, a clearance and a closed search
-  never change. So those keep the name of their time, even a wrong one, and link to the item.
+- **Should a person's own entry on another screen stop them?** The ticket says that someone who works
+  alone is never stopped, so it doesn't, once this screen shows it. They could then count the same
+  screws on a phone and a tablet, and so could two people who share an account. A screen that hasn't
+  yet shown that entry does stop them once.
 
 ## Who may do what
 | | Visitor | Observer | Technician | Test lead | Admin |

@@ -1,6 +1,6 @@
 # Nothing Left in the Tunnel
 
-A wind tunnel's count of every tool and screw that's carried inside. Technicians record what they take in, and later count it out or fix it to the model, where a second person confirms it. If something is lost, they search the tunnel. When every item balances and no search is open, a test lead signs a clearance, and the next entry cancels it. So does every start of the server. The app only knows what people record, and isn't wired to the fan.
+A wind tunnel's count of every tool and screw that's carried inside. Technicians record what they take in, and later count it out or fix it to the model, where a second person confirms it. If something is lost, they search the tunnel. When every item balances and no search is open, a test lead signs a clearance, and the next entry cancels it. So does every start of the server, and so does an entry that the server can't save. The app only knows what people record, and isn't wired to the fan.
 
 | Screen | What it's for |
 |-|-|
@@ -32,9 +32,9 @@ To check it, run `stet prove --thorough` and `stet test --thorough --scripts`. A
 ## What's proved
 The proofs have these limits:
 - They take Stet's store on trust, and its word for who is calling. They say nothing of a call that panics, which saves nothing, or of the entries that are lost when a backup is restored.
-- They assume that there's room to save. On a full disk even a withdrawal is refused, and the door goes on saying "Clear" (REVIEWS.md, bug 3).
+- They assume that there's room to save. That a clearance ends when there isn't is only tested.
 - They know accounts, and not people. Someone with two crew accounts could confirm their own work, or make both checks of an area. Preventing that is up to the admin.
-- What a person "was shown" is whatever their page reports, and that's only tested. The page can miss a colleague's entry after a dropped connection or a fresh sign-in, so the same pieces can be counted twice, or a lead can sign a changed count (REVIEWS.md, bugs 1 and 2).
+- What a person "was shown" is whatever their page reports, and that's only tested. So is that each start of the server has an id of its own, which is how a restore is noticed.
 
 **Every change that the server can save** keeps these (src/rules.stet):
 - While a clearance stands, every item's number in equals its number out plus its number confirmed as fixed, and no search is open. The number out includes the pieces that weren't found.
@@ -43,18 +43,20 @@ The proofs have these limits:
 - A search starts with no checks. Each check is in the name of whoever made it, and is never changed or removed. What a search is for never changes, and nor does anything about a closed one.
 - Any change to a count or a search cancels the clearance, and adds an entry to the log. Each of an item's numbers is what its entries add up to, and its number missing is also what its open searches add up to.
 - Only a test lead can sign, record that the model has left, or close a search that hasn't found all of its pieces.
-- Each signing in the log has a clearance of its own, with the same signer, time and purpose. So no later entry can bring an old one back. A withdrawal or a restart names the one that stood.
+- Each signing in the log has a clearance of its own, with the same signer, time and purpose. So no later entry can bring an old one back. A withdrawal, a restart or an ending for an unsaved entry names the one that stood.
 - A clearance is never changed. Its sheet has the counts as they were at its signing, lists no item twice, and leaves out none that had a piece inside. Its other items are just those that have moved, or had their name corrected, since the signing before it. It lists just the searches that were closed since then.
 - The name that an item was carried in under, its kind, how many came in and who brought them are never changed or removed.
 - A name is only corrected with a new entry that says so, in a change that touches no count and no other item. The name that an item had at any earlier entry stays what it was.
-- The log only grows, and each entry names the technician or lead who made it. The one exception is a restart, which is in nobody's name and has the time at which it was saved.
+- The log only grows, and each entry names the technician or lead who made it. The exceptions are a restart and an ending for an unsaved entry, which are in nobody's name and have the time at which they were saved.
 - Once someone has made an entry, their name is never changed or removed. Until then, only they or an admin can set it.
 - No invitation gives anyone a name that someone else has, though whoever is invited again may keep their own. Which spellings count as the same name is only tested.
 
 **Every start** (src/main.stet and src/signing.stet):
-- The server serves nothing until it has recorded the restart, in a change that didn't fail. That this reaches the disk is only tested.
+- The server serves nothing until it has found no clearance standing, or has recorded the restart in a change that didn't fail. That this reaches the disk is only tested.
 - Recording it leaves no clearance standing, and changes nothing but the log. It adds one entry if a clearance stood, and otherwise none.
 - No signed-in caller can make that entry. A limit in package.stet keeps every other module, and so every visitor's route, from calling the function that does.
+
+**The ending for an unsaved entry** (src/signing.stet) ends the clearance that it names, if that stands, and no other. It changes nothing but the log. No signed-in caller can make it, and a limit keeps it to src/unsaved.stet. When it's made is only tested.
 
 **Valid work is accepted** (src/ledger.stet, src/naming.stet, src/searching.stet and src/signing.stet):
 - Whatever the count is, the crew can carry something in, open a search for no item, and withdraw a clearance that stands. A lead can sign just when everything balances and no search is open.
@@ -68,9 +70,9 @@ The proofs have these limits:
 Some of these rely on each item's count agreeing with its fixings and its searches. That's proved for a server that began empty. Data from another release is checked for it when the server starts.
 
 **Requests from the page** (src/items.stet, src/fixings.stet, src/searches.stet and src/clearances.stet):
-- A signature is refused if there's been any entry since the sheet was shown.
-- A carry-out, a correction of a carry-out or a name, a fixing, a report of missing pieces, a find, a closing or a turning up is refused if there's been an entry for its item since that was shown.
-- Taking parts off is refused if their fixing's quantity has changed since it was shown. Taking the model out is refused unless every fixing on it was shown, with its quantity.
+- A signature is refused if there's been any entry, or a start of the server, since the sheet was shown.
+- A carry-out, a correction of a carry-out or a name, a fixing, a taking off, a report of missing pieces, a find, a closing or a turning up is refused if there's been an entry for its item, or a start, since that was shown. A sending back or a check is refused if there's been a start.
+- A confirmation is refused unless the fixing has the item, name, quantity, location, fixer and time that were shown. Taking the model out is refused unless every fixing on it was shown, with its quantity.
 - From a screen that's up to date, a valid request to carry in, carry out, correct, fix, open a search, record a turning up, withdraw or sign is accepted. For the other requests, it's only tested that nothing but the rules above refuses them.
 - The number that's saved is the one that was sent. If a request to confirm, send back, check, close, withdraw or sign succeeds, it has done that.
 
@@ -78,7 +80,7 @@ Some of these rely on each item's count agreeing with its fixings and its search
 - The list of what's loose has just the items with a loose piece, each with its present name, its count and the account that brought it. The name that's given for that person is only tested.
 - The list of fixings leaves none out, and the list of open searches has just those. That these two lists always load is only tested.
 - The status reports a clearance just when it was signed and there's been no entry since. It gives that clearance's signer and time, and the true numbers of pieces that are loose, waiting and missing. Its number of open searches is 0 just when none is open, and is otherwise only tested.
-- The verdict on that status is "Clear" just when a clearance stands and the screen is in touch, with an answer to its own question that names the same clearance. It's never "Clear" while an item is out of balance or a search is open. The same goes for saying that a particular clearance stands.
+- The verdict on that status is "Clear" just when a clearance stands and the screen is in touch, with an answer to its own question that names the same clearance, and hasn't been told that it's in doubt. It's never "Clear" while an item is out of balance or a search is open. The same goes for saying that a particular clearance stands.
 - A certificate is sent with its own signer's name and time of signing, however it ended. Each of its rows has the item's name, the number that was carried out and the number that wasn't found, as they were signed. It has the clearance's searches, each with its numbers found and not found, and the name that its item had at its closing. The rest of what's sent is only tested, including the numbers in and fixed, who brought each item, and how the clearance ended.
 - Where an entry is sent with an item's name, that's the name it had then. For a correction, it's the names just before and just after. That it's sent with the right item, number of pieces, action and person is only tested.
 - The status is never refused, and depends on nothing but what's listed here and the time. So it can't give away what an item is, or what anyone wrote.
@@ -98,15 +100,17 @@ These are true as of when the server answered. Drawing them is only tested, and 
 - That data from the release before searches opens, with its certificate as it was (test/old_data.sh), and that data from the release before corrected names opens and takes one (test/old_name.sh).
 - That no screen says "Clear" ten seconds after the clearance has ended, even if its news comes late or its clock is set back, nor a second after waking from a longer sleep. The tests stand in for sleep by moving the date while no timer runs.
 - That Back doesn't revive an ended clearance, and that no screen says "Clear" before its script is running (test/first_draw.sh, which needs curl).
-- That someone is stopped if a colleague counts the same pieces while their dialog is open, apart from bugs 1 and 2 in REVIEWS.md. A limit in package.stet also keeps the page from calling `calls.Seen.of`, which would pass off a live value as what they saw.
-- That a lead is stopped once if the count changes on their open screen, before they sign or take the model out, apart from bug 2.
+- That someone is stopped just once if a colleague changes what they're counting, confirming or signing for, and not by their own change. Each count, a signing and taking the model out are tried with news that comes at once, in a hidden tab, with a waiting save, with a sign-in or after the press. Every job is tried over a restore (src/decisions.tests). Limits in package.stet keep the page from getting round site/src/decisions.stet by `calls.Seen.of` or `calls.deciding_on`.
+- That no screen says "Clear" ten seconds after an entry from the crew has met a full, failing or hanging disk, and that nobody else can end a clearance that way. Until its ending is saved, the status still names that clearance, and the query `status.doubted` is what takes it back.
+- That no form fills in a number of pieces unless it can only be one.
+- That big numbers fit a phone, and the log a tablet.
 - That each role is refused the routes that aren't theirs, that no other route tells a visitor what the items are or what a search is for, and that only an admin can learn an email address.
 - People acting at once, lost replies, crashes, and starts on a restored copy or a failing disk.
 
 ## Reading the code
-Start at share/count.stet, the arithmetic of one item, and then src/state.stet and its seven parts: rules, validity, ledger, naming, searching, signing and access. The tunnel's tables are private to that module. The other files in src/ export what the screens in site/src/ call. share/verdicts.stet turns a status into a verdict, and site/src/verdict.stet decides whether the screen is in touch.
+Start at share/count.stet, the arithmetic of one item, and then src/state.stet and its seven parts: rules, validity, ledger, naming, searching, signing and access. The tunnel's tables are private to that module. The other files in src/ export what the screens in site/src/ call. share/verdicts.stet turns a status into a verdict, and site/src/verdict.stet decides whether the screen is in touch. src/news.stet and site/src/decisions.stet stop a person once for a colleague's change, and src/unsaved.stet ends a clearance when an entry can't be saved.
 
-The page uses Stet's look, data table, pagination, combobox, dialogs, menus, toasts and icons. It leaves out tabs, since each screen has its own address. The loose items are a list and not a grouped data table, since each row is a job with its own buttons, and has no columns to compare. Searches are cards for the same reason, and since each has a history under it.
+The page uses Stet's look, data table, pagination, combobox, dialogs, menus, toasts and icons. It leaves out tabs, since each screen has its own address. The loose items are a list and not a grouped data table, since each row is a job with its own buttons, and has no columns to compare. Searches are cards for the same reason, and since each has a history under it. It leaves out `calls.deciding_on`, which can take a colleague's change for the person's own.
 
 ## Putting it online
 Stet's pages are experimental.
@@ -116,7 +120,8 @@ For a hosting service, run `stet release --verify --target x86_64-linux-gnu` and
 - STET_BEHIND_PROXY=https says that a proxy in front of it handles TLS. With no proxy, as on a local network, set it to `none`. Passwords and cookies then travel unencrypted.
 - DATA is the folder that it saves in, which has to be on a disk that lasts. After the first start, set DATA_THERE=1, so that it won't start empty if that disk is missing. Back it up with `out/backup --from FOLDER --to NEW_FOLDER`, and never with cp.
 - **Every start ends a clearance that stands,** so don't deploy or restart just before a run. If the disk can't take that entry, the server doesn't start. A network outage alone ends nothing.
-- **A restore loses the entries that were made after the backup, and may reuse clearance numbers,** so a printed certificate may share its number with a later one. Entry, item and search numbers are reused too. After any restore, have everyone reload their screens, search the tunnel and record what's inside. The screens only warn of this if a clearance stood in the backup.
-- Once the log has a restart, a search or a corrected name in it, a release from before such entries won't open the data.
+- **Keep room on the disk.** An entry that can't be saved ends a clearance too, and nobody can record or sign until there's room.
+- **A restore loses the entries that were made after the backup, and may reuse clearance numbers,** so a printed certificate may share its number with a later one. Entry, item and search numbers are reused too. A screen that was left open is stopped once. After any restore, search the tunnel and record what's inside. The screens only warn of this if a clearance stood in the backup.
+- Once the log has a restart, a search, a corrected name or an ending for an unsaved entry in it, a release from before such entries won't open the data.
 - ADMIN_EMAIL and ADMIN_PASSWORD add an admin. Use an address that's yours, since its mail can reset the password. If no admin can sign in, a new address adds another.
 - SMTP is the mail relay's HOST:PORT, and SMTP_LOGIN is user:password@HOST if it needs a login. MAIL_FROM is the sender's address, and SITE_URL is where a mail's links lead.

@@ -1,4 +1,6 @@
 # Reviews
+Bugs 1, 2, 3, 6 and 7 below have since been fixed, and so have the wrong confirmation after a restore
+or a correction, and the totals on a phone. Bugs 4 and 5 are open.
 
 ## 2027-01-08, of dabea78
 **Tried,** on the built server, in Chromium and by its routes: each role and a stranger, double
