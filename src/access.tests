@@ -27,7 +27,10 @@ test "only an admin can tell what a member's email address is" with scenarios {
     washer = bo.send(Server.items.carry_in("Washer", :part, 1))
     find_as(bo, report(bo, washer, 1), 1)
     take_out(bo, washer, 1)
-    _ = sign_as(invited("lena", :lead).0)
+    (lena, _) = invited("lena", :lead)
+    _ = sign_as(lena)
+    bo.send(Server.clearances.withdraw("Rattle"))
+    _ = sign_as(lena)
     _ = worlds.secretly_either(
       owner: admin,
       outsiders: [bo, anonymous()],
