@@ -1,11 +1,5 @@
 # Notes
 
-## Open questions
-- **Should a person's own entry on another screen stop them?** The ticket says that someone who works
-  alone is never stopped, so it doesn't, once this screen shows it. They could then count the same
-  screws on a phone and a tablet, and so could two people who share an account. A screen that hasn't
-  yet shown that entry does stop them once.
-
 ## Who may do what
 | | Visitor | Observer | Technician | Test lead | Admin |
 |-|-|-|-|-|-|
@@ -66,9 +60,6 @@ Technicians and test leads are "the crew". An admin who also works in the tunnel
 - Anyone in the crew may carry out or fix what someone else brought in.
 - The number in is never lowered. If a piece is lost, or too many were recorded, someone reports it
   missing. One that's gone from the model is taken off first.
-- A count is refused once if someone else has made an entry for that item since it was shown, so that
-  two people can't count the same screws twice. That's however long ago the entry was, and however
-  the screen came to hear of it. A person's own entry doesn't stop them, once their screen has it.
 - A tool can be fixed to the model, just as a part can.
 - A fixing is the work of whoever marked the part as fixed. Whoever only carried the part in may
   confirm another's fixing of it.
@@ -76,28 +67,9 @@ Technicians and test leads are "the crew". An admin who also works in the tunnel
 - When the model leaves, its confirmed parts count as carried out. That's refused while any fixing
   is waiting, or if the list of fixings is over 2 MB, which usually takes more than 5,000.
 - A lead who worked inside may sign. Someone else still has to confirm the lead's fixings.
-- A lead is stopped once if someone else changes the count on their screen after it has offered them
-  the button to sign, or to take the model out.
 - Anyone in the crew may withdraw a clearance, with a reason. That withdraws whichever one stands.
 - A clearance never expires, and outlasts its signer's role or account. A lead may sign again for
   the next run, which replaces it.
-- Every start of the server ends a clearance that stands, before anyone is answered. That's one
-  entry, with the time of the start, in nobody's name. It changes no count, no caller can make it,
-  and the log's search and filter find it. A start with no clearance standing writes nothing.
-- That clearance is listed as "Ended by a restart". Its certificate warns that entries may be
-  missing, and so do the first screen and the form for signing until a lead signs again, which they
-  may do at once.
-- A start may have been from a backup, so a screen that was open over one is stopped once at each
-  count, correction, sending back or signing. So is a check that was asked about before the start.
-- If someone in the crew tries an entry while a clearance stands, and the server fails to save it
-  for any reason of its own, such as a full disk, that clearance never stands again. Screens say
-  "Status unknown", and why, within ten seconds. An outsider's try ends nothing, and nor does a
-  change to an account, or an entry that's refused for what it says.
-- The server then tries every second to end that clearance by an entry in nobody's name, unless
-  another entry has ended it. It's listed as "Ended by an unsaved entry", with a warning in the same
-  places as a restart's. The entry that failed isn't saved later, so someone has to make it again.
-- While an entry from the crew has been waiting five seconds or more for the disk, screens say
-  "Status unknown" too. That ends no clearance by itself.
 - The count sheet has every item with a piece inside, and every item that has moved since the
   last signing, whether or not that clearance still stands. While it does, the first screen shows its
   totals as they were signed.
@@ -108,15 +80,43 @@ Technicians and test leads are "the crew". An admin who also works in the tunnel
 - A carry-out that was a mistake can be corrected at any time, which makes the pieces loose again.
   That doesn't cover pieces that weren't found.
 
+## Being stopped once
+- What stops a job is a colleague's change since the screen showed it, however long ago that was, and
+  however the screen came to hear of it. The next press goes through.
+
+  | Job | What stops it |
+  |-|-|
+  | Carrying out, correcting a carry-out or a name, fixing, taking off, reporting missing, finding, closing a search, recording a turning up | Any entry for that item, or a restart |
+  | Signing | Any entry, or a restart |
+  | Confirming | A change to that fixing, or to its item's name |
+  | Taking the model out | A change to any fixing, or to its item's name |
+  | Sending back, checking an area | A restart |
+
+- A check isn't an entry for an item. A change from before a lead was first offered the button to
+  sign, or to take the model out, doesn't stop them.
+- A person's own entry doesn't stop them once their screen shows it. Until then, it stops them once.
+
+## When the server ends a clearance
+- The server ends a clearance by one entry in nobody's name, which changes no count, and which the
+  log's search and filter find. With no clearance standing, it writes nothing.
+- That clearance is listed as "Ended by a restart" or "Ended by an unsaved entry". Its certificate
+  warns that entries may be missing, and so do the first screen and the form for signing until a lead
+  signs again, which they may do at once.
+- A restart's entry has the time of the start, and is saved before anyone is answered.
+- An entry is unsaved if someone in the crew tried it, and the server failed for any reason of its
+  own. An outsider's try ends nothing, and nor does a change to an account, or an entry that's refused
+  for what it says. The entry isn't saved later, so someone has to make it again.
+- Screens then say "Status unknown", and why, within ten seconds. The server tries every second to
+  save the ending, unless another entry has ended that clearance.
+- Screens say the same while an entry from the crew has been waiting five seconds or more for the
+  disk. That ends no clearance by itself.
+
 ## Correcting an item's name
 - Anyone in the crew may correct any item, as often as needed, even one that's all out. The new name
   has the limits of a carry-in's, and may be another item's. It's refused if it's exactly the
   present name, so a change of case or spacing is a correction.
 - A correction is one entry, which gives the name before and the name after. It cancels the
   clearance, and puts the item on the next sheet as if it had moved.
-- The person is stopped once if someone else has made an entry for that item since it was shown. A
-  correction likewise stops someone who's counting that item, confirming it, taking it off or taking
-  the model out. It doesn't stop a sending back or a check, and undoes nothing.
 - From then on the item goes by its new name, in the suggestions too. The old name is still
   suggested if another item has it. The item's screen says what it was carried in as, if that differs.
 - An entry keeps the name that its item had when it was made, and the log's search goes by that. A
@@ -137,8 +137,6 @@ Technicians and test leads are "the crew". An admin who also works in the tunnel
 - Pieces that turn up are recorded on the item, and are loose again. Their search and any earlier
   certificate still say that they weren't found.
 - Opening, finding, checking, closing and turning up are one entry each.
-- Someone who reports, finds, closes or records a turning up is stopped once if someone else has
-  changed that item's count or name since it was shown. A check changes neither, so it stops none.
 - While a search is open the verdict is "Not clear", with the numbers of open searches and missing
   pieces. That's all that a visitor learns of searches. The drawing of the tunnel labels any missing
   pieces, as "2 missing", on the first screen and the door sign.
