@@ -3,13 +3,16 @@ import server/access_test { Customer }
 import server/scenarios { Reply, TestClient, anonymous }
 import server/two_worlds
 import ../share/areas { Area }
-import ./account { joined, signed_in }
-import ./clearances { sign_as }
-import ./fixings { confirm_as, fit, start_seen_by }
-import ./items { rename, seen_by, take_out }
+import ./clearances
+import ./fixings
+import ./helpers/accounts { invited, joined, signed_in }
+import ./helpers/work {
+  close_as, confirm_as, find_as, fit, rename, report, seen_by, sign_as, start_seen_by, take_out,
+}
+import ./items
 import ./main { play }
-import ./people { invited }
-import ./searches { close_as, find_as, report }
+import ./people
+import ./searches
 
 // Everyone works on the same count, so every route is shared. This fails if a role can use a route
 // that `set_up_users` doesn't list for it, including one that's added later.

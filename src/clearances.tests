@@ -1,20 +1,14 @@
 import tasks
 import test_tabs { BrowserTab, css }
 import server/scenarios { TestClient, becomes_true, start, wait }
-import ./account { joined, signed_in }
-import ./fixings { confirm_as, fit, oldest_seen_by, remove_model_as }
-import ./history { column }
-import ./items { seen_by, take_out }
-import ./main { play }
-import ./people { invited }
-import ./searches { give_up }
-import ./status { headline }
-
-fn sheet_of(person: TestClient) -> Sheet { person.send(Server.clearances.sheet()) }
-
-pub fn sign_as(person: TestClient, purpose: Str = "Run 1") -> Int {
-  person.send(Server.clearances.sign(Seen.of(sheet_of(person).version), purpose))
+import ./fixings
+import ./helpers/accounts { invited, joined, signed_in }
+import ./helpers/screens { column, headline }
+import ./helpers/work {
+  confirm_as, fit, give_up, oldest_seen_by, remove_model_as, seen_by, sheet_of, sign_as, take_out,
 }
+import ./items
+import ./main { play }
 
 test "a lead signs once everything is out or confirmed, and nobody else can" with scenarios {
   play(() => {

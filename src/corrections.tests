@@ -4,15 +4,16 @@ import json
 import tasks
 import test_tabs { css, open_tab }
 import server/scenarios { TestClient, anonymous, becomes_true, kill, start, wait }
-import ./account { joined, signed_in }
-import ./clearances { sign_as }
-import ./fixings { confirm_as, fit, start_seen_by }
-import ./history { column }
-import ./items { expect_stopped, rename, seen_by, take_out }
+import ./clearances
+import ./helpers/accounts { invited, joined, signed_in }
+import ./helpers/screens { column, headline, labels, new_name, record_name }
+import ./helpers/work {
+  check_as, confirm_as, find_as, fit, give_up, last_entry, lose_screws, rename, report, seen_by,
+  sign_as, start_seen_by, take_out,
+}
+import ./items { expect_stopped }
 import ./main { play }
-import ./people { invited }
-import ./searches { check_as, find_as, give_up, labels, last_entry, lose_screws, report }
-import ./status { headline }
+import ./searches
 
 test "a corrected name is on the first screen and the sheet, and the log finds it by either"
     with scenarios, test_tabs {
@@ -168,9 +169,6 @@ test "an open search takes the corrected name, and keeps its checks" with scenar
 }
 
 // ## The item's screen
-
-const new_name = "What should it be called?"
-const record_name = "Record the new name"
 
 test "the dialog starts with the present name, and the screen says what it was carried in as"
     with scenarios, test_tabs {

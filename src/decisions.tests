@@ -1,16 +1,21 @@
 // Nobody counts, confirms or signs for something that has changed since it was shown, without being
 // stopped once.
 import test_tabs { BrowserTab, css }
-import server/scenarios { TestClient, becomes_true, start, wait }
+import server/scenarios { TestClient, becomes_true, wait }
 import ../share/count { Count }
-import ./account { joined, sign_in_by_form, signed_in }
+import ./account
 import ./clearances
-import ./fixings { confirm_as, fit, oldest_seen_by }
-import ./items { count_of, counted_out, rename, scatter, seen_by, take_out }
+import ./fixings
+import ./helpers/accounts { invited, joined, sign_in_by_form, signed_in }
+import ./helpers/backups { back_up, restore }
+import ./helpers/screens { carry_in_by_form, counted_out }
+import ./helpers/work {
+  confirm_as, count_of, find_as, fit, last_entry, oldest_seen_by, rename, report, scatter, seen_by,
+  take_out,
+}
+import ./items
 import ./main { play }
-import ./people { invited }
-import ./restart { copy_folder }
-import ./searches { find_as, last_entry, report }
+import ./searches
 
 // ## A save that waits for the network
 
@@ -19,9 +24,7 @@ type Holdup = offline | lost_reply
 // Leaves the tab with a save that it hasn't had an answer to.
 fn carry_in_a_torch(tab: BrowserTab, holdup: Holdup) {
   tab.set_network(if holdup is :offline { :offline } else { :lost_reply(1) })
-  tab.type("What are you taking in?", "Torch")
-  tab.type("How many", "1")
-  tab.click("Carry in")
+  carry_in_by_form(tab, "Torch", 1)
 }
 
 fn reconnect(tab: BrowserTab) {
@@ -158,9 +161,6 @@ test "so is someone whose dialog was open over a sign-in" with scenarios, test_t
 }
 
 // ## A backup that's restored
-
-fn back_up() { copy_folder("data", "backup") }
-fn restore() { start(["DATA=backup"]) }
 
 test "after a restore, a yes doesn't confirm another part" with scenarios, test_tabs {
   play(() => {

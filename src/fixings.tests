@@ -2,45 +2,17 @@ import tasks
 import test_tabs { css }
 import server/scenarios { TestClient, becomes_true, wait }
 import ../share/count { Count }
-import ./account { joined, signed_in }
-import ./history { column }
-import ./items { count_of, expect_stopped, seen_by, take_out }
+import ./helpers/accounts { invited, joined, signed_in }
+import ./helpers/screens { column }
+import ./helpers/work {
+  confirm_as, count_of, fit, fixing_seen_by, oldest_seen_by, remove_model_as, seen_by,
+  start_seen_by, take_out,
+}
+import ./items { expect_stopped }
 import ./main { play }
-import ./people { invited }
-
-// Carries a part in, and marks all of it as fixed. Returns the ids of the item and the fixing.
-pub fn fit(
-  person: TestClient,
-  name: Str,
-  quantity: Quantity,
-  location: Str = "Port flap",
-) -> (Int, Int) {
-  item_id = person.send(Server.items.carry_in(name, :part, quantity))
-  (item_id, person.send(Server.fixings.fix(seen_by(person, item_id), quantity, location)))
-}
-
-// The fixing as this person's screen would show it now.
-fn fixing_seen_by(person: TestClient, id: Int) -> Seen<ShownFixing> {
-  listed = person.send(Server.fixings.list())
-  Seen.of(listed.first_where(it => it.id == id) else panic("there's no such fixing"))
-}
-
-// The start that this person's screen would send back now.
-pub fn start_seen_by(person: TestClient) -> Text {
-  copy person.send(Server.fixings.model()).news.start
-}
 
 fn id_seen_by(person: TestClient, id: Int) -> Seen<FixingId> {
   Seen.of(FixingId { start: start_seen_by(person), id })
-}
-
-pub fn confirm_as(person: TestClient, id: Int) {
-  person.send(Server.fixings.confirm(fixing_seen_by(person, id)))
-}
-
-// The oldest fixing's version, as this person's screen would show it now.
-pub fn oldest_seen_by(person: TestClient) -> Seen<FixingVersion> {
-  Seen.of(person.send(Server.fixings.model()).listed[0].version)
 }
 
 test "nobody confirms their own fixing, whatever their role" with scenarios {
@@ -112,10 +84,6 @@ test "what's taken off the model is loose, and isn't taken off twice" with scena
     expect bo.send(Server.fixings.take_off(seen, 1)) fails e and e.code == "changed_elsewhere"
     expect count_of(ann, screws) == Count { carried_in: 4, confirmed: 3 }
   })
-}
-
-pub fn remove_model_as(person: TestClient) {
-  person.send(Server.fixings.remove_model(Seen.of(person.send(Server.fixings.list()))))
 }
 
 test "a lead takes the model out with its parts, once they're all confirmed" with scenarios {

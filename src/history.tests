@@ -1,16 +1,10 @@
-import test_tabs { BrowserTab, css }
+import test_tabs { css }
 import server/scenarios { wait }
-import ./account { joined }
-import ./clearances { sign_as }
-import ./fixings { confirm_as, fit }
-import ./items { take_out }
+import ./helpers/accounts { invited, joined }
+import ./helpers/screens { column }
+import ./helpers/work { confirm_as, fit, sign_as, take_out }
+import ./items
 import ./main { play }
-import ./people { invited }
-
-// The texts in one column of a table, counting from 1.
-pub fn column(tab: BrowserTab, position: Int) -> List<Text> {
-  tab.texts(css("tbody tr > :nth-child({position})"))
-}
 
 test "the log says who did what, and can be searched and filtered" with scenarios, test_tabs {
   play(() => {

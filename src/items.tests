@@ -1,27 +1,12 @@
 import tasks
 import test_tabs { BrowserTab, css }
 import server/scenarios { TestClient, becomes_true, kill, start, wait }
-import ./account { joined }
-import ./fixings { confirm_as, fit }
+import ./fixings
+import ./helpers/accounts { invited, joined }
+import ./helpers/screens { carry_in_by_form, counted_out }
+import ./helpers/work { confirm_as, count_of, fit, scatter, seen_by, take_out }
 import ./history
 import ./main { play }
-import ./people { invited }
-import ./searches { give_up, report, walk }
-
-// The item as this person's screen would show it now.
-pub fn seen_by(person: TestClient, id: Int) -> Seen<Version> {
-  Seen.of(person.send(Server.items.one(id)).version)
-}
-
-pub fn count_of(person: TestClient, id: Int) -> Count { person.send(Server.items.one(id)).count }
-
-pub fn take_out(person: TestClient, id: Int, quantity: Quantity) {
-  person.send(Server.items.carry_out(seen_by(person, id), quantity, ""))
-}
-
-pub fn rename(person: TestClient, id: Int, name: ItemName) {
-  person.send(Server.items.correct_name(seen_by(person, id), name))
-}
 
 test "anyone in the crew carries out what's loose, and no more" with scenarios {
   play(() => {
@@ -75,8 +60,6 @@ test "a carry-in counts once, even if it's sent again after the server is killed
 
 // ## Through the page
 
-pub const counted_out = "How many did you count outside?"
-
 test "what's loose is listed under who brought it, with one's own first" with scenarios, test_tabs {
   play(() => {
     (ann, bo, cy) = (joined("ann"), joined("bo"), joined("cy"))
@@ -86,9 +69,7 @@ test "what's loose is listed under who brought it, with one's own first" with sc
     _ = ann.send(Server.items.carry_in("Clamp", :tool, 3))
     _ = cy.send(Server.items.carry_in("Hex key", :tool, 1))
     tab = bo.open_tab("/")
-    tab.type("What are you taking in?", "Torch")
-    tab.type("How many", "1")
-    tab.click("Carry in")
+    carry_in_by_form(tab, "Torch", 1)
 
     expect tab.texts(css("#loose h3")) == ["bo (you)", "ann", "cy"]
     expect tab.texts(css("#loose .badge")) == ["1 piece", "3 pieces", "8 pieces"]
@@ -109,9 +90,7 @@ test "a technician counts screws out and onto the model, and is told of mistakes
     tab.type("What are you taking in?", " ")
     tab.click("Carry in")
     expect tab.is_visible("Say what it is, in up to 80 characters.")
-    tab.type("What are you taking in?", "M4 screw")
-    tab.type("How many", "12")
-    tab.click("Carry in")
+    carry_in_by_form(tab, "M4 screw", 12)
 
     tab.click("Carry out M4 screw")
     expect tab.value(counted_out) == ""
@@ -157,19 +136,6 @@ test "the number carried in starts blank, so a name alone records nothing"
     tab.click("Carry out M4 screw")
     expect tab.value(counted_out) == "1"
   })
-}
-
-// Carries in some screws as item 1, and leaves `pieces` of them in each place that a piece can be.
-// Search 2 is for those that are missing, and has had all its checks.
-pub fn scatter(technician: TestClient, lead: TestClient, pieces: Quantity) {
-  screws = technician.send(Server.items.carry_in("M4 screw", :part, pieces * Place.all.size))
-  take_out(technician, screws, pieces)
-  give_up(technician, lead, report(technician, screws, pieces))
-  _ = report(technician, screws, pieces)
-  for person in [copy technician, copy lead] { walk(person) }
-  flap = technician.send(Server.fixings.fix(seen_by(technician, screws), pieces, "Port flap"))
-  confirm_as(lead, flap)
-  _ = technician.send(Server.fixings.fix(seen_by(technician, screws), pieces, "Fin"))
 }
 
 // This presses whichever buttons it finds, so it also covers a form that's added later.
@@ -302,9 +268,7 @@ test "a name that can't be seen, or that turns the count round, is refused"
   play(() => {
     ann = joined("ann")
     tab = ann.open_tab("/")
-    tab.type("What are you taking in?", name)
-    tab.type("How many", "1")
-    tab.click("Carry in")
+    carry_in_by_form(tab, name, 1)
     expect ann.send(Server.items.loose()).is_empty()
     expect tab.is_visible("Say what it is, in up to 80 characters.")
   })

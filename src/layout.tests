@@ -1,22 +1,13 @@
 // How the screens fit a phone and a tablet.
 import test_tabs { BrowserTab, css }
 import server/scenarios
-import ./account { joined }
-import ./clearances { sign_as }
-import ./fixings { fit }
-import ./history { column }
-import ./items { counted_out, rename, take_out }
+import ./helpers/accounts { invited, joined }
+import ./helpers/screens { carry_in_by_form, column, counted_out }
+import ./helpers/work { fit, give_up, rename, report, sign_as, take_out }
+import ./items
 import ./main { play }
-import ./people { invited }
-import ./searches { give_up, report }
 
 const long_name = "Countersunk titanium rivet for the port flap bracket"
-
-fn carry_in(tab: BrowserTab, name: Str, quantity: Int) {
-  tab.type("What are you taking in?", name)
-  tab.type("How many", "{quantity}")
-  tab.click("Carry in")
-}
 
 // Whether each big number on the screen fits its own box. A total's box has padding for the signs.
 fn numbers_fit(tab: BrowserTab) -> Bool {
@@ -38,13 +29,13 @@ test "a day's work alone is never stopped, and its big numbers fit a phone and a
     (ann, (lena, _)) = (joined("ann"), invited("lena", :lead))
     tab = ann.open_tab("/")
     for round in 1..=8 {
-      carry_in(tab, "Rivet", 9_000)
+      carry_in_by_form(tab, "Rivet", 9_000)
       tab.click(css("#loose li:nth-child({round}) button", text: "Carry out"))
       tab.type(counted_out, "8999")
       tab.click("Record as out")
     }
 
-    carry_in(tab, long_name, 2_000)
+    carry_in_by_form(tab, long_name, 2_000)
     tab.click("Fix to model: {long_name}")
     tab.type("How many did you fix?", "2000")
     tab.type("Where on the model?", "Port flap")

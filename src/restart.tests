@@ -1,31 +1,19 @@
 // What a start of the server does to a clearance.
-import io
 import tasks
 import test_tabs { css, open_tab }
 import server/scenarios {
   TestClient, anonymous, becomes_true, checkpoint, kill, power_loss, send_sigterm, set_disk_fault,
   start, start_build, wait,
 }
-import ./account { joined }
-import ./clearances { sign_as, vouches }
-import ./fixings { confirm_as, fit }
-import ./history { column }
+import ./clearances { vouches }
+import ./helpers/accounts { invited, joined }
+import ./helpers/backups { back_up, copy_folder, restore }
+import ./helpers/screens { column, explanation, headline }
+import ./helpers/work { confirm_as, fit, sign_as }
+import ./history
 import ./items
 import ./main { play }
-import ./people { invited }
-import ./status { explanation, headline }
-
-pub fn copy_folder(from: Path, to: Path) {
-  io.make_folders(to)
-  for entry in io.walk(from, _ => true) {
-    target: Path = "{to}/{entry.name}"
-    if entry.stat.kind is :folder {
-      io.make_folders(target)
-    } else {
-      io.copy_file(entry.path, target)
-    }
-  }
-}
+import ./status
 
 fn standing() -> Int? { anonymous().send(Server.status.current()).clearance?.number }
 
@@ -33,7 +21,7 @@ test "a restored backup doesn't say clear with a tool inside" with scenarios, te
   play(() => {
     (ann, (lena, _)) = (joined("ann"), invited("lena", :lead))
     _ = sign_as(lena)
-    copy_folder("data", "backup")
+    back_up()
     _ = ann.send(Server.items.carry_in("Torque driver", :tool, 1))
 
     for number in 1..=2 {
@@ -73,9 +61,9 @@ fn come_back_from(outage: Outage, ann: TestClient) {
     :power_cut => power_loss()
     :deploy => return start_build(1, [])
     :restore => {
-      copy_folder("data", "backup")
+      back_up()
       _ = ann.send(Server.items.carry_in("Torque driver", :tool, 1))
-      return start(["DATA=backup"])
+      return restore()
     }
   }
 

@@ -2,73 +2,22 @@ import tasks
 import test_tabs { BrowserTab, css, open_tab }
 import server/scenarios { TestClient, anonymous, becomes_true, kill, start, wait }
 import ../share/count { Count }
-import ./account { joined, signed_in }
-import ./clearances { sign_as }
-import ./fixings { confirm_as, start_seen_by }
-import ./history { column }
-import ./items { count_of, expect_stopped, seen_by, take_out }
+import ./clearances
+import ./fixings
+import ./helpers/accounts { invited, joined, signed_in }
+import ./helpers/screens { column, explanation, headline, labels }
+import ./helpers/work {
+  check_as, close_as, confirm_as, count_of, find_as, give_up, last_entry, lose_screws, report,
+  search_seen_by, seen_by, sign_as, start_seen_by, take_out, walk,
+}
+import ./items { expect_stopped }
 import ./main { play }
-import ./people { invited }
-import ./status { explanation, headline }
-
-// Returns the new search's number.
-pub fn report(person: TestClient, item_id: Int, quantity: Quantity) -> Int {
-  person.send(Server.searches.report_missing(seen_by(person, item_id), quantity, "Dropped"))
-}
-
-// Carries in some screws, carries out `out` of them, and reports `missing` of the rest. Returns the
-// item's number.
-pub fn lose_screws(person: TestClient, brought: Quantity, out: Quantity, missing: Quantity) -> Int {
-  screws = person.send(Server.items.carry_in("M4 screw", :part, brought))
-  take_out(person, screws, out)
-  _ = report(person, screws, missing)
-  screws
-}
-
-// The open search as this person's screen would show it now.
-pub fn search_seen_by(person: TestClient, number: Int) -> Seen<SearchVersion> {
-  listed = person.send(Server.searches.list_open()).first_where(it => it.search.number == number)
-  Seen.of(listed?.version else SearchVersion { start: start_seen_by(person), number, item: none })
-}
-
-pub fn find_as(person: TestClient, number: Int, quantity: Quantity) {
-  seen = search_seen_by(person, number)
-  person.send(Server.searches.find(seen, quantity, "Under the floor plate"))
-}
-
-// Checks an area for every search that's open.
-pub fn check_as(person: TestClient, area: Area) {
-  on_screen = person.send(Server.searches.list_open()).map(it => it.search.number)
-  person.send(Server.searches.check_area(area, start_seen_by(person), on_screen))
-}
-
-pub fn walk(person: TestClient) {
-  for area in Area.all { check_as(person, area) }
-}
-
-pub fn close_as(person: TestClient, number: Int) {
-  person.send(Server.searches.close(search_seen_by(person, number), "Probably never went in"))
-}
 
 // Each open search's checks, as in "ann fan, bo intake".
-pub fn checks_seen_by(person: TestClient) -> List<Text> {
+fn checks_seen_by(person: TestClient) -> List<Text> {
   person.send(Server.searches.list_open())
     .map(it => it.search.checks.map(check => "{check.name} {check.area.name}").join(", "))
 }
-
-// Both people walk the tunnel, and the lead closes the search.
-pub fn give_up(other: TestClient, lead: TestClient, number: Int) {
-  walk(other)
-  walk(lead)
-  close_as(lead, number)
-}
-
-pub fn last_entry(person: TestClient) -> Int {
-  person.send(Server.clearances.sheet()).version.last_entry
-}
-
-// What's written on the drawing of the tunnel.
-pub fn labels(tab: BrowserTab) -> List<Text> { tab.texts(css("svg text")) }
 
 test "missing pieces can't be carried out, fixed or reported again" with scenarios, test_tabs {
   play(() => {

@@ -2,15 +2,12 @@
 import test_server
 import test_tabs { BrowserTab, css, open_blank_tab, open_tab }
 import server/scenarios { becomes_true, kill, move_clock, start, wait }
-import ./account { joined }
-import ./clearances { sign_as }
-import ./fixings { confirm_as, fit }
-import ./items { take_out }
+import ./clearances
+import ./helpers/accounts { invited, joined }
+import ./helpers/screens { explanation, headline }
+import ./helpers/work { confirm_as, fit, sign_as, take_out }
+import ./items
 import ./main { play }
-import ./people { invited }
-
-pub fn headline(tab: BrowserTab) -> Text { tab.texts(css(".statement h1")).join("") }
-pub fn explanation(tab: BrowserTab) -> Text { tab.texts(css(".statement p")).join("") }
 
 test "the door sign follows the count from loose to clear, and back" with scenarios, test_tabs {
   play(() => {

@@ -4,15 +4,19 @@ import test_tabs { BrowserTab, css, open_tab }
 import server/scenarios {
   Reply, TestClient, anonymous, becomes_true, kill, send_sigterm, set_disk_fault, start, wait,
 }
-import ./account { joined, signed_in }
-import ./clearances { sign_as }
-import ./fixings { confirm_as, oldest_seen_by }
-import ./history { column }
-import ./items { seen_by, take_out }
+import ./account
+import ./clearances
+import ./fixings
+import ./helpers/accounts { invited, joined, signed_in }
+import ./helpers/screens { carry_in_by_form, column, explanation, headline }
+import ./helpers/work {
+  confirm_as, give_up, lose_screws, oldest_seen_by, seen_by, sign_as, take_out,
+}
+import ./history
+import ./items
 import ./main { play }
-import ./people { invited }
-import ./searches { give_up, lose_screws }
-import ./status { explanation, headline }
+import ./people
+import ./searches
 
 // Every screen that can say that clearance 1 stands, with the door's first.
 fn open_screens(reader: TestClient) -> List<BrowserTab> {
@@ -38,9 +42,7 @@ test "with the disk full, a carry-in that's refused still ends the clearance"
     wait(10s)
     expect screens.all(says_clear)
 
-    tab.type("What are you taking in?", "Torch")
-    tab.type("How many", "1")
-    tab.click("Carry in")
+    carry_in_by_form(tab, "Torch", 1)
     wait(10s)
     expect not screens.any(says_clear) and not says_clear(tab)
     expect becomes_true(1m, () => tab.screen().contains("no room to save that"))
