@@ -5,7 +5,7 @@ import server/two_worlds
 import ../share/areas { Area }
 import ./clearances
 import ./fixings
-import ./helpers/accounts { invited, joined, signed_in }
+import ./helpers/accounts { id_of, invited, signed_in }
 import ./helpers/work {
   close_as, confirm_as, find_as, fit, rename, report, seen_by, sign_as, start_seen_by, take_out,
 }
@@ -26,11 +26,11 @@ test "each role is refused what isn't theirs to do" with scenarios {
 test "only an admin can tell what a member's email address is" with scenarios {
   set_time_limit(5m)
   two_worlds.run(play, worlds => {
-    (admin, (bo, _)) = (signed_in("admin"), invited("bo"))
+    (admin, bo) = (signed_in("admin"), invited("bo"))
     washer = bo.send(Server.items.carry_in("Washer", :part, 1))
     find_as(bo, report(bo, washer, 1), 1)
     take_out(bo, washer, 1)
-    (lena, _) = invited("lena", :lead)
+    lena = invited("lena", :lead)
     _ = sign_as(lena)
     bo.send(Server.clearances.withdraw("Rattle"))
     _ = sign_as(lena)
@@ -46,7 +46,7 @@ test "only an admin can tell what a member's email address is" with scenarios {
 test "a visitor can't tell what the parts are, or what anyone wrote" with scenarios {
   set_time_limit(5m)
   two_worlds.run(play, worlds => {
-    (ann, (lena, _)) = (joined("ann"), invited("lena", :lead))
+    (ann, lena) = (invited("ann"), invited("lena", :lead))
     _ = worlds.secretly_either(
       owner: lena,
       outsiders: [anonymous()],
@@ -59,7 +59,7 @@ test "a visitor can't tell what the parts are, or what anyone wrote" with scenar
 test "a visitor can't tell what a search is for" with scenarios {
   set_time_limit(5m)
   two_worlds.run(play, worlds => {
-    ann = joined("ann")
+    ann = invited("ann")
     _ = worlds.secretly_either(
       owner: ann,
       outsiders: [anonymous()],
@@ -104,10 +104,10 @@ const for_the_crew = """
 
 // This is called for each of two crews, on one server.
 fn set_up_users(name: Str) -> Customer {
-  (technician, signed_out, admin) = (joined(name), joined("old-{name}"), signed_in("admin"))
-  ((lead, _), (observer, _)) = (invited("lead-{name}", :lead), invited("guest-{name}", :observer))
-  (leaver, leaver_id) = invited("left-{name}", :lead)
-  admin.send(Server.people.set_disabled(leaver_id, true))
+  (technician, signed_out, admin) = (invited(name), invited("old-{name}"), signed_in("admin"))
+  (lead, observer) = (invited("lead-{name}", :lead), invited("guest-{name}", :observer))
+  leaver = invited("left-{name}", :lead)
+  admin.send(Server.people.set_disabled(id_of(admin, "left-{name}"), true))
   expect signed_out.post("/_calls/sign_out", "").status() == 204
   work_a_shift(technician, lead, name)
   Customer {

@@ -2,7 +2,7 @@ import tasks
 import test_tabs { BrowserTab, css }
 import server/scenarios { TestClient, becomes_true, start, wait }
 import ./fixings
-import ./helpers/accounts { invited, joined, signed_in }
+import ./helpers/accounts { invited, signed_in }
 import ./helpers/screens { column, headline }
 import ./helpers/work {
   confirm_as, fit, give_up, oldest_seen_by, remove_model_as, seen_by, sheet_of, sign_as, take_out,
@@ -12,7 +12,7 @@ import ./main { play }
 
 test "a lead signs once everything is out or confirmed, and nobody else can" with scenarios {
   play(() => {
-    (ann, (lena, _)) = (joined("ann"), invited("lena", :lead))
+    (ann, lena) = (invited("ann"), invited("lena", :lead))
     torch = ann.send(Server.items.carry_in("Torch", :tool, 1))
     expect sign_as(lena) fails e and e.message.contains("still unaccounted for")
     (_, flap) = fit(ann, "M4 screw", 4)
@@ -36,7 +36,7 @@ type Later = carry_in | still_inside | take_off | remove_model | withdraw
 test "any later entry cancels the clearance" with scenarios {
   later = each(Later.all)
   play(() => {
-    (ann, (lena, _)) = (joined("ann"), invited("lena", :lead))
+    (ann, lena) = (invited("ann"), invited("lena", :lead))
     confirm_as(lena, fit(ann, "M4 screw", 4).1)
     torch = ann.send(Server.items.carry_in("Torch", :tool, 1))
     take_out(ann, torch, 1)
@@ -57,7 +57,7 @@ test "any later entry cancels the clearance" with scenarios {
 
 test "a signature that arrives after a withdrawal doesn't undo it" with scenarios {
   play(() => {
-    (ann, (lena, _)) = (joined("ann"), invited("lena", :lead))
+    (ann, lena) = (invited("ann"), invited("lena", :lead))
     late = Server.clearances.sign(Seen.of(sheet_of(lena).version), "Run 1")
     _ = sign_as(lena)
     ann.send(Server.clearances.withdraw("My pen is missing"))
@@ -67,7 +67,7 @@ test "a signature that arrives after a withdrawal doesn't undo it" with scenario
 
 test "if a lead signs just as a tool goes in, the tunnel isn't clear" with scenarios {
   play(() => {
-    people = [invited("lena", :lead).0, joined("ann")]
+    people = [invited("lena", :lead), invited("ann")]
     racing = [
       Server.clearances.sign(Seen.of(sheet_of(people[0]).version), "Run 1"),
       Server.items.carry_in("Torch", :tool, 1),
@@ -83,7 +83,7 @@ test "if a lead signs just as a tool goes in, the tunnel isn't clear" with scena
 
 test "a crash or a bad disk never leaves a tool inside a clear tunnel" with scenarios {
   play(() => {
-    (lena, _) = invited("lena", :lead)
+    lena = invited("lena", :lead)
     _ = sign_as(lena)
     reply = simulate(() => lena.post_call(Server.items.carry_in("Torch", :tool, 1)))
     after = sheet_of(lena)
@@ -97,7 +97,7 @@ test "a crash or a bad disk never leaves a tool inside a clear tunnel" with scen
 
 test "the sheet shows each item's sum, and offers only a lead the pen" with scenarios, test_tabs {
   play(() => {
-    (ann, (lena, _)) = (joined("ann"), invited("lena", :lead))
+    (ann, lena) = (invited("ann"), invited("lena", :lead))
     confirm_as(lena, fit(ann, "Sting bolt", 8).1)
     take_out(ann, ann.send(Server.items.carry_in("Old spanner", :tool, 1)), 1)
     _ = sign_as(lena)
@@ -134,7 +134,7 @@ test "the sheet shows each item's sum, and offers only a lead the pen" with scen
 test "a lead is stopped, and shown why, if someone withdraws while they type"
     with scenarios, test_tabs {
   play(() => {
-    (ann, (lena, _)) = (joined("ann"), invited("lena", :lead))
+    (ann, lena) = (invited("ann"), invited("lena", :lead))
     _ = sign_as(lena)
     tab = lena.open_tab("/sheet")
     tab.type("Which run is it for?", "Run 2")
@@ -150,8 +150,8 @@ test "a lead is stopped, and shown why, if someone withdraws while they type"
 test "an observer sees how each clearance ended, and its count as signed"
     with scenarios, test_tabs {
   play(() => {
-    (ann, (lena, _)) = (joined("ann"), invited("lena", :lead))
-    tab = invited("guest", :observer).0.open_tab("/clearances")
+    (ann, lena) = (invited("ann"), invited("lena", :lead))
+    tab = invited("guest", :observer).open_tab("/clearances")
     expect tab.is_visible("No clearance has been signed yet.")
     confirm_as(lena, fit(ann, "Sting bolt", 8).1)
     _ = sign_as(lena, "Run 1")
@@ -192,7 +192,7 @@ test "a clearance shows who signed it and when, however it ended" with scenarios
   )
 
   play(() => {
-    (ann, (kim, _), (lena, _)) = (joined("ann"), invited("kim", :lead), invited("lena", :lead))
+    (ann, kim, lena) = (invited("ann"), invited("kim", :lead), invited("lena", :lead))
     _ = sign_as(lena)
     wait(1h)
     match ender {
@@ -216,7 +216,7 @@ test "a clearance shows who signed it and when, however it ended" with scenarios
 test "a lead is stopped if a part is fitted after they've read the sheet"
     with scenarios, test_tabs {
   play(() => {
-    (ann, bo, (lena, _)) = (joined("ann"), joined("bo"), invited("lena", :lead))
+    (ann, bo, lena) = (invited("ann"), invited("bo"), invited("lena", :lead))
     tab = lena.open_tab("/sheet")
     expect tab.is_visible("Nothing inside, and nothing moved.")
     (_, flap) = fit(ann, "Clamp", 1)
@@ -299,7 +299,7 @@ test "whatever changes on a lead's screen, they're stopped once before they vouc
   }
 
   play(() => {
-    (ann, (kim, _), (lena, _)) = (joined("ann"), invited("kim", :lead), invited("lena", :lead))
+    (ann, kim, lena) = (invited("ann"), invited("kim", :lead), invited("lena", :lead))
     confirm_as(kim, fit(ann, "Sting bolt", 8).1)
     tab = lena.open_tab(address)
     run_errand(errand, ann, kim)
@@ -310,7 +310,7 @@ test "whatever changes on a lead's screen, they're stopped once before they vouc
 
 test "a lead who waits at the sheet for the last tool isn't stopped" with scenarios, test_tabs {
   play(() => {
-    (ann, (lena, _)) = (joined("ann"), invited("lena", :lead))
+    (ann, lena) = (invited("ann"), invited("lena", :lead))
     torch = ann.send(Server.items.carry_in("Torch", :tool, 1))
     tab = lena.open_tab("/sheet")
     take_out(ann, torch, 1)
@@ -321,7 +321,7 @@ test "a lead who waits at the sheet for the last tool isn't stopped" with scenar
 test "a clearance that replaces another doesn't list the earlier run's tools"
     with scenarios, test_tabs {
   play(() => {
-    (ann, (lena, _)) = (joined("ann"), invited("lena", :lead))
+    (ann, lena) = (invited("ann"), invited("lena", :lead))
     confirm_as(lena, fit(ann, "Sting bolt", 8).1)
     take_out(ann, ann.send(Server.items.carry_in("Torch", :tool, 1)), 1)
     _ = (sign_as(lena, "Run 1"), sign_as(lena, "Run 2"))
@@ -336,7 +336,7 @@ test "a clearance that replaces another doesn't list the earlier run's tools"
 test "a sheet of over a thousand items is drawn whole" with scenarios, test_tabs {
   set_time_limit(5m)
   play(() => {
-    ann = joined("ann")
+    ann = invited("ann")
     for number in 1..=1_001 {
       _ = ann.send(Server.items.carry_in("Shim {number}", :part, 1))
     }

@@ -5,7 +5,7 @@ import tasks
 import test_tabs { css, open_tab }
 import server/scenarios { TestClient, anonymous, becomes_true, kill, start, wait }
 import ./clearances
-import ./helpers/accounts { invited, joined, signed_in }
+import ./helpers/accounts { invited, signed_in }
 import ./helpers/screens { column, headline, labels, new_name, record_name }
 import ./helpers/work {
   check_as, confirm_as, find_as, fit, give_up, last_entry, lose_screws, rename, report, seen_by,
@@ -18,7 +18,7 @@ import ./searches
 test "a corrected name is on the first screen and the sheet, and the log finds it by either"
     with scenarios, test_tabs {
   play(() => {
-    (ann, bo) = (joined("ann"), joined("bo"))
+    (ann, bo) = (invited("ann"), invited("bo"))
     screws = ann.send(Server.items.carry_in("M4 srew", :part, 12))
     take_out(ann, screws, 2)
     rename(bo, screws, "M4 screw")
@@ -50,7 +50,7 @@ test "a corrected name is on the first screen and the sheet, and the log finds i
 test "a corrected name follows a fixing onto the model and the certificate"
     with scenarios, test_tabs {
   play(() => {
-    (ann, bo, (lena, _)) = (joined("ann"), joined("bo"), invited("lena", :lead))
+    (ann, bo, lena) = (invited("ann"), invited("bo"), invited("lena", :lead))
     (screws, flap) = fit(ann, "M4 screw", 4)
     rename(ann, screws, "M5 screw")
     tab = bo.open_tab("/")
@@ -70,7 +70,7 @@ fn suggested(person: TestClient) -> List<Text> {
 
 test "a correction leaves a namesake alone, and outlasts a restart" with scenarios {
   play(() => {
-    ann = joined("ann")
+    ann = invited("ann")
     for _ in 1..=2 { _ = ann.send(Server.items.carry_in("Hex key", :tool, 1)) }
     var first = ann.send(Server.items.one(1))
     rename(ann, 2, "Hex key 3 mm")
@@ -94,7 +94,7 @@ test "a correction leaves a namesake alone, and outlasts a restart" with scenari
 
 test "only the crew correct a name, and only to a different one" with scenarios {
   play(() => {
-    (ann, bo) = (joined("ann"), joined("bo"))
+    (ann, bo) = (invited("ann"), invited("bo"))
     torch = ann.send(Server.items.carry_in("torch", :tool, 1))
     expect rename(ann, torch, "torch") fails e and e.message == "That's already its name."
     for name in ["   ", "x".repeat(81)] {
@@ -107,7 +107,7 @@ test "only the crew correct a name, and only to a different one" with scenarios 
     }
 
     call = Server.items.correct_name(seen_by(ann, torch), "Torch")
-    for outsider in [invited("guest", :observer).0, signed_in("admin")] {
+    for outsider in [invited("guest", :observer), signed_in("admin")] {
       expect outsider.send(call) fails e and e.kind is :forbidden
     }
 
@@ -127,7 +127,7 @@ test "only the crew correct a name, and only to a different one" with scenarios 
 
 test "of two corrections and a carry-out that are made at once, only one is saved" with scenarios {
   play(() => {
-    crew = ["ann", "bo", "cy"].map(name => joined(name))
+    crew = ["ann", "bo", "cy"].map(name => invited(name))
     seen = seen_by(crew[0], crew[0].send(Server.items.carry_in("Spaner", :tool, 1)))
     racing = [
       Server.items.correct_name(seen, "Spanner"),
@@ -146,7 +146,7 @@ test "of two corrections and a carry-out that are made at once, only one is save
 
 test "an open search takes the corrected name, and keeps its checks" with scenarios, test_tabs {
   play(() => {
-    (ann, bo) = (joined("ann"), joined("bo"))
+    (ann, bo) = (invited("ann"), invited("bo"))
     shims = ann.send(Server.items.carry_in("Shim", :part, 5))
     take_out(ann, shims, 3)
     search = report(ann, shims, 2)
@@ -173,7 +173,7 @@ test "an open search takes the corrected name, and keeps its checks" with scenar
 test "the dialog starts with the present name, and the screen says what it was carried in as"
     with scenarios, test_tabs {
   play(() => {
-    (ann, bo) = (joined("ann"), joined("bo"))
+    (ann, bo) = (invited("ann"), invited("bo"))
     _ = ann.send(Server.items.carry_in("M4 srew", :part, 12))
     tab = bo.open_tab("/items/1")
     expect tab.is_visible("Item 1 · Part · 12 carried in by ann")
@@ -200,7 +200,7 @@ test "the dialog starts with the present name, and the screen says what it was c
       "bo corrected the name “M4 srew” to “M4 screw”",
       "bo corrected the name “M4 screw” to “M5 screw”",
     ]
-    for outsider in [invited("guest", :observer).0, signed_in("admin")] {
+    for outsider in [invited("guest", :observer), signed_in("admin")] {
       watching = outsider.open_tab("/items/1")
       expect watching.texts(css("h1")) == ["M5 screw"] and watching.count(css("main button")) == 0
     }
@@ -210,7 +210,7 @@ test "the dialog starts with the present name, and the screen says what it was c
 test "someone is stopped once if there's an entry for the item while they type its name"
     with scenarios, test_tabs {
   play(() => {
-    (ann, bo) = (joined("ann"), joined("bo"))
+    (ann, bo) = (invited("ann"), invited("bo"))
     spanner = ann.send(Server.items.carry_in("Spaner", :tool, 1))
     tab = ann.open_tab("/items/{spanner}")
     tab.click("Correct the name")
@@ -234,7 +234,7 @@ test "someone is stopped once if there's an entry for the item while they type i
 test "someone who's counting an item is stopped once if its name is corrected"
     with scenarios, test_tabs {
   play(() => {
-    (ann, bo) = (joined("ann"), joined("bo"))
+    (ann, bo) = (invited("ann"), invited("bo"))
     screws = ann.send(Server.items.carry_in("M4 screw", :part, 4))
     tab = ann.open_tab("/")
     tab.click("Carry out M4 screw")
@@ -249,7 +249,7 @@ test "someone who's counting an item is stopped once if its name is corrected"
 test "a correction stops a confirmation once, but not a sending back" with scenarios, test_tabs {
   is_confirming = each(true, false)
   play(() => {
-    (ann, bo) = (joined("ann"), joined("bo"))
+    (ann, bo) = (invited("ann"), invited("bo"))
     (screws, _) = fit(ann, "M4 screw", 4)
     tab = bo.open_tab("/")
     tab.click(
@@ -274,7 +274,7 @@ test "a correction stops a confirmation once, but not a sending back" with scena
 
 test "a correction is one entry, whatever the network does" with scenarios, test_tabs {
   play(() => {
-    ann = joined("ann")
+    ann = invited("ann")
     tab = ann.open_tab("/items/{ann.send(Server.items.carry_in("Tourch", :tool, 1))}")
     tab.click("Correct the name")
     tab.type(new_name, "Torch")
@@ -291,7 +291,7 @@ test "a correction is one entry, whatever the network does" with scenarios, test
 test "a correction cancels the clearance, and is on the next certificate but not that one"
     with scenarios, test_tabs {
   play(() => {
-    (ann, bo, (lena, _)) = (joined("ann"), joined("bo"), invited("lena", :lead))
+    (ann, bo, lena) = (invited("ann"), invited("bo"), invited("lena", :lead))
     for name in ["Tourch", "Pen"] {
       take_out(ann, ann.send(Server.items.carry_in(name, :tool, 1)), 1)
     }
@@ -319,7 +319,7 @@ test "a correction cancels the clearance, and is on the next certificate but not
 test "a closed search keeps the name that it closed with, and gives the sheet's too"
     with scenarios, test_tabs {
   play(() => {
-    (ann, (lena, _)) = (joined("ann"), invited("lena", :lead))
+    (ann, lena) = (invited("ann"), invited("lena", :lead))
     screws = lose_screws(ann, brought: 3, out: 1, missing: 2)
     rename(ann, screws, "M5 screw")
     give_up(ann, lena, 1)

@@ -6,7 +6,7 @@ import ../share/count { Count }
 import ./account
 import ./clearances
 import ./fixings
-import ./helpers/accounts { invited, joined, sign_in_by_form, signed_in }
+import ./helpers/accounts { invited, sign_in_by_form, signed_in }
 import ./helpers/backups { back_up, restore }
 import ./helpers/screens { carry_in_by_form, counted_out }
 import ./helpers/work {
@@ -35,7 +35,7 @@ fn reconnect(tab: BrowserTab) {
 test "screws aren't counted out twice while an earlier save waits" with scenarios, test_tabs {
   holdup = each(Holdup.all)
   play(() => {
-    (ann, bo) = (joined("ann"), joined("bo"))
+    (ann, bo) = (invited("ann"), invited("bo"))
     screws = ann.send(Server.items.carry_in("M4 screw", :part, 4))
     tab = ann.open_tab("/")
     carry_in_a_torch(tab, holdup)
@@ -55,7 +55,7 @@ test "screws aren't counted out twice while an earlier save waits" with scenario
 
 test "nor while a confirmation waits, even of the same item" with scenarios, test_tabs {
   play(() => {
-    (ann, bo) = (joined("ann"), joined("bo"))
+    (ann, bo) = (invited("ann"), invited("bo"))
     screws = ann.send(Server.items.carry_in("M4 screw", :part, 5))
     _ = bo.send(Server.fixings.fix(seen_by(bo, screws), 1, "Fin"))
     tab = ann.open_tab("/")
@@ -77,7 +77,7 @@ test "nor while a confirmation waits, even of the same item" with scenarios, tes
 test "nor are shims found or fixed twice" with scenarios, test_tabs {
   is_a_find = each(true, false)
   play(() => {
-    (ann, bo) = (joined("ann"), joined("bo"))
+    (ann, bo) = (invited("ann"), invited("bo"))
     shims = ann.send(Server.items.carry_in("Shim", :part, 5))
     search = report(ann, shims, 2)
     tab = ann.open_tab("/")
@@ -120,7 +120,7 @@ fn sign_in_again(tab: BrowserTab, name: Str) {
 test "a lead who signs in again is stopped once for what changed meanwhile"
     with scenarios, test_tabs {
   play(() => {
-    (ann, bo, (lena, _)) = (joined("ann"), joined("bo"), invited("lena", :lead))
+    (ann, bo, lena) = (invited("ann"), invited("bo"), invited("lena", :lead))
     tab = lena.open_tab("/sheet")
     tab.type("Which run is it for?", "Run 42")
     end_session(tab, "lena")
@@ -139,7 +139,7 @@ test "a lead who signs in again is stopped once for what changed meanwhile"
 test "so is someone whose dialog was open over a sign-in" with scenarios, test_tabs {
   is_counting = each(true, false)
   play(() => {
-    (ann, bo) = (joined("ann"), joined("bo"))
+    (ann, bo) = (invited("ann"), invited("bo"))
     screws = ann.send(Server.items.carry_in("M4 screw", :part, 4))
     tab = ann.open_tab(if is_counting { "/" } else { "/items/1" })
     if is_counting {
@@ -164,7 +164,7 @@ test "so is someone whose dialog was open over a sign-in" with scenarios, test_t
 
 test "after a restore, a yes doesn't confirm another part" with scenarios, test_tabs {
   play(() => {
-    (ann, bo) = (joined("ann"), joined("bo"))
+    (ann, bo) = (invited("ann"), invited("bo"))
     back_up()
     _ = fit(ann, "M4 screw", 4)
     tab = bo.open_tab("/")
@@ -188,7 +188,7 @@ test "after a restore, a yes doesn't confirm another part" with scenarios, test_
 test "nor does a signature go to another sheet" with scenarios, test_tabs {
   has_caught_up = each(true, false)
   play(() => {
-    (ann, (lena, _)) = (joined("ann"), invited("lena", :lead))
+    (ann, lena) = (invited("ann"), invited("lena", :lead))
     back_up()
     take_out(ann, ann.send(Server.items.carry_in("Torch", :tool, 1)), 1)
     tab = lena.open_tab("/sheet")
@@ -281,7 +281,7 @@ test "whatever the job, and however the news comes, a colleague's change stops i
   // No other screen can be used while one of its saves waits.
   arrival = each(Arrival.all.filter(it => it is not :with_a_save or job.address == "/"))
   play(() => {
-    (ann, bo, (lena, _)) = (joined("ann"), joined("bo"), invited("lena", :lead))
+    (ann, bo, lena) = (invited("ann"), invited("bo"), invited("lena", :lead))
     prepare(job, ann, lena)
     tab = lena.open_tab(job.address)
     if arrival is :with_a_save { carry_in_a_torch(tab, :offline) }
@@ -312,7 +312,7 @@ test "nobody is stopped by their own change, or by a colleague's to something el
   set_time_limit(5m)
   job = each(Job.all)
   play(() => {
-    (ann, (lena, _)) = (joined("ann"), invited("lena", :lead))
+    (ann, lena) = (invited("ann"), invited("lena", :lead))
     prepare(job, ann, lena)
     tab = lena.open_tab(job.address)
     begin(job, tab)
@@ -329,7 +329,7 @@ test "whatever the job, a restore stops it just once" with scenarios, test_tabs 
   set_time_limit(5m)
   (job, has_caught_up) = (each(Job.all), each(true, false))
   play(() => {
-    (ann, (lena, _)) = (joined("ann"), invited("lena", :lead))
+    (ann, lena) = (invited("ann"), invited("lena", :lead))
     back_up()
     prepare(job, ann, lena)
     tab = lena.open_tab(job.address)
@@ -345,7 +345,7 @@ test "whatever the job, a restore stops it just once" with scenarios, test_tabs 
 
 test "a double click doesn't get past the stop" with scenarios, test_tabs {
   play(() => {
-    (ann, (lena, _)) = (joined("ann"), invited("lena", :lead))
+    (ann, lena) = (invited("ann"), invited("lena", :lead))
     job = each(Job.carry_out, :sign)
     prepare(job, ann, lena)
     tab = lena.open_tab(job.address)

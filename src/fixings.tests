@@ -2,7 +2,7 @@ import tasks
 import test_tabs { css }
 import server/scenarios { TestClient, becomes_true, wait }
 import ../share/count { Count }
-import ./helpers/accounts { invited, joined, signed_in }
+import ./helpers/accounts { invited, signed_in }
 import ./helpers/screens { column }
 import ./helpers/work {
   confirm_as, count_of, fit, fixing_seen_by, oldest_seen_by, remove_model_as, seen_by,
@@ -17,8 +17,8 @@ fn id_seen_by(person: TestClient, id: Int) -> Seen<FixingId> {
 
 test "nobody confirms their own fixing, whatever their role" with scenarios {
   play(() => {
-    bo = joined("bo")
-    for person in [joined("ann"), invited("lena", :lead).0] {
+    bo = invited("bo")
+    for person in [invited("ann"), invited("lena", :lead)] {
       (screws, flap) = fit(person, "M4 screw", 4)
       expect confirm_as(person, flap) fails e
         and e.message == "You fixed this, so someone else has to confirm it."
@@ -30,7 +30,7 @@ test "nobody confirms their own fixing, whatever their role" with scenarios {
 
 test "whoever only carried a part in may confirm it, but no observer or admin" with scenarios {
   play(() => {
-    (ann, bo, (guest, _)) = (joined("ann"), joined("bo"), invited("guest", :observer))
+    (ann, bo, guest) = (invited("ann"), invited("bo"), invited("guest", :observer))
     screws = ann.send(Server.items.carry_in("M4 screw", :part, 4))
     flap = bo.send(Server.fixings.fix(seen_by(bo, screws), 4, "Port flap"))
     for outsider in [guest, signed_in("admin")] {
@@ -44,7 +44,7 @@ test "whoever only carried a part in may confirm it, but no observer or admin" w
 
 test "a fixing that's sent back is loose again, and a late confirmation is refused" with scenarios {
   play(() => {
-    (ann, bo) = (joined("ann"), joined("bo"))
+    (ann, bo) = (invited("ann"), invited("bo"))
     (screws, flap) = fit(ann, "M4 screw", 4)
     expect take_out(ann, screws, 1) fails e and e.kind is :invalid
     late = Server.fixings.confirm(fixing_seen_by(bo, flap))
@@ -57,7 +57,7 @@ test "a fixing that's sent back is loose again, and a late confirmation is refus
 
 test "of three people who judge a fixing at once, just one succeeds" with scenarios {
   play(() => {
-    (ann, judges) = (joined("ann"), ["bo", "cy", "di"].map(name => joined(name)))
+    (ann, judges) = (invited("ann"), ["bo", "cy", "di"].map(name => invited(name)))
     (screws, flap) = fit(ann, "M4 screw", 4)
     verdicts = [
       Server.fixings.send_back(id_seen_by(ann, flap), "Loose"),
@@ -75,7 +75,7 @@ test "of three people who judge a fixing at once, just one succeeds" with scenar
 
 test "what's taken off the model is loose, and isn't taken off twice" with scenarios {
   play(() => {
-    (ann, bo) = (joined("ann"), joined("bo"))
+    (ann, bo) = (invited("ann"), invited("bo"))
     (screws, flap) = fit(ann, "M4 screw", 4)
     confirm_as(bo, flap)
     seen = oldest_seen_by(bo)
@@ -88,7 +88,7 @@ test "what's taken off the model is loose, and isn't taken off twice" with scena
 
 test "a lead takes the model out with its parts, once they're all confirmed" with scenarios {
   play(() => {
-    (ann, (lena, _)) = (joined("ann"), invited("lena", :lead))
+    (ann, lena) = (invited("ann"), invited("lena", :lead))
     ((screws, flap), (_, fin)) = (fit(ann, "M4 screw", 4), fit(ann, "Dowel", 2, "Fin"))
     torch = ann.send(Server.items.carry_in("Torch", :tool, 1))
     confirm_as(lena, flap)
@@ -109,7 +109,7 @@ test "a lead takes the model out with its parts, once they're all confirmed" wit
 
 test "a second person confirms one fixing and sends another back" with scenarios, test_tabs {
   play(() => {
-    (ann, bo) = (joined("ann"), joined("bo"))
+    (ann, bo) = (invited("ann"), invited("bo"))
     _ = (fit(ann, "M4 screw", 4), fit(ann, "Dowel", 2, "Fin"))
     take_out(ann, ann.send(Server.items.carry_in("Clamp", :tool, 10)), 7)
     (hers, his) = (ann.open_tab("/"), bo.open_tab("/"))
@@ -133,7 +133,7 @@ test "a second person confirms one fixing and sends another back" with scenarios
 test "the model's screen lists what's confirmed, until it's taken off or leaves"
     with scenarios, test_tabs {
   play(() => {
-    (ann, (lena, _)) = (joined("ann"), invited("lena", :lead))
+    (ann, lena) = (invited("ann"), invited("lena", :lead))
     confirm_as(lena, fit(ann, "M4 screw", 4).1)
     (_, fin) = fit(lena, "Dowel", 2, "Fin")
     tab = ann.open_tab("/model")
@@ -160,7 +160,7 @@ test "the model's screen lists what's confirmed, until it's taken off or leaves"
 test "someone is stopped if a colleague fixes the same screws while they type"
     with scenarios, test_tabs {
   play(() => {
-    (ann, bo) = (joined("ann"), joined("bo"))
+    (ann, bo) = (invited("ann"), invited("bo"))
     screws = ann.send(Server.items.carry_in("M4 screw", :part, 4))
     tab = ann.open_tab("/")
     tab.click("Fix to model: M4 screw")
@@ -175,7 +175,7 @@ test "someone is stopped if a colleague fixes the same screws while they type"
 test "someone is stopped if a colleague takes off the same screw while they type"
     with scenarios, test_tabs {
   play(() => {
-    (ann, bo) = (joined("ann"), joined("bo"))
+    (ann, bo) = (invited("ann"), invited("bo"))
     (screws, flap) = fit(ann, "M4 screw", 4)
     confirm_as(bo, flap)
     tab = ann.open_tab("/model")
@@ -189,7 +189,7 @@ test "someone is stopped if a colleague takes off the same screw while they type
 
 test "or takes it off the item's other fixing" with scenarios, test_tabs {
   play(() => {
-    (ann, bo) = (joined("ann"), joined("bo"))
+    (ann, bo) = (invited("ann"), invited("bo"))
     screws = ann.send(Server.items.carry_in("M4 screw", :part, 8))
     for location in ["Port flap", "Port flap, outer"] {
       confirm_as(bo, ann.send(Server.fixings.fix(seen_by(ann, screws), 4, location)))

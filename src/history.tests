@@ -1,6 +1,6 @@
 import test_tabs { css }
 import server/scenarios { wait }
-import ./helpers/accounts { invited, joined }
+import ./helpers/accounts { invited }
 import ./helpers/screens { column }
 import ./helpers/work { confirm_as, fit, sign_as, take_out }
 import ./items
@@ -8,7 +8,7 @@ import ./main { play }
 
 test "the log says who did what, and can be searched and filtered" with scenarios, test_tabs {
   play(() => {
-    (ann, (lena, _)) = (joined("ann"), invited("lena", :lead))
+    (ann, lena) = (invited("ann"), invited("lena", :lead))
     tab = ann.open_tab("/log")
     expect tab.is_visible("Nobody has made an entry yet.")
     confirm_as(lena, fit(ann, "M4 screw", 4).1)
@@ -36,7 +36,7 @@ test "the log says who did what, and can be searched and filtered" with scenario
 
 test "the log's second page starts where the first one ends" with scenarios, test_tabs {
   play(() => {
-    ann = joined("ann")
+    ann = invited("ann")
     for number in 1..=27 {
       _ = ann.send(Server.items.carry_in("Shim {number}", :part, 1))
     }

@@ -2,7 +2,7 @@ import tasks
 import test_tabs { BrowserTab, css }
 import server/scenarios { TestClient, becomes_true, kill, start, wait }
 import ./fixings
-import ./helpers/accounts { invited, joined }
+import ./helpers/accounts { invited }
 import ./helpers/screens { carry_in_by_form, counted_out }
 import ./helpers/work { confirm_as, count_of, fit, scatter, seen_by, take_out }
 import ./history
@@ -10,7 +10,7 @@ import ./main { play }
 
 test "anyone in the crew carries out what's loose, and no more" with scenarios {
   play(() => {
-    (ann, bo) = (joined("ann"), joined("bo"))
+    (ann, bo) = (invited("ann"), invited("bo"))
     screws = ann.send(Server.items.carry_in("M4 screw", :part, 6))
     take_out(bo, screws, 4)
     expect take_out(ann, screws, 3) fails e
@@ -21,7 +21,7 @@ test "anyone in the crew carries out what's loose, and no more" with scenarios {
 
 test "a mistaken carry-out is corrected, but not by more than was recorded" with scenarios {
   play(() => {
-    ann = joined("ann")
+    ann = invited("ann")
     screws = ann.send(Server.items.carry_in("M4 screw", :part, 6))
     take_out(ann, screws, 4)
     expect ann.send(Server.items.report_still_inside(seen_by(ann, screws), 5, "")) fails e
@@ -33,7 +33,7 @@ test "a mistaken carry-out is corrected, but not by more than was recorded" with
 
 test "three people record the same two screws at once, and they count once" with scenarios {
   play(() => {
-    crew = ["ann", "bo", "cy"].map(name => joined(name))
+    crew = ["ann", "bo", "cy"].map(name => invited(name))
     screws = crew[0].send(Server.items.carry_in("M4 screw", :part, 6))
     call = Server.items.carry_out(seen_by(crew[0], screws), 2, "")
     simulate(only: [], () => {
@@ -48,7 +48,7 @@ test "three people record the same two screws at once, and they count once" with
 
 test "a carry-in counts once, even if it's sent again after the server is killed" with scenarios {
   play(() => {
-    ann = joined("ann")
+    ann = invited("ann")
     same_call = ann.with_header("idempotency-key", "k1")
     expect same_call.send(Server.items.carry_in("M4 screw", :part, 6)) == 1
     kill()
@@ -62,7 +62,7 @@ test "a carry-in counts once, even if it's sent again after the server is killed
 
 test "what's loose is listed under who brought it, with one's own first" with scenarios, test_tabs {
   play(() => {
-    (ann, bo, cy) = (joined("ann"), joined("bo"), joined("cy"))
+    (ann, bo, cy) = (invited("ann"), invited("bo"), invited("cy"))
     take_out(ann, cy.send(Server.items.carry_in("Washer", :part, 9)), 2)
     take_out(ann, ann.send(Server.items.carry_in("Pen", :tool, 1)), 1)
     _ = fit(ann, "Dowel", 2)
@@ -77,7 +77,7 @@ test "what's loose is listed under who brought it, with one's own first" with sc
     expect tab.texts(css("#loose .pieces")) == ["1", "3", "7", "1"]
     expect tab.value("What are you taking in?") == ""
 
-    watching = invited("guest", :observer).0.open_tab("/")
+    watching = invited("guest", :observer).open_tab("/")
     expect watching.count(css("#loose li")) == 4 and watching.count(css("main button")) == 0
   })
 }
@@ -85,7 +85,7 @@ test "what's loose is listed under who brought it, with one's own first" with sc
 test "a technician counts screws out and onto the model, and is told of mistakes"
     with scenarios, test_tabs {
   play(() => {
-    tab = joined("ann").open_tab("/")
+    tab = invited("ann").open_tab("/")
     expect tab.is_visible("Nothing is loose in the tunnel.")
     tab.type("What are you taking in?", " ")
     tab.click("Carry in")
@@ -112,7 +112,7 @@ test "a technician counts screws out and onto the model, and is told of mistakes
 test "the number carried in starts blank, so a name alone records nothing"
     with scenarios, test_tabs {
   play(() => {
-    ann = joined("ann")
+    ann = invited("ann")
     tab = ann.open_tab("/")
     tab.type("What are you taking in?", "M4 screw")
     tab.press("enter")
@@ -144,8 +144,8 @@ test "no form fills in a number of pieces, unless it can only be one" with scena
   pieces: Quantity = each(1, 2)
   (address, dialogs) = each(("/", 4), ("/items/1", 2), ("/model", 1))
   play(() => {
-    (lena, _) = invited("lena", :lead)
-    scatter(joined("ann"), lena, pieces)
+    lena = invited("lena", :lead)
+    scatter(invited("ann"), lena, pieces)
     tab = lena.open_tab(address)
 
     // Any number can be carried in, however few are inside.
@@ -166,7 +166,7 @@ test "no form fills in a number of pieces, unless it can only be one" with scena
 
 test "a name that's been used is offered once, and brings its kind" with scenarios, test_tabs {
   play(() => {
-    ann = joined("ann")
+    ann = invited("ann")
     for name in ["m4 screw", "Washer", "M4 screw"] {
       _ = ann.send(Server.items.carry_in(name, :part, 2))
     }
@@ -184,7 +184,7 @@ test "a name that's been used is offered once, and brings its kind" with scenari
 
 test "a carry-out counts once, whatever the network does" with scenarios, test_tabs {
   play(() => {
-    ann = joined("ann")
+    ann = invited("ann")
     screws = ann.send(Server.items.carry_in("M4 screw", :part, 4))
     tab = ann.open_tab("/")
     tab.click("Carry out M4 screw")
@@ -209,7 +209,7 @@ pub fn expect_stopped(person: TestClient, tab: BrowserTab, new_count: Str, butto
 test "someone is stopped if a colleague counts the same item while they type"
     with scenarios, test_tabs {
   play(() => {
-    (ann, bo) = (joined("ann"), joined("bo"))
+    (ann, bo) = (invited("ann"), invited("bo"))
     screws = ann.send(Server.items.carry_in("M4 screw", :part, 4))
     tab = ann.open_tab("/")
     tab.click("Carry out M4 screw")
@@ -223,7 +223,7 @@ test "someone is stopped if a colleague counts the same item while they type"
 test "someone is stopped if a colleague corrects the same carry-out while they type"
     with scenarios, test_tabs {
   play(() => {
-    (ann, bo) = (joined("ann"), joined("bo"))
+    (ann, bo) = (invited("ann"), invited("bo"))
     screws = ann.send(Server.items.carry_in("M4 screw", :part, 4))
     take_out(ann, screws, 4)
     tab = ann.open_tab("/items/{screws}")
@@ -237,7 +237,7 @@ test "someone is stopped if a colleague corrects the same carry-out while they t
 
 test "an item's screen tells its story, and corrects a carry-out" with scenarios, test_tabs {
   play(() => {
-    (ann, bo) = (joined("ann"), joined("bo"))
+    (ann, bo) = (invited("ann"), invited("bo"))
     screws = ann.send(Server.items.carry_in("M4 screw", :part, 10))
     _ = fit(bo, "Dowel", 2)
     confirm_as(bo, ann.send(Server.fixings.fix(seen_by(ann, screws), 3, "Fin")))
@@ -266,7 +266,7 @@ test "a name that can't be seen, or that turns the count round, is refused"
     with scenarios, test_tabs {
   name = each("\u{200b}", "Screw\u{202e}")
   play(() => {
-    ann = joined("ann")
+    ann = invited("ann")
     tab = ann.open_tab("/")
     carry_in_by_form(tab, name, 1)
     expect ann.send(Server.items.loose()).is_empty()

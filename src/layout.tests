@@ -1,7 +1,7 @@
 // How the screens fit a phone and a tablet.
 import test_tabs { BrowserTab, css }
 import server/scenarios
-import ./helpers/accounts { invited, joined }
+import ./helpers/accounts { invited }
 import ./helpers/screens { carry_in_by_form, column, counted_out }
 import ./helpers/work { fit, give_up, rename, report, sign_as, take_out }
 import ./items
@@ -26,7 +26,7 @@ test "a day's work alone is never stopped, and its big numbers fit a phone and a
     with scenarios, test_tabs {
   set_time_limit(5m)
   play(() => {
-    (ann, (lena, _)) = (joined("ann"), invited("lena", :lead))
+    (ann, lena) = (invited("ann"), invited("lena", :lead))
     tab = ann.open_tab("/")
     for round in 1..=8 {
       carry_in_by_form(tab, "Rivet", 9_000)
@@ -58,7 +58,7 @@ test "a day's work alone is never stopped, and its big numbers fit a phone and a
 test "the largest numbers fit each screen of a small phone" with scenarios, test_tabs {
   set_time_limit(5m)
   play(() => {
-    ann = joined("ann")
+    ann = invited("ann")
     _ = fit(ann, long_name, 9_999)
     for _ in 1..=101 {
       take_out(ann, ann.send(Server.items.carry_in(long_name, :part, 9_999)), 5_000)
@@ -79,7 +79,7 @@ test "the largest numbers fit each screen of a small phone" with scenarios, test
 test "the longest entries fit the log on any tablet" with scenarios, test_tabs {
   set_time_limit(5m)
   play(() => {
-    (ann, (lena, _)) = (joined("annkathrin_schwarzenberger"), invited("lena", :lead))
+    (ann, lena) = (invited("annkathrin_schwarzenberger"), invited("lena", :lead))
     rivets = ann.send(Server.items.carry_in(long_name, :part, 9_999))
     give_up(ann, lena, report(ann, rivets, 9_999))
     _ = sign_as(lena, "x".repeat(120))

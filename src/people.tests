@@ -31,7 +31,8 @@ test "an admin invites a technician, demotes them, and disables them" with scena
 
 test "not even a test lead can invite anyone, give a role or disable an account" with scenarios {
   play(() => {
-    ((lena, lena_id), (_, bo_id)) = (invited("lena", :lead), invited("bo"))
+    (admin, lena, _) = (signed_in("admin"), invited("lena", :lead), invited("bo"))
+    (lena_id, bo_id) = (id_of(admin, "lena"), id_of(admin, "bo"))
     for call in [
       Server.people.invite("cy", "cy@example.com", :technician),
       Server.people.set_role(lena_id, :admin),
@@ -45,9 +46,10 @@ test "not even a test lead can invite anyone, give a role or disable an account"
 
 test "an admin can disable another, even the first, but not themselves" with scenarios {
   play(() => {
-    ((ann, ann_id), first) = (invited("ann", :admin), signed_in("admin"))
+    (ann, first) = (invited("ann", :admin), signed_in("admin"))
     ann.send(Server.people.set_disabled(id_of(ann, "admin"), true))
     expect first.send(Server.people.list()) fails e and e.kind is :signed_out
+    ann_id = id_of(ann, "ann")
     expect ann.send(Server.people.set_disabled(ann_id, true)) fails e and e.kind is :forbidden
   })
 }
@@ -67,8 +69,9 @@ test "an invitation can be corrected or withdrawn until it's accepted" with scen
 
 test "a signer's name stays on the record, whatever an admin does" with scenarios, test_tabs {
   play(() => {
-    (admin, (lena, lena_id)) = (signed_in("admin"), invited("lena", :lead))
+    (admin, lena) = (signed_in("admin"), invited("lena", :lead))
     _ = sign_as(lena)
+    lena_id = id_of(admin, "lena")
     admin.send(Server.people.set_role(lena_id, :observer))
     for is_disabled in [false, true] {
       admin.send(Server.people.set_disabled(lena_id, is_disabled))
@@ -98,8 +101,8 @@ fn expect_taken(admin: TestClient, name: UserName, email: Str) {
 
 test "nobody is invited under another account's name, even a disabled one's" with scenarios {
   play(() => {
-    (admin, _, (_, bo_id)) = (signed_in("admin"), invited("ann"), invited("bo"))
-    admin.send(Server.people.set_disabled(bo_id, true))
+    (admin, _, _) = (signed_in("admin"), invited("ann"), invited("bo"))
+    admin.send(Server.people.set_disabled(id_of(admin, "bo"), true))
     for name in ["ann", "Ann", " ANN ", "Ann\u{200b}", "bo", "Bo", "admin"] {
       expect_taken(admin, name, "new@example.com")
     }
@@ -135,7 +138,7 @@ test "a refused invitation leaves the earlier link working" with scenarios {
 
 test "of two admins who invite a Cy at once, just one succeeds" with scenarios {
   play(() => {
-    admins = [signed_in("admin"), invited("kim", :admin).0]
+    admins = [signed_in("admin"), invited("kim", :admin)]
     simulate(only: [], () => {
       replies = tasks.map_index(2, i => {
         admins[i].post_call(Server.people.invite("Cy", "cy{i}@example.com", :technician))

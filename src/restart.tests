@@ -6,7 +6,7 @@ import server/scenarios {
   start, start_build, wait,
 }
 import ./clearances { vouches }
-import ./helpers/accounts { invited, joined }
+import ./helpers/accounts { invited }
 import ./helpers/backups { back_up, copy_folder, restore }
 import ./helpers/screens { column, explanation, headline }
 import ./helpers/work { confirm_as, fit, sign_as }
@@ -19,7 +19,7 @@ fn standing() -> Int? { anonymous().send(Server.status.current()).clearance?.num
 
 test "a restored backup doesn't say clear with a tool inside" with scenarios, test_tabs {
   play(() => {
-    (ann, (lena, _)) = (joined("ann"), invited("lena", :lead))
+    (ann, lena) = (invited("ann"), invited("lena", :lead))
     _ = sign_as(lena)
     back_up()
     _ = ann.send(Server.items.carry_in("Torque driver", :tool, 1))
@@ -75,7 +75,7 @@ test "every start ends a clearance that stands, by one entry, and otherwise chan
   set_time_limit(2m)
   (last, outage) = (each(Last.all), each(Outage.all))
   play(() => {
-    (ann, (lena, _)) = (joined("ann"), invited("lena", :lead))
+    (ann, lena) = (invited("ann"), invited("lena", :lead))
     work_until(last, ann, lena)
     before = ann.send(Server.clearances.sheet())
     come_back_from(outage, ann)
@@ -101,7 +101,7 @@ fn pester() {
 test "whatever fails as the server starts, nobody is told of the old clearance" with scenarios {
   set_time_limit(2m)
   play(() => {
-    (lena, _) = invited("lena", :lead)
+    lena = invited("lena", :lead)
     _ = sign_as(lena)
     kill()
     simulate(() => _ = tasks.all(() => start([]), () => pester()))
@@ -111,7 +111,7 @@ test "whatever fails as the server starts, nobody is told of the old clearance" 
 
 test "a full disk stops a start only if there's a clearance to end" with scenarios {
   play(() => {
-    (lena, _) = invited("lena", :lead)
+    lena = invited("lena", :lead)
     kill()
     set_disk_fault(:full)
     start([])
@@ -138,7 +138,7 @@ const warning = "Clearance 1 ended when the server restarted. Entries may be mis
 test "each screen says that a restart ended the clearance, until a lead signs again"
     with scenarios, test_tabs {
   play(() => {
-    (ann, bo, (lena, _)) = (joined("ann"), joined("bo"), invited("lena", :lead))
+    (ann, bo, lena) = (invited("ann"), invited("bo"), invited("lena", :lead))
     confirm_as(bo, fit(ann, "M4 screw", 4).1)
     _ = sign_as(lena)
     kill()
@@ -173,7 +173,7 @@ test "each screen says that a restart ended the clearance, until a lead signs ag
 test "the log shows a restart in nobody's name, and its search and filter find it"
     with scenarios, test_tabs {
   play(() => {
-    (ann, (lena, _)) = (joined("ann"), invited("lena", :lead))
+    (ann, lena) = (invited("ann"), invited("lena", :lead))
     _ = sign_as(lena)
     wait(1h)
     start([])
@@ -196,7 +196,7 @@ test "the log shows a restart in nobody's name, and its search and filter find i
 
 test "a clearance that was canceled before a restart stays so" with scenarios, test_tabs {
   play(() => {
-    (ann, (lena, _)) = (joined("ann"), invited("lena", :lead))
+    (ann, lena) = (invited("ann"), invited("lena", :lead))
     _ = sign_as(lena)
     _ = ann.send(Server.items.carry_in("Hex key", :tool, 1))
     start([])
@@ -211,7 +211,7 @@ test "a clearance that was canceled before a restart stays so" with scenarios, t
 
 test "a lead whose sheet was open across a restart is stopped once" with scenarios, test_tabs {
   play(() => {
-    (lena, _) = invited("lena", :lead)
+    lena = invited("lena", :lead)
     _ = sign_as(lena)
     tab = lena.open_tab("/sheet")
     start([])

@@ -4,7 +4,7 @@ import server/scenarios { TestClient, anonymous, becomes_true, kill, start, wait
 import ../share/count { Count }
 import ./clearances
 import ./fixings
-import ./helpers/accounts { invited, joined, signed_in }
+import ./helpers/accounts { invited, signed_in }
 import ./helpers/screens { column, explanation, headline, labels }
 import ./helpers/work {
   check_as, close_as, confirm_as, count_of, find_as, give_up, last_entry, lose_screws, report,
@@ -21,7 +21,7 @@ fn checks_seen_by(person: TestClient) -> List<Text> {
 
 test "missing pieces can't be carried out, fixed or reported again" with scenarios, test_tabs {
   play(() => {
-    ann = joined("ann")
+    ann = invited("ann")
     screws = lose_screws(ann, brought: 12, out: 9, missing: 2)
     too_many = "That's too many. The most it can be is 1."
     expect take_out(ann, screws, 2) fails e and e.message == too_many
@@ -46,7 +46,7 @@ test "missing pieces can't be carried out, fixed or reported again" with scenari
 test "the drawings label the missing pieces, for as long as there are any"
     with scenarios, test_tabs {
   play(() => {
-    ann = joined("ann")
+    ann = invited("ann")
     _ = lose_screws(ann, brought: 5, out: 3, missing: 2)
     _ = ann.send(Server.searches.open("Rattle"))
     tab = if each(true, false) { ann.open_tab("/") } else { open_tab("/door") }
@@ -60,7 +60,7 @@ test "the drawings label the missing pieces, for as long as there are any"
 
 test "a search for no item cancels the clearance, and nobody can sign" with scenarios, test_tabs {
   play(() => {
-    (bo, (lena, _)) = (joined("bo"), invited("lena", :lead))
+    (bo, lena) = (invited("bo"), invited("lena", :lead))
     _ = sign_as(lena)
     expect bo.send(Server.searches.open("Rattle near the fan")) == 1
     door = open_tab("/door")
@@ -79,7 +79,7 @@ test "a search for no item cancels the clearance, and nobody can sign" with scen
 
 test "found pieces are loose again, and the last one closes the search" with scenarios {
   play(() => {
-    (ann, bo, (lena, _)) = (joined("ann"), joined("bo"), invited("lena", :lead))
+    (ann, bo, lena) = (invited("ann"), invited("bo"), invited("lena", :lead))
     screws = lose_screws(ann, brought: 12, out: 9, missing: 2)
     find_as(bo, 1, 1)
     expect count_of(bo, screws) == Count { carried_in: 12, carried_out: 9, missing: 1 }
@@ -102,7 +102,7 @@ test "found pieces are loose again, and the last one closes the search" with sce
 
 test "a search can't find another's pieces, or go by another item's count" with scenarios {
   play(() => {
-    ann = joined("ann")
+    ann = invited("ann")
     screws = lose_screws(ann, brought: 6, out: 1, missing: 1)
     expect report(ann, screws, 3) == 2
     _ = lose_screws(ann, brought: 2, out: 1, missing: 1)
@@ -119,7 +119,7 @@ test "a search can't find another's pieces, or go by another item's count" with 
 test "three people report or find the same screw at once, and it counts once" with scenarios {
   is_finding = each(false, true)
   play(() => {
-    crew = ["ann", "bo", "cy"].map(name => joined(name))
+    crew = ["ann", "bo", "cy"].map(name => invited(name))
     screws = lose_screws(crew[0], brought: 9, out: 1, missing: 4)
     finding = Server.searches.find(search_seen_by(crew[0], 1), 1, "Fan")
     reporting = Server.searches.report_missing(seen_by(crew[0], screws), 1, "Dropped")
@@ -140,7 +140,7 @@ const not_needed = "No open search on your screen needs you to check that area."
 
 test "a check counts once for each open search that was shown, and for no other" with scenarios {
   play(() => {
-    (ann, bo) = (joined("ann"), joined("bo"))
+    (ann, bo) = (invited("ann"), invited("bo"))
     expect check_as(ann, :intake) fails e and e.message == not_needed
     for reason in ["Rattle", "Squeak", "Clunk"] { _ = bo.send(Server.searches.open(reason)) }
     ann.send(Server.searches.check_area(:intake, start_seen_by(ann), [3, 1, 1, 4, -1]))
@@ -163,7 +163,7 @@ test "a check counts once for each open search that was shown, and for no other"
 
 test "checks that are made at once all count, but each person's only once" with scenarios {
   play(() => {
-    (ann, bo) = (joined("ann"), joined("bo"))
+    (ann, bo) = (invited("ann"), invited("bo"))
     call = Server.searches.check_area(:fan, start_seen_by(ann), [
       ann.send(Server.searches.open("Rattle")),
     ])
@@ -182,7 +182,7 @@ const not_covered = "Each area has to be checked by two different people first."
 
 test "a lead closes a search once two people have checked each area" with scenarios, test_tabs {
   play(() => {
-    (ann, bo, (lena, _)) = (joined("ann"), joined("bo"), invited("lena", :lead))
+    (ann, bo, lena) = (invited("ann"), invited("bo"), invited("lena", :lead))
     screws = lose_screws(ann, brought: 4, out: 3, missing: 1)
     walk(ann)
     for area in [Area.intake, :test_section, :diffuser] { check_as(bo, area) }
@@ -200,7 +200,7 @@ test "a lead closes a search once two people have checked each area" with scenar
 
 test "a second search for the same item needs checks of its own" with scenarios {
   play(() => {
-    (ann, bo, (lena, _)) = (joined("ann"), joined("bo"), invited("lena", :lead))
+    (ann, bo, lena) = (invited("ann"), invited("bo"), invited("lena", :lead))
     shims = ann.send(Server.items.carry_in("Shim", :part, 5))
     expect report(ann, shims, 1) == 1
     walk(ann)
@@ -221,7 +221,7 @@ test "a second search for the same item needs checks of its own" with scenarios 
 
 test "if a lead closes a search just as a piece is found, only one of them counts" with scenarios {
   play(() => {
-    (ann, (lena, _)) = (joined("ann"), invited("lena", :lead))
+    (ann, lena) = (invited("ann"), invited("lena", :lead))
     screws = lose_screws(ann, brought: 4, out: 1, missing: 3)
     for person in [copy ann, copy lena] { walk(person) }
     seen = search_seen_by(ann, 1)
@@ -238,7 +238,7 @@ test "if a lead closes a search just as a piece is found, only one of them count
 
 test "no screen passes off a piece that wasn't found as carried out" with scenarios, test_tabs {
   play(() => {
-    (ann, (lena, _)) = (joined("ann"), invited("lena", :lead))
+    (ann, lena) = (invited("ann"), invited("lena", :lead))
     screws = lose_screws(ann, brought: 7, out: 4, missing: 2)
     give_up(ann, lena, 1)
     tab = lena.open_tab("/")
@@ -266,7 +266,7 @@ test "no screen passes off a piece that wasn't found as carried out" with scenar
 
 test "a piece that turns up is loose again, and cancels the clearance" with scenarios, test_tabs {
   play(() => {
-    (ann, bo, (lena, _)) = (joined("ann"), joined("bo"), invited("lena", :lead))
+    (ann, bo, lena) = (invited("ann"), invited("bo"), invited("lena", :lead))
     screws = lose_screws(ann, brought: 4, out: 3, missing: 1)
     give_up(ann, lena, 1)
     _ = sign_as(lena)
@@ -302,7 +302,7 @@ test "a piece that turns up is loose again, and cancels the clearance" with scen
 test "someone is stopped if a colleague records the same turning up while they type"
     with scenarios, test_tabs {
   play(() => {
-    (ann, (lena, _)) = (joined("ann"), invited("lena", :lead))
+    (ann, lena) = (invited("ann"), invited("lena", :lead))
     screws = lose_screws(ann, brought: 4, out: 1, missing: 3)
     give_up(ann, lena, 1)
     tab = ann.open_tab("/items/{screws}")
@@ -319,7 +319,7 @@ test "someone is stopped if a colleague records the same turning up while they t
 test "the log has each step of a search, and its search and filter find them"
     with scenarios, test_tabs {
   play(() => {
-    (ann, bo) = (joined("ann"), joined("bo"))
+    (ann, bo) = (invited("ann"), invited("bo"))
     _ = lose_screws(ann, brought: 4, out: 1, missing: 3)
     _ = bo.send(Server.searches.open("Rattle"))
     find_as(bo, 1, 1)
@@ -350,7 +350,7 @@ test "the log has each step of a search, and its search and filter find them"
     tab.visit("/log?search=search+2")
     expect column(tab, 2) == ["Checked", "Opened a search"]
 
-    (lena, _) = invited("lena", :lead)
+    lena = invited("lena", :lead)
     for area in [Area.intake, :diffuser, :fan] { check_as(ann, area) }
     walk(lena)
     for number in 1..=2 { close_as(lena, number) }
@@ -374,7 +374,7 @@ fn check_on(tab: BrowserTab, area: Str) {
 
 test "the crew take a search from its report to its close" with scenarios, test_tabs {
   play(() => {
-    (ann, bo, (lena, _)) = (joined("ann"), joined("bo"), invited("lena", :lead))
+    (ann, bo, lena) = (invited("ann"), invited("bo"), invited("lena", :lead))
     screws = ann.send(Server.items.carry_in("M4 screw", :part, 12))
     tab = bo.open_tab("/")
     expect not tab.is_visible("Open searches")
@@ -416,7 +416,7 @@ test "the crew take a search from its report to its close" with scenarios, test_
 test "a check doesn't count for a search that the screen hadn't shown" with scenarios, test_tabs {
   is_on_its_way = each(true, false)
   play(() => {
-    (ann, bo) = (joined("ann"), joined("bo"))
+    (ann, bo) = (invited("ann"), invited("bo"))
     tab = ann.open_tab("/")
     tab.click("Open a search")
     tab.type("Why?", "Rattle")
@@ -445,7 +445,7 @@ test "someone is stopped if the item's count changes while they type a find or a
     with scenarios, test_tabs {
   is_a_find = each(true, false)
   play(() => {
-    (ann, bo, (lena, _)) = (joined("ann"), joined("bo"), invited("lena", :lead))
+    (ann, bo, lena) = (invited("ann"), invited("bo"), invited("lena", :lead))
     screws = lose_screws(ann, brought: 5, out: 1, missing: 3)
     for person in [copy ann, copy bo] { walk(person) }
     (finding, closing) = (ann.open_tab("/"), lena.open_tab("/"))
@@ -469,7 +469,7 @@ test "someone is stopped if the item's count changes while they type a find or a
 test "someone is stopped if a colleague reports the same pieces, but not by a check"
     with scenarios, test_tabs {
   play(() => {
-    (ann, bo) = (joined("ann"), joined("bo"))
+    (ann, bo) = (invited("ann"), invited("bo"))
     screws = ann.send(Server.items.carry_in("M4 screw", :part, 6))
     tab = ann.open_tab("/")
     tab.click("Report missing: M4 screw")
@@ -493,7 +493,7 @@ test "someone is stopped if a colleague reports the same pieces, but not by a ch
 
 test "the searches are listed newest first, each with its own history" with scenarios, test_tabs {
   play(() => {
-    (ann, bo, (lena, _)) = (joined("ann"), joined("bo"), invited("lena", :lead))
+    (ann, bo, lena) = (invited("ann"), invited("bo"), invited("lena", :lead))
     tab = ann.open_tab("/")
     tab.click("Searches")
     expect tab.is_visible("Nobody has opened a search yet.")
@@ -539,7 +539,7 @@ test "the searches are listed newest first, each with its own history" with scen
 
 test "the second page of searches starts where the first one ends" with scenarios, test_tabs {
   play(() => {
-    ann = joined("ann")
+    ann = invited("ann")
     for _ in 1..=12 { _ = ann.send(Server.searches.open("Rattle")) }
     tab = ann.open_tab("/searches")
     expect tab.texts(css("article h2")).last() == "Search 3"
@@ -553,7 +553,7 @@ test "the second page of searches starts where the first one ends" with scenario
 test "an observer and the admin read a search but take no step, and a visitor can't read it"
     with scenarios, test_tabs {
   play(() => {
-    (bo, (guest, _)) = (joined("bo"), invited("guest", :observer))
+    (bo, guest) = (invited("bo"), invited("guest", :observer))
     _ = bo.send(Server.searches.open("Rattle near the fan"))
     screws = lose_screws(bo, brought: 4, out: 1, missing: 1)
     (item, search) = (seen_by(bo, screws), search_seen_by(bo, 2))
@@ -589,7 +589,7 @@ test "an observer and the admin read a search but take no step, and a visitor ca
 test "the sheet splits what's unaccounted for into loose, waiting and missing"
     with scenarios, test_tabs {
   play(() => {
-    ann = joined("ann")
+    ann = invited("ann")
     take_out(ann, ann.send(Server.items.carry_in("Clamp", :tool, 1)), 1)
     screws = lose_screws(ann, brought: 15, out: 9, missing: 2)
     _ = ann.send(Server.fixings.fix(seen_by(ann, screws), 3, "Fin"))
@@ -606,7 +606,7 @@ test "the sheet splits what's unaccounted for into loose, waiting and missing"
 test "a certificate lists a search that found everything, and marks nothing"
     with scenarios, test_tabs {
   play(() => {
-    (ann, bo, (lena, _)) = (joined("ann"), joined("bo"), invited("lena", :lead))
+    (ann, bo, lena) = (invited("ann"), invited("bo"), invited("lena", :lead))
     screws = lose_screws(ann, brought: 12, out: 9, missing: 2)
     for _ in 0..2 { find_as(bo, 1, 1) }
     take_out(ann, screws, 3)
@@ -628,7 +628,7 @@ test "a certificate lists a search that found everything, and marks nothing"
 test "the form and the certificate list who checked each area, and who closed the search and why"
     with scenarios, test_tabs {
   play(() => {
-    (ann, bo, (lena, _)) = (joined("ann"), joined("bo"), invited("lena", :lead))
+    (ann, bo, lena) = (invited("ann"), invited("bo"), invited("lena", :lead))
     screws = lose_screws(ann, brought: 4, out: 3, missing: 1)
     for person in [copy ann, copy bo] { walk(person) }
     close_as(lena, 1)
@@ -663,7 +663,7 @@ fn expect_search_listed(tab: BrowserTab) {
 test "a search for no item outlasts a restart, and is on the next certificate only"
     with scenarios, test_tabs {
   play(() => {
-    (ann, bo, (lena, _)) = (joined("ann"), joined("bo"), invited("lena", :lead))
+    (ann, bo, lena) = (invited("ann"), invited("bo"), invited("lena", :lead))
     _ = sign_as(lena)
     _ = bo.send(Server.searches.open("Rattle near the fan"))
     walk(ann)
@@ -683,7 +683,7 @@ test "a search for no item outlasts a restart, and is on the next certificate on
 test "a declaration admits what's still not found, whichever run lost it"
     with scenarios, test_tabs {
   play(() => {
-    (ann, (lena, _)) = (joined("ann"), invited("lena", :lead))
+    (ann, lena) = (invited("ann"), invited("lena", :lead))
     screws = lose_screws(ann, brought: 9, out: 2, missing: 3)
     confirm_as(lena, ann.send(Server.fixings.fix(seen_by(ann, screws), 4, "Fin")))
     give_up(ann, lena, 1)

@@ -3,7 +3,7 @@ import test_server
 import test_tabs { BrowserTab, css, open_blank_tab, open_tab }
 import server/scenarios { becomes_true, kill, move_clock, start, wait }
 import ./clearances
-import ./helpers/accounts { invited, joined }
+import ./helpers/accounts { invited }
 import ./helpers/screens { explanation, headline }
 import ./helpers/work { confirm_as, fit, sign_as, take_out }
 import ./items
@@ -11,7 +11,7 @@ import ./main { play }
 
 test "the door sign follows the count from loose to clear, and back" with scenarios, test_tabs {
   play(() => {
-    (ann, (lena, _)) = (joined("ann"), invited("lena", :lead))
+    (ann, lena) = (invited("ann"), invited("lena", :lead))
     washers = ann.send(Server.items.carry_in("Washer", :part, 5))
     take_out(ann, washers, 2)
     (_, fin) = fit(ann, "Dowel", 1)
@@ -41,7 +41,7 @@ test "the door sign follows the count from loose to clear, and back" with scenar
 // No claim covers what a view draws, so this reads back each place that shows the verdict.
 test "every headline, title, lamp and color gives the same verdict" with scenarios, test_tabs {
   play(() => {
-    (lena, _) = invited("lena", :lead)
+    lena = invited("lena", :lead)
     (door, welcome, board) = (open_tab("/door"), open_tab("/"), lena.open_tab("/"))
     wait(3s)
     expect_verdict([door, welcome], board, "Not signed", "unsigned")
@@ -76,7 +76,7 @@ test "a sign that loses the server stops saying clear, and then recovers"
     with scenarios, test_tabs {
   is_server_down = each(true, false)
   play(() => {
-    (lena, _) = invited("lena", :lead)
+    lena = invited("lena", :lead)
     _ = sign_as(lena)
     door = open_tab("/door")
     expect not becomes_true(30s, () => headline(door) != "Clear")
@@ -100,7 +100,7 @@ test "a sign that loses the server stops saying clear, and then recovers"
 
 test "going back to an old screen doesn't revive a stale clearance" with scenarios, test_tabs {
   play(() => {
-    (lena, _) = invited("lena", :lead)
+    lena = invited("lena", :lead)
     _ = sign_as(lena)
     tab = lena.open_tab("/")
     tab.click("Your account")
@@ -116,8 +116,8 @@ test "going back to an old screen doesn't revive a stale clearance" with scenari
 
 test "a technician withdraws the clearance, and the door sign changes" with scenarios, test_tabs {
   play(() => {
-    _ = sign_as(invited("lena", :lead).0)
-    (tab, door) = (joined("ann").open_tab("/"), open_tab("/door"))
+    _ = sign_as(invited("lena", :lead))
+    (tab, door) = (invited("ann").open_tab("/"), open_tab("/door"))
     tab.click("Withdraw clearance")
     tab.type("Why?", "I can't find my pen")
     tab.click("Withdraw it")
@@ -130,7 +130,7 @@ test "nor does going back on a stalled network, after seeing it canceled"
     with scenarios, test_tabs {
   (address, away) = (each("/", "/clearances/1"), each(css(".lamp"), "Log"))
   play(() => {
-    (lena, _) = invited("lena", :lead)
+    lena = invited("lena", :lead)
     _ = sign_as(lena)
     tab = lena.open_tab(address)
     tab.click(away)
@@ -148,7 +148,7 @@ test "nor does going back on a stalled network, after seeing it canceled"
 test "nor does going back, offline, to a screen that said it stands" with scenarios, test_tabs {
   (address, ending) = (each("/clearances", "/clearances/1"), each("Replaced", "Withdrawn"))
   play(() => {
-    (lena, _) = invited("lena", :lead)
+    lena = invited("lena", :lead)
     _ = sign_as(lena)
     tab = lena.open_tab(address)
     wait(3s)
@@ -176,7 +176,7 @@ test "a visitor who's cut off can't bring back clear by going between the signs"
     with scenarios, test_tabs {
   (address, away) = each(("/door", "Open the count"), ("/", "Open the door sign"))
   play(() => {
-    _ = sign_as(invited("lena", :lead).0)
+    _ = sign_as(invited("lena", :lead))
     tab = open_tab(address)
     wait(3s)
     tab.click(away)
@@ -197,7 +197,7 @@ test "a visitor who's cut off can't bring back clear by going between the signs"
 
 // A door sign that says "Clear", and has been following the server for a while.
 fn clear_door() -> BrowserTab {
-  _ = sign_as(invited("lena", :lead).0)
+  _ = sign_as(invited("lena", :lead))
   door = open_tab("/door")
   wait(5s)
   expect headline(door) == "Clear"
@@ -215,7 +215,7 @@ test "a sign that wakes to a dead connection stops saying clear within a second"
     expect headline(door) == "Status unknown" and door.title() == "Status unknown · Door sign"
 
     if is_server_down { start([]) } else { door.set_network(:ok) }
-    _ = joined("ann").send(Server.items.carry_in("Torch", :tool, 1))
+    _ = invited("ann").send(Server.items.carry_in("Torch", :tool, 1))
     expect becomes_true(1m, () => headline(door) == "Not clear")
   })
 }
@@ -243,7 +243,7 @@ test "a sign that's in touch goes on following the count when the clocks are set
     move_clock(step)
     wait(3s)
     expect not becomes_true(15s, () => headline(door) != "Clear")
-    _ = joined("ann").send(Server.items.carry_in("Torch", :tool, 1))
+    _ = invited("ann").send(Server.items.carry_in("Torch", :tool, 1))
     expect becomes_true(3s, () => headline(door) == "Not clear")
   })
 }
@@ -256,7 +256,7 @@ fn lose_every_call(tab: BrowserTab) {
 
 test "a status that was 25 seconds on its way doesn't say clear" with scenarios, test_tabs {
   play(() => {
-    (lena, _) = invited("lena", :lead)
+    lena = invited("lena", :lead)
     _ = sign_as(lena)
     door = open_blank_tab()
     door.set_network(:late_reply(25s), only: "/_calls/status/")
@@ -291,7 +291,7 @@ test "however late its last news comes, no screen says clear ten seconds after t
   held = each("/_calls/", "/_calls/status/")
   (delay, slept) = each((5s, 0s), (25s, 0s), (3s, 8h))
   play(() => {
-    (lena, _) = invited("lena", :lead)
+    lena = invited("lena", :lead)
     _ = sign_as(lena)
     tab = if is_signed_in { lena.open_tab("/") } else { open_tab("/") }
     tab.click(css("a[href='/door']"))
@@ -315,7 +315,7 @@ test "however late its last news comes, no screen says clear ten seconds after t
 test "a sign says clear only once it has asked, and drops that as soon as it's told"
     with scenarios, test_tabs {
   play(() => {
-    (door, (kim, _)) = (clear_door(), invited("kim", :lead))
+    (door, kim) = (clear_door(), invited("kim", :lead))
 
     // It's still sent each status, but its own questions are lost.
     door.set_network(:lost_request(test_server.every_time), only: "POST /_calls/status/")
@@ -332,7 +332,7 @@ test "a slow answer doesn't bring back a clearance that a sign has seen end"
     with scenarios, test_tabs {
   head_start = each(0..4)
   play(() => {
-    (door, ann) = (clear_door(), joined("ann"))
+    (door, ann) = (clear_door(), invited("ann"))
     wait(500ms * head_start)
     door.set_network(:late_reply(1900ms), only: "POST /_calls/status/")
     wait(500ms)

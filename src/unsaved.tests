@@ -7,7 +7,7 @@ import server/scenarios {
 import ./account
 import ./clearances
 import ./fixings
-import ./helpers/accounts { invited, joined, signed_in }
+import ./helpers/accounts { id_of, invited, signed_in }
 import ./helpers/screens { carry_in_by_form, column, explanation, headline }
 import ./helpers/work {
   confirm_as, give_up, lose_screws, oldest_seen_by, seen_by, sign_as, take_out,
@@ -30,8 +30,7 @@ test "with the disk full, a carry-in that's refused still ends the clearance"
     with scenarios, test_tabs {
   set_time_limit(5m)
   play(() => {
-    (ann, (lena, _), (guest, _)) =
-      (joined("ann"), invited("lena", :lead), invited("guest", :observer))
+    (ann, lena, guest) = (invited("ann"), invited("lena", :lead), invited("guest", :observer))
     _ = sign_as(lena)
     (screens, tab) = (open_screens(guest), ann.open_tab("/"))
     set_disk_fault(:full)
@@ -110,7 +109,7 @@ test "whichever entry can't be saved, and for whatever reason, that clearance ne
   set_time_limit(5m)
   (attempt, is_full) = (each(Attempt.all), each(true, false))
   play(() => {
-    (ann, (lena, _)) = (joined("ann"), invited("lena", :lead))
+    (ann, lena) = (invited("ann"), invited("lena", :lead))
     clear_with_screws(ann, lena)
     door = open_tab("/door")
     expect becomes_true(3s, () => says_clear(door))
@@ -129,8 +128,7 @@ test "whichever entry can't be saved, and for whatever reason, that clearance ne
 
 test "a disk that hangs doesn't keep the door saying clear either" with scenarios, test_tabs {
   play(() => {
-    (ann, (lena, _), (guest, _)) =
-      (joined("ann"), invited("lena", :lead), invited("guest", :observer))
+    (ann, lena, guest) = (invited("ann"), invited("lena", :lead), invited("guest", :observer))
     _ = sign_as(lena)
     (door, is_crew) = (open_tab("/door"), each(true, false))
     tab = ann.open_tab("/")
@@ -154,10 +152,9 @@ test "nobody outside the crew ends a clearance that way, and nor does a save tha
   set_time_limit(2m)
   is_full = each(true, false)
   play(() => {
-    (ann, (lena, _), (guest, _)) =
-      (joined("ann"), invited("lena", :lead), invited("guest", :observer))
-    ((leaver, leaver_id), admin) = (invited("cy"), signed_in("admin"))
-    admin.send(Server.people.set_disabled(leaver_id, true))
+    (ann, lena, guest) = (invited("ann"), invited("lena", :lead), invited("guest", :observer))
+    (leaver, admin) = (invited("cy"), signed_in("admin"))
+    admin.send(Server.people.set_disabled(id_of(admin, "cy"), true))
     clear_with_screws(ann, lena)
     door = open_tab("/door")
     break_disk(is_full)
@@ -176,7 +173,7 @@ test "nobody outside the crew ends a clearance that way, and nor does a save tha
 
 test "a refusal that's for the person to put right ends nothing" with scenarios, test_tabs {
   play(() => {
-    (ann, (lena, _)) = (joined("ann"), invited("lena", :lead))
+    (ann, lena) = (invited("ann"), invited("lena", :lead))
     clear_with_screws(ann, lena)
     expect take_out(ann, 1, 1) fails e and e.kind is :invalid
     expect sign_as(ann) fails e and e.kind is :forbidden
@@ -190,7 +187,7 @@ test "nor does a slow disk or a bad network end the clearance that's being signe
   set_time_limit(2m)
   (delay, trouble) = (each(0s, 3s), each(0..=5))
   play(() => {
-    (lena, _) = invited("lena", :lead)
+    lena = invited("lena", :lead)
     tab = lena.open_tab("/sheet")
     tab.type("Which run is it for?", "Run 1")
     set_disk_fault(:slow(delay))
@@ -214,7 +211,7 @@ const warning = "Clearance 1 ended when an entry couldn't be saved. Ask the crew
 
 test "the screens say why, each time that the disk fills" with scenarios, test_tabs {
   play(() => {
-    (ann, (lena, _)) = (joined("ann"), invited("lena", :lead))
+    (ann, lena) = (invited("ann"), invited("lena", :lead))
     door = open_tab("/door")
     for _ in 1..=2 {
       _ = sign_as(lena)
@@ -242,7 +239,7 @@ test "the screens say why, each time that the disk fills" with scenarios, test_t
 
 test "a server that stops before it has room still ends the clearance" with scenarios {
   play(() => {
-    (lena, _) = invited("lena", :lead)
+    lena = invited("lena", :lead)
     _ = sign_as(lena)
     set_disk_fault(:full)
     expect lena.post_call(Server.clearances.withdraw("Rattle")).status() == 507
@@ -256,7 +253,7 @@ test "a server that stops before it has room still ends the clearance" with scen
 test "however many try at once, the clearance is ended once, and the next one stands"
     with scenarios {
   play(() => {
-    (crew, (lena, _)) = (["ann", "bo", "cy"].map(name => joined(name)), invited("lena", :lead))
+    (crew, lena) = (["ann", "bo", "cy"].map(name => invited(name)), invited("lena", :lead))
     _ = sign_as(lena)
     simulate(only: [], () => {
       set_disk_fault(:full)

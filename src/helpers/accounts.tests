@@ -8,15 +8,13 @@ import ../account
 import ../people
 import ../reset
 
-// Returns someone whom the admin has invited, and their account's id.
-pub fn invited(name: Str, role: Role = :technician) -> (TestClient, Text) {
+// Someone whom the admin has invited, and who has chosen a password and signed in.
+pub fn invited(name: Str, role: Role = :technician) -> TestClient {
   (admin, since) = (signed_in("admin"), checkpoint())
   admin.send(Server.people.invite(name, "{name}@example.com", role))
   anonymous().send(Server.reset.set_password(mailed_code(name, since), "a-password"))
-  (signed_in(name), id_of(admin, name))
+  signed_in(name)
 }
-
-pub fn joined(name: Str) -> TestClient { invited(name).0 }
 
 // The settings in `play` add an admin, who is `signed_in("admin")`.
 pub fn signed_in(name: Str) -> TestClient {
@@ -32,8 +30,9 @@ pub fn mailed_code(name: Str, since: Checkpoint) -> Text {
   Text(line.cut('#').1 else panic("that isn't a link"))
 }
 
-pub fn id_of(staff: TestClient, name: Str) -> Text {
-  everyone = staff.send(Server.people.list())
+// The id of their account, which they needn't have accepted.
+pub fn id_of(admin: TestClient, name: Str) -> Text {
+  everyone = admin.send(Server.people.list())
   copy (everyone.first_where(it => it.email == "{name}@example.com") else panic("not listed")).id
 }
 
