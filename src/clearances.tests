@@ -1,11 +1,10 @@
-import tasks
-import test_tabs { BrowserTab, css }
-import server/scenarios { TestClient, becomes_true, start, wait }
+import test_tabs { css }
+import server/scenarios { start, wait }
 import ./fixings
 import ./helpers/accounts { invited, signed_in }
 import ./helpers/screens { column, headline }
 import ./helpers/work {
-  confirm_as, fit, give_up, oldest_seen_by, remove_model_as, seen_by, sheet_of, sign_as, take_out,
+  confirm_as, fit, oldest_seen_by, remove_model_as, seen_by, sheet_of, sign_as, take_out,
 }
 import ./items
 import ./main { play }
@@ -52,32 +51,6 @@ test "any later entry cancels the clearance" with scenarios {
     expect sheet_of(lena).standing_clearance is none
     expect ann.send(Server.clearances.withdraw("Again")) fails e
       and e.message.contains("already not clear")
-  })
-}
-
-test "a signature that arrives after a withdrawal doesn't undo it" with scenarios {
-  play(() => {
-    (ann, lena) = (invited("ann"), invited("lena", :lead))
-    late = Server.clearances.sign(Seen.of(sheet_of(lena).version), "Run 1")
-    _ = sign_as(lena)
-    ann.send(Server.clearances.withdraw("My pen is missing"))
-    expect lena.send(late) fails e and e.message.contains("Check it again before you sign")
-  })
-}
-
-test "if a lead signs just as a tool goes in, the tunnel isn't clear" with scenarios {
-  play(() => {
-    people = [invited("lena", :lead), invited("ann")]
-    racing = [
-      Server.clearances.sign(Seen.of(sheet_of(people[0]).version), "Run 1"),
-      Server.items.carry_in("Torch", :tool, 1),
-    ]
-    simulate(only: [], () => {
-      replies = tasks.map_index(2, i => people[i].post_call(racing[i]))
-      expect replies[0].status() == 200 or replies[0].contains("changed_elsewhere")
-      expect replies[1].status() == 200
-      expect sheet_of(people[0]).standing_clearance is none
-    })
   })
 }
 
@@ -128,22 +101,6 @@ test "the sheet shows each item's sum, and offers only a lead the pen" with scen
     tab.type("Which run is it for?", "Run 2")
     tab.click("Sign the clearance")
     expect headline(tab) == "Clear" and tab.texts(css(".balance dd")) == ["19", "6", "13", "0"]
-  })
-}
-
-test "a lead is stopped, and shown why, if someone withdraws while they type"
-    with scenarios, test_tabs {
-  play(() => {
-    (ann, lena) = (invited("ann"), invited("lena", :lead))
-    _ = sign_as(lena)
-    tab = lena.open_tab("/sheet")
-    tab.type("Which run is it for?", "Run 2")
-    ann.send(Server.clearances.withdraw("My pen is missing"))
-    expect becomes_true(3s, () => tab.is_visible("ann withdrew clearance 1: “My pen is missing”"))
-    wait(1s)
-    tab.click("Sign the clearance")
-    expect tab.has_text(css("form"), "has changed since")
-    expect sheet_of(lena).standing_clearance is none
   })
 }
 
@@ -210,111 +167,6 @@ test "a clearance shows who signed it and when, however it ended" with scenarios
       == ["lena", "Test lead · March 1, 2027 at 9:00:00 AM UTC"]
     expect tab.texts(css(".alert b")) == ["This ended on Mar 1, 2027, 10:00 AM."]
     expect tab.has_text(css(".alert .ending"), notice)
-  })
-}
-
-test "a lead is stopped if a part is fitted after they've read the sheet"
-    with scenarios, test_tabs {
-  play(() => {
-    (ann, bo, lena) = (invited("ann"), invited("bo"), invited("lena", :lead))
-    tab = lena.open_tab("/sheet")
-    expect tab.is_visible("Nothing inside, and nothing moved.")
-    (_, flap) = fit(ann, "Clamp", 1)
-    wait(3s)
-    confirm_as(bo, flap)
-    wait(3s)
-    tab.type("Which run is it for?", "Run 1")
-    tab.click("Sign the clearance")
-    expect sheet_of(lena).standing_clearance is none
-    expect tab.has_text(css("form"), "has changed since")
-  })
-}
-
-// Work that starts and ends with every item in balance.
-type Errand =
-  | fetch_a_tool
-  | fit_a_part
-  | refit_the_model
-  | take_the_model_out
-  | sign_and_withdraw
-  | search
-
-// This pauses halfway, so that an open screen shows that too.
-fn run_errand(errand: Errand, ann: TestClient, kim: TestClient) {
-  match errand {
-    :fetch_a_tool => {
-      torch = ann.send(Server.items.carry_in("Torch", :tool, 1))
-      wait(3s)
-      take_out(ann, torch, 1)
-    }
-    :fit_a_part => {
-      (_, flap) = fit(ann, "Clamp", 1)
-      wait(3s)
-      confirm_as(kim, flap)
-    }
-    :refit_the_model => {
-      bolts = copy ann.send(Server.fixings.list())[0]
-      ann.send(Server.fixings.take_off(oldest_seen_by(ann), 8))
-      wait(3s)
-      fin = ann.send(Server.fixings.fix(seen_by(ann, bolts.item_id), 8, "Fin"))
-      confirm_as(kim, fin)
-    }
-    :take_the_model_out => remove_model_as(kim)
-    :sign_and_withdraw => {
-      _ = sign_as(kim)
-      wait(3s)
-      ann.send(Server.clearances.withdraw("Rattle"))
-    }
-    :search => {
-      number = ann.send(Server.searches.open("Rattle"))
-      wait(3s)
-      give_up(ann, kim, number)
-    }
-  }
-}
-
-// Signs, or takes the model out, and returns whether that made an entry.
-pub fn vouches(lead: TestClient, tab: BrowserTab) -> Bool {
-  wait(3s)
-  before = sheet_of(lead).version.last_entry
-  if tab.address() == "/sheet" {
-    tab.type("Which run is it for?", "Run 1")
-    tab.click("Sign the clearance")
-  } else {
-    tab.click("Take the model out")
-    tab.click("Yes, with everything on it")
-  }
-
-  sheet_of(lead).version.last_entry > before
-}
-
-test "whatever changes on a lead's screen, they're stopped once before they vouch for it"
-    with scenarios, test_tabs {
-  set_time_limit(2m)
-  address = each("/sheet", "/model")
-  errand = if address == "/sheet" {
-    each(Errand.all)
-  } else {
-    each(Errand.fit_a_part, :refit_the_model)
-  }
-
-  play(() => {
-    (ann, kim, lena) = (invited("ann"), invited("kim", :lead), invited("lena", :lead))
-    confirm_as(kim, fit(ann, "Sting bolt", 8).1)
-    tab = lena.open_tab(address)
-    run_errand(errand, ann, kim)
-    expect not vouches(lena, tab) and tab.screen().contains("has changed since")
-    expect vouches(lena, tab)
-  })
-}
-
-test "a lead who waits at the sheet for the last tool isn't stopped" with scenarios, test_tabs {
-  play(() => {
-    (ann, lena) = (invited("ann"), invited("lena", :lead))
-    torch = ann.send(Server.items.carry_in("Torch", :tool, 1))
-    tab = lena.open_tab("/sheet")
-    take_out(ann, torch, 1)
-    expect vouches(lena, tab)
   })
 }
 

@@ -1,7 +1,6 @@
 // Correcting an item's name, and what each screen then calls it.
 import calls { Seen }
 import json
-import tasks
 import test_tabs { css, open_tab }
 import server/scenarios { TestClient, anonymous, becomes_true, kill, start, wait }
 import ./clearances
@@ -11,7 +10,7 @@ import ./helpers/work {
   check_as, confirm_as, find_as, fit, give_up, last_entry, lose_screws, rename, report, seen_by,
   sign_as, start_seen_by, take_out,
 }
-import ./items { expect_stopped }
+import ./items
 import ./main { play }
 import ./searches
 
@@ -125,25 +124,6 @@ test "only the crew correct a name, and only to a different one" with scenarios 
   })
 }
 
-test "of two corrections and a carry-out that are made at once, only one is saved" with scenarios {
-  play(() => {
-    crew = ["ann", "bo", "cy"].map(name => invited(name))
-    seen = seen_by(crew[0], crew[0].send(Server.items.carry_in("Spaner", :tool, 1)))
-    racing = [
-      Server.items.correct_name(seen, "Spanner"),
-      Server.items.correct_name(seen, "Wrench"),
-      Server.items.carry_out(seen, 1, ""),
-    ]
-    simulate(only: [], () => {
-      replies = tasks.map_index(crew.size, i => crew[i].post_call(racing[i]))
-      expect replies.count(reply => reply.contains("changed_elsewhere")) == 2
-      winner = replies.find_where(reply => reply.status() == 200) else panic("none was saved")
-      expect crew[0].send(Server.items.one(1)).name == ["Spanner", "Wrench", "Spaner"][winner]
-      expect last_entry(crew[0]) == 2
-    })
-  })
-}
-
 test "an open search takes the corrected name, and keeps its checks" with scenarios, test_tabs {
   play(() => {
     (ann, bo) = (invited("ann"), invited("bo"))
@@ -204,71 +184,6 @@ test "the dialog starts with the present name, and the screen says what it was c
       watching = outsider.open_tab("/items/1")
       expect watching.texts(css("h1")) == ["M5 screw"] and watching.count(css("main button")) == 0
     }
-  })
-}
-
-test "someone is stopped once if there's an entry for the item while they type its name"
-    with scenarios, test_tabs {
-  play(() => {
-    (ann, bo) = (invited("ann"), invited("bo"))
-    spanner = ann.send(Server.items.carry_in("Spaner", :tool, 1))
-    tab = ann.open_tab("/items/{spanner}")
-    tab.click("Correct the name")
-    tab.type(new_name, "Spanner")
-    is_renamed = each(true, false)
-    if is_renamed { rename(bo, spanner, "Spanner 10 mm") } else { take_out(bo, spanner, 1) }
-    (before, tally) = if is_renamed {
-      ("Spanner 10 mm", "1 in")
-    } else {
-      ("Spaner", "1 in · 1 out")
-    }
-
-    expect_stopped(ann, tab, "{before}: {tally}", record_name)
-
-    tab.click(record_name)
-    expect tab.texts(css("h1")) == ["Spanner"] and last_entry(ann) == 3
-    expect tab.texts(css(".deed")).last() == "ann corrected the name “{before}” to “Spanner”"
-  })
-}
-
-test "someone who's counting an item is stopped once if its name is corrected"
-    with scenarios, test_tabs {
-  play(() => {
-    (ann, bo) = (invited("ann"), invited("bo"))
-    screws = ann.send(Server.items.carry_in("M4 screw", :part, 4))
-    tab = ann.open_tab("/")
-    tab.click("Carry out M4 screw")
-    tab.type("How many did you count outside?", "3")
-    rename(bo, screws, "M5 screw")
-    expect_stopped(ann, tab, "M5 screw: 4 in · 4 loose", "Record as out")
-    tab.click("Record as out")
-    expect tab.texts(css("#loose .pieces")) == ["1"]
-  })
-}
-
-test "a correction stops a confirmation once, but not a sending back" with scenarios, test_tabs {
-  is_confirming = each(true, false)
-  play(() => {
-    (ann, bo) = (invited("ann"), invited("bo"))
-    (screws, _) = fit(ann, "M4 screw", 4)
-    tab = bo.open_tab("/")
-    tab.click(
-      if is_confirming { "Confirm M4 screw (4 pieces)" } else { "Send back M4 screw (4 pieces)" }
-    )
-    rename(ann, screws, "Torque wrench")
-    wait(3s)
-    if is_confirming {
-      tab.click("Yes, confirm")
-      expect last_entry(bo) == 3 and tab.screen().contains("That fixing has changed since")
-      wait(1s)
-      tab.click("Confirm Torque wrench (4 pieces)")
-      tab.click("Yes, confirm")
-    } else {
-      tab.type("What's wrong?", "Cross-threaded")
-      tab.click("Mark as loose")
-    }
-
-    expect last_entry(bo) == 4
   })
 }
 

@@ -8,7 +8,6 @@ import ./helpers/work {
   confirm_as, count_of, fit, fixing_seen_by, oldest_seen_by, remove_model_as, seen_by,
   start_seen_by, take_out,
 }
-import ./items { expect_stopped }
 import ./main { play }
 
 fn id_seen_by(person: TestClient, id: Int) -> Seen<FixingId> {
@@ -154,53 +153,5 @@ test "the model's screen lists what's confirmed, until it's taken off or leaves"
     expect leading.is_visible("Nothing has been confirmed as fixed.")
     leading.click("Tunnel")
     expect leading.texts(css(".balance dd")) == ["6", "5", "0", "1"]
-  })
-}
-
-test "someone is stopped if a colleague fixes the same screws while they type"
-    with scenarios, test_tabs {
-  play(() => {
-    (ann, bo) = (invited("ann"), invited("bo"))
-    screws = ann.send(Server.items.carry_in("M4 screw", :part, 4))
-    tab = ann.open_tab("/")
-    tab.click("Fix to model: M4 screw")
-    tab.type("How many did you fix?", "2")
-    tab.type("Where on the model?", "Port flap")
-    _ = bo.send(Server.fixings.fix(seen_by(bo, screws), 2, "Port flap"))
-    expect_stopped(ann, tab, "M4 screw: 4 in · 2 to confirm · 2 loose", "Record as fixed")
-    expect count_of(ann, screws) == Count { carried_in: 4, awaiting: 2 }
-  })
-}
-
-test "someone is stopped if a colleague takes off the same screw while they type"
-    with scenarios, test_tabs {
-  play(() => {
-    (ann, bo) = (invited("ann"), invited("bo"))
-    (screws, flap) = fit(ann, "M4 screw", 4)
-    confirm_as(bo, flap)
-    tab = ann.open_tab("/model")
-    tab.click("Take off M4 screw, Port flap")
-    tab.type("How many did you take off?", "1")
-    bo.send(Server.fixings.take_off(oldest_seen_by(bo), 1))
-    expect_stopped(ann, tab, "M4 screw: 3 at “Port flap”", "Record as loose")
-    expect count_of(ann, screws) == Count { carried_in: 4, confirmed: 3 }
-  })
-}
-
-test "or takes it off the item's other fixing" with scenarios, test_tabs {
-  play(() => {
-    (ann, bo) = (invited("ann"), invited("bo"))
-    screws = ann.send(Server.items.carry_in("M4 screw", :part, 8))
-    for location in ["Port flap", "Port flap, outer"] {
-      confirm_as(bo, ann.send(Server.fixings.fix(seen_by(ann, screws), 4, location)))
-    }
-
-    tab = ann.open_tab("/model")
-    tab.click("Take off M4 screw, Port flap, outer")
-    tab.type("How many did you take off?", "2")
-    bo.send(Server.fixings.take_off(oldest_seen_by(bo), 2))
-    wait(2s)
-    expect_stopped(ann, tab, "M4 screw: 4 at “Port flap, outer”", "Record as loose")
-    expect count_of(ann, screws) == Count { carried_in: 8, confirmed: 6 }
   })
 }

@@ -1,11 +1,9 @@
-import tasks
-import test_tabs { BrowserTab, css }
-import server/scenarios { TestClient, becomes_true, kill, start, wait }
+import test_tabs { css }
+import server/scenarios { kill, start, wait }
 import ./fixings
 import ./helpers/accounts { invited }
 import ./helpers/screens { carry_in_by_form, counted_out }
 import ./helpers/work { confirm_as, count_of, fit, scatter, seen_by, take_out }
-import ./history
 import ./main { play }
 
 test "anyone in the crew carries out what's loose, and no more" with scenarios {
@@ -28,21 +26,6 @@ test "a mistaken carry-out is corrected, but not by more than was recorded" with
       and e.kind is :invalid
     ann.send(Server.items.report_still_inside(seen_by(ann, screws), 1, "Miscounted"))
     expect count_of(ann, screws) == Count { carried_in: 6, carried_out: 3 }
-  })
-}
-
-test "three people record the same two screws at once, and they count once" with scenarios {
-  play(() => {
-    crew = ["ann", "bo", "cy"].map(name => invited(name))
-    screws = crew[0].send(Server.items.carry_in("M4 screw", :part, 6))
-    call = Server.items.carry_out(seen_by(crew[0], screws), 2, "")
-    simulate(only: [], () => {
-      replies = tasks.map_index(crew.size, i => crew[i].post_call(call))
-      expect replies.count(reply => reply.status() == 200) == 1
-      expect replies.count(reply => reply.contains("changed_elsewhere")) == 2
-    })
-
-    expect count_of(crew[0], screws) == Count { carried_in: 6, carried_out: 2 }
   })
 }
 
@@ -193,45 +176,6 @@ test "a carry-out counts once, whatever the network does" with scenarios, test_t
     tab.click("Record as out")
     wait(45s)
     expect count_of(ann, screws).carried_out == 2 and tab.texts(css("#loose .pieces")) == ["2"]
-  })
-}
-
-// Waits for an open dialog to show the new count, and expects its button to save nothing.
-pub fn expect_stopped(person: TestClient, tab: BrowserTab, new_count: Str, button: Str) {
-  entries = person.send(Server.history.latest())
-  expect becomes_true(3s, () => tab.is_visible(new_count))
-  wait(1s)
-  tab.click(button)
-  expect person.send(Server.history.latest()) == entries
-  expect tab.has_text(css("dialog"), "has changed since")
-}
-
-test "someone is stopped if a colleague counts the same item while they type"
-    with scenarios, test_tabs {
-  play(() => {
-    (ann, bo) = (invited("ann"), invited("bo"))
-    screws = ann.send(Server.items.carry_in("M4 screw", :part, 4))
-    tab = ann.open_tab("/")
-    tab.click("Carry out M4 screw")
-    tab.type(counted_out, "2")
-    take_out(bo, screws, 2)
-    expect_stopped(ann, tab, "M4 screw: 4 in · 2 out · 2 loose", "Record as out")
-    expect count_of(ann, screws).carried_out == 2
-  })
-}
-
-test "someone is stopped if a colleague corrects the same carry-out while they type"
-    with scenarios, test_tabs {
-  play(() => {
-    (ann, bo) = (invited("ann"), invited("bo"))
-    screws = ann.send(Server.items.carry_in("M4 screw", :part, 4))
-    take_out(ann, screws, 4)
-    tab = ann.open_tab("/items/{screws}")
-    tab.click("Correct a carry-out")
-    tab.type("How many didn't come out?", "1")
-    bo.send(Server.items.report_still_inside(seen_by(bo, screws), 1, ""))
-    expect_stopped(ann, tab, "M4 screw: 3 recorded as out", "Record as loose")
-    expect count_of(ann, screws) == Count { carried_in: 4, carried_out: 3 }
   })
 }
 

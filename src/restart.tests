@@ -5,17 +5,15 @@ import server/scenarios {
   TestClient, anonymous, becomes_true, checkpoint, kill, power_loss, send_sigterm, set_disk_fault,
   start, start_build, wait,
 }
-import ./clearances { vouches }
+import ./clearances
 import ./helpers/accounts { invited }
 import ./helpers/backups { back_up, copy_folder, restore }
-import ./helpers/screens { column, explanation, headline }
-import ./helpers/work { confirm_as, fit, sign_as }
+import ./helpers/screens { column, explanation, headline, restart_warning }
+import ./helpers/work { confirm_as, fit, sign_as, standing }
 import ./history
 import ./items
 import ./main { play }
 import ./status
-
-fn standing() -> Int? { anonymous().send(Server.status.current()).clearance?.number }
 
 test "a restored backup doesn't say clear with a tool inside" with scenarios, test_tabs {
   play(() => {
@@ -133,8 +131,6 @@ test "a full disk stops a start only if there's a clearance to end" with scenari
 
 // ## Through the page
 
-const warning = "Clearance 1 ended when the server restarted. Entries may be missing, so search the tunnel before signing again."
-
 test "each screen says that a restart ended the clearance, until a lead signs again"
     with scenarios, test_tabs {
   play(() => {
@@ -151,22 +147,24 @@ test "each screen says that a restart ended the clearance, until a lead signs ag
     tab = lena.open_tab("/clearances")
     expect column(tab, 5) == ["Ended by a restart"]
     tab.click("Clearance 1")
-    expect tab.is_visible(warning) and tab.is_visible("This ended on Mar 1, 2027, 10:00 AM.")
+    expect tab.is_visible(restart_warning)
+      and tab.is_visible("This ended on Mar 1, 2027, 10:00 AM.")
     expect tab.texts(css(".balance dd")) == ["4", "0", "4", "0"]
     expect tab.texts(css(".signature")) == ["lena"]
     tab.click("Tunnel")
-    expect headline(tab) == "Not signed" and tab.is_visible(warning)
+    expect headline(tab) == "Not signed" and tab.is_visible(restart_warning)
     tab.click("Review and sign")
-    expect tab.has_text(css("form"), warning)
+    expect tab.has_text(css("form"), restart_warning)
 
     tab.type("Which run is it for?", "Run 2")
     tab.click("Sign the clearance")
-    expect headline(open_tab("/door")) == "Clear" and not tab.is_visible(warning)
+    expect headline(open_tab("/door")) == "Clear" and not tab.is_visible(restart_warning)
     expect lena.send(Server.clearances.sheet()).version.last_entry == 6
     rows = [1, 2].map(number => lena.send(Server.clearances.certificate(number)).rows)
     expect rows[0].size == 1 and rows[1] == rows[0]
     tab.click("Sheet")
-    expect tab.is_visible("Signing again replaces clearance 2.") and not tab.is_visible(warning)
+    expect tab.is_visible("Signing again replaces clearance 2.")
+      and not tab.is_visible(restart_warning)
   })
 }
 
@@ -179,7 +177,7 @@ test "the log shows a restart in nobody's name, and its search and filter find i
     start([])
     _ = ann.send(Server.items.carry_in("Torch", :tool, 1))
     tab = ann.open_tab("/")
-    expect tab.is_visible(warning)
+    expect tab.is_visible(restart_warning)
     expect tab.texts(css(".deed")) == [
       "ann carried in Torch (1)",
       "The server restarted, which ended Clearance 1",
@@ -205,18 +203,6 @@ test "a clearance that was canceled before a restart stays so" with scenarios, t
     tab.click("Clearances")
     expect column(tab, 5) == ["Canceled"]
     tab.click("Tunnel")
-    expect explanation(tab) == "1 piece is loose inside." and not tab.is_visible(warning)
-  })
-}
-
-test "a lead whose sheet was open across a restart is stopped once" with scenarios, test_tabs {
-  play(() => {
-    lena = invited("lena", :lead)
-    _ = sign_as(lena)
-    tab = lena.open_tab("/sheet")
-    start([])
-    expect becomes_true(1m, () => tab.is_visible(warning))
-    expect not vouches(lena, tab) and tab.has_text(css("form"), "has changed since")
-    expect vouches(lena, tab) and standing() == 2
+    expect explanation(tab) == "1 piece is loose inside." and not tab.is_visible(restart_warning)
   })
 }

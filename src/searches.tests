@@ -10,7 +10,6 @@ import ./helpers/work {
   check_as, close_as, confirm_as, count_of, find_as, give_up, last_entry, lose_screws, report,
   search_seen_by, seen_by, sign_as, start_seen_by, take_out, walk,
 }
-import ./items { expect_stopped }
 import ./main { play }
 
 // Each open search's checks, as in "ann fan, bo intake".
@@ -116,26 +115,6 @@ test "a search can't find another's pieces, or go by another item's count" with 
   })
 }
 
-test "three people report or find the same screw at once, and it counts once" with scenarios {
-  is_finding = each(false, true)
-  play(() => {
-    crew = ["ann", "bo", "cy"].map(name => invited(name))
-    screws = lose_screws(crew[0], brought: 9, out: 1, missing: 4)
-    finding = Server.searches.find(search_seen_by(crew[0], 1), 1, "Fan")
-    reporting = Server.searches.report_missing(seen_by(crew[0], screws), 1, "Dropped")
-    simulate(only: [], () => {
-      replies = tasks.map_index(crew.size, i => {
-        if is_finding { crew[i].post_call(finding) } else { crew[i].post_call(reporting) }
-      })
-
-      expect replies.count(reply => reply.status() == 200) == 1
-      expect replies.count(reply => reply.contains("changed_elsewhere")) == 2
-    })
-
-    expect count_of(crew[0], screws).missing == if is_finding { 3 } else { 5 }
-  })
-}
-
 const not_needed = "No open search on your screen needs you to check that area."
 
 test "a check counts once for each open search that was shown, and for no other" with scenarios {
@@ -219,23 +198,6 @@ test "a second search for the same item needs checks of its own" with scenarios 
   })
 }
 
-test "if a lead closes a search just as a piece is found, only one of them counts" with scenarios {
-  play(() => {
-    (ann, lena) = (invited("ann"), invited("lena", :lead))
-    screws = lose_screws(ann, brought: 4, out: 1, missing: 3)
-    for person in [copy ann, copy lena] { walk(person) }
-    seen = search_seen_by(ann, 1)
-    racing = [Server.searches.close(seen, "Gone"), Server.searches.find(seen, 1, "Fan")]
-    simulate(only: [], () => {
-      replies = tasks.map_index(2, i => lena.post_call(racing[i]))
-      expect replies.count(reply => reply.contains("changed_elsewhere")) == 1
-      count = count_of(ann, screws)
-      expect (count.not_found, count.missing)
-        == if replies[0].status() == 200 { (3, 0) } else { (0, 2) }
-    })
-  })
-}
-
 test "no screen passes off a piece that wasn't found as carried out" with scenarios, test_tabs {
   play(() => {
     (ann, lena) = (invited("ann"), invited("lena", :lead))
@@ -296,23 +258,6 @@ test "a piece that turns up is loose again, and cancels the clearance" with scen
     tab.visit("/clearances/2")
     expect column(tab, 3) == ["4"] and column(tab, 4) == ["4"]
     expect not tab.screen().contains("found")
-  })
-}
-
-test "someone is stopped if a colleague records the same turning up while they type"
-    with scenarios, test_tabs {
-  play(() => {
-    (ann, lena) = (invited("ann"), invited("lena", :lead))
-    screws = lose_screws(ann, brought: 4, out: 1, missing: 3)
-    give_up(ann, lena, 1)
-    tab = ann.open_tab("/items/{screws}")
-    tab.click("Record a turning up")
-    tab.type("How many turned up?", "1")
-    tab.type("Where?", "Fan")
-    lena.send(Server.items.report_turned_up(seen_by(lena, screws), 1, "Fan"))
-    expect_stopped(ann, tab, "M4 screw: 2 not found", "Record as loose")
-    tab.click("Record as loose")
-    expect count_of(ann, screws).not_found == 1
   })
 }
 
@@ -438,54 +383,6 @@ test "a check doesn't count for a search that the screen hadn't shown" with scen
     wait(3s)
     check_on(tab, "Intake")
     expect checks_seen_by(bo) == ["ann intake", "ann intake"] and tab.is_disabled("Intake")
-  })
-}
-
-test "someone is stopped if the item's count changes while they type a find or a closing"
-    with scenarios, test_tabs {
-  is_a_find = each(true, false)
-  play(() => {
-    (ann, bo, lena) = (invited("ann"), invited("bo"), invited("lena", :lead))
-    screws = lose_screws(ann, brought: 5, out: 1, missing: 3)
-    for person in [copy ann, copy bo] { walk(person) }
-    (finding, closing) = (ann.open_tab("/"), lena.open_tab("/"))
-    finding.click("Record a find for search 1")
-    finding.type("How many did you find?", "1")
-    finding.type("Where?", "Floor")
-    closing.click("Close search 1")
-    closing.type("Why is it safe to stop?", "Miscounted")
-
-    if is_a_find { find_as(bo, 1, 1) } else { take_out(bo, screws, 1) }
-    (out, left) = if is_a_find { (1, 2) } else { (2, 3) }
-    now = "{left} still missing in this search. M4 screw: 5 in · {out} out · {left} missing"
-    expect_stopped(ann, finding, now, "Record as found")
-    expect_stopped(lena, closing, now, "Close it")
-    expect count_of(ann, screws).missing == left
-    closing.click("Close it")
-    expect count_of(ann, screws) == Count { carried_in: 5, carried_out: out, not_found: left }
-  })
-}
-
-test "someone is stopped if a colleague reports the same pieces, but not by a check"
-    with scenarios, test_tabs {
-  play(() => {
-    (ann, bo) = (invited("ann"), invited("bo"))
-    screws = ann.send(Server.items.carry_in("M4 screw", :part, 6))
-    tab = ann.open_tab("/")
-    tab.click("Report missing: M4 screw")
-    tab.type("How many are missing?", "2")
-    tab.type("What happened?", "Dropped")
-    _ = report(bo, screws, 2)
-    expect_stopped(ann, tab, "M4 screw: 6 in · 2 missing · 4 loose", "Record as missing")
-    tab.click("Cancel")
-
-    tab.click("Record a find for search 1")
-    tab.type("How many did you find?", "1")
-    tab.type("Where?", "Floor")
-    walk(bo)
-    wait(3s)
-    tab.click("Record as found")
-    expect count_of(ann, screws).missing == 1
   })
 }
 

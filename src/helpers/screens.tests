@@ -15,6 +15,8 @@ pub fn column(tab: BrowserTab, position: Int) -> List<Text> {
   tab.texts(css("tbody tr > :nth-child({position})"))
 }
 
+pub const restart_warning = "Clearance 1 ended when the server restarted. Entries may be missing, so search the tunnel before signing again."
+
 // ## Typing
 
 pub const counted_out = "How many did you count outside?"

@@ -1,6 +1,6 @@
 // The crew's work, done by the calls that an up-to-date page would make.
 import calls { Seen }
-import server/scenarios { TestClient }
+import server/scenarios { TestClient, anonymous }
 import /share/areas { Area }
 import /share/count { Count, Place }
 import /share/inputs { ItemName, Quantity }
@@ -8,6 +8,7 @@ import ../clearances { Sheet }
 import ../fixings { FixingVersion, ShownFixing }
 import ../items { Version }
 import ../searches { SearchVersion }
+import ../status
 
 // ## Items
 
@@ -116,6 +117,9 @@ pub fn give_up(other: TestClient, lead: TestClient, number: Int) {
 pub fn sheet_of(person: TestClient) -> Sheet { person.send(Server.clearances.sheet()) }
 
 pub fn last_entry(person: TestClient) -> Int { sheet_of(person).version.last_entry }
+
+// The number of the clearance that a visitor is told stands.
+pub fn standing() -> Int? { anonymous().send(Server.status.current()).clearance?.number }
 
 pub fn sign_as(person: TestClient, purpose: Str = "Run 1") -> Int {
   person.send(Server.clearances.sign(Seen.of(sheet_of(person).version), purpose))
