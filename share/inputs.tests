@@ -41,7 +41,7 @@ test "case doesn't make a name a different one, in any script" {
   expect name_key(one) == name_key(other)
 }
 
-test "a letter, an accent, a mark or a space between letters does" {
+test "a letter, an accent, a mark or a space between letters makes a name a different one" {
   names = ["Ann", "Anne", "An n", "Ánn", "Ann B", "AnnB", "Ann B.", "Ann 2", "安", "杏"]
   expect Set.of(names.map(name => name_key(name))).size == names.size
 }

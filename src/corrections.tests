@@ -150,7 +150,7 @@ test "an open search takes the corrected name, and keeps its checks" with scenar
 
 // ## The item's screen
 
-test "the dialog starts with the present name, and the screen says what it was carried in as"
+test "a correction starts from the present name, and the screen gives the name at the carry-in"
     with scenarios, test_tabs {
   play(() => {
     (ann, bo) = (invited("ann"), invited("bo"))

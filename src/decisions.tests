@@ -155,7 +155,8 @@ test "someone is stopped if a colleague takes off the same screw while they type
   })
 }
 
-test "or takes it off the item's other fixing" with scenarios, test_tabs {
+test "someone is stopped if a colleague takes screws off the item's other fixing while they type"
+    with scenarios, test_tabs {
   play(() => {
     (ann, bo) = (invited("ann"), invited("bo"))
     screws = ann.send(Server.items.carry_in("M4 screw", :part, 8))
@@ -443,7 +444,8 @@ test "screws aren't counted out twice while an earlier save waits" with scenario
   })
 }
 
-test "nor while a confirmation waits, even of the same item" with scenarios, test_tabs {
+test "screws aren't counted out twice while a confirmation of the same item waits"
+    with scenarios, test_tabs {
   play(() => {
     (ann, bo) = (invited("ann"), invited("bo"))
     screws = ann.send(Server.items.carry_in("M4 screw", :part, 5))
@@ -464,7 +466,7 @@ test "nor while a confirmation waits, even of the same item" with scenarios, tes
   })
 }
 
-test "nor are shims found or fixed twice" with scenarios, test_tabs {
+test "shims aren't found or fixed twice while an earlier save waits" with scenarios, test_tabs {
   is_a_find = each(true, false)
   play(() => {
     (ann, bo) = (invited("ann"), invited("bo"))
@@ -526,7 +528,8 @@ test "a lead who signs in again is stopped once for what changed meanwhile"
   })
 }
 
-test "so is someone whose dialog was open over a sign-in" with scenarios, test_tabs {
+test "someone whose dialog was open over a sign-in is stopped for what changed meanwhile"
+    with scenarios, test_tabs {
   is_counting = each(true, false)
   play(() => {
     (ann, bo) = (invited("ann"), invited("bo"))
@@ -590,7 +593,7 @@ test "after a restore, a yes doesn't confirm another part" with scenarios, test_
   })
 }
 
-test "nor does a signature go to another sheet" with scenarios, test_tabs {
+test "after a restore, a signature doesn't go to another sheet" with scenarios, test_tabs {
   has_caught_up = each(true, false)
   play(() => {
     (ann, lena) = (invited("ann"), invited("lena", :lead))

@@ -98,6 +98,20 @@ test "a sign that loses the server stops saying clear, and then recovers"
   })
 }
 
+test "a technician withdraws the clearance, and the door sign changes" with scenarios, test_tabs {
+  play(() => {
+    _ = sign_as(invited("lena", :lead))
+    (tab, door) = (invited("ann").open_tab("/"), open_tab("/door"))
+    tab.click("Withdraw clearance")
+    tab.type("Why?", "I can't find my pen")
+    tab.click("Withdraw it")
+    expect headline(tab) == "Not signed"
+    expect becomes_true(3s, () => headline(door) == "Not signed")
+  })
+}
+
+// ## Going back
+
 test "going back to an old screen doesn't revive a stale clearance" with scenarios, test_tabs {
   play(() => {
     lena = invited("lena", :lead)
@@ -114,19 +128,7 @@ test "going back to an old screen doesn't revive a stale clearance" with scenari
   })
 }
 
-test "a technician withdraws the clearance, and the door sign changes" with scenarios, test_tabs {
-  play(() => {
-    _ = sign_as(invited("lena", :lead))
-    (tab, door) = (invited("ann").open_tab("/"), open_tab("/door"))
-    tab.click("Withdraw clearance")
-    tab.type("Why?", "I can't find my pen")
-    tab.click("Withdraw it")
-    expect headline(tab) == "Not signed"
-    expect becomes_true(3s, () => headline(door) == "Not signed")
-  })
-}
-
-test "nor does going back on a stalled network, after seeing it canceled"
+test "going back on a stalled network doesn't revive a clearance that was seen to be canceled"
     with scenarios, test_tabs {
   (address, away) = (each("/", "/clearances/1"), each(css(".lamp"), "Log"))
   play(() => {
@@ -145,7 +147,8 @@ test "nor does going back on a stalled network, after seeing it canceled"
   })
 }
 
-test "nor does going back, offline, to a screen that said it stands" with scenarios, test_tabs {
+test "going back, offline, to a screen that said a clearance stands doesn't revive it"
+    with scenarios, test_tabs {
   (address, ending) = (each("/clearances", "/clearances/1"), each("Replaced", "Withdrawn"))
   play(() => {
     lena = invited("lena", :lead)
@@ -248,7 +251,7 @@ test "a sign that's in touch goes on following the count when the clocks are set
   })
 }
 
-// ## News that's old when it arrives
+// ## Answers that are old when they arrive
 
 fn lose_every_call(tab: BrowserTab) {
   tab.set_network(:lost_request(test_server.every_time), only: "/_calls/", optional: true)
@@ -284,7 +287,7 @@ fn prompt_a_call(door: BrowserTab, prompt: Prompt) {
   }
 }
 
-test "however late its last news comes, no screen says clear ten seconds after that has ended"
+test "however late its last answer comes, no screen says clear ten seconds after a withdrawal"
     with scenarios, test_tabs {
   set_time_limit(5m)
   (prompt, is_signed_in) = (each(Prompt.all), each(true, false))

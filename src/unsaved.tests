@@ -126,7 +126,8 @@ test "whichever entry can't be saved, and for whatever reason, that clearance ne
   })
 }
 
-test "a disk that hangs doesn't keep the door saying clear either" with scenarios, test_tabs {
+test "a withdrawal that meets a hanging disk doesn't leave the door saying clear"
+    with scenarios, test_tabs {
   play(() => {
     (ann, lena, guest) = (invited("ann"), invited("lena", :lead), invited("guest", :observer))
     _ = sign_as(lena)
@@ -147,7 +148,7 @@ test "a disk that hangs doesn't keep the door saying clear either" with scenario
   })
 }
 
-test "nobody outside the crew ends a clearance that way, and nor does a save that's no entry"
+test "a bad disk ends no clearance for an outsider's try, or for a save that's no entry"
     with scenarios, test_tabs {
   set_time_limit(2m)
   is_full = each(true, false)
@@ -171,7 +172,7 @@ test "nobody outside the crew ends a clearance that way, and nor does a save tha
   })
 }
 
-test "a refusal that's for the person to put right ends nothing" with scenarios, test_tabs {
+test "a refusal that's for the person to put right ends no clearance" with scenarios, test_tabs {
   play(() => {
     (ann, lena) = (invited("ann"), invited("lena", :lead))
     clear_with_screws(ann, lena)
@@ -182,7 +183,7 @@ test "a refusal that's for the person to put right ends nothing" with scenarios,
   })
 }
 
-test "nor does a slow disk or a bad network end the clearance that's being signed"
+test "a slow disk or a bad network doesn't end the clearance that's being signed"
     with scenarios, test_tabs {
   set_time_limit(2m)
   (delay, trouble) = (each(0s, 3s), each(0..=5))
@@ -209,7 +210,7 @@ test "nor does a slow disk or a bad network end the clearance that's being signe
 
 const warning = "Clearance 1 ended when an entry couldn't be saved. Ask the crew what's missing from the log before signing again."
 
-test "the screens say why, each time that the disk fills" with scenarios, test_tabs {
+test "each time that a full disk ends a clearance, the screens say why" with scenarios, test_tabs {
   play(() => {
     (ann, lena) = (invited("ann"), invited("lena", :lead))
     door = open_tab("/door")
@@ -250,7 +251,7 @@ test "a server that stops before it has room still ends the clearance" with scen
   })
 }
 
-test "however many try at once, the clearance is ended once, and the next one stands"
+test "however many meet a full disk at once, the clearance is ended once, and the next one stands"
     with scenarios {
   play(() => {
     (crew, lena) = (["ann", "bo", "cy"].map(name => invited(name)), invited("lena", :lead))
