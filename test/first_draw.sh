@@ -3,26 +3,9 @@
 # take that drawing down, so it mustn't say that the tunnel is clear.
 set -eu
 
-ADMIN_EMAIL=admin@example.com ADMIN_PASSWORD=a-long-password SMTP=log \
-  timeout 60 "$PROGRAM" >log 2>&1 &
-server=$!
-trap 'kill $server; wait' EXIT
+export ADMIN_EMAIL=admin@example.com ADMIN_PASSWORD=a-long-password
+. "$(dirname "$0")/data/serve.sh"
 
-await_log() {
-  for _ in $(seq 200); do
-    if grep -q "$1" log; then return; fi
-    sleep 0.1
-  done
-  cat log
-  exit 1
-}
-
-call() {
-  curl -fsS -b cookies -c cookies -H content-type:application/json -H "origin: $URL" \
-    "$URL/_calls/$1" -d "$2" >reply
-}
-
-await_log '^ready'
 call account/sign_in '{"email":"admin@example.com","password":"a-long-password"}'
 call people/invite '{"name":"Lena","email":"lena@example.com","role":"lead"}'
 await_log 'http://.*#'
@@ -30,8 +13,7 @@ code=$(sed -n 's|.*http://.*#\([[:alnum:]_.-]*\).*|\1|p' log)
 call reset/set_password '{"code":"'"$code"'","password":"a-long-password"}'
 call account/sign_in '{"email":"lena@example.com","password":"a-long-password"}'
 call clearances/sheet '{}'
-version=$(sed 's/.*"version":\({[^}]*}\).*/\1/' reply)
-call clearances/sign '{"seen":'"$version"',"purpose":"Run 1"}'
+call clearances/sign '{"seen":'"$(version)"',"purpose":"Run 1"}'
 
 # Fetches a screen, with any further arguments for curl.
 expect_not_clear() {
