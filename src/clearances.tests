@@ -104,6 +104,22 @@ test "the sheet shows each item's sum, and offers only a lead the pen" with scen
   })
 }
 
+test "the form for signing warns of a withdrawal, but not of an ordinary entry"
+    with scenarios, test_tabs {
+  play(() => {
+    (ann, lena) = (invited("ann"), invited("lena", :lead))
+    _ = sign_as(lena)
+    take_out(ann, ann.send(Server.items.carry_in("Torch", :tool, 1)), 1)
+    tab = lena.open_tab("/sheet")
+    expect tab.is_visible("Sign the clearance") and tab.count(css("form .alert")) == 0
+
+    _ = sign_as(lena)
+    ann.send(Server.clearances.withdraw("Rattle"))
+    wait(3s)
+    expect tab.texts(css("form .alert")) == ["ann withdrew clearance 2: “Rattle”"]
+  })
+}
+
 test "an observer sees how each clearance ended, and its count as signed"
     with scenarios, test_tabs {
   play(() => {

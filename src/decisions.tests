@@ -11,8 +11,9 @@ import ./helpers/accounts { invited, sign_in_by_form, signed_in }
 import ./helpers/backups { back_up, restore }
 import ./helpers/screens { carry_in_by_form, counted_out, new_name, record_name, restart_warning }
 import ./helpers/work {
-  confirm_as, count_of, find_as, fit, give_up, last_entry, lose_screws, oldest_seen_by,
-  remove_model_as, rename, report, scatter, seen_by, sheet_of, sign_as, standing, take_out, walk,
+  confirm_as, count_of, find_as, fit, fixing_seen_by, give_up, last_entry, lose_screws,
+  oldest_seen_by, remove_model_as, rename, report, scatter, seen_by, sheet_of, sign_as, standing,
+  take_out, walk,
 }
 import ./items
 import ./main { play }
@@ -304,6 +305,58 @@ test "a correction stops a confirmation once, but not a sending back" with scena
   })
 }
 
+test "a colleague's count stops someone once, even fifteen minutes later"
+    with scenarios, test_tabs {
+  play(() => {
+    (ann, bo) = (invited("ann"), invited("bo"))
+    screws = ann.send(Server.items.carry_in("M4 screw", :part, 6))
+    tab = ann.open_tab("/")
+    take_out(bo, screws, 2)
+    wait(15m)
+    tab.click("Carry out M4 screw")
+    tab.type(counted_out, "2")
+    tab.click("Record as out")
+    expect tab.has_text(css("dialog"), "count has changed") and count_of(ann, screws).out() == 2
+    tab.click("Record as out")
+    expect count_of(ann, screws).out() == 4
+  })
+}
+
+test "someone's own count on another screen stops them once, if this one hasn't shown it"
+    with scenarios, test_tabs {
+  play(() => {
+    ann = invited("ann")
+    screws = ann.send(Server.items.carry_in("M4 screw", :part, 6))
+    tablet = ann.open_tab("/")
+    tablet.click("Carry out M4 screw")
+    tablet.type(counted_out, "2")
+    tablet.set_network(:offline)
+    take_out(signed_in("ann"), screws, 2)
+    tablet.click("Record as out")
+    reconnect(tablet)
+    expect tablet.has_text(css("dialog"), "count has changed") and count_of(ann, screws).out() == 2
+    tablet.click("Record as out")
+    expect count_of(ann, screws).out() == 4
+  })
+}
+
+test "someone who confirms a fixing just after a colleague is told that it's been done"
+    with scenarios, test_tabs {
+  play(() => {
+    (ann, bo, cy) = (invited("ann"), invited("bo"), invited("cy"))
+    (_, flap) = fit(ann, "M4 screw", 4)
+    tab = bo.open_tab("/")
+    begin(:confirm, tab)
+    tab.set_network(:offline)
+    confirm_as(cy, flap)
+    expect not is_accepted(:confirm, tab, ann, reconnects: true)
+    expect tab.is_visible(
+      "Someone has already confirmed that. If it isn't secure, take it off the model."
+    )
+    expect fixing_seen_by(ann, flap).value.confirmed?.name == "cy" and last_entry(ann) == 3
+  })
+}
+
 // ## What a lead vouches for
 
 test "a lead is stopped, and shown why, if someone withdraws while they type"
@@ -567,6 +620,26 @@ test "a lead whose sheet was open across a restart is stopped once" with scenari
     expect not is_accepted(:sign, tab, lena) and tab.has_text(css("form"), "has changed since")
     wait(3s)
     expect is_accepted(:sign, tab, lena) and standing() == 2
+  })
+}
+
+test "a restart stops a sending back and a check once, and each says why"
+    with scenarios, test_tabs {
+  play(() => {
+    (ann, bo, cy) = (invited("ann"), invited("bo"), invited("cy"))
+    _ = (fit(ann, "M4 screw", 4), ann.send(Server.searches.open("Rattle")))
+    (his, hers) = (bo.open_tab("/"), cy.open_tab("/"))
+    begin(:send_back, his)
+    begin(:check, hers)
+    start([])
+
+    expect not is_accepted(:send_back, his, ann, reconnects: true)
+    expect his.is_visible("The server has restarted. See what's waiting, and try again.")
+    expect not is_accepted(:check, hers, ann, reconnects: true)
+    expect hers.is_visible("The server has restarted. See which searches are open, and try again.")
+    expect last_entry(ann) == 3
+    expect is_accepted(:send_back, his, ann) and is_accepted(:check, hers, ann)
+    expect last_entry(ann) == 5
   })
 }
 

@@ -3,9 +3,9 @@ import test_tabs { css }
 import server/scenarios { TestClient, becomes_true, wait }
 import ../share/count { Count }
 import ./helpers/accounts { invited, signed_in }
-import ./helpers/screens { column }
+import ./helpers/screens { column, explanation, headline }
 import ./helpers/work {
-  confirm_as, count_of, fit, fixing_seen_by, oldest_seen_by, remove_model_as, seen_by,
+  confirm_as, count_of, fit, fixing_seen_by, oldest_seen_by, remove_model_as, seen_by, sign_as,
   start_seen_by, take_out,
 }
 import ./main { play }
@@ -153,5 +153,24 @@ test "the model's screen lists what's confirmed, until it's taken off or leaves"
     expect leading.is_visible("Nothing has been confirmed as fixed.")
     leading.click("Tunnel")
     expect leading.texts(css(".balance dd")) == ["6", "5", "0", "1"]
+  })
+}
+
+test "whoever fixed a tool takes it off again, which cancels the clearance"
+    with scenarios, test_tabs {
+  play(() => {
+    (ann, bo, lena) = (invited("ann"), invited("bo"), invited("lena", :lead))
+    clamps = ann.send(Server.items.carry_in("Clamp", :tool, 2))
+    confirm_as(bo, ann.send(Server.fixings.fix(seen_by(ann, clamps), 2, "Sting")))
+    _ = sign_as(lena)
+    tab = ann.open_tab("/model")
+    tab.click("Take off Clamp, Sting")
+    tab.type("How many did you take off?", "2")
+    tab.click("Record as loose")
+    expect tab.is_visible("Nothing has been confirmed as fixed.")
+
+    tab.click("Tunnel")
+    expect headline(tab) == "Not clear" and explanation(tab) == "2 pieces are loose inside."
+    expect tab.is_visible("Clearance 1 was canceled when ann took off “Clamp”.")
   })
 }

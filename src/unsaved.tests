@@ -10,7 +10,7 @@ import ./fixings
 import ./helpers/accounts { id_of, invited, signed_in }
 import ./helpers/screens { carry_in_by_form, column, explanation, headline }
 import ./helpers/work {
-  confirm_as, give_up, lose_screws, oldest_seen_by, seen_by, sign_as, take_out,
+  confirm_as, give_up, last_entry, lose_screws, oldest_seen_by, seen_by, sign_as, take_out,
 }
 import ./history
 import ./items
@@ -169,6 +169,24 @@ test "a bad disk ends no clearance for an outsider's try, or for a save that's n
     expect not becomes_true(15s, () => not says_clear(door))
     set_disk_fault(:ok)
     expect not becomes_true(15s, () => not says_clear(door))
+  })
+}
+
+test "an entry that can't be saved while no clearance stands doesn't end the next one"
+    with scenarios, test_tabs {
+  play(() => {
+    (ann, lena, door) = (invited("ann"), invited("lena", :lead), open_tab("/door"))
+    set_disk_fault(:full)
+    expect ann.post_call(Server.items.carry_in("Torch", :tool, 1)).status() == 507
+    wait(10s)
+    expect headline(door) == "Not signed"
+
+    set_disk_fault(:ok)
+    wait(3s)
+    expect last_entry(ann) == 0
+    _ = sign_as(lena)
+    wait(1m)
+    expect headline(door) == "Clear" and last_entry(ann) == 1
   })
 }
 

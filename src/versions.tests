@@ -3,6 +3,7 @@
 import calls { Seen }
 import tasks
 import server/scenarios
+import ../share/count { Count }
 import ./clearances
 import ./helpers/accounts { invited }
 import ./helpers/work {
@@ -11,7 +12,6 @@ import ./helpers/work {
 import ./items
 import ./main { play }
 import ./searches
-import ../share/count { Count }
 
 test "three people record the same two screws at once, and they count once" with scenarios {
   play(() => {
