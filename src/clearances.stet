@@ -10,6 +10,7 @@ import ./history { ShownEntry }
 import ./news { News }
 import ./searches { ShownSearch }
 import ./state { Clearance, SheetLine, State }
+import ./versions { SheetVersion }
 
 pub data SheetRow {
   item_id: Int,
@@ -27,9 +28,6 @@ pub data SheetRow {
 }
 
 pub SheetRow is fields.Fields
-
-// This stands for the whole sheet, so it's what a lead signs against.
-pub data SheetVersion { start: Text, last_entry: Int }
 
 pub data Sheet {
   rows: List<SheetRow>,
@@ -172,10 +170,7 @@ export mutation sign(
   claim if succeeds { db.standing_clearance() == result }
 
   state.permit(user.role, :lead)
-  seen.check_unchanged(
-    SheetVersion { start: news.this_start(), last_entry: db.entry_count(user) },
-    message: "The count has changed since it was shown. Check it again before you sign.",
-  )
+  versions.check_sheet(db, user, seen)
   db.sign(tx, purpose)
 }
 

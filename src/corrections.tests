@@ -12,6 +12,7 @@ import ./helpers/work {
 }
 import ./items
 import ./main { play }
+import ./versions { ItemVersion }
 import ./searches
 
 test "a corrected name is on the first screen and the sheet, and the log finds it by either"
@@ -111,7 +112,7 @@ test "only the crew correct a name, and only to a different one" with scenarios 
     }
 
     expect anonymous().post_call(call).status() == 401
-    unknown = Seen.of(items.Version { ..seen_by(ann, torch).value, item_id: 2 })
+    unknown = Seen.of(ItemVersion { ..seen_by(ann, torch).value, item_id: 2 })
     expect ann.send(Server.items.correct_name(unknown, "Torch")) fails e and e.kind is :not_found
     expect last_entry(ann) == 1
 

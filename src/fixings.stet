@@ -3,55 +3,18 @@ import calls { Seen }
 import fields
 import server/backend { Tx, User }
 import ../share/inputs { Location, Quantity, Reason }
-import ./account { Signature }
-import ./items { Version }
+import ./items
 import ./news { News }
-import ./state { Fixing, State }
-
-pub data ShownFixing {
-  key id: Int,
-  item_id: Int,
-  name: Text,
-  quantity: Int,
-  location: Text,
-  fixed: Signature,
-  confirmed: Signature?,
-}
-
-pub ShownFixing is fields.Fields
-
-fn shown(db: State, user: User, id: Int, fixing: Fixing) -> ShownFixing {
-  claim if succeeds { result.id == id and result.quantity == fixing.quantity }
-
-  ShownFixing {
-    id,
-    item_id: fixing.item_id,
-    name: db.item_name(user, fixing.item_id),
-    quantity: fixing.quantity,
-    location: fixing.location,
-    fixed: account.signature(db, fixing.fixed),
-    confirmed: fixing.confirmed.map(stamp => account.signature(db, stamp)),
-  }
-}
-
-spec fn lists_every_fixing(listed: [ShownFixing], db: State) -> Bool {
-  every id: Int {
-    if db.saved_fixing(id) is some(fixing) {
-      listed.any(it => it.id == id and it.quantity == fixing.quantity)
-    }
-  }
-}
+import ./shown_fixings { ShownFixing, lists_every_fixing }
+import ./state { State }
+import ./versions { FixingVersion, ItemVersion, WaitingVersion }
 
 // Oldest first, whether they've been confirmed or not.
 export query list(user: User, db: State) -> List<ShownFixing> {
   claim if succeeds { lists_every_fixing(result, db) }
 
-  db.all_fixings(user).map(((id, fixing)) => shown(db, user, id, fixing))
+  shown_fixings.all(db, user)
 }
-
-// A fixing as a screen showed it. Its item may have another fixing that looks just the same, so any
-// entry about the item gives it a new version.
-pub data FixingVersion { id: Int, item: Version }
 
 pub data ListedFixing { fixing: ShownFixing, version: FixingVersion }
 
@@ -59,27 +22,18 @@ pub ListedFixing is fields.Fields
 
 pub data Model { listed: List<ListedFixing>, news: News }
 
-fn version(db: State, user: User, start: Str, id: Int, item_id: Int) -> FixingVersion {
-  FixingVersion { id, item: items.version_of(start, item_id, db.item(user, item_id)) }
-}
-
+// The same list, with what a page needs to decide on each fixing.
 export query model(user: User, db: State) -> Model {
-  claim if succeeds {
-    every id: Int {
-      if db.saved_fixing(id) is some(saved) {
-        result.listed.any(it => it.fixing.id == id and it.fixing.quantity == saved.quantity)
-      }
-    }
-  }
+  claim if succeeds { lists_every_fixing(result.listed.map(it => it.fixing), db) }
 
   start = news.this_start()
-  Model {
-    listed: db.all_fixings(user).map(((id, fixing)) => ListedFixing {
-      fixing: shown(db, user, id, fixing),
-      version: version(db, user, start, id, fixing.item_id),
-    }),
-    news: news.of_tunnel(db, user, start),
+  var listed = List<ListedFixing>()
+  for fixing in take shown_fixings.all(db, user) {
+    version = versions.of_fixing(db, user, start, fixing.id, fixing.item_id)
+    listed.push(ListedFixing { fixing, version })
   }
+
+  Model { listed, news: news.of_tunnel(db, user, start) }
 }
 
 // Returns the new fixing's id.
@@ -87,7 +41,7 @@ export mutation fix(
   user: User,
   edit db: State,
   edit tx: Tx,
-  seen: Seen<Version>,
+  seen: Seen<ItemVersion>,
   quantity: Quantity,
   location: Location,
 ) -> Int {
@@ -96,7 +50,9 @@ export mutation fix(
     db.has_moved(old db, seen.value.item_id, quantity, :loose, :awaiting)
   }
 
-  db.fix(tx, items.unchanged_item(db, user, news.this_start(), seen), quantity, location)
+  state.permit(user.role, :record)
+  versions.check_item(db, user, seen)
+  db.fix(tx, seen.value.item_id, quantity, location)
 }
 
 export mutation confirm(user: User, edit db: State, edit tx: Tx, seen: Seen<ShownFixing>) {
@@ -110,34 +66,26 @@ export mutation confirm(user: User, edit db: State, edit tx: Tx, seen: Seen<Show
   }
 
   state.permit(user.role, :record)
-  id = seen.value.id
-
-  // The ledger has its own words for a fixing that someone else has just confirmed.
-  seen.check_unchanged(
-    ShownFixing { ..shown(db, user, id, db.fixing(user, id)), confirmed: seen.value.confirmed },
-    message: "That fixing has changed since it was shown. See what's waiting, and try again.",
-  )
-  db.confirm(tx, id)
+  versions.check_confirmation(db, user, seen)
+  db.confirm(tx, seen.value.id)
 }
 
-// A fixing can't be edited while it waits, and no id is used twice in one start. So this says which
-// pieces were seen, even if their name has been corrected.
-pub data FixingId { start: Text, id: Int }
-
-export mutation send_back(edit db: State, edit tx: Tx, seen: Seen<FixingId>, reason: Reason) {
+export mutation send_back(
+  user: User,
+  edit db: State,
+  edit tx: Tx,
+  seen: Seen<WaitingVersion>,
+  reason: Reason,
+) {
   claim if succeeds {
     news.is_this_start(seen.value.start)
       and (old db).saved_fixing(seen.value.id) is some(it)
       and db.has_moved(old db, it.item_id, it.quantity, :awaiting, :loose)
   }
 
-  state.permit(tx.role, :record)
-  id = seen.value.id
-  seen.check_unchanged(
-    FixingId { start: news.this_start(), id },
-    message: "The server has restarted. See what's waiting, and try again.",
-  )
-  db.send_back(tx, id, reason)
+  state.permit(user.role, :record)
+  versions.check_waiting(seen)
+  db.send_back(tx, seen.value.id, reason)
 }
 
 export mutation take_off(
@@ -158,12 +106,8 @@ export mutation take_off(
   }
 
   state.permit(user.role, :record)
-  id = seen.value.id
-  seen.check_unchanged(
-    version(db, user, news.this_start(), id, db.fixing(user, id).item_id),
-    message: items.count_has_changed,
-  )
-  db.take_off(tx, id, quantity)
+  versions.check_fixing(db, user, seen)
+  db.take_off(tx, seen.value.id, quantity)
 }
 
 export mutation remove_model(
@@ -175,6 +119,6 @@ export mutation remove_model(
   claim if succeeds { lists_every_fixing(seen.value, old db) }
 
   state.permit(user.role, :lead)
-  seen.check_unchanged(list(user, db))
+  versions.check_model(db, user, seen)
   db.remove_model(tx)
 }

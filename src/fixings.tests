@@ -10,8 +10,8 @@ import ./helpers/work {
 }
 import ./main { play }
 
-fn id_seen_by(person: TestClient, id: Int) -> Seen<FixingId> {
-  Seen.of(FixingId { start: start_seen_by(person), id })
+fn id_seen_by(person: TestClient, id: Int) -> Seen<WaitingVersion> {
+  Seen.of(WaitingVersion { start: start_seen_by(person), id })
 }
 
 test "nobody confirms their own fixing, whatever their role" with scenarios {

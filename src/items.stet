@@ -7,6 +7,7 @@ import ../share/inputs { ItemName, Kind, Location, Note, Quantity }
 import ./account { Signature }
 import ./news { News }
 import ./state { Item, State }
+import ./versions { ItemVersion }
 
 pub data ShownItem {
   key id: Int,
@@ -15,7 +16,7 @@ pub data ShownItem {
   kind: Kind,
   brought: Signature,
   count: Count,
-  version: Version,
+  version: ItemVersion,
   news: News,
 }
 
@@ -33,7 +34,7 @@ pub fn shown(db: State, user: User, start: Str, id: Int, item: Item) -> ShownIte
     kind: item.kind,
     brought: account.signature(db, item.brought),
     count: item.count,
-    version: version_of(start, id, item),
+    version: versions.of_item(start, id, item),
     news: news.of_item(db, user, start, id),
   }
 }
@@ -87,51 +88,28 @@ export mutation carry_in(
   db.carry_in(tx, name, kind, quantity)
 }
 
-// An item as a screen showed it. Every entry about the item gives it a new version, and so does a
-// start of the server.
-pub data Version { start: Text, item_id: Int, last_entry: Int }
-
-pub fn version_of(start: Str, item_id: Int, item: Item) -> Version {
-  Version { start, item_id, last_entry: item.last_entry }
+// Whether this person may make an entry for the item, going by what they were shown.
+spec fn may_decide(db: State, user: User, tx: Tx, seen: ItemVersion) -> Bool {
+  state.is_crew(user.role) and state.is_crew(tx.role) and seen.is_current(db)
 }
 
-// Whether this person may move that many pieces out of `source`, going by what they were shown.
+// Whether they may also move that many of its pieces out of `source`.
 pub spec fn may_count(
   db: State,
   user: User,
   tx: Tx,
-  seen: Version,
+  seen: ItemVersion,
   quantity: Int,
   source: Place,
 ) -> Bool {
-  state.is_crew(user.role)
-    and state.is_crew(tx.role)
-    and news.is_this_start(seen.start)
-    and db.last_entry_about(seen.item_id) == seen.last_entry
-    and quantity <= db.pieces(seen.item_id, source)
-}
-
-pub const count_has_changed =
-  "This item's count has changed since it was shown, or its name has. Check it, and try again."
-
-// Returns the item's number, unless it has had a new version since it was shown. Otherwise
-// two people could each record the same two screws of four, and the item would balance with two
-// inside.
-pub fn unchanged_item(db: State, user: User, start: Str, seen: Seen<Version>) -> Int {
-  state.permit(user.role, :record)
-  item_id = seen.value.item_id
-  seen.check_unchanged(
-    version_of(start, item_id, db.item(user, item_id)),
-    message: count_has_changed,
-  )
-  item_id
+  may_decide(db, user, tx, seen) and quantity <= db.pieces(seen.item_id, source)
 }
 
 export mutation carry_out(
   user: User,
   edit db: State,
   edit tx: Tx,
-  seen: Seen<Version>,
+  seen: Seen<ItemVersion>,
   quantity: Quantity,
   note: Note,
 ) {
@@ -140,14 +118,16 @@ export mutation carry_out(
     db.has_moved(old db, seen.value.item_id, quantity, :loose, :outside)
   }
 
-  db.carry_out(tx, unchanged_item(db, user, news.this_start(), seen), quantity, note)
+  state.permit(user.role, :record)
+  versions.check_item(db, user, seen)
+  db.carry_out(tx, seen.value.item_id, quantity, note)
 }
 
 export mutation report_still_inside(
   user: User,
   edit db: State,
   edit tx: Tx,
-  seen: Seen<Version>,
+  seen: Seen<ItemVersion>,
   quantity: Quantity,
   note: Note,
 ) {
@@ -156,14 +136,16 @@ export mutation report_still_inside(
     db.has_moved(old db, seen.value.item_id, quantity, :outside, :loose)
   }
 
-  db.report_still_inside(tx, unchanged_item(db, user, news.this_start(), seen), quantity, note)
+  state.permit(user.role, :record)
+  versions.check_item(db, user, seen)
+  db.report_still_inside(tx, seen.value.item_id, quantity, note)
 }
 
 export mutation report_turned_up(
   user: User,
   edit db: State,
   edit tx: Tx,
-  seen: Seen<Version>,
+  seen: Seen<ItemVersion>,
   quantity: Quantity,
   location: Location,
 ) {
@@ -172,24 +154,27 @@ export mutation report_turned_up(
     db.has_moved(old db, seen.value.item_id, quantity, :not_found, :loose)
   }
 
-  db.report_turned_up(tx, unchanged_item(db, user, news.this_start(), seen), quantity, location)
+  state.permit(user.role, :record)
+  versions.check_item(db, user, seen)
+  db.report_turned_up(tx, seen.value.item_id, quantity, location)
 }
 
-// It's allowed just when a count of no pieces would be, and the name is a new one.
 export mutation correct_name(
   user: User,
   edit db: State,
   edit tx: Tx,
-  seen: Seen<Version>,
+  seen: Seen<ItemVersion>,
   name: ItemName,
 ) {
   spec item_id = seen.value.item_id
   claim succeeds
-    == (may_count(old db, user, tx, seen.value, 0, :loose) and not (old db).goes_by(item_id, name))
+    == (may_decide(old db, user, tx, seen.value) and not (old db).goes_by(item_id, name))
   claim if succeeds { db.has_corrected(old db, item_id, name) }
 
   // Whatever is still inside, a new name can't make it count as gone.
   claim every id: Int, place: Place { db.pieces(id, place) == (old db).pieces(id, place) }
 
-  db.correct_name(tx, unchanged_item(db, user, news.this_start(), seen), name)
+  state.permit(user.role, :record)
+  versions.check_item(db, user, seen)
+  db.correct_name(tx, seen.value.item_id, name)
 }

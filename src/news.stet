@@ -11,7 +11,7 @@ pub type Start { id: Text }
 
 pub fn Start.new() -> Start { Start { id: codec.hex(Random.bytes(8)) } }
 
-// A proof can't see into a port, so each export calls this once, and passes on the answer.
+// A proof can't see into a port, so a request calls this once, and passes on the answer.
 pub fn this_start() -> Text { copy Given<Start>.get().id }
 
 pub spec fn is_this_start(start: Str) -> Bool {

@@ -7,9 +7,10 @@ import ../share/count { Count }
 import ../share/inputs { Location, Quantity, Reason }
 import ./account { Signature }
 import ./history { ShownEntry }
-import ./items { Version }
+import ./items
 import ./news { News }
 import ./state { Check, Pieces, Search, State }
+import ./versions { ItemVersion, SearchVersion }
 
 pub data Sought { item_id: Int, name: Text, brought_by: Text, quantity: Int }
 
@@ -81,9 +82,6 @@ fn sought(db: State, user: User, pieces: Pieces, as_of: Int) -> Sought {
   }
 }
 
-// A search as a screen showed it. A check changes no count, so it doesn't give it a new version.
-pub data SearchVersion { start: Text, number: Int, item: Version? }
-
 // An open search, with its item's count as it is now.
 pub data OpenSearch {
   search: ShownSearch,
@@ -153,7 +151,7 @@ export mutation report_missing(
   user: User,
   edit db: State,
   edit tx: Tx,
-  seen: Seen<Version>,
+  seen: Seen<ItemVersion>,
   quantity: Quantity,
   reason: Reason,
 ) -> Int {
@@ -162,28 +160,9 @@ export mutation report_missing(
     db.is_open(result) and db.has_moved(old db, seen.value.item_id, quantity, :loose, :missing)
   }
 
-  db.open_search(
-    tx,
-    Pieces { item_id: items.unchanged_item(db, user, news.this_start(), seen), quantity },
-    reason,
-  )
-}
-
-// Whether there's been no start, and no entry about the search's item, since it was shown like
-// this.
-spec fn is_current(db: State, seen: SearchVersion) -> Bool {
-  news.is_this_start(seen.start)
-    and db.saved_search(seen.number) is some(search)
-    and if search.sought is some(it) { db.last_entry_about(it.item_id) == seen.item?.last_entry }
-}
-
-// Returns the search's number, unless its item's count has changed since it was shown.
-fn unchanged_search(db: State, user: User, start: Str, seen: Seen<SearchVersion>) -> Int {
-  number = seen.value.number
-  item = db.search(user, number).sought
-    .map(it => items.version_of(start, it.item_id, db.item(user, it.item_id)))
-  seen.check_unchanged(SearchVersion { start, number, item }, message: items.count_has_changed)
-  number
+  state.permit(user.role, :record)
+  versions.check_item(db, user, seen)
+  db.open_search(tx, Pieces { item_id: seen.value.item_id, quantity }, reason)
 }
 
 export mutation find(
@@ -196,18 +175,19 @@ export mutation find(
 ) {
   spec number = seen.value.number
   claim if succeeds {
-    is_current(old db, seen.value)
+    seen.value.is_current(old db)
       and db.missing_in(number) == (old db).missing_in(number) - quantity
   }
 
   state.permit(user.role, :record)
-  db.find(tx, unchanged_search(db, user, news.this_start(), seen), quantity, location)
+  versions.check_search(db, user, seen)
+  db.find(tx, seen.value.number, quantity, location)
 }
 
 // `on_screen` has the numbers of the open searches that the person was shown. A list that's out of
-// date isn't refused, since their check is still good for the searches that it has. But the
-// numbers from another start may now be other searches'.
+// date isn't refused, since their check is still good for the searches that it has.
 export mutation check_area(
+  user: User,
   edit db: State,
   edit tx: Tx,
   area: Area,
@@ -219,11 +199,8 @@ export mutation check_area(
       and db.has_added_check(old db, Check { area, user_id: tx.user_id }, on_screen)
   }
 
-  state.permit(tx.role, :record)
-  if start != news.this_start() {
-    fail calls.invalid("The server has restarted. See which searches are open, and try again.")
-  }
-
+  state.permit(user.role, :record)
+  versions.check_start(start)
   db.check_area(tx, area, on_screen)
 }
 
@@ -235,9 +212,10 @@ export mutation close(
   reason: Reason,
 ) {
   claim if succeeds {
-    is_current(old db, seen.value) and not db.is_open(seen.value.number)
+    seen.value.is_current(old db) and not db.is_open(seen.value.number)
   }
 
   state.permit(user.role, :lead)
-  db.close_search(tx, unchanged_search(db, user, news.this_start(), seen), reason)
+  versions.check_search(db, user, seen)
+  db.close_search(tx, seen.value.number, reason)
 }

@@ -108,7 +108,7 @@ test "a search can't find another's pieces, or go by another item's count" with 
     expect find_as(ann, 1, 2) fails e and e.message.contains("The most it can be is 1.")
     other = Seen.of(SearchVersion { ..search_seen_by(ann, 3).value, number: 1 })
     expect ann.send(Server.searches.find(other, 1, "Fan")) fails e
-      and e.message == items.count_has_changed
+      and e.message == versions.count_has_changed
     expect find_as(ann, ann.send(Server.searches.open("Rattle")), 1) fails e
       and e.message == "That search isn't for an item."
     expect find_as(ann, 5, 1) fails e and e.kind is :not_found

@@ -1,6 +1,5 @@
 // The server refuses a request that was decided on an out-of-date screen, even in a race.
 // decisions.tests has the tests that go through the page.
-import calls { Seen }
 import tasks
 import server/scenarios
 import ../share/count { Count }

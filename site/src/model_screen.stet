@@ -4,8 +4,10 @@ import locale
 import extra/data_table
 import widgets/dialog
 import ../../src/account { Signature }
-import ../../src/fixings { FixingVersion, ShownFixing }
+import ../../src/fixings
 import ../../src/news { News }
+import ../../src/shown_fixings { ShownFixing }
+import ../../src/versions { FixingVersion }
 import ./decisions
 import ./item_parts { CountField, EntryDialog }
 import ./shell { Shell }

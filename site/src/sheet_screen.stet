@@ -2,7 +2,8 @@
 import icons { Icon }
 import router
 import ../../src/account
-import ../../src/clearances { Sheet, SheetVersion }
+import ../../src/clearances { Sheet }
+import ../../src/versions { SheetVersion }
 import ./decisions
 import ./layout { Field }
 import ./search_parts { ClosedSearches }

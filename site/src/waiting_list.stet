@@ -3,8 +3,10 @@ import icons { Icon }
 import widgets/dialog
 import widgets/relative_time { RelativeTime }
 import ../../src/account { Me }
-import ../../src/fixings { FixingId, ShownFixing }
+import ../../src/fixings
 import ../../src/news { News }
+import ../../src/shown_fixings { ShownFixing }
+import ../../src/versions { WaitingVersion }
 import ./decisions
 import ./item_parts { EntryDialog }
 import ./layout { Field }
@@ -19,7 +21,8 @@ pub view WaitingList(waiting: List<ShownFixing>, news: News, me: Me) {
 
 view WaitingCard(fixing: ShownFixing, news: News, me: Me) {
   live confirming = decisions.deciding_on(fixing, news)
-  live sending_back = decisions.deciding_on(FixingId { start: news.start, id: fixing.id }, news)
+  live sending_back =
+    decisions.deciding_on(WaitingVersion { start: news.start, id: fixing.id }, news)
   live what = "{fixing.name} ({fixing.quantity.with_noun("piece", "pieces")})"
   var is_sending_back = false
 

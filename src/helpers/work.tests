@@ -5,15 +5,17 @@ import /share/areas { Area }
 import /share/count { Count, Place }
 import /share/inputs { ItemName, Quantity }
 import ../clearances { Sheet }
-import ../fixings { FixingVersion, ShownFixing }
-import ../items { Version }
-import ../searches { SearchVersion }
+import ../fixings
+import ../items
+import ../searches
+import ../shown_fixings { ShownFixing }
 import ../status
+import ../versions { FixingVersion, ItemVersion, SearchVersion }
 
 // ## Items
 
 // The item as this person's screen would show it now.
-pub fn seen_by(person: TestClient, id: Int) -> Seen<Version> {
+pub fn seen_by(person: TestClient, id: Int) -> Seen<ItemVersion> {
   Seen.of(person.send(Server.items.one(id)).version)
 }
 
