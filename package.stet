@@ -8,10 +8,9 @@ limits src/main.stet
   // `including` lets an operator link a subfolder to another disk, which they name in MORE_DATA.
   may edit ($DATA or data) including $MORE_DATA
   nobody may use saved_state.Tx.skip_proof
-  // So that no route can record a restart.
-  only src/main may use src/state.State.record_restart
-  // Nor an entry that couldn't be saved.
-  only src/unsaved may use src/state.State.record_unsaved_entry
+  // So that no route can end a clearance in nobody's name.
+  only src/endings may use src/state.State.record_ending
+  only src/main may use src/endings.end_for_restart
 
 // The sites that the page may load from or send to. It checks each address against this as it runs (stet doc NEEDS, Pages).
 limits site

@@ -19,3 +19,6 @@ pub table Action  | label: Str         | verb: Str {
   restarted       | "Server restarted" | "restarted, which ended"
   unsaved         | "Entry not saved"  | "couldn't save an entry, which ended"
 }
+
+// Whether it's one of the server's own entries, which end a clearance and are in nobody's name.
+pub fn Action.is_server_ending(self) -> Bool { self is :restarted | :unsaved }

@@ -17,7 +17,7 @@ type Step =
   | unscrew(pick: u8, quantity: Few)
   | wheel_out
   | declare
-  | doubt
+  | take_back
   | restart
   | fail_to_save(is_stale: Bool)
   | lose(pick: u8, quantity: Few)
@@ -164,20 +164,21 @@ fn take_step(edit db: State, edit model: Model, person: Person, step: Step) {
         model.is_signed = true
       }
     }
-    :doubt => {
+    :take_back => {
       expect model.is_signed != (db.withdraw(tx, "Rattle") fails _)
       model.is_signed = false
     }
     :restart => {
       entries = db.log.size() + if model.is_signed { 1 } else { 0 }
-      db.record_restart(tx_of(nobody))
+      db.record_ending(tx_of(nobody), :restart)
       expect db.log.size() == entries
       model.is_signed = false
     }
     :fail_to_save(is_stale) => {
       ends = model.is_signed and not is_stale
       entries = db.log.size() + if ends { 1 } else { 0 }
-      db.record_unsaved_entry(tx_of(nobody), db.clearances.size() - if is_stale { 1 } else { 0 })
+      clearance = db.clearances.size() - if is_stale { 1 } else { 0 }
+      db.record_ending(tx_of(nobody), :unsaved_entry(clearance))
       expect db.log.size() == entries
       if ends { model.is_signed = false }
     }

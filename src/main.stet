@@ -9,39 +9,17 @@ import server/compression
 import server/config
 import server/earlier_pages
 import server/http
-import server/rules
 import server/saved_state
+import ./doubts { Doubts }
+import ./endings
+import ./entry_watch
 import ./news
 import ./people
 import ./routes
 import ./state { database }
-import ./unsaved { Doubts }
 
 // Nobody is answered until any clearance that stood has been ended.
-claim before http.serve { end_standing_clearance returned _ }
-
-// If this fails, the server doesn't start.
-fn end_standing_clearance() {
-  claim if succeeds {
-    state.State.record_restart returned _ or saved_clearance returned none
-  }
-
-  claim if succeeds { saved_state.Database.change never failed }
-
-  // After a crash, a store with no room may refuse even a change that edits nothing.
-  if saved_clearance() is none { return }
-
-  database.change(rules.no_caller(), (db, tx) => {
-    tx.allow_when_full()
-    db.record_restart(tx)
-  })
-}
-
-fn saved_clearance() -> Int? {
-  claim any state.State.standing_clearance(_) returned found { found == result }
-
-  database.state().standing_clearance()
-}
+claim before http.serve { endings.end_for_restart returned _ }
 
 fn main() {
   system.private_file_modes()  // so that this machine's other users can't read what it saves
@@ -51,8 +29,8 @@ fn main() {
   var page = built_page.load()
   with saved_state.Store = database.open(state.store_options),
       Given = settings.give(news.Start()),
-      Doubts = unsaved.Doubt() {
-    end_standing_clearance()
+      Doubts = doubts.Doubt() {
+    endings.end_for_restart()
 
     // After a deploy, a returning visitor then downloads only what has changed in the scripts.
     earlier_pages.remember(edit page, database.upload_folder().path)
@@ -74,7 +52,7 @@ fn main() {
           router.public_page("GET /*", page)
           router.health("/healthz", () => true)
         },
-        order: compression.Gzipped(unsaved.TimingEntries {}),
+        order: compression.Gzipped(entry_watch.TimingEntries {}),
       )
     })
   }

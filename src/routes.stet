@@ -5,6 +5,8 @@ import server/http
 import ./account
 import ./account_mail
 import ./clearances
+import ./endings
+import ./entry_watch
 import ./fixings
 import ./history
 import ./items
@@ -13,7 +15,6 @@ import ./reset
 import ./searches
 import ./state { database }
 import ./status
-import ./unsaved
 
 // To keep one user from filling the server, add `calls_per_tenant` (`stet doc OVERLOAD`).
 pub fn config() -> http.Config {
@@ -22,7 +23,8 @@ pub fn config() -> http.Config {
   }
 }
 
-// A file's add_routes serves its queries and mutations.
+// A file's add_routes serves its queries and mutations. If those make entries in the log, list it
+// in entry_watch.stet too.
 pub fn add(edit router: backend.Router) {
   account.add_routes(edit router)
   clearances.add_routes(edit router)
@@ -35,24 +37,17 @@ pub fn add(edit router: backend.Router) {
   status.add_routes(edit router)
   backend.add_sign_out(edit router, database)
   router.background(() => account_mail.send_links(database))
-  router.background(() => unsaved.save_endings())
-}
-
-// Every mutation in these files makes an entry in the log, and no other does.
-const files_of_entries = ["clearances", "fixings", "items", "searches"]
-
-pub fn makes_an_entry(route: Str, writes: Bool) -> Bool {
-  writes and files_of_entries.any(file => route.starts_with("/_calls/{file}/"))
+  router.background(() => endings.end_for_unsaved_entries())
 }
 
 pub fn error_response(request: backend.Request, failure: error.Error) -> http.Response {
-  unsaved.note_failure(request, failure)
+  entry_watch.note_failure(request, failure)
   backend.error_response(request, failure)
 }
 
 // Says who sent each request.
 pub fn identify(request: backend.Credentials) -> backend.Identity {
   identity = backend.identify(request, database.members())
-  unsaved.note_caller(identity)
+  entry_watch.note_caller(identity)
   identity
 }

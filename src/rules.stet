@@ -38,8 +38,7 @@ pub State is saved_state.Stored {
     is_by_crew = log.all_new_values(
       before.log,
       entry => (entry.stamp, entry.event),
-      ((stamp, event)) => stamp == Stamp(tx)
-        and (is_crew(tx.role) or event is :restarted(_) | :unsaved(_)),
+      ((stamp, event)) => stamp == Stamp(tx) and (is_crew(tx.role) or event.is_server_ending()),
     )
     kept_authors = tx.keeps_rule("an entry names the crew member who made it", is_by_crew)
     proved require kept_authors
@@ -48,7 +47,7 @@ pub State is saved_state.Stored {
     is_by_nobody = log.all_new_values(
       before.log,
       entry => entry.event,
-      event => event is not :restarted(_) | :unsaved(_) or tx.user_id == "",
+      event => not event.is_server_ending() or tx.user_id == "",
     )
     kept_unnamed = tx.keeps_rule("the server's own entries are in nobody's name", is_by_nobody)
     proved require kept_unnamed
@@ -289,6 +288,8 @@ pub State is saved_state.Stored {
 }
 
 pub fn is_crew(rank: Int) -> Bool { rank == Role.technician.rank or rank == Role.lead.rank }
+
+fn Event.is_server_ending(self) -> Bool { self is :restarted(_) | :unsaved(_) }
 
 fn State.is_kept_or_unique(self, old_name: Text?, new_name: Text?) -> Bool {
   key = inputs.name_key(new_name else return true)

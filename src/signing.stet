@@ -68,7 +68,7 @@ pub fn State.sign(edit self, tx: Tx, purpose: Purpose) -> Int {
   number
 }
 
-// A doubt is about the tunnel and not the paperwork, so this withdraws whichever clearance stands,
+// A withdrawal is about the tunnel and not the paperwork, so this ends whichever clearance stands,
 // even one that the person's screen hasn't shown yet.
 pub fn State.withdraw(edit self, tx: Tx, reason: Reason) {
   claim succeeds == (is_crew(tx.role) and (old self).is_clear())
@@ -80,28 +80,31 @@ pub fn State.withdraw(edit self, tx: Tx, reason: Reason) {
   _ = @write(tx, :withdrew(number), reason)
 }
 
-// The rows may be a backup's, or may lack what went in while the server was down, and a start can't
-// tell. So it ends whichever clearance stands.
-pub fn State.record_restart(edit self, tx: Tx) {
-  require tx.user_id == ""
-  claim not @is_clear()
-  claim identical(self, State { ..old self, log: @log })
-  claim @log.size() == old @log.size() + if (old self).is_clear() { 1 } else { 0 }
+// Why the server itself ends a clearance.
+pub type ServerEnding =
+  // The rows may be a backup's, or may lack what went in while the server was down, and a start
+  // can't tell. So it ends whichever clearance stands.
+  | restart
+  // Someone in the crew tried to make an entry while this clearance stood. A lead may have signed
+  // again since, and that clearance is left alone.
+  | unsaved_entry(clearance: Int)
 
-  number = @standing_clearance() else return
-  _ = @write(tx, :restarted(number), "")
-}
-
-// Someone in the crew tried to make an entry while this clearance stood. A lead may have signed
-// again since, and that clearance is left alone.
-pub fn State.record_unsaved_entry(edit self, tx: Tx, clearance: Int) {
+pub fn State.record_ending(edit self, tx: Tx, ending: ServerEnding) {
   require tx.user_id == ""
   spec stood = (old self).standing_clearance()
-  claim @standing_clearance() == if stood == clearance { none } else { stood }
+  spec ends = stood is some(it) and (ending == :restart or ending == :unsaved_entry(it))
+  claim @standing_clearance() == if ends { none } else { stood }
   claim identical(self, State { ..old self, log: @log })
-  claim @log.size() == old @log.size() + if stood == clearance { 1 } else { 0 }
+  claim @log.size() == old @log.size() + if ends { 1 } else { 0 }
 
-  if @standing_clearance() == clearance { _ = @write(tx, :unsaved(clearance), "") }
+  number = @standing_clearance() else return
+  event: Event = match ending {
+    :restart => :restarted(number)
+    :unsaved_entry(clearance) if clearance == number => :unsaved(number)
+    :unsaved_entry(_) => return
+  }
+
+  _ = @write(tx, event, "")
 }
 
 // The items that a lead signs for: all that have a piece inside, and all that have moved since the

@@ -271,21 +271,22 @@ test "a signing or an ending names its own clearance" {
 }
 
 test "the server's own entries are in nobody's name" {
-  expect broken_rule(cleared(), nobody, (db, tx) => db.record_restart(tx)) == ""
-  expect broken_rule(cleared(), nobody, (db, tx) => db.record_unsaved_entry(tx, 1)) == ""
+  expect broken_rule(cleared(), nobody, (db, tx) => db.record_ending(tx, :restart)) == ""
+  expect broken_rule(cleared(), nobody, (db, tx) => db.record_ending(tx, :unsaved_entry(1))) == ""
   (caller, event) = (each("ann", "lena", "guest", "admin"), each(Event.restarted(1), :unsaved(1)))
   expect broken_rule(cleared(), caller, (db, tx) => _ = db.write(tx, event, ""))
     == "the server's own entries are in nobody's name"
 
   // Nor can a caller leave their name off it, or a start put someone's on it.
   rule = "an entry names the crew member who made it"
-  expect broken_rule(cleared(), caller, (db, _) => db.record_restart(tx_of(nobody))) == rule
+  expect broken_rule(cleared(), caller, (db, _) => db.record_ending(tx_of(nobody), :restart))
+    == rule
   expect broken_rule(cleared(), nobody, (db, _) => _ = db.write(tx_of(caller), event, "")) == rule
 }
 
 test "a restart changes no count" {
   expect broken_rule(cleared(), nobody, (db, tx) => {
-    db.record_restart(tx)
+    db.record_ending(tx, :restart)
     _ = db.items.update(screws, item => { (item.count.carried_out, item.last_entry) = (0, 6) })
   }) == "no count changes without an entry"
 }

@@ -2,8 +2,8 @@
 import server/backend { Now }
 import ../share/verdicts { Contact, StandingClearance, Status }
 import ./account
+import ./doubts
 import ./state { State }
-import ./unsaved
 
 export query current(db: State, now: Now) -> Status by anyone {
   claim succeeds and result == report(db, now)
@@ -11,9 +11,9 @@ export query current(db: State, now: Now) -> Status by anyone {
   report(db, now)
 }
 
-// A clearance that the crew have taken back, though the saved data may not say so. A query that
-// reads that data can't use a port, so a screen asks this beside `current`.
-export query doubted() -> Int? by anyone { unsaved.doubted_clearance() }
+// The clearance that's in doubt, though the saved data may say that it stands. A query that reads
+// that data can't use a port, so a screen asks this beside `current`.
+export query doubted() -> Int? by anyone { doubts.doubted_clearance() }
 
 pub fn report(db: State, now: Moment) -> Status {
   claim result.loose == db.all_pieces(:loose) and result.awaiting == db.all_pieces(:awaiting)

@@ -1,5 +1,6 @@
 // What an entry that can't be saved does to a clearance.
 import calls { Seen }
+import tasks
 import test_tabs { BrowserTab, css, open_tab }
 import server/scenarios {
   Reply, TestClient, anonymous, becomes_true, kill, send_sigterm, set_disk_fault, start, wait,

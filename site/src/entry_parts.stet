@@ -15,7 +15,7 @@ pub view EntryList(entries: List<ShownEntry>) {
 view EntryStory(entry: ShownEntry) {
   <div>
     <p class="deed">
-      if entry.action is :restarted | :unsaved { "The server" } else { {entry.made.name} }
+      if entry.action.is_server_ending() { "The server" } else { {entry.made.name} }
       " {entry.action.verb} "
       if entry.action is :opened | :closed {
         <SearchLinks numbers={entry.searches}/>

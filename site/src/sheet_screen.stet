@@ -53,7 +53,8 @@ view SignForm(sheet: Sheet, name: Str, decision: decisions.deciding_on<SheetVers
     if sheet.standing_clearance is some(number) {
       <p class="alert">"Signing again replaces clearance {number}."</p>
     }
-    if sheet.ending is some(entry) and entry.action is :withdrew | :restarted | :unsaved {
+    if sheet.ending is some(entry)
+        and (entry.action is :withdrew or entry.action.is_server_ending()) {
       <div class="alert warning"><Ending entry={entry}/></div>
     }
     <ClosedSearches closed={sheet.closed_searches} rows={sheet.rows}/>

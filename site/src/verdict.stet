@@ -6,7 +6,7 @@ import ../../share/verdicts { Contact, Status, Verdict }
 import ../../src/status
 
 const time_between_questions = 2s
-const oldest_news = 10s  // This allows for a few slow replies.
+const oldest_answer = 10s  // This allows for a few slow replies.
 
 // A tablet's ticks may stand still while it sleeps, and its date may be set back, so this has both.
 type Stopwatch { date: Moment, ticks: MonotonicTime }
@@ -14,7 +14,7 @@ type Stopwatch { date: Moment, ticks: MonotonicTime }
 fn Stopwatch.new() -> Stopwatch { Stopwatch { date: Clock.now(), ticks: Clock.monotonic() } }
 fn Stopwatch.elapsed(self) -> Duration { max(Clock.now() - @date, Clock.monotonic() - @ticks) }
 
-// This outlasts a screen, so that going Back to an old one doesn't pass for news.
+// This outlasts a screen, so that going Back to an old one doesn't pass for a new answer.
 var contact = Contact.starting
 
 task start_listening { believe(:starting, Stopwatch()) }
@@ -34,11 +34,11 @@ action ask_what_stands() {
   believe(answer.as_answer(doubted), asked)
 }
 
-action believe(news: Contact, age: Stopwatch) {
+action believe(learned: Contact, age: Stopwatch) {
   restart if running
 
-  @contact = news
-  while age.elapsed() < oldest_news { await sleep(min(1s, oldest_news - age.elapsed())) }
+  @contact = learned
+  while age.elapsed() < oldest_answer { await sleep(min(1s, oldest_answer - age.elapsed())) }
   @contact = :cut_off
 }
 
