@@ -1,6 +1,7 @@
 // One item: where each of its pieces is, and how it got there.
 import icons { Icon }
 import ../../share/count { Count, Place }
+import ../../share/inputs { ItemName, Location, Note, Quantity }
 import ../../src/account
 import ../../src/history
 import ../../src/items { ShownItem }
@@ -62,6 +63,10 @@ view CorrectNameButton(item: ShownItem) {
   live decision = decisions.deciding_on(item.version, item.news)
   var is_asking = false
 
+  fn correct_name(name: ItemName) {
+    await @decision.send(seen => await Server.items.correct_name(seen, name))
+  }
+
   <button class="small ghost" on.click={@is_asking = true}>
     <Icon name={icons.pencil}/>"Correct the name"
   </button>
@@ -72,7 +77,7 @@ view CorrectNameButton(item: ShownItem) {
       accept="Record the new name"
       on.close={@is_asking = false}
       on.submit={
-        await Server.items.correct_name(@decision.seen, form) catch e { @decision.pass_on(e) }
+        await correct_name(form)
         @is_asking = false
       }
     >
@@ -102,6 +107,10 @@ view StillInsideButton(item: ShownItem) {
 
   var is_asking = false
 
+  fn report_still_inside(quantity: Quantity, note: Note) {
+    await @decision.send(seen => await Server.items.report_still_inside(seen, quantity, note))
+  }
+
   <button on.click={@is_asking = true}><Icon name={icons.undo_2}/>"Correct a carry-out"</button>
   if @is_asking {
     <EntryDialog
@@ -110,9 +119,7 @@ view StillInsideButton(item: ShownItem) {
       accept="Record as loose"
       on.close={@is_asking = false}
       on.submit={
-        await Server.items.report_still_inside(@decision.seen, form) catch e {
-          @decision.pass_on(e)
-        }
+        await report_still_inside(form)
         @is_asking = false
       }
     >
@@ -126,6 +133,10 @@ view TurnedUpButton(item: ShownItem) {
   live decision = decisions.deciding_on(item.version, item.news)
   var is_asking = false
 
+  fn report_turned_up(quantity: Quantity, location: Location) {
+    await @decision.send(seen => await Server.items.report_turned_up(seen, quantity, location))
+  }
+
   <button on.click={@is_asking = true}>
     <Icon name={icons.locate_fixed}/>"Record a turning up"
   </button>
@@ -136,7 +147,7 @@ view TurnedUpButton(item: ShownItem) {
       accept="Record as loose"
       on.close={@is_asking = false}
       on.submit={
-        await Server.items.report_turned_up(@decision.seen, form) catch e { @decision.pass_on(e) }
+        await report_turned_up(form)
         @is_asking = false
       }
     >

@@ -2,6 +2,7 @@
 import avatar { Avatar }
 import icons { Icon }
 import widgets/relative_time { RelativeTime }
+import ../../share/inputs { Location, Note, Quantity, Reason }
 import ../../src/account { Me }
 import ../../src/fixings
 import ../../src/items { ShownItem }
@@ -53,6 +54,18 @@ view LooseRow(item: ShownItem, may_record: Bool) {
   live summary = "{item.name}: {tally(item.count)} · {@left} loose"
   var step: Step? = none
 
+  fn carry_out(quantity: Quantity, note: Note) {
+    await @decision.send(seen => await Server.items.carry_out(seen, quantity, note))
+  }
+
+  fn fix(quantity: Quantity, location: Location) {
+    await @decision.send(seen => _ = await Server.fixings.fix(seen, quantity, location))
+  }
+
+  fn report_missing(quantity: Quantity, reason: Reason) {
+    await @decision.send(seen => _ = await Server.searches.report_missing(seen, quantity, reason))
+  }
+
   <li>
     <b class="pieces">"{@left}"</b>
     <div class="what">
@@ -85,7 +98,7 @@ view LooseRow(item: ShownItem, may_record: Bool) {
         accept="Record as out"
         on.close={@step = none}
         on.submit={
-          await Server.items.carry_out(@decision.seen, form) catch e { @decision.pass_on(e) }
+          await carry_out(form)
           if @step == :carry_out { @step = none }
         }
       >
@@ -100,7 +113,7 @@ view LooseRow(item: ShownItem, may_record: Bool) {
         accept="Record as fixed"
         on.close={@step = none}
         on.submit={
-          _ = await Server.fixings.fix(@decision.seen, form) catch e { @decision.pass_on(e) }
+          await fix(form)
           if @step == :fix { @step = none }
         }
       >
@@ -121,9 +134,7 @@ view LooseRow(item: ShownItem, may_record: Bool) {
         accept="Record as missing"
         on.close={@step = none}
         on.submit={
-          _ = await Server.searches.report_missing(@decision.seen, form) catch e {
-            @decision.pass_on(e)
-          }
+          await report_missing(form)
           if @step == :report { @step = none }
         }
       >

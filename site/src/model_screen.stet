@@ -3,6 +3,7 @@ import icons { Icon }
 import locale
 import extra/data_table
 import widgets/dialog
+import ../../share/inputs { Quantity }
 import ../../src/account { Signature }
 import ../../src/fixings
 import ../../src/news { News }
@@ -84,6 +85,10 @@ view TakeOffButton(fixing: ShownFixing, version: FixingVersion, news: News) {
   live decision = decisions.deciding_on(version, news)
   var is_asking = false
 
+  fn take_off(quantity: Quantity) {
+    await @decision.send(seen => await Server.fixings.take_off(seen, quantity))
+  }
+
   <button
     class="small"
     aria-label="Take off {fixing.name}, {fixing.location}"
@@ -98,7 +103,7 @@ view TakeOffButton(fixing: ShownFixing, version: FixingVersion, news: News) {
       accept="Record as loose"
       on.close={@is_asking = false}
       on.submit={
-        await Server.fixings.take_off(@decision.seen, form) catch e { @decision.pass_on(e) }
+        await take_off(form)
         @is_asking = false
       }
     >
@@ -121,7 +126,7 @@ view RemoveModelButton(
       accept: "Yes, with everything on it",
       is_destructive: true,
     ) {
-      await Server.fixings.remove_model(decision.seen) catch e { decision.pass_on(e) }
+      await decision.send(seen => await Server.fixings.remove_model(seen))
     }
   }
 

@@ -2,6 +2,7 @@
 import icons { Icon }
 import widgets/dialog
 import ../../share/areas { Area }
+import ../../share/inputs { Location, Quantity, Reason }
 import ../../src/account { Me }
 import ../../src/searches { OpenSearch }
 import ./decisions
@@ -60,6 +61,14 @@ view SearchCard(open: OpenSearch, me: Me) {
   live number = open.search.number
   var step: Step? = none
 
+  fn find(quantity: Quantity, location: Location) {
+    await @decision.send(seen => await Server.searches.find(seen, quantity, location))
+  }
+
+  fn close(reason: Reason) {
+    await @decision.send(seen => await Server.searches.close(seen, reason))
+  }
+
   <article class="card stack search">
     <div class="row">
       <h3>"Search {@number}"</h3>
@@ -99,7 +108,7 @@ view SearchCard(open: OpenSearch, me: Me) {
         accept="Record as found"
         on.close={@step = none}
         on.submit={
-          await Server.searches.find(@decision.seen, form) catch e { @decision.pass_on(e) }
+          await find(form)
           if @step == :find { @step = none }
         }
       >
@@ -114,9 +123,7 @@ view SearchCard(open: OpenSearch, me: Me) {
         detail={summary(open)}
         accept="Close it"
         on.close={@step = none}
-        on.submit={await Server.searches.close(@decision.seen, form) catch e {
-          @decision.pass_on(e)
-        }}
+        on.submit={await close(form)}
       >
         <Field label="Why is it safe to stop?" name="reason" required autofocus autocomplete="off"/>
         if open.search.sought is not none {

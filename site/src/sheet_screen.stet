@@ -1,6 +1,7 @@
 // The count, item by item. This is where a lead signs.
 import icons { Icon }
 import router
+import ../../share/inputs { Purpose }
 import ../../src/account
 import ../../src/clearances { Sheet }
 import ../../src/versions { SheetVersion }
@@ -42,10 +43,14 @@ view SheetScreen() at "/sheet" in Shell {
 }
 
 view SignForm(sheet: Sheet, name: Str, decision: decisions.deciding_on<SheetVersion>) {
+  fn sign(purpose: Purpose) {
+    await decision.send(seen => _ = await Server.clearances.sign(seen, purpose))
+  }
+
   <form
     class="card"
     on.submit={
-      _ = await Server.clearances.sign(decision.seen, form) catch e { decision.pass_on(e) }
+      await sign(form)
       router.push("/")
     }
   >

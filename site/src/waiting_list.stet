@@ -2,6 +2,7 @@
 import icons { Icon }
 import widgets/dialog
 import widgets/relative_time { RelativeTime }
+import ../../share/inputs { Reason }
 import ../../src/account { Me }
 import ../../src/fixings
 import ../../src/news { News }
@@ -32,8 +33,12 @@ view WaitingCard(fixing: ShownFixing, news: News, me: Me) {
       detail: "You're confirming {@what} as secure. Where: {fixing.location}.",
       accept: "Yes, confirm",
     ) {
-      await Server.fixings.confirm(@confirming.seen) catch e { @confirming.pass_on(e) }
+      await @confirming.send(seen => await Server.fixings.confirm(seen))
     }
+  }
+
+  fn send_back(reason: Reason) {
+    await @sending_back.send(seen => await Server.fixings.send_back(seen, reason))
   }
 
   <article class="card stack">
@@ -67,9 +72,7 @@ view WaitingCard(fixing: ShownFixing, news: News, me: Me) {
         detail="{@what} will count as loose again."
         accept="Mark as loose"
         on.close={@is_sending_back = false}
-        on.submit={await Server.fixings.send_back(@sending_back.seen, form) catch e {
-          @sending_back.pass_on(e)
-        }}
+        on.submit={await send_back(form)}
       >
         <Field label="What's wrong?" name="reason" required autofocus/>
       </EntryDialog>
