@@ -17,6 +17,9 @@ pub fn out_label(not_found: Int) -> Text {
 }
 
 // A dialog that makes one entry. Its children are the fields.
+//
+// The caller closes it after a save, unless every save removes the caller, and the dialog with it.
+// That's so of a sending back, a search's closing and a withdrawal.
 pub view EntryDialog(heading: Str, detail: Str, accept: Str, on.close, children: view(), ...form) {
   <dialog.Dialog aria-label={heading} on.close={on.close()}>
     <form ...>

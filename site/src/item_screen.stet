@@ -25,9 +25,21 @@ view ItemScreen(id: Int) at "/items/{id}" in Shell {
         if @item.carried_in_as != @item.name { " as “{@item.carried_in_as}”" }
       </p>
     </hgroup>
-    if @me.may_record { <CorrectNameButton item={@item}/> }
-    if @me.may_record and @item.count.carried_out > 0 { <StillInsideButton item={@item}/> }
-    if @me.may_record and @item.count.not_found > 0 { <TurnedUpButton item={@item}/> }
+    if @me.may_record {
+      <JobButton job={:correct_name} item={@item} class="small ghost">
+        <Icon name={icons.pencil}/>"Correct the name"
+      </JobButton>
+      if @item.count.carried_out > 0 {
+        <JobButton job={:still_inside} item={@item}>
+          <Icon name={icons.undo_2}/>"Correct a carry-out"
+        </JobButton>
+      }
+      if @item.count.not_found > 0 {
+        <JobButton job={:turned_up} item={@item}>
+          <Icon name={icons.locate_fixed}/>"Record a turning up"
+        </JobButton>
+      }
+    }
   </header>
   <Whereabouts pieces={@item.count}/>
   <section class="card">
@@ -59,7 +71,14 @@ view Figure(place: Place, label: Str, pieces: Int) {
   <div class={place.name}><dt>{label}</dt><dd>"{pieces}"</dd></div>
 }
 
-view CorrectNameButton(item: ShownItem) {
+table Job      | heading: Str       | accept: Str {
+  correct_name | "Correct the name" | "Record the new name"
+  still_inside | "Still inside"     | "Record as loose"
+  turned_up    | "Turned up"        | "Record as loose"
+}
+
+// Each button has a decision of its own, so it isn't stopped by the change that brought it.
+view JobButton(job: Job, item: ShownItem, children: view(), ...button) {
   live decision = decisions.deciding_on(item.version, item.news)
   var is_asking = false
 
@@ -67,20 +86,48 @@ view CorrectNameButton(item: ShownItem) {
     await @decision.send(seen => await Server.items.correct_name(seen, name))
   }
 
-  <button class="small ghost" on.click={@is_asking = true}>
-    <Icon name={icons.pencil}/>"Correct the name"
-  </button>
+  fn report_still_inside(quantity: Quantity, note: Note) {
+    await @decision.send(seen => await Server.items.report_still_inside(seen, quantity, note))
+  }
+
+  fn report_turned_up(quantity: Quantity, location: Location) {
+    await @decision.send(seen => await Server.items.report_turned_up(seen, quantity, location))
+  }
+
+  <button ... on.click={@is_asking = true}>children()</button>
   if @is_asking {
     <EntryDialog
-      heading="Correct the name"
-      detail="{item.name}: {tally(item.count)}"
-      accept="Record the new name"
+      heading={job.heading}
+      detail="{item.name}: {detail(job, item.count)}"
+      accept={job.accept}
       on.close={@is_asking = false}
       on.submit={
-        await correct_name(form)
+        match job {
+          :correct_name => await correct_name(form)
+          :still_inside => await report_still_inside(form)
+          :turned_up => await report_turned_up(form)
+        }
+
         @is_asking = false
       }
     >
+      <JobFields job={job} item={item}/>
+    </EntryDialog>
+  }
+}
+
+fn detail(job: Job, pieces: Count) -> Text {
+  match job {
+    :correct_name => tally(pieces)
+    :still_inside if pieces.not_found == 0 => "{pieces.carried_out} recorded as out"
+    :still_inside => "{pieces.carried_out} recorded as out, besides {pieces.not_found} not found"
+    :turned_up => "{pieces.not_found} not found"
+  }
+}
+
+view JobFields(job: Job, item: ShownItem) {
+  match job {
+    :correct_name => {
       <Field
         label="What should it be called?"
         name="name"
@@ -93,67 +140,15 @@ view CorrectNameButton(item: ShownItem) {
       <p class="muted">
         "This changes no count. Like any entry, it cancels a clearance that stands."
       </p>
-    </EntryDialog>
-  }
-}
-
-view StillInsideButton(item: ShownItem) {
-  live decision = decisions.deciding_on(item.version, item.news)
-  live besides = if item.count.not_found > 0 {
-    ", besides {item.count.not_found} not found"
-  } else {
-    ""
-  }
-
-  var is_asking = false
-
-  fn report_still_inside(quantity: Quantity, note: Note) {
-    await @decision.send(seen => await Server.items.report_still_inside(seen, quantity, note))
-  }
-
-  <button on.click={@is_asking = true}><Icon name={icons.undo_2}/>"Correct a carry-out"</button>
-  if @is_asking {
-    <EntryDialog
-      heading="Still inside"
-      detail="{item.name}: {item.count.carried_out} recorded as out{@besides}"
-      accept="Record as loose"
-      on.close={@is_asking = false}
-      on.submit={
-        await report_still_inside(form)
-        @is_asking = false
-      }
-    >
+    }
+    :still_inside => {
       <CountField label="How many didn't come out?" most={item.count.carried_out}/>
       <Field label="Note (optional)" name="note" autocomplete="off"/>
-    </EntryDialog>
-  }
-}
-
-view TurnedUpButton(item: ShownItem) {
-  live decision = decisions.deciding_on(item.version, item.news)
-  var is_asking = false
-
-  fn report_turned_up(quantity: Quantity, location: Location) {
-    await @decision.send(seen => await Server.items.report_turned_up(seen, quantity, location))
-  }
-
-  <button on.click={@is_asking = true}>
-    <Icon name={icons.locate_fixed}/>"Record a turning up"
-  </button>
-  if @is_asking {
-    <EntryDialog
-      heading="Turned up"
-      detail="{item.name}: {item.count.not_found} not found"
-      accept="Record as loose"
-      on.close={@is_asking = false}
-      on.submit={
-        await report_turned_up(form)
-        @is_asking = false
-      }
-    >
+    }
+    :turned_up => {
       <CountField label="How many turned up?" most={item.count.not_found}/>
       <Field label="Where?" name="location" required autocomplete="off"/>
       <p class="muted">"They count as loose until they're carried out or fixed."</p>
-    </EntryDialog>
+    }
   }
 }

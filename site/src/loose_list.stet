@@ -46,13 +46,17 @@ pub view LooseList(loose: List<ShownItem>, me: Me) {
   </section>
 }
 
-type Step = carry_out | fix | report
+table Job   | heading: Str       | question: Str                     | accept: Str {
+  carry_out | "Carry out"        | "How many did you count outside?" | "Record as out"
+  fix       | "Fix to the model" | "How many did you fix?"           | "Record as fixed"
+  report    | "Report missing"   | "How many are missing?"           | "Record as missing"
+}
 
+// The row's three jobs share a decision, so a colleague's count stops just the first that's tried.
 view LooseRow(item: ShownItem, may_record: Bool) {
   live decision = decisions.deciding_on(item.version, item.news)
   live left = item.count.at(:loose)
-  live summary = "{item.name}: {tally(item.count)} · {@left} loose"
-  var step: Step? = none
+  var asking: Job? = none
 
   fn carry_out(quantity: Quantity, note: Note) {
     await @decision.send(seen => await Server.items.carry_out(seen, quantity, note))
@@ -79,74 +83,60 @@ view LooseRow(item: ShownItem, may_record: Bool) {
     </div>
     if may_record {
       <div class="row buttons">
-        <button aria-label="Carry out {item.name}" on.click={@step = :carry_out}>
+        <button aria-label="Carry out {item.name}" on.click={@asking = :carry_out}>
           <Icon name={icons.arrow_left_from_line}/>
           "Carry out"
         </button>
-        <button class="ghost" aria-label="Fix to model: {item.name}" on.click={@step = :fix}>
+        <button class="ghost" aria-label="Fix to model: {item.name}" on.click={@asking = :fix}>
           "Fix to model"
         </button>
-        <button class="ghost" aria-label="Report missing: {item.name}" on.click={@step = :report}>
+        <button class="ghost" aria-label="Report missing: {item.name}" on.click={@asking = :report}>
           "Missing"
         </button>
       </div>
     }
-    if @step == :carry_out {
+    if @asking is some(job) {
       <EntryDialog
-        heading="Carry out"
-        detail={@summary}
-        accept="Record as out"
-        on.close={@step = none}
+        heading={job.heading}
+        detail="{item.name}: {tally(item.count)} · {@left} loose"
+        accept={job.accept}
+        on.close={@asking = none}
         on.submit={
-          await carry_out(form)
-          if @step == :carry_out { @step = none }
+          match job {
+            :carry_out => await carry_out(form)
+            :fix => await fix(form)
+            :report => await report_missing(form)
+          }
+
+          // During a long wait, they may have left this dialog and opened another of the row's.
+          if @asking == job { @asking = none }
         }
       >
-        <CountField label="How many did you count outside?" most={@left}/>
-        <Field label="Note (optional)" name="note" autocomplete="off"/>
-      </EntryDialog>
-    }
-    if @step == :fix {
-      <EntryDialog
-        heading="Fix to the model"
-        detail={@summary}
-        accept="Record as fixed"
-        on.close={@step = none}
-        on.submit={
-          await fix(form)
-          if @step == :fix { @step = none }
-        }
-      >
-        <CountField label="How many did you fix?" most={@left}/>
-        <Field
-          label="Where on the model?"
-          name="location"
-          placeholder="Port flap, outer bracket"
-          required
-        />
-        <p class="muted">"Record only what you fixed yourself. Someone else then confirms it."</p>
-      </EntryDialog>
-    }
-    if @step == :report {
-      <EntryDialog
-        heading="Report missing"
-        detail={@summary}
-        accept="Record as missing"
-        on.close={@step = none}
-        on.submit={
-          await report_missing(form)
-          if @step == :report { @step = none }
-        }
-      >
-        <CountField label="How many are missing?" most={@left}/>
-        <Field
-          label="What happened?"
-          name="reason"
-          placeholder="Dropped, or miscounted"
-          required
-          autocomplete="off"
-        />
+        <JobFields job={job} left={@left}/>
       </EntryDialog>
     }
   </li>
+}
+
+view JobFields(job: Job, left: Int) {
+  <CountField label={job.question} most={left}/>
+  match job {
+    :carry_out => <Field label="Note (optional)" name="note" autocomplete="off"/>
+    :fix => {
+      <Field
+        label="Where on the model?"
+        name="location"
+        placeholder="Port flap, outer bracket"
+        required
+      />
+      <p class="muted">"Record only what you fixed yourself. Someone else then confirms it."</p>
+    }
+    :report => <Field
+      label="What happened?"
+      name="reason"
+      placeholder="Dropped, or miscounted"
+      required
+      autocomplete="off"
+    />
+  }
 }

@@ -54,12 +54,12 @@ view CheckButton(area: Area, start: Text, numbers: List<Int>) {
   </button>
 }
 
-type Step = find | close
+type Job = find | close
 
 view SearchCard(open: OpenSearch, me: Me) {
   live decision = decisions.deciding_on(open.version, open.news)
   live number = open.search.number
-  var step: Step? = none
+  var asking: Job? = none
 
   fn find(quantity: Quantity, location: Location) {
     await @decision.send(seen => await Server.searches.find(seen, quantity, location))
@@ -80,7 +80,7 @@ view SearchCard(open: OpenSearch, me: Me) {
     <AreaChecks checks={open.search.checks}/>
     <div class="row buttons">
       if me.may_record and open.search.sought is not none {
-        <button aria-label="Record a find for search {@number}" on.click={@step = :find}>
+        <button aria-label="Record a find for search {@number}" on.click={@asking = :find}>
           <Icon name={icons.locate_fixed}/>"Record a find"
         </button>
       }
@@ -88,7 +88,7 @@ view SearchCard(open: OpenSearch, me: Me) {
         <button
           aria-label="Close search {@number}"
           disabled={not open.is_covered}
-          on.click={@step = :close}
+          on.click={@asking = :close}
         >
           "Close search"
         </button>
@@ -101,15 +101,17 @@ view SearchCard(open: OpenSearch, me: Me) {
         }
       </small>
     </div>
-    if @step == :find {
+    if @asking == :find {
       <EntryDialog
         heading="Found"
         detail={summary(open)}
         accept="Record as found"
-        on.close={@step = none}
+        on.close={@asking = none}
         on.submit={
           await find(form)
-          if @step == :find { @step = none }
+
+          // During a long wait, they may have left this dialog and opened the other.
+          if @asking == :find { @asking = none }
         }
       >
         <CountField label="How many did you find?" most={open.search.unfound}/>
@@ -117,12 +119,12 @@ view SearchCard(open: OpenSearch, me: Me) {
         <p class="muted">"They count as loose until they're carried out or fixed."</p>
       </EntryDialog>
     }
-    if @step == :close {
+    if @asking == :close {
       <EntryDialog
         heading="Close search {@number}"
         detail={summary(open)}
         accept="Close it"
-        on.close={@step = none}
+        on.close={@asking = none}
         on.submit={await close(form)}
       >
         <Field label="Why is it safe to stop?" name="reason" required autofocus autocomplete="off"/>
