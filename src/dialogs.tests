@@ -1,11 +1,30 @@
-// When a dialog that makes an entry closes.
+// What a dialog that makes an entry says of a blank field, and when it closes.
 import test_tabs { BrowserTab, css }
 import server/scenarios { wait }
 import ./helpers/accounts { invited }
 import ./helpers/screens { counted_out, new_name, record_name }
-import ./helpers/work { count_of }
+import ./helpers/work { count_of, scatter }
 import ./items
 import ./main { play }
+
+const say_where = "Say where it is, in up to 120 characters."
+
+test "a field that's left blank in a dialog says what it needs" with scenarios, test_tabs {
+  (address, opener, button, message) = each(
+    ("/", "Fix to model: M4 screw", "Record as fixed", say_where),
+    ("/", "Report missing: M4 screw", "Record as missing", "Say why, in up to 200 characters."),
+    ("/items/1", "Record a turning up", "Record as loose", say_where),
+  )
+
+  play(() => {
+    ann = invited("ann")
+    scatter(ann, invited("lena", :lead), 2)
+    tab = ann.open_tab(address)
+    tab.click(opener)
+    tab.click(button)
+    expect tab.texts(css("dialog .field-error")) == ["This is required.", message]
+  })
+}
 
 // The page lets a person leave a dialog once its save has had no answer for 30 seconds.
 fn press_and_give_up(tab: BrowserTab, button: Str) {

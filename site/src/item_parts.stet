@@ -16,7 +16,8 @@ pub fn out_label(not_found: Int) -> Text {
   if not_found == 0 { "Carried out" } else { "Out, of which {not_found.with_commas()} not found" }
 }
 
-// A dialog that makes one entry. Its children are the fields.
+// A dialog that makes one entry. Its children are the fields. Give each job an `on.submit` of its
+// own, since a blank field only gets its type's message if the handler passes `form` to one call.
 //
 // The caller closes it after a save, unless every save removes the caller, and the dialog with it.
 // That's so of a sending back, a search's closing and a withdrawal.

@@ -1,10 +1,12 @@
 // One item: where each of its pieces is, and how it got there.
+import calls { CallError, Seen }
 import icons { Icon }
 import ../../share/count { Count, Place }
 import ../../share/inputs { ItemName, Location, Note, Quantity }
 import ../../src/account
 import ../../src/history
 import ../../src/items { ShownItem }
+import ../../src/versions { ItemVersion }
 import ./decisions
 import ./entry_parts { EntryList }
 import ./item_parts { CountField, EntryDialog, out_label, tally }
@@ -78,42 +80,87 @@ table Job      | heading: Str       | accept: Str {
 }
 
 // Each button has a decision of its own, so it isn't stopped by the change that brought it.
+// allow(unchecked-edit): Each save has a `Seen`, which it gets from its decision's `send`.
 view JobButton(job: Job, item: ShownItem, children: view(), ...button) {
   live decision = decisions.deciding_on(item.version, item.news)
-  var is_asking = false
+  var is_open = false
+
+  fn save(call: fn(Seen<ItemVersion>) fails CallError) {
+    await @decision.send(call)
+    @is_open = false
+  }
 
   fn correct_name(name: ItemName) {
-    await @decision.send(seen => await Server.items.correct_name(seen, name))
+    await save(seen => await Server.items.correct_name(seen, name))
   }
 
-  fn report_still_inside(quantity: Quantity, note: Note) {
-    await @decision.send(seen => await Server.items.report_still_inside(seen, quantity, note))
+  fn still_inside(quantity: Quantity, note: Note) {
+    await save(seen => await Server.items.report_still_inside(seen, quantity, note))
   }
 
-  fn report_turned_up(quantity: Quantity, location: Location) {
-    await @decision.send(seen => await Server.items.report_turned_up(seen, quantity, location))
+  fn turned_up(quantity: Quantity, location: Location) {
+    await save(seen => await Server.items.report_turned_up(seen, quantity, location))
   }
 
-  <button ... on.click={@is_asking = true}>children()</button>
-  if @is_asking {
-    <EntryDialog
-      heading={job.heading}
-      detail="{item.name}: {detail(job, item.count)}"
-      accept={job.accept}
-      on.close={@is_asking = false}
-      on.submit={
-        match job {
-          :correct_name => await correct_name(form)
-          :still_inside => await report_still_inside(form)
-          :turned_up => await report_turned_up(form)
-        }
+  <button ... on.click={@is_open = true}>children()</button>
+  if @is_open {
+    match job {
+      :correct_name => <JobDialog
+        job={job}
+        item={item}
+        is_open={edit @is_open}
+        on.submit={await correct_name(form)}
+      />
+      :still_inside => <JobDialog
+        job={job}
+        item={item}
+        is_open={edit @is_open}
+        on.submit={await still_inside(form)}
+      />
+      :turned_up => <JobDialog
+        job={job}
+        item={item}
+        is_open={edit @is_open}
+        on.submit={await turned_up(form)}
+      />
+    }
+  }
+}
 
-        @is_asking = false
+view JobDialog(job: Job, item: ShownItem, edit is_open: Bool, ...EntryDialog) {
+  <EntryDialog
+    heading={job.heading}
+    detail="{item.name}: {detail(job, item.count)}"
+    accept={job.accept}
+    on.close={@is_open = false}
+    ...
+  >
+    match job {
+      :correct_name => {
+        <Field
+          label="What should it be called?"
+          name="name"
+          value={item.name}
+          data-never-store=""
+          required
+          autofocus
+          autocomplete="off"
+        />
+        <p class="muted">
+          "This changes no count. Like any entry, it cancels a clearance that stands."
+        </p>
       }
-    >
-      <JobFields job={job} item={item}/>
-    </EntryDialog>
-  }
+      :still_inside => {
+        <CountField label="How many didn't come out?" most={item.count.carried_out}/>
+        <Field label="Note (optional)" name="note" autocomplete="off"/>
+      }
+      :turned_up => {
+        <CountField label="How many turned up?" most={item.count.not_found}/>
+        <Field label="Where?" name="location" required autocomplete="off"/>
+        <p class="muted">"They count as loose until they're carried out or fixed."</p>
+      }
+    }
+  </EntryDialog>
 }
 
 fn detail(job: Job, pieces: Count) -> Text {
@@ -122,33 +169,5 @@ fn detail(job: Job, pieces: Count) -> Text {
     :still_inside if pieces.not_found == 0 => "{pieces.carried_out} recorded as out"
     :still_inside => "{pieces.carried_out} recorded as out, besides {pieces.not_found} not found"
     :turned_up => "{pieces.not_found} not found"
-  }
-}
-
-view JobFields(job: Job, item: ShownItem) {
-  match job {
-    :correct_name => {
-      <Field
-        label="What should it be called?"
-        name="name"
-        value={item.name}
-        data-never-store=""
-        required
-        autofocus
-        autocomplete="off"
-      />
-      <p class="muted">
-        "This changes no count. Like any entry, it cancels a clearance that stands."
-      </p>
-    }
-    :still_inside => {
-      <CountField label="How many didn't come out?" most={item.count.carried_out}/>
-      <Field label="Note (optional)" name="note" autocomplete="off"/>
-    }
-    :turned_up => {
-      <CountField label="How many turned up?" most={item.count.not_found}/>
-      <Field label="Where?" name="location" required autocomplete="off"/>
-      <p class="muted">"They count as loose until they're carried out or fixed."</p>
-    }
   }
 }

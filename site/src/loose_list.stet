@@ -1,5 +1,6 @@
 // What's loose in the tunnel, under the name of whoever brought it in.
 import avatar { Avatar }
+import calls { CallError, Seen }
 import icons { Icon }
 import widgets/relative_time { RelativeTime }
 import ../../share/inputs { Location, Note, Quantity, Reason }
@@ -7,6 +8,7 @@ import ../../src/account { Me }
 import ../../src/fixings
 import ../../src/items { ShownItem }
 import ../../src/searches
+import ../../src/versions { ItemVersion }
 import ./decisions
 import ./item_parts { CountField, EntryDialog, KindIcon, tally }
 import ./layout { Field }
@@ -53,21 +55,29 @@ table Job   | heading: Str       | question: Str                     | accept: S
 }
 
 // The row's three jobs share a decision, so a colleague's count stops just the first that's tried.
+// allow(unchecked-edit): Each save has a `Seen`, which it gets from its decision's `send`.
 view LooseRow(item: ShownItem, may_record: Bool) {
   live decision = decisions.deciding_on(item.version, item.news)
   live left = item.count.at(:loose)
   var asking: Job? = none
 
+  fn save(job: Job, call: fn(Seen<ItemVersion>) fails CallError) {
+    await @decision.send(call)
+
+    // During a long wait, they may have left this job's dialog and opened another's.
+    if @asking == job { @asking = none }
+  }
+
   fn carry_out(quantity: Quantity, note: Note) {
-    await @decision.send(seen => await Server.items.carry_out(seen, quantity, note))
+    await save(:carry_out, seen => await Server.items.carry_out(seen, quantity, note))
   }
 
   fn fix(quantity: Quantity, location: Location) {
-    await @decision.send(seen => _ = await Server.fixings.fix(seen, quantity, location))
+    await save(:fix, seen => _ = await Server.fixings.fix(seen, quantity, location))
   }
 
-  fn report_missing(quantity: Quantity, reason: Reason) {
-    await @decision.send(seen => _ = await Server.searches.report_missing(seen, quantity, reason))
+  fn report(quantity: Quantity, reason: Reason) {
+    await save(:report, seen => _ = await Server.searches.report_missing(seen, quantity, reason))
   }
 
   <li>
@@ -96,47 +106,54 @@ view LooseRow(item: ShownItem, may_record: Bool) {
       </div>
     }
     if @asking is some(job) {
-      <EntryDialog
-        heading={job.heading}
-        detail="{item.name}: {tally(item.count)} · {@left} loose"
-        accept={job.accept}
-        on.close={@asking = none}
-        on.submit={
-          match job {
-            :carry_out => await carry_out(form)
-            :fix => await fix(form)
-            :report => await report_missing(form)
-          }
-
-          // During a long wait, they may have left this dialog and opened another of the row's.
-          if @asking == job { @asking = none }
-        }
-      >
-        <JobFields job={job} left={@left}/>
-      </EntryDialog>
+      match job {
+        :carry_out => <JobDialog
+          job={job}
+          item={item}
+          asking={edit @asking}
+          on.submit={await carry_out(form)}
+        />
+        :fix => <JobDialog job={job} item={item} asking={edit @asking} on.submit={await fix(form)}/>
+        :report => <JobDialog
+          job={job}
+          item={item}
+          asking={edit @asking}
+          on.submit={await report(form)}
+        />
+      }
     }
   </li>
 }
 
-view JobFields(job: Job, left: Int) {
-  <CountField label={job.question} most={left}/>
-  match job {
-    :carry_out => <Field label="Note (optional)" name="note" autocomplete="off"/>
-    :fix => {
-      <Field
-        label="Where on the model?"
-        name="location"
-        placeholder="Port flap, outer bracket"
+view JobDialog(job: Job, item: ShownItem, edit asking: Job?, ...EntryDialog) {
+  left = item.count.at(:loose)
+
+  <EntryDialog
+    heading={job.heading}
+    detail="{item.name}: {tally(item.count)} · {left} loose"
+    accept={job.accept}
+    on.close={@asking = none}
+    ...
+  >
+    <CountField label={job.question} most={left}/>
+    match job {
+      :carry_out => <Field label="Note (optional)" name="note" autocomplete="off"/>
+      :fix => {
+        <Field
+          label="Where on the model?"
+          name="location"
+          placeholder="Port flap, outer bracket"
+          required
+        />
+        <p class="muted">"Record only what you fixed yourself. Someone else then confirms it."</p>
+      }
+      :report => <Field
+        label="What happened?"
+        name="reason"
+        placeholder="Dropped, or miscounted"
         required
+        autocomplete="off"
       />
-      <p class="muted">"Record only what you fixed yourself. Someone else then confirms it."</p>
     }
-    :report => <Field
-      label="What happened?"
-      name="reason"
-      placeholder="Dropped, or miscounted"
-      required
-      autocomplete="off"
-    />
-  }
+  </EntryDialog>
 }

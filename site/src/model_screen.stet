@@ -81,6 +81,7 @@ view Signed(by: Signature) {
   <div>{by.name}<br/><small class="muted">{locale.date_time(by.at)}</small></div>
 }
 
+// allow(unchecked-edit): Each save has a `Seen`, which it gets from its decision's `send`.
 view TakeOffButton(fixing: ShownFixing, version: FixingVersion, news: News) {
   live decision = decisions.deciding_on(version, news)
   var is_asking = false

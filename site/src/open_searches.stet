@@ -56,6 +56,7 @@ view CheckButton(area: Area, start: Text, numbers: List<Int>) {
 
 type Job = find | close
 
+// allow(unchecked-edit): Each save has a `Seen`, which it gets from its decision's `send`.
 view SearchCard(open: OpenSearch, me: Me) {
   live decision = decisions.deciding_on(open.version, open.news)
   live number = open.search.number

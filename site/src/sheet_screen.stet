@@ -42,6 +42,7 @@ view SheetScreen() at "/sheet" in Shell {
   }
 }
 
+// allow(unchecked-edit): Each save has a `Seen`, which it gets from its decision's `send`.
 view SignForm(sheet: Sheet, name: Str, decision: decisions.deciding_on<SheetVersion>) {
   fn sign(purpose: Purpose) {
     await decision.send(seen => _ = await Server.clearances.sign(seen, purpose))
