@@ -1,5 +1,5 @@
 // What lets a page tell a colleague's change from the person's own, and a restored backup from the
-// data that it was shown. site/src/decisions.stet stops them by it.
+// data that it was shown. site/src/decisions.stet and versions.stet stop them by it.
 import codec
 import settings { Given }
 import server/backend { User }
